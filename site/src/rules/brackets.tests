@@ -1,0 +1,30 @@
+test "a typed list is read in any order, with or without signs and repeats" {
+  expect Brackets.read("5°, −2.5 0,+10, 5")?.list() == "-2.5, 0, 5, 10"
+}
+
+test "a list that isn't all angles is refused" {
+  expect Brackets.read(each("", " , ", "5, ten", "46", "2.55")) is none
+}
+
+test "brackets have at most 31 stops" {
+  expect Brackets.read(List.filled_by(31, i => "{i}").join(" ")) is not none
+  expect Brackets.read(List.filled_by(32, i => "{i}").join(" ")) is none
+}
+
+test "a tie goes to the flatter angle" {
+  brackets = Brackets.read("-5 0 5") else panic("those are angles")
+  expect brackets.nearest(25) == 0 and brackets.nearest(-25) == 0
+  expect brackets.nearest(26) == 5 and brackets.nearest_to_degrees(-80.0) == -5
+}
+
+test "stepping stops at the last angle each way" {
+  brackets = Kit.click_lock.brackets()
+  expect brackets.step(0, 1) == 2.5 and brackets.step(0, -1) == -2.5
+  expect brackets.step(10, 1) == 10 and brackets.step(-5, -1) == -5
+}
+
+test "every kit's list reads back as it's written" {
+  for kit in Kit.all { expect kit.brackets().list() == kit.angles }
+}
+
+expect [label(2.5), label(0), label(-5), label(10)] == ["+2.5°", "0°", "−5°", "+10°"]

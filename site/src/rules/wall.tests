@@ -1,0 +1,41 @@
+import ./brackets { Kit }
+
+const locks = Kit.click_lock.brackets()
+
+test "a joint only bends to an angle that its brackets offer" {
+  var wall = Wall(locks, [0, 0], 4)
+  wall.bend(1, 7.5)
+  wall.bend(0, 3)
+  wall.bend(2, 5)
+  wall.bend_all(15)
+  expect wall.joints == [0, 7.5]
+}
+
+test "coarser brackets keep the overall bend" {
+  wall = Wall(Kit.plates.brackets(), [2.5, 2.5, 2.5, 2.5], 4)
+  expect wall.joints == [0, 5, 0, 5] and wall.total_bend() == 10.0
+}
+
+test "a bend that the brackets can't make doesn't spill into the next joints" {
+  expect Wall(locks, [15, 15, 0, 0], 4).joints == [10, 10, 0, 0]
+}
+
+test "a new column carries on the curve at its end" {
+  var wall = Wall(locks, [2.5, 10], 4)
+  expect wall.add_column(:left) and wall.add_column(:right)
+  expect wall.joints == [2.5, 2.5, 10, 10]
+  expect wall.remove_column(:left) and wall.remove_column(:left)
+  expect wall.joints == [10, 10]
+}
+
+test "brackets that can't lie flat give the first joint their flattest angle" {
+  var wall = Wall(Brackets.read("4 8") else panic("those are angles"), [], 1)
+  expect not wall.remove_column(:right)
+  expect wall.add_column(:right) and wall.joints == [4]
+}
+
+test "a saved wall with an angle that its brackets lack isn't loaded" {
+  saved = json.encode(Wall(locks, [7.5], 4))
+  expect json.try_decode<Wall>(saved) is not none
+  expect json.try_decode<Wall>(saved.replace("[7.5]", "[7.4]")) is none
+}
