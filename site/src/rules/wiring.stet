@@ -1,0 +1,111 @@
+// Divides the tiles into chains, for data or for power. Other code proposes where the cables should
+// go, and nothing that it proposes can break the rules here.
+import ./grid { Cell, Grid }
+
+// What each tile needs and what one chain can carry, in pixels or in watts.
+pub data Budget { per_tile: Int, per_chain: Int } where 1 <= per_tile <= per_chain
+
+pub fn Budget.most_tiles(self) -> Int {
+  claim result >= 1 and result * @per_tile <= @per_chain < (result + 1) * @per_tile
+
+  @per_chain / @per_tile
+}
+
+// A chain's tiles, in the order that its cable visits them.
+pub type Chain = List<Cell>
+
+spec fn times_wired(chains: [Chain], cell: Cell) -> Int {
+  chains.sum(chain => chain.count(other => other == cell))
+}
+
+spec fn is_unbroken(chain: [Cell]) -> Bool {
+  every i in 1..chain.size { chain[i - 1].touches(chain[i]) }
+}
+
+pub type Wiring {
+  pub readonly grid: Grid,
+  pub readonly budget: Budget,
+  pub readonly chains: List<Chain>,
+}
+  // Each tile of the wall is in exactly one chain, once, and nothing else is in any.
+  claim every cell: Cell {
+    times_wired(@chains, cell) == if @grid.has(cell) { 1 } else { 0 }
+  }
+  // No chain is empty, or over its limit.
+  claim every chain in @chains {
+    chain.size >= 1 and chain.size * @budget.per_tile <= @budget.per_chain
+  }
+  // No jumper has to reach further than the next tile.
+  claim every chain in @chains { is_unbroken(chain) }
+
+// Follows each of the proposed routes in turn. A tile that's already wired or isn't in the wall is
+// skipped, and a route is cut wherever it's full or leaves a gap. Any tiles that the routes missed
+// are wired last.
+pub fn Wiring.new(grid: Grid, budget: Budget, routes: [Chain]) -> Wiring {
+  claim result.grid == grid and result.budget == budget
+
+  var loom = Loom { grid, most_tiles: budget.most_tiles() }
+  for route in routes { loom.follow(route) }
+  loom.follow(grid.cells())
+
+  // The chains are numbered from left to right, by where their cables come in.
+  chains = loom.chains.sorted_by(chain => (chain[0].column, chain[0].row))
+  Wiring { grid, budget, chains }
+}
+
+// The position of the chain that a tile is in. It's none only for a place outside the wall.
+pub fn Wiring.chain_of(self, cell: Cell) -> Size? {
+  claim if result is some(position) { @chains[position].has(cell) } else { not @grid.has(cell) }
+
+  @chains.find_where(chain => chain.has(cell))
+}
+
+pub fn Wiring.load(self, chain: [Cell]) -> Int { chain.size * @budget.per_tile }
+
+// The cables between one tile and the next, in all the chains.
+pub fn Wiring.jumpers(self) -> Int { @chains.sum(chain => chain.size - 1) }
+
+// The chains that have been laid so far.
+type Loom { grid: Grid, most_tiles: Int, chains: List<Chain> = [], wired: Set<Cell> = Set() }
+  where most_tiles >= 1
+  claim every cell: Cell {
+    times_wired(@chains, cell) == if @wired.has(cell) { 1 } else { 0 }
+  }
+  claim every cell in @wired { @grid.has(cell) }
+  claim every chain in @chains { 1 <= chain.size <= @most_tiles and is_unbroken(chain) }
+
+fn Loom.follow(edit self, route: [Cell]) {
+  claim @grid == old @grid and @most_tiles == old @most_tiles
+  claim every cell in old @wired { @wired.has(cell) }
+  claim every cell in route {
+    if @grid.has(cell) { @wired.has(cell) }
+  }
+
+  var is_first = true
+  for cell in route {
+    if not @grid.has(cell) or @wired.has(cell) { continue }
+    @add(cell, is_first)
+    is_first = false
+  }
+}
+
+fn Loom.add(edit self, cell: Cell, starts_chain: Bool) {
+  proved require @grid.has(cell) and not @wired.has(cell)
+  claim @grid == old @grid and @most_tiles == old @most_tiles
+  claim every other: Cell {
+    @wired.has(other) == (other == cell or (old @wired).has(other))
+  }
+
+  last = @chains.size - 1
+  if not starts_chain and last >= 0 and can_extend(@chains[last], cell, @most_tiles) {
+    @chains[last].push(cell)
+  } else {
+    @chains.push([cell])
+  }
+
+  @wired.add(cell)
+}
+
+fn can_extend(chain: [Cell], cell: Cell, most_tiles: Int) -> Bool {
+  chain.size < most_tiles and chain.last() is some(end) and end.touches(cell)
+}
