@@ -1,0 +1,61 @@
+// How someone wants one kind of cable run: the chains that they drew by hand, and a pattern for the
+// rest of the wall.
+import json { Json }
+import ./grid { Cell, Grid }
+import ./snake { Pattern }
+import ./wiring { Budget, Chain, Wiring }
+
+pub data Routing { pattern: Pattern = :columns, drawn: List<Chain> = [] }
+pub Routing is Json
+
+pub fn Routing.wire(self, grid: Grid, budget: Budget) -> Wiring {
+  claim result.grid == grid and result.budget == budget
+
+  rest = snake.routes(grid, @pattern, budget.most_tiles(), @drawn.flatten())
+  Wiring(grid, budget, @drawn + rest)
+}
+
+pub fn Routing.is_drawn(self, cell: Cell) -> Bool { @drawn.any(chain => chain.has(cell)) }
+
+// The new chain takes its tiles from any that were drawn before.
+pub fn Routing.draw(edit self, chain: [Cell]) {
+  @release(chain)
+  @drawn.push(chain.list())
+}
+
+// Hands these tiles back to the pattern.
+pub fn Routing.release(edit self, cells: [Cell]) {
+  for edit chain in @drawn { chain.retain(cell => not cells.has(cell)) }
+  @drawn.retain(chain => not chain.is_empty())
+}
+
+// Keeps the drawn chains on their tiles when the wall becomes `grid`, having gained `added_at_left`
+// columns at that end.
+pub fn Routing.follow(edit self, grid: Grid, added_at_left: i32) {
+  for edit chain in @drawn {
+    chain = chain.map(cell => Cell { ..cell, column: cell.column +% added_at_left })
+    chain.retain(cell => grid.has(cell))
+  }
+
+  @drawn.retain(chain => not chain.is_empty())
+}
+
+// Leads a chain that's being drawn to the tile under the pointer. A quick hand skips tiles, so this
+// fills them in. Going back to a tile that's in the chain unwinds it to there.
+pub fn lead(edit chain: Chain, to: Cell, most_tiles: Int) {
+  if chain.find(to) is some(position) { return chain.truncate(position + 1) }
+  while chain.size < most_tiles and chain.last() is some(end) and end != to {
+    next = step_toward(end, to)
+    if chain.has(next) { return }
+    chain.push(next)
+  }
+}
+
+fn step_toward(from: Cell, to: Cell) -> Cell {
+  (across, up) = (to.column - from.column, to.row - from.row)
+  if across.abs() > up.abs() {
+    Cell { ..from, column: from.column + across.clamp(-1, 1) }
+  } else {
+    Cell { ..from, row: from.row + up.clamp(-1, 1) }
+  }
+}

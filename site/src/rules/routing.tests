@@ -1,0 +1,80 @@
+import ./helpers { labels, route }
+
+fn wired(routing: Routing, columns: Int, rows: Int, most_tiles: Int) -> List<Text> {
+  labels(routing.wire(Grid { columns, rows }, Budget { per_tile: 1, per_chain: most_tiles }).chains)
+}
+
+test "whole columns start at the floor, and leave room unused" {
+  expect wired(Routing {}, 3, 3, 8) == ["1A 1B 1C 2C 2B 2A", "3A 3B 3C"]
+  expect wired(Routing {}, 4, 2, 6) == ["1A 1B 2B 2A 3A 3B", "4A 4B"]
+}
+
+test "a column that's too tall for one chain is split evenly" {
+  expect wired(Routing {}, 2, 5, 4) == ["1A 1B 1C", "1D 1E", "2A 2B 2C", "2D 2E"]
+}
+
+test "whole rows snake from side to side" {
+  expect wired(Routing { pattern: :rows }, 3, 3, 7) == ["1A 2A 3A 3B 2B 1B", "1C 2C 3C"]
+}
+
+test "the packed pattern cuts one snake into even lengths" {
+  expect wired(Routing { pattern: :packed }, 3, 3, 5) == ["1A 1B 1C 2C 2B", "2A 3A 3B 3C"]
+}
+
+type Few = Int where 1 <= it <= 12
+
+test "the packed pattern uses as few chains as any could" (columns: Few, rows: Few, most: Few) {
+  fewest = (columns * rows).ceil_div(most)
+  expect wired(Routing { pattern: :packed }, columns, rows, most).size == fewest
+}
+
+test "the pattern snakes round a chain that's drawn by hand" {
+  routing = Routing { drawn: [route("1C 2C 3C")] }
+  expect wired(routing, 3, 4, 6) == ["1A 1B 2B 2A 3A 3B", "1C 2C 3C", "1D 2D 3D"]
+}
+
+test "what a pattern proposes never needs mending" (
+  columns: Few,
+  rows: Few,
+  most: Few,
+  pattern: Pattern,
+  holes: List<(Few, Few)>,
+) {
+  taken = holes.map(((column, row)) => Cell { column: i32(column - 1), row: i32(row - 1) })
+  grid = Grid { columns, rows }
+  proposed = snake.routes(grid, pattern, most, taken)
+  wiring = Wiring(grid, Budget { per_tile: 1, per_chain: most }, proposed)
+  expect proposed.all(chain => wiring.chains.has(chain))
+  expect grid.cells().all(cell => taken.has(cell) != proposed.flatten().has(cell))
+}
+
+test "a new chain takes its tiles from an older one, which is cut there" {
+  var routing = Routing {}
+  routing.draw(route("1A 2A 3A"))
+  routing.draw(route("2B 2A"))
+  expect wired(routing, 3, 2, 6) == ["1A", "1B", "2B 2A", "3A", "3B"]
+  routing.release(route("1A 3A"))
+  expect labels(routing.drawn) == ["2B 2A"]
+}
+
+test "drawn chains stay on their tiles as the wall changes" {
+  var routing = Routing { drawn: [route("1A 2A 2B"), route("1B")] }
+  routing.follow(Grid { columns: 3, rows: 2 }, 1)
+  expect labels(routing.drawn) == ["2A 3A 3B", "2B"]
+  routing.follow(Grid { columns: 1, rows: 2 }, -2)
+  expect labels(routing.drawn) == ["1A 1B"]
+}
+
+fn led(stops: Str, most_tiles: Int) -> List<Text> {
+  cells = route(stops)
+  var chain = cells[..1].list()
+  for cell in cells { lead(edit chain, cell, most_tiles) }
+  labels([chain])
+}
+
+test "leading a chain fills in skipped tiles, unwinds, and stops when it's full or blocked" {
+  expect led("1A 1C 3C", 9) == ["1A 1B 1C 2C 3C"]
+  expect led("1A 1C 3C 1B", 9) == ["1A 1B"]
+  expect led("1A 9A", 3) == ["1A 2A 3A"]
+  expect led("2A 2C 3C 3B 1B", 9) == ["2A 2B 2C 3C 3B"]
+}
