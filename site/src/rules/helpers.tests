@@ -1,3 +1,4 @@
+import ./geometry { Point }
 import ./grid { Cell }
 import ./wiring { Chain }
 
@@ -14,4 +15,14 @@ pub fn route(labels: Str) -> Chain {
 
 pub fn labels(chains: [Chain]) -> List<Text> {
   chains.map(chain => chain.map(cell => cell.label()).join(" "))
+}
+
+pub fn at(x: F64, y: F64) -> Point { Point { x, y } }
+
+// Points to the nearest millimeter, as in "0.500,8.000 1.000,8.000".
+pub fn places(points: [Point]) -> Text {
+  points
+    .map(point => "{point.x.to_fixed(3)},{point.y.to_fixed(3)}")
+    .join(" ")
+    .replace("-0.000", "0.000")
 }
