@@ -1,0 +1,122 @@
+// Everything that someone decides about a wall. The rest of the page is worked out from this.
+import json { Json }
+import ./brackets { Angle, Brackets, Kit, degrees }
+import ./clearance { Areas, Problem }
+import ./equipment { Equipment, Service, Specs }
+import ./footprint { Footprint, Pose }
+import ./grid { Grid }
+import ./routing { Routing }
+import ./stage { Name, Obstacle, Stage }
+import ./supports { Rigging }
+import ./wall { Columns, End, Rows, Wall }
+import ./wiring { Wiring }
+
+pub data Design {
+  name: Name,
+  wall: Wall,
+  pose: Pose,
+  stage: Stage = Stage {},
+  equipment: Equipment = Specs {},
+  rigging: Rigging = Rigging {},
+  data_routing: Routing = Routing {},
+  power_routing: Routing = Routing {},
+}
+
+pub Design is Json { is_saved = true }
+
+// What a first visit shows.
+pub fn Design.example() -> Design {
+  wing = List.filled(5, Angle(2.5))
+  Design {
+    name: "Desert drive",
+    wall: Wall(Kit.click_lock.brackets(), wing + List.filled(23, Angle(5)) + wing, 8),
+    pose: Pose { y: 11.5 },
+    stage: Stage {
+      obstacles: [
+        Obstacle { name: "Pillar 1", x: -8.5, y: 12 },
+        Obstacle { name: "Pillar 2", x: 8.5, y: 12 },
+      ],
+    },
+  }
+}
+
+pub fn Design.grid(self) -> Grid { Grid { columns: @wall.columns(), rows: @wall.rows } }
+
+// The wall's length along its face, and its height, in meters.
+pub fn Design.length(self) -> F64 { F64(@wall.columns() * @equipment.tile.width_mm) / 1000.0 }
+pub fn Design.height(self) -> F64 { F64(@wall.rows * @equipment.tile.height_mm) / 1000.0 }
+
+pub fn Design.footprint(self) -> Footprint { @footprint_at(@pose) }
+
+fn Design.footprint_at(self, pose: Pose) -> Footprint {
+  Footprint(@wall.joints.map(angle => degrees(angle)), @equipment.tile.width(), pose)
+}
+
+pub fn Design.areas(self) -> Areas { clearance.areas(@footprint(), @rigging) }
+
+pub fn Design.problems(self) -> List<Problem> {
+  clearance.problems(@areas(), @height(), @rigging, @stage)
+}
+
+pub fn Design.routing(self, service: Service) -> edit Routing {
+  if service == :data { @data_routing } else { @power_routing }
+}
+
+pub fn Design.wiring(self, service: Service) -> Wiring {
+  spec tile = @equipment.tile
+  claim result.grid.columns == @wall.joints.size + 1 and result.grid.rows == @wall.rows
+
+  // No port is sent more pixels than it can drive, and no breaker is loaded past its safe share.
+  claim every chain in result.chains {
+    match service {
+      :data => chain.size * tile.pixels_wide * tile.pixels_high <= @equipment.port_pixels
+      :power => chain.size * tile.watts * 100
+        <= @equipment.volts * @equipment.amps * @equipment.load_percent
+    }
+  }
+
+  @routing(service).wire(@grid(), service.budget(@equipment))
+}
+
+// The columns that are already standing don't move, here or in `remove_column`.
+pub fn Design.add_column(edit self, end: End) {
+  before = @footprint()
+  if not @wall.add_column(end) { return }
+  added_at_left = if end == :left { 1 } else { 0 }
+  @pose = @footprint_at(Pose {}).pose_onto(added_at_left, before, 0)
+  @keep_drawn_chains(i32(added_at_left))
+}
+
+pub fn Design.remove_column(edit self, end: End) {
+  before = @footprint()
+  if not @wall.remove_column(end) { return }
+  removed_at_left = if end == :left { 1 } else { 0 }
+  @pose = @footprint_at(Pose {}).pose_onto(0, before, removed_at_left)
+  @keep_drawn_chains(i32(-removed_at_left))
+}
+
+// Grows or shrinks the wall at each end in turn, so that going back undoes it.
+pub fn Design.set_columns(edit self, columns: Columns) {
+  while @wall.columns() < columns {
+    @add_column(if @wall.columns() % 2 == 0 { :right } else { :left })
+  }
+
+  while @wall.columns() > columns {
+    @remove_column(if @wall.columns() % 2 == 0 { :left } else { :right })
+  }
+}
+
+pub fn Design.set_rows(edit self, rows: Rows) {
+  @wall.rows = rows
+  @keep_drawn_chains(0)
+}
+
+pub fn Design.set_brackets(edit self, brackets: Brackets) {
+  @wall = Wall(brackets, @wall.joints, @wall.rows)
+}
+
+fn Design.keep_drawn_chains(edit self, added_at_left: i32) {
+  grid = @grid()
+  @data_routing.follow(grid, added_at_left)
+  @power_routing.follow(grid, added_at_left)
+}

@@ -1,0 +1,38 @@
+import ./helpers { labels, places, route }
+
+test "the example passes its checks" { expect Design.example().problems() == [] }
+
+test "adding or removing a column leaves the others where they stood" (end: End) {
+  var design = Design { ..Design.example(), pose: Pose { x: 1.25, y: 9.0, heading: 20.0 } }
+  before = design.footprint().corners
+  design.add_column(end)
+  after = design.footprint().corners
+  expect places(if end == :left { after[1..] } else { after[..35] }) == places(before)
+  design.remove_column(end)
+  expect places(design.footprint().corners) == places(before)
+}
+
+test "a typed number of columns is shared between the ends" {
+  var design = Design.example()
+  design.set_columns(24)
+  expect design.wall.joints == List.filled(23, Angle(5))
+  expect places([design.pose.point()]) == "0.000,11.500"
+}
+
+test "drawn chains stay on their tiles, and lose those that are taken away" {
+  var design = Design.example()
+  design.data_routing.draw(route("1G 1H 2H"))
+  design.power_routing.draw(route("2A 1A"))
+  design.add_column(:left)
+  design.set_rows(7)
+  expect labels(design.data_routing.drawn) == ["2G"]
+  design.remove_column(:left)
+  design.remove_column(:left)
+  expect design.data_routing.drawn == [] and labels(design.power_routing.drawn) == ["1A"]
+}
+
+test "a design reads back as it was saved, unless a port couldn't drive one tile" {
+  saved = json.encode(Design.example())
+  expect json.try_decode<Design>(saved) == Design.example()
+  expect json.try_decode<Design>(saved.replace("650000", "2000")) is none
+}
