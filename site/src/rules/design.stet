@@ -29,12 +29,13 @@ pub fn Design.example() -> Design {
   wing = List.filled(5, Angle(2.5))
   Design {
     name: "Desert drive",
-    wall: Wall(Kit.click_lock.brackets(), wing + List.filled(23, Angle(5)) + wing, 8),
-    pose: Pose { y: 11.5 },
+    wall: Wall(Kit.click_lock.brackets(), wing + List.filled(24, Angle(5)) + wing, 8),
+    pose: Pose { y: 10.0 },
     stage: Stage {
+      depth: 13,
       obstacles: [
-        Obstacle { name: "Pillar 1", x: -8.5, y: 12 },
-        Obstacle { name: "Pillar 2", x: 8.5, y: 12 },
+        Obstacle { name: "Pillar 1", x: -8.5, y: 10.5 },
+        Obstacle { name: "Pillar 2", x: 8.5, y: 10.5 },
       ],
     },
   }

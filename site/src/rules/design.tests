@@ -7,16 +7,16 @@ test "adding or removing a column leaves the others where they stood" (end: End)
   before = design.footprint().corners
   design.add_column(end)
   after = design.footprint().corners
-  expect places(if end == :left { after[1..] } else { after[..35] }) == places(before)
+  expect places(if end == :left { after[1..] } else { after[..36] }) == places(before)
   design.remove_column(end)
   expect places(design.footprint().corners) == places(before)
 }
 
 test "a typed number of columns is shared between the ends" {
   var design = Design.example()
-  design.set_columns(24)
-  expect design.wall.joints == List.filled(23, Angle(5))
-  expect places([design.pose.point()]) == "0.000,11.500"
+  design.set_columns(25)
+  expect design.wall.joints == List.filled(24, Angle(5))
+  expect places([design.pose.point()]) == "0.000,10.000"
 }
 
 test "drawn chains stay on their tiles, and lose those that are taken away" {

@@ -1,0 +1,37 @@
+// Converts between meters on the stage and the units of the plan's drawing.
+import extra/gestures { Placement }
+import ../rules/geometry { Point }
+import ../rules/stage { Stage, meters }
+
+pub const view_width = 1000.0
+pub const view_height = 620.0
+
+const margin = 34.0
+
+// `origin` is where the middle of the stage's front edge is drawn, and `scale` is a meter's length.
+pub data Lens { origin: Point, scale: F64 }
+
+// Fits the whole stage in the drawing, and then pans and zooms it by `place`.
+pub fn Lens.new(stage: Stage, place: Placement = Placement {}) -> Lens {
+  (width, depth) = (meters(stage.width), meters(stage.depth))
+  fit = min((view_width - 2.0 * margin) / width, (view_height - 2.0 * margin) / depth)
+  origin = Point { x: view_width, y: view_height + depth * fit } * 0.5
+  Lens { origin: origin * place.scale + Point { x: place.x, y: place.y }, scale: fit * place.scale }
+}
+
+pub fn Lens.to_view(self, point: Point) -> Point {
+  @origin + Point { x: point.x, y: -point.y } * @scale
+}
+
+pub fn Lens.to_stage(self, point: Point) -> Point {
+  Point { x: point.x - @origin.x, y: @origin.y - point.y } * (1.0 / @scale)
+}
+
+// The `points` of a polygon or a polyline.
+pub fn Lens.points(self, points: [Point]) -> Text {
+  drawn = points.map(point => @to_view(point))
+  drawn.map(point => "{point.x.to_fixed(1)},{point.y.to_fixed(1)}").join(" ")
+}
+
+// The `transform` that puts a drawing's origin on this point.
+pub fn Lens.move_to(self, point: Point) -> Text { "translate({@points([point])})" }

@@ -1,0 +1,57 @@
+/* The header, the summary, and the two columns that every tab has. */
+
+.app {
+  display: flex;
+  flex-direction: column;
+  min-height: 100dvh;
+}
+
+.top {
+  display: flex;
+  flex-wrap: wrap;
+  align-items: center;
+  gap: 0.25rem 1.5rem;
+  padding: 0.4rem 1rem;
+  border-bottom: 1px solid var(--border);
+}
+
+.top h1 {
+  display: flex;
+  align-items: center;
+  gap: 0.5rem;
+  margin: 0;
+  font-size: 1rem;
+  white-space: nowrap;
+}
+
+.top h1 svg { color: var(--primary-text) }
+
+.summary {
+  display: flex;
+  flex: none;
+  gap: 2rem;
+  margin: 0;
+  padding: 0.45rem 1rem;
+  overflow-x: auto;
+  border-bottom: 1px solid var(--border);
+  white-space: nowrap;
+}
+
+.summary dt { color: var(--muted-foreground); font-size: 0.72rem }
+.summary dd { margin: 0; font-weight: 600; font-variant-numeric: tabular-nums }
+
+.workspace { display: grid; flex: 1; min-height: 0 }
+
+.board {
+  position: relative;
+  display: flex;
+  flex-direction: column;
+  min-width: 0;
+  min-height: 0;
+  background: var(--backdrop);
+}
+
+@media screen and (min-width: 861px) {
+  .app { height: 100dvh }
+  .workspace { grid-template: minmax(0, 1fr) / minmax(0, 1fr) 21.5rem }
+}
