@@ -1,5 +1,6 @@
 @import "stet/look";
 @import "./styles/frame.css";
+@import "./styles/panel.css";
 @import "./styles/plan.css";
 
 @palette { color: #f59e0b; gray: cool }

@@ -1,14 +1,58 @@
 // Plans a curved wall of display tiles, from its shape on the stage to its rental list.
 import icons { Icon }
-import ./plan/board { Board }
+import widgets/shortcuts { Command }
+import widgets/toasts
+import widgets/tooltips
+import ./plan/plan { PlanTab }
+import ./project
 import ./summary { Summary }
 
+type Shortcut = undo | redo
+
+const commands = [
+  Command { id: Shortcut.undo, label: "Undo", keys: "mod+z" },
+  Command { id: Shortcut.redo, label: "Redo", keys: "mod+shift+z" },
+]
+
+fn run(shortcut: Shortcut) {
+  match shortcut {
+    :undo => project.undo_step()
+    :redo => project.redo_step()
+  }
+}
+
 view Page() {
-  <div class="app dark">
+  var listener = shortcuts.Listener()
+
+  <div class="app dark" on.keydown={if @listener.press(event, commands) is some(id) { run(id) }}>
     <header class="top">
       <h1><Icon name={icons.clapperboard}/>"Curved Video Wall Builder"</h1>
+      <div class="row end"><HistoryButtons/></div>
     </header>
     <Summary/>
-    <main class="workspace"><section class="board"><Board/></section></main>
+    <main class="workspace"><PlanTab/></main>
+    <toasts.ToastList/>
+    <tooltips.Tooltips/>
   </div>
+}
+
+view HistoryButtons() {
+  <button
+    class="ghost icon"
+    aria-label="Undo"
+    data-tip="Undo"
+    disabled={not project.can_undo}
+    on.click={run(:undo)}
+  >
+    <Icon name={icons.undo_2}/>
+  </button>
+  <button
+    class="ghost icon"
+    aria-label="Redo"
+    data-tip="Redo"
+    disabled={not project.can_redo}
+    on.click={run(:redo)}
+  >
+    <Icon name={icons.redo_2}/>
+  </button>
 }

@@ -1,4 +1,5 @@
 import test_tabs { css, open_tab }
+import ./pages { enter, figure, problems, unfold }
 
 with test_tabs
 
@@ -9,4 +10,85 @@ test "a first visit shows an example wall and its figures" {
   ]
   expect tab.count(css(".area-tiles polygon")) == 35
   expect tab.count(css(".area-supports polygon")) == 18
+}
+
+test "a change is saved, and can be undone and redone" {
+  tab = open_tab("/")
+  expect tab.is_disabled("Undo") and tab.is_disabled("Redo")
+  enter(tab, "Columns", "21")
+  enter(tab, "Rows", "6")
+  tab.click("Undo")
+  expect figure(tab, "Tiles") == "21 × 8 = 168" and tab.value("Rows") == "8"
+  tab.press("ctrl+z")
+  expect figure(tab, "Tiles") == "35 × 8 = 280"
+  tab.press("ctrl+shift+z")
+  tab.click("Redo")
+  tab.reload()
+  expect figure(tab, "Wall") == "10.50 × 3.00 m"
+}
+
+test "another tab's change shows here, and can't be undone from here" {
+  (tab, other) = (open_tab("/"), open_tab("/"))
+  enter(tab, "Rows", "6")
+  enter(other, "Columns", "20")
+  expect figure(tab, "Tiles") == "20 × 6 = 120" and tab.is_disabled("Undo")
+}
+
+test "a number that's out of range changes nothing" {
+  tab = open_tab("/")
+  enter(tab, "Columns", each("0", "121", "2.5", "many", ""))
+  tab.focus("Rows")
+  expect figure(tab, "Tiles") == "35 × 8 = 280" and tab.value("Columns") == "35"
+  expect tab.is_disabled("Undo")
+}
+
+test "other tiles change the figures" {
+  tab = open_tab("/")
+  unfold(tab, "Tiles")
+  tab.type("Tile model", "Tall 2.6 mm")
+  enter(tab, "Rows", "3")
+  expect figure(tab, "Wall") == "17.50 × 3.00 m" and figure(tab, "Pixels") == "6,720 × 1,152"
+  enter(tab, "Weight kg", "10.1")
+  enter(tab, "Peak draw W", "101")
+  expect figure(tab, "Tile weight") == "1,061 kg" and figure(tab, "Peak power") == "10.7 kW"
+  expect tab.value("Tile model") == ""
+}
+
+test "a tile that no port could drive is refused" {
+  tab = open_tab("/")
+  unfold(tab, "Tiles")
+  enter(tab, "Pixels across", "1000")
+  enter(tab, "Pixels down", "1000")
+  expect tab.is_visible("One tile has 1,000,000 pixels, and a port would drive only 650,000.")
+  expect tab.value("Pixels down") == "176"
+}
+
+test "new brackets move the joints that they can't hold, and say so" {
+  tab = open_tab("/")
+  unfold(tab, "Brackets")
+  tab.type("Bracket kit", "Fixed plates, 5° steps")
+  expect tab.is_visible("10 joints moved to suit these brackets.")
+    and figure(tab, "Bend") == "145.0°"
+  enter(tab, "Angles they offer", "0, two")
+  expect tab.is_visible("List up to 31 angles from −45 to 45, such as 0, 2.5, 5.")
+  expect tab.value("Angles they offer") == "0, 5, 10, 15"
+  enter(tab, "Angles they offer", "1")
+  expect figure(tab, "Bend") == "34.0°"
+}
+
+test "a failed check says where, and marks those columns" {
+  tab = open_tab("/")
+  expect problems(tab) == [] and tab.count(css(".faulty")) == 0
+
+  // The middle column's walkway ends 1 cm past the back edge, at the corners that its neighbors
+  // share.
+  enter(tab, "Middle back m", "10.96")
+  expect problems(tab) == ["The stage ends too soon at columns 17–19."]
+  expect tab.count(css(".area-service .faulty")) == 3 and tab.count(css(".faulty")) == 3
+  unfold(tab, "Supports")
+  enter(tab, "Walkway behind m", "0.7")
+  enter(tab, "Foot depth m", "0.9")
+  expect problems(tab) == ["A wall this tall needs feet at least 1.00 m deep."]
+  enter(tab, "At least every columns", "4")
+  expect tab.count(css(".area-supports polygon")) == 10
 }

@@ -1,11 +1,53 @@
-// The design that's open, which is saved in the browser.
+// The design that's open. It's saved in the browser, and every change to it can be undone.
 import storage
+import extra/undo
+import widgets/toasts
 import ./rules/clearance
 import ./rules/design { Design }
+import ./rules/equipment { Equipment, Specs }
 
-live store = storage.slot("design", Design.example())
+var history = undo.History<Design>.new(max_steps: 200)
+
+live store = storage.slot("design", Design.example(), on.outside_change: forget_history())
 
 pub live current = @store.value
 pub live footprint = @current.footprint()
 pub live areas = clearance.areas(@footprint, @current.rigging)
 pub live problems = clearance.problems(@areas, @current.height(), @current.rigging, @current.stage)
+
+pub live can_undo = @history.can_undo()
+pub live can_redo = @history.can_redo()
+
+// Undoing past another tab's change would erase it.
+fn forget_history() { @history.clear() }
+
+// Makes one step that can be undone, unless nothing would change.
+pub fn replace_with(next: Design) {
+  if next == @store.value { return }
+  @history.record(@store.value)
+  @store.set(next)
+}
+
+pub fn change(make_change: fn(edit Design)) {
+  var next = copy @store.value
+  make_change(edit next)
+  replace_with(next)
+}
+
+// Refuses, and says why, if a port or a circuit could then no longer feed even one tile.
+pub fn change_equipment(make_change: fn(edit Specs)) {
+  var specs: Specs = @store.value.equipment
+  make_change(edit specs)
+  equipment = Equipment.of(specs) else return toasts.show(specs.shortfall(), kind: :error)
+  change(it => it.equipment = equipment)
+}
+
+pub fn undo_step() {
+  var next = copy @store.value
+  if @history.undo(edit next) { @store.set(next) }
+}
+
+pub fn redo_step() {
+  var next = copy @store.value
+  if @history.redo(edit next) { @store.set(next) }
+}
