@@ -2,6 +2,7 @@
 @import "./styles/frame.css";
 @import "./styles/panel.css";
 @import "./styles/plan.css";
+@import "./styles/joints.css";
 
 @palette { color: #f59e0b; gray: cool }
 

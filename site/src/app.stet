@@ -7,24 +7,32 @@ import ./plan/plan { PlanTab }
 import ./project
 import ./summary { Summary }
 
-type Shortcut = undo | redo
+type Shortcut = undo | redo | abandon_drag
 
-const commands = [
+const history_commands: List<Command<Shortcut>> = [
   Command { id: Shortcut.undo, label: "Undo", keys: "mod+z" },
   Command { id: Shortcut.redo, label: "Redo", keys: "mod+shift+z" },
 ]
+
+live commands = if project.is_mid_gesture {
+  history_commands
+    + [Command { id: Shortcut.abandon_drag, label: "Abandon the drag", keys: "escape" }]
+} else {
+  history_commands
+}
 
 fn run(shortcut: Shortcut) {
   match shortcut {
     :undo => project.undo_step()
     :redo => project.redo_step()
+    :abandon_drag => project.end_gesture(false)
   }
 }
 
 view Page() {
   var listener = shortcuts.Listener()
 
-  <div class="app dark" on.keydown={if @listener.press(event, commands) is some(id) { run(id) }}>
+  <div class="app dark" on.keydown={if @listener.press(event, @commands) is some(id) { run(id) }}>
     <header class="top">
       <h1><Icon name={icons.clapperboard}/>"Curved Video Wall Builder"</h1>
       <div class="row end"><HistoryButtons/></div>

@@ -1,5 +1,36 @@
 // Helpers for the page tests.
-import test_tabs { BrowserTab, css }
+import json
+import test_tabs { BrowserTab, css, open_tab }
+import ./rules/brackets { Kit }
+import ./rules/design { Design }
+import ./rules/footprint { Pose }
+import ./rules/wall { Wall }
+
+// Five flat columns of three tiles, from 1.25 m left of the center line to 1.25 m right, 8 m back.
+pub fn small_wall() -> Design {
+  Design {
+    name: "Small",
+    wall: Wall(Kit.click_lock.brackets(), [0, 0, 0, 0], 3),
+    pose: Pose { y: 8.0 },
+  }
+}
+
+pub fn open_design(saved: Design) -> BrowserTab {
+  tab = open_tab("/")
+  tab.store(:local, "design", json.encode(saved))
+  tab
+}
+
+pub fn open_small_wall() -> BrowserTab { open_design(small_wall()) }
+
+// Every joint's angle, as the chart shows them.
+pub fn angles(tab: BrowserTab) -> Text {
+  shown = List.filled_by(
+    tab.count(css(".slot")),
+    i => tab.attribute(css(".slot:nth-of-type({i + 1})"), "data-angle"),
+  )
+  shown.map(angle => angle else "?").join(" ")
+}
 
 // One of the figures above the tabs.
 pub fn figure(tab: BrowserTab, label: Str) -> Text {

@@ -8,9 +8,13 @@ import ./rules/equipment { Equipment, Specs }
 
 var history = undo.History<Design>.new(max_steps: 200)
 
+// The design as a drag has it so far. It's shown, but isn't saved until the drag ends.
+var draft: Design? = none
+
 live store = storage.slot("design", Design.example(), on.outside_change: forget_history())
 
-pub live current = @store.value
+pub live current = @draft else @store.value
+pub live is_mid_gesture = @draft is not none
 pub live footprint = @current.footprint()
 pub live areas = clearance.areas(@footprint, @current.rigging)
 pub live problems = clearance.problems(@areas, @current.height(), @current.rigging, @current.stage)
@@ -19,10 +23,14 @@ pub live can_undo = @history.can_undo()
 pub live can_redo = @history.can_redo()
 
 // Undoing past another tab's change would erase it.
-fn forget_history() { @history.clear() }
+fn forget_history() {
+  @history.clear()
+  @draft = none
+}
 
 // Makes one step that can be undone, unless nothing would change.
 pub fn replace_with(next: Design) {
+  @draft = none
   if next == @store.value { return }
   @history.record(@store.value)
   @store.set(next)
@@ -42,12 +50,32 @@ pub fn change_equipment(make_change: fn(edit Specs)) {
   change(it => it.equipment = equipment)
 }
 
+// Returns false if another pointer is already dragging something.
+pub fn begin_gesture() -> Bool {
+  if @draft is not none { return false }
+  @draft = @store.value
+  true
+}
+
+// Does nothing if the gesture has been interrupted.
+pub fn preview(make_change: fn(edit Design)) {
+  if edit @draft is some(dragged) { make_change(edit dragged) }
+}
+
+pub fn end_gesture(keeps: Bool) {
+  dragged = replace(edit @draft, none) else return
+  if keeps { replace_with(dragged) }
+}
+
+// In the middle of a drag, Undo takes back just that drag.
 pub fn undo_step() {
+  if @is_mid_gesture { return end_gesture(false) }
   var next = copy @store.value
   if @history.undo(edit next) { @store.set(next) }
 }
 
 pub fn redo_step() {
+  if @is_mid_gesture { return }
   var next = copy @store.value
   if @history.redo(edit next) { @store.set(next) }
 }

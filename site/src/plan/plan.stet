@@ -1,10 +1,11 @@
 // The tab where the wall is shaped and placed.
 import ./board { Board }
 import ./checks { Checks }
+import ./joints { Joints }
 import ./settings { BracketSettings, SupportSettings, TileSettings, WallSettings }
 
 pub view PlanTab() {
-  <section class="board"><Board/></section>
+  <section class="board"><Board/><Joints/></section>
   <aside class="panel">
     <Checks/>
     <WallSettings/>
