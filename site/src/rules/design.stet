@@ -4,11 +4,12 @@ import ./brackets { Angle, Brackets, Kit, degrees }
 import ./clearance { Areas, Problem }
 import ./equipment { Equipment, Service, Specs }
 import ./footprint { Footprint, Pose }
+import ./geometry { Point }
 import ./grid { Grid }
 import ./routing { Routing }
 import ./stage { Name, Obstacle, Stage }
 import ./supports { Rigging }
-import ./wall { Columns, End, Rows, Wall }
+import ./wall { Columns, End, Rows, Wall, max_columns }
 import ./wiring { Wiring }
 
 pub data Design {
@@ -79,10 +80,15 @@ pub fn Design.wiring(self, service: Service) -> Wiring {
   @routing(service).wire(@grid(), service.budget(@equipment))
 }
 
-// The columns that are already standing don't move, here or in `remove_column`.
-pub fn Design.add_column(edit self, end: End) {
+// The columns that are already standing don't move, here or in `remove_column`. Without an `angle`,
+// the new one carries on the curve.
+pub fn Design.add_column(edit self, end: End, angle: Angle? = none) {
   before = @footprint()
   if not @wall.add_column(end) { return }
+  if angle is some(bend) {
+    @wall.bend(if end == :left { 0 } else { @wall.joints.size - 1 }, bend)
+  }
+
   added_at_left = if end == :left { 1 } else { 0 }
   @pose = @footprint_at(Pose {}).pose_onto(added_at_left, before, 0)
   @keep_drawn_chains(i32(added_at_left))
@@ -94,6 +100,29 @@ pub fn Design.remove_column(edit self, end: End) {
   removed_at_left = if end == :left { 1 } else { 0 }
   @pose = @footprint_at(Pose {}).pose_onto(0, before, removed_at_left)
   @keep_drawn_chains(i32(-removed_at_left))
+}
+
+// Takes columns away or sets new ones down, to bring one end of the wall to a point.
+pub fn Design.reach(edit self, end: End, target: Point) {
+  width = @equipment.tile.width()
+  while @wall.columns() > 1 {
+    (corner, outward) = @footprint().tip(end)
+    if target.distance(corner - outward * width) >= target.distance(corner) { break }
+    @remove_column(end)
+  }
+
+  while @wall.columns() < max_columns {
+    (corner, outward) = @footprint().tip(end)
+    offset = target - corner
+    if offset.dot(outward) < width / 2.0 { break }
+
+    // This is the bend of an arc that leaves the end smoothly and passes through the target.
+    to_left = (2.0 * width * outward.cross(offset) / offset.dot(offset)).to_degrees()
+    @add_column(
+      end,
+      angle: @wall.brackets.nearest_to_degrees(if end == :left { to_left } else { -to_left }),
+    )
+  }
 }
 
 // Grows or shrinks the wall at each end in turn, so that going back undoes it.

@@ -1,4 +1,4 @@
-import ./helpers { labels, places, route }
+import ./helpers { at, labels, places, route }
 
 test "the example passes its checks" { expect Design.example().problems() == [] }
 
@@ -35,4 +35,14 @@ test "a design reads back as it was saved, unless a port couldn't drive one tile
   saved = json.encode(Design.example())
   expect json.try_decode<Design>(saved) == Design.example()
   expect json.try_decode<Design>(saved.replace("650000", "2000")) is none
+}
+
+test "an end reaches toward a point along an arc, and draws back to one on the wall" (end: End) {
+  var design = Design { ..Design.example(), wall: Wall(Kit.click_lock.brackets(), [0], 4) }
+  side = if end == :left { -1.0 } else { 1.0 }
+  design.reach(end, at(side * 5.5, 7.0))
+  expect design.footprint().tip(end).0.distance(at(side * 5.5, 7.0)) < 0.3
+  expect design.wall.joints.all(angle => angle >= 0)
+  design.reach(end, at(side * 0.6, 10.0))
+  expect places(design.footprint().corners) == "-0.500,10.000 0.000,10.000 0.500,10.000"
 }

@@ -1,6 +1,7 @@
 // Where a wall stands on the floor.
 import json { Json }
 import ./geometry { Point, Quad, toward }
+import ./wall { End }
 
 const furthest = 500.0
 
@@ -52,6 +53,14 @@ pub fn Footprint.columns(self) -> Int { @headings.size }
 
 pub fn Footprint.center(self, column: Int) -> Point {
   @corners[column].mix(@corners[column + 1], 0.5)
+}
+
+// The corner at one end, and the way that the wall is pointing as it ends there.
+pub fn Footprint.tip(self, end: End) -> (Point, Point) {
+  match end {
+    :left => (@corners[0], toward(@headings[0]) * -1.0)
+    :right => (@corners[@columns()], toward(@headings[@columns() - 1]))
+  }
 }
 
 // The distance straight across from one end to the other.
