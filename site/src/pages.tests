@@ -46,3 +46,21 @@ pub fn enter(tab: BrowserTab, field: Str, text: Str) {
 pub fn unfold(tab: BrowserTab, title: Str) { tab.click(css("summary h2", text: title)) }
 
 pub fn problems(tab: BrowserTab) -> List<Text> { tab.texts(css(".checks small")) }
+
+// Points at a place on the default stage, which is 22 by 15 m.
+pub fn point_at_stage(tab: BrowserTab, x: F64, y: F64) {
+  (plan, floor) = (tab.bounding_box(css(".plan-frame")), tab.bounding_box(css(".floor .grid")))
+  (left, top) = (floor.x - plan.x, floor.y - plan.y)
+  tab.point_at(
+    css(".plan-frame"),
+    left + floor.width * (x + 11.0) / 22.0,
+    top + floor.height * (15.0 - y) / 15.0,
+  )
+}
+
+pub fn drag_on_stage(tab: BrowserTab, path: [(F64, F64)]) {
+  point_at_stage(tab, path[0].0, path[0].1)
+  tab.pointer_down()
+  for (x, y) in path[1..] { point_at_stage(tab, x, y) }
+  tab.pointer_up()
+}

@@ -1,6 +1,17 @@
 /* The stage plan. */
 
-.plan { display: block; flex: 1; width: 100%; min-height: 0; user-select: none }
+.plan-frame { position: relative; flex: 1; min-height: 20rem }
+
+.plan {
+  position: absolute;
+  width: 100%;
+  height: 100%;
+  outline-offset: -2px;
+  touch-action: none;
+  user-select: none;
+}
+
+.plan:focus:not(:focus-visible) { outline: none }
 
 /* Labels and handles are enlarged where the drawing is small, and reduced where it's large. */
 .plan .pin { scale: var(--pin, 1) }
@@ -22,3 +33,20 @@
 .area-service polygon.faulty { fill-opacity: 0.28; stroke: none }
 
 .obstacle polygon { fill: var(--outline); stroke: var(--steel); stroke-width: 1.5 }
+
+.movable { cursor: move }
+.stem { stroke: var(--outline); stroke-dasharray: 2 3 }
+.knob { cursor: grab }
+.knob circle { fill: var(--backdrop); stroke: var(--tape); stroke-width: 1.5 }
+.knob path { fill: none; stroke: var(--tape); stroke-width: 1.7; stroke-linecap: round }
+.knob:hover circle { fill: var(--tape) }
+.knob:hover path { stroke: var(--backdrop) }
+
+.joint { cursor: pointer }
+.joint .reach { fill: transparent }
+.joint .dot { fill: var(--backdrop); stroke: var(--light); stroke-width: 1.5 }
+.joint text { fill: var(--foreground); font-weight: 600; opacity: 0 }
+.joint:is(:hover, .selected) text { opacity: 1 }
+.joint:is(:hover, .selected) .dot { scale: 1.5 }
+.joint.selected .dot { fill: var(--tape); stroke: var(--backdrop) }
+.joint.selected text { fill: var(--tape) }

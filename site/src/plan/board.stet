@@ -1,31 +1,46 @@
 // The stage plan, seen from above.
+import extra/zoomable/buttons
 import ../project
+import ./dragging { aim }
 import ./drawing { Caption, ColumnNumbers, Floor, WallShape }
-import ./lens { Lens, view_height, view_width }
+import ./handles { WallHandles }
+import ./joints
+import ./lens { view_height, view_width }
+import ./viewport
 
 pub view Board() {
-  live lens = Lens(project.current.stage)
-
-  <svg
-    id="plan"
-    class="plan"
-    viewBox="0 0 {view_width} {view_height}"
-    role="img"
-    aria-label="Stage plan"
-  >
-    <Floor stage={project.current.stage} lens={@lens}/>
-    <WallShape lens={@lens}/>
-    <ColumnNumbers lens={@lens}/>
-    for i, obstacle in project.current.stage.obstacles key i {
-      <g class="obstacle">
-        <polygon points={@lens.points(obstacle.shape().corners)}/>
-        <Caption
-          at={@lens.move_to(obstacle.shape().corners[2].mix(obstacle.shape().corners[3], 0.5))}
-          dy={-6.0}
-        >
-          {obstacle.name}
-        </Caption>
-      </g>
-    }
-  </svg>
+  <div class="plan-frame">
+    <svg
+      class="plan"
+      viewBox="0 0 {view_width} {view_height}"
+      tabindex="0"
+      role="img"
+      aria-label="Stage plan"
+      on.keydown={joints.press_key(event)}
+      on.pointerdown={dragging.press(event)}
+      on.pointermove={dragging.move(event)}
+      on.pointerup={dragging.lift(event, true)}
+      on.pointercancel={dragging.lift(event, false)}
+      on.wheel={viewport.wheel(event)}
+    >
+      <Floor stage={project.current.stage} lens={viewport.shown}/>
+      <g class="movable" on.pointerdown={aim(:wall)}><WallShape lens={viewport.shown}/></g>
+      <ColumnNumbers lens={viewport.shown}/>
+      for i, obstacle in project.current.stage.obstacles key i {
+        corners = obstacle.shape().corners
+        <g class="obstacle">
+          <polygon points={viewport.shown.points(corners)}/>
+          <Caption at={viewport.shown.move_to(corners[2].mix(corners[3], 0.5))} dy={-6.0}>
+            {obstacle.name}
+          </Caption>
+        </g>
+      }
+      <WallHandles/>
+    </svg>
+    <buttons.Buttons
+      can_zoom_in={viewport.can_zoom_in}
+      can_zoom_out={true}
+      on.zoom={viewport.zoom(value)}
+    />
+  </div>
 }

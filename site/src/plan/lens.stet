@@ -35,3 +35,11 @@ pub fn Lens.points(self, points: [Point]) -> Text {
 
 // The `transform` that puts a drawing's origin on this point.
 pub fn Lens.move_to(self, point: Point) -> Text { "translate({@points([point])})" }
+
+// Converts a pointer's pixels to the drawing's units. The browser centers the drawing in its
+// element, as large as will fit.
+pub fn to_drawing(pixel: Point, event: PointerEvent) -> Point {
+  units_per_pixel = max(view_width / event.width, view_height / event.height)
+  from_center = pixel - Point { x: event.width, y: event.height } * 0.5
+  Point { x: view_width, y: view_height } * 0.5 + from_center * units_per_pixel
+}

@@ -1,0 +1,86 @@
+// What the pointer does on the plan. It drags a handle if it's pressed on one, and otherwise pans
+// and zooms.
+import extra/gestures
+import ../project
+import ../rules/brackets { degrees }
+import ../rules/design { Design }
+import ../rules/footprint { Pose }
+import ../rules/geometry { Point, toward }
+import ../rules/wall { End }
+import ./joints
+import ./viewport { stage_point }
+
+// These are in the drawing's units.
+const tap_slack = 4.0
+const drag_per_degree = 6.0
+
+pub type Handle = wall | turn | end(End) | joint(Int)
+
+// Each move is worked out from the design as it was `before`, so a drag can retrace its steps.
+data Grab { handle: Handle, pointer: Int, start: Point, before: Design, has_moved: Bool = false }
+
+var aimed: Handle? = none
+var grab: Grab? = none
+var pointers = gestures.Pointers.new()
+
+// A handle calls this as it's pressed, just before the press bubbles up to the plan.
+pub fn aim(handle: Handle) { @aimed = handle }
+
+pub fn press(event: PointerEvent) {
+  target = replace(edit @aimed, none)
+  if project.is_mid_gesture or event.button > 1 { return }
+  if target is some(handle)
+      and event.button == 0
+      and @pointers.count() == 0
+      and project.begin_gesture() {
+    @grab = Grab { handle, pointer: event.id, start: stage_point(event), before: project.current }
+    if handle is :joint(joint) { joints.select(joint) }
+  } else {
+    @pointers.press(event)
+  }
+}
+
+pub fn move(event: PointerEvent) {
+  if @pointers.move(event) is some(motion) { return viewport.follow(motion, event) }
+  var held = copy @grab else return
+  if held.pointer != event.id or not project.is_mid_gesture { return }
+  to = stage_point(event)
+  if not held.has_moved and held.start.distance(to) * viewport.shown.scale < tap_slack { return }
+  held.has_moved = true
+  next = dragged(held, to)
+  project.preview(it => it = next)
+  @grab = held
+}
+
+pub fn lift(event: PointerEvent, keeps: Bool) {
+  @pointers.cancel(event)
+  if @grab?.pointer != event.id { return }
+  held = replace(edit @grab, none) else return
+  if not held.has_moved and held.handle is :end(end) { project.preview(it => it.add_column(end)) }
+  project.end_gesture(keeps)
+}
+
+fn dragged(held: Grab, to: Point) -> Design {
+  var next = held.before
+  (pose, shift) = (held.before.pose, to - held.start)
+  match held.handle {
+    :wall => next.pose = Pose.at(snapped(pose.point() + shift), pose.heading)
+    :turn => {
+      swing = (held.start - pose.point()).angle_to(to - pose.point()).to_degrees()
+      next.pose = Pose.at(pose.point(), (pose.heading + swing).round())
+    }
+    :end(end) => next.reach(end, held.before.footprint().tip(end).0 + shift)
+    :joint(joint) => {
+      // Pushing a joint toward the back of the wall makes it more concave.
+      push =
+        shift.dot(toward(held.before.footprint().headings[joint]).to_left()) * viewport.shown.scale
+      wanted = degrees(next.wall.joints[joint]) + push / drag_per_degree
+      next.wall.bend(joint, next.wall.brackets.nearest_to_degrees(wanted))
+    }
+  }
+
+  next
+}
+
+// Things land on a 10 cm grid.
+fn snapped(point: Point) -> Point { Point { x: point.x.round_to(1), y: point.y.round_to(1) } }

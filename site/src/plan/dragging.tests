@@ -1,0 +1,67 @@
+import test_tabs { BrowserTab, css }
+import ../pages { angles, drag_on_stage, figure, open_small_wall, point_at_stage }
+
+with test_tabs
+
+fn pose(tab: BrowserTab) -> List<Text> {
+  ["Middle across m", "Middle back m", "Turned °"].map(field => tab.value(field))
+}
+
+test "the wall is dragged by its supports, and lands on a 10 cm grid" {
+  tab = open_small_wall()
+  drag_on_stage(tab, [(0.0, 9.0), (1.0, 9.0), (3.02, 6.48)])
+  expect pose(tab) == ["3.00", "5.50", "0.00"]
+  tab.click("Undo")
+  expect pose(tab) == ["0.00", "8.00", "0.00"] and tab.is_disabled("Undo")
+}
+
+test "the knob in front turns the wall" {
+  tab = open_small_wall()
+  drag_on_stage(tab, [(0.0, 6.86), (6.0, 2.0)])
+  expect pose(tab) == ["0.00", "8.00", "45.00"]
+}
+
+test "a click selects a joint, and a drag bends it to an offered angle" {
+  tab = open_small_wall()
+  drag_on_stage(tab, [(-0.25, 8.0)])
+  expect tab.has_text(css(".joints h2"), "Joint 2") and tab.is_disabled("Undo")
+  drag_on_stage(tab, [(-0.75, 8.0), (-0.75, 8.85)])
+  expect angles(tab) == "5.0 0.0 0.0 0.0" and tab.texts(css(".joint.selected text")) == ["+5°"]
+  drag_on_stage(tab, [(0.75, 8.0), (0.75, 2.0)])
+  expect angles(tab) == "5.0 0.0 0.0 -5.0"
+}
+
+test "an end adds a column at a click, and many or fewer at a drag" {
+  tab = open_small_wall()
+  tab.click(css("#end-left"))
+  expect figure(tab, "Tiles") == "6 × 3 = 18" and pose(tab) == ["-0.25", "8.00", "0.00"]
+  drag_on_stage(tab, [(1.8, 8.0), (4.8, 8.0)])
+  expect figure(tab, "Tiles") == "12 × 3 = 36" and figure(tab, "Opening") == "6.00 m"
+  drag_on_stage(tab, [(4.8, 8.0), (-9.0, 8.0)])
+  expect figure(tab, "Tiles") == "1 × 3 = 3" and pose(tab) == ["-1.50", "8.00", "0.00"]
+}
+
+test "Escape abandons a drag, and the next one works" {
+  tab = open_small_wall()
+  point_at_stage(tab, 0.0, 9.0)
+  tab.pointer_down()
+  point_at_stage(tab, 2.0, 9.0)
+  expect pose(tab)[0] == "2.00"
+  tab.press("escape")
+  point_at_stage(tab, 3.0, 9.0)
+  tab.pointer_up()
+  expect pose(tab)[0] == "0.00" and tab.is_disabled("Undo")
+  drag_on_stage(tab, [(0.0, 9.0), (1.0, 9.0)])
+  expect pose(tab)[0] == "1.00"
+}
+
+test "dragging the floor only pans, and the wall still follows the pointer after a zoom" {
+  tab = open_small_wall()
+  before = tab.bounding_box(css(".floor .grid"))
+  drag_on_stage(tab, [(-5.0, 5.0), (-4.0, 5.0)])
+  expect (tab.bounding_box(css(".floor .grid")).x - before.x).is_near(before.width / 22.0, 1.0)
+  tab.click("Zoom in")
+  expect tab.bounding_box(css(".floor .grid")).width.is_near(before.width * 2.0, 2.0)
+  drag_on_stage(tab, [(0.0, 9.0), (-2.0, 8.0)])
+  expect pose(tab) == ["-2.00", "7.00", "0.00"]
+}

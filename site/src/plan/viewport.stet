@@ -1,0 +1,43 @@
+// Which part of the stage is in view.
+import extra/gestures { Motion, Placement }
+import ../project
+import ../rules/geometry { Point }
+import ./lens { Lens, to_drawing, view_height, view_width }
+
+const least_zoom = 0.4
+const most_zoom = 8.0
+
+var place = Placement {}
+
+pub live shown = Lens(project.current.stage, @place)
+pub live can_zoom_in = @place.scale < most_zoom
+
+pub fn stage_point(event: PointerEvent) -> Point {
+  @shown.to_stage(to_drawing(Point { x: event.x, y: event.y }, event))
+}
+
+// A plain wheel is left to scroll the page.
+pub fn wheel(event: PointerEvent) {
+  if not event.ctrl and not event.meta { return }
+  event.prevent_default()
+  follow(gestures.wheel(event), event)
+}
+
+pub fn follow(motion: Motion, event: PointerEvent) {
+  to = to_drawing(Point { x: motion.x, y: motion.y }, event)
+  step = to - to_drawing(Point { x: motion.x - motion.dx, y: motion.y - motion.dy }, event)
+  apply(Motion { ..motion, x: to.x, y: to.y, dx: step.x, dy: step.y })
+}
+
+// A factor of 0 shows the whole stage again.
+pub fn zoom(factor: F64) {
+  if factor == 0.0 {
+    @place = Placement {}
+  } else {
+    apply(Motion { x: view_width / 2.0, y: view_height / 2.0, scale: factor })
+  }
+}
+
+fn apply(motion: Motion) {
+  @place.follow(motion, min_scale: least_zoom, max_scale: most_zoom)
+}
