@@ -15,6 +15,17 @@ section.group, .group .contents { display: grid; gap: 0.6rem }
 
 .fields { display: grid; grid-template-columns: 1fr 1fr; gap: 0.5rem }
 .fields.three { grid-template-columns: 1fr 1fr 1fr }
+.fields.four { grid-template-columns: repeat(4, 1fr) }
+
+.obstacle-fields {
+  display: grid;
+  grid-template-columns: 1fr auto;
+  gap: 0.4rem;
+  padding-top: 0.6rem;
+  border-top: 1px dashed var(--border);
+}
+
+.obstacle-fields .fields { grid-column: 1 / -1 }
 
 .checks { display: grid; grid-template-columns: 1fr 1fr; gap: 0.35rem; margin: 0; padding: 0; list-style: none }
 .checks li { display: flex; gap: 0.45rem; margin: 0; font-size: 0.85rem }

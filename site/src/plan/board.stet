@@ -2,10 +2,11 @@
 import extra/zoomable/buttons
 import ../project
 import ./dragging { aim }
-import ./drawing { Caption, ColumnNumbers, Floor, WallShape }
+import ./drawing { ColumnNumbers, Floor, WallShape }
 import ./handles { WallHandles }
 import ./joints
 import ./lens { view_height, view_width }
+import ./room { Obstacles }
 import ./viewport
 
 pub view Board() {
@@ -26,15 +27,7 @@ pub view Board() {
       <Floor stage={project.current.stage} lens={viewport.shown}/>
       <g class="movable" on.pointerdown={aim(:wall)}><WallShape lens={viewport.shown}/></g>
       <ColumnNumbers lens={viewport.shown}/>
-      for i, obstacle in project.current.stage.obstacles key i {
-        corners = obstacle.shape().corners
-        <g class="obstacle">
-          <polygon points={viewport.shown.points(corners)}/>
-          <Caption at={viewport.shown.move_to(corners[2].mix(corners[3], 0.5))} dy={-6.0}>
-            {obstacle.name}
-          </Caption>
-        </g>
-      }
+      <Obstacles/>
       <WallHandles/>
     </svg>
     <buttons.Buttons

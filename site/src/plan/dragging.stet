@@ -6,6 +6,7 @@ import ../rules/brackets { degrees }
 import ../rules/design { Design }
 import ../rules/footprint { Pose }
 import ../rules/geometry { Point, toward }
+import ../rules/stage { to_offset }
 import ../rules/wall { End }
 import ./joints
 import ./viewport { stage_point }
@@ -14,7 +15,7 @@ import ./viewport { stage_point }
 const tap_slack = 4.0
 const drag_per_degree = 6.0
 
-pub type Handle = wall | turn | end(End) | joint(Int)
+pub type Handle = wall | turn | end(End) | joint(Int) | obstacle(Int)
 
 // Each move is worked out from the design as it was `before`, so a drag can retrace its steps.
 data Grab { handle: Handle, pointer: Int, start: Point, before: Design, has_moved: Bool = false }
@@ -70,6 +71,11 @@ fn dragged(held: Grab, to: Point) -> Design {
       next.pose = Pose.at(pose.point(), (pose.heading + swing).round())
     }
     :end(end) => next.reach(end, held.before.footprint().tip(end).0 + shift)
+    :obstacle(position) => {
+      edit obstacle = next.stage.obstacles[position]
+      center = snapped(obstacle.center() + shift)
+      (obstacle.x, obstacle.y) = (to_offset(center.x), to_offset(center.y))
+    }
     :joint(joint) => {
       // Pushing a joint toward the back of the wall makes it more concave.
       push =

@@ -2,6 +2,7 @@
 import ./board { Board }
 import ./checks { Checks }
 import ./joints { Joints }
+import ./room { StageSettings }
 import ./settings { BracketSettings, SupportSettings, TileSettings, WallSettings }
 
 pub view PlanTab() {
@@ -12,5 +13,6 @@ pub view PlanTab() {
     <TileSettings/>
     <BracketSettings/>
     <SupportSettings/>
+    <StageSettings/>
   </aside>
 }

@@ -1,0 +1,40 @@
+import test_tabs { css, open_tab }
+import ../pages { drag_on_stage, enter, open_small_wall, problems, unfold }
+
+with test_tabs
+
+test "a smaller stage fails the checks" {
+  tab = open_small_wall()
+  unfold(tab, "Stage")
+  enter(tab, "Stage depth m", "10")
+  enter(tab, "Clear height m", "1.4")
+  expect problems(tab) == [
+    "The wall is 1.50 m tall, and the stage has 1.40 m.",
+    "The stage ends too soon at columns 1–5.",
+  ]
+  enter(tab, "Stage width m", "2.4")
+  expect problems(tab)[0] == "The stage ends too soon at columns 1, 5."
+}
+
+test "an obstacle is added, dragged into the walkway, resized, renamed and removed" {
+  tab = open_small_wall()
+  unfold(tab, "Stage")
+  tab.click("Add an obstacle")
+  drag_on_stage(tab, [(-10.0, 1.0), (-1.0, 9.8)])
+  expect (tab.value("Across"), tab.value("Back")) == ("-1.00", "9.80")
+  expect problems(tab) == ["Pillar 1 is in the way at columns 1–2."]
+  enter(tab, "Width", "2")
+  enter(tab, "Obstacle's name", "Fire door")
+  expect problems(tab) == ["Fire door is in the way at columns 1–3."]
+  tab.click("Remove Fire door")
+  expect problems(tab) == [] and tab.count(css(".obstacle")) == 0
+}
+
+test "a new obstacle takes a name that's free" {
+  tab = open_tab("/")
+  unfold(tab, "Stage")
+  tab.click("Remove Pillar 1")
+  tab.click("Add an obstacle")
+  tab.click("Add an obstacle")
+  expect tab.texts(css(".obstacle text")) == ["Pillar 2", "Pillar 1", "Pillar 3"]
+}
