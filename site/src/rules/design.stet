@@ -7,6 +7,7 @@ import ./footprint { Footprint, Pose }
 import ./geometry { Point }
 import ./grid { Grid }
 import ./routing { Routing }
+import ./shot { Shot }
 import ./stage { Name, Obstacle, Stage }
 import ./supports { Rigging }
 import ./wall { Columns, End, Rows, Wall, max_columns }
@@ -19,6 +20,7 @@ pub data Design {
   stage: Stage = Stage {},
   equipment: Equipment = Specs {},
   rigging: Rigging = Rigging {},
+  shot: Shot = Shot {},
   data_routing: Routing = Routing {},
   power_routing: Routing = Routing {},
 }

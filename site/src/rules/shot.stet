@@ -1,0 +1,110 @@
+// What a camera on the stage would see. It's held level, and always points at the actor.
+import json { Json }
+import ./footprint { Footprint }
+import ./geometry { Point, toward }
+import ./stage { Offset, Stage, meters, to_offset }
+
+// The camera has a Super 35 sensor, and frames for widescreen.
+const sensor_width_mm = 24.9
+pub const frame_ratio = 2.39
+pub const lens_height = 1.5
+
+// Anything nearer than this is out of the picture.
+pub const nearest_depth = 0.05
+
+pub type FocalLength = Int where 10 <= it <= 100
+
+pub data Spot { x: Offset, y: Offset }
+pub Spot is Json
+
+pub fn Spot.at(point: Point) -> Spot { Spot { x: to_offset(point.x), y: to_offset(point.y) } }
+pub fn Spot.point(self) -> Point { Point { x: meters(@x), y: meters(@y) } }
+
+pub data Shot {
+  camera: Spot = Spot { x: 0, y: 2 },
+  actor: Spot = Spot { x: 0, y: 6.5 },
+  focal_mm: FocalLength = 18,
+}
+
+pub Shot is Json
+
+pub fn Shot.actor_depth(self) -> F64 { @camera.point().distance(@actor.point()) }
+
+pub fn Shot.forward(self) -> Point {
+  if @camera == @actor {
+    Point { y: 1.0 }
+  } else {
+    toward((@actor.point() - @camera.point()).angle())
+  }
+}
+
+// How far the frame reaches to each side, a meter ahead of the camera.
+pub fn Shot.half_width(self) -> F64 { sensor_width_mm / 2.0 / F64(@focal_mm) }
+
+// The line of sight at `across`, which is −1 at the frame's left edge and 1 at its right. Each
+// length of it goes a meter further ahead.
+pub fn Shot.ray(self, across: F64) -> Point {
+  @forward() - @forward().to_left() * (across * @half_width())
+}
+
+// `face` has how far along the wall it is, from 0 at the left end to 1 at the right.
+pub type Surface = face(F64) | back | obstacle
+
+pub data Hit { depth: F64, surface: Surface }
+
+// The first thing that's seen at `across`.
+pub fn Shot.look(self, across: F64, footprint: Footprint, stage: Stage) -> Hit? {
+  (eye, ray) = (@camera.point(), @ray(across))
+  var hits = List<Hit>()
+  for column in 0..footprint.columns() {
+    (from, to) = (footprint.corners[column], footprint.corners[column + 1])
+    (depth, share) = crossing(eye, ray, from, to) else continue
+    along = (F64(column) + share) / F64(footprint.columns())
+    hits.push(Hit {
+      depth,
+      surface: if (to - from).cross(ray) > 0.0 { :face(along) } else { :back },
+    })
+  }
+
+  for obstacle in stage.obstacles {
+    corners = obstacle.shape().corners
+    for i, corner in corners {
+      (depth, _) = crossing(eye, ray, corner, corners[(i + 1) % 4]) else continue
+      hits.push(Hit { depth, surface: :obstacle })
+    }
+  }
+
+  hits.min_by(hit => hit.depth)
+}
+
+// How far ahead a ray meets a segment, and what share of the way along the segment that is.
+fn crossing(eye: Point, ray: Point, from: Point, to: Point) -> (F64, F64)? {
+  slant = ray.cross(to - from)
+  if slant == 0.0 { return none }
+  (depth, share) = ((from - eye).cross(to - from) / slant, (from - eye).cross(ray) / slant)
+
+  // The margin stops a ray from slipping through a joint by rounding.
+  if depth >= nearest_depth and -1e-9 <= share <= 1.0 + 1e-9 { (depth, share) } else { none }
+}
+
+pub table Framing | text: Str {
+  filled          | "The wall fills the background."
+  over_top        | "The shot sees over the top of the wall."
+  past_end        | "The shot sees past the end of the wall."
+  blocked         | "An obstacle is in the shot."
+  behind          | "The shot sees the back of the wall."
+  elsewhere       | "The wall isn't in the shot."
+}
+
+pub fn Shot.framing(self, footprint: Footprint, height: F64, stage: Stage) -> Framing {
+  samples = 100
+  hits =
+    List.filled_by(2 * samples + 1, i => @look(F64(i - samples) / F64(samples), footprint, stage))
+  seen = hits.filter_map(hit => hit)
+  rise = @half_width() / frame_ratio
+  if seen.any(hit => hit.surface is :back) { return :behind }
+  if not seen.any(hit => hit.surface is :face(_)) { return :elsewhere }
+  if seen.any(hit => hit.surface is :obstacle) { return :blocked }
+  if seen.size < hits.size { return :past_end }
+  if seen.any(hit => lens_height + hit.depth * rise > height) { :over_top } else { :filled }
+}

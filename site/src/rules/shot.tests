@@ -1,0 +1,31 @@
+import ./footprint { Pose }
+import ./stage { Obstacle }
+
+// A flat wall that's 10 m wide, and 8 m ahead of the camera.
+const backdrop = Footprint(List.filled(19, 0.0), 0.5, Pose { y: 10.0 })
+
+test "the frame's right edge sees the wall's right side" {
+  // At 25 mm, the edge of the frame is 8 × 12.45 / 25 = 3.984 m from the center.
+  Hit { depth, surface: :face(along) } =
+    Shot { focal_mm: 25 }.look(1.0, backdrop, Stage {}) else panic("it's missed")
+  expect depth.is_near(8.0, 1e-9) and along.is_near(0.8984, 1e-9)
+}
+
+test "the frame passes the wall's ends below 20 mm, and its top if it's under 3.59 m" {
+  expect Shot { focal_mm: 19 }.framing(backdrop, 4.0, Stage {}) == :past_end
+  expect Shot { focal_mm: 20 }.framing(backdrop, 3.59, Stage {}) == :filled
+  expect Shot { focal_mm: 20 }.framing(backdrop, 3.58, Stage {}) == :over_top
+}
+
+test "an obstacle only spoils the shot in front of the wall" {
+  shot = Shot { focal_mm: 25 }
+  expect shot.framing(backdrop, 4.0, Stage { obstacles: [Obstacle { name: "Post", x: 1, y: 9 }] })
+    == :blocked
+  expect shot.framing(backdrop, 4.0, Stage { obstacles: [Obstacle { name: "Post", x: 1, y: 11 }] })
+    == :filled
+}
+
+test "a camera can be behind the wall, or facing away" {
+  expect Shot { camera: Spot { x: 0, y: 13 } }.framing(backdrop, 4.0, Stage {}) == :behind
+  expect Shot { camera: Spot { x: 0, y: 8 } }.framing(backdrop, 4.0, Stage {}) == :elsewhere
+}
