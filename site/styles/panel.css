@@ -33,3 +33,10 @@ section.group, .group .contents { display: grid; gap: 0.6rem }
 .checks .failed { grid-column: 1 / -1; order: -1 }
 .checks .failed, .checks .failed svg { color: var(--fault) }
 .checks small { display: block; color: var(--foreground) }
+
+section.viewfinder { gap: 0.4rem; padding-top: 0 }
+.viewfinder canvas { width: calc(100% + 2rem); max-width: none; height: auto; margin-inline: -1rem }
+.viewfinder .row { flex-wrap: nowrap }
+.viewfinder input { flex: 1; min-width: 0 }
+.viewfinder select { width: auto }
+.viewfinder .warning { color: var(--tape) }

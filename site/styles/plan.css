@@ -50,3 +50,6 @@
 .joint:is(:hover, .selected) .dot { scale: 1.5 }
 .joint.selected .dot { fill: var(--tape); stroke: var(--backdrop) }
 .joint.selected text { fill: var(--tape) }
+
+.sightlines { fill: #fff; fill-opacity: 0.045; stroke: #fff; stroke-opacity: 0.14; pointer-events: none }
+#camera, #actor { --tape: #d9dee8 }

@@ -2,8 +2,8 @@
 import extra/zoomable/buttons
 import ../project
 import ./dragging { aim }
-import ./drawing { ColumnNumbers, Floor, WallShape }
-import ./handles { WallHandles }
+import ./drawing { ColumnNumbers, Floor, Sightlines, WallShape }
+import ./handles { ShotHandles, WallHandles }
 import ./joints
 import ./lens { view_height, view_width }
 import ./room { Obstacles }
@@ -25,9 +25,11 @@ pub view Board() {
       on.wheel={viewport.wheel(event)}
     >
       <Floor stage={project.current.stage} lens={viewport.shown}/>
+      <Sightlines lens={viewport.shown}/>
       <g class="movable" on.pointerdown={aim(:wall)}><WallShape lens={viewport.shown}/></g>
       <ColumnNumbers lens={viewport.shown}/>
       <Obstacles/>
+      <ShotHandles/>
       <WallHandles/>
     </svg>
     <buttons.Buttons

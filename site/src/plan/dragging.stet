@@ -6,6 +6,7 @@ import ../rules/brackets { degrees }
 import ../rules/design { Design }
 import ../rules/footprint { Pose }
 import ../rules/geometry { Point, toward }
+import ../rules/shot { Spot }
 import ../rules/stage { to_offset }
 import ../rules/wall { End }
 import ./joints
@@ -15,7 +16,7 @@ import ./viewport { stage_point }
 const tap_slack = 4.0
 const drag_per_degree = 6.0
 
-pub type Handle = wall | turn | end(End) | joint(Int) | obstacle(Int)
+pub type Handle = wall | turn | end(End) | joint(Int) | obstacle(Int) | camera | actor
 
 // Each move is worked out from the design as it was `before`, so a drag can retrace its steps.
 data Grab { handle: Handle, pointer: Int, start: Point, before: Design, has_moved: Bool = false }
@@ -71,6 +72,8 @@ fn dragged(held: Grab, to: Point) -> Design {
       next.pose = Pose.at(pose.point(), (pose.heading + swing).round())
     }
     :end(end) => next.reach(end, held.before.footprint().tip(end).0 + shift)
+    :camera => next.shot.camera = Spot.at(snapped(next.shot.camera.point() + shift))
+    :actor => next.shot.actor = Spot.at(snapped(next.shot.actor.point() + shift))
     :obstacle(position) => {
       edit obstacle = next.stage.obstacles[position]
       center = snapped(obstacle.center() + shift)

@@ -71,3 +71,13 @@ pub view ColumnNumbers(lens: Lens) {
     <Caption at={lens.move_to(spot)} dy={4.0}>"{column + 1}"</Caption>
   }
 }
+
+// The floor that's in the camera's frame.
+pub view Sightlines(lens: Lens) {
+  <polygon
+    class="sightlines"
+    points={lens.points(
+      project.current.shot.field_of_view(project.footprint, project.current.stage)
+    )}
+  />
+}

@@ -60,3 +60,27 @@ view JointDot(joint: Int, label: Str) {
     <g transform={viewport.shown.move_to(front)}><text class="pin" y="4">{label}</text></g>
   </g>
 }
+
+pub view ShotHandles() {
+  live shot = project.current.shot
+
+  <Knob
+    id="actor"
+    handle={:actor}
+    at={viewport.shown.move_to(@shot.actor.point())}
+    tip="The actor, whom the camera follows"
+  >
+    <path d="M -2.4 -3 a 2.4 2.4 0 1 0 4.8 0 a 2.4 2.4 0 1 0 -4.8 0 M -5 5.5 a 5 4 0 0 1 10 0"/>
+  </Knob>
+  <Knob
+    id="camera"
+    handle={:camera}
+    at={viewport.shown.move_to(@shot.camera.point())}
+    tip="The camera"
+  >
+    <path
+      d="M -6 -3.5 h 8 v 7 h -8 z M 2 -1 l 4 -2.2 v 6.4 l -4 -2.2"
+      transform="rotate({-@shot.forward().angle().to_degrees()})"
+    />
+  </Knob>
+}

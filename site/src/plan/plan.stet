@@ -1,4 +1,5 @@
 // The tab where the wall is shaped and placed.
+import ../camera/viewfinder { Viewfinder }
 import ./board { Board }
 import ./checks { Checks }
 import ./joints { Joints }
@@ -8,6 +9,7 @@ import ./settings { BracketSettings, SupportSettings, TileSettings, WallSettings
 pub view PlanTab() {
   <section class="board"><Board/><Joints/></section>
   <aside class="panel">
+    <Viewfinder/>
     <Checks/>
     <WallSettings/>
     <TileSettings/>

@@ -77,6 +77,20 @@ pub fn Shot.look(self, across: F64, footprint: Footprint, stage: Stage) -> Hit? 
   hits.min_by(hit => hit.depth)
 }
 
+// The outline of the floor that's in the frame. A line of sight that meets nothing stops a stage's
+// depth ahead.
+pub fn Shot.field_of_view(self, footprint: Footprint, stage: Stage) -> List<Point> {
+  far_edge = sweep().map(across => {
+    depth = @look(across, footprint, stage)?.depth else meters(stage.depth)
+    @camera.point() + @ray(across) * depth
+  })
+
+  far_edge + [@camera.point()]
+}
+
+// Closely spaced places across the frame, from edge to edge.
+fn sweep() -> List<F64> { List.filled_by(201, i => F64(i - 100) / 100.0) }
+
 // How far ahead a ray meets a segment, and what share of the way along the segment that is.
 fn crossing(eye: Point, ray: Point, from: Point, to: Point) -> (F64, F64)? {
   slant = ray.cross(to - from)
@@ -97,9 +111,7 @@ pub table Framing | text: Str {
 }
 
 pub fn Shot.framing(self, footprint: Footprint, height: F64, stage: Stage) -> Framing {
-  samples = 100
-  hits =
-    List.filled_by(2 * samples + 1, i => @look(F64(i - samples) / F64(samples), footprint, stage))
+  hits = sweep().map(across => @look(across, footprint, stage))
   seen = hits.filter_map(hit => hit)
   rise = @half_width() / frame_ratio
   if seen.any(hit => hit.surface is :back) { return :behind }

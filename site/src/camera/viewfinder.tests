@@ -1,0 +1,32 @@
+import test_tabs { BrowserTab, css, open_tab }
+import ../pages { drag_on_stage, open_small_wall }
+
+with test_tabs
+
+fn framing(tab: BrowserTab) -> Text { tab.texts(css("#framing"))[0] }
+
+// Whether the picture has scenery at these shares of its width and height, and not the dark room.
+fn is_lit(tab: BrowserTab, across: F64, down: F64) -> Bool {
+  box = tab.bounding_box(css("#viewfinder"))
+  tab.color_at(css("#viewfinder"), box.width * across, box.height * down).r > 45
+}
+
+test "a wider lens sees over the wall, and Undo puts the old one back" {
+  tab = open_tab("/")
+  expect framing(tab) == "The wall fills the background."
+  tab.type("Lens", "14")
+  expect framing(tab) == "The shot sees over the top of the wall." and tab.is_visible("14 mm")
+  tab.click("Undo")
+  expect tab.is_visible("18 mm") and tab.is_disabled("Undo")
+}
+
+test "the picture follows the camera and the actor" {
+  // The wall's ends are 1.25 / 6 × 400 = 83 of the picture's 720 pixels from its center.
+  tab = open_small_wall()
+  expect framing(tab) == "The shot sees past the end of the wall."
+  expect is_lit(tab, 0.605, 0.55) and not is_lit(tab, 0.625, 0.55) and not is_lit(tab, 0.5, 0.55)
+  drag_on_stage(tab, [(0.0, 6.4), (2.0, 6.4)])
+  expect is_lit(tab, 0.25, 0.55) and not is_lit(tab, 0.605, 0.55)
+  drag_on_stage(tab, [(0.0, 2.0), (0.0, 13.0)])
+  expect framing(tab) == "The shot sees the back of the wall."
+}
