@@ -1,0 +1,32 @@
+import ./geometry { toward }
+import ./helpers { at, places }
+
+const corner = [at(0.0, 0.0), at(3.0, 0.0), at(3.0, 4.0)]
+
+test "stations are measured along a path, and go straight on past its ends" {
+  expect length(corner) == 7.0
+  expect places(stations(corner, -1.0, 3.0, 4))
+    == "-1.000,0.000 2.000,0.000 3.000,2.000 3.000,5.000"
+}
+
+test "handles on a circle give that circle, however they're spaced" {
+  handles = [3.0, 2.2, 1.9, 0.5].map(angle => toward(angle) * 6.0)
+  path = through(handles)
+  expect path.all(point => point.length().is_near(6.0, 1e-9)) and length(path).is_near(15.0, 0.01)
+}
+
+test "handles that are on top of each other still give a path" {
+  expect length(through([at(1.0, 1.0), at(1.0, 1.0), at(1.0, 1.0)])) == 0.0
+}
+
+test "a shaky line needs few handles, and a corner needs more" {
+  shaky = List.filled_by(41, i => at(F64(i) / 4.0, if i % 2 == 0 { 0.0 } else { 0.05 }))
+  expect places(handles_for(shaky, 3, 0.1)) == "0.000,0.000 5.000,0.000 10.000,0.000"
+  expect handles_for(stations(corner, 0.0, 0.25, 29), 3, 0.3).size > 3
+}
+
+test "a path is turned to face its viewer" {
+  line = [at(-1.0, 5.0), at(1.0, 5.0)]
+  expect facing(line, at(0.0, 0.0)) == line and facing(line.reversed(), at(0.0, 0.0)) == line
+  expect facing(line, at(0.0, 9.0)) == line.reversed()
+}
