@@ -3,6 +3,7 @@ import json { Json }
 import ./brackets { Angle, Brackets, Kit, degrees }
 import ./clearance { Areas, Problem }
 import ./equipment { Equipment, Service, Specs }
+import ./fit { fit }
 import ./footprint { Footprint, Pose }
 import ./geometry { Point }
 import ./grid { Grid }
@@ -136,6 +137,14 @@ pub fn Design.set_columns(edit self, columns: Columns) {
   while @wall.columns() > columns {
     @remove_column(if @wall.columns() % 2 == 0 { :left } else { :right })
   }
+}
+
+// Rebuilds the wall along a path, as nearly as the brackets allow.
+pub fn Design.follow(edit self, path: [Point]) {
+  found = fit(path, @wall.brackets, @equipment.tile.width())
+  @wall = Wall(@wall.brackets, found.joints, @wall.rows)
+  @pose = found.pose
+  @keep_drawn_chains(0)
 }
 
 pub fn Design.set_rows(edit self, rows: Rows) {

@@ -1,0 +1,111 @@
+// Finds a wall that follows a curve. It only proposes angles, and `Wall.new` has the last word.
+import ./brackets { Angle, Brackets, degrees }
+import ./curve
+import ./footprint { Footprint, Pose }
+import ./geometry { Point }
+import ./wall { max_columns }
+
+const most_passes = 8
+
+// An uneven curve shows as facets on camera. So a change of 1° from one joint to the next costs as
+// much as a corner that's 1 cm from the curve.
+const unevenness_cost = 0.0001
+
+pub data Fit { joints: List<Angle>, pose: Pose }
+
+// The wall has the whole number of columns that's nearest to the path's length.
+pub fn fit(path: [Point], brackets: Brackets, width: F64) -> Fit {
+  require path.size >= 2
+
+  length = curve.length(path)
+  columns = (length / width).round().to_int_clamped(1, max_columns)
+  targets = curve.stations(path, (length - F64(columns) * width) / 2.0, width, columns + 1)
+  goal = Goal { targets, brackets, width }
+
+  var joints = goal.first_guess()
+  for _ in 0..most_passes {
+    if not goal.improve(edit joints) { break }
+  }
+
+  Fit { joints, pose: goal.place(joints).0 }
+}
+
+// `targets` are where the columns' corners would be if they could bend to any angle.
+data Goal { targets: List<Point>, brackets: Brackets, width: F64 }
+
+// Works outward from the middle, and makes up at each joint for what the last one fell short by.
+fn Goal.first_guess(self) -> List<Angle> {
+  count = @targets.size - 2
+  var joints = List.filled(count, @brackets.nearest(0))
+  for side in [
+    List.filled_by(count / 2, i => i).reversed(),
+    List.filled_by(count - count / 2, i => count / 2 + i),
+  ] {
+    var owed = 0.0
+    for joint in side {
+      owed += @bend_at(joint)
+      joints[joint] = @brackets.nearest_to_degrees(owed)
+      owed -= degrees(joints[joint])
+    }
+  }
+
+  joints
+}
+
+fn Goal.bend_at(self, joint: Int) -> F64 {
+  (before, corner, after) = (@targets[joint], @targets[joint + 1], @targets[joint + 2])
+  (after - corner).angle_to(corner - before).to_degrees()
+}
+
+// Tries each joint a stop further each way, both alone and with the next one giving a stop back.
+// Returns whether any of that helped.
+fn Goal.improve(self, edit joints: List<Angle>) -> Bool {
+  first_cost = @cost(joints)
+  var least_cost = first_cost
+  for joint in 0..joints.size {
+    for (stops, given_back) in [(1, 0), (-1, 0), (1, -1), (-1, 1)] {
+      var tried = copy joints
+      tried[joint] = @brackets.step(tried[joint], i32(stops))
+      if edit tried.get(joint + 1) is some(next) { next = @brackets.step(next, i32(given_back)) }
+      if tried == joints { continue }
+      cost = @cost(tried)
+      if cost < least_cost { (joints, least_cost) = (tried, cost) }
+    }
+  }
+
+  least_cost < first_cost
+}
+
+fn Goal.cost(self, joints: [Angle]) -> F64 {
+  var cost = @place(joints).1
+  for i in 1..joints.size {
+    cost += unevenness_cost * (degrees(joints[i]) - degrees(joints[i - 1])).powi(2)
+  }
+
+  cost
+}
+
+// The pose that brings these joints' corners nearest to the targets, and the sum of the squared
+// distances that are left.
+fn Goal.place(self, joints: [Angle]) -> (Pose, F64) {
+  corners = Footprint(joints.map(angle => degrees(angle)), @width, Pose {}).corners
+  (middle, target_middle) = (mean(corners), mean(@targets))
+  var agreement = Point {}, spread = 0.0
+  for i, corner in corners {
+    (from, to) = (corner - middle, @targets[i] - target_middle)
+    agreement += Point { x: from.dot(to), y: from.cross(to) }
+    spread += from.dot(from) + to.dot(to)
+  }
+
+  turn = agreement.angle()
+  (
+    Pose.at(target_middle - middle.rotated(turn), turn.to_degrees()),
+    spread - 2.0 * agreement.length(),
+  )
+}
+
+fn mean(points: [Point]) -> Point {
+  var total = Point {}
+  for point in points { total += point }
+  total * (1.0 / F64(points.size))
+}

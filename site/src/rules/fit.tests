@@ -1,0 +1,57 @@
+import ./brackets { Kit }
+import ./geometry { toward }
+import ./helpers { at, places }
+
+const locks = Kit.click_lock.brackets()
+
+// An arc about the origin that's centered on the y axis, from left to right.
+fn arc(radius: F64, length: F64) -> List<Point> {
+  List.filled_by(
+    201,
+    i => toward(90.0.to_radians() - (F64(i) / 200.0 - 0.5) * length / radius) * radius,
+  )
+}
+
+fn corners(found: Fit) -> List<Point> {
+  Footprint(found.joints.map(angle => degrees(angle)), 0.5, found.pose).corners
+}
+
+test "a straight line gets a flat wall, centered on it" {
+  found = fit([at(1.0, 2.0), at(1.0, 3.7)], locks, 0.5)
+  expect found.joints == [0, 0]
+  expect places(corners(found)) == "1.000,2.100 1.000,2.600 1.000,3.100 1.000,3.600"
+}
+
+test "an arc that the brackets can make gets the same angle at every joint" {
+  // Half-meter columns at 5° stand on a circle whose radius is 0.25 / sin 2.5° = 5.731 m.
+  expect fit(arc(5.731, 10.0), locks, 0.5).joints == List.filled(19, Angle(5))
+}
+
+type Decimeters = Int where 30 <= it <= 400
+
+test "an arc between two stops is followed to within 3 cm" (radius: Decimeters) {
+  path = arc(F64(radius) / 10.0, 8.0)
+  expect curve.stray(corners(fit(path, locks, 0.5)), path) < 0.03
+}
+
+test "an arc that's too tight gets the brackets' sharpest angle" {
+  expect fit(arc(2.0, 5.0), locks, 0.5).joints == List.filled(9, Angle(10))
+}
+
+test "an S bends both ways if the brackets do" {
+  path = curve.through([at(-8.0, 0.0), at(-4.0, 0.9), at(0.0, 0.0), at(4.0, -0.9), at(8.0, 0.0)])
+  found = fit(path, locks, 0.5)
+  expect found.joints[5] > 0 and found.joints[26] < 0 and curve.stray(corners(found), path) < 0.04
+  expect fit(path, Kit.plates.brackets(), 0.5).joints.all(angle => angle >= 0)
+}
+
+test "a sharp corner is rounded off, and the straights stay straight" {
+  path = [at(-8.0, 0.0), at(0.0, 0.0), at(0.0, -8.0)]
+  found = fit(path, locks, 0.5)
+  expect found.joints[15] == 10 and curve.stray(corners(found), path) < 0.8
+}
+
+test "a path of no length gets one column, and a very long one gets the most" {
+  expect fit([at(1.0, 1.0), at(1.0, 1.0)], locks, 0.5).joints == []
+  expect fit([at(0.0, 0.0), at(100.0, 0.0)], locks, 0.5).joints.size == 119
+}
