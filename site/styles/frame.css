@@ -51,6 +51,11 @@
   background: var(--backdrop);
 }
 
+/* The bar along the top of a board. */
+.tools { display: flex; align-items: center; gap: 0.3rem 1rem; padding: 0.5rem 1rem 0 }
+.tools .segmented { flex: none }
+.tools p { flex: 1; margin: 0; font-size: 0.85rem; line-height: 1.2 }
+
 @media screen and (min-width: 861px) {
   .app { height: 100dvh }
   .workspace { grid-template: minmax(0, 1fr) / minmax(0, 1fr) 21.5rem }

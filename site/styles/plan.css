@@ -53,3 +53,7 @@
 
 .sightlines { fill: #fff; fill-opacity: 0.045; stroke: #fff; stroke-opacity: 0.14; pointer-events: none }
 #camera, #actor { --tape: #d9dee8 }
+
+.sketching, .sketching .movable:not(.obstacle) { cursor: crosshair }
+.guide { stroke: var(--tape); stroke-width: 1.5; stroke-dasharray: 6 4; pointer-events: none }
+.guide-handle { fill: var(--tape); stroke: var(--backdrop); stroke-width: 3; cursor: grab }

@@ -3,16 +3,18 @@ import extra/zoomable/buttons
 import ../project
 import ./dragging { aim }
 import ./drawing { ColumnNumbers, Floor, Sightlines, WallShape }
-import ./handles { ShotHandles, WallHandles }
+import ./handles { CurveHandles, ShotHandles, WallHandles }
 import ./joints
 import ./lens { view_height, view_width }
 import ./room { Obstacles }
+import ./sketch
 import ./viewport
 
 pub view Board() {
   <div class="plan-frame">
     <svg
       class="plan"
+      class.sketching={sketch.is_on}
       viewBox="0 0 {view_width} {view_height}"
       tabindex="0"
       role="img"
@@ -30,7 +32,7 @@ pub view Board() {
       <ColumnNumbers lens={viewport.shown}/>
       <Obstacles/>
       <ShotHandles/>
-      <WallHandles/>
+      if sketch.is_on { <CurveHandles/> } else { <WallHandles/> }
     </svg>
     <buttons.Buttons
       can_zoom_in={viewport.can_zoom_in}

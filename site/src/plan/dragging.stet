@@ -10,16 +10,33 @@ import ../rules/shot { Spot }
 import ../rules/stage { to_offset }
 import ../rules/wall { End }
 import ./joints
+import ./sketch
 import ./viewport { stage_point }
 
 // These are in the drawing's units.
 const tap_slack = 4.0
 const drag_per_degree = 6.0
 
-pub type Handle = wall | turn | end(End) | joint(Int) | obstacle(Int) | camera | actor
+pub type Handle =
+  | wall
+  | turn
+  | end(End)
+  | joint(Int)
+  | obstacle(Int)
+  | camera
+  | actor
+  | pencil
+  | guide(Int)
 
 // Each move is worked out from the design as it was `before`, so a drag can retrace its steps.
-data Grab { handle: Handle, pointer: Int, start: Point, before: Design, has_moved: Bool = false }
+data Grab {
+  handle: Handle,
+  pointer: Int,
+  start: Point,
+  before: Design,
+  guide: List<Point>,
+  has_moved: Bool = false,
+}
 
 var aimed: Handle? = none
 var grab: Grab? = none
@@ -29,14 +46,23 @@ var pointers = gestures.Pointers.new()
 pub fn aim(handle: Handle) { @aimed = handle }
 
 pub fn press(event: PointerEvent) {
-  target = replace(edit @aimed, none)
+  var target = replace(edit @aimed, none)
+  if sketch.is_on and target is none | some(:wall) { target = :pencil }
   if project.is_mid_gesture or event.button > 1 { return }
   if target is some(handle)
       and event.button == 0
       and @pointers.count() == 0
       and project.begin_gesture() {
-    @grab = Grab { handle, pointer: event.id, start: stage_point(event), before: project.current }
+    @grab = Grab {
+      handle,
+      pointer: event.id,
+      start: stage_point(event),
+      before: project.current,
+      guide: sketch.handles,
+    }
+
     if handle is :joint(joint) { joints.select(joint) }
+    if handle is :pencil { sketch.start_stroke(stage_point(event)) }
   } else {
     @pointers.press(event)
   }
@@ -49,8 +75,7 @@ pub fn move(event: PointerEvent) {
   to = stage_point(event)
   if not held.has_moved and held.start.distance(to) * viewport.shown.scale < tap_slack { return }
   held.has_moved = true
-  next = dragged(held, to)
-  project.preview(it => it = next)
+  drag(held, to)
   @grab = held
 }
 
@@ -62,10 +87,16 @@ pub fn lift(event: PointerEvent, keeps: Bool) {
   project.end_gesture(keeps)
 }
 
-fn dragged(held: Grab, to: Point) -> Design {
+fn drag(held: Grab, to: Point) {
   var next = held.before
   (pose, shift) = (held.before.pose, to - held.start)
   match held.handle {
+    :pencil => return sketch.extend_stroke(to, held.before)
+    :guide(position) => {
+      var points = copy held.guide
+      points[position] += shift
+      return sketch.follow(points, held.before)
+    }
     :wall => next.pose = Pose.at(snapped(pose.point() + shift), pose.heading)
     :turn => {
       swing = (held.start - pose.point()).angle_to(to - pose.point()).to_degrees()
@@ -88,7 +119,7 @@ fn dragged(held: Grab, to: Point) -> Design {
     }
   }
 
-  next
+  project.preview(it => it = copy next)
 }
 
 // Things land on a 10 cm grid.

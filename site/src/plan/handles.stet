@@ -6,6 +6,7 @@ import ../rules/geometry { toward }
 import ../rules/wall { End }
 import ./dragging { Handle, aim }
 import ./joints
+import ./sketch
 import ./viewport
 
 // A round handle. Its children are drawn about its center.
@@ -83,4 +84,17 @@ pub view ShotHandles() {
       transform="rotate({-@shot.forward().angle().to_degrees()})"
     />
   </Knob>
+}
+
+pub view CurveHandles() {
+  <polyline class="guide" points={viewport.shown.points(sketch.path)}/>
+  for i, point in sketch.handles key i {
+    <g
+      class="guide-handle"
+      transform={viewport.shown.move_to(point)}
+      on.pointerdown={aim(:guide(i))}
+    >
+      <circle class="pin" r="8"/>
+    </g>
+  }
 }

@@ -5,9 +5,10 @@ import ./checks { Checks }
 import ./joints { Joints }
 import ./room { StageSettings }
 import ./settings { BracketSettings, SupportSettings, TileSettings, WallSettings }
+import ./tools { Tools }
 
 pub view PlanTab() {
-  <section class="board"><Board/><Joints/></section>
+  <section class="board"><Tools/><Board/><Joints/></section>
   <aside class="panel">
     <Viewfinder/>
     <Checks/>

@@ -1,0 +1,70 @@
+// The curve tool. A curve is drawn freehand or adjusted by its handles, and the wall follows it.
+import ../project
+import ../rules/curve
+import ../rules/design { Design }
+import ../rules/footprint { Footprint }
+import ../rules/geometry { Point }
+import ../rules/wall { max_columns }
+
+// These are in meters.
+const hand_wobble = 0.2
+const stroke_step = 0.1
+const close_fit = 0.25
+
+// A curve, and the wall that was fitted to it.
+data Guide { handles: List<Point>, fitted: Footprint }
+
+pub var is_on = false
+
+var guide: Guide? = none
+var stroke: List<Point> = []
+
+// Once the wall has changed some other way, the handles start again from the wall itself.
+live current_guide = if @guide?.fitted == project.footprint { @guide } else { none }
+
+pub live handles =
+  @current_guide?.handles else curve.handles_for(project.footprint.corners, 5, 0.05)
+
+pub live path = curve.through(@handles)
+
+pub live verdict = if @current_guide is none { none } else { some(judge(@path)) }
+
+pub fn turn(is_wanted: Bool) { @is_on = is_wanted }
+
+pub fn start_stroke(at: Point) { @stroke = [at] }
+
+pub fn extend_stroke(to: Point, before: Design) {
+  if @stroke.last() is some(last) and last.distance(to) < stroke_step { return }
+  @stroke.push(to)
+
+  // A slip of the hand shouldn't replace the wall with a stub.
+  if curve.length(@stroke) < 2.0 * project.current.equipment.tile.width() { return }
+  drawn = curve.facing(@stroke, project.current.shot.camera.point())
+  follow(curve.handles_for(drawn, 3, hand_wobble), before)
+}
+
+// Each fit starts from the design as it was `before` the drag. Otherwise a wall that was short for
+// a moment would lose its hand-drawn chains.
+pub fn follow(points: [Point], before: Design) {
+  project.preview(it => {
+    it = before
+    it.follow(curve.through(points))
+  })
+
+  @guide = Guide { handles: points.list(), fitted: project.footprint }
+}
+
+fn judge(followed: [Point]) -> Text {
+  corners = project.footprint.corners
+  if curve.length(followed) / project.current.equipment.tile.width() > F64(max_columns) + 0.5 {
+    return "That curve is longer than {max_columns} columns, so the wall follows just its middle."
+  }
+
+  miss = curve.stray(corners[1..corners.size - 1], followed)
+  centimeters = max((miss * 100.0).ceil().to_int_clamped(), 1)
+  if miss <= close_fit {
+    return "Every joint is within {centimeters} cm of the curve."
+  }
+
+  "These brackets can't make that curve. The wall strays by {centimeters} cm."
+}

@@ -1,0 +1,54 @@
+import test_tabs { BrowserTab, css }
+import ../pages { angles, drag_on_stage, figure, open_small_wall }
+
+with test_tabs
+
+fn open_curve_tool() -> BrowserTab {
+  tab = open_small_wall()
+  tab.click("Draw a curve")
+  tab
+}
+
+fn hint(tab: BrowserTab) -> Text { tab.texts(css("#hint"))[0] }
+
+// Points on a circle of this radius, which reaches 11 m back, from right to left.
+fn arc(radius: F64, degrees: F64) -> List<(F64, F64)> {
+  List.filled_by(9, i => {
+    angle = (degrees * (0.5 - F64(i) / 8.0)).to_radians()
+    (radius * angle.sin(), 11.0 - radius + radius * angle.cos())
+  })
+}
+
+test "a curve that's drawn backward becomes a wall that faces the camera, as one step" {
+  tab = open_curve_tool()
+  drag_on_stage(tab, arc(5.731, 80.0))
+  expect figure(tab, "Tiles") == "16 × 3 = 48" and figure(tab, "Bend") == "75.0°"
+  expect tab.value("Turned °") == "0.00" and hint(tab) == "Every joint is within 1 cm of the curve."
+  tab.click("Undo")
+  expect angles(tab) == "0.0 0.0 0.0 0.0" and tab.is_disabled("Undo")
+  expect hint(tab).starts_with("Drag across the floor")
+}
+
+test "a curve that's too tight says so" {
+  tab = open_curve_tool()
+  drag_on_stage(tab, arc(1.5, 200.0))
+  expect hint(tab).starts_with("These brackets can't make that curve.")
+    and figure(tab, "Bend") == "90.0°"
+}
+
+test "a handle reshapes the wall that's there" {
+  tab = open_curve_tool()
+  drag_on_stage(tab, [(-4.0, 10.0), (4.0, 10.0)])
+  expect figure(tab, "Bend") == "0.0°" and tab.count(css(".guide-handle")) == 3
+  drag_on_stage(tab, [(0.0, 10.0), (0.0, 11.0)])
+
+  // That arc has a radius of 8.5 m and is 8.33 m long, so it takes 17 columns at 3.37° each.
+  expect figure(tab, "Tiles") == "17 × 3 = 51" and figure(tab, "Bend") is "52.5°" | "55.0°"
+}
+
+test "a click or a slip of the hand leaves the wall alone" {
+  tab = open_curve_tool()
+  drag_on_stage(tab, [(5.0, 5.0)])
+  drag_on_stage(tab, [(5.0, 5.0), (5.6, 5.0)])
+  expect tab.is_disabled("Undo")
+}
