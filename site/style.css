@@ -3,6 +3,7 @@
 @import "./styles/panel.css";
 @import "./styles/plan.css";
 @import "./styles/joints.css";
+@import "./styles/cabling.css";
 
 @palette { color: #f59e0b; gray: cool }
 

@@ -1,11 +1,27 @@
 // Plans a curved wall of display tiles, from its shape on the stage to its rental list.
 import icons { Icon }
 import widgets/shortcuts { Command }
+import widgets/tabs
 import widgets/toasts
 import widgets/tooltips
+import ./cabling/cabling { CablingTab }
 import ./plan/plan { PlanTab }
 import ./project
 import ./summary { Summary }
+
+table Tab | label: Str {
+  plan    | "Plan"
+  data    | "Data"
+  power   | "Power"
+}
+
+var shown = Tab.plan
+
+fn show(next: Tab) {
+  // A drag's own element is about to go, and would never hear the drag end.
+  project.end_gesture(false)
+  @shown = next
+}
 
 type Shortcut = undo | redo | abandon_drag
 
@@ -35,10 +51,27 @@ view Page() {
   <div class="app dark" on.keydown={if @listener.press(event, @commands) is some(id) { run(id) }}>
     <header class="top">
       <h1><Icon name={icons.clapperboard}/>"Curved Video Wall Builder"</h1>
+      <tabs.Tabs
+        id="views"
+        aria-label="Views"
+        items={Tab.all}
+        selected={@shown}
+        on.select={show(value)}
+      >
+        view label(item) { {item.label} }
+      </tabs.Tabs>
       <div class="row end"><HistoryButtons/></div>
     </header>
     <Summary/>
-    <main class="workspace"><PlanTab/></main>
+    <main>
+      <tabs.Panel id="views" class="workspace">
+        match @shown {
+          :plan => <PlanTab/>
+          :data => <CablingTab service={:data}/>
+          :power => <CablingTab service={:power}/>
+        }
+      </tabs.Panel>
+    </main>
     <toasts.ToastList/>
     <tooltips.Tooltips/>
   </div>

@@ -1,6 +1,6 @@
 // Helpers for the page tests.
 import json
-import test_tabs { BrowserTab, css, open_tab }
+import test_tabs { BrowserTab, css, open_tab, role }
 import ./rules/brackets { Kit }
 import ./rules/design { Design }
 import ./rules/footprint { Pose }
@@ -63,4 +63,12 @@ pub fn drag_on_stage(tab: BrowserTab, path: [(F64, F64)]) {
   tab.pointer_down()
   for (x, y) in path[1..] { point_at_stage(tab, x, y) }
   tab.pointer_up()
+}
+
+pub fn show(tab: BrowserTab, name: Str) { tab.click(role(:tab, name)) }
+
+// The table's rows, with bars between their cells.
+pub fn table_rows(tab: BrowserTab) -> List<Text> {
+  cells = tab.texts(css("tbody :is(td, th)")).filter(text => not text.is_empty())
+  cells.chunks(tab.count(css("thead th"))).map(row => row.join(" | "))
 }

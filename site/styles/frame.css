@@ -40,7 +40,10 @@
 .summary dt { color: var(--muted-foreground); font-size: 0.72rem }
 .summary dd { margin: 0; font-weight: 600; font-variant-numeric: tabular-nums }
 
-.workspace { display: grid; flex: 1; min-height: 0 }
+.top [role="tablist"] { margin: 0; border: 0; box-shadow: none }
+
+.app > main { display: flex; flex: 1; min-height: 0 }
+.workspace { display: grid; flex: 1; grid-template-columns: minmax(0, 1fr); margin: 0; padding: 0 }
 
 .board {
   position: relative;
@@ -60,3 +63,7 @@
   .app { height: 100dvh }
   .workspace { grid-template: minmax(0, 1fr) / minmax(0, 1fr) 21.5rem }
 }
+
+/* A table that takes the rest of a board. */
+.board .listing { flex: 0 1 auto; min-height: 9rem; margin: 0 1rem 1rem; overflow: auto; background: var(--background) }
+.listing td { font-variant-numeric: tabular-nums; white-space: nowrap }

@@ -13,6 +13,9 @@ section.group, .group .contents { display: grid; gap: 0.6rem }
 .group summary { display: flex; align-items: center; gap: 0.6rem; min-height: 0; margin: 0; padding: 0 }
 .group summary small { flex: 1; font-weight: 400 }
 
+.panel .choice { display: flex; align-items: start; gap: 0.6rem; font-size: 0.9rem }
+.choice small { display: block }
+
 .fields { display: grid; grid-template-columns: 1fr 1fr; gap: 0.5rem }
 .fields.three { grid-template-columns: 1fr 1fr 1fr }
 .fields.four { grid-template-columns: repeat(4, 1fr) }

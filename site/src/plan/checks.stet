@@ -1,6 +1,6 @@
 // Lists each check, and what's wrong if it fails.
 import icons { Icon }
-import ../fields { Group }
+import ../panel { Group }
 import ../project
 import ../rules/clearance { Check }
 

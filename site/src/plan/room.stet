@@ -1,6 +1,6 @@
 // The stage's size and its obstacles, on the plan and in the panel.
 import icons { Icon }
-import ../fields { Field, Folded }
+import ../panel { Field, Folded }
 import ../project { change }
 import ../rules/stage { Obstacle, max_obstacles }
 import ./dragging { aim }

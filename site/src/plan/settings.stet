@@ -1,6 +1,6 @@
 // The plan's settings: the wall's size, its tiles and brackets, and its supports.
 import widgets/toasts
-import ../fields { Field, Folded, Group }
+import ../panel { Field, Folded, Group }
 import ../project { change, change_equipment }
 import ../rules/brackets { Brackets, Kit, max_stops }
 import ../rules/equipment { Model }

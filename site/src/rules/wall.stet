@@ -19,7 +19,7 @@ pub Wall is Json
 
 // A wall whose joints are as near to `wanted` as the brackets allow. What one joint gains or loses
 // by rounding is made up at the next, so the wall as a whole keeps its shape.
-pub fn Wall.new(brackets: Brackets, wanted: [Angle], rows: Rows) -> Wall {
+pub fn Wall.new(take brackets: Brackets, wanted: [Angle], rows: Rows) -> Wall {
   require wanted.size < max_columns
   claim result.brackets == brackets and result.rows == rows and result.joints.size == wanted.size
   claim if wanted.all(angle => brackets.angles.has(angle)) { result.joints == wanted }

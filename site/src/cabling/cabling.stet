@@ -1,0 +1,68 @@
+// The tab for one kind of cable, which is data or power.
+import ../panel { Group }
+import ../project
+import ../rules/equipment { Service }
+import ../rules/grid { Cell }
+import ../rules/schedule
+import ../rules/wiring { Wiring }
+import ./chain_table { ChainTable }
+import ./elevation { Elevation }
+import ./limits { CircuitLimits, PatternChoice, PortLimits }
+import ./sheet { Sheet }
+
+var is_from_behind = false
+
+pub view CablingTab(service: Service) {
+  // A chain is known by one of its tiles, since its number changes whenever the wall is rewired.
+  var chosen_tile: Cell? = none
+
+  live wired = project.current.wiring(service)
+  live lines = schedule.lines(project.current, service, @wired)
+  live layout = Sheet(@wired.grid, project.current.equipment.tile, @is_from_behind)
+  live chosen = if @chosen_tile is some(cell) { @wired.chain_of(cell) } else { none }
+
+  fn choose(cell: Cell) {
+    @chosen_tile = if @wired.chain_of(cell) == @chosen { none } else { cell }
+  }
+
+  <section class="board">
+    <div class="tools">
+      <p id="hint" class="muted" role="status">"Click a chain to pick it out."</p>
+      <label>
+        <input type="checkbox" role="switch" checked={edit @is_from_behind}/>"Seen from behind"
+      </label>
+    </div>
+    <Elevation
+      service={service}
+      wiring={@wired}
+      layout={@layout}
+      chosen={@chosen}
+      on.choose={choose(value)}
+    />
+    <ChainTable
+      service={service}
+      lines={@lines}
+      limit={@wired.budget.per_chain}
+      chosen={@chosen}
+      on.choose={choose(@wired.chains[value][0])}
+    />
+  </section>
+  <aside class="panel">
+    <Totals service={service} wired={@wired}/>
+    <PatternChoice service={service}/>
+    if service == :data { <PortLimits/> } else { <CircuitLimits/> }
+  </aside>
+}
+
+view Totals(service: Service, wired: Wiring) {
+  live budget = wired.budget
+  live boxes = service.boxes(project.current.equipment, wired.chains.size)
+  live (outlet, box) = if service == :data { ("port", "processor") } else { ("circuit", "distro") }
+
+  <Group title="{wired.chains.size.with_noun("chain", "chains")} on {@boxes.with_noun(@box, "{@box}s")}">
+    <p id="budget">
+      "A {@outlet} carries {@budget.per_chain.with_commas()} {service.unit}, and a tile takes {@budget.per_tile.with_commas()} {service.unit}. "
+      "So a chain has at most {@budget.most_tiles().with_noun("tile", "tiles")}."
+    </p>
+  </Group>
+}

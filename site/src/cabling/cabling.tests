@@ -1,0 +1,79 @@
+import test_tabs { BrowserTab, css, open_tab, role }
+import ../pages { enter, open_small_wall, show, table_rows }
+
+with test_tabs
+
+// The small wall, with ports that drive seven tiles.
+fn open_data() -> BrowserTab {
+  tab = open_small_wall()
+  show(tab, "Data")
+  enter(tab, "Pixels per port", "220000")
+  tab
+}
+
+fn cable(tab: BrowserTab, name: Str) -> Text? {
+  tab.attribute(css("[data-name={name}] polyline"), "points")
+}
+
+test "the schedule and the drawing show each data chain" {
+  tab = open_data()
+  enter(tab, "Ports on each", "2")
+  expect table_rows(tab) == [
+    "D1 | Processor 1, port 1 | 1A | 2A | 6 | 185,856 px 85% | 5 m",
+    "D2 | Processor 1, port 2 | 3A | 4A | 6 | 185,856 px 85% | 5 m",
+    "D3 | Processor 2, port 1 | 5A | 5C | 3 | 92,928 px 43% | 5 m",
+  ]
+  expect tab.is_visible("3 chains on 2 processors")
+  expect tab.texts(css("#budget"))
+    == ["A port carries 220,000 px, and a tile takes 30,976 px. So a chain has at most 7 tiles."]
+  expect cable(tab, "D1") == "50,100 50,60 50,20 90,20 90,60 90,100"
+}
+
+test "from behind, column 1 is on the right" {
+  tab = open_data()
+  tab.click("Seen from behind")
+  expect cable(tab, "D1") == "210,100 210,60 210,20 170,20 170,60 170,100"
+  expect tab.attribute(css(".rulers text", text: "1"), "x") == "210"
+}
+
+test "power has its own limits and its own pattern" {
+  tab = open_data()
+  show(tab, "Power")
+  enter(tab, "Supply V", "120")
+  enter(tab, "Breaker A", "20")
+  enter(tab, "Load up to %", "75")
+  tab.click("Whole rows")
+  expect table_rows(tab) == [
+    "P1 | Distro 1, circuit 1 | 1A | 1B | 10 | 1,800 W 100% | 5 m",
+    "P2 | Distro 1, circuit 2 | 1C | 5C | 5 | 900 W 50% | 10 m",
+  ]
+  show(tab, "Data")
+  expect tab.is_checked("Whole columns") and table_rows(tab).size == 3
+}
+
+test "the packed pattern saves ports on the example" {
+  tab = open_tab("/")
+  show(tab, "Data")
+  expect tab.is_visible("18 chains on 2 processors")
+  tab.click("Fewest chains")
+  expect tab.is_visible("14 chains on 2 processors")
+  tab.click("Undo")
+  expect tab.is_checked("Whole columns")
+}
+
+test "a port that couldn't drive one tile is refused" {
+  tab = open_data()
+  enter(tab, "Pixels per port", "30000")
+  expect tab.is_visible("One tile has 30,976 pixels, and a port would drive only 30,000.")
+  expect tab.value("Pixels per port") == "220000"
+}
+
+test "a chain is picked out from the drawing or the schedule, and put back by a second click" {
+  tab = open_data()
+  tab.click(role(:button, "D2"))
+  expect tab.texts(css(".chain:not(.dimmed) text")) == ["D2"]
+  tab.click(css("[data-name=D3] rect"))
+  expect tab.texts(css(".chain-name[aria-pressed=true]")) == ["D3"]
+  tab.click(role(:button, "D3"))
+  expect tab.count(css(".dimmed")) == 0
+}

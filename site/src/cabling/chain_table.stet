@@ -1,0 +1,41 @@
+// The cable schedule.
+import extra/data_table { column }
+import ../colors { chain_hue }
+import ../rules/equipment { Service }
+import ../rules/schedule { Line }
+
+const columns = [
+  column("name", "Chain", sortable: false, width: 170),
+  column("outlet", "Plugs into", sortable: false, width: 170),
+  column("first", "In at", sortable: false, width: 70),
+  column("last", "Ends at", sortable: false, width: 70),
+  column("tiles", "Tiles", width: 70, numeric: true),
+  column("load", "Load", width: 240, numeric: true),
+  column("feed_meters", "Feed", width: 70, numeric: true),
+]
+
+pub view ChainTable(service: Service, lines: List<Line>, limit: Int, chosen: Int?, on.choose: Int) {
+  live table = data_table.table(lines, line => "{line.position}", columns, is_paged: false)
+
+  <data_table.Table table={@table} label="{service.label} chains" cards={false} class="listing">
+    view cell(line, field) {
+      match field {
+        "name" => <button
+          class="plain chain-name"
+          aria-pressed={chosen == line.position}
+          style.color="hsl({chain_hue(line.position)} 75% 68%)"
+          on.click={on.choose(line.position)}
+        >
+          <span>{line.name}</span>
+        </button>
+        "load" => <span class="load">
+          "{line.load.with_commas()} {service.unit} "
+          <meter max={limit} value={line.load}></meter>
+          <small>" {(line.load * 100).ceil_div(limit)}%"</small>
+        </span>
+        "feed_meters" => "{line.feed_meters} m"
+        else => "{@table.cell_text(line, field)}"
+      }
+    }
+  </data_table.Table>
+}

@@ -1,0 +1,60 @@
+// The wall laid flat, with each chain's cable snaking through its tiles.
+import ../colors { chain_hue }
+import ../rules/equipment { Service }
+import ../rules/geometry { Point }
+import ../rules/grid { Cell, row_letter }
+import ../rules/wiring { Wiring }
+import ./sheet { Sheet, margin }
+
+pub view Elevation(service: Service, wiring: Wiring, layout: Sheet, chosen: Int?, on.choose: Cell) {
+  fn cell_under(event: PointerEvent) -> Cell {
+    layout.cell_at(Point { x: event.x, y: event.y } * (layout.width() / event.width))
+  }
+
+  // A long wall scrolls before its tiles get too small to read, and a tall one is kept in view.
+  <div class="elevation">
+    <svg
+      viewBox="0 0 {layout.width()} {layout.height()}"
+      role="img"
+      aria-label="{service.label} chains, seen from {if layout.is_from_behind { "behind" } else { "the front" }}"
+      style.min-width="{layout.width() * 0.45}px"
+      style.max-width="{layout.width() * min(1.4, 380.0 / layout.height())}px"
+      on.pointerup={on.choose(cell_under(event))}
+    >
+      <Rulers layout={layout}/>
+      for position, chain in wiring.chains key position {
+        <Cable
+          name={service.chain_name(position)}
+          cells={chain}
+          layout={layout}
+          class.dimmed={chosen is some(other) and other != position}
+          style.color="hsl({chain_hue(position)} 75% 68%)"
+        />
+      }
+    </svg>
+  </div>
+}
+
+view Rulers(layout: Sheet) {
+  <g class="rulers">
+    for column in 0..layout.grid.columns {
+      <text x={layout.column_x(column)} y={layout.height() - margin / 2.0}>"{column + 1}"</text>
+    }
+    for row in 0..layout.grid.rows {
+      <text x={margin / 2.0} y={layout.row_y(row)}>{row_letter(row)}</text>
+    }
+  </g>
+}
+
+// The badge is where the feed comes in, and the dot is where the chain ends.
+view Cable(name: Str, cells: [Cell], layout: Sheet, ...g) {
+  first = layout.center(cells.first() else return)
+  last = layout.center(cells[cells.size - 1])
+  <g ... class="chain" data-name={name}>
+    <path d={layout.tiles(cells)}/>
+    <polyline points={layout.cable(cells)}/>
+    <circle cx={last.x} cy={last.y} r="6"/>
+    <rect x={first.x - 19.0} y={first.y - 12.0} width="38" height="24" rx="6"/>
+    <text x={first.x} y={first.y} class.long={name.size > 3}>{name}</text>
+  </g>
+}

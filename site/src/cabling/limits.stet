@@ -1,0 +1,76 @@
+// The settings that decide how the chains are cut.
+import ../panel { Field, Group }
+import ../project { change, change_equipment }
+import ../rules/equipment { Service }
+import ../rules/snake { Pattern }
+
+pub view PatternChoice(service: Service) {
+  <Group title="Pattern">
+    for pattern in Pattern.all {
+      <label class="choice">
+        <input
+          type="radio"
+          name="pattern"
+          aria-label={pattern.label}
+          checked={project.current.routing(service).pattern == pattern}
+          on.change={change(it => it.routing(service).pattern = pattern)}
+        />
+        <span>{pattern.label}<small>{pattern.hint}</small></span>
+      </label>
+    }
+  </Group>
+}
+
+pub view PortLimits() {
+  live specs = project.current.equipment
+
+  <Group title="Processors">
+    <div class="fields">
+      <Field label="Pixels per port">
+        <input
+          value={@specs.port_pixels}
+          on.change={change_equipment(it => it.port_pixels = value)}
+        />
+      </Field>
+      <Field label="Ports on each">
+        <input
+          value={@specs.ports_per_processor}
+          on.change={change_equipment(it => it.ports_per_processor = value)}
+        />
+      </Field>
+    </div>
+    <small>
+      "A gigabit port drives about 650,000 pixels at 8 bits and 60 Hz, and fewer at a higher depth or rate."
+    </small>
+  </Group>
+}
+
+pub view CircuitLimits() {
+  live specs = project.current.equipment
+
+  <Group title="Circuits">
+    <div class="fields">
+      <Field label="Supply" unit="V">
+        <input value={@specs.volts} on.change={change_equipment(it => it.volts = value)}/>
+      </Field>
+      <Field label="Breaker" unit="A">
+        <input value={@specs.amps} on.change={change_equipment(it => it.amps = value)}/>
+      </Field>
+      <Field label="Load up to" unit="%">
+        <input
+          value={@specs.load_percent}
+          on.change={change_equipment(it => it.load_percent = value)}
+        />
+      </Field>
+      <Field label="Circuits per distro">
+        <input
+          value={@specs.circuits_per_distro}
+          on.change={change_equipment(it => it.circuits_per_distro = value)}
+        />
+      </Field>
+    </div>
+    <small>
+      "Loads use each tile's peak draw. Lower the share to allow for inrush or the connectors' rating."
+    </small>
+  </Group>
+}

@@ -1,0 +1,22 @@
+/* The data and power tabs. Each chain is drawn in its own `color`. */
+
+.elevation { flex: none; max-height: 62%; padding: 0.75rem 1rem; overflow: auto }
+.elevation svg { display: block; width: 100%; margin-inline: auto; cursor: pointer; user-select: none }
+.elevation text { dominant-baseline: central; text-anchor: middle; pointer-events: none }
+.rulers { fill: var(--muted-foreground); font-size: 16px }
+
+.chain { fill: currentColor; transition: opacity 0.15s }
+.chain.dimmed { opacity: 0.25 }
+.chain path { fill-opacity: 0.2 }
+.chain polyline { fill: none; stroke: currentColor; stroke-width: 3.5; stroke-linejoin: round }
+.chain text { fill: #0a0d13; font-size: 17px; font-weight: 700 }
+.chain text.long { font-size: 13px }
+
+.chain-name { display: flex; align-items: center; gap: 0.5rem; font-weight: 600 }
+.chain-name::before { content: ""; width: 0.7rem; height: 0.7rem; border-radius: 3px; background: currentColor }
+.chain-name span { color: var(--foreground) }
+tr:has(.chain-name[aria-pressed="true"]) { --row-background: var(--muted) }
+
+.load { display: inline-flex; align-items: center; gap: 0.5rem }
+.load meter { width: 5rem }
+.load small { width: 2.4rem }
