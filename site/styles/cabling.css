@@ -2,11 +2,12 @@
 
 .elevation { flex: none; max-height: 62%; padding: 0.75rem 1rem; overflow: auto }
 .elevation svg { display: block; width: 100%; margin-inline: auto; cursor: pointer; user-select: none }
+.elevation .drawing { cursor: crosshair; touch-action: none }
 .elevation text { dominant-baseline: central; text-anchor: middle; pointer-events: none }
 .rulers { fill: var(--muted-foreground); font-size: 16px }
 
 .chain { fill: currentColor; transition: opacity 0.15s }
-.chain.dimmed { opacity: 0.25 }
+.chain.dimmed { opacity: 0.35 }
 .chain path { fill-opacity: 0.2 }
 .chain polyline { fill: none; stroke: currentColor; stroke-width: 3.5; stroke-linejoin: round }
 .chain text { fill: #0a0d13; font-size: 17px; font-weight: 700 }

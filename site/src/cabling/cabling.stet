@@ -1,4 +1,5 @@
 // The tab for one kind of cable, which is data or power.
+import icons { Icon }
 import ../panel { Group }
 import ../project
 import ../rules/equipment { Service }
@@ -8,6 +9,7 @@ import ../rules/wiring { Wiring }
 import ./chain_table { ChainTable }
 import ./elevation { Elevation }
 import ./limits { CircuitLimits, PatternChoice, PortLimits }
+import ./pen
 import ./sheet { Sheet }
 
 var is_from_behind = false
@@ -19,19 +21,21 @@ pub view CablingTab(service: Service) {
   live wired = project.current.wiring(service)
   live lines = schedule.lines(project.current, service, @wired)
   live layout = Sheet(@wired.grid, project.current.equipment.tile, @is_from_behind)
-  live chosen = if @chosen_tile is some(cell) { @wired.chain_of(cell) } else { none }
+  live marked_tile: Cell? = if pen.is_on { pen.cells?.first() } else { @chosen_tile }
+  live chosen = if @marked_tile is some(cell) { @wired.chain_of(cell) } else { none }
 
   fn choose(cell: Cell) {
+    pen.turn(false)
     @chosen_tile = if @wired.chain_of(cell) == @chosen { none } else { cell }
   }
 
+  fn release(position: Int) {
+    cells = copy @wired.chains[position]
+    project.change(it => it.routing(service).release(cells))
+  }
+
   <section class="board">
-    <div class="tools">
-      <p id="hint" class="muted" role="status">"Click a chain to pick it out."</p>
-      <label>
-        <input type="checkbox" role="switch" checked={edit @is_from_behind}/>"Seen from behind"
-      </label>
-    </div>
+    <Tools most_tiles={@wired.budget.most_tiles()}/>
     <Elevation
       service={service}
       wiring={@wired}
@@ -45,6 +49,7 @@ pub view CablingTab(service: Service) {
       limit={@wired.budget.per_chain}
       chosen={@chosen}
       on.choose={choose(@wired.chains[value][0])}
+      on.release={release(value)}
     />
   </section>
   <aside class="panel">
@@ -52,6 +57,34 @@ pub view CablingTab(service: Service) {
     <PatternChoice service={service}/>
     if service == :data { <PortLimits/> } else { <CircuitLimits/> }
   </aside>
+}
+
+view Tools(most_tiles: Int) {
+  <div class="tools">
+    <div class="segmented" role="group" aria-label="Tool">
+      <button aria-pressed={not pen.is_on} on.click={pen.turn(false)}>
+        <Icon name={icons.mouse_pointer_2}/>"Inspect"
+      </button>
+      <button aria-pressed={pen.is_on} on.click={pen.turn(true)}>
+        <Icon name={icons.cable}/>"Draw a chain"
+      </button>
+    </div>
+    <p id="hint" class="muted" role="status">{hint(pen.is_on, pen.cells?.size, most_tiles)}</p>
+    <label>
+      <input type="checkbox" role="switch" checked={edit @is_from_behind}/>"Seen from behind"
+    </label>
+  </div>
+}
+
+fn hint(is_drawing: Bool, drawn: Int?, most_tiles: Int) -> Text {
+  if not is_drawing { return "Click a chain to pick it out." }
+  tiles = drawn else return "Drag through the tiles. The other chains will make way."
+  limit = most_tiles.with_noun("tile", "tiles")
+  if tiles == most_tiles {
+    "That's all that one chain can carry: {limit}."
+  } else {
+    "{tiles} of at most {limit}."
+  }
 }
 
 view Totals(service: Service, wired: Wiring) {

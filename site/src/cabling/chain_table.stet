@@ -14,20 +14,39 @@ const columns = [
   column("feed_meters", "Feed", width: 70, numeric: true),
 ]
 
-pub view ChainTable(service: Service, lines: List<Line>, limit: Int, chosen: Int?, on.choose: Int) {
+pub view ChainTable(
+  service: Service,
+  lines: List<Line>,
+  limit: Int,
+  chosen: Int?,
+  on.choose: Int,
+  on.release: Int,
+) {
   live table = data_table.table(lines, line => "{line.position}", columns, is_paged: false)
 
   <data_table.Table table={@table} label="{service.label} chains" cards={false} class="listing">
     view cell(line, field) {
       match field {
-        "name" => <button
-          class="plain chain-name"
-          aria-pressed={chosen == line.position}
-          style.color="hsl({chain_hue(line.position)} 75% 68%)"
-          on.click={on.choose(line.position)}
-        >
-          <span>{line.name}</span>
-        </button>
+        "name" => <span class="row">
+          <button
+            class="plain chain-name"
+            aria-pressed={chosen == line.position}
+            style.color="hsl({chain_hue(line.position)} 75% 68%)"
+            on.click={on.choose(line.position)}
+          >
+            <span>{line.name}</span>
+          </button> if line.is_drawn {
+            " "
+            <button
+              class="link small"
+              aria-label="Release {line.name}"
+              data-tip="Hand its tiles back to the pattern"
+              on.click={on.release(line.position)}
+            >
+              "Release"
+            </button>
+          }
+        </span>
         "load" => <span class="load">
           "{line.load.with_commas()} {service.unit} "
           <meter max={limit} value={line.load}></meter>

@@ -4,6 +4,7 @@ import ../rules/equipment { Service }
 import ../rules/geometry { Point }
 import ../rules/grid { Cell, row_letter }
 import ../rules/wiring { Wiring }
+import ./pen
 import ./sheet { Sheet, margin }
 
 pub view Elevation(service: Service, wiring: Wiring, layout: Sheet, chosen: Int?, on.choose: Cell) {
@@ -19,7 +20,11 @@ pub view Elevation(service: Service, wiring: Wiring, layout: Sheet, chosen: Int?
       aria-label="{service.label} chains, seen from {if layout.is_from_behind { "behind" } else { "the front" }}"
       style.min-width="{layout.width() * 0.45}px"
       style.max-width="{layout.width() * min(1.4, 380.0 / layout.height())}px"
-      on.pointerup={on.choose(cell_under(event))}
+      class.drawing={pen.is_on}
+      on.pointerdown={pen.press(service, cell_under(event), event)}
+      on.pointermove={pen.move(cell_under(event), event)}
+      on.pointerup={if pen.is_on { pen.lift(event, true) } else { on.choose(cell_under(event)) }}
+      on.pointercancel={pen.lift(event, false)}
     >
       <Rulers layout={layout}/>
       for position, chain in wiring.chains key position {

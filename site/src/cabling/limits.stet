@@ -18,6 +18,14 @@ pub view PatternChoice(service: Service) {
         <span>{pattern.label}<small>{pattern.hint}</small></span>
       </label>
     }
+    if not project.current.routing(service).drawn.is_empty() {
+      <div class="row">
+        <small>"Chains that you drew stay put."</small>
+        <button class="small end" on.click={change(it => it.routing(service).drawn.clear())}>
+          "Release all"
+        </button>
+      </div>
+    }
   </Group>
 }
 

@@ -1,0 +1,96 @@
+import test_tabs { BrowserTab, css }
+import ../pages { drag_on_stage, enter, open_small_wall, show, table_rows }
+
+with test_tabs
+
+// The small wall, with ports that drive seven tiles.
+fn open_pen() -> BrowserTab {
+  tab = open_small_wall()
+  show(tab, "Data")
+  enter(tab, "Pixels per port", "220000")
+  tab.click("Draw a chain")
+  tab
+}
+
+// Presses on the first tile and moves over the others, without letting go.
+fn trace_tiles(tab: BrowserTab, labels: Str) {
+  for i, label in labels.words().list() {
+    (column, row) = (F64(label[0] - '1'), F64(label[1] - 'A'))
+    tab.point_at(css(".elevation svg"), 50.0 + 40.0 * column, 100.0 - 40.0 * row)
+    if i == 0 { tab.pointer_down() }
+  }
+}
+
+// Each chain's name, first tile, last tile and size.
+fn chains(tab: BrowserTab) -> List<Text> {
+  table_rows(tab).map(row => {
+    parts = row.split_text(" | ").list()
+    "{parts[0].replace(" Release", "*")} {parts[2]} {parts[3]} {parts[4]}"
+  })
+}
+
+const automatic: List<Text> = ["D1 1A 2A 6", "D2 3A 4A 6", "D3 5A 5C 3"]
+
+test "the pattern makes way for a drawn chain, until it's released" {
+  tab = open_pen()
+  trace_tiles(tab, "5C 1C")
+  expect tab.is_visible("5 of at most 7 tiles.")
+  tab.pointer_up()
+  expect chains(tab) == ["D1 1A 3B 6", "D2 4A 5A 4", "D3* 5C 1C 5"]
+  show(tab, "Power")
+  expect chains(tab) == ["P1 1A 5C 15"]
+  show(tab, "Data")
+  tab.click("Release D3")
+  expect chains(tab) == automatic
+}
+
+test "a chain stops at its limit, and unwinding gives an older one its tiles back" {
+  tab = open_pen()
+  trace_tiles(tab, "1C 5C")
+  tab.pointer_up()
+  trace_tiles(tab, "1A 5A 5C 1C")
+  expect tab.is_visible("That's all that one chain can carry: 7 tiles.")
+  expect chains(tab) == ["D1* 1A 5C 7", "D2 1B 4B 4", "D3* 1C 4C 4"]
+  tab.point_at(css(".elevation svg"), 210.0, 100.0)
+  tab.pointer_up()
+  expect chains(tab) == ["D1* 1A 5A 5", "D2 1B 5B 5", "D3* 1C 5C 5"]
+  tab.click("Release all")
+  expect chains(tab) == automatic
+}
+
+test "a lower limit cuts a drawn chain, and a higher one joins it again" {
+  tab = open_pen()
+  trace_tiles(tab, "1C 5C")
+  tab.pointer_up()
+  enter(tab, "Pixels per port", "100000")
+  expect chains(tab).filter(chain => chain.has('*')) == ["D2* 1C 3C 3", "D6* 4C 5C 2"]
+  enter(tab, "Pixels per port", "220000")
+  expect chains(tab).has("D2* 1C 5C 5")
+}
+
+test "Escape abandons a chain" {
+  tab = open_pen()
+  trace_tiles(tab, "1C 5C")
+  tab.press("escape")
+  tab.pointer_up()
+  expect chains(tab) == automatic
+}
+
+test "from behind, a chain is drawn on the mirrored tiles" {
+  tab = open_pen()
+  tab.click("Seen from behind")
+  trace_tiles(tab, "1A 1C")
+  tab.pointer_up()
+  expect chains(tab)[2] == "D3* 5A 5C 3"
+}
+
+test "a drawn chain outlasts a new curve that starts shorter than it" {
+  tab = open_pen()
+  trace_tiles(tab, "1C 5C")
+  tab.pointer_up()
+  show(tab, "Plan")
+  tab.click("Draw a curve")
+  drag_on_stage(tab, [(-3.0, 11.0), (-1.8, 11.0), (3.0, 11.0)])
+  show(tab, "Data")
+  expect chains(tab).has("D2* 1C 5C 5")
+}
