@@ -4,6 +4,7 @@
 @import "./styles/plan.css";
 @import "./styles/joints.css";
 @import "./styles/cabling.css";
+@import "./styles/outputs.css";
 
 @palette { color: #f59e0b; gray: cool }
 

@@ -5,6 +5,7 @@ import widgets/tabs
 import widgets/toasts
 import widgets/tooltips
 import ./cabling/cabling { CablingTab }
+import ./outputs/pixels { PixelsTab }
 import ./plan/plan { PlanTab }
 import ./project
 import ./summary { Summary }
@@ -13,6 +14,7 @@ table Tab | label: Str {
   plan    | "Plan"
   data    | "Data"
   power   | "Power"
+  pixels  | "Pixel map"
 }
 
 var shown = Tab.plan
@@ -69,6 +71,7 @@ view Page() {
           :plan => <PlanTab/>
           :data => <CablingTab service={:data}/>
           :power => <CablingTab service={:power}/>
+          :pixels => <PixelsTab/>
         }
       </tabs.Panel>
     </main>

@@ -60,6 +60,16 @@ pub fn Wiring.chain_of(self, cell: Cell) -> Size? {
   @chains.find_where(chain => chain.has(cell))
 }
 
+// Every tile's `chain_of`, all at once.
+pub fn Wiring.positions(self) -> Map<Cell, Size> {
+  var found = Map<Cell, Size>()
+  for position, chain in @chains {
+    for cell in chain { found[cell] = position }
+  }
+
+  found
+}
+
 pub fn Wiring.load(self, chain: [Cell]) -> Int { chain.size * @budget.per_tile }
 
 // The cables between one tile and the next, in all the chains.

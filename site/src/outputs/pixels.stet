@@ -1,0 +1,129 @@
+// The tab that shows which pixels each tile gets.
+import browser
+import fields
+import icons { Icon }
+import extra/data_table { column }
+import extra/zoomable { Zoomable }
+import widgets/toasts
+import ../downloads
+import ../panel { Group }
+import ../project
+import ../rules/equipment { Service }
+import ../rules/pixel_map { PixelMap }
+import ./test_card
+
+// The picture on the page is at most this many pixels each way.
+const largest_preview = 4096
+
+data TileRow { tile: Text, x: Int, y: Int, width: Int, height: Int, data: Text, power: Text }
+TileRow is fields.Fields
+
+const columns = [
+  column("tile", "Tile", sortable: false, width: 90),
+  column("x", "X", width: 90, searchable: false),
+  column("y", "Y", width: 90, searchable: false),
+  column("width", "Width", sortable: false, width: 90, searchable: false),
+  column("height", "Height", sortable: false, width: 90, searchable: false),
+  column("data", "Data chain", sortable: false, width: 110),
+  column("power", "Power chain", sortable: false, width: 110),
+]
+
+live map = PixelMap(project.current.grid(), project.current.equipment.tile)
+live data_wiring = project.current.wiring(:data)
+live parts = test_card.parts(@map, project.current.equipment.tile.pixels_wide)
+live rows = tile_rows()
+
+fn tile_rows() -> List<TileRow> {
+  (data, power) = (@data_wiring.positions(), project.current.wiring(:power).positions())
+  @map.patches.map(patch => TileRow {
+    tile: patch.cell.label(),
+    x: patch.x,
+    y: patch.y,
+    width: patch.width,
+    height: patch.height,
+    data: Service.data.chain_name(data[patch.cell]),
+    power: Service.power.chain_name(power[patch.cell]),
+  })
+}
+
+fn save_table() {
+  lines: List<List<Text>> = @rows.map(row => [
+    row.tile,
+    "{row.x}",
+    "{row.y}",
+    "{row.width}",
+    "{row.height}",
+    row.data,
+    row.power,
+  ])
+  downloads.save_csv("pixel map", columns.map(it => it.label), lines)
+}
+
+action save_pictures() {
+  skip if running
+
+  // The design may change while the pictures are being made.
+  (whole, wired, pieces) = (copy @map, copy @data_wiring, copy @parts)
+  for (left, width) in pieces {
+    canvas = document.create_element("canvas")
+    canvas.width = width
+    canvas.height = whole.height
+    test_card.paint(canvas, whole, wired, left, width)
+    picture = await canvas.blob("image/png")
+      else return toasts.show("This browser couldn't make a picture that large.", kind: :error)
+    ending = if pieces.size == 1 { "pixel map.png" } else { "pixel map from x {left}.png" }
+    Files.download(File([picture], downloads.file_name(ending)))
+  }
+}
+
+pub view PixelsTab() {
+  live table = data_table.table(@rows, row => row.tile, columns, is_paged: false)
+
+  <section class="board">
+    <Preview/>
+    <data_table.Table table={@table} label="Tiles" cards={false} class="listing"/>
+  </section>
+  <aside class="panel">
+    <Group title="{@map.width.with_commas()} × {@map.height.with_commas()} pixels">
+      <p>
+        "Each tile has its own patch of the picture. X and Y are that patch's top left pixel, counted from 0."
+      </p>
+      <data_table.Search table={@table} label="Find a tile or a chain"/>
+    </Group>
+    <Group title="Take it with you">
+      <button class="primary" disabled={save_pictures.running} on.click={save_pictures()}>
+        <Icon name={icons.image_down}/>"Test card (PNG)"
+      </button>
+      <small>
+        "Send it to the wall at full size. Every tile should show its own name and data chain."
+        if @parts.size > 1 {
+          " This wall is too large for one picture, so it comes as {@parts.size}."
+        }
+      </small>
+      <button on.click={save_table()}><Icon name={icons.download}/>"Table (CSV)"</button>
+    </Group>
+  </aside>
+}
+
+view Preview() {
+  task repaint {
+    restart on @map, @data_wiring
+
+    await next_draw()
+    canvas = document.element("canvas#pixel-map")
+    longest = max(max(@map.width, @map.height), largest_preview)
+    canvas.width = (@map.width * largest_preview).ceil_div(longest)
+    canvas.height = (@map.height * largest_preview).ceil_div(longest)
+    test_card.paint(canvas, @map, @data_wiring, 0, @map.width)
+  }
+
+  <div class="picture">
+    <Zoomable label="Pixel map" most={16.0} fills={true}>
+      <canvas
+        id="pixel-map"
+        role="img"
+        aria-label="Each tile's patch of the picture, colored by its data chain"
+      ></canvas>
+    </Zoomable>
+  </div>
+}
