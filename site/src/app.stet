@@ -5,6 +5,7 @@ import widgets/tabs
 import widgets/toasts
 import widgets/tooltips
 import ./cabling/cabling { CablingTab }
+import ./outputs/floor_marks { MarksTab }
 import ./outputs/pixels { PixelsTab }
 import ./plan/plan { PlanTab }
 import ./project
@@ -14,6 +15,7 @@ table Tab | label: Str {
   plan    | "Plan"
   data    | "Data"
   power   | "Power"
+  marks   | "Floor marks"
   pixels  | "Pixel map"
 }
 
@@ -71,6 +73,7 @@ view Page() {
           :plan => <PlanTab/>
           :data => <CablingTab service={:data}/>
           :power => <CablingTab service={:power}/>
+          :marks => <MarksTab/>
           :pixels => <PixelsTab/>
         }
       </tabs.Panel>

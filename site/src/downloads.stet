@@ -10,5 +10,7 @@ pub fn save_csv(what: Str, header: [Text], rows: [List<Text>]) {
   var writer = csv.Writer.for_people(',')
   writer.write_row(header)
   for row in rows { writer.write_row(row) }
-  Files.download(File([writer.take_text()], file_name("{what}.csv")))
+
+  // Without the byte-order mark, Excel garbles signs such as °.
+  Files.download(File(["\u{feff}", writer.take_text()], file_name("{what}.csv")))
 }

@@ -1,4 +1,5 @@
 // Helpers for the page tests.
+import csv
 import json
 import test_tabs { BrowserTab, css, open_tab, role }
 import ./rules/brackets { Kit }
@@ -71,4 +72,9 @@ pub fn show(tab: BrowserTab, name: Str) { tab.click(role(:tab, name)) }
 pub fn table_rows(tab: BrowserTab) -> List<Text> {
   cells = tab.texts(css("tbody :is(td, th)")).filter(text => not text.is_empty())
   cells.chunks(tab.count(css("thead th"))).map(row => row.join(" | "))
+}
+
+// The rows of the first file that was downloaded, in the same form and starting with its header.
+pub fn file_rows(tab: BrowserTab) -> List<Text> {
+  csv.rows(tab.downloads()[0].text(), ',').map(row => row.join(" | "))
 }

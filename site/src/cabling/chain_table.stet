@@ -6,7 +6,7 @@ import ../rules/schedule { Line }
 
 const columns = [
   column("name", "Chain", sortable: false, width: 170),
-  column("outlet", "Plugs into", sortable: false, width: 170),
+  column("outlet", "Plugs into", sortable: false),
   column("first", "In at", sortable: false, width: 70),
   column("last", "Ends at", sortable: false, width: 70),
   column("tiles", "Tiles", width: 70, numeric: true),

@@ -13,7 +13,7 @@ import ../rules/pixel_map { PixelMap }
 import ./test_card
 
 // The picture on the page is at most this many pixels each way.
-const largest_preview = 4096
+const largest_preview = 4096.0
 
 data TileRow { tile: Text, x: Int, y: Int, width: Int, height: Int, data: Text, power: Text }
 TileRow is fields.Fields
@@ -65,12 +65,10 @@ action save_pictures() {
   // The design may change while the pictures are being made.
   (whole, wired, pieces) = (copy @map, copy @data_wiring, copy @parts)
   for (left, width) in pieces {
-    canvas = document.create_element("canvas")
-    canvas.width = width
-    canvas.height = whole.height
-    test_card.paint(canvas, whole, wired, left, width)
-    picture = await canvas.blob("image/png")
-      else return toasts.show("This browser couldn't make a picture that large.", kind: :error)
+    picture = await test_card.paint(whole, wired, left, width, 1.0).convert_to_blob() catch _ {
+      return toasts.show("This browser couldn't make a picture that large.", kind: :error)
+    }
+
     ending = if pieces.size == 1 { "pixel map.png" } else { "pixel map from x {left}.png" }
     Files.download(File([picture], downloads.file_name(ending)))
   }
@@ -111,10 +109,11 @@ view Preview() {
 
     await next_draw()
     canvas = document.element("canvas#pixel-map")
-    longest = max(max(@map.width, @map.height), largest_preview)
-    canvas.width = (@map.width * largest_preview).ceil_div(longest)
-    canvas.height = (@map.height * largest_preview).ceil_div(longest)
-    test_card.paint(canvas, @map, @data_wiring, 0, @map.width)
+    scale = min(largest_preview / F64(max(@map.width, @map.height)), 1.0)
+    picture = test_card.paint(@map, @data_wiring, 0, @map.width, scale)
+    canvas.width = picture.width
+    canvas.height = picture.height
+    if canvas.get_context("2d") is some(pen) { pen.draw_image(picture, 0, 0) }
   }
 
   <div class="picture">

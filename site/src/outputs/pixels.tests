@@ -1,5 +1,5 @@
 import test_tabs { BrowserTab, TestFile, becomes_true, css }
-import ../pages { enter, open_design, show, small_wall, table_rows }
+import ../pages { enter, file_rows, open_design, show, small_wall, table_rows }
 import ../rules/equipment { Model, Specs }
 
 with test_tabs
@@ -29,11 +29,9 @@ test "the table and its file give each tile's patch and chains" {
     "3B | 384 | 0 | 192 | 384 | D1 | P2",
   ]
   tab.click("Table (CSV)")
-  file = tab.downloads()[0]
-  expect file.name == "Small - pixel map.csv"
-  expect file.text().lines()[0] == "Tile,X,Y,Width,Height,Data chain,Power chain"
-  expect file.text().lines()[1..].map(line => copy line)
-    == table_rows(tab).map(row => row.replace(" | ", ","))
+  expect tab.downloads()[0].name == "Small - pixel map.csv"
+  expect file_rows(tab)[0] == "Tile | X | Y | Width | Height | Data chain | Power chain"
+  expect file_rows(tab)[1..].list() == table_rows(tab)
   tab.type("Find a tile or a chain", "P2")
   expect becomes_true(2s, () => table_rows(tab).size == 2)
 }
@@ -52,12 +50,10 @@ test "the picture colors each tile by its data chain" {
 test "the test card has the wall's own resolution, in parts if it's very wide" {
   tab = open_pixels(5, 1)
   tab.click("Test card (PNG)")
-  expect becomes_true(20s, () => tab.downloads().size == 1)
   show(tab, "Plan")
   enter(tab, "Columns", "90")
   show(tab, "Pixel map")
   tab.click("Test card (PNG)")
-  expect becomes_true(20s, () => tab.downloads().size == 3)
   expect tab.downloads().map(file => "{file.name}: {png_size(file)}") == [
     "Small - pixel map.png: 960 × 384",
     "Small - pixel map from x 0.png: 16320 × 384",

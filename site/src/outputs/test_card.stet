@@ -20,11 +20,11 @@ pub fn parts(map: PixelMap, column_width: Int) -> List<(Int, Int)> {
   )
 }
 
-// Paints `width` of the map from `left` onward, and scales that to fill the canvas.
-pub fn paint(canvas: HTMLCanvasElement, map: PixelMap, data: Wiring, left: Int, width: Int) {
-  pen = canvas.get_context("2d") else return
-  pen.reset_transform()
-  pen.scale(F64(canvas.width) / F64(width), F64(canvas.height) / F64(map.height))
+// Paints `width` of the map from `left` onward. At a `scale` of 1, each of its pixels is one LED.
+pub fn paint(map: PixelMap, data: Wiring, left: Int, width: Int, scale: F64) -> OffscreenCanvas {
+  canvas = OffscreenCanvas((F64(width) * scale).ceil(), (F64(map.height) * scale).ceil())
+  pen = canvas.get_context("2d") else return canvas
+  pen.scale(scale, scale)
   pen.translate(-left, 0)
 
   chain_of = data.positions()
@@ -32,9 +32,10 @@ pub fn paint(canvas: HTMLCanvasElement, map: PixelMap, data: Wiring, left: Int, 
   for patch in shown { paint_tile(pen, patch, chain_of[patch.cell]) }
   paint_circles(pen, map)
   for patch in shown { paint_labels(pen, patch, chain_of[patch.cell]) }
+  canvas
 }
 
-fn paint_tile(pen: CanvasRenderingContext2D, patch: Patch, chain: Int) {
+fn paint_tile(pen: OffscreenCanvasRenderingContext2D, patch: Patch, chain: Int) {
   // The outermost pixels are bright, so a tile that's off by even one shows it.
   pen.fill_style = "hsl({chain_hue(chain)} 75% 75%)"
   pen.fill_rect(patch.x, patch.y, patch.width, patch.height)
@@ -42,7 +43,7 @@ fn paint_tile(pen: CanvasRenderingContext2D, patch: Patch, chain: Int) {
   pen.fill_rect(patch.x + 1, patch.y + 1, patch.width - 2, patch.height - 2)
 }
 
-fn paint_circles(pen: CanvasRenderingContext2D, map: PixelMap) {
+fn paint_circles(pen: OffscreenCanvasRenderingContext2D, map: PixelMap) {
   diameter = min(map.width, map.height)
   each_side = (map.width / diameter - 1) / 2
   pen.stroke_style = "rgb(255 255 255 / 0.6)"
@@ -60,7 +61,7 @@ fn paint_circles(pen: CanvasRenderingContext2D, map: PixelMap) {
   }
 }
 
-fn paint_labels(pen: CanvasRenderingContext2D, patch: Patch, chain: Int) {
+fn paint_labels(pen: OffscreenCanvasRenderingContext2D, patch: Patch, chain: Int) {
   size = F64(min(patch.width, patch.height))
   (x, y) = (F64(patch.x) + F64(patch.width) / 2.0, F64(patch.y) + F64(patch.height) / 2.0)
   pen.text_align = :center
