@@ -7,6 +7,7 @@ import widgets/tooltips
 import ./cabling/cabling { CablingTab }
 import ./outputs/floor_marks { MarksTab }
 import ./outputs/pixels { PixelsTab }
+import ./outputs/rental_list { RentalTab }
 import ./plan/plan { PlanTab }
 import ./project
 import ./summary { Summary }
@@ -17,6 +18,7 @@ table Tab | label: Str {
   power   | "Power"
   marks   | "Floor marks"
   pixels  | "Pixel map"
+  rental  | "Rental list"
 }
 
 var shown = Tab.plan
@@ -75,6 +77,7 @@ view Page() {
           :power => <CablingTab service={:power}/>
           :marks => <MarksTab/>
           :pixels => <PixelsTab/>
+          :rental => <RentalTab/>
         }
       </tabs.Panel>
     </main>

@@ -15,3 +15,6 @@
 .cross circle { fill: transparent }
 .cross path { stroke: var(--foreground); stroke-width: 1.5 }
 .cross:is(:hover, .chosen) circle { stroke: var(--tape); stroke-width: 2 }
+
+.board .listing.rental { margin-top: 1rem }
+.rental td.order { color: var(--primary-text); font-weight: 700 }

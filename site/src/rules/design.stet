@@ -14,6 +14,8 @@ import ./supports { Rigging }
 import ./wall { Columns, End, Rows, Wall, max_columns }
 import ./wiring { Wiring }
 
+pub type SparePercent = Int where 0 <= it <= 100, "Use from 0 to 100%."
+
 pub data Design {
   name: Name,
   wall: Wall,
@@ -24,6 +26,7 @@ pub data Design {
   shot: Shot = Shot {},
   data_routing: Routing = Routing {},
   power_routing: Routing = Routing {},
+  spare_percent: SparePercent = 5,
 }
 
 pub Design is Json { is_saved = true }

@@ -1,0 +1,49 @@
+// The tab that lists what to order.
+import extra/data_table { column }
+import ../downloads
+import ../panel { Field, Group }
+import ../project { change }
+import ../rules/rental
+import ./paperwork { TakeAway, Warning }
+
+const columns = [
+  column("department", "For", sortable: false, width: 80),
+  column("name", "Item", sortable: false, cell_class: "wrap"),
+  column("needed", "Needed", sortable: false),
+  column("spare", "Spare", sortable: false),
+  column("total", "Order", sortable: false, cell_class: "order"),
+]
+
+live items = rental.items(project.current)
+
+fn save_table() {
+  lines: List<List<Text>> = @items.map(item => [
+    item.department,
+    item.name,
+    "{item.needed}",
+    "{item.spare}",
+    "{item.total}",
+  ])
+  downloads.save_csv("rental list", columns.map(it => it.label), lines)
+}
+
+pub view RentalTab() {
+  live table = data_table.table(@items, item => item.name, columns, is_paged: false)
+
+  <section class="board">
+    <Warning/>
+    <data_table.Table table={@table} label="Rental list" cards={false} class="listing rental"/>
+  </section>
+  <aside class="panel">
+    <Group title="Spares">
+      <Field label="Extra tiles, brackets and cables" unit="%">
+        <input
+          value={project.current.spare_percent}
+          on.change={change(it => it.spare_percent = value)}
+        />
+      </Field>
+      <small>"Feeds run along the wall from racks behind its middle, with 3 m to spare."</small>
+    </Group>
+    <TakeAway on.download={save_table()}/>
+  </aside>
+}

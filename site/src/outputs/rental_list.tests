@@ -1,0 +1,60 @@
+import test_tabs { css, open_tab }
+import ../pages { enter, file_rows, open_small_wall, show, table_rows, unfold }
+
+with test_tabs
+
+test "the example's list has everything, with 5% spares rounded up" {
+  // Each kind has 17 chains of two columns and one of one. They start at the foot of columns 1, 3
+  // and so on, which are 0.5 m, 1.5 m and so on up to 8.5 m either side of the middle.
+  tab = open_tab("/")
+  show(tab, "Rental list")
+  expect table_rows(tab) == [
+    "Wall | Tile, 500 × 500 mm, 176 × 176 px | 280 | 14 | 294",
+    "Wall | Bracket at +2.5° | 80 | 4 | 84",
+    "Wall | Bracket at +5° | 192 | 10 | 202",
+    "Support | Base bar, 500 mm | 35 | 0 | 35",
+    "Support | Rear support, 4.00 m tall, 1.25 m foot | 18 | 0 | 18",
+    "Support | Ballast, 25 kg | 108 | 0 | 108",
+    "Data | Processor, 10 ports | 2 | 0 | 2",
+    "Data | Data feed, 5 m | 4 | 1 | 5",
+    "Data | Data feed, 10 m | 10 | 1 | 11",
+    "Data | Data feed, 15 m | 4 | 1 | 5",
+    "Data | Data jumper, tile to tile | 262 | 14 | 276",
+    "Power | Distro, 12 × 16 A at 230 V | 2 | 0 | 2",
+    "Power | Power feed, 5 m | 4 | 1 | 5",
+    "Power | Power feed, 10 m | 10 | 1 | 11",
+    "Power | Power feed, 15 m | 4 | 1 | 5",
+    "Power | Power jumper, tile to tile | 262 | 14 | 276",
+  ]
+  tab.click("Table (CSV)")
+  expect file_rows(tab)[0] == "For | Item | Needed | Spare | Order"
+  expect file_rows(tab)[1..].list() == table_rows(tab)
+}
+
+test "the list follows the ballast, the limits and the spares" {
+  tab = open_small_wall()
+  unfold(tab, "Supports")
+  enter(tab, "Ballast on each kg", "26")
+  show(tab, "Power")
+  enter(tab, "Breaker A", "6")
+  enter(tab, "Circuits per distro", "2")
+  show(tab, "Rental list")
+  enter(tab, "Extra tiles, brackets and cables %", "0")
+  expect table_rows(tab)[4..].list() == [
+    "Support | Ballast, 25 kg | 6 | 0 | 6",
+    "Data | Processor, 10 ports | 1 | 0 | 1",
+    "Data | Data feed, 5 m | 1 | 0 | 1",
+    "Data | Data jumper, tile to tile | 14 | 0 | 14",
+    "Power | Distro, 2 × 6 A at 230 V | 2 | 0 | 2",
+    "Power | Power feed, 5 m | 3 | 0 | 3",
+    "Power | Power jumper, tile to tile | 12 | 0 | 12",
+  ]
+}
+
+test "a list for a wall that doesn't fit comes with a warning" {
+  tab = open_small_wall()
+  enter(tab, "Middle back m", "13")
+  show(tab, "Rental list")
+  expect tab.texts(css(".board .alert"))
+    == ["This wall fails its checks. Service space: The stage ends too soon at columns 1–5."]
+}
