@@ -5,6 +5,7 @@ import widgets/tabs
 import widgets/toasts
 import widgets/tooltips
 import ./cabling/cabling { CablingTab }
+import ./files { FileButtons }
 import ./outputs/floor_marks { MarksTab }
 import ./outputs/pixels { PixelsTab }
 import ./outputs/rental_list { RentalTab }
@@ -66,8 +67,13 @@ view Page() {
       >
         view label(item) { {item.label} }
       </tabs.Tabs>
-      <div class="row end"><HistoryButtons/></div>
+      <div class="actions"><FileButtons/><HistoryButtons/></div>
     </header>
+    if project.is_unreadable {
+      <p class="alert warning" role="alert">
+        "The wall that was saved in this browser can't be read, so this is the example."
+      </p>
+    }
     <Summary/>
     <main>
       <tabs.Panel id="views" class="workspace">

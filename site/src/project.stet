@@ -19,6 +19,7 @@ pub live footprint = @current.footprint()
 pub live areas = clearance.areas(@footprint, @current.rigging)
 pub live problems = clearance.problems(@areas, @current.height(), @current.rigging, @current.stage)
 
+pub live is_unreadable = @store.is_unreadable
 pub live can_undo = @history.can_undo()
 pub live can_redo = @history.can_redo()
 

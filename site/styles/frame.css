@@ -24,19 +24,23 @@
   white-space: nowrap;
 }
 
+.top .actions { display: flex; margin-left: auto }
 .top h1 svg { color: var(--primary-text) }
 
 .summary {
   display: flex;
   flex: none;
-  gap: 2rem;
-  margin: 0;
+  align-items: center;
+  gap: 1.5rem;
   padding: 0.45rem 1rem;
   overflow-x: auto;
   border-bottom: 1px solid var(--border);
   white-space: nowrap;
 }
 
+.summary dl { display: flex; gap: 2rem; margin: 0 }
+.summary input { flex: none; width: 15.4rem; font-size: 1rem; font-weight: 600 }
+.summary input:not(:hover, :focus) { border-color: var(--border); background: none }
 .summary dt { color: var(--muted-foreground); font-size: 0.72rem }
 .summary dd { margin: 0; font-weight: 600; font-variant-numeric: tabular-nums }
 

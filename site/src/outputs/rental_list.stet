@@ -8,10 +8,10 @@ import ./paperwork { TakeAway, Warning }
 
 const columns = [
   column("department", "For", sortable: false, width: 80),
-  column("name", "Item", sortable: false, cell_class: "wrap"),
-  column("needed", "Needed", sortable: false),
-  column("spare", "Spare", sortable: false),
-  column("total", "Order", sortable: false, cell_class: "order"),
+  column("name", "Item", sortable: false),
+  column("needed", "Needed", sortable: false, width: 70),
+  column("spare", "Spare", sortable: false, width: 70),
+  column("total", "Order", sortable: false, width: 70, cell_class: "order"),
 ]
 
 live items = rental.items(project.current)

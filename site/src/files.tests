@@ -1,0 +1,50 @@
+import test_tabs { BrowserTab, css, open_tab }
+import ./pages { enter, figure, open_small_wall, small_wall }
+
+with test_tabs
+
+fn open_text(tab: BrowserTab, name: Str, text: Str) {
+  tab.add_file(name, "application/json", text.bytes)
+  tab.type(css("input[type=file]"), name)
+}
+
+test "a saved file opens as the same wall, and opening it can be undone" {
+  tab = open_small_wall()
+  enter(tab, "Name", "Moon base")
+  tab.click("Save")
+  saved = tab.downloads()[0]
+  expect saved.name == "Moon base - wall.json"
+  tab.click("New")
+  tab.click("The example, on its own stage")
+  open_text(tab, saved.name, saved.text())
+  expect figure(tab, "Tiles") == "5 × 3 = 15" and tab.is_visible("Opened “Moon base”.")
+  tab.click("Undo")
+  expect tab.value("Name") == "Desert drive"
+}
+
+test "a file that's damaged, or has an angle that its brackets lack, is refused" {
+  tab = open_tab("/")
+  open_text(tab, "notes.json", "[1, 2")
+  open_text(tab, "bent.json", json.encode(small_wall()).replace(`"joints":[0.0`, `"joints":[1.0`))
+  expect tab.is_visible("notes.json isn't a wall that this page can build.")
+  expect tab.is_visible("bent.json isn't a wall that this page can build.")
+  expect tab.is_disabled("Undo")
+}
+
+test "a new shape keeps the rows and the name" {
+  tab = open_small_wall()
+  tab.click("New")
+  tab.click("A gentle arc")
+  expect figure(tab, "Tiles") == "27 × 3 = 81" and figure(tab, "Bend") == "65.0°"
+  expect tab.value("Name") == "Small" and tab.value("Middle back m") == "12.45"
+}
+
+test "a saved design that can't be read is reported, and isn't lost" {
+  tab = open_tab("/")
+  tab.store(:local, "design", "damaged")
+  expect tab.is_visible(
+    "The wall that was saved in this browser can't be read, so this is the example."
+  )
+  enter(tab, "Rows", "5")
+  expect tab.count(css(".app > .alert")) == 0 and tab.stored(:local, "design.unread") == "damaged"
+}
