@@ -1,10 +1,12 @@
 // The tab for one kind of cable, which is data or power.
 import icons { Icon }
+import ../downloads
+import ../outputs/paperwork { TakeAway }
 import ../panel { Group }
 import ../project
 import ../rules/equipment { Service }
 import ../rules/grid { Cell }
-import ../rules/schedule
+import ../rules/schedule { Line }
 import ../rules/wiring { Wiring }
 import ./chain_table { ChainTable }
 import ./elevation { Elevation }
@@ -56,7 +58,24 @@ pub view CablingTab(service: Service) {
     <Totals service={service} wired={@wired}/>
     <PatternChoice service={service}/>
     if service == :data { <PortLimits/> } else { <CircuitLimits/> }
+    <TakeAway on.download={save_schedule(service, @wired, @lines)}/>
   </aside>
+}
+
+fn save_schedule(service: Service, wired: Wiring, lines: [Line]) {
+  header: List<Text> = [
+    "Chain",
+    "Plugs into",
+    "Load ({service.unit})",
+    "Feed (m)",
+    "Tiles in order",
+  ]
+  rows: List<List<Text>> = lines.map(line => {
+    route = wired.chains[line.position].map(cell => cell.label()).join(" ")
+    [line.name, line.outlet, "{line.load}", "{line.feed_meters}", route]
+  })
+
+  downloads.save_csv("{service.name} chains", header, rows)
 }
 
 view Tools(most_tiles: Int) {

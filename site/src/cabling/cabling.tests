@@ -1,5 +1,5 @@
 import test_tabs { BrowserTab, css, open_tab, role }
-import ../pages { enter, open_small_wall, show, table_rows }
+import ../pages { enter, file_rows, open_small_wall, show, table_rows }
 
 with test_tabs
 
@@ -76,4 +76,25 @@ test "a chain is picked out from the drawing or the schedule, and put back by a 
   expect tab.texts(css(".chain-name[aria-pressed=true]")) == ["D3"]
   tab.click(role(:button, "D3"))
   expect tab.count(css(".dimmed")) == 0
+}
+
+test "the schedule's file lists each chain's tiles in order" {
+  tab = open_data()
+  tab.click("Table (CSV)")
+  expect tab.downloads()[0].name == "Small - data chains.csv"
+  expect file_rows(tab) == [
+    "Chain | Plugs into | Load (px) | Feed (m) | Tiles in order",
+    "D1 | Processor 1, port 1 | 185856 | 5 | 1A 1B 1C 2C 2B 2A",
+    "D2 | Processor 1, port 2 | 185856 | 5 | 3A 3B 3C 4C 4B 4A",
+    "D3 | Processor 1, port 3 | 92928 | 5 | 5A 5B 5C",
+  ]
+}
+
+test "a printout says which side it's seen from, and has no controls" {
+  tab = open_data()
+  tab.click("Seen from behind")
+  expect tab.is_visible("Draw a chain") and not tab.is_visible(css(".paper-only"))
+  tab.set_printing(true)
+  expect tab.texts(css(".paper-only")) == ["Data chains, seen from behind"]
+  expect not tab.is_visible("Draw a chain") and table_rows(tab).size == 3
 }

@@ -8,6 +8,9 @@ import ./pen
 import ./sheet { Sheet, margin }
 
 pub view Elevation(service: Service, wiring: Wiring, layout: Sheet, chosen: Int?, on.choose: Cell) {
+  live title =
+    "{service.label} chains, seen from {if layout.is_from_behind { "behind" } else { "the front" }}"
+
   fn cell_under(event: PointerEvent) -> Cell {
     layout.cell_at(Point { x: event.x, y: event.y } * (layout.width() / event.width))
   }
@@ -17,7 +20,7 @@ pub view Elevation(service: Service, wiring: Wiring, layout: Sheet, chosen: Int?
     <svg
       viewBox="0 0 {layout.width()} {layout.height()}"
       role="img"
-      aria-label="{service.label} chains, seen from {if layout.is_from_behind { "behind" } else { "the front" }}"
+      aria-label={@title}
       style.min-width="{layout.width() * 0.45}px"
       style.max-width="{layout.width() * min(1.4, 380.0 / layout.height())}px"
       class.drawing={pen.is_on}
@@ -37,6 +40,7 @@ pub view Elevation(service: Service, wiring: Wiring, layout: Sheet, chosen: Int?
         />
       }
     </svg>
+    <p class="paper-only">{@title}</p>
   </div>
 }
 

@@ -43,6 +43,9 @@ pub view MarksTab() {
   <section class="board">
     <Warning/>
     <MarksPlan lens={Lens(project.current.stage)}/>
+    <p class="paper-only">
+      "Floor marks. Across is from the center line, with minus toward A, and Back is from the front edge."
+    </p>
     <data_table.Table table={@table} label="Floor marks" cards={false} class="listing">
       view cell(mark, field) {
         match field {
@@ -64,7 +67,7 @@ pub view MarksTab() {
         "Pull {@chosen.from_a} m of tape from A and {@chosen.from_b} m from B, and mark where they meet."
       </p>
       <small>
-        "Or square it off. Across is from the center line, with minus to the camera's left, and Back is from the front edge. "
+        "Or square it off. Across is from the center line, with minus toward A, and Back is from the front edge. "
         "The M marks are on the wall's face."
       </small>
     </Group>
