@@ -5,6 +5,7 @@
 @import "./styles/joints.css";
 @import "./styles/cabling.css";
 @import "./styles/outputs.css";
+@import "./styles/phone.css";
 @import "./styles/paper.css";
 
 @palette { color: #f59e0b; gray: cool }

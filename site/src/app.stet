@@ -24,7 +24,7 @@ table Tab | label: Str {
 
 var shown = Tab.plan
 
-fn show(next: Tab) {
+fn switch_to(next: Tab) {
   // A drag's own element is about to go, and would never hear the drag end.
   project.end_gesture(false)
   @shown = next
@@ -63,7 +63,7 @@ view Page() {
         aria-label="Views"
         items={Tab.all}
         selected={@shown}
-        on.select={show(value)}
+        on.select={switch_to(value)}
       >
         view label(item) { {item.label} }
       </tabs.Tabs>

@@ -1,5 +1,5 @@
 import test_tabs { css, open_tab }
-import ./pages { enter, figure, problems, unfold }
+import ./pages { enter, figure, problems, show, unfold }
 
 with test_tabs
 
@@ -91,4 +91,13 @@ test "a failed check says where, and marks those columns" {
   expect problems(tab) == ["A wall this tall needs feet at least 1.00 m deep."]
   enter(tab, "At least every columns", "4")
   expect tab.count(css(".area-supports polygon")) == 10
+}
+
+test "every tab fits a phone" {
+  tab = open_tab("/")
+  tab.resize(390, 800)
+  for item in Tab.all {
+    show(tab, item.label)
+    expect not tab.overflows_horizontally(css("html"))
+  }
 }

@@ -61,7 +61,10 @@
 /* The bar along the top of a board. */
 .tools { display: flex; align-items: center; gap: 0.3rem 1rem; padding: 0.5rem 1rem 0 }
 .tools .segmented { flex: none }
-.tools p { flex: 1; margin: 0; font-size: 0.85rem; line-height: 1.2 }
+.tools label { white-space: nowrap }
+
+/* A hint always has room for two lines, so the drawing doesn't shift when it changes mid-drag. */
+.tools p { flex: 1; align-content: center; min-height: 2.4em; margin: 0; font-size: 0.85rem; line-height: 1.2 }
 
 @media screen and (min-width: 861px) {
   .app { height: 100dvh }
@@ -70,4 +73,4 @@
 
 /* A table that takes the rest of a board. */
 .board .listing { flex: 0 1 auto; min-height: 9rem; margin: 0 1rem 1rem; overflow: auto; background: var(--background) }
-.listing td { font-variant-numeric: tabular-nums; white-space: nowrap }
+.listing td { font-variant-numeric: tabular-nums }

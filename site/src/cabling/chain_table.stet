@@ -5,10 +5,10 @@ import ../rules/equipment { Service }
 import ../rules/schedule { Line }
 
 const columns = [
-  column("name", "Chain", sortable: false, width: 170),
+  column("name", "Chain", sortable: false, width: 140),
   column("outlet", "Plugs into", sortable: false),
   column("first", "In at", sortable: false, width: 70),
-  column("last", "Ends at", sortable: false, width: 70),
+  column("last", "Ends at", sortable: false, width: 80),
   column("tiles", "Tiles", width: 70, numeric: true),
   column("load", "Load", width: 240, numeric: true),
   column("feed_meters", "Feed", width: 70, numeric: true),
@@ -24,7 +24,7 @@ pub view ChainTable(
 ) {
   live table = data_table.table(lines, line => "{line.position}", columns, is_paged: false)
 
-  <data_table.Table table={@table} label="{service.label} chains" cards={false} class="listing">
+  <data_table.Table table={@table} label="{service.label} chains" class="listing">
     view cell(line, field) {
       match field {
         "name" => <span class="row">

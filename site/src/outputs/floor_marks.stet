@@ -46,7 +46,7 @@ pub view MarksTab() {
     <p class="paper-only">
       "Floor marks. Across is from the center line, with minus toward A, and Back is from the front edge."
     </p>
-    <data_table.Table table={@table} label="Floor marks" cards={false} class="listing">
+    <data_table.Table table={@table} label="Floor marks" class="listing">
       view cell(mark, field) {
         match field {
           "name" => <button

@@ -79,7 +79,7 @@ pub view PixelsTab() {
 
   <section class="board">
     <Preview/>
-    <data_table.Table table={@table} label="Tiles" cards={false} class="listing"/>
+    <data_table.Table table={@table} label="Tiles" class="listing"/>
   </section>
   <aside class="panel">
     <Group title="{@map.width.with_commas()} × {@map.height.with_commas()} pixels">

@@ -7,8 +7,8 @@ import ../rules/rental
 import ./paperwork { TakeAway, Warning }
 
 const columns = [
-  column("department", "For", sortable: false, width: 80),
   column("name", "Item", sortable: false),
+  column("department", "For", sortable: false, width: 80),
   column("needed", "Needed", sortable: false, width: 70),
   column("spare", "Spare", sortable: false, width: 70),
   column("total", "Order", sortable: false, width: 70, cell_class: "order"),
@@ -18,8 +18,8 @@ live items = rental.items(project.current)
 
 fn save_table() {
   lines: List<List<Text>> = @items.map(item => [
-    item.department,
     item.name,
+    item.department,
     "{item.needed}",
     "{item.spare}",
     "{item.total}",
@@ -32,7 +32,7 @@ pub view RentalTab() {
 
   <section class="board">
     <Warning/>
-    <data_table.Table table={@table} label="Rental list" cards={false} class="listing rental"/>
+    <data_table.Table table={@table} label="Rental list" class="listing rental"/>
   </section>
   <aside class="panel">
     <Group title="Spares">

@@ -9,25 +9,25 @@ test "the example's list has everything, with 5% spares rounded up" {
   tab = open_tab("/")
   show(tab, "Rental list")
   expect table_rows(tab) == [
-    "Wall | Tile, 500 × 500 mm, 176 × 176 px | 280 | 14 | 294",
-    "Wall | Bracket at +2.5° | 80 | 4 | 84",
-    "Wall | Bracket at +5° | 192 | 10 | 202",
-    "Support | Base bar, 500 mm | 35 | 0 | 35",
-    "Support | Rear support, 4.00 m tall, 1.25 m foot | 18 | 0 | 18",
-    "Support | Ballast, 25 kg | 108 | 0 | 108",
-    "Data | Processor, 10 ports | 2 | 0 | 2",
-    "Data | Data feed, 5 m | 4 | 1 | 5",
-    "Data | Data feed, 10 m | 10 | 1 | 11",
-    "Data | Data feed, 15 m | 4 | 1 | 5",
-    "Data | Data jumper, tile to tile | 262 | 14 | 276",
-    "Power | Distro, 12 × 16 A at 230 V | 2 | 0 | 2",
-    "Power | Power feed, 5 m | 4 | 1 | 5",
-    "Power | Power feed, 10 m | 10 | 1 | 11",
-    "Power | Power feed, 15 m | 4 | 1 | 5",
-    "Power | Power jumper, tile to tile | 262 | 14 | 276",
+    "Tile, 500 × 500 mm, 176 × 176 px | Wall | 280 | 14 | 294",
+    "Bracket at +2.5° | Wall | 80 | 4 | 84",
+    "Bracket at +5° | Wall | 192 | 10 | 202",
+    "Base bar, 500 mm | Support | 35 | 0 | 35",
+    "Rear support, 4.00 m tall, 1.25 m foot | Support | 18 | 0 | 18",
+    "Ballast, 25 kg | Support | 108 | 0 | 108",
+    "Processor, 10 ports | Data | 2 | 0 | 2",
+    "Data feed, 5 m | Data | 4 | 1 | 5",
+    "Data feed, 10 m | Data | 10 | 1 | 11",
+    "Data feed, 15 m | Data | 4 | 1 | 5",
+    "Data jumper, tile to tile | Data | 262 | 14 | 276",
+    "Distro, 12 × 16 A at 230 V | Power | 2 | 0 | 2",
+    "Power feed, 5 m | Power | 4 | 1 | 5",
+    "Power feed, 10 m | Power | 10 | 1 | 11",
+    "Power feed, 15 m | Power | 4 | 1 | 5",
+    "Power jumper, tile to tile | Power | 262 | 14 | 276",
   ]
   tab.click("Table (CSV)")
-  expect file_rows(tab)[0] == "For | Item | Needed | Spare | Order"
+  expect file_rows(tab)[0] == "Item | For | Needed | Spare | Order"
   expect file_rows(tab)[1..].list() == table_rows(tab)
 }
 
@@ -41,13 +41,13 @@ test "the list follows the ballast, the limits and the spares" {
   show(tab, "Rental list")
   enter(tab, "Extra tiles, brackets and cables %", "0")
   expect table_rows(tab)[4..].list() == [
-    "Support | Ballast, 25 kg | 6 | 0 | 6",
-    "Data | Processor, 10 ports | 1 | 0 | 1",
-    "Data | Data feed, 5 m | 1 | 0 | 1",
-    "Data | Data jumper, tile to tile | 14 | 0 | 14",
-    "Power | Distro, 2 × 6 A at 230 V | 2 | 0 | 2",
-    "Power | Power feed, 5 m | 3 | 0 | 3",
-    "Power | Power jumper, tile to tile | 12 | 0 | 12",
+    "Ballast, 25 kg | Support | 6 | 0 | 6",
+    "Processor, 10 ports | Data | 1 | 0 | 1",
+    "Data feed, 5 m | Data | 1 | 0 | 1",
+    "Data jumper, tile to tile | Data | 14 | 0 | 14",
+    "Distro, 2 × 6 A at 230 V | Power | 2 | 0 | 2",
+    "Power feed, 5 m | Power | 3 | 0 | 3",
+    "Power jumper, tile to tile | Power | 12 | 0 | 12",
   ]
 }
 

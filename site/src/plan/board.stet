@@ -11,6 +11,8 @@ import ./sketch
 import ./viewport
 
 pub view Board() {
+  task start_afresh { dragging.forget_pointers() }
+
   <div class="plan-frame">
     <svg
       class="plan"

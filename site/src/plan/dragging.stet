@@ -42,6 +42,9 @@ var aimed: Handle? = none
 var grab: Grab? = none
 var pointers = gestures.Pointers.new()
 
+// A pointer that was down when the plan last went away was never heard to lift.
+pub fn forget_pointers() { (@grab, @pointers) = (none, gestures.Pointers.new()) }
+
 // A handle calls this as it's pressed, just before the press bubbles up to the plan.
 pub fn aim(handle: Handle) { @aimed = handle }
 

@@ -1,4 +1,4 @@
-import test_tabs { BrowserTab, css }
+import test_tabs { BrowserTab, css, role }
 import ../pages { angles, drag_on_stage, figure, open_small_wall, point_at_stage }
 
 with test_tabs
@@ -64,4 +64,30 @@ test "dragging the floor only pans, and the wall still follows the pointer after
   expect tab.bounding_box(css(".floor .grid")).width.is_near(before.width * 2.0, 2.0)
   drag_on_stage(tab, [(0.0, 9.0), (-2.0, 8.0)])
   expect pose(tab) == ["-2.00", "7.00", "0.00"]
+}
+
+test "a second finger doesn't disturb a drag, and an interrupted touch changes nothing" {
+  // The middle support is drawn at (500, 255), and a meter is 36.8 of the drawing's units.
+  tab = open_small_wall()
+  tab.finger_down(css(".plan"), 500.0, 255.0)
+  tab.finger_down(css(".plan"), 463.0, 255.0, finger: 2)
+  tab.finger_move(css(".plan"), 200.0, 400.0, finger: 2)
+  tab.finger_up(finger: 2)
+  tab.finger_move(css(".plan"), 573.6, 255.0)
+  expect pose(tab) == ["2.00", "8.00", "0.00"]
+  tab.cancel_touch()
+  expect pose(tab) == ["0.00", "8.00", "0.00"] and tab.is_disabled("Undo")
+}
+
+test "leaving the plan in the middle of a drag abandons it" {
+  tab = open_small_wall()
+  point_at_stage(tab, 0.0, 9.0)
+  tab.pointer_down()
+  point_at_stage(tab, 2.0, 9.0)
+  tab.press_in(role(:tab, "Plan"), "right")
+  tab.pointer_up()
+  tab.click(role(:tab, "Plan"))
+  expect pose(tab)[0] == "0.00"
+  drag_on_stage(tab, [(0.0, 9.0), (1.0, 9.0)])
+  expect pose(tab)[0] == "1.00"
 }
