@@ -36,10 +36,12 @@ test "another tab's change shows here, and can't be undone from here" {
 
 test "a number that's out of range changes nothing" {
   tab = open_tab("/")
-  enter(tab, "Columns", each("0", "121", "2.5", "many", ""))
-  tab.focus("Rows")
-  expect figure(tab, "Tiles") == "35 × 8 = 280" and tab.value("Columns") == "35"
-  expect tab.is_disabled("Undo")
+  for typed in ["0", "121", "2.5", "many", ""] {
+    enter(tab, "Columns", typed)
+    tab.focus("Rows")
+    expect figure(tab, "Tiles") == "35 × 8 = 280" and tab.value("Columns") == "35"
+    expect tab.is_disabled("Undo")
+  }
 }
 
 test "other tiles change the figures" {

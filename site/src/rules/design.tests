@@ -1,4 +1,7 @@
+import ./curve
 import ./helpers { at, labels, places, route }
+import ./marks
+import ./rental
 
 test "the example passes its checks" { expect Design.example().problems() == [] }
 
@@ -45,4 +48,26 @@ test "an end reaches toward a point along an arc, and draws back to one on the w
   expect design.wall.joints.all(angle => angle >= 0)
   design.reach(end, at(side * 0.6, 10.0))
   expect places(design.footprint().corners) == "-0.500,10.000 0.000,10.000 0.500,10.000"
+}
+
+test "any design can be checked, marked out and listed" (design: Design) {
+  _ = design.problems()
+  _ = design.shot.framing(design.footprint(), design.height(), design.stage)
+  expect marks.for_corners(design).size == design.wall.columns() + 1
+  expect rental.items(design)[0].needed == design.wall.columns() * design.wall.rows
+}
+
+type Near = Int where -3 <= it <= 3
+
+test "any handles give a wall, even if they cross or coincide" (
+  first: Near,
+  others: [(Near, Near); 3],
+  kit: Kit,
+) {
+  var design = Design.example()
+  design.set_brackets(kit.brackets())
+  design.follow(
+    curve.through([at(F64(first), 0.0)][..] + others.map(((x, y)) => at(F64(x), F64(y))))
+  )
+  expect design.footprint().corners.all(corner => corner.length() < 30.0)
 }

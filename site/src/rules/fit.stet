@@ -58,7 +58,7 @@ fn Goal.bend_at(self, joint: Int) -> F64 {
 }
 
 // Tries each joint a stop further each way, both alone and with the next one giving a stop back.
-// Returns whether any of that helped.
+// Returns whether that helped enough to be worth another pass.
 fn Goal.improve(self, edit joints: List<Angle>) -> Bool {
   first_cost = @cost(joints)
   var least_cost = first_cost
@@ -73,7 +73,7 @@ fn Goal.improve(self, edit joints: List<Angle>) -> Bool {
     }
   }
 
-  least_cost < first_cost
+  least_cost < 0.95 * first_cost
 }
 
 fn Goal.cost(self, joints: [Angle]) -> F64 {

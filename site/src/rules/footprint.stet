@@ -43,8 +43,9 @@ pub fn Footprint.new(bends: [F64], width: F64, pose: Pose) -> Footprint {
   count = headings.size
   middle = corners[count / 2].mix(corners[(count + 1) / 2], 0.5)
   turn = pose.heading.to_radians() - (headings[(count - 1) / 2] + headings[count / 2]) / 2.0
+  (origin, direction) = (pose.point(), toward(turn))
   Footprint {
-    corners: corners.map(corner => pose.point() + (corner - middle).rotated(turn)),
+    corners: corners.map(corner => origin + (corner - middle).rotated_to(direction)),
     headings: headings.map(heading => heading + turn),
   }
 }

@@ -15,7 +15,12 @@ pub fn Point.cross(self, other: Point) -> F64 { @x * other.y - @y * other.x }
 pub fn Point.angle_to(self, other: Point) -> F64 { @cross(other).atan2(@dot(other)) }
 pub fn Point.to_left(self) -> Point { Point { x: -@y, y: @x } }
 pub fn Point.mix(self, other: Point, share: F64) -> Point { self + (other - self) * share }
-pub fn Point.rotated(self, angle: F64) -> Point { self * angle.cos() + @to_left() * angle.sin() }
+pub fn Point.rotated(self, angle: F64) -> Point { @rotated_to(toward(angle)) }
+
+// The same as `rotated`, for a direction that's been worked out once for many points.
+pub fn Point.rotated_to(self, direction: Point) -> Point {
+  Point { x: @x * direction.x - @y * direction.y, y: @x * direction.y + @y * direction.x }
+}
 
 pub fn Point.distance_to_segment(self, from: Point, to: Point) -> F64 {
   span = to - from
