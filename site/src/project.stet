@@ -37,15 +37,17 @@ pub fn replace_with(next: Design) {
   @store.set(next)
 }
 
+// This changes the design that's shown, since that's the one whose joints and chains a handler
+// knows. So in the middle of a drag, it keeps the drag so far and ends it.
 pub fn change(make_change: fn(edit Design)) {
-  var next = copy @store.value
+  var next = copy @current
   make_change(edit next)
   replace_with(next)
 }
 
 // Refuses, and says why, if a port or a circuit could then no longer feed even one tile.
 pub fn change_equipment(make_change: fn(edit Specs)) {
-  var specs: Specs = @store.value.equipment
+  var specs: Specs = @current.equipment
   make_change(edit specs)
   equipment = Equipment.of(specs) else return toasts.show(specs.shortfall(), kind: :error)
   change(it => it.equipment = equipment)

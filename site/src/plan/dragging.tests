@@ -91,3 +91,24 @@ test "leaving the plan in the middle of a drag abandons it" {
   drag_on_stage(tab, [(0.0, 9.0), (1.0, 9.0)])
   expect pose(tab)[0] == "1.00"
 }
+
+test "the arrow keys wait while columns are being set down" {
+  tab = open_small_wall()
+  point_at_stage(tab, 1.8, 8.0)
+  tab.pointer_down()
+  point_at_stage(tab, 4.8, 8.0)
+  tab.press("up")
+  tab.pointer_up()
+  expect figure(tab, "Tiles") == "11 × 3 = 33" and figure(tab, "Bend") == "0.0°"
+}
+
+test "a button that's pressed in the middle of a drag acts on the wall that's shown" {
+  tab = open_small_wall()
+  point_at_stage(tab, 1.8, 8.0)
+  tab.pointer_down()
+  point_at_stage(tab, 2.8, 8.0)
+  tab.press_in("+5°", "enter")
+  point_at_stage(tab, 6.0, 8.0)
+  tab.pointer_up()
+  expect angles(tab) == "0.0 0.0 0.0 0.0 0.0 5.0"
+}

@@ -18,7 +18,7 @@ pub fn select(joint: Int) { @chosen = max(joint, 0) }
 
 pub fn press_key(event: KeyEvent) {
   joint = @selected else return
-  if event.ctrl or event.meta or event.alt { return }
+  if event.ctrl or event.meta or event.alt or project.is_mid_gesture { return }
   match event.key {
     "ArrowLeft" => select(joint - 1)
     "ArrowRight" => select(joint + 1)
