@@ -27,7 +27,8 @@ pub fn PixelMap.new(grid: Grid, tile: Tile) -> PixelMap {
 
   // Every tile has one patch, of its own size.
   claim every cell: Cell {
-    result.patches.count(patch => patch.cell == cell) == if grid.has(cell) { 1 } else { 0 }
+    is_tile = 0 <= cell.column < grid.columns and 0 <= cell.row < grid.rows
+    result.patches.count(patch => patch.cell == cell) == if is_tile { 1 } else { 0 }
   }
 
   claim every patch in result.patches {

@@ -19,7 +19,10 @@ spec fn times_wired(chains: [Chain], cell: Cell) -> Int {
 }
 
 spec fn is_unbroken(chain: [Cell]) -> Bool {
-  every i in 1..chain.size { chain[i - 1].touches(chain[i]) }
+  every i in 1..chain.size {
+    (across, up) = (chain[i].column - chain[i - 1].column, chain[i].row - chain[i - 1].row)
+    (across == 0 and (up == 1 or up == -1)) or (up == 0 and (across == 1 or across == -1))
+  }
 }
 
 pub type Wiring {
@@ -29,7 +32,8 @@ pub type Wiring {
 }
   // Each tile of the wall is in exactly one chain, once, and nothing else is in any.
   claim every cell: Cell {
-    times_wired(@chains, cell) == if @grid.has(cell) { 1 } else { 0 }
+    is_tile = 0 <= cell.column < @grid.columns and 0 <= cell.row < @grid.rows
+    times_wired(@chains, cell) == if is_tile { 1 } else { 0 }
   }
   // No chain is empty, or over its limit.
   claim every chain in @chains {
