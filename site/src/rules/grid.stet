@@ -20,8 +20,6 @@ pub fn Grid.cells(self) -> List<Cell> {
 
   var cells = List<Cell>()
   for column in 0..@columns {
-    invariant lists_once(cells, self, column, 0)
-
     for row in 0..@rows {
       invariant lists_once(cells, self, column, row)
 
