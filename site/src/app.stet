@@ -1,5 +1,6 @@
 // Plans a curved wall of display tiles, from its shape on the stage to its rental list.
 import icons { Icon }
+import site
 import widgets/shortcuts { Command }
 import widgets/tabs
 import widgets/toasts
@@ -12,6 +13,9 @@ import ./outputs/rental_list { RentalTab }
 import ./plan/plan { PlanTab }
 import ./project
 import ./summary { Summary }
+
+// The built page works from any folder.
+const config = site.Config { base: "./" }
 
 table Tab | label: Str {
   plan    | "Plan"

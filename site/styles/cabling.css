@@ -18,6 +18,6 @@
 .chain-name span { color: var(--foreground) }
 tr:has(.chain-name[aria-pressed="true"]) { --row-background: var(--muted) }
 
-.load { display: inline-flex; align-items: center; gap: 0.5rem }
-.load meter { width: 5rem }
+.load { display: inline-flex; flex-wrap: wrap; align-items: center; gap: 0 0.5rem }
+.load meter { width: 2.5rem }
 .load small { width: 2.4rem }

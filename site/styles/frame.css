@@ -39,7 +39,7 @@
 }
 
 .summary dl { display: flex; gap: 2rem; margin: 0 }
-.summary input { flex: none; width: 15.4rem; font-size: 1rem; font-weight: 600 }
+.summary input { flex: none; width: 15.4rem; padding-block: 0; font-size: 1rem; font-weight: 600 }
 .summary input:not(:hover, :focus) { border-color: var(--border); background: none }
 .summary dt { color: var(--muted-foreground); font-size: 0.72rem }
 .summary dd { margin: 0; font-weight: 600; font-variant-numeric: tabular-nums }
@@ -73,4 +73,4 @@
 
 /* A table that takes the rest of a board. */
 .board .listing { flex: 0 1 auto; min-height: 9rem; margin: 0 1rem 1rem; overflow: auto; background: var(--background) }
-.listing td { font-variant-numeric: tabular-nums }
+.listing td { font-variant-numeric: tabular-nums; white-space: normal }

@@ -15,6 +15,7 @@
   .tools label { font-size: 0.8rem }
   .tools p { order: 1; flex-basis: 100% }
   .plan-frame { flex: none; height: 78vw }
+  .legend { bottom: auto; top: 0.2rem }
   .joints .segmented { order: 1 }
   .elevation { max-height: none }
   .plan.marks { margin-block: 0.75rem; overflow: visible }

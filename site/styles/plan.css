@@ -15,6 +15,7 @@
 
 /* Labels and handles are enlarged where the drawing is small, and reduced where it's large. */
 .plan .pin { scale: var(--pin, 1) }
+@media screen and ((max-width: 1200px) or (max-height: 760px)) { .plan { --pin: 1.25 } }
 @media screen and (max-width: 600px) { .plan { --pin: 1.9 } }
 @media screen and (min-width: 1800px) and (min-height: 1100px) { .plan { --pin: 0.7 } }
 
@@ -57,3 +58,18 @@
 .sketching, .sketching .movable:not(.obstacle) { cursor: crosshair }
 .guide { stroke: var(--tape); stroke-width: 1.5; stroke-dasharray: 6 4; pointer-events: none }
 .guide-handle { fill: var(--tape); stroke: var(--backdrop); stroke-width: 3; cursor: grab }
+
+.legend {
+  position: absolute;
+  bottom: 0.4rem;
+  left: 1rem;
+  display: flex;
+  gap: 0.8rem;
+  color: var(--muted-foreground);
+  font-size: 0.72rem;
+  pointer-events: none;
+}
+
+.legend span::before { content: "■ "; color: var(--steel) }
+.legend .tiles::before { color: var(--light) }
+.legend .service::before { color: color-mix(in srgb, var(--walkway) 45%, transparent) }

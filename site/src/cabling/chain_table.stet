@@ -5,13 +5,13 @@ import ../rules/equipment { Service }
 import ../rules/schedule { Line }
 
 const columns = [
-  column("name", "Chain", sortable: false, width: 140),
+  column("name", "Chain", sortable: false, width: 100),
   column("outlet", "Plugs into", sortable: false),
-  column("first", "In at", sortable: false, width: 70),
-  column("last", "Ends at", sortable: false, width: 80),
-  column("tiles", "Tiles", width: 70, numeric: true),
-  column("load", "Load", width: 240, numeric: true),
-  column("feed_meters", "Feed", width: 70, numeric: true),
+  column("first", "In at", sortable: false, width: 55),
+  column("last", "Ends at", sortable: false, width: 65),
+  column("tiles", "Tiles", sortable: false, width: 50, numeric: true),
+  column("load", "Load", width: 190, numeric: true),
+  column("feed_meters", "Feed", sortable: false, width: 60, numeric: true),
 ]
 
 pub view ChainTable(

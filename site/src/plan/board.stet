@@ -36,6 +36,11 @@ pub view Board() {
       <ShotHandles/>
       if sketch.is_on { <CurveHandles/> } else { <WallHandles/> }
     </svg>
+    <div class="legend" aria-hidden="true">
+      <span class="tiles">"Tiles"</span>
+      <span>"Supports"</span>
+      <span class="service">"Service space"</span>
+    </div>
     <buttons.Buttons
       can_zoom_in={viewport.can_zoom_in}
       can_zoom_out={true}
