@@ -1,5 +1,5 @@
 import test_tabs { css, open_tab }
-import ./pages { enter, figure, problems, show, unfold }
+import ./pages { enter, figure, open_small_wall, problems, show, unfold }
 
 with test_tabs
 
@@ -54,6 +54,9 @@ test "other tiles change the figures" {
   enter(tab, "Peak draw W", "101")
   expect figure(tab, "Tile weight") == "1,061 kg" and figure(tab, "Peak power") == "10.7 kW"
   expect tab.value("Tile model") == ""
+  enter(tab, "Tile width mm", "600")
+  enter(tab, "Tile height mm", "337")
+  expect figure(tab, "Wall") == "21.00 × 1.01 m"
 }
 
 test "a tile that no port could drive is refused" {
@@ -102,4 +105,17 @@ test "every tab fits a phone" {
     show(tab, item.label)
     expect not tab.overflows_horizontally(css("html"))
   }
+}
+
+test "the plan draws and numbers the columns where the fields put them" {
+  // Turned to face right, the wall runs from 6.75 to 9.25 m back. A meter is 36.8 of the drawing's
+  // units.
+  tab = open_small_wall()
+  enter(tab, "Turned °", "90")
+  enter(tab, "Middle across m", "-5")
+  expect tab.attribute(css(".area-tiles polygon:first-child"), "points")
+    == "316.0,337.6 316.0,319.2 312.3,319.2 312.3,337.6"
+  expect tab.texts(css(".column-numbers text")) == ["1", "5"]
+  expect tab.attribute(css(".column-numbers > g:first-child"), "transform")
+    == "translate(255.3,328.4)"
 }

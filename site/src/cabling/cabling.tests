@@ -98,3 +98,12 @@ test "a printout says which side it's seen from, and has no controls" {
   expect tab.texts(css(".paper-only")) == ["Data chains, seen from behind"]
   expect not tab.is_visible("Draw a chain") and table_rows(tab).size == 3
 }
+
+test "the drawing's badges, end dots and row letters are on the right tiles" {
+  tab = open_data()
+  expect tab.attribute(css("[data-name=D3] text"), "y") == "100"
+  expect tab.attribute(css("[data-name=D3] circle"), "cy") == "20"
+  expect tab.attribute(css(".rulers text", text: "A"), "y") == "100"
+  expect tab.attribute(css("[data-name=D3] path"), "d")
+    == "M191 81h38v38h-38zM191 41h38v38h-38zM191 1h38v38h-38z"
+}

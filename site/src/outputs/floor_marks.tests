@@ -40,6 +40,7 @@ test "choosing a mark draws its two tapes" {
 
   // A meter is 36.8 of the drawing's units.
   expect tab.attribute(css(".tape:has(+ .tape) polyline"), "points") == "95.2,586.0 316.0,291.6"
+  expect tab.attribute(css(".cross.chosen"), "transform") == "translate(316.0,291.6)"
   tab.click(css(".cross[data-tip=S2]"))
   expect tab.is_visible("S2: Heel of support at column 2")
 }

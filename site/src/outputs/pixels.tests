@@ -59,4 +59,7 @@ test "the test card has the wall's own resolution, in parts if it's very wide" {
     "Small - pixel map from x 0.png: 16320 × 384",
     "Small - pixel map from x 16320.png: 960 × 384",
   ]
+
+  // The last part has five tiles, as the first picture had. A blank one would be far smaller.
+  expect tab.downloads()[2].body.size > tab.downloads()[0].body.size / 2
 }

@@ -65,11 +65,13 @@ pub view ColumnNumbers(lens: Lens) {
   live depth =
     project.current.rigging.service_depth() - meters(project.current.rigging.walkway) / 2.0
 
-  for column in 0..project.footprint.columns() if column == 0 or column % 5 == 4 {
-    spot = project.footprint.behind(column, @depth)
-      .mix(project.footprint.behind(column + 1, @depth), 0.5)
-    <Caption at={lens.move_to(spot)} dy={4.0}>"{column + 1}"</Caption>
-  }
+  <g class="column-numbers">
+    for column in 0..project.footprint.columns() if column == 0 or column % 5 == 4 {
+      spot = project.footprint.behind(column, @depth)
+        .mix(project.footprint.behind(column + 1, @depth), 0.5)
+      <Caption at={lens.move_to(spot)} dy={4.0}>"{column + 1}"</Caption>
+    }
+  </g>
 }
 
 // The floor that's in the camera's frame.

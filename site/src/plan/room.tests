@@ -24,10 +24,17 @@ test "an obstacle is added, dragged into the walkway, resized, renamed and remov
   expect (tab.value("Across"), tab.value("Back")) == ("-1.00", "9.80")
   expect problems(tab) == ["Pillar 1 is in the way at columns 1–2."]
   enter(tab, "Width", "2")
+  enter(tab, "Depth", "1")
+  expect tab.attribute(css(".obstacle polygon"), "points")
+    == "426.4,243.8 500.0,243.8 500.0,207.0 426.4,207.0"
   enter(tab, "Obstacle's name", "Fire door")
   expect problems(tab) == ["Fire door is in the way at columns 1–3."]
+  enter(tab, "Across", "1.5")
+  expect problems(tab) == ["Fire door is in the way at columns 4–5."]
+  enter(tab, "Back", "11")
+  expect problems(tab) == []
   tab.click("Remove Fire door")
-  expect problems(tab) == [] and tab.count(css(".obstacle")) == 0
+  expect tab.count(css(".obstacle")) == 0
 }
 
 test "a new obstacle takes a name that's free" {
