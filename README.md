@@ -50,7 +50,7 @@ The brief is loose, so these were decided here.
 
 ## The code
 
-In site/src, rules/ has everything that can be worked out without a page. project.stet holds the open design and its history. plan/, camera/, cabling/ and outputs/ have the views, and site/styles has their styles.
+In site/src, rules/ has the design and what follows from it, with no vars or views. project.stet holds the open design and its history. plan/, camera/, cabling/ and outputs/ have the views, and site/styles has their styles.
 
 The page uses Stet's look, tabs, menus, toasts, tooltips, shortcuts, icons, file button, data table, undo and zoomable. It leaves out three parts that might have fitted:
 

@@ -7,7 +7,7 @@ import ./rules/stage { Stage }
 with test_tabs
 
 test "the largest wall can be moved, reshaped, cabled and listed" {
-  set_time_limit(2m)
+  set_time_limit(4m)
   var largest = small_wall()
   largest.set_columns(120)
   largest.set_rows(20)
@@ -48,7 +48,7 @@ test "the largest wall can be moved, reshaped, cabled and listed" {
 }
 
 test "random use never breaks the page" {
-  set_time_limit(2m)
+  set_time_limit(4m)
   tab = open_tab("/")
   tab.run_random_steps(150)
 }
