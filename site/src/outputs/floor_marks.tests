@@ -1,6 +1,7 @@
 import test_tabs { BrowserTab, css, role }
 import ../pages { enter, file_rows, open_design, show, small_wall, table_rows }
 import ../rules/brackets { Kit }
+import ../rules/design { Design }
 import ../rules/footprint { Pose }
 import ../rules/wall { Wall }
 
@@ -29,6 +30,19 @@ test "each corner and each support has a mark, in the table and in its file" {
   tab.click("Table (CSV)")
   expect file_rows(tab)[0] == "Mark | For | Across (m) | Back (m) | From A (m) | From B (m)"
   expect file_rows(tab)[1..].list() == table_rows(tab)
+}
+
+test "a lopsided wall's marks give its angles from the left" {
+  // The middle column is flat on, so the left end is 0.25 + 0.5 cos 10° across and 0.5 sin 10°
+  // nearer, and the right end is 0.25 + 0.5 cos 5° across and 0.5 sin 5° further.
+  tab = open_design(Design { ..small_wall(), wall: Wall(Kit.click_lock.brackets(), [10, -5], 3) })
+  show(tab, "Floor marks")
+  expect table_rows(tab)[..4].list() == [
+    "M0 | Left end | -0.742 | 7.913 | 12.955 | 14.160",
+    "M1 | Joint 1, set to +10° | -0.250 | 8.000 | 13.400 | 13.804",
+    "M2 | Joint 2, set to −5° | 0.250 | 8.000 | 13.804 | 13.400",
+    "M3 | Right end | 0.748 | 8.044 | 14.238 | 13.031",
+  ]
 }
 
 test "choosing a mark draws its two tapes" {

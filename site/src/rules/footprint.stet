@@ -32,6 +32,8 @@ pub type Footprint {
 
 // `bends` has the degrees of each joint, and `width` is a column's.
 pub fn Footprint.new(bends: [F64], width: F64, pose: Pose) -> Footprint {
+  claim result.headings.size == bends.size + 1
+
   var corners: List<Point> = [Point {}, Point { x: width }], headings: List<F64> = [0.0]
   for joint, bend in bends {
     heading = headings[joint] - bend.to_radians()

@@ -1,5 +1,11 @@
+import ./brackets { Kit }
+import ./design { Design }
+import ./equipment { Model, Specs, Tile, TileSize }
+import ./footprint { Pose }
 import ./geometry { Point }
 import ./grid { Cell }
+import ./supports { Rigging, Spacing }
+import ./wall { Wall }
 import ./wiring { Chain }
 
 // Reads tiles by their labels, as in "1A 1B 2B".
@@ -25,4 +31,32 @@ pub fn places(points: [Point]) -> Text {
     .map(point => "{point.x.to_fixed(3)},{point.y.to_fixed(3)}")
     .join(" ")
     .replace("-0.000", "0.000")
+}
+
+// A generated Design is mostly far off its stage, with one kind of joint. This one is on the stage
+// or near it, and is seldom symmetrical or made of square tiles, which would hide a mix-up.
+pub data Sample {
+  kit: Kit,
+  stops: List<u8>,
+  rows: wall.Rows,
+  width_mm: TileSize,
+  height_mm: TileSize,
+  spacing: Spacing,
+  across: i8,
+  back: u8,
+  turn: i8,
+} where stops.size <= 40
+
+pub fn Sample.design(self) -> Design {
+  offered = @kit.brackets()
+  joints = @stops.map(stop => offered.angles[Int(stop) % offered.angles.size])
+  Design {
+    name: "Sample",
+    wall: Wall(offered, joints, @rows),
+    pose: Pose.at(at(F64(@across) / 12.0, 1.0 + F64(@back) / 20.0), F64(@turn) * 1.4),
+    equipment: Specs {
+      tile: Tile { ..Model.tall.tile(), width_mm: @width_mm, height_mm: @height_mm },
+    },
+    rigging: Rigging { spacing: @spacing },
+  }
 }

@@ -24,6 +24,16 @@ pub fn Mark.point(self) -> Point { Point { x: F64(@across.units), y: F64(@back.u
 
 // A mark for each corner of the wall's face, so that mark 1 is at joint 1.
 pub fn for_corners(design: Design) -> List<Mark> {
+  spec joints = design.wall.joints
+  claim result.size == joints.size + 2
+  claim every i, corner in result { corner.name == "M{i}" }
+  claim result[0].purpose == "Left end" and result[joints.size + 1].purpose == "Right end"
+
+  // Counting from the left, each joint's mark gives that joint's own angle.
+  claim every joint, angle in joints {
+    result[joint + 1].purpose == "Joint {joint + 1}, set to {brackets.label(angle)}"
+  }
+
   corners = design.footprint().corners
   List.filled_by(corners.size, i => {
     purpose = match design.wall.joints.get(i - 1) {
