@@ -86,9 +86,25 @@ pub fn Design.wiring(self, service: Service) -> Wiring {
   @routing(service).wire(@grid(), service.budget(@equipment))
 }
 
+pub spec fn Design.has_no_stray_tiles(self) -> Bool {
+  @data_routing.is_within(@grid()) and @power_routing.is_within(@grid())
+}
+
+spec fn Design.kept_drawn_tiles(self, before: Design, added_at_left: i32) -> Bool {
+  @data_routing.has_followed(before.data_routing, @grid(), added_at_left)
+    and @power_routing.has_followed(before.power_routing, @grid(), added_at_left)
+}
+
 // The columns that are already standing don't move, here or in `remove_column`. Without an `angle`,
 // the new one carries on the curve.
 pub fn Design.add_column(edit self, end: End, angle: Angle? = none) {
+  claim if old @wall.columns() == max_columns {
+    identical(self, old self)
+  } else {
+    @wall.columns() == old @wall.columns() + 1
+      and @kept_drawn_tiles(old self, if end == :left { 1 } else { 0 })
+  }
+
   before = @footprint()
   if not @wall.add_column(end) { return }
   if angle is some(bend) {
@@ -101,6 +117,13 @@ pub fn Design.add_column(edit self, end: End, angle: Angle? = none) {
 }
 
 pub fn Design.remove_column(edit self, end: End) {
+  claim if old @wall.columns() == 1 {
+    identical(self, old self)
+  } else {
+    @wall.columns() == old @wall.columns() - 1
+      and @kept_drawn_tiles(old self, if end == :left { -1 } else { 0 })
+  }
+
   before = @footprint()
   if not @wall.remove_column(end) { return }
   removed_at_left = if end == :left { 1 } else { 0 }
@@ -110,6 +133,8 @@ pub fn Design.remove_column(edit self, end: End) {
 
 // Takes columns away or sets new ones down, to bring one end of the wall to a point.
 pub fn Design.reach(edit self, end: End, target: Point) {
+  claim if old @has_no_stray_tiles() { @has_no_stray_tiles() }
+
   width = @equipment.tile.width()
   while @wall.columns() > 1 {
     (corner, outward) = @footprint().tip(end)
@@ -133,6 +158,9 @@ pub fn Design.reach(edit self, end: End, target: Point) {
 
 // Grows or shrinks the wall at each end in turn, so that going back undoes it.
 pub fn Design.set_columns(edit self, columns: Columns) {
+  claim @wall.columns() == columns and @wall.rows == old @wall.rows
+  claim if old @has_no_stray_tiles() { @has_no_stray_tiles() }
+
   while @wall.columns() < columns {
     @add_column(if @wall.columns() % 2 == 0 { :right } else { :left })
   }
@@ -144,6 +172,9 @@ pub fn Design.set_columns(edit self, columns: Columns) {
 
 // Rebuilds the wall along a path, as nearly as the brackets allow.
 pub fn Design.follow(edit self, path: [Point]) {
+  claim @wall.brackets == old @wall.brackets and @wall.rows == old @wall.rows
+  claim @kept_drawn_tiles(old self, 0)
+
   found = fit(path, @wall.brackets, @equipment.tile.width())
   @wall = Wall(@wall.brackets, found.joints, @wall.rows)
   @pose = found.pose
@@ -151,11 +182,17 @@ pub fn Design.follow(edit self, path: [Point]) {
 }
 
 pub fn Design.set_rows(edit self, rows: Rows) {
+  claim @wall.rows == rows and @wall.joints == old @wall.joints
+  claim @kept_drawn_tiles(old self, 0)
+
   @wall.rows = rows
   @keep_drawn_chains(0)
 }
 
 pub fn Design.set_brackets(edit self, brackets: Brackets) {
+  claim @wall.brackets == brackets and @grid() == old @grid()
+  claim if old @has_no_stray_tiles() { @has_no_stray_tiles() }
+
   @wall = Wall(brackets, @wall.joints, @wall.rows)
 }
 

@@ -34,6 +34,17 @@ test "drawn chains stay on their tiles, and lose those that are taken away" {
   expect design.data_routing.drawn == [] and labels(design.power_routing.drawn) == ["1A"]
 }
 
+test "a shorter curve drops the drawn tiles beyond it, and a longer one doesn't bring them back" (
+  service: Service,
+) {
+  var design = Design.example()
+  design.routing(service).draw(route("3A 4A 5A 6A"))
+  design.routing(service).draw(route("9B"))
+  design.follow([at(-1.0, 8.0), at(1.0, 8.0)])
+  design.follow([at(-5.0, 8.0), at(5.0, 8.0)])
+  expect labels(design.routing(service).drawn) == ["3A 4A"]
+}
+
 test "a design reads back as it was saved, unless a port couldn't drive one tile" {
   saved = json.encode(Design.example())
   expect json.try_decode<Design>(saved) == Design.example()

@@ -17,14 +17,43 @@ pub fn Routing.wire(self, grid: Grid, budget: Budget) -> Wiring {
 
 pub fn Routing.is_drawn(self, cell: Cell) -> Bool { @drawn.any(chain => chain.has(cell)) }
 
+// A drawn tile that was left outside the wall would come back, unasked, when the wall next grew.
+pub spec fn Routing.is_within(self, grid: Grid) -> Bool {
+  every chain in @drawn {
+    every cell in chain {
+      0 <= cell.column < grid.columns and 0 <= cell.row < grid.rows
+    }
+  }
+}
+
+// The drawn tiles are just those of `before` that are still in the wall, under their new numbers.
+pub spec fn Routing.has_followed(self, before: Routing, grid: Grid, added_at_left: i32) -> Bool {
+  @pattern == before.pattern and @is_within(grid) and every cell: Cell {
+    if grid.has(cell) {
+      @is_drawn(cell) == before.is_drawn(Cell { ..cell, column: cell.column -% added_at_left })
+    }
+  }
+}
+
 // The new chain takes its tiles from any that were drawn before.
 pub fn Routing.draw(edit self, chain: [Cell]) {
+  claim @pattern == old @pattern and @drawn.size >= 1 and @drawn[@drawn.size - 1] == chain
+  claim every cell: Cell { @is_drawn(cell) == (chain.has(cell) or old @is_drawn(cell)) }
+  claim every older in @drawn[..@drawn.size - 1] {
+    every cell in chain { not older.has(cell) }
+  }
+
   @release(chain)
   @drawn.push(chain.list())
 }
 
 // Hands these tiles back to the pattern.
 pub fn Routing.release(edit self, cells: [Cell]) {
+  claim @pattern == old @pattern
+  claim every cell: Cell {
+    @is_drawn(cell) == (old @is_drawn(cell) and not cells.has(cell))
+  }
+
   for edit chain in @drawn { chain.retain(cell => not cells.has(cell)) }
   @drawn.retain(chain => not chain.is_empty())
 }
@@ -32,12 +61,19 @@ pub fn Routing.release(edit self, cells: [Cell]) {
 // Keeps the drawn chains on their tiles when the wall becomes `grid`, having gained `added_at_left`
 // columns at that end.
 pub fn Routing.follow(edit self, grid: Grid, added_at_left: i32) {
-  for edit chain in @drawn {
-    chain = chain.map(cell => Cell { ..cell, column: cell.column +% added_at_left })
-    chain.retain(cell => grid.has(cell))
+  claim @has_followed(old self, grid, added_at_left)
+
+  @drawn = @drawn.map(chain => shifted(chain, grid, added_at_left))
+  @drawn.retain(chain => not chain.is_empty())
+}
+
+fn shifted(chain: [Cell], grid: Grid, columns: i32) -> Chain {
+  claim every cell: Cell {
+    result.has(cell)
+      == (grid.has(cell) and chain.has(Cell { ..cell, column: cell.column -% columns }))
   }
 
-  @drawn.retain(chain => not chain.is_empty())
+  chain.map(cell => Cell { ..cell, column: cell.column +% columns }).filter(cell => grid.has(cell))
 }
 
 // Leads a chain that's being drawn to the tile under the pointer. A quick hand skips tiles, so this

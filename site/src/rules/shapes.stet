@@ -15,6 +15,8 @@ pub table Shape | label: Str        | columns: Columns | bend: Angle {
 
 // Replaces the wall with this shape, near the back of the stage. The room and the equipment stay.
 pub fn Shape.apply(self, edit design: Design) {
+  claim design.has_no_stray_tiles()
+
   design.wall = Wall(design.wall.brackets, List.filled(@columns - 1, @bend), design.wall.rows)
   back = meters(design.stage.depth) - design.rigging.service_depth() - 0.5
   design.pose = Pose.at(Point { y: back }, 0.0)

@@ -60,7 +60,14 @@ pub fn Wall.bend_all(edit self, angle: Angle) {
 // The new column carries on the curve at that end. Returns false if the wall is full.
 pub fn Wall.add_column(edit self, end: End) -> Bool {
   claim result == (old @columns() < max_columns)
+  claim @brackets == old @brackets and @rows == old @rows
   claim @columns() == old @columns() + if result { 1 } else { 0 }
+
+  // The joints that were there keep their angles.
+  claim if not result { identical(self, old self) }
+  claim if result {
+    (if end == :left { @joints[1..] } else { @joints[..@joints.size - 1] }) == old @joints
+  }
 
   if @columns() == max_columns { return false }
   flattest = @brackets.nearest(0)
@@ -75,7 +82,14 @@ pub fn Wall.add_column(edit self, end: End) -> Bool {
 // Returns false if there's only one column.
 pub fn Wall.remove_column(edit self, end: End) -> Bool {
   claim result == (old @columns() > 1)
+  claim @brackets == old @brackets and @rows == old @rows
   claim @columns() == old @columns() - if result { 1 } else { 0 }
+
+  // The joints that are left keep their angles.
+  claim if not result { identical(self, old self) }
+  claim if result {
+    @joints == if end == :left { (old @joints)[1..] } else { (old @joints)[..@joints.size] }
+  }
 
   if @joints.is_empty() { return false }
   @joints.remove(if end == :left { 0 } else { @joints.size - 1 })
