@@ -44,7 +44,7 @@ The brief is loose, so these were decided here.
 - A wall that fails a check can still be marked out and listed, under a warning.
 - Equipment whose port or circuit couldn't feed even one tile is refused.
 - New brackets move each joint to an angle that they offer, and make up the difference at the next joint.
-- A drawn curve's wall faces the camera.
+- A drawn curve's wall faces the camera. A corner that's too sharp for the brackets is rounded off, and the straights beside it stay straight.
 - A chain that's drawn by hand is cut wherever a lower limit or a newer chain requires it.
 - A processor is limited only by its ports. Power isn't balanced across phases.
 

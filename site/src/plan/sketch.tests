@@ -1,5 +1,5 @@
 import test_tabs { BrowserTab, css }
-import ../pages { angles, drag_on_stage, figure, open_small_wall }
+import ../pages { angles, drag_on_stage, enter, figure, open_small_wall, unfold }
 
 with test_tabs
 
@@ -44,6 +44,27 @@ test "a handle reshapes the wall that's there" {
 
   // That arc has a radius of 8.5 m and is 8.33 m long, so it takes 17 columns at 3.37° each.
   expect figure(tab, "Tiles") == "17 × 3 = 51" and figure(tab, "Bend") is "52.5°" | "55.0°"
+}
+
+test "wider tiles follow a curve with fewer columns, each bent further" {
+  // Columns that are 1 m wide stand at 10° on this circle.
+  tab = open_curve_tool()
+  unfold(tab, "Tiles")
+  enter(tab, "Tile width mm", "1000")
+  drag_on_stage(tab, arc(5.737, 80.0))
+  expect figure(tab, "Wall") == "8.00 × 1.50 m" and figure(tab, "Bend") == "70.0°"
+  expect hint(tab) == "Every joint is within 1 cm of the curve."
+}
+
+test "a curve that's longer than the most columns says so" {
+  tab = open_curve_tool()
+  unfold(tab, "Tiles")
+  enter(tab, "Tile width mm", "200")
+  drag_on_stage(tab, arc(10.0, 130.0))
+  expect figure(tab, "Tiles") == "113 × 3 = 339" and hint(tab).starts_with("Every joint")
+  drag_on_stage(tab, arc(9.0, 170.0))
+  expect figure(tab, "Tiles") == "120 × 3 = 360"
+  expect hint(tab) == "That curve is longer than 120 columns, so the wall follows just its middle."
 }
 
 test "a click or a slip of the hand leaves the wall alone" {

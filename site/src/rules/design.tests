@@ -1,5 +1,5 @@
 import ./curve
-import ./helpers { at, labels, places, route }
+import ./helpers { Sample, at, labels, places, route }
 import ./marks
 import ./rental
 
@@ -13,6 +13,21 @@ test "adding or removing a column leaves the others where they stood" (end: End)
   expect places(if end == :left { after[1..] } else { after[..36] }) == places(before)
   design.remove_column(end)
   expect places(design.footprint().corners) == places(before)
+}
+
+test "the columns of a lopsided wall stay put too, whatever its tiles" (sample: Sample, end: End) {
+  var design = sample.design()
+  before = design.footprint().corners
+  design.add_column(end, angle: design.wall.brackets.angles[0])
+  after = design.footprint().corners
+  for i, corner in before {
+    expect corner.distance(after[if end == :left { i + 1 } else { i }]) < 1e-9
+  }
+
+  design.remove_column(if end == :left { :right } else { :left })
+  for i, corner in design.footprint().corners {
+    expect corner.distance(after[if end == :left { i } else { i + 1 }]) < 1e-9
+  }
 }
 
 test "a typed number of columns is shared between the ends" {
@@ -66,6 +81,19 @@ test "any design can be checked, marked out and listed" (design: Design) {
   _ = design.shot.framing(design.footprint(), design.height(), design.stage)
   expect marks.for_corners(design).size == design.wall.columns() + 1
   expect rental.items(design)[0].needed == design.wall.columns() * design.wall.rows
+}
+
+test "a wall of any tiles is as long as the curve that it follows, and lies on it" (
+  sample: Sample,
+) {
+  // This arc has a radius of 14.5 m, and is 22.07 m long.
+  path = curve.through([at(-10.0, 6.0), at(0.0, 10.0), at(10.0, 6.0)])
+  var design = sample.design()
+  design.follow(path)
+  (corners, width) = (design.footprint().corners, F64(sample.width_mm) / 1000.0)
+  expect design.length().is_near(22.07, width / 2.0 + 0.01)
+  expect curve.stray(corners[1..corners.size - 1], path) < 0.1
+  expect corners[0].distance(path[0]) < width / 4.0 + 0.1
 }
 
 type Near = Int where -3 <= it <= 3

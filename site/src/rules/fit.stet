@@ -11,6 +11,9 @@ const most_passes = 8
 // much as a corner that's 1 cm from the curve.
 const unevenness_cost = 0.0001
 
+// Where a curve bends by fewer degrees than this at a joint, it's straight.
+const slightest_bend = 0.01
+
 pub data Fit { joints: List<Angle>, pose: Pose }
 
 // The wall has the whole number of columns that's nearest to the path's length.
@@ -20,7 +23,7 @@ pub fn fit(path: [Point], brackets: Brackets, width: F64) -> Fit {
   length = curve.length(path)
   columns = (length / width).round().to_int_clamped(1, max_columns)
   targets = curve.stations(path, (length - F64(columns) * width) / 2.0, width, columns + 1)
-  goal = Goal { targets, brackets, width }
+  goal = Goal { targets, bends: rounded_off(bends_along(targets), brackets), brackets, width }
 
   var joints = goal.first_guess()
   for _ in 0..most_passes {
@@ -30,8 +33,42 @@ pub fn fit(path: [Point], brackets: Brackets, width: F64) -> Fit {
   Fit { joints, pose: goal.place(joints).0 }
 }
 
-// `targets` are where the columns' corners would be if they could bend to any angle.
-data Goal { targets: List<Point>, brackets: Brackets, width: F64 }
+// The degrees by which a line through these corners bends at each joint.
+fn bends_along(corners: [Point]) -> List<F64> {
+  List.filled_by(corners.size - 2, joint => {
+    (before, corner, after) = (corners[joint], corners[joint + 1], corners[joint + 2])
+    (after - corner).angle_to(corner - before).to_degrees()
+  })
+}
+
+// Hands whatever is too sharp for the brackets to the nearest joints that have room, half each way.
+fn rounded_off(wanted: [F64], brackets: Brackets) -> List<F64> {
+  (least, most) = (degrees(brackets.angles[0]), degrees(brackets.angles[brackets.angles.size - 1]))
+  var bends = wanted.map(bend => bend.clamp(least, most))
+  rightward = List.filled_by(wanted.size, joint => joint)
+  for way in [rightward.reversed(), rightward] {
+    var owed = 0.0
+    for joint in way {
+      owed += (wanted[joint] - wanted[joint].clamp(least, most)) / 2.0
+      bend = (bends[joint] + owed).clamp(least, most)
+      owed -= bend - bends[joint]
+      bends[joint] = bend
+    }
+  }
+
+  bends
+}
+
+// `targets` are where the columns' corners would be if they could bend to any angle, and `bends`
+// are the curve's own, once its sharp corners are rounded off.
+data Goal { targets: List<Point>, bends: List<F64>, brackets: Brackets, width: F64 }
+
+// Whether a joint would bend a way that the curve doesn't, when a flatter stop would do. That can
+// bring the wall nearer to a sharp corner, but only by putting waves in the straights beside it.
+fn Goal.goes_against(self, joint: Int, angle: Angle) -> Bool {
+  (angle > 0 and @bends[joint] < slightest_bend and @brackets.step(angle, -1) >= 0)
+    or (angle < 0 and @bends[joint] > -slightest_bend and @brackets.step(angle, 1) <= 0)
+}
 
 // Works outward from the middle, and makes up at each joint for what the last one fell short by.
 fn Goal.first_guess(self) -> List<Angle> {
@@ -43,18 +80,13 @@ fn Goal.first_guess(self) -> List<Angle> {
   ] {
     var owed = 0.0
     for joint in side {
-      owed += @bend_at(joint)
+      owed += @bends[joint]
       joints[joint] = @brackets.nearest_to_degrees(owed)
       owed -= degrees(joints[joint])
     }
   }
 
   joints
-}
-
-fn Goal.bend_at(self, joint: Int) -> F64 {
-  (before, corner, after) = (@targets[joint], @targets[joint + 1], @targets[joint + 2])
-  (after - corner).angle_to(corner - before).to_degrees()
 }
 
 // Tries each joint a stop further each way, both alone and with the next one giving a stop back.
@@ -67,7 +99,8 @@ fn Goal.improve(self, edit joints: List<Angle>) -> Bool {
       var tried = copy joints
       tried[joint] = @brackets.step(tried[joint], i32(stops))
       if edit tried.get(joint + 1) is some(next) { next = @brackets.step(next, i32(given_back)) }
-      if tried == joints { continue }
+      if tried == joints or @goes_against(joint, tried[joint]) { continue }
+      if tried.get(joint + 1) is some(next) and @goes_against(joint + 1, next) { continue }
       cost = @cost(tried)
       if cost < least_cost { (joints, least_cost) = (tried, cost) }
     }

@@ -48,7 +48,35 @@ test "an S bends both ways if the brackets do" {
 test "a sharp corner is rounded off, and the straights stay straight" {
   path = [at(-8.0, 0.0), at(0.0, 0.0), at(0.0, -8.0)]
   found = fit(path, locks, 0.5)
-  expect found.joints[15] == 10 and curve.stray(corners(found), path) < 0.8
+  expect found.joints[15] == 10 and curve.stray(corners(found), path) < 0.5
+  straight = List.filled(11, Angle(0))
+  expect found.joints == straight + List.filled(9, Angle(10)) + straight
+}
+
+type Turn = Int where -45 <= it <= 90
+
+test "any corner bends one way, and only as near to it as the brackets need" (
+  kit: Kit,
+  turn: Turn,
+) {
+  offered = kit.brackets()
+  path = [at(-8.0, 0.0), at(0.0, 0.0), toward(-F64(turn).to_radians()) * 8.0]
+  joints = fit(path, offered, 0.5).joints
+  sharpest = degrees(offered.nearest(if turn > 0 { 450 } else { -450 })).abs()
+  needed = if sharpest > 0.0 { F64(turn.abs()) / sharpest } else { 0.0 }
+  for joint, angle in joints {
+    expect angle.units * turn >= 0
+    if F64((joint - 15).abs()) > needed / 2.0 + 1.0 { expect angle == 0 }
+  }
+}
+
+test "brackets that can't lie flat zigzag along a straight line" {
+  path = [at(-4.0, 0.0), at(4.0, 0.0)]
+  found = fit(path, Brackets.read("-5 5") else panic("those are angles"), 0.5)
+
+  // The joints come in runs of three, since a facet at every one would show more.
+  expect found.joints.chunks(3).map(run => run.sum(angle => angle.units).abs()) == [150; 5]
+  expect curve.stray(corners(found), path) < 0.06
 }
 
 test "a path of no length gets one column, and a very long one gets the most" {
