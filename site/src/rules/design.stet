@@ -73,6 +73,10 @@ pub fn Design.routing(self, service: Service) -> edit Routing {
 pub fn Design.wiring(self, service: Service) -> Wiring {
   spec tile = @equipment.tile
   claim result.grid.columns == @wall.joints.size + 1 and result.grid.rows == @wall.rows
+  claim result.budget.per_tile == match service {
+    :data => tile.pixels_wide * tile.pixels_high
+    :power => tile.watts
+  }
 
   // No port is sent more pixels than it can drive, and no breaker is loaded past its safe share.
   claim every chain in result.chains {

@@ -102,6 +102,14 @@ fn Service.outlets_per_box(self, specs: Specs) -> Outlets {
 
 // How many processors or distros it takes to feed this many chains.
 pub fn Service.boxes(self, specs: Specs, chains: Size) -> Int {
+  spec outlets = match self {
+    :data => specs.ports_per_processor
+    :power => specs.circuits_per_distro
+  }
+
+  // Every chain has an outlet, and one box fewer wouldn't do.
+  claim (result - 1) * outlets < chains <= result * outlets
+
   chains.ceil_div(@outlets_per_box(specs))
 }
 

@@ -20,6 +20,9 @@ pub fn items(design: Design) -> List<Item> {
 
 // Spares are rounded up, so there's at least one of anything that has them.
 fn item(department: Str, name: Str, needed: Int, spare_percent: Int = 0) -> Item {
+  claim result.needed == needed and result.total == needed + result.spare
+  claim (result.spare - 1) * 100 < needed * spare_percent <= result.spare * 100
+
   spare = (needed * spare_percent).ceil_div(100)
   Item { department, name, needed, spare, total: needed + spare }
 }

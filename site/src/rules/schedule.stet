@@ -26,6 +26,19 @@ pub data Line {
 pub Line is fields.Fields
 
 pub fn lines(design: Design, service: Service, wiring: Wiring) -> List<Line> {
+  require wiring.grid == design.grid()
+  claim result.size == wiring.chains.size
+  claim every position, chain in wiring.chains {
+    line = result[position]
+    line.position == position
+      and line.name == service.chain_name(position)
+      and line.outlet == service.outlet(design.equipment, position)
+      and (line.first, line.last) == (chain[0].label(), chain[chain.size - 1].label())
+      and line.tiles == chain.size
+      and line.load == chain.size * wiring.budget.per_tile
+      and is_shortest_feed(line.feed_meters, design, chain[0])
+  }
+
   List.filled_by(wiring.chains.size, position => {
     chain = wiring.chains[position]
     Line {
@@ -43,11 +56,29 @@ pub fn lines(design: Design, service: Service, wiring: Wiring) -> List<Line> {
 }
 
 // The racks stand behind the middle of the wall. A feed runs along the floor, and then up to the
-// center of its chain's first tile.
-fn feed_meters(design: Design, cell: Cell) -> Int {
+// center of its chain's first tile, with 3 m to spare. The lengths here are in half millimeters.
+spec fn reaches(meters: Int, design: Design, cell: Cell) -> Bool {
   tile = design.equipment.tile
-  along = (2 * cell.column + 1 - design.wall.columns()).abs() * tile.width_mm / 2
-  up = (2 * cell.row + 1) * tile.height_mm / 2
-  stock_lengths.first_where(meters => meters * 1000 >= along + up + spare_mm)
+  racks = (design.wall.joints.size + 1) * tile.width_mm
+  center = 2 * cell.column * tile.width_mm + tile.width_mm
+  meters * 2000 >= (center - racks).abs() + 2 * cell.row * tile.height_mm + tile.height_mm + 6000
+}
+
+spec fn is_shortest_feed(meters: Int, design: Design, cell: Cell) -> Bool {
+  stock_lengths.has(meters) and reaches(meters, design, cell) and every shorter in stock_lengths {
+    if shorter < meters { not reaches(shorter, design, cell) }
+  }
+}
+
+fn feed_meters(design: Design, cell: Cell) -> Int {
+  proved require design.grid().has(cell)
+  claim is_shortest_feed(result, design, cell)
+  claim never panics
+
+  tile = design.equipment.tile
+  half_columns = (2 * cell.column + 1 - design.wall.columns()).abs()
+  half_rows = 2 * cell.row + 1
+  run_mm = (half_columns * tile.width_mm + half_rows * tile.height_mm).ceil_div(2)
+  stock_lengths.first_where(meters => meters * 1000 >= run_mm + spare_mm)
     else panic("the longest feed reaches every tile")
 }

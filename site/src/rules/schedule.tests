@@ -1,4 +1,4 @@
-import ./equipment { Specs, Tile }
+import ./equipment { Model, Specs, Tile }
 
 test "a feed is the shortest stock length that reaches" {
   // Column 15 is 1.5 m from the middle, so with 3 m spare, 5 m only reaches its bottom tile.
@@ -8,6 +8,21 @@ test "a feed is the shortest stock length that reaches" {
   expect feed_meters(design, Cell { column: 34, row: 7 }) == 20
 }
 
+test "a feed goes along by the tiles' width, and up by their height" {
+  // These tiles are 0.5 m wide and 1 m tall, and column 18 is the middle one.
+  design = Design { ..Design.example(), equipment: Specs { tile: Model.tall.tile() } }
+  expect feed_meters(design, Cell { column: 14, row: 0 }) == 5
+  expect feed_meters(design, Cell { column: 13, row: 0 }) == 10
+  expect feed_meters(design, Cell { column: 17, row: 1 }) == 5
+  expect feed_meters(design, Cell { column: 17, row: 2 }) == 10
+}
+
+test "a run that's half a millimeter too long for a feed takes the next" {
+  var design = Design.example()
+  design.equipment = Specs { tile: Tile { ..Model.tall.tile(), height_mm: 1001 } }
+  expect feed_meters(design, Cell { column: 14, row: 0 }) == 10
+}
+
 test "the longest feed reaches the top corner of the largest wall" {
   var design = Design.example()
   design.equipment = Specs {
@@ -15,5 +30,6 @@ test "the longest feed reaches the top corner of the largest wall" {
   }
 
   design.set_columns(120)
+  design.set_rows(20)
   expect feed_meters(design, Cell { column: 0, row: 19 }) == 100
 }

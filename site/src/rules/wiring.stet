@@ -77,7 +77,11 @@ pub fn Wiring.positions(self) -> Map<Cell, Size> {
 pub fn Wiring.load(self, chain: [Cell]) -> Int { chain.size * @budget.per_tile }
 
 // The cables between one tile and the next, in all the chains.
-pub fn Wiring.jumpers(self) -> Int { @chains.sum(chain => chain.size - 1) }
+pub fn Wiring.jumpers(self) -> Int {
+  claim result == @chains.sum(chain => chain.size) - @chains.size
+
+  @chains.sum(chain => chain.size - 1)
+}
 
 // The chains that have been laid so far.
 type Loom { grid: Grid, most_tiles: Int, chains: List<Chain> = [], wired: Set<Cell> = Set() }
