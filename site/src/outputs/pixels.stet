@@ -1,6 +1,5 @@
 // The tab that shows which pixels each tile gets.
 import browser
-import fields
 import icons { Icon }
 import extra/data_table { column }
 import extra/zoomable { Zoomable }
@@ -8,15 +7,12 @@ import widgets/toasts
 import ../downloads
 import ../panel { Group }
 import ../project
-import ../rules/equipment { Service }
-import ../rules/pixel_map { PixelMap }
+import ../rules/pixel_map { Part }
+import ../rules/tile_list
 import ./test_card
 
 // The picture on the page is at most this many pixels each way.
 const largest_preview = 4096.0
-
-data TileRow { tile: Text, x: Int, y: Int, width: Int, height: Int, data: Text, power: Text }
-TileRow is fields.Fields
 
 const columns = [
   column("tile", "Tile", sortable: false, width: 90),
@@ -28,23 +24,9 @@ const columns = [
   column("power", "Power chain", sortable: false, width: 110),
 ]
 
-live map = PixelMap(project.current.grid(), project.current.equipment.tile)
-live data_wiring = project.current.wiring(:data)
-live parts = test_card.parts(@map, project.current.equipment.tile.pixels_wide)
-live rows = tile_rows()
-
-fn tile_rows() -> List<TileRow> {
-  (data, power) = (@data_wiring.positions(), project.current.wiring(:power).positions())
-  @map.patches.map(patch => TileRow {
-    tile: patch.cell.label(),
-    x: patch.x,
-    y: patch.y,
-    width: patch.width,
-    height: patch.height,
-    data: Service.data.chain_name(data[patch.cell]),
-    power: Service.power.chain_name(power[patch.cell]),
-  })
-}
+live map = project.current.pixel_map()
+live parts = pixel_map.parts(project.current.grid(), project.current.equipment.tile)
+live rows = tile_list.rows(@map, project.current.wiring(:data), project.current.wiring(:power))
 
 fn save_table() {
   lines: List<List<Text>> = @rows.map(row => [
@@ -63,13 +45,13 @@ action save_pictures() {
   skip if running
 
   // The design may change while the pictures are being made.
-  (whole, wired, pieces) = (copy @map, copy @data_wiring, copy @parts)
-  for (left, width) in pieces {
-    picture = await test_card.paint(whole, wired, left, width, 1.0).convert_to_blob() catch _ {
+  (whole, tiles, pieces) = (copy @map, copy @rows, copy @parts)
+  for part in pieces {
+    picture = await test_card.paint(whole, tiles, part, 1.0).convert_to_blob() catch _ {
       return toasts.show("This browser couldn't make a picture that large.", kind: :error)
     }
 
-    ending = if pieces.size == 1 { "pixel map.png" } else { "pixel map from x {left}.png" }
+    ending = if pieces.size == 1 { "pixel map.png" } else { "pixel map from x {part.left}.png" }
     Files.download(File([picture], downloads.file_name(ending)))
   }
 }
@@ -105,12 +87,12 @@ pub view PixelsTab() {
 
 view Preview() {
   task repaint {
-    restart on @map, @data_wiring
+    restart on @map, @rows
 
     await next_draw()
     canvas = document.element("canvas#pixel-map")
     scale = min(largest_preview / F64(max(@map.width, @map.height)), 1.0)
-    picture = test_card.paint(@map, @data_wiring, 0, @map.width, scale)
+    picture = test_card.paint(@map, @rows, Part { left: 0, width: @map.width }, scale)
     canvas.width = picture.width
     canvas.height = picture.height
     if canvas.get_context("2d") is some(pen) { pen.draw_image(picture, 0, 0) }

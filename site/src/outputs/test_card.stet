@@ -3,44 +3,33 @@
 import browser
 import math { tau }
 import ../colors { chain_hue }
-import ../rules/equipment { Service }
-import ../rules/pixel_map { Patch, PixelMap }
-import ../rules/wiring { Wiring }
+import ../rules/pixel_map { Part, PixelMap }
+import ../rules/tile_list { TileRow }
 
-// Browsers refuse canvases that are much larger than this.
-const widest_picture = 16_384
-const most_pixels = 120_000_000
-
-// The left edge and the width of each picture that the map is saved as. They hold whole columns.
-pub fn parts(map: PixelMap, column_width: Int) -> List<(Int, Int)> {
-  step = min(widest_picture, most_pixels / map.height) / column_width * column_width
-  List.filled_by(
-    map.width.ceil_div(step),
-    part => (part * step, min(step, map.width - part * step)),
-  )
-}
-
-// Paints `width` of the map from `left` onward. At a `scale` of 1, each of its pixels is one LED.
-pub fn paint(map: PixelMap, data: Wiring, left: Int, width: Int, scale: F64) -> OffscreenCanvas {
-  canvas = OffscreenCanvas((F64(width) * scale).ceil(), (F64(map.height) * scale).ceil())
+// At a `scale` of 1, each of the picture's pixels is one LED.
+pub fn paint(map: PixelMap, tiles: [TileRow], part: Part, scale: F64) -> OffscreenCanvas {
+  canvas = OffscreenCanvas((F64(part.width) * scale).ceil(), (F64(map.height) * scale).ceil())
   pen = canvas.get_context("2d") else return canvas
   pen.scale(scale, scale)
-  pen.translate(-left, 0)
+  pen.translate(-part.left, 0)
 
-  chain_of = data.positions()
-  shown = map.patches.filter(patch => left <= patch.x < left + width)
-  for patch in shown { paint_tile(pen, patch, chain_of[patch.cell]) }
+  shown = tiles.filter(row => part.left <= row.x < part.left + part.width)
+  for row in shown { paint_tile(pen, row, map) }
   paint_circles(pen, map)
-  for patch in shown { paint_labels(pen, patch, chain_of[patch.cell]) }
+  for row in shown { paint_labels(pen, row) }
   canvas
 }
 
-fn paint_tile(pen: OffscreenCanvasRenderingContext2D, patch: Patch, chain: Int) {
+fn paint_tile(pen: OffscreenCanvasRenderingContext2D, row: TileRow, map: PixelMap) {
   // The outermost pixels are bright, so a tile that's off by even one shows it.
-  pen.fill_style = "hsl({chain_hue(chain)} 75% 75%)"
-  pen.fill_rect(patch.x, patch.y, patch.width, patch.height)
-  pen.fill_style = "hsl({chain_hue(chain)} 55% {if (patch.cell.column + patch.cell.row) % 2 == 0 { 32 } else { 22 }}%)"
-  pen.fill_rect(patch.x + 1, patch.y + 1, patch.width - 2, patch.height - 2)
+  hue = chain_hue(row.data_position)
+  pen.fill_style = "hsl({hue} 75% 75%)"
+  pen.fill_rect(row.x, row.y, row.width, row.height)
+
+  // Inside those, the tiles are checkered, starting with a lighter one at the bottom left.
+  is_lighter = (row.x / row.width + (map.height - row.y) / row.height) % 2 == 1
+  pen.fill_style = "hsl({hue} 55% {if is_lighter { 32 } else { 22 }}%)"
+  pen.fill_rect(row.x + 1, row.y + 1, row.width - 2, row.height - 2)
 }
 
 fn paint_circles(pen: OffscreenCanvasRenderingContext2D, map: PixelMap) {
@@ -61,13 +50,13 @@ fn paint_circles(pen: OffscreenCanvasRenderingContext2D, map: PixelMap) {
   }
 }
 
-fn paint_labels(pen: OffscreenCanvasRenderingContext2D, patch: Patch, chain: Int) {
-  size = F64(min(patch.width, patch.height))
-  (x, y) = (F64(patch.x) + F64(patch.width) / 2.0, F64(patch.y) + F64(patch.height) / 2.0)
+fn paint_labels(pen: OffscreenCanvasRenderingContext2D, row: TileRow) {
+  size = F64(min(row.width, row.height))
+  (x, y) = (F64(row.x) + F64(row.width) / 2.0, F64(row.y) + F64(row.height) / 2.0)
   pen.text_align = :center
   pen.fill_style = "white"
   pen.font = "bold {size * 0.3}px sans-serif"
-  pen.fill_text(patch.cell.label(), x, y + size * 0.02)
+  pen.fill_text(row.tile, x, y + size * 0.02)
   pen.font = "{size * 0.16}px sans-serif"
-  pen.fill_text(Service.data.chain_name(chain), x, y + size * 0.25)
+  pen.fill_text(row.data, x, y + size * 0.25)
 }

@@ -6,7 +6,8 @@ import ./equipment { Equipment, Service, Specs }
 import ./fit { fit }
 import ./footprint { Footprint, Pose }
 import ./geometry { Point }
-import ./grid { Grid }
+import ./grid { Cell, Grid }
+import ./pixel_map { PixelMap }
 import ./routing { Routing }
 import ./shot { Shot }
 import ./stage { Name, Obstacle, Stage }
@@ -88,6 +89,17 @@ pub fn Design.wiring(self, service: Service) -> Wiring {
   }
 
   @routing(service).wire(@grid(), service.budget(@equipment))
+}
+
+pub fn Design.pixel_map(self) -> PixelMap {
+  claim result.width == (@wall.joints.size + 1) * @equipment.tile.pixels_wide
+  claim result.height == @wall.rows * @equipment.tile.pixels_high
+  claim every cell: Cell {
+    is_tile = 0 <= cell.column <= @wall.joints.size and 0 <= cell.row < @wall.rows
+    result.patches.count(patch => patch.cell == cell) == if is_tile { 1 } else { 0 }
+  }
+
+  PixelMap(@grid(), @equipment.tile)
 }
 
 pub spec fn Design.has_no_stray_tiles(self) -> Bool {

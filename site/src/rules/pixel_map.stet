@@ -55,6 +55,34 @@ pub fn PixelMap.new(grid: Grid, tile: Tile) -> PixelMap {
   PixelMap { width, height, patches }
 }
 
+// Browsers refuse canvases that are much larger than this.
+const widest_picture = 16_384
+const most_pixels = 120_000_000
+
+// One of the pictures that a map is saved as.
+pub data Part { left: Int, width: Int }
+
+pub fn parts(grid: Grid, tile: Tile) -> List<Part> {
+  // Side by side, they make up the whole map with no gap or overlap.
+  claim result.size >= 1 and result[0].left == 0
+  claim every i in 1..result.size { result[i].left == result[i - 1].left + result[i - 1].width }
+  claim result[result.size - 1].left + result[result.size - 1].width
+    == grid.columns * tile.pixels_wide
+
+  // No tile is split between two, and none is too large.
+  claim every part in result {
+    part.left % tile.pixels_wide == 0
+      and 1 <= part.width <= widest_picture
+      and part.width * grid.rows * tile.pixels_high <= most_pixels
+  }
+
+  columns = min(widest_picture, most_pixels / (grid.rows * tile.pixels_high)) / tile.pixels_wide
+  List.filled_by(grid.columns.ceil_div(columns), part => Part {
+    left: part * columns * tile.pixels_wide,
+    width: min(columns, grid.columns - part * columns) * tile.pixels_wide,
+  })
+}
+
 pub fn patch_of(cell: Cell, grid: Grid, tile: Tile) -> Patch {
   Patch {
     cell,

@@ -66,12 +66,22 @@ pub fn Wiring.chain_of(self, cell: Cell) -> Size? {
 
 // Every tile's `chain_of`, all at once.
 pub fn Wiring.positions(self) -> Map<Cell, Size> {
+  claim is_right_about(result, @chains)
+  claim every cell: Cell { if @grid.has(cell) { result.has(cell) } }
+
   var found = Map<Cell, Size>()
   for position, chain in @chains {
+    invariant is_right_about(found, @chains)
+    invariant every earlier in @chains[..position] { every cell in earlier { found.has(cell) } }
+
     for cell in chain { found[cell] = position }
   }
 
   found
+}
+
+spec fn is_right_about(positions: Map<Cell, Size>, chains: [Chain]) -> Bool {
+  every cell, position in positions { position < chains.size and chains[position].has(cell) }
 }
 
 pub fn Wiring.load(self, chain: [Cell]) -> Int { chain.size * @budget.per_tile }
