@@ -20,6 +20,18 @@ pub data Area { column: Int, shape: Quad }
 pub data Areas { tiles: List<Area>, feet: List<Area>, service: List<Area> }
 
 pub fn areas(footprint: Footprint, rigging: Rigging) -> Areas {
+  spec columns = footprint.headings.size
+
+  // No column is left out of the checks.
+  claim result.tiles.size == columns and every i, area in result.tiles { area.column == i }
+  claim result.service.size == columns and every i, area in result.service { area.column == i }
+
+  // The feet that are checked, drawn, marked and rented hold both ends, and keep to the spacing.
+  claim result.feet.first()?.column == 0 and result.feet.last()?.column == columns - 1
+  claim every i in 1..result.feet.size {
+    1 <= result.feet[i].column - result.feet[i - 1].column <= rigging.spacing
+  }
+
   feet = supports.supported_columns(footprint.columns(), rigging.spacing)
   Areas {
     tiles: strips(footprint, 0.0, tile_depth),

@@ -80,3 +80,16 @@ test "a wall that doubles back stands in its own service space" {
   )
   expect found.any(text => text.starts_with("supports: The wall is in the way at columns 1, 3"))
 }
+
+// Two flat legs of five columns that stand back to back, 1.41 m apart plus 0.5 m for each column
+// `across` the end. The supports of one reach into the other's walkway if that's under 3.3 m.
+fn is_first_column_blocked(across: Int) -> Bool {
+  corner: List<F64> = [-45.0, 0.0, -45.0]
+  bends = flat.list() + corner + List.filled(across - 1, 0.0) + corner + flat.list()
+  report(bends, Pose { y: 8.0 })
+    .any(text => text.starts_with("service: Another part of the wall is in the way at columns 1"))
+}
+
+test "the other leg's supports block a walkway that its tiles are well clear of" {
+  expect is_first_column_blocked(3) and not is_first_column_blocked(4)
+}

@@ -67,12 +67,16 @@ pub fn Wiring.chain_of(self, cell: Cell) -> Size? {
 // Every tile's `chain_of`, all at once.
 pub fn Wiring.positions(self) -> Map<Cell, Size> {
   claim is_right_about(result, @chains)
-  claim every cell: Cell { if @grid.has(cell) { result.has(cell) } }
+  claim every cell: Cell {
+    if @grid.has(cell) { result.has(cell) }
+  }
 
   var found = Map<Cell, Size>()
   for position, chain in @chains {
     invariant is_right_about(found, @chains)
-    invariant every earlier in @chains[..position] { every cell in earlier { found.has(cell) } }
+    invariant every earlier in @chains[..position] {
+      every cell in earlier { found.has(cell) }
+    }
 
     for cell in chain { found[cell] = position }
   }
