@@ -16,6 +16,7 @@ pub Brackets is Json
 
 // Returns none if there are no angles, or too many. Their order and any repeats don't matter.
 pub fn Brackets.from(angles: [Angle]) -> Brackets? {
+  claim if 1 <= angles.size <= max_stops { result is not none }
   claim if result is some(brackets) {
     every angle: Angle { brackets.angles.has(angle) == angles.has(angle) }
   }
@@ -61,6 +62,11 @@ pub fn Brackets.nearest_to_degrees(self, degrees: F64) -> Angle {
 
 // The angle that's `steps` stops more concave than `angle`, or the last stop in that direction.
 pub fn Brackets.step(self, angle: Angle, steps: i32) -> Angle {
+  claim @angles.has(result)
+  claim every stop, offered in @angles {
+    if offered == angle { result == @angles[(stop + steps).clamp(0, @angles.size - 1)] }
+  }
+
   stop = @angles.partition_point(other => other < angle)
   @angles[(stop + steps).clamp(0, @angles.size - 1)]
 }

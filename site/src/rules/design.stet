@@ -79,6 +79,12 @@ pub fn Design.wiring(self, service: Service) -> Wiring {
     :power => tile.watts
   }
 
+  // The limit is the equipment's own, so nothing is cut shorter for a lower one.
+  claim result.budget.per_chain == match service {
+    :data => @equipment.port_pixels
+    :power => @equipment.volts * @equipment.amps * @equipment.load_percent / 100
+  }
+
   // No port is sent more pixels than it can drive, and no breaker is loaded past its safe share.
   claim every chain in result.chains {
     match service {
@@ -207,6 +213,10 @@ pub fn Design.set_rows(edit self, rows: Rows) {
 
 pub fn Design.set_brackets(edit self, brackets: Brackets) {
   claim @wall.brackets == brackets and @grid() == old @grid()
+  claim if (old @wall.joints).all(angle => brackets.angles.has(angle)) {
+    @wall.joints == old @wall.joints
+  }
+
   claim if old @has_no_stray_tiles() { @has_no_stray_tiles() }
 
   @wall = Wall(brackets, @wall.joints, @wall.rows)

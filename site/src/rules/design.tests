@@ -66,6 +66,12 @@ test "a design reads back as it was saved, unless a port couldn't drive one tile
   expect json.try_decode<Design>(saved.replace("650000", "2000")) is none
 }
 
+test "a saved design whose circuit couldn't feed one tile isn't loaded" {
+  saved = json.encode(Design.example()).replace(`"load_percent":80`, `"load_percent":10`)
+  expect json.try_decode<Design>(saved.replace(`"watts":180`, `"watts":368`)) is not none
+  expect json.try_decode<Design>(saved.replace(`"watts":180`, `"watts":369`)) is none
+}
+
 test "an end reaches toward a point along an arc, and draws back to one on the wall" (end: End) {
   var design = Design { ..Design.example(), wall: Wall(Kit.click_lock.brackets(), [0], 4) }
   side = if end == :left { -1.0 } else { 1.0 }
@@ -76,7 +82,8 @@ test "an end reaches toward a point along an arc, and draws back to one on the w
   expect places(design.footprint().corners) == "-0.500,10.000 0.000,10.000 0.500,10.000"
 }
 
-test "any design can be checked, marked out and listed" (design: Design) {
+test "any design can be saved, checked, marked out and listed" (design: Design) {
+  expect json.try_decode<Design>(json.encode(design)) == design
   _ = design.problems()
   _ = design.shot.framing(design.footprint(), design.height(), design.stage)
   expect marks.for_corners(design).size == design.wall.columns() + 1

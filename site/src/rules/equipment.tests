@@ -20,3 +20,14 @@ test "chains fill one box's outlets before the next" {
   expect Service.power.outlet(Specs {}, 10) == "Distro 1, circuit 11"
   expect Service.data.boxes(Specs {}, 10) == 1 and Service.data.boxes(Specs {}, 11) == 2
 }
+
+test "no two chains share an outlet, and the last is on the last box that's rented" (
+  service: Service,
+  specs: Specs,
+  more_chains: u8,
+) {
+  chains = 1 + Int(more_chains)
+  outlets = List.filled_by(chains, position => service.outlet(specs, position))
+  expect Set.of(outlets).size == chains
+  expect outlets[chains - 1].contains(" {service.boxes(specs, chains)}, ")
+}

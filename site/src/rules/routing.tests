@@ -78,3 +78,47 @@ test "leading a chain fills in skipped tiles, unwinds, and stops when it's full 
   expect led("1A 9A", 3) == ["1A 2A 3A"]
   expect led("2A 2C 3C 3B 1B", 9) == ["2A 2B 2C 3C 3B"]
 }
+
+type Spot = (Few, Few)
+
+fn cell_at(spot: Spot, grid: Grid) -> Cell {
+  Cell { column: i32(spot.0 % grid.columns), row: i32(spot.1 % grid.rows) }
+}
+
+test "whatever was drawn before, the newest chain is cabled just as it was led" (
+  columns: Few,
+  rows: Few,
+  most: Few,
+  pattern: Pattern,
+  strokes: List<(Spot, [Spot; 3])>,
+) {
+  (grid, budget) = (Grid { columns, rows }, Budget { per_tile: 1, per_chain: most })
+  var routing = Routing { pattern }
+  for (start, moves) in strokes.first_items(8) {
+    var chain: Chain = [cell_at(start, grid)]
+    for spot in moves { lead(edit chain, cell_at(spot, grid), most) }
+    routing.draw(chain)
+    wiring = routing.wire(grid, budget)
+    expect wiring.chains.has(chain)
+
+    // No cable runs from a drawn tile to one of the pattern's, which Release relies on.
+    for other in wiring.chains {
+      expect other.all(cell => routing.is_drawn(cell) == routing.is_drawn(other[0]))
+    }
+  }
+}
+
+test "a pattern of whole lines fills each chain with as many as fit" (
+  columns: Few,
+  rows: Few,
+  most: Few,
+) {
+  (pattern, lines, length) = each((Pattern.columns, columns, rows), (Pattern.rows, rows, columns))
+  expected = if length <= most {
+    lines.ceil_div(most / length)
+  } else {
+    lines * length.ceil_div(most)
+  }
+
+  expect wired(Routing { pattern }, columns, rows, most).size == expected
+}

@@ -54,6 +54,13 @@ pub fn Wall.bend(edit self, joint: Int, angle: Angle) {
 }
 
 pub fn Wall.bend_all(edit self, angle: Angle) {
+  claim identical(self, Wall { ..old self, joints: @joints }) and @joints.size == old @joints.size
+  claim if @brackets.angles.has(angle) {
+    every joint in @joints { joint == angle }
+  } else {
+    @joints == old @joints
+  }
+
   if @brackets.angles.has(angle) { @joints = List.filled(@joints.size, angle) }
 }
 

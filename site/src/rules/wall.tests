@@ -39,3 +39,29 @@ test "a saved wall with an angle that its brackets lack isn't loaded" {
   expect json.try_decode<Wall>(saved) is not none
   expect json.try_decode<Wall>(saved.replace("[7.5]", "[7.4]")) is none
 }
+
+test "a saved wall with too many columns, or brackets that are jumbled or missing, isn't loaded" {
+  saved = json.encode(Wall(Kit.plates.brackets(), List.filled(119, Angle(5)), 4))
+  expect json.try_decode<Wall>(saved) is not none
+  expect json.try_decode<Wall>(saved.replace("[0.0,5.0,", "[5.0,0.0,")) is none
+  expect json.try_decode<Wall>(saved.replace("[0.0,5.0,10.0,15.0]", "[]")) is none
+  expect json.try_decode<Wall>(saved.replace("[5.0,", "[5.0,5.0,")) is none
+}
+
+type Tenths = Int where -100 <= it <= 200
+type Wanted = List<Tenths> where it.size < max_columns
+
+test "with new brackets, no column is turned by more than half a step from where it could be" (
+  wanted: Wanted,
+  kit: Kit,
+) {
+  offered = kit.brackets().angles
+  (least, step, most) =
+    (offered[0].units, (offered[1] - offered[0]).units, offered[offered.size - 1].units)
+  wall = Wall(kit.brackets(), wanted.map(tenths => Angle(brackets.Degrees.units(tenths))), 1)
+  var drift = 0
+  for i, joint in wall.joints {
+    drift += joint.units - wanted[i].clamp(least, most)
+    expect 2 * drift.abs() <= step
+  }
+}
