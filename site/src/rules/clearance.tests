@@ -28,6 +28,18 @@ test "the feet and the walkway take 2.05 m, which may reach the back of the stag
   ]
 }
 
+test "a wall that fits exactly passes, and a centimeter more fails" {
+  snug = Stage { width: 2.5, depth: 2.05, height: 4 }
+  rigging = Rigging { foot_depth: 1, walkway: 1.05 }
+  expect report(flat, Pose {}, snug, rigging: rigging) == []
+  expect report(flat, Pose {}, snug, height: 4.01, rigging: rigging) == [
+    "headroom: The wall is 4.01 m tall, and the stage has 4.00 m.",
+    "supports: A wall this tall needs feet at least 1.01 m deep.",
+  ]
+  expect report(flat, Pose {}, snug, rigging: Rigging { foot_depth: 0.99 })
+    == ["supports: A wall this tall needs feet at least 1.00 m deep."]
+}
+
 test "a wall can run off any side of the stage" {
   expect report(flat, Pose { x: 9.8, y: 5.0 }).has("tiles: The stage ends too soon at column 5.")
   expect report(flat, Pose { x: -9.8, y: 5.0 }).has("tiles: The stage ends too soon at column 1.")

@@ -15,6 +15,15 @@ test "handles on a circle give that circle, however they're spaced" {
   expect path.all(point => point.length().is_near(6.0, 1e-9)) and length(path).is_near(15.0, 0.01)
 }
 
+test "a curve passes through each of its handles with no kink" {
+  handles = [at(-8.0, 0.0), at(-4.0, 2.0), at(0.0, 0.0), at(3.0, 0.0), at(5.0, 3.0), at(9.0, 4.0)]
+  path = through(handles)
+  expect stray(handles, path) < 1e-9
+  for i in 1..path.size - 1 {
+    expect (path[i] - path[i - 1]).angle_to(path[i + 1] - path[i]).abs() < 6.0.to_radians()
+  }
+}
+
 test "handles that are on top of each other still give a path" {
   expect length(through([at(1.0, 1.0), at(1.0, 1.0), at(1.0, 1.0)])) == 0.0
 }

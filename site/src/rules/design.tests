@@ -1,4 +1,5 @@
 import ./curve
+import ./equipment { Model }
 import ./helpers { Sample, at, labels, places, route }
 import ./marks
 import ./rental
@@ -35,6 +36,23 @@ test "a typed number of columns is shared between the ends" {
   design.set_columns(25)
   expect design.wall.joints == List.filled(24, Angle(5))
   expect places([design.pose.point()]) == "0.000,10.000"
+}
+
+test "typing a number of columns and then the old one puts the wall back" (
+  sample: Sample,
+  more: Columns,
+) {
+  var design = sample.design()
+  (joints, corners) = (copy design.wall.joints, design.footprint().corners)
+  design.set_columns(max(more, joints.size + 1))
+  design.set_columns(joints.size + 1)
+  expect design.wall.joints == joints
+  for i, corner in design.footprint().corners { expect corner.distance(corners[i]) < 1e-9 }
+}
+
+test "data and power each have their own routing" {
+  design = Design { ..Design.example(), data_routing: Routing { pattern: :packed } }
+  expect design.wiring(:data).chains.size == 14 and design.wiring(:power).chains[17].size == 8
 }
 
 test "drawn chains stay on their tiles, and lose those that are taken away" {
@@ -80,6 +98,22 @@ test "an end reaches toward a point along an arc, and draws back to one on the w
   expect design.wall.joints.all(angle => angle >= 0)
   design.reach(end, at(side * 0.6, 10.0))
   expect places(design.footprint().corners) == "-0.500,10.000 0.000,10.000 0.500,10.000"
+}
+
+test "an end stops at the whole column that's nearest to the point, however wide they are" (
+  end: End,
+) {
+  var design = Design {
+    ..Design.example(),
+    wall: Wall(Kit.click_lock.brackets(), [0], 4),
+    equipment: Specs { tile: Model.scenic.tile() },
+  }
+
+  side = if end == :left { -1.0 } else { 1.0 }
+  for (across, columns) in [(3.29, 6), (3.31, 7), (1.51, 4), (1.49, 3), (400.0, 120), (-9.0, 1)] {
+    design.reach(end, at(side * across, 10.0))
+    expect design.wall.columns() == columns
+  }
 }
 
 test "any design can be saved, checked, marked out and listed" (design: Design) {

@@ -8,6 +8,7 @@ fn diamond(x: F64, y: F64) -> Quad {
 
 test "shapes that only touch don't overlap" {
   expect not square.overlaps(Quad.box(at(1.0, 0.0), at(2.0, 1.0)))
+  expect not square.overlaps(diamond(1.4995, 1.5)) and not diamond(1.4995, 1.5).overlaps(square)
   expect square.overlaps(Quad.box(at(0.99, 0.0), at(2.0, 1.0)))
 }
 

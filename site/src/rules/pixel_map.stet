@@ -63,6 +63,8 @@ const most_pixels = 120_000_000
 pub data Part { left: Int, width: Int }
 
 pub fn parts(grid: Grid, tile: Tile) -> List<Part> {
+  claim never panics
+
   // Side by side, they make up the whole map with no gap or overlap.
   claim result.size >= 1 and result[0].left == 0
   claim every i in 1..result.size { result[i].left == result[i - 1].left + result[i - 1].width }

@@ -33,6 +33,11 @@ test "the pattern snakes round a chain that's drawn by hand" {
   expect wired(routing, 3, 4, 6) == ["1A 1B 2B 2A 3A 3B", "1C 2C 3C", "1D 2D 3D"]
 }
 
+test "whole rows start from the floor, even where a drawn chain is in the way" {
+  routing = Routing { pattern: :rows, drawn: [route("1A")] }
+  expect wired(routing, 3, 2, 6) == ["1A", "2A 3A 3B 2B 1B"]
+}
+
 test "what a pattern proposes never needs mending" (
   columns: Few,
   rows: Few,

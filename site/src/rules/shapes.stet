@@ -15,7 +15,10 @@ pub table Shape | label: Str        | columns: Columns | bend: Angle {
 
 // Replaces the wall with this shape, near the back of the stage. The room and the equipment stay.
 pub fn Shape.apply(self, edit design: Design) {
-  claim design.has_no_stray_tiles()
+  claim design.wall.columns() == @columns and design.has_no_stray_tiles()
+  claim design.wall.rows == old design.wall.rows
+    and design.wall.brackets == old design.wall.brackets
+  claim design.stage == old design.stage and design.equipment == old design.equipment
 
   design.wall = Wall(design.wall.brackets, List.filled(@columns - 1, @bend), design.wall.rows)
   back = meters(design.stage.depth) - design.rigging.service_depth() - 0.5
@@ -27,5 +30,5 @@ pub fn Shape.apply(self, edit design: Design) {
 test "each shape fits the example's stage" (shape: Shape) {
   var design = Design.example()
   shape.apply(edit design)
-  expect design.problems() == []
+  expect design.problems() == [] and design.pose.y.is_near(10.45, 1e-9)
 }

@@ -1,4 +1,5 @@
 import ./footprint { Pose }
+import ./helpers { places }
 import ./stage { Obstacle }
 
 // A flat wall that's 10 m wide, and 8 m ahead of the camera.
@@ -28,4 +29,11 @@ test "an obstacle only spoils the shot in front of the wall" {
 test "a camera can be behind the wall, or facing away" {
   expect Shot { camera: Spot { x: 0, y: 13 } }.framing(backdrop, 4.0, Stage {}) == :behind
   expect Shot { camera: Spot { x: 0, y: 8 } }.framing(backdrop, 4.0, Stage {}) == :elsewhere
+}
+
+test "the floor in view ends at the wall, or a stage's depth ahead where it misses" {
+  // At 10 mm, the frame reaches 1.245 m to each side for every meter ahead.
+  outline = Shot { focal_mm: 10 }.field_of_view(backdrop, Stage {})
+  expect places([outline[0], outline[100], outline[150], outline[201]])
+    == "-18.675,17.000 0.000,10.000 4.980,10.000 0.000,2.000"
 }
