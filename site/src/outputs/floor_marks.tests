@@ -57,6 +57,15 @@ test "choosing a mark draws its two tapes" {
   expect tab.attribute(css(".cross.chosen"), "transform") == "translate(316.0,291.6)"
   tab.click(css(".cross[data-tip=S2]"))
   expect tab.is_visible("S2: Heel of support at column 2")
+  expect tab.texts(css(".row-link[aria-current=true]")) == ["S2"]
+}
+
+test "every fifth mark is named on the drawing, in front of its own corner" {
+  // The ends are 1.25 m from the center line, and a meter is 36.8 of the drawing's units.
+  tab = open_design(small_wall())
+  show(tab, "Floor marks")
+  expect tab.texts(css(".marks > g[transform]:not(.cross) text")) == ["M0", "M5"]
+  expect tab.attribute(css(".marks > g:last-child"), "transform") == "translate(546.0,321.6)"
 }
 
 test "marks for a wall that doesn't fit come with a warning" {

@@ -1,0 +1,74 @@
+// Checks the brief's rules on the files that a crew is handed, for a wall with nothing regular
+// about it. The proofs stop at the values that these files are written from.
+import csv
+import test_tabs { BrowserTab }
+import ../pages { open_design, show, small_wall }
+import ../rules/brackets { Kit }
+import ../rules/design { Design }
+import ../rules/equipment { Model, Specs }
+import ../rules/helpers { route }
+import ../rules/routing { Routing }
+import ../rules/wall { Wall }
+
+with test_tabs
+
+// Seven columns of four tiles, each of 192 × 384 pixels and 340 W. The drawn chains are too long,
+// jump, overlap and leave the wall, as a file that was edited by hand might have them.
+fn open_awkward_wall() -> BrowserTab {
+  open_design(Design {
+    ..small_wall(),
+    wall: Wall(Kit.plates.brackets(), [15, 0, 5, 5, 10, 0], 4),
+    equipment: Specs { tile: Model.tall.tile(), port_pixels: 400_000, volts: 120, amps: 15 },
+    data_routing: Routing { drawn: [route("1B 2B 3B 4B 5B 6B 7B 8B"), route("3A 3B 3C 6D")] },
+    power_routing: Routing { pattern: :packed, drawn: [route("4D 4C 4C 4B 5B 5A 9Z")] },
+  })
+}
+
+// A tab's file, without its header.
+fn saved_rows(tab: BrowserTab, name: Str) -> List<List<Text>> {
+  show(tab, name)
+  tab.click("Table (CSV)")
+  file = tab.downloads().last() else panic("a file was saved")
+  csv.rows(file.text(), ',')[1..].list()
+}
+
+fn number(text: Str) -> Int { text.to_int() else panic("that's a number") }
+
+test "the files put each tile in one chain of each kind, and agree on which" {
+  tab = open_awkward_wall()
+  tiles = saved_rows(tab, "Pixel map")
+  order = saved_rows(tab, "Rental list")
+  expect Set.of(tiles.map(tile => tile[0])).size == 28 and tiles.size == 28
+
+  for (name, field, per_tile, limit) in [("Data", 5, 73_728, 400_000), ("Power", 6, 340, 1440)] {
+    chains = saved_rows(tab, name)
+    cabled = chains.flat_map(chain => chain[4].words().map(tile => "{tile} {chain[0]}"))
+    expect cabled.sorted() == tiles.map(tile => "{tile[0]} {tile[field]}").sorted()
+    for chain in chains {
+      expect number(chain[2]) == chain[4].words().list().size * per_tile <= limit
+      feed = order.first_where(item => item[0] == "{name} feed, {chain[3]} m")
+      expect feed?.get(2) == "{chains.count(other => other[3] == chain[3])}"
+    }
+  }
+}
+
+test "the pixel map's file has no gap or overlap" {
+  patches = saved_rows(open_awkward_wall(), "Pixel map").map(tile => tile[..5].join(" "))
+  var expected = List<Text>()
+  for column in 0..7 {
+    for (letter, y) in [("A", 1152), ("B", 768), ("C", 384), ("D", 0)] {
+      expected.push("{column + 1}{letter} {column * 192} {y} 192 384")
+    }
+  }
+
+  expect patches == expected
+}
+
+test "the marks' file and the rental list call for the same brackets" {
+  tab = open_awkward_wall()
+  set_to = saved_rows(tab, "Floor marks").filter_map(mark => mark[1].cut_text("set to ").1?.text())
+  expect set_to == ["+15°", "0°", "+5°", "+5°", "+10°", "0°"]
+  ordered = saved_rows(tab, "Rental list").filter(item => item[0].starts_with("Bracket"))
+  expect ordered.map(item => "{item[0]}: {item[2]}")
+    == ["Bracket at 0°: 8", "Bracket at +5°: 8", "Bracket at +10°: 4", "Bracket at +15°: 4"]
+}
