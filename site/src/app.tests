@@ -1,5 +1,5 @@
 import test_tabs { css, open_tab }
-import ./pages { enter, figure, open_small_wall, problems, show, unfold }
+import ./pages { enter, figure, open_small_wall, point_at_stage, problems, show, unfold }
 
 with test_tabs
 
@@ -32,6 +32,20 @@ test "another tab's change shows here, and can't be undone from here" {
   enter(tab, "Rows", "6")
   enter(other, "Columns", "20")
   expect figure(tab, "Tiles") == "20 × 6 = 120" and tab.is_disabled("Undo")
+}
+
+test "another tab's change ends a drag here, and isn't overwritten by it" {
+  (tab, other) = (open_small_wall(), open_tab("/"))
+  point_at_stage(tab, 0.0, 9.0)
+  tab.pointer_down()
+  point_at_stage(tab, 2.0, 9.0)
+  expect tab.value("Middle across m") == "2.00" and other.value("Middle across m") == "0.00"
+  enter(other, "Rows", "6")
+  point_at_stage(tab, 3.0, 9.0)
+  tab.pointer_up()
+  for each_tab in [tab, other] {
+    expect each_tab.value("Rows") == "6" and each_tab.value("Middle across m") == "0.00"
+  }
 }
 
 test "a number that's out of range changes nothing" {
@@ -89,6 +103,7 @@ test "a failed check says where, and marks those columns" {
   // share.
   enter(tab, "Middle back m", "10.96")
   expect problems(tab) == ["The stage ends too soon at columns 17–19."]
+  expect tab.count(css(".checks .failed")) == 1 and tab.has_text(css(".failed"), "Service space")
   expect tab.count(css(".area-service .faulty")) == 3 and tab.count(css(".faulty")) == 3
   unfold(tab, "Supports")
   enter(tab, "Walkway behind m", "0.7")

@@ -1,5 +1,7 @@
 import test_tabs { BrowserTab, css, open_tab, role }
-import ../pages { enter, file_rows, open_small_wall, show, table_rows }
+import ../pages { enter, file_rows, open_design, open_small_wall, show, small_wall, table_rows }
+import ../rules/design { Design }
+import ../rules/equipment { Model, Specs }
 
 with test_tabs
 
@@ -106,4 +108,20 @@ test "the drawing's badges, end dots and row letters are on the right tiles" {
   expect tab.attribute(css(".rulers text", text: "A"), "y") == "100"
   expect tab.attribute(css("[data-name=D3] path"), "d")
     == "M191 81h38v38h-38zM191 41h38v38h-38zM191 1h38v38h-38z"
+}
+
+test "oblong tiles are drawn in proportion, with a badge where each feed comes in" {
+  // These are twice as tall as they're wide, and a port drives eight of them.
+  tab = open_design(Design { ..small_wall(), equipment: Specs { tile: Model.tall.tile() } })
+  show(tab, "Data")
+  tab.click("Fewest chains")
+  expect cable(tab, "D1") == "50,200 50,120 50,40 90,40 90,120 90,200 130,200 130,120"
+  for (part, x, y, place) in [
+    ("text", "x", "y", "50,200"),
+    ("rect", "x", "y", "31,188"),
+    ("circle", "cx", "cy", "130,120"),
+  ] {
+    shape = css("[data-name=D1] {part}")
+    expect "{tab.attribute(shape, x) else ""},{tab.attribute(shape, y) else ""}" == place
+  }
 }

@@ -76,6 +76,29 @@ test "Escape abandons a chain" {
   expect chains(tab) == automatic
 }
 
+test "a second finger doesn't disturb a chain, and an interrupted touch abandons it" {
+  tab = open_pen()
+  drawing = css(".elevation svg")
+  tab.finger_down(drawing, 50.0, 20.0)
+  tab.finger_down(drawing, 210.0, 100.0, finger: 2)
+  tab.finger_move(drawing, 170.0, 100.0, finger: 2)
+  tab.finger_up(finger: 2)
+  tab.finger_move(drawing, 130.0, 20.0)
+  expect chains(tab).filter(chain => chain.has('*')) == ["D2* 1C 3C 3"]
+  tab.cancel_touch()
+  expect chains(tab) == automatic
+}
+
+test "a chain that's led off the drawing stops at the wall's edge" {
+  tab = open_pen()
+  trace_tiles(tab, "4B")
+  tab.point_at(css(".elevation svg"), 170.0, 145.0)
+  tab.point_at(css(".elevation svg"), 260.0, 145.0)
+  expect tab.is_visible("3 of at most 7 tiles.")
+  tab.pointer_up()
+  expect chains(tab).any(chain => chain.ends_with("* 4B 5A 3"))
+}
+
 test "from behind, a chain is drawn on the mirrored tiles" {
   tab = open_pen()
   tab.click("Seen from behind")
