@@ -45,6 +45,13 @@ test "a lopsided wall's marks give its angles from the left" {
   ]
 }
 
+test "a long wall's marks are all on one page, so that none is left off a printout" {
+  tab = open_design(Design.example())
+  show(tab, "Floor marks")
+  tab.set_printing(true)
+  expect table_rows(tab).size == 36 + 18
+}
+
 test "choosing a mark draws its two tapes" {
   tab = open_marks()
   tab.click(role(:button, "M1"))

@@ -47,6 +47,17 @@ test "the picture colors each tile by its data chain" {
   expect fourth.g > fourth.r and fifth.r > fifth.g
 }
 
+test "a wide wall's picture is shrunk to fit, and still has its last tile" {
+  tab = open_pixels(30, 1)
+  expect tab.attribute(css("#pixel-map"), "width") == "4096"
+
+  // The last tile is on D4, which is blue, and the one a quarter of the way along is on D1.
+  box = tab.bounding_box(css("#pixel-map"))
+  last = tab.color_at(css("#pixel-map"), box.width * 0.995, box.height * 0.2)
+  eighth = tab.color_at(css("#pixel-map"), box.width * 0.26, box.height * 0.2)
+  expect last.b > last.r + 30 and last.b > last.g + 30 and eighth.g > eighth.r + 30
+}
+
 test "the test card has the wall's own resolution, in parts if it's very wide" {
   tab = open_pixels(5, 1)
   tab.click("Test card (PNG)")

@@ -16,6 +16,18 @@ test "a smaller stage fails the checks" {
   expect problems(tab)[0] == "The stage ends too soon at columns 1, 5."
 }
 
+test "the floor is ruled in 1 m squares from the center line and the front edge" {
+  tab = open_small_wall()
+  unfold(tab, "Stage")
+  enter(tab, "Stage width m", "4")
+  enter(tab, "Stage depth m", "2")
+
+  // A meter is now 233 of the drawing's units.
+  lines = List.filled_by(5, i => "M{34 + 233 * i}.0,543.0 {34 + 233 * i}.0,77.0").join("")
+  expect tab.attribute(css(".floor .grid"), "d")
+    == "{lines}M34.0,310.0 966.0,310.0M34.0,77.0 966.0,77.0"
+}
+
 test "an obstacle is added, dragged into the walkway, resized, renamed and removed" {
   tab = open_small_wall()
   unfold(tab, "Stage")

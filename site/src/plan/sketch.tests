@@ -36,6 +36,17 @@ test "a curve that's too tight says so" {
     and figure(tab, "Bend") == "90.0°"
 }
 
+test "the verdict gives how far the wall really is from the curve" {
+  // Brackets that only lie flat give a straight wall. It stands at the mean of the places where
+  // its corners should be, 0.51 m short of the arc's back, so its end joints are 0.555 m outside.
+  tab = open_curve_tool()
+  unfold(tab, "Brackets")
+  enter(tab, "Angles they offer", "0")
+  drag_on_stage(tab, arc(5.731, 80.0))
+  expect tab.value("Middle back m") == "10.49"
+  expect hint(tab) == "These brackets can't make that curve. The wall strays by 56 cm."
+}
+
 test "a handle reshapes the wall that's there" {
   tab = open_curve_tool()
   drag_on_stage(tab, [(-4.0, 10.0), (4.0, 10.0)])
