@@ -18,20 +18,40 @@ Ctrl+Z undoes a change, and Escape abandons a drag. Drag the floor to pan, and p
 
 ## The rules that it keeps
 
-These are proved for every wall, in site/src/rules:
+The proofs are in site/src/rules. They cover every wall, but only calls that return, so they don't rule out a panic. They stop at the values that the page is drawn from.
 
-- **Every joint uses an angle that the brackets offer,** however it was set (wall.stet). A file or a saved design that breaks this is checked as it's read, and refused.
-- **Each tile is in exactly one data chain and one power chain,** whatever is drawn by hand, and each jumper goes to a neighboring tile (wiring.stet).
+### Proved
+
+The brief's rules:
+
+- **Every joint uses an angle that the brackets offer,** however it was set. Bending a joint to an offered angle always works, and adding or removing a column leaves the other joints as they were (wall.stet).
+- **Each tile is in exactly one data chain and one power chain,** whatever is drawn by hand, and each jumper goes to a neighboring tile (wiring.stet). That chains are as long as they could be is only tested.
 - **No chain is over its limit.** A data chain's pixels fit its port, and a power chain's watts fit the chosen share of its breaker (design.stet).
 - **The pixel map has no gaps or overlaps.** Each pixel belongs to exactly one tile, each tile has one patch of its own size, and the picture isn't mirrored or shuffled (pixel_map.stet).
-- **Both end columns have a support,** and no two supports in a row are further apart than the spacing (supports.stet).
 
-The rest is only tested:
+What follows from them:
 
-- All the geometry: where the wall stands, the checks for room, the floor marks, the camera's view, and how closely a curve is followed.
-- That chains follow their pattern or your drawing, and that "Fewest chains" uses the fewest when none is drawn by hand.
-- The feed lengths and the rental list.
-- That the drawings, tables and files show what the rules worked out. Of the saved test card, only the size is tested, and that it isn't blank.
+- **Each joint's floor mark gives that joint's own angle,** counting from the left (marks.stet). Where the mark goes, and how an angle is spelled, are only tested.
+- **Each row of the pixel table has its tile's patch, and names the chains that the tile is in** (tile_list.stet). The test card is painted from those rows, and its parts make up the whole map without splitting a tile (pixel_map.stet). The painting is only tested.
+- **Each line of a cable schedule has its chain's ends, size and load, and the shortest stock feed that reaches** (schedule.stet). How tiles, chains and outlets are named there is only tested.
+- **There are just enough processors and distros for a number of chains** (equipment.stet), and spares are rounded up (rental.stet). The rest of the rental list is only tested, including what it passes to those two.
+- **Both end columns have a support,** and no two supports in a row are more columns apart than the spacing. Every column has an area for its tiles and one for service (clearance.stet). Their shapes, and what they run into, are only tested.
+- **Following a curve, changing the rows, or adding or removing a column keeps just the hand-drawn tiles that are still in the wall** (design.stet). That they stay in the order they were drawn is only tested.
+
+### Checked as it runs
+
+- A file or a saved design is refused if a joint has an angle that its brackets lack, or a number is out of range. Its hand-drawn chains aren't checked then, since wiring skips or cuts whatever is wrong in them.
+- Equipment whose port or circuit couldn't feed even one tile is refused, whether it's typed or opened.
+
+### Only tested
+
+- **Where the wall stands, and its marks.** On generated walls, a crew that sets each bracket as its mark says lands on the next mark, and the tapes agree with squaring off.
+- **The checks for room,** against a plain model that builds its own shapes, on generated walls that double back and cross.
+- **How closely a curve is followed,** with tiles of any width, and that the straights beside a corner stay straight with the three kits. It isn't always the nearest wall that there could be.
+- **That chains follow their pattern or your drawing,** and that "Fewest chains" uses the fewest when none is drawn by hand.
+- **The rental list,** against lists that were worked out by hand, and against the marks and the schedules.
+- **The camera's view, undo and saving,** and that the fields, drawings, tables and files show what the rules worked out.
+- **The saved test card.** A test decodes each part, and checks every tile's border and color. It doesn't read the lettering, but checks that it's centered, and gets wider just where a 9 becomes a 10.
 
 ## What it assumes
 
@@ -40,9 +60,9 @@ The brief is loose, so these were decided here.
 - **It checks for room, and not for strength or electrical safety.** The tiles and brackets on offer are typical ones, so enter your own. Spacing, foot depth and ballast should come from the maker's chart. The one rule of thumb is that feet are at least a quarter as deep as the wall is tall.
 - The wall stands on the floor, and its columns are all the same height. It has up to 120 columns and 20 rows. Tile 1A is at the bottom left as the camera sees it.
 - A joint hinges at the tiles' face, and needs a bracket for each row. Tiles are 10 cm deep.
-- The service space runs from the backs of the tiles to a walkway behind the supports. It has to be on the stage, and clear of obstacles and of other parts of the wall. Obstacles reach the ceiling.
+- The service space runs from the backs of the tiles to a walkway behind the supports. It has to be on the stage, and clear of obstacles and of other parts of the wall, including any support that's more than two columns along. Obstacles reach the ceiling.
 - A wall that fails a check can still be marked out and listed, under a warning.
-- Equipment whose port or circuit couldn't feed even one tile is refused.
+- A feed runs from racks behind the wall's middle, along the floor and up to the center of its chain's first tile, with 3 m to spare.
 - New brackets move each joint to an angle that they offer, and make up the difference at the next joint.
 - A drawn curve's wall faces the camera. A corner that's too sharp for the brackets is rounded off, and the straights beside it stay straight.
 - A chain that's drawn by hand is cut wherever a lower limit or a newer chain requires it.

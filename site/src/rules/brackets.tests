@@ -27,4 +27,9 @@ test "every kit's list reads back as it's written" {
   for kit in Kit.all { expect kit.brackets().list() == kit.angles }
 }
 
+test "every angle's label reads back as that angle, since the marks' claim relies on it" {
+  angle = Angle(Degrees.units(each(-450..451)))
+  expect Brackets.read(label(angle))?.angles == [angle]
+}
+
 expect [label(2.5), label(0), label(-5), label(10)] == ["+2.5°", "0°", "−5°", "+10°"]
