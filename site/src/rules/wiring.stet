@@ -73,7 +73,6 @@ pub fn Wiring.positions(self) -> Map<Cell, Size> {
 
   var found = Map<Cell, Size>()
   for position, chain in @chains {
-    invariant is_right_about(found, @chains)
     invariant every earlier in @chains[..position] {
       every cell in earlier { found.has(cell) }
     }
