@@ -48,14 +48,14 @@ pub fn unfold(tab: BrowserTab, title: Str) { tab.click(css("summary h2", text: t
 
 pub fn problems(tab: BrowserTab) -> List<Text> { tab.texts(css(".checks small")) }
 
-// Points at a place on the default stage, which is 22 by 15 m.
+// Points at a place on a stage that's 22 m wide, as the default and the example's are.
 pub fn point_at_stage(tab: BrowserTab, x: F64, y: F64) {
   (plan, floor) = (tab.bounding_box(css(".plan-frame")), tab.bounding_box(css(".floor .grid")))
   (left, top) = (floor.x - plan.x, floor.y - plan.y)
   tab.point_at(
     css(".plan-frame"),
     left + floor.width * (x + 11.0) / 22.0,
-    top + floor.height * (15.0 - y) / 15.0,
+    top + floor.height - floor.width * y / 22.0,
   )
 }
 

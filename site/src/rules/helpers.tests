@@ -1,8 +1,10 @@
+import random
 import ./brackets { Kit }
+import ./curve
 import ./design { Design }
 import ./equipment { Model, Specs, Tile, TileSize }
 import ./footprint { Pose }
-import ./geometry { Point }
+import ./geometry { Point, toward }
 import ./grid { Cell }
 import ./supports { Rigging, Spacing }
 import ./wall { Wall }
@@ -31,6 +33,27 @@ pub fn places(points: [Point]) -> Text {
     .map(point => "{point.x.to_fixed(3)},{point.y.to_fixed(3)}")
     .join(" ")
     .replace("-0.000", "0.000")
+}
+
+// Where a pointer is seen as it goes along a path, about every 15 cm.
+pub fn traced(path: [Point]) -> List<Point> {
+  steps = (curve.length(path) / 0.15).round()
+  curve.stations(path, 0.0, curve.length(path) / steps, steps.to_int_clamped(1, 10_000) + 1)
+}
+
+// Puts each point up to 3 cm off in each direction.
+pub fn shaken(points: [Point], seed: u8) -> List<Point> {
+  var rng = random.new(seed), moved = List<Point>()
+  for point in points { moved.push(point + at(rng.float() - 0.5, rng.float() - 0.5) * 0.06) }
+  moved
+}
+
+// Part of a circle, between two directions that are in degrees counterclockwise from the x axis.
+pub fn circling(center: Point, radius: F64, from: F64, to: F64) -> List<Point> {
+  List.filled_by(
+    101,
+    i => center + toward((from + (to - from) * F64(i) / 100.0).to_radians()) * radius,
+  )
 }
 
 // A generated Design is mostly far off its stage, with one kind of joint. This one is on the stage
