@@ -6,6 +6,7 @@ import ../rules/brackets { degrees }
 import ../rules/design { Design }
 import ../rules/footprint { Pose }
 import ../rules/geometry { Point, toward }
+import ../rules/outline { Outline }
 import ../rules/shot { Spot }
 import ../rules/stage { to_offset }
 import ../rules/wall { End }
@@ -34,7 +35,7 @@ data Grab {
   pointer: Int,
   start: Point,
   before: Design,
-  guide: List<Point>,
+  guide: Outline,
   has_moved: Bool = false,
 }
 
@@ -61,7 +62,7 @@ pub fn press(event: PointerEvent) {
       pointer: event.id,
       start: stage_point(event),
       before: project.current,
-      guide: sketch.handles,
+      guide: sketch.outline,
     }
 
     if handle is :joint(joint) { joints.select(joint) }
@@ -96,9 +97,9 @@ fn drag(held: Grab, to: Point) {
   match held.handle {
     :pencil => return sketch.extend_stroke(to, held.before)
     :guide(position) => {
-      var points = copy held.guide
-      points[position] += shift
-      return sketch.follow(points, held.before)
+      var moved = copy held.guide
+      moved.move(position, shift)
+      return sketch.follow(moved, held.before)
     }
     :wall => next.pose = Pose.at(snapped(pose.point() + shift), pose.heading)
     :turn => {

@@ -88,7 +88,7 @@ pub view ShotHandles() {
 
 pub view CurveHandles() {
   <polyline class="guide" points={viewport.shown.points(sketch.path)}/>
-  for i, point in sketch.handles key i {
+  for i, point in sketch.outline.handles key i {
     <g
       class="guide-handle"
       transform={viewport.shown.move_to(point)}

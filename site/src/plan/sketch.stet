@@ -4,15 +4,15 @@ import ../rules/curve
 import ../rules/design { Design }
 import ../rules/footprint { Footprint }
 import ../rules/geometry { Point }
+import ../rules/outline { Outline }
 import ../rules/wall { max_columns }
 
 // These are in meters.
-const hand_wobble = 0.2
 const stroke_step = 0.1
 const close_fit = 0.25
 
 // A curve, and the wall that was fitted to it.
-data Guide { handles: List<Point>, fitted: Footprint }
+data Guide { outline: Outline, fitted: Footprint }
 
 pub var is_on = false
 
@@ -22,10 +22,9 @@ var stroke: List<Point> = []
 // Once the wall has changed some other way, the handles start again from the wall itself.
 live current_guide = if @guide?.fitted == project.footprint { @guide } else { none }
 
-pub live handles =
-  @current_guide?.handles else curve.handles_for(project.footprint.corners, 5, 0.05)
+pub live outline = @current_guide?.outline else Outline.of_wall(project.footprint.corners)
 
-pub live path = curve.through(@handles)
+pub live path = @outline.path()
 
 pub live verdict = if @current_guide is none { none } else { some(judge(@path)) }
 
@@ -40,18 +39,18 @@ pub fn extend_stroke(to: Point, before: Design) {
   // A slip of the hand shouldn't replace the wall with a stub.
   if curve.length(@stroke) < 2.0 * project.current.equipment.tile.width() { return }
   drawn = curve.facing(@stroke, project.current.shot.camera.point())
-  follow(curve.handles_for(drawn, 3, hand_wobble), before)
+  follow(Outline.of_stroke(drawn), before)
 }
 
 // Each fit starts from the design as it was `before` the drag. Otherwise a wall that was short for
 // a moment would lose its hand-drawn chains.
-pub fn follow(points: [Point], before: Design) {
+pub fn follow(wanted: Outline, before: Design) {
   project.preview(it => {
     it = before
-    it.follow(curve.through(points))
+    it.follow(wanted.path())
   })
 
-  @guide = Guide { handles: points.list(), fitted: project.footprint }
+  @guide = Guide { outline: wanted, fitted: project.footprint }
 }
 
 fn judge(followed: [Point]) -> Text {
