@@ -23,7 +23,10 @@ pub fn fit(path: [Point], brackets: Brackets, width: F64) -> Fit {
   length = curve.length(path)
   columns = (length / width).round().to_int_clamped(1, max_columns)
   targets = curve.stations(path, (length - F64(columns) * width) / 2.0, width, columns + 1)
-  goal = Goal { targets, bends: rounded_off(bends_along(targets), brackets), brackets, width }
+  wanted = bends_along(targets)
+  bends = rounded_off(wanted, brackets)
+  straights = if brackets.angles.has(0) { straight_columns(wanted, bends) } else { List<Int>() }
+  goal = Goal { targets, bends, straights, brackets, width }
 
   var joints = goal.first_guess()
   for _ in 0..most_passes {
@@ -59,9 +62,27 @@ fn rounded_off(wanted: [F64], brackets: Brackets) -> List<F64> {
   bends
 }
 
+// The columns that stand on a straight. A corner may take up every joint of a short straight at the
+// end of the wall, but the end column still counts.
+fn straight_columns(wanted: [F64], bends: [F64]) -> List<Int> {
+  if bends.is_empty() { return [] }
+  List.filled_by(bends.size + 1, column => column).filter(column => {
+    joint = min(column, bends.size - 1)
+    is_end = column == 0 or column == bends.size
+    (if is_end { wanted[joint] } else { bends[joint] }).abs() < slightest_bend
+  })
+}
+
 // `targets` are where the columns' corners would be if they could bend to any angle, and `bends`
-// are the curve's own, once its sharp corners are rounded off.
-data Goal { targets: List<Point>, bends: List<F64>, brackets: Brackets, width: F64 }
+// are the curve's own, once its sharp corners are rounded off. `straights` are the columns that
+// stand on its straights, if the brackets can lie flat.
+data Goal {
+  targets: List<Point>,
+  bends: List<F64>,
+  straights: List<Int>,
+  brackets: Brackets,
+  width: F64,
+}
 
 // Whether a joint would bend a way that the curve doesn't, when a flatter stop would do. That can
 // bring the wall nearer to a sharp corner, but only by putting waves in the straights beside it.
@@ -70,18 +91,29 @@ fn Goal.goes_against(self, joint: Int, angle: Angle) -> Bool {
     or (angle < 0 and @bends[joint] > -slightest_bend and @brackets.step(angle, 1) <= 0)
 }
 
-// Works outward from the middle, and makes up at each joint for what the last one fell short by.
+// How far the wall turns from each column on a straight to the next, in tenths of a degree.
+fn Goal.turns(self, joints: [Angle]) -> List<Int> {
+  List.filled_by(
+    max(@straights.size - 1, 0),
+    i => joints[@straights[i]..@straights[i + 1]].sum(angle => angle.units),
+  )
+}
+
+// Works outward from the middle, and makes up at each joint for what the last one fell short by. It
+// starts on a straight if there is one, since each half of a split corner could fall short.
 fn Goal.first_guess(self) -> List<Angle> {
   count = @targets.size - 2
+  middle = @straights.min_by(column => (column - count / 2).abs()) else (count / 2)
   var joints = List.filled(count, @brackets.nearest(0))
   for side in [
-    List.filled_by(count / 2, i => i).reversed(),
-    List.filled_by(count - count / 2, i => count / 2 + i),
+    List.filled_by(middle, i => i).reversed(),
+    List.filled_by(count - middle, i => middle + i),
   ] {
     var owed = 0.0
     for joint in side {
       owed += @bends[joint]
       joints[joint] = @brackets.nearest_to_degrees(owed)
+      if @brackets.angles.has(0) and @goes_against(joint, joints[joint]) { joints[joint] = 0 }
       owed -= degrees(joints[joint])
     }
   }
@@ -92,7 +124,7 @@ fn Goal.first_guess(self) -> List<Angle> {
 // Tries each joint a stop further each way, both alone and with the next one giving a stop back.
 // Returns whether that helped enough to be worth another pass.
 fn Goal.improve(self, edit joints: List<Angle>) -> Bool {
-  first_cost = @cost(joints)
+  (first_cost, turns) = (@cost(joints), @turns(joints))
   var least_cost = first_cost
   for joint in 0..joints.size {
     for (stops, given_back) in [(1, 0), (-1, 0), (1, -1), (-1, 1)] {
@@ -101,6 +133,9 @@ fn Goal.improve(self, edit joints: List<Angle>) -> Bool {
       if edit tried.get(joint + 1) is some(next) { next = @brackets.step(next, i32(given_back)) }
       if tried == joints or @goes_against(joint, tried[joint]) { continue }
       if tried.get(joint + 1) is some(next) and @goes_against(joint + 1, next) { continue }
+
+      // Turning a corner too far can bring the wall nearer, but it isn't what was drawn.
+      if @turns(tried) != turns { continue }
       cost = @cost(tried)
       if cost < least_cost { (joints, least_cost) = (tried, cost) }
     }

@@ -70,6 +70,25 @@ test "any corner bends one way, and only as near to it as the brackets need" (
   }
 }
 
+type Side = Int where 30 <= it <= 90
+
+test "each corner of a U turns just 90°, though more would bring its sides nearer" (
+  left: Side,
+  right: Side,
+) {
+  path = [at(-6.0, -F64(left) / 10.0), at(-6.0, 0.0), at(6.0, 0.0), at(6.0, -F64(right) / 10.0)]
+  (joints, middle) = (fit(path, locks, 0.5).joints, (left + 60) / 5)
+  expect joints.all(angle => angle >= 0) and joints.count(angle => angle > 0) <= 20
+  expect joints[..middle].sum(angle => angle.units) == 900
+  expect joints[middle..].sum(angle => angle.units) == 900
+}
+
+test "a corner that overshoots with uneven stops isn't made up for on the straight" {
+  path = [at(-8.0, 0.0), at(0.0, 0.0), toward((-7.0).to_radians()) * 8.0]
+  joints = fit(path, Brackets.read("-1 0 10") else panic("those are angles"), 0.5).joints
+  expect joints.filter(angle => angle != 0) == [10]
+}
+
 test "brackets that can't lie flat zigzag along a straight line" {
   path = [at(-4.0, 0.0), at(4.0, 0.0)]
   found = fit(path, Brackets.read("-5 5") else panic("those are angles"), 0.5)

@@ -44,7 +44,10 @@ pub fn traced(path: [Point]) -> List<Point> {
 // Puts each point up to 3 cm off in each direction.
 pub fn shaken(points: [Point], seed: u8) -> List<Point> {
   var rng = random.new(seed), moved = List<Point>()
-  for point in points { moved.push(point + at(rng.float() - 0.5, rng.float() - 0.5) * 0.06) }
+  for point in points {
+    moved.push(point + at(rng.float() - 0.5, rng.float() - 0.5) * 0.06)
+  }
+
   moved
 }
 
