@@ -6,6 +6,9 @@ import ./geometry { Point }
 const most_handles = 9
 const samples_between_handles = 24
 
+// An angle of fewer radians than this is only a rounding error.
+const no_lean = 1e-9
+
 pub fn length(path: [Point]) -> F64 {
   var total = 0.0
   for i in 1..path.size { total += path[i - 1].distance(path[i]) }
@@ -66,33 +69,66 @@ fn spread(path: [Point], count: Int) -> List<Point> {
   stations(path, 0.0, length(path) / F64(count - 1), count)
 }
 
-// A smooth path through the handles. Each stretch blends the two arcs that its ends make with the
-// handles on either side, so handles that lie on a circle give just that circle.
+// A smooth path through the handles. It changes the way that it bends no more often than they do,
+// and if they lie on a circle, it's just that circle.
 pub fn through(handles: [Point]) -> List<Point> {
-  var path = handles.first_items(1).list()
-  for i in 1..handles.size {
-    (from, to) = (handles[i - 1], handles[i])
-    before = handles.get(i - 2).map(other => lean(from, to, other))
-    after = handles.get(i + 1).map(other => lean(from, to, other))
-    (first, last) = (before else (after else 0.0), after else (before else 0.0))
+  require handles.size >= 1
+
+  var path: List<Point> = [handles[0]]
+  for span in spans_of(handles) {
     for sample in 1..=samples_between_handles {
-      share = F64(sample) / F64(samples_between_handles)
-      blend = (share * pi / 2.0).sin().powi(2)
-      path.push(on_arc(from, to, first + (last - first) * blend, share))
+      path.push(span.at(F64(sample) / F64(samples_between_handles)))
     }
   }
 
   path
 }
 
-// The angle at which the circle through all three points leaves the chord from `from` to `to`. It's
-// kept within a right angle, so that crossed handles don't throw out a huge loop.
-fn lean(from: Point, to: Point, other: Point) -> F64 {
-  (to - other).angle_to(from - other).clamp(-pi / 2.0, pi / 2.0)
+// The curve from one handle to the next, which leans away from their chord by `first` at its start
+// and by `last` at its end. It's an arc if those are equal, and an S if their signs differ.
+data Span { from: Point, to: Point, first: F64 = 0.0, last: F64 = 0.0 }
+
+fn spans_of(handles: [Point]) -> List<Span> {
+  plain = List.filled_by(handles.size - 1, i => span_from(handles, i))
+  var spans = copy plain
+  for i in 1..spans.size {
+    // An S is steeper in its middle than the circle through three handles there.
+    (before, after) = (plain[i - 1].first, plain[i].last)
+    if before * after >= 0.0 { continue }
+    steeper = min(before.abs(), after.abs()) * if before > 0.0 { 0.5 } else { -0.5 }
+    spans[i - 1].last += steeper
+    spans[i].first -= steeper
+  }
+
+  spans
+}
+
+// To run smoothly, each end follows the circle through the handle beyond it.
+fn span_from(handles: [Point], i: Int) -> Span {
+  (from, to) = (handles[i], handles[i + 1])
+  before = handles.get(i - 1).map(other => lean(to - other, from - other))
+  after = handles.get(i + 2).map(other => lean(to - other, from - other))
+  Span { from, to, first: before else (after else 0.0), last: after else (before else 0.0) }
+}
+
+// A lean is kept within a right angle, so that crossed handles don't throw out a huge loop.
+fn lean(way: Point, other_way: Point) -> F64 { way.angle_to(other_way).clamp(-pi / 2.0, pi / 2.0) }
+
+// An S eases from one lean to the other. That would put a wave in any other span whose leans are
+// far apart, so those are two arcs, which meet where the span is parallel to its chord.
+fn Span.at(self, share: F64) -> Point {
+  if @first.abs() < no_lean or @last.abs() < no_lean { return @from.mix(@to, share) }
+  if @first * @last < 0.0 {
+    return on_arc(@from, @to, @first + (@last - @first) * share, share)
+  }
+
+  meeting = on_arc(@from, @to, (@first + @last) / 2.0, @last / (@first + @last))
+  if share <= 0.5 { return on_arc(@from, meeting, @first / 2.0, 2.0 * share) }
+  on_arc(meeting, @to, @last / 2.0, 2.0 * share - 1.0)
 }
 
 fn on_arc(from: Point, to: Point, angle: F64, share: F64) -> Point {
-  if angle.abs() < 1e-9 { return from.mix(to, share) }
+  if angle.abs() < no_lean { return from.mix(to, share) }
   from + (to - from).rotated(angle * (1.0 - share)) * ((angle * share).sin() / angle.sin())
 }
 

@@ -24,6 +24,32 @@ test "a curve passes through each of its handles with no kink" {
   }
 }
 
+// How often a path goes from turning one way to turning the other.
+fn reversals(path: [Point]) -> Int {
+  turns =
+    List.filled_by(path.size - 2, i => (path[i + 1] - path[i]).angle_to(path[i + 2] - path[i + 1]))
+  ways = turns.filter(turn => turn.abs() > 1e-7).map(turn => turn > 0.0)
+  List.filled_by(max(ways.size - 1, 0), i => ways[i] != ways[i + 1]).count(differs => differs)
+}
+
+type Turn = Int where -60 <= it <= 60
+type Meters = Int where 1 <= it <= 8
+
+// Handles that are reached by turning some degrees, and then going some way.
+fn walk(steps: [(Turn, Meters)]) -> List<Point> {
+  var points: List<Point> = [at(-3.0, 0.0), at(0.0, 0.0)], heading = 0.0
+  for (turn, length) in steps.first_items(7) {
+    heading += F64(turn).to_radians()
+    points.push(points[points.size - 1] + toward(heading) * F64(length))
+  }
+
+  points
+}
+
+test "a curve has no wave that its handles don't" (steps: List<(Turn, Meters)>) {
+  expect reversals(through(walk(steps))) == reversals(walk(steps))
+}
+
 test "handles that are on top of each other still give a path" {
   expect length(through([at(1.0, 1.0), at(1.0, 1.0), at(1.0, 1.0)])) == 0.0
 }
