@@ -1,5 +1,5 @@
 // Curves on the floor. A path is a list of points with straight lines between them, and a few
-// handles stand for the smooth curve that passes through them.
+// handles stand for the curve that passes through them.
 import math { pi }
 import ./geometry { Point }
 
@@ -69,32 +69,41 @@ fn spread(path: [Point], count: Int) -> List<Point> {
   stations(path, 0.0, length(path) / F64(count - 1), count)
 }
 
-// A smooth path through the handles. It changes the way that it bends no more often than they do,
-// and if they lie on a circle, it's just that circle.
-pub fn through(handles: [Point]) -> List<Point> {
+// A point that a curve passes through. From one corner to the next with no handle between, it's
+// straight.
+pub data Handle { point: Point, is_corner: Bool = false }
+
+// A smooth path through these points. If they lie on a circle, it's just that circle.
+pub fn through(points: [Point]) -> List<Point> { path_of(points.map(point => Handle { point })) }
+
+// The path through the handles. It changes the way that it bends no more often than they do.
+pub fn path_of(handles: [Handle]) -> List<Point> {
   require handles.size >= 1
 
-  var path: List<Point> = [handles[0]]
-  for span in spans_of(handles) {
-    for sample in 1..=samples_between_handles {
-      path.push(span.at(F64(sample) / F64(samples_between_handles)))
-    }
+  var path: List<Point> = [handles[0].point]
+  for i, span in spans_of(handles) {
+    samples = if is_straight_from(handles, i) { 1 } else { samples_between_handles }
+    for sample in 1..=samples { path.push(span.at(F64(sample) / F64(samples))) }
   }
 
   path
+}
+
+fn is_straight_from(handles: [Handle], i: Int) -> Bool {
+  handles[i].is_corner and handles[i + 1].is_corner
 }
 
 // The curve from one handle to the next, which leans away from their chord by `first` at its start
 // and by `last` at its end. It's an arc if those are equal, and an S if their signs differ.
 data Span { from: Point, to: Point, first: F64 = 0.0, last: F64 = 0.0 }
 
-fn spans_of(handles: [Point]) -> List<Span> {
+fn spans_of(handles: [Handle]) -> List<Span> {
   plain = List.filled_by(handles.size - 1, i => span_from(handles, i))
   var spans = copy plain
   for i in 1..spans.size {
     // An S is steeper in its middle than the circle through three handles there.
     (before, after) = (plain[i - 1].first, plain[i].last)
-    if before * after >= 0.0 { continue }
+    if handles[i].is_corner or before * after >= 0.0 { continue }
     steeper = min(before.abs(), after.abs()) * if before > 0.0 { 0.5 } else { -0.5 }
     spans[i - 1].last += steeper
     spans[i].first -= steeper
@@ -103,16 +112,43 @@ fn spans_of(handles: [Point]) -> List<Span> {
   spans
 }
 
-// To run smoothly, each end follows the circle through the handle beyond it.
-fn span_from(handles: [Point], i: Int) -> Span {
-  (from, to) = (handles[i], handles[i + 1])
-  before = handles.get(i - 1).map(other => lean(to - other, from - other))
-  after = handles.get(i + 2).map(other => lean(to - other, from - other))
-  Span { from, to, first: before else (after else 0.0), last: after else (before else 0.0) }
+// To run smoothly, each end carries on from the straight beside it, or else follows the circle
+// through the handle beyond it.
+fn span_from(handles: [Handle], i: Int) -> Span {
+  (from, to) = (handles[i].point, handles[i + 1].point)
+  if is_straight_from(handles, i) { return Span { from, to } }
+  before = handles.get(i - 1).map(other => {
+    lean(
+      if is_straight_from(handles, i - 1) { to - from } else { to - other.point },
+      from - other.point,
+    )
+  })
+
+  after = handles.get(i + 2).map(other => {
+    lean(
+      other.point - to,
+      if is_straight_from(handles, i + 1) { to - from } else { other.point - from },
+    )
+  })
+
+  (first, last) = (before else (after else 0.0), after else (before else 0.0))
+  Span {
+    from,
+    to,
+    first: if handles[i].is_corner { at_corner(first, last) } else { first },
+    last: if handles[i + 1].is_corner { at_corner(last, first) } else { last },
+  }
 }
 
 // A lean is kept within a right angle, so that crossed handles don't throw out a huge loop.
 fn lean(way: Point, other_way: Point) -> F64 { way.angle_to(other_way).clamp(-pi / 2.0, pi / 2.0) }
+
+// A span runs into a corner as an arc, with the lean of its other end. But if it leaned further
+// than a smooth curve would there, the corner would turn backward.
+fn at_corner(smooth: F64, other_end: F64) -> F64 {
+  if smooth.abs() < no_lean { return smooth }
+  if smooth > 0.0 { min(other_end, smooth) } else { max(other_end, smooth) }
+}
 
 // An S eases from one lean to the other. That would put a wave in any other span whose leans are
 // far apart, so those are two arcs, which meet where the span is parallel to its chord.

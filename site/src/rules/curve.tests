@@ -50,6 +50,28 @@ test "a curve has no wave that its handles don't" (steps: List<(Turn, Meters)>) 
   expect reversals(through(walk(steps))) == reversals(walk(steps))
 }
 
+test "nor does it with corners, if the handles all turn one way" (
+  steps: List<(Turn, Meters)>,
+  corners: [Bool; 9],
+) {
+  points = walk(steps.map(((turn, length)) => (Turn(turn.abs()), length)))
+  handles = List.filled_by(points.size, i => Handle { point: points[i], is_corner: corners[i] })
+  path = path_of(handles)
+  expect stray(points, path) < 1e-9 and (path.size == 2 or reversals(path) == 0)
+}
+
+test "from corner to corner a curve is straight, or an arc if there's a handle between" {
+  expect path_of(corner.map(point => Handle { point, is_corner: true })) == corner
+
+  // These straights leave the ends of a quarter circle at 45° to it, and along it.
+  middle = toward(0.75 * pi) * 4.0
+  points = [at(-1.0, -3.0), at(-4.0, 0.0), middle, at(0.0, 4.0), at(5.0, 4.0)]
+  path = path_of(points.map(point => Handle { point, is_corner: point != middle }))
+  expect places([path[0], path[1]]) == "-1.000,-3.000 -4.000,0.000"
+  expect places(path[path.size - 2..]) == "0.000,4.000 5.000,4.000"
+  expect path[1..path.size - 1].all(point => point.length().is_near(4.0, 1e-9))
+}
+
 test "handles that are on top of each other still give a path" {
   expect length(through([at(1.0, 1.0), at(1.0, 1.0), at(1.0, 1.0)])) == 0.0
 }
