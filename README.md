@@ -47,7 +47,8 @@ What follows from them:
 
 - **Where the wall stands, and its marks.** On generated walls, a crew that sets each bracket as its mark says lands on the next mark, and the tapes agree with squaring off.
 - **The checks for room,** against a plain model that builds its own shapes, on generated walls that double back and cross.
-- **How closely a curve is followed,** with tiles of any width, and that the straights beside a corner stay straight with the three kits. It isn't always the nearest wall that there could be.
+- **How closely a curve is followed,** with tiles of any width. It isn't always the nearest wall that there could be.
+- **That what's sketched straight is built flat, and that the wall bends only the way it was drawn,** where the brackets offer 0°. Generated sketches go from the stroke to the joints, steady or up to 3 cm shaky, and again after a handle is moved.
 - **That chains follow their pattern or your drawing,** and that "Fewest chains" uses the fewest when none is drawn by hand.
 - **The rental list,** against lists that were worked out by hand, and against the marks and the schedules.
 - **The camera's view, undo and saving,** and that the fields, drawings, tables and files show what the rules worked out.
@@ -64,7 +65,9 @@ The brief is loose, so these were decided here.
 - A wall that fails a check can still be marked out and listed, under a warning.
 - A feed runs from racks behind the wall's middle, along the floor and up to the center of its chain's first tile, with 3 m to spare.
 - New brackets move each joint to an angle that they offer, and make up the difference at the next joint.
-- A drawn curve's wall faces the camera. A corner that's too sharp for the brackets is rounded off, and the straights beside it stay straight.
+- A drawn curve's wall faces the camera. A corner that's too sharp for the brackets is rounded off, and the straights beside it stay straight. The wall is as long as the curve, so it then stands outside the dashed straights, by about 60 cm for a square U with the click locks, and may be turned by a degree or two. The page gives that distance.
+- **A stretch of a sketch is straight if it keeps within 10 cm of a line,** or 2 cm for each meter if it's shorter than 5 m. For a long arc, that's a bow of 15 cm. The sketch is first cut into a few lines and arcs, so a gentle arc is judged whole, and a shaky hand can blur where a short straight runs into a curve.
+- A straight has a handle at each end, and stays straight when they're moved. A wall that's one straight has a third in its middle, and its handles bend it into an arc. After a reload or any other change, the handles are found from the wall itself, with a limit of 3 cm.
 - A chain that's drawn by hand is cut wherever a lower limit or a newer chain requires it.
 - A processor is limited only by its ports. Power isn't balanced across phases.
 

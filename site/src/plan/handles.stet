@@ -88,10 +88,10 @@ pub view ShotHandles() {
 
 pub view CurveHandles() {
   <polyline class="guide" points={viewport.shown.points(sketch.path)}/>
-  for i, point in sketch.outline.handles key i {
+  for i, handle in sketch.outline.handles key i {
     <g
       class="guide-handle"
-      transform={viewport.shown.move_to(point)}
+      transform={viewport.shown.move_to(handle.point)}
       on.pointerdown={aim(:guide(i))}
     >
       <circle class="pin" r="8"/>

@@ -1,8 +1,9 @@
 // Goes all the way from a stroke to its joints, as the page does, on generated shapes.
 import math { pi }
 import ./brackets { Angle, Brackets, Kit, degrees }
+import ./design { Design }
 import ./fit { Fit, fit }
-import ./footprint { Footprint }
+import ./footprint { Footprint, Pose }
 import ./geometry { toward }
 import ./helpers { at, circling, shaken, traced }
 
@@ -75,6 +76,15 @@ fn Backdrop.shape(self) -> Shape {
   shape
 }
 
+// A shaky hand hides where a gentle corner ends, and puts the stroke itself up to 4 cm off.
+fn Backdrop.leeway(self) -> F64 {
+  if @shake is none { 1.0 } else { 2.0 }
+}
+
+fn Backdrop.tolerance(self) -> F64 {
+  if @shake is none { 0.1 } else { 0.14 }
+}
+
 fn Backdrop.outline(self) -> Outline { Outline.of_stroke(stroke_along(@shape().path, @shake)) }
 fn Backdrop.build(self, outline: Outline) -> Fit { fit(outline.path(), @kit.brackets(), @width()) }
 
@@ -86,9 +96,10 @@ fn Backdrop.expect_built(self, joints: [Angle], longer_by: F64 = 0.0) {
   for joint, angle in joints {
     if angle == 0 { continue }
     along = start + F64(joint) * @width()
-    misses = shape.middles.map(middle => (middle - along).abs())
+    misses =
+      List.filled_by(@legs.size, i => (shape.middles[i] - along).abs() - @needed(@legs[i]) / 2.0)
     corner = misses.find_where(miss => misses.all(other => miss <= other)) else panic("it has one")
-    expect misses[corner] <= @needed(@legs[corner]) / 2.0 + 1.0 + @width() / 2.0
+    expect misses[corner] <= @leeway() + @width() / 2.0
     expect degrees(angle) * @turn(@legs[corner]) > 0.0
     turned[corner] += degrees(angle)
   }
@@ -105,7 +116,7 @@ test "what's sketched straight is built flat, and each corner turns as it was dr
 
 test "the curve keeps to what was sketched" (backdrop: Backdrop) {
   (drawn, path) = (backdrop.shape().path, backdrop.outline().path())
-  expect curve.stray(traced(path), drawn) < 0.1 and curve.stray(drawn, path) < 0.15
+  expect curve.stray(traced(path), drawn) < backdrop.tolerance() and curve.stray(drawn, path) < 0.15
 }
 
 test "pulling an end outward only lengthens its straight" (backdrop: Backdrop, pull: Decimeters) {
@@ -119,6 +130,63 @@ test "pulling an end outward only lengthens its straight" (backdrop: Backdrop, p
 test "the handles of a wall that's already built keep its straights too" (backdrop: Backdrop) {
   corners = corners_of(backdrop.build(backdrop.outline()), backdrop.width())
   backdrop.expect_built(backdrop.build(Outline.of_wall(corners)).joints)
+}
+
+type Nudge = Int where -15 <= it <= 15
+
+test "any handle of a U can be moved, and its three walls stay flat" (across: Nudge, back: Nudge) {
+  shape = [at(-6.0, 3.0), at(-6.0, 10.0), at(6.0, 10.0), at(6.0, 3.0)]
+  var outline = Outline.of_stroke(traced(shape)), moved = shape[..].list()
+  (handle, shift) = (each(0..4), at(tenths(across), tenths(back)))
+  outline.move(handle, shift)
+  moved[handle] += shift
+  expect outline.path().size == 4 and curve.stray(moved, outline.path()) < 0.02
+
+  joints = fit(outline.path(), Kit.click_lock.brackets(), 0.5).joints
+  expect joints.all(angle => angle >= 0)
+  expect List.filled_by(joints.size - 1, i => joints[i] == 0 and joints[i + 1] > 0).count(it => it)
+    == 2
+}
+
+test "a corner that the hand rounds is cut off, and isn't drawn out to a point" (shake: u8?) {
+  drawn = [at(-1.0, -6.0)][..] + circling(Point {}, 1.0, 180.0, 90.0) + [at(6.0, 1.0)]
+  expect curve.stray(Outline.of_stroke(stroke_along(drawn, shake)).path(), drawn) < 0.14
+}
+
+type Radius = Int where 4 <= it <= 100
+
+test "an arc keeps its three handles, and is followed to about 3 cm" (radius: Radius) {
+  drawn =
+    circling(at(0.0, -F64(radius)), F64(radius), 90.0, 90.0 - (12.0 / F64(radius)).to_degrees())
+  outline = Outline.of_stroke(traced(drawn))
+  corners = corners_of(fit(outline.path(), Kit.click_lock.brackets(), 0.5), 0.5)
+  expect outline.handles.size == 3 and curve.stray(corners[1..corners.size - 1], drawn) < 0.031
+}
+
+type Swing = Int where 3 <= it <= 12
+
+test "an S bends each way in its own half, and keeps within a hand's wobble" (
+  swing: Swing,
+  shake: u8?,
+) {
+  drawn = List.filled_by(161, i => at(tenths(i), tenths(swing) * (F64(i) * pi / 80.0).sin()))
+  found = fit(Outline.of_stroke(stroke_along(drawn, shake)).path(), Kit.click_lock.brackets(), 0.5)
+  (corners, half) = (corners_of(found, 0.5), found.joints.size / 2)
+  expect found.joints[..half - 1].all(angle => angle >= 0)
+  expect found.joints[half + 2..].all(angle => angle <= 0)
+  expect curve.stray(corners[1..corners.size - 1], drawn) < 0.2
+}
+
+test "the example's handles are smooth, an arc has five and a flat wall has three" {
+  expect Outline.of_wall(Design.example().footprint().corners).handles.all(it => not it.is_corner)
+  expect Outline.of_wall(Footprint([5.0; 9], 0.5, Pose {}).corners).handles.size == 5
+  expect Outline.of_wall(Footprint([0.0; 9], 0.5, Pose {}).corners).handles.size == 3
+}
+
+test "any scribble gives a curve that stays near it" (first: (i8, i8), rest: List<(i8, i8)>) {
+  stroke =
+    ([(i8(0), i8(0)), first][..] + rest.first_items(12)).map(((x, y)) => at(tenths(x), tenths(y)))
+  expect Outline.of_stroke(stroke).path().all(point => point.length() < 60.0)
 }
 
 // Any brackets that can lie flat, however unevenly their stops are spaced.
@@ -141,9 +209,12 @@ test "corners and arcs that all turn one way get no joint that bends the other" 
 ) {
   var shape = Shape { path: [Point {}, at(2.0, 0.0)] }, heading = 0.0
   for leg in legs.first_items(4) {
-    shape.turn(heading, F64(leg.turn), tenths(leg.radius) * if leg.is_convex { 1.0 } else { 3.0 })
+    radius = tenths(leg.radius) * if leg.is_convex { 1.0 } else { 3.0 }
+    shape.turn(heading, F64(leg.turn), radius)
     heading -= F64(leg.turn)
-    shape.go(heading, tenths(leg.straight))
+
+    // Corners are a column apart, since three right turns on one spot are a left turn.
+    shape.go(heading, max(tenths(leg.straight), 0.5 - radius * F64(leg.turn).to_radians()))
   }
 
   expect_one_way(shape.path, shake, each(Kit.click_lock.brackets(), with_flat(stops)), is_convex)
