@@ -7,7 +7,7 @@ const most_handles = 9
 const samples_between_handles = 24
 
 // An angle of fewer radians than this is only a rounding error.
-const no_lean = 1e-9
+pub const no_lean = 1e-9
 
 pub fn length(path: [Point]) -> F64 {
   var total = 0.0

@@ -26,7 +26,8 @@ pub fn Outline.move(edit self, handle: Int, shift: Point) { @handles[handle].poi
 pub fn Outline.path(self) -> List<Point> { curve.path_of(@handles) }
 
 fn outline_of(path: [Point], source: Source) -> Outline {
-  parts = parts_of(stretches.of(path, source.straight_limit))
+  found = stretches.of(path, source.straight_limit)
+  parts = parts_of(found)
   handles = match parts {
     // A lone straight gets a handle in its middle, to bend it by.
     [only] if only.is_straight => smooth(curve.handles_for(only.points, 3, source.wobble))
@@ -34,7 +35,7 @@ fn outline_of(path: [Point], source: Source) -> Outline {
     else => joined(parts, path, source.wobble / 2.0)
   }
 
-  Outline { handles }
+  Outline { handles: ironed(handles, found, source.straight_limit) }
 }
 
 fn corner(point: Point) -> Handle { Handle { point, is_corner: true } }
@@ -107,4 +108,38 @@ fn meeting(before: [Point], after: [Point], path: [Point], tolerance: F64) -> Li
   [before[0], after[1]].map(
     end => corner(crossing.mix(end, min(cut / crossing.distance(end), 0.25)))
   )
+}
+
+// A wobble can leave a dent among handles that otherwise turn one way. This bridges any dents with
+// straights, unless one is deeper than `limit` or an arc was drawn that way.
+fn ironed(handles: [Handle], found: [Stretch], limit: F64) -> List<Handle> {
+  points = handles.map(handle => handle.point)
+  choices = [1.0, -1.0]
+    .filter(way => found.all(stretch => stretch.is_straight or turn_of(stretch.points) * way > 0.0))
+    .map(way => turning_only(handles, way))
+    .filter(kept => kept.size > 2 and curve.stray(points, kept.map(it => it.point)) <= limit)
+  choices.max_by(kept => kept.size) else handles.list()
+}
+
+// Half of the angle that an arc turns to the left.
+fn turn_of(points: [Point]) -> F64 {
+  middle = points[points.size / 2]
+  (middle - points[0]).angle_to(points[points.size - 1] - middle)
+}
+
+// Bridges every dent. `way` is 1 for the left, and -1 for the right.
+fn turning_only(handles: [Handle], way: F64) -> List<Handle> {
+  var kept = List<Handle>()
+  for handle in handles {
+    var next = handle
+    while kept is [.., before, last]
+        and (last.point - before.point).angle_to(next.point - last.point) * way < -curve.no_lean {
+      _ = kept.pop()
+      (kept[kept.size - 1].is_corner, next.is_corner) = (true, true)
+    }
+
+    kept.push(next)
+  }
+
+  kept
 }

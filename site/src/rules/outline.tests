@@ -235,3 +235,39 @@ test "nor does an oval, from a pointed one to one that's nearly a box" (
 
   expect_one_way(oval, shake, Kit.fine_lock.brackets(), is_convex)
 }
+
+test "a dent in the back of a U is taken out if it's slight, and kept if it's deep" {
+  (depth, is_kept) = each((0.09, false), (0.25, true))
+  shape = [at(-8.0, 3.0), at(-8.0, 10.0), at(0.0, 10.0 - depth), at(8.0, 10.0), at(8.0, 3.0)]
+  joints = fit(Outline.of_stroke(traced(shape)).path(), Kit.click_lock.brackets(), 0.5).joints
+  expect joints.any(angle => angle < 0) == is_kept
+}
+
+test "a short bend back at the end of an arc isn't taken for a dent" {
+  var shape = Shape { path: [Point {}] }
+  shape.turn(0.0, 60.0, 14.0)
+  shape.turn(-60.0, -25.0, 7.0)
+  path = Outline.of_stroke(traced(shape.path)).path()
+  expect curve.stray(shape.path, path) < 0.2
+  expect fit(path, Kit.click_lock.brackets(), 0.5).joints.any(angle => angle < 0)
+}
+
+test "short, shaky straights that are read as one long arc still come out flat" {
+  legs = [(59, 25), (29, 29), (56, 26)].map(((turn, radius)) => Leg {
+    turn: Turn(turn),
+    is_convex: false,
+    radius: Decimeters(radius),
+    straight: 1,
+  })
+
+  backdrop = Backdrop {
+    kit: :click_lock,
+    width_mm: 603,
+    heading: 223,
+    first: 4,
+    legs,
+    shake: some(243),
+  }
+
+  backdrop.expect_built(backdrop.build(backdrop.outline()).joints)
+}
