@@ -252,22 +252,30 @@ test "a short bend back at the end of an arc isn't taken for a dent" {
   expect fit(path, Kit.click_lock.brackets(), 0.5).joints.any(angle => angle < 0)
 }
 
-test "short, shaky straights that are read as one long arc still come out flat" {
-  legs = [(59, 25), (29, 29), (56, 26)].map(((turn, radius)) => Leg {
-    turn: Turn(turn),
-    is_convex: false,
-    radius: Decimeters(radius),
-    straight: 1,
-  })
+// Concave corners, each with its degrees, its radius and the straight after it.
+fn legs_of(corners: [(Turn, Decimeters, Decimeters)]) -> List<Leg> {
+  corners.map(((turn, radius, straight)) => Leg { turn, is_convex: false, radius, straight })
+}
 
-  backdrop = Backdrop {
-    kit: :click_lock,
-    width_mm: 603,
-    heading: 223,
-    first: 4,
-    legs,
-    shake: some(243),
-  }
+test "short, shaky straights that could be read as one long arc still come out flat" {
+  backdrop = each(
+    Backdrop {
+      kit: :click_lock,
+      width_mm: 603,
+      heading: 223,
+      first: 4,
+      legs: legs_of([(59, 25, 1), (29, 29, 1), (56, 26, 1)]),
+      shake: some(243),
+    },
+    Backdrop {
+      kit: :plates,
+      width_mm: 500,
+      heading: 39,
+      first: 23,
+      legs: legs_of([(31, 39, 0), (69, 14, 0), (16, 0, 0)]),
+      shake: some(68),
+    },
+  )
 
   backdrop.expect_built(backdrop.build(backdrop.outline()).joints)
 }

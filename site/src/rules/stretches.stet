@@ -18,7 +18,7 @@ const prices = [4.0, 1.2, 0.4, 0.1]
 
 // A finer reading may only be following the hand's wobble. So it's believed if each straight that
 // it adds divides the miss by this.
-const worthwhile_gain = 2.5
+const worthwhile_gain = 2.25
 
 // This share of the finest reading's miss is taken to be jitter, which no reading is blamed for.
 const jitter_share = 0.7
@@ -87,8 +87,8 @@ fn best_reading(points: [Point], spacing: F64, limit: F64) -> Reading {
   var readings = prices.map(price => cheapest(misses, price * limit * limit))
   jitter = jitter_share * readings[readings.size - 1].miss
 
-  // Once a reading is within a twentieth of the limit, there's little left to gain.
-  negligible = (limit / 20.0).powi(2) * spacing * F64(points.size)
+  // Once a reading is within a fifteenth of the limit, there's little left to gain.
+  negligible = (limit / 15.0).powi(2) * spacing * F64(points.size)
   readings.sort_by(
     reading => (reading.miss - jitter + negligible).ln() + reading.weight * worthwhile_gain.ln()
   )
