@@ -1,5 +1,5 @@
 import test_tabs { BrowserTab, css, role }
-import ../pages { angles, drag_on_stage, figure, open_small_wall, point_at_stage }
+import ../pages { angles, drag_on_stage, enter, figure, open_small_wall, point_at_stage }
 
 with test_tabs
 
@@ -111,4 +111,16 @@ test "a button that's pressed in the middle of a drag acts on the wall that's sh
   point_at_stage(tab, 6.0, 8.0)
   tab.pointer_up()
   expect angles(tab) == "0.0 0.0 0.0 0.0 0.0 5.0"
+}
+
+test "a finger that's left on the wall doesn't take back what was changed since" {
+  tab = open_small_wall()
+  tab.finger_down(css(".plan"), 500.0, 255.0)
+  tab.finger_move(css(".plan"), 536.8, 255.0)
+  enter(tab, "Rows", "6")
+  tab.finger_down(css(".bars"), 20.0, 5.0, finger: 2)
+  tab.finger_move(css(".plan"), 540.0, 255.0)
+  tab.finger_up(finger: 2)
+  tab.finger_up()
+  expect figure(tab, "Tiles") == "5 × 6 = 30" and angles(tab) == "10.0 0.0 0.0 0.0"
 }
