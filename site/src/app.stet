@@ -30,7 +30,7 @@ var shown = Tab.plan
 
 fn switch_to(next: Tab) {
   // A drag's own element is about to go, and would never hear the drag end.
-  project.end_gesture(false)
+  project.abandon_gesture()
   @shown = next
 }
 
@@ -52,7 +52,7 @@ fn run(shortcut: Shortcut) {
   match shortcut {
     :undo => project.undo_step()
     :redo => project.redo_step()
-    :abandon_drag => project.end_gesture(false)
+    :abandon_drag => project.abandon_gesture()
   }
 }
 

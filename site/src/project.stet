@@ -11,6 +11,12 @@ var history = undo.History<Design>.new(max_steps: 200)
 // The design as a drag has it so far. It's shown, but isn't saved until the drag ends.
 var draft: Design? = none
 
+// A drag's right to change the draft. A finger can stay down after its drag has been interrupted,
+// and mustn't then join in the next one.
+pub type Gesture { number: Int }
+
+var latest_gesture = Gesture { number: 0 }
+
 live store = storage.slot("design", Design.example(), on.outside_change: forget_history())
 
 pub live current = @draft else @store.value
@@ -53,26 +59,32 @@ pub fn change_equipment(make_change: fn(edit Specs)) {
   change(it => it.equipment = equipment)
 }
 
-// Returns false if another pointer is already dragging something.
-pub fn begin_gesture() -> Bool {
-  if @draft is not none { return false }
+// Returns none if something is already being dragged.
+pub fn begin_gesture() -> Gesture? {
+  if @draft is not none { return none }
   @draft = @store.value
-  true
+  @latest_gesture.number += 1
+  @latest_gesture
 }
+
+pub fn is_under_way(gesture: Gesture) -> Bool { @is_mid_gesture and gesture == @latest_gesture }
 
 // Does nothing if the gesture has been interrupted.
-pub fn preview(make_change: fn(edit Design)) {
-  if edit @draft is some(dragged) { make_change(edit dragged) }
+pub fn preview(gesture: Gesture, make_change: fn(edit Design)) {
+  if is_under_way(gesture) and edit @draft is some(dragged) { make_change(edit dragged) }
 }
 
-pub fn end_gesture(keeps: Bool) {
+pub fn end_gesture(gesture: Gesture, keeps: Bool) {
+  if not is_under_way(gesture) { return }
   dragged = replace(edit @draft, none) else return
   if keeps { replace_with(dragged) }
 }
 
+pub fn abandon_gesture() { @draft = none }
+
 // In the middle of a drag, Undo takes back just that drag.
 pub fn undo_step() {
-  if @is_mid_gesture { return end_gesture(false) }
+  if @is_mid_gesture { return abandon_gesture() }
   var next = copy @store.value
   if @history.undo(edit next) { @store.set(next) }
 }

@@ -1,12 +1,12 @@
 // Drawing a chain by hand. The rest of the wall is rewired round it as it grows.
-import ../project
+import ../project { Gesture }
 import ../rules/equipment { Service }
 import ../rules/grid { Cell }
 import ../rules/routing { Routing, lead }
 import ../rules/wiring { Chain }
 
 // The routing is kept as it was `before`, so that unwinding gives back the tiles that were taken.
-data Stroke { pointer: Int, service: Service, cells: Chain, before: Routing }
+data Stroke { pointer: Int, gesture: Gesture, service: Service, cells: Chain, before: Routing }
 
 pub var is_on = false
 
@@ -18,9 +18,11 @@ pub live cells = if project.is_mid_gesture { @stroke?.cells } else { none }
 pub fn turn(is_wanted: Bool) { @is_on = is_wanted }
 
 pub fn press(service: Service, cell: Cell, event: PointerEvent) {
-  if not @is_on or event.button != 0 or not project.begin_gesture() { return }
+  if not @is_on or event.button != 0 { return }
+  gesture = project.begin_gesture() else return
   @stroke = Stroke {
     pointer: event.id,
+    gesture,
     service,
     cells: [cell],
     before: project.current.routing(service),
@@ -31,9 +33,9 @@ pub fn press(service: Service, cell: Cell, event: PointerEvent) {
 
 pub fn move(cell: Cell, event: PointerEvent) {
   var drawn = copy @stroke else return
-  if drawn.pointer != event.id or not project.is_mid_gesture { return }
+  if drawn.pointer != event.id or not project.is_under_way(drawn.gesture) { return }
   lead(edit drawn.cells, cell, drawn.service.budget(project.current.equipment).most_tiles())
-  project.preview(it => {
+  project.preview(drawn.gesture, it => {
     it.routing(drawn.service) = drawn.before
     it.routing(drawn.service).draw(drawn.cells)
   })
@@ -43,6 +45,6 @@ pub fn move(cell: Cell, event: PointerEvent) {
 
 pub fn lift(event: PointerEvent, keeps: Bool) {
   if @stroke?.pointer != event.id { return }
-  @stroke = none
-  project.end_gesture(keeps)
+  drawn = replace(edit @stroke, none) else return
+  project.end_gesture(drawn.gesture, keeps)
 }

@@ -1,7 +1,7 @@
 // What the pointer does on the plan. It drags a handle if it's pressed on one, and otherwise pans
 // and zooms.
 import extra/gestures
-import ../project
+import ../project { Gesture }
 import ../rules/brackets { degrees }
 import ../rules/design { Design }
 import ../rules/footprint { Pose }
@@ -33,6 +33,7 @@ pub type Handle =
 data Grab {
   handle: Handle,
   pointer: Int,
+  gesture: Gesture,
   start: Point,
   before: Design,
   guide: Outline,
@@ -56,10 +57,11 @@ pub fn press(event: PointerEvent) {
   if target is some(handle)
       and event.button == 0
       and @pointers.count() == 0
-      and project.begin_gesture() {
+      and project.begin_gesture() is some(gesture) {
     @grab = Grab {
       handle,
       pointer: event.id,
+      gesture,
       start: stage_point(event),
       before: project.current,
       guide: sketch.outline,
@@ -75,7 +77,7 @@ pub fn press(event: PointerEvent) {
 pub fn move(event: PointerEvent) {
   if @pointers.move(event) is some(motion) { return viewport.follow(motion, event) }
   var held = copy @grab else return
-  if held.pointer != event.id or not project.is_mid_gesture { return }
+  if held.pointer != event.id or not project.is_under_way(held.gesture) { return }
   to = stage_point(event)
   if not held.has_moved and held.start.distance(to) * viewport.shown.scale < tap_slack { return }
   held.has_moved = true
@@ -87,19 +89,22 @@ pub fn lift(event: PointerEvent, keeps: Bool) {
   @pointers.cancel(event)
   if @grab?.pointer != event.id { return }
   held = replace(edit @grab, none) else return
-  if not held.has_moved and held.handle is :end(end) { project.preview(it => it.add_column(end)) }
-  project.end_gesture(keeps)
+  if not held.has_moved and held.handle is :end(end) {
+    project.preview(held.gesture, it => it.add_column(end))
+  }
+
+  project.end_gesture(held.gesture, keeps)
 }
 
 fn drag(held: Grab, to: Point) {
   var next = held.before
   (pose, shift) = (held.before.pose, to - held.start)
   match held.handle {
-    :pencil => return sketch.extend_stroke(to, held.before)
+    :pencil => next = sketch.extend_stroke(to, held.before) else return
     :guide(position) => {
       var moved = copy held.guide
       moved.move(position, shift)
-      return sketch.follow(moved, held.before)
+      next = sketch.follow(moved, held.before)
     }
     :wall => next.pose = Pose.at(snapped(pose.point() + shift), pose.heading)
     :turn => {
@@ -123,7 +128,7 @@ fn drag(held: Grab, to: Point) {
     }
   }
 
-  project.preview(it => it = copy next)
+  project.preview(held.gesture, it => it = copy next)
 }
 
 // Things land on a 10 cm grid.

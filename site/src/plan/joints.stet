@@ -1,6 +1,6 @@
 // Choosing a joint and bending it, by buttons, by keys, or by dragging across a chart of them all.
 import icons { Icon }
-import ../project
+import ../project { Gesture }
 import ../rules/brackets { degrees }
 
 var chosen = 11
@@ -87,7 +87,7 @@ view JointButtons(joint: Int) {
 }
 
 // Where a pointer last was on the chart.
-data Brush { pointer: Int, joint: Int, degrees: F64 }
+data Brush { pointer: Int, gesture: Gesture, joint: Int, degrees: F64 }
 
 view BendChart() {
   var brush: Brush? = none
@@ -102,22 +102,28 @@ view BendChart() {
 
   fn percent_up(bend: F64) -> F64 { (bend - @least + @margin) / @range * 100.0 }
 
-  fn brush_at(event: PointerEvent) -> Brush {
+  fn brush_at(event: PointerEvent, gesture: Gesture) -> Brush {
     count = @wall.joints.size
     joint = (event.x / event.width * F64(count)).floor().to_int_clamped(0, max(count - 1, 0))
-    Brush { pointer: event.id, joint, degrees: @most + @margin - event.y / event.height * @range }
+    Brush {
+      pointer: event.id,
+      gesture,
+      joint,
+      degrees: @most + @margin - event.y / event.height * @range,
+    }
   }
 
   fn press(event: PointerEvent) {
-    if event.button != 0 or not project.begin_gesture() { return }
-    @brush = brush_at(event)
+    if event.button != 0 { return }
+    gesture = project.begin_gesture() else return
+    @brush = brush_at(event, gesture)
     drag(event)
   }
 
   fn drag(event: PointerEvent) {
     from = copy @brush else return
-    if from.pointer != event.id or not project.is_mid_gesture { return }
-    to = brush_at(event)
+    if from.pointer != event.id or not project.is_under_way(from.gesture) { return }
+    to = brush_at(event, from.gesture)
     paint(from, to)
     select(to.joint)
     @brush = to
@@ -125,8 +131,8 @@ view BendChart() {
 
   fn lift(event: PointerEvent, keeps: Bool) {
     if @brush?.pointer != event.id { return }
-    @brush = none
-    project.end_gesture(keeps)
+    lifted = replace(edit @brush, none) else return
+    project.end_gesture(lifted.gesture, keeps)
   }
 
   <div class="bend-chart">
@@ -165,7 +171,7 @@ view BendChart() {
 
 // A quick drag skips joints, so they're bent along the line between the two places.
 fn paint(from: Brush, to: Brush) {
-  project.preview(it => {
+  project.preview(to.gesture, it => {
     for joint in min(from.joint, to.joint)..=max(from.joint, to.joint) {
       share = if from.joint == to.joint {
         1.0

@@ -32,25 +32,24 @@ pub fn turn(is_wanted: Bool) { @is_on = is_wanted }
 
 pub fn start_stroke(at: Point) { @stroke = [at] }
 
-pub fn extend_stroke(to: Point, before: Design) {
-  if @stroke.last() is some(last) and last.distance(to) < stroke_step { return }
+// Returns none if the wall should stay as it is.
+pub fn extend_stroke(to: Point, before: Design) -> Design? {
+  if @stroke.last() is some(last) and last.distance(to) < stroke_step { return none }
   @stroke.push(to)
 
   // A slip of the hand shouldn't replace the wall with a stub.
-  if curve.length(@stroke) < 2.0 * project.current.equipment.tile.width() { return }
+  if curve.length(@stroke) < 2.0 * project.current.equipment.tile.width() { return none }
   drawn = curve.facing(@stroke, project.current.shot.camera.point())
   follow(Outline.of_stroke(drawn), before)
 }
 
 // Each fit starts from the design as it was `before` the drag. Otherwise a wall that was short for
 // a moment would lose its hand-drawn chains.
-pub fn follow(wanted: Outline, before: Design) {
-  project.preview(it => {
-    it = before
-    it.follow(wanted.path())
-  })
-
-  @guide = Guide { outline: wanted, fitted: project.footprint }
+pub fn follow(wanted: Outline, before: Design) -> Design {
+  var next = before
+  next.follow(wanted.path())
+  @guide = Guide { outline: wanted, fitted: next.footprint() }
+  next
 }
 
 fn judge(followed: [Point]) -> Text {
