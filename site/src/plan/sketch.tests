@@ -84,3 +84,9 @@ test "a click or a slip of the hand leaves the wall alone" {
   drag_on_stage(tab, [(5.0, 5.0), (5.6, 5.0)])
   expect tab.is_disabled("Undo")
 }
+
+test "so does a slip that goes out and comes back" {
+  tab = open_curve_tool()
+  drag_on_stage(tab, [(5.0, 5.0), (5.6, 5.0), (5.0, 5.0)])
+  expect figure(tab, "Tiles") == "5 × 3 = 15" and tab.is_disabled("Undo")
+}
