@@ -90,3 +90,17 @@ test "so does a slip that goes out and comes back" {
   drag_on_stage(tab, [(5.0, 5.0), (5.6, 5.0), (5.0, 5.0)])
   expect figure(tab, "Tiles") == "5 × 3 = 15" and tab.is_disabled("Undo")
 }
+
+test "no curve that's under two columns across replaces the wall, however far the hand went" {
+  set_time_limit(2m)
+  moves: List<(F64, F64)> = each(
+    [(0.0, 0.0), (0.0, 0.7)],
+    [(0.0, 0.0), (0.6, 0.0), (0.6, 0.6), (0.0, 0.6)],
+    [(0.0, 0.0), (0.8, 0.3), (0.1, 0.5)],
+    [(0.0, 0.0), (4.0, 0.0), (0.2, 0.0)],
+  )
+
+  tab = open_curve_tool()
+  drag_on_stage(tab, (moves + moves).map(((x, y)) => (5.0 + x, 5.0 + y)))
+  expect tab.is_disabled("Undo")
+}
