@@ -32,15 +32,14 @@ pub fn turn(is_wanted: Bool) { @is_on = is_wanted }
 
 pub fn start_stroke(at: Point) { @stroke = [at] }
 
-// Returns none if the wall should stay as it is.
+// Returns none if the pointer has hardly moved.
 pub fn extend_stroke(to: Point, before: Design) -> Design? {
   if @stroke.last() is some(last) and last.distance(to) < stroke_step { return none }
   @stroke.push(to)
+  drawn = Outline.of_stroke(curve.facing(@stroke, before.shot.camera.point()))
 
   // A slip of the hand shouldn't replace the wall with a stub.
-  if curve.length(@stroke) < 2.0 * project.current.equipment.tile.width() { return none }
-  drawn = curve.facing(@stroke, project.current.shot.camera.point())
-  follow(Outline.of_stroke(drawn), before)
+  if drawn.reach() < 2.0 * before.equipment.tile.width() { before } else { follow(drawn, before) }
 }
 
 // Each fit starts from the design as it was `before` the drag. Otherwise a wall that was short for

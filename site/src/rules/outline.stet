@@ -25,6 +25,9 @@ pub fn Outline.move(edit self, handle: Int, shift: Point) { @handles[handle].poi
 
 pub fn Outline.path(self) -> List<Point> { curve.path_of(@handles) }
 
+// How far the curve gets from its start.
+pub fn Outline.reach(self) -> F64 { curve.stray(@path(), [@handles[0].point; 2]) }
+
 fn outline_of(path: [Point], source: Source) -> Outline {
   found = stretches.of(path, source.straight_limit)
   parts = parts_of(found)
