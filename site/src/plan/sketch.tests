@@ -1,5 +1,5 @@
 import test_tabs { BrowserTab, css }
-import ../pages { angles, drag_on_stage, enter, figure, open_small_wall, unfold }
+import ../pages { angles, drag_on_stage, enter, figure, open_small_wall, point_at_stage, unfold }
 
 with test_tabs
 
@@ -103,4 +103,25 @@ test "no curve that's under two columns across replaces the wall, however far th
   tab = open_curve_tool()
   drag_on_stage(tab, (moves + moves).map(((x, y)) => (5.0 + x, 5.0 + y)))
   expect tab.is_disabled("Undo")
+}
+
+fn dashed(tab: BrowserTab) -> Text? { tab.attribute(css(".guide"), "points") }
+
+test "Escape in the middle of a drag gives the sketched curve back" {
+  tab = open_curve_tool()
+  drag_on_stage(tab, [(-6.0, 3.0), (-6.0, 10.0), (6.0, 10.0)])
+  sketched = dashed(tab)
+  tab.pointer_down()
+  point_at_stage(tab, 7.0, 10.0)
+  tab.press("escape")
+  expect dashed(tab) == sketched
+}
+
+test "the verdict on one set of brackets isn't given for the next" {
+  tab = open_curve_tool()
+  unfold(tab, "Brackets")
+  enter(tab, "Angles they offer", "0")
+  drag_on_stage(tab, arc(5.731, 80.0))
+  enter(tab, "Angles they offer", "0, 5")
+  expect hint(tab).starts_with("Drag across the floor")
 }
