@@ -125,3 +125,30 @@ test "the verdict on one set of brackets isn't given for the next" {
   enter(tab, "Angles they offer", "0, 5")
   expect hint(tab).starts_with("Drag across the floor")
 }
+
+test "Undo and Redo bring back each wall's own curve and verdict, whatever changed it" {
+  set_time_limit(2m)
+  tab = open_curve_tool()
+  unfold(tab, "Brackets")
+  var shown = List<(Text?, Text)>()
+  for step in 0..6 {
+    match step {
+      0 => drag_on_stage(tab, [(-6.0, 3.0), (-6.0, 10.0), (6.0, 10.0)])
+      1 => drag_on_stage(tab, [(6.0, 10.0), (7.0, 10.0), (8.0, 10.0)])
+      2 => enter(tab, "Angles they offer", "-5, -2.5, 0, 2.5, 5, 7.5, 10, 45")
+      3 => drag_on_stage(tab, arc(5.731, 80.0))
+      4 => enter(tab, "Turned °", "10")
+      else => drag_on_stage(tab, [(-8.0, 4.0), (-4.0, 5.0), (4.0, 5.0)])
+    }
+
+    expect not shown.has((dashed(tab), hint(tab)))
+    shown.push((dashed(tab), hint(tab)))
+  }
+
+  for (button, expected) in [("Undo", shown[..5].reversed()), ("Redo", shown[1..].list())] {
+    for earlier in expected {
+      tab.click(button)
+      expect (dashed(tab), hint(tab)) == earlier
+    }
+  }
+}
