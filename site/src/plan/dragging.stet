@@ -100,11 +100,11 @@ fn drag(held: Grab, to: Point) {
   var next = held.before
   (pose, shift) = (held.before.pose, to - held.start)
   match held.handle {
-    :pencil => next = sketch.extend_stroke(to, held.before) else return
+    :pencil => next = sketch.extend_stroke(held.gesture, to, held.before) else return
     :guide(position) => {
       var moved = copy held.guide
       moved.move(position, shift)
-      next = sketch.follow(moved, held.before)
+      next = sketch.follow(held.gesture, moved, held.before)
     }
     :wall => next.pose = Pose.at(snapped(pose.point() + shift), pose.heading)
     :turn => {

@@ -1,5 +1,6 @@
 // The curve tool. A curve is drawn freehand or adjusted by its handles, and the wall follows it.
-import ../project
+import ../project { Gesture }
+import ../rules/brackets { Brackets }
 import ../rules/curve
 import ../rules/design { Design }
 import ../rules/footprint { Footprint }
@@ -11,16 +12,19 @@ import ../rules/wall { max_columns }
 const stroke_step = 0.1
 const close_fit = 0.25
 
-// A curve, and the wall that was fitted to it.
-data Guide { outline: Outline, fitted: Footprint }
+// The curve that a drag left, and the wall that was fitted to it with these brackets.
+data Guide { gesture: Gesture, outline: Outline, fitted: Footprint, brackets: Brackets }
 
 pub var is_on = false
 
-var guide: Guide? = none
+// The earlier ones are kept, since Escape or Undo may bring their walls back.
+var guides: List<Guide> = []
 var stroke: List<Point> = []
 
 // Once the wall has changed some other way, the handles start again from the wall itself.
-live current_guide = if @guide?.fitted == project.footprint { @guide } else { none }
+live current_guide = @guides.last_where(
+  guide => guide.fitted == project.footprint and guide.brackets == project.current.wall.brackets
+)
 
 pub live outline = @current_guide?.outline else Outline.of_wall(project.footprint.corners)
 
@@ -33,21 +37,32 @@ pub fn turn(is_wanted: Bool) { @is_on = is_wanted }
 pub fn start_stroke(at: Point) { @stroke = [at] }
 
 // Returns none if the pointer has hardly moved.
-pub fn extend_stroke(to: Point, before: Design) -> Design? {
+pub fn extend_stroke(gesture: Gesture, to: Point, before: Design) -> Design? {
   if @stroke.last() is some(last) and last.distance(to) < stroke_step { return none }
   @stroke.push(to)
   drawn = Outline.of_stroke(curve.facing(@stroke, before.shot.camera.point()))
 
   // A slip of the hand shouldn't replace the wall with a stub.
-  if drawn.reach() < 2.0 * before.equipment.tile.width() { before } else { follow(drawn, before) }
+  if drawn.reach() < 2.0 * before.equipment.tile.width() {
+    before
+  } else {
+    follow(gesture, drawn, before)
+  }
 }
 
 // Each fit starts from the design as it was `before` the drag. Otherwise a wall that was short for
 // a moment would lose its hand-drawn chains.
-pub fn follow(wanted: Outline, before: Design) -> Design {
+pub fn follow(gesture: Gesture, wanted: Outline, before: Design) -> Design {
   var next = before
   next.follow(wanted.path())
-  @guide = Guide { outline: wanted, fitted: next.footprint() }
+  @guides.retain(guide => guide.gesture != gesture)
+  @guides.push(Guide {
+    gesture,
+    outline: wanted,
+    fitted: next.footprint(),
+    brackets: next.wall.brackets,
+  })
+
   next
 }
 
