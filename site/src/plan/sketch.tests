@@ -47,6 +47,13 @@ test "the verdict gives how far the wall really is from the curve" {
   expect hint(tab) == "These brackets can't make that curve. The wall strays by 56 cm."
 }
 
+test "a wall whose ends leave the curve isn't called a close fit" {
+  // Its joints are within 20 cm of this arc, but its ends are 35 cm outside it.
+  tab = open_curve_tool()
+  drag_on_stage(tab, arc(2.0, 140.0))
+  expect hint(tab).starts_with("These brackets can't make that curve.")
+}
+
 test "a handle reshapes the wall that's there" {
   tab = open_curve_tool()
   drag_on_stage(tab, [(-4.0, 10.0), (4.0, 10.0)])
