@@ -37,6 +37,11 @@ fn dashed_curve(tab: BrowserTab) -> List<Point> {
 
 fn hint(tab: BrowserTab) -> Text { tab.texts(css("#hint"))[0] }
 
+// The centimeters that the verdict gives.
+fn reported(tab: BrowserTab) -> F64 {
+  hint(tab).words().list().filter_map(word => word.to_float())[0]
+}
+
 // The wall is flat apart from `count` concave corners, each of which turns by these degrees.
 fn expect_corners(tab: BrowserTab, count: Int, degrees: F64, most_joints: Int) {
   var corners = List<List<F64>>(), previous = 0.0
@@ -67,8 +72,22 @@ test "a U is three flat walls, and the page says how far they are from the dashe
 
   (dashed, corners) = (dashed_curve(tab), built_corners(tab))
   expect curve.stray(traced(dashed), shape) < 0.02 and curve.stray(shape, dashed) < 0.02
-  reported = hint(tab).words().list().filter_map(word => word.to_float())[0]
-  expect reported.is_near(curve.stray(corners[1..corners.size - 1], dashed) * 100.0 + 0.5, 1.0)
+  expect reported(tab).is_near(curve.stray(corners[1..corners.size - 1], dashed) * 100.0 + 0.5, 1.0)
+}
+
+test "the distance that a wall is said to stray is that of its furthest corner" {
+  set_time_limit(2m)
+  hook = [at(-6.0, 9.0), at(-6.0, 10.0), at(6.0, 10.0)][..].list()
+  tab = sketched(
+    each(
+      hook,
+      hook.map(point => at(-point.x, point.y)),
+      traced(circling(at(0.0, 8.0), 1.0, 180.0, 0.0)),
+    )
+  )
+
+  expect reported(tab)
+    .is_near(curve.stray(built_corners(tab), dashed_curve(tab)) * 100.0 + 0.5, 1.0)
 }
 
 test "a back wall with wings is three flat walls" {
