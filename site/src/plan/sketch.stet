@@ -67,16 +67,19 @@ pub fn follow(gesture: Gesture, wanted: Outline, before: Design) -> Design {
 }
 
 fn judge(followed: [Point]) -> Text {
-  corners = project.footprint.corners
-  if curve.length(followed) / project.current.equipment.tile.width() > F64(max_columns) + 0.5 {
+  (corners, width) = (project.footprint.corners, project.current.equipment.tile.width())
+  if curve.length(followed) / width > F64(max_columns) + 0.5 {
     return "That curve is longer than {max_columns} columns, so the wall follows just its middle."
   }
 
-  miss = curve.stray(corners[1..corners.size - 1], followed)
-  centimeters = max((miss * 100.0).ceil().to_int_clamped(), 1)
-  if miss <= close_fit {
-    return "Every joint is within {centimeters} cm of the curve."
+  // Columns come whole, so even a perfect fit may run a quarter of one past each end of its curve.
+  miss = curve.stray(corners, followed)
+  joints_miss = curve.stray(corners[1..corners.size - 1], followed)
+  if joints_miss <= close_fit and miss <= close_fit.hypot(width / 4.0) {
+    return "Every joint is within {centimeters(joints_miss)} cm of the curve."
   }
 
-  "These brackets can't make that curve. The wall strays by {centimeters} cm."
+  "These brackets can't make that curve. The wall strays by {centimeters(miss)} cm."
 }
+
+fn centimeters(meters: F64) -> Int { max((meters * 100.0).ceil().to_int_clamped(), 1) }

@@ -38,13 +38,13 @@ test "a curve that's too tight says so" {
 
 test "the verdict gives how far the wall really is from the curve" {
   // Brackets that only lie flat give a straight wall. It stands at the mean of the places where
-  // its corners should be, 0.51 m short of the arc's back, so its end joints are 0.555 m outside.
+  // its corners should be, 0.51 m short of the arc's back, so its ends are 0.846 m outside.
   tab = open_curve_tool()
   unfold(tab, "Brackets")
   enter(tab, "Angles they offer", "0")
   drag_on_stage(tab, arc(5.731, 80.0))
   expect tab.value("Middle back m") == "10.49"
-  expect hint(tab) == "These brackets can't make that curve. The wall strays by 56 cm."
+  expect hint(tab) == "These brackets can't make that curve. The wall strays by 85 cm."
 }
 
 test "a wall whose ends leave the curve isn't called a close fit" {
@@ -71,6 +71,15 @@ test "wider tiles follow a curve with fewer columns, each bent further" {
   enter(tab, "Tile width mm", "1000")
   drag_on_stage(tab, arc(5.737, 80.0))
   expect figure(tab, "Wall") == "8.00 × 1.50 m" and figure(tab, "Bend") == "70.0°"
+  expect hint(tab) == "Every joint is within 1 cm of the curve."
+}
+
+test "the widest tiles may run past the ends of a curve that they fit" {
+  tab = open_curve_tool()
+  unfold(tab, "Tiles")
+  enter(tab, "Tile width mm", "1200")
+  drag_on_stage(tab, [(-3.32, 11.0), (3.32, 11.0)])
+  expect figure(tab, "Wall") == "7.20 × 1.50 m"
   expect hint(tab) == "Every joint is within 1 cm of the curve."
 }
 

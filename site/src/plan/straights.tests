@@ -72,7 +72,7 @@ test "a U is three flat walls, and the page says how far they are from the dashe
 
   (dashed, corners) = (dashed_curve(tab), built_corners(tab))
   expect curve.stray(traced(dashed), shape) < 0.02 and curve.stray(shape, dashed) < 0.02
-  expect reported(tab).is_near(curve.stray(corners[1..corners.size - 1], dashed) * 100.0 + 0.5, 1.0)
+  expect reported(tab).is_near(curve.stray(corners, dashed) * 100.0 + 0.5, 1.0)
 }
 
 test "the distance that a wall is said to stray is that of its furthest corner" {
