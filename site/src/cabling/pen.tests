@@ -117,3 +117,14 @@ test "a drawn chain outlasts a new curve that starts shorter than it" {
   show(tab, "Data")
   expect chains(tab).has("D2* 1C 5C 5")
 }
+
+test "pulling in the curve's left end keeps a chain that was drawn at the right" {
+  tab = open_pen()
+  trace_tiles(tab, "5C 4C")
+  tab.pointer_up()
+  show(tab, "Plan")
+  tab.click("Draw a curve")
+  drag_on_stage(tab, [(-1.25, 8.0), (-0.25, 8.0)])
+  show(tab, "Data")
+  expect chains(tab).any(chain => chain.ends_with("* 3C 2C 2"))
+}
