@@ -128,3 +128,23 @@ test "pulling in the curve's left end keeps a chain that was drawn at the right"
   show(tab, "Data")
   expect chains(tab).any(chain => chain.ends_with("* 3C 2C 2"))
 }
+
+test "either end's handle leaves the chains as that end's + does, going in or out" {
+  set_time_limit(2m)
+  (side, pull) = (each(-1.0, 1.0), each(-1.0, 1.0))
+  tab = open_pen()
+  trace_tiles(tab, "1A 2A 2B 4B 4C 5C")
+  tab.pointer_up()
+
+  var outcomes = List<List<Text>>()
+  for (tool, across) in [("Arrange", 1.8), ("Draw a curve", 1.25)] {
+    show(tab, "Plan")
+    tab.click(tool)
+    drag_on_stage(tab, [(side * across, 8.0), (side * (across + pull), 8.0)])
+    show(tab, "Data")
+    outcomes.push(chains(tab))
+    tab.click("Undo")
+  }
+
+  expect outcomes[0] == outcomes[1]
+}

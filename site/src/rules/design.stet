@@ -192,10 +192,11 @@ pub fn Design.set_columns(edit self, columns: Columns) {
   }
 }
 
-// Rebuilds the wall along a path, as nearly as the brackets allow.
-pub fn Design.follow(edit self, path: [Point]) {
+// Rebuilds the wall along a path, as nearly as the brackets allow. Any columns that it gains or
+// loses are counted at `moved_end`, so the drawn chains keep their distance from the other.
+pub fn Design.follow(edit self, path: [Point], moved_end: End = :right) {
   claim @wall.brackets == old @wall.brackets and @wall.rows == old @wall.rows
-  claim @kept_drawn_tiles(old self, 0)
+  claim @kept_drawn_tiles(old self, if moved_end == :left { i32(@wall.columns() - old @wall.columns()) } else { 0 })
 
   found = fit(path, @wall.brackets, @equipment.tile.width())
   @wall = Wall(@wall.brackets, found.joints, @wall.rows)
