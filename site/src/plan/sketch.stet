@@ -6,7 +6,7 @@ import ../rules/design { Design }
 import ../rules/footprint { Footprint }
 import ../rules/geometry { Point }
 import ../rules/outline { Outline }
-import ../rules/wall { max_columns }
+import ../rules/wall { End, max_columns }
 
 // These are in meters.
 const stroke_step = 0.1
@@ -52,9 +52,9 @@ pub fn extend_stroke(gesture: Gesture, to: Point, before: Design) -> Design? {
 
 // Each fit starts from the design as it was `before` the drag. Otherwise a wall that was short for
 // a moment would lose its hand-drawn chains.
-pub fn follow(gesture: Gesture, wanted: Outline, before: Design) -> Design {
+pub fn follow(gesture: Gesture, wanted: Outline, before: Design, moved_end: End = :right) -> Design {
   var next = before
-  next.follow(wanted.path())
+  next.follow(wanted.path(), moved_end)
   @guides.retain(guide => guide.gesture != gesture)
   @guides.push(Guide {
     gesture,

@@ -199,9 +199,10 @@ pub fn Design.follow(edit self, path: [Point], moved_end: End = :right) {
   claim @kept_drawn_tiles(old self, if moved_end == :left { i32(@wall.columns() - old @wall.columns()) } else { 0 })
 
   found = fit(path, @wall.brackets, @equipment.tile.width())
+  added = found.joints.size - @wall.joints.size
   @wall = Wall(@wall.brackets, found.joints, @wall.rows)
   @pose = found.pose
-  @keep_drawn_chains(0)
+  @keep_drawn_chains(if moved_end == :left { i32(added) } else { 0 })
 }
 
 pub fn Design.set_rows(edit self, rows: Rows) {
