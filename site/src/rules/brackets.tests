@@ -6,6 +6,8 @@ test "a list that isn't all angles is refused" {
   expect Brackets.read(each("", " , ", "5, ten", "46", "2.55")) is none
 }
 
+test "a decimal comma isn't taken for two angles" { expect Brackets.read("0 2,5 5 7,5") is none }
+
 test "brackets have at most 31 stops" {
   expect Brackets.read(List.filled_by(31, i => "{i}").join(" ")) is not none
   expect Brackets.read(List.filled_by(32, i => "{i}").join(" ")) is none
