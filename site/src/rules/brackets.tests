@@ -8,6 +8,21 @@ test "a list that isn't all angles is refused" {
 
 test "a decimal comma isn't taken for two angles" { expect Brackets.read("0 2,5 5 7,5") is none }
 
+type Listed = List<Angle> where 2 <= it.size <= max_stops
+
+test "however a list is punctuated, it never offers other angles than were meant" (meant: Listed) {
+  (separator, sign) = (each(" ", ", ", " , ", ",", "; "), each("", "°"))
+  written = meant.map(angle => short(angle) + sign)
+  if separator != "; " {
+    expect Brackets.read(written.join(separator)) == Brackets.from(meant)
+  }
+
+  // With nothing but bare commas, no reader could tell a decimal comma from the others.
+  if separator + sign == "," { return }
+  with_commas = Brackets.read(written.join(separator).replace(".", ","))
+  expect with_commas is none or with_commas == Brackets.from(meant)
+}
+
 test "brackets have at most 31 stops" {
   expect Brackets.read(List.filled_by(31, i => "{i}").join(" ")) is not none
   expect Brackets.read(List.filled_by(32, i => "{i}").join(" ")) is none
