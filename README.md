@@ -64,6 +64,7 @@ The brief is loose, so these were decided here.
 - The service space runs from the backs of the tiles to a walkway behind the supports. It has to be on the stage, and clear of obstacles and of other parts of the wall, including any support that's more than two columns along. Obstacles reach the ceiling.
 - A wall that fails a check can still be marked out and listed, under a warning.
 - A feed runs from racks behind the wall's middle, along the floor and up to the center of its chain's first tile, with 3 m to spare.
+- Bracket angles are typed with a decimal point. A list such as "0 2,5 5" is refused, though "0,5,10" is three angles.
 - New brackets move each joint to an angle that they offer, and make up the difference at the next joint.
 - A drawn curve's wall faces the camera. A corner that's too sharp for the brackets is rounded off, and the straights beside it stay straight. The wall is as long as the curve, so it then stands outside the dashed straights, by about 60 cm for a square U with the click locks, and may be turned by a degree or two. The page gives that distance, to the wall's furthest joint or end.
 - **A stretch of a sketch is straight if it keeps within 10 cm of a line,** or 2 cm for each meter if it's shorter than 5 m. For a long arc, that's a bow of 15 cm. The sketch is first cut into a few lines and arcs, so a gentle arc is judged whole, and a short, shaky straight can be taken as part of the curve beside it.

@@ -29,10 +29,22 @@ pub fn Brackets.from(angles: [Angle]) -> Brackets? {
 
 // Reads a list such as "-5, 0, 2.5°".
 pub fn Brackets.read(text: Str) -> Brackets? {
-  plain = text.replace(",", " ").replace("°", " ").replace("−", "-").replace("+", " ")
+  // In a list that's spaced out, "2,5" could be one angle or two.
+  spaced = text.replace("°", " ")
+  if spaced.words().list().size > 1 and has_comma_between_digits(spaced) { return none }
+
+  plain = spaced.replace(",", " ").replace("−", "-").replace("+", " ")
   var angles = List<Angle>()
   for word in plain.words() { angles.push(try Angle.of(try Degrees.read(word))) }
   Brackets.from(angles)
+}
+
+fn has_comma_between_digits(text: Str) -> Bool {
+  for i in 1..text.size - 1 {
+    if text[i] == ',' and text[i - 1].is_digit() and text[i + 1].is_digit() { return true }
+  }
+
+  false
 }
 
 pub fn Brackets.list(self) -> Text { @angles.map(angle => short(angle)).join(", ") }
