@@ -177,6 +177,17 @@ test "an S bends each way in its own half, and keeps within a hand's wobble" (
   expect curve.stray(corners[1..corners.size - 1], drawn) < 0.2
 }
 
+// A sine wave that swings this far to each side, and crosses its line after each `half` meters.
+fn winding(bends: Int, half: F64, swing: F64) -> List<Point> {
+  List.filled_by(40 * bends + 1, i => at(half * F64(i) / 40.0, swing * (F64(i) * pi / 40.0).sin()))
+}
+
+test "a long, winding sketch isn't built flat" {
+  outline = Outline.of_stroke(traced(winding(8, 6.25, 0.6)))
+  joints = fit(outline.path(), Kit.click_lock.brackets(), 0.5).joints
+  expect joints.any(angle => angle > 0) and joints.any(angle => angle < 0)
+}
+
 test "the example's handles are smooth, an arc has five and a flat wall has three" {
   expect Outline.of_wall(Design.example().footprint().corners).handles.all(it => not it.is_corner)
   expect Outline.of_wall(Footprint([5.0; 9], 0.5, Pose {}).corners).handles.size == 5
