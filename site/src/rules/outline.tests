@@ -188,6 +188,19 @@ test "a long, winding sketch isn't built flat" {
   expect joints.any(angle => angle > 0) and joints.any(angle => angle < 0)
 }
 
+type Bends = Int where 2 <= it <= 12
+
+test "however often a sketch or a wall winds, its curve keeps near it" (
+  bends: Bends,
+  swing: Swing,
+) {
+  drawn = winding(bends, 5.0, tenths(swing) / 2.0 + 0.15)
+  expect curve.stray(drawn, Outline.of_stroke(traced(drawn)).path()) < 0.21
+
+  corners = corners_of(fit(drawn, Kit.click_lock.brackets(), 0.5), 0.5)
+  expect curve.stray(corners, Outline.of_wall(corners).path()) < 0.1
+}
+
 test "the example's handles are smooth, an arc has five and a flat wall has three" {
   expect Outline.of_wall(Design.example().footprint().corners).handles.all(it => not it.is_corner)
   expect Outline.of_wall(Footprint([5.0; 9], 0.5, Pose {}).corners).handles.size == 5
