@@ -3,7 +3,9 @@
 import math { pi }
 import ./geometry { Point }
 
-const most_handles = 9
+// This gives the longest wall a handle for every third column.
+const most_handles = 41
+
 const samples_between_handles = 24
 
 // An angle of fewer radians than this is only a rounding error.
@@ -59,7 +61,8 @@ pub fn handles_for(path: [Point], least: Int, tolerance: F64) -> List<Point> {
 
   for count in least..most_handles {
     handles = spread(path, count)
-    if stray(path, through(handles)) <= tolerance { return handles }
+    smoothed = through(handles)
+    if path.all(point => stray([point], smoothed) <= tolerance) { return handles }
   }
 
   spread(path, most_handles)
