@@ -6,6 +6,7 @@ import ./rules/brackets { Kit }
 import ./rules/design { Design }
 import ./rules/equipment { Specs, Tile }
 import ./rules/footprint { Pose }
+import ./rules/shot { Shot, Spot }
 import ./rules/stage { Obstacle, Stage }
 import ./rules/supports { Rigging }
 
@@ -19,7 +20,8 @@ const plan_fields = [
   ("At least every columns", "3"), ("Foot depth m", "1.10"), ("Walkway behind m", "0.65"),
   ("Ballast on each kg", "90"), ("Stage width m", "19.00"), ("Stage depth m", "14.00"),
   ("Clear height m", "5.50"), ("Across", "4.00"), ("Back", "2.00"), ("Width", "0.90"),
-  ("Depth", "1.70"),
+  ("Depth", "1.70"), ("Camera across m", "-3.10"), ("Camera back m", "1.20"),
+  ("Actor across m", "0.40"), ("Actor back m", "4.80"),
 ]
 
 const data_fields = [("Pixels per port", "500000"), ("Ports on each", "6")]
@@ -59,6 +61,7 @@ fn expected() -> Design {
       circuits_per_distro: 9,
     },
     rigging: Rigging { spacing: 3, foot_depth: 1.1, walkway: 0.65, ballast_kg: 90 },
+    shot: Shot { camera: Spot { x: -3.1, y: 1.2 }, actor: Spot { x: 0.4, y: 4.8 } },
   }
 
   design.wall.rows = 7
@@ -73,7 +76,7 @@ fn fill_in(tab: BrowserTab, fields: [(Str, Str)]) {
 test "every field shows and saves its own value" {
   set_time_limit(3m)
   tab = open_small_wall()
-  for title in ["Tiles", "Brackets", "Supports", "Stage"] { unfold(tab, title) }
+  for title in ["Tiles", "Brackets", "Supports", "Stage", "Camera and actor"] { unfold(tab, title) }
   tab.click("Add an obstacle")
   fill_in(tab, plan_fields)
   expect tab.value("Bracket kit") == Kit.click_lock.name

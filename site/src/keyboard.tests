@@ -1,4 +1,5 @@
 // What a drag can do, done with the keyboard alone.
+import random
 import test_tabs { css }
 import ./pages { enter, open_small_wall, show, table_rows, unfold }
 
@@ -25,4 +26,38 @@ test "a chain can be drawn" {
   tab.press_in("Draw a chain", "enter")
   for key in "tab tab enter right right up enter".words() { tab.press(key) }
   expect table_rows(tab)[0].starts_with("D1 Release | Processor 1, port 1 | 1A | 3B | 4 |")
+}
+
+const arrows = [("left", -1, 0), ("right", 1, 0), ("up", 0, 1), ("down", 0, -1)]
+
+test "the arrow keys lead a chain just as a pointer that goes the same way does" {
+  set_time_limit(3m)
+  (is_from_behind, seed) = (each(false, true), each(1, 2))
+  var rng = random.new(u64(seed)), moves = List<(Str, Int, Int)>()
+  for _ in 0..14 { moves.push(arrows[rng.below(4)]) }
+
+  tab = open_small_wall()
+  show(tab, "Power")
+  enter(tab, "Breaker A", "5")
+  if is_from_behind { tab.click("Seen from behind") }
+  tab.click("Draw a chain")
+
+  // Both start in the middle, at 3B.
+  (drawing, inward) = (css(".elevation svg"), if is_from_behind { "left" } else { "right" })
+  for key in [inward, inward, "up", "enter"] { tab.press_in(drawing, key) }
+  for (key, _, _) in moves { tab.press(key) }
+  tab.press("enter")
+  by_keys = tab.stored(:local, "design")
+  tab.click("Undo")
+
+  var x = 2, y = 1
+  tab.point_at(drawing, 130.0, 60.0)
+  tab.pointer_down()
+  for (_, across, up) in moves {
+    (x, y) = ((x + across).clamp(0, 4), (y + up).clamp(0, 2))
+    tab.point_at(drawing, 50.0 + 40.0 * F64(x), 100.0 - 40.0 * F64(y))
+  }
+
+  tab.pointer_up()
+  expect tab.stored(:local, "design") == by_keys
 }
