@@ -21,7 +21,7 @@ pub view Board() {
       tabindex="0"
       role="img"
       aria-label="Stage plan"
-      on.keydown={joints.press_key(event)}
+      on.keydown={if event.shift { viewport.press_key(event) } else { joints.press_key(event) }}
       on.pointerdown={dragging.press(event)}
       on.pointermove={dragging.move(event)}
       on.pointerup={dragging.lift(event, true)}

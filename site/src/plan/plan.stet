@@ -4,7 +4,7 @@ import ./board { Board }
 import ./checks { Checks }
 import ./joints { Joints }
 import ./room { StageSettings }
-import ./settings { BracketSettings, SupportSettings, TileSettings, WallSettings }
+import ./settings { BracketSettings, ShotSettings, SupportSettings, TileSettings, WallSettings }
 import ./tools { Tools }
 
 pub view PlanTab() {
@@ -17,5 +17,6 @@ pub view PlanTab() {
     <BracketSettings/>
     <SupportSettings/>
     <StageSettings/>
+    <ShotSettings/>
   </aside>
 }

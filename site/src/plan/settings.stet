@@ -1,4 +1,4 @@
-// The plan's settings: the wall's size, its tiles and brackets, and its supports.
+// The plan's settings: the wall's size, its tiles and brackets, its supports, and the shot.
 import widgets/toasts
 import ../panel { Field, Folded, Group }
 import ../project { change, change_equipment }
@@ -160,5 +160,26 @@ pub view SupportSettings() {
     <small>
       "Take these from the maker's chart. This page checks for room, and not for strength."
     </small>
+  </Folded>
+}
+
+pub view ShotSettings() {
+  live shot = project.current.shot
+
+  <Folded title="Camera and actor" gist="{@shot.actor_depth().to_fixed(2)} m apart">
+    <div class="fields">
+      <Field label="Camera across" unit="m">
+        <input value={@shot.camera.x} on.change={change(it => it.shot.camera.x = value)}/>
+      </Field>
+      <Field label="Camera back" unit="m">
+        <input value={@shot.camera.y} on.change={change(it => it.shot.camera.y = value)}/>
+      </Field>
+      <Field label="Actor across" unit="m">
+        <input value={@shot.actor.x} on.change={change(it => it.shot.actor.x = value)}/>
+      </Field>
+      <Field label="Actor back" unit="m">
+        <input value={@shot.actor.y} on.change={change(it => it.shot.actor.y = value)}/>
+      </Field>
+    </div>
   </Folded>
 }

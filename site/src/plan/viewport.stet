@@ -23,6 +23,11 @@ pub fn wheel(event: PointerEvent) {
   follow(gestures.wheel(event), event)
 }
 
+pub fn press_key(event: KeyEvent) {
+  apply(gestures.key(event, view_width, view_height) else return)
+  event.prevent_default()
+}
+
 pub fn follow(motion: Motion, event: PointerEvent) {
   to = to_drawing(Point { x: motion.x, y: motion.y }, event)
   step = to - to_drawing(Point { x: motion.x - motion.dx, y: motion.y - motion.dy }, event)
