@@ -61,3 +61,22 @@ test "the arrow keys lead a chain just as a pointer that goes the same way does"
   tab.pointer_up()
   expect tab.stored(:local, "design") == by_keys
 }
+
+test "Escape abandons a chain, and leaving the drawing keeps it" {
+  tab = open_small_wall()
+  show(tab, "Data")
+  tab.click("Draw a chain")
+  (last_key, is_kept) = each(("escape", false), ("tab", true))
+  for key in ["enter", "right", last_key] { tab.press_in(css(".elevation svg"), key) }
+  expect tab.is_visible("Release D1") == is_kept and tab.is_disabled("Undo") != is_kept
+}
+
+test "the drawing of a long wall scrolls to the keyboard's place" {
+  tab = open_small_wall()
+  enter(tab, "Columns", "120")
+  show(tab, "Data")
+  tab.click("Seen from behind")
+  tab.press_in(css(".elevation svg"), "up")
+  (frame, cursor) = (tab.bounding_box(css(".elevation")), tab.bounding_box(css("#tile-cursor")))
+  expect frame.x < cursor.x < frame.x + frame.width
+}

@@ -4,6 +4,9 @@
 .elevation svg { display: block; width: 100%; margin-inline: auto; cursor: pointer; user-select: none }
 .elevation .drawing { cursor: crosshair; touch-action: none }
 .elevation text { dominant-baseline: central; text-anchor: middle; pointer-events: none }
+.elevation svg:focus:not(:focus-visible) { outline: none }
+#tile-cursor { fill: none; stroke-width: 3 }
+:focus-visible > #tile-cursor { stroke: var(--foreground) }
 .rulers { fill: var(--muted-foreground); font-size: 16px }
 
 .chain { fill: currentColor; transition: opacity 0.15s }

@@ -97,7 +97,7 @@ view Tools(most_tiles: Int) {
 
 fn hint(is_drawing: Bool, drawn: Int?, most_tiles: Int) -> Text {
   if not is_drawing { return "Click a chain to pick it out." }
-  tiles = drawn else return "Drag through the tiles. The other chains will make way."
+  tiles = drawn else return "Drag through the tiles, or use the arrows, with Enter at each end."
   limit = most_tiles.with_noun("tile", "tiles")
   if tiles == most_tiles {
     "That's all that one chain can carry: {limit}."

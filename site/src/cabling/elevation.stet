@@ -5,9 +5,13 @@ import ../rules/geometry { Point }
 import ../rules/grid { Cell, row_letter }
 import ../rules/wiring { Wiring }
 import ./pen
-import ./sheet { Sheet, margin }
+import ./sheet { Sheet, margin, tile_width }
 
 pub view Elevation(service: Service, wiring: Wiring, layout: Sheet, chosen: Int?, on.choose: Cell) {
+  var last_keyed = Cell { column: 0, row: 0 }
+
+  // The keyboard's place, which stays in the wall if that shrinks.
+  live cursor = layout.beside(@last_keyed, 0.0, 0.0)
   live title =
     "{service.label} chains, seen from {if layout.is_from_behind { "behind" } else { "the front" }}"
 
@@ -15,19 +19,42 @@ pub view Elevation(service: Service, wiring: Wiring, layout: Sheet, chosen: Int?
     layout.cell_at(Point { x: event.x, y: event.y } * (layout.width() / event.width))
   }
 
+  fn step(across: F64, up: F64) {
+    @last_keyed = layout.beside(@cursor, across, up)
+    pen.move(@last_keyed, none)
+    Window.scroll_into_view("tile-cursor")
+  }
+
+  fn press_key(event: KeyEvent) {
+    if event.ctrl or event.meta or event.alt { return }
+    match event.key {
+      "ArrowLeft" => step(-1.0, 0.0)
+      "ArrowRight" => step(1.0, 0.0)
+      "ArrowUp" => step(0.0, 1.0)
+      "ArrowDown" => step(0.0, -1.0)
+      "Enter" => if pen.is_on { pen.press_enter(service, @cursor) } else { on.choose(@cursor) }
+      else => return
+    }
+
+    event.prevent_default()
+  }
+
   // A long wall scrolls before its tiles get too small to read, and a tall one is kept in view.
   <div class="elevation">
     <svg
       viewBox="0 0 {layout.width()} {layout.height()}"
-      role="img"
+      tabindex="0"
+      role="application"
       aria-label={@title}
       style.min-width="{layout.width() * 0.45}px"
       style.max-width="{layout.width() * min(1.4, 380.0 / layout.height())}px"
       class.drawing={pen.is_on}
+      on.keydown={press_key(event)}
+      on.blur={pen.finish(none, true)}
       on.pointerdown={pen.press(service, cell_under(event), event)}
-      on.pointermove={pen.move(cell_under(event), event)}
-      on.pointerup={if pen.is_on { pen.lift(event, true) } else { on.choose(cell_under(event)) }}
-      on.pointercancel={pen.lift(event, false)}
+      on.pointermove={pen.move(cell_under(event), event.id)}
+      on.pointerup={if pen.is_on { pen.finish(event.id, true) } else { on.choose(cell_under(event)) }}
+      on.pointercancel={pen.finish(event.id, false)}
     >
       <Rulers layout={layout}/>
       for position, chain in wiring.chains key position {
@@ -39,6 +66,13 @@ pub view Elevation(service: Service, wiring: Wiring, layout: Sheet, chosen: Int?
           style.color="hsl({chain_hue(position)} 75% 68%)"
         />
       }
+      <rect
+        id="tile-cursor"
+        x={layout.center(@cursor).x - tile_width / 2.0}
+        y={layout.center(@cursor).y - layout.tile_height / 2.0}
+        width={tile_width}
+        height={layout.tile_height}
+      />
     </svg>
     <p class="paper-only">{@title}</p>
   </div>

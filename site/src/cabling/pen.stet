@@ -6,7 +6,8 @@ import ../rules/routing { Routing, lead }
 import ../rules/wiring { Chain }
 
 // The routing is kept as it was `before`, so that unwinding gives back the tiles that were taken.
-data Stroke { pointer: Int, gesture: Gesture, service: Service, cells: Chain, before: Routing }
+// `pointer` is none if the chain is led by the arrow keys.
+data Stroke { pointer: Int?, gesture: Gesture, service: Service, cells: Chain, before: Routing }
 
 pub var is_on = false
 
@@ -18,22 +19,31 @@ pub live cells = if project.is_mid_gesture { @stroke?.cells } else { none }
 pub fn turn(is_wanted: Bool) { @is_on = is_wanted }
 
 pub fn press(service: Service, cell: Cell, event: PointerEvent) {
-  if not @is_on or event.button != 0 { return }
+  finish(none, true)
+  if @is_on and event.button == 0 { start(service, cell, event.id) }
+}
+
+// Enter starts a chain, or finishes the one that it started.
+pub fn press_enter(service: Service, cell: Cell) {
+  if @cells is none { start(service, cell, none) } else { finish(none, true) }
+}
+
+fn start(service: Service, cell: Cell, pointer: Int?) {
   gesture = project.begin_gesture() else return
   @stroke = Stroke {
-    pointer: event.id,
+    pointer,
     gesture,
     service,
     cells: [cell],
     before: project.current.routing(service),
   }
 
-  move(cell, event)
+  move(cell, pointer)
 }
 
-pub fn move(cell: Cell, event: PointerEvent) {
+pub fn move(cell: Cell, pointer: Int?) {
   var drawn = copy @stroke else return
-  if drawn.pointer != event.id or not project.is_under_way(drawn.gesture) { return }
+  if drawn.pointer != pointer or not project.is_under_way(drawn.gesture) { return }
   lead(edit drawn.cells, cell, drawn.service.budget(project.current.equipment).most_tiles())
   project.preview(drawn.gesture, it => {
     it.routing(drawn.service) = drawn.before
@@ -43,8 +53,8 @@ pub fn move(cell: Cell, event: PointerEvent) {
   @stroke = drawn
 }
 
-pub fn lift(event: PointerEvent, keeps: Bool) {
-  if @stroke?.pointer != event.id { return }
+pub fn finish(pointer: Int?, keeps: Bool) {
+  if @stroke?.pointer != pointer { return }
   drawn = replace(edit @stroke, none) else return
   project.end_gesture(drawn.gesture, keeps)
 }

@@ -38,6 +38,11 @@ pub fn Sheet.cell_at(self, point: Point) -> Cell {
   Cell { column: i32(@flipped(across)), row: i32(@grid.rows - 1 - down) }
 }
 
+// The tile that's drawn this many to the right of another and above it, or the nearest to there.
+pub fn Sheet.beside(self, cell: Cell, across: F64, up: F64) -> Cell {
+  @cell_at(@center(cell) + Point { x: across * tile_width, y: -up * @tile_height })
+}
+
 // The `points` of a line through these tiles' centers.
 pub fn Sheet.cable(self, cells: [Cell]) -> Text {
   cells.map(cell => "{@center(cell).x.to_fixed(0)},{@center(cell).y.to_fixed(0)}").join(" ")
