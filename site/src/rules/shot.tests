@@ -37,3 +37,12 @@ test "the floor in view ends at the wall, or a stage's depth ahead where it miss
   expect places([outline[0], outline[100], outline[150], outline[201]])
     == "-18.675,17.000 0.000,10.000 4.980,10.000 0.000,2.000"
 }
+
+// A wide shot of a long wall that's 21 m away, with a 10 cm post this many centimeters across.
+fn framing_with_post(across: Int, back: Offset) -> Framing {
+  post = Obstacle { name: "Post", x: stage.Meters.units(across), y: back, width: 0.1, depth: 0.1 }
+  long_wall = Footprint(List.filled(119, 0.0), 0.5, Pose { y: 23.0 })
+  Shot { focal_mm: 14 }.framing(long_wall, 10.0, Stage { obstacles: [post] })
+}
+
+test "a thin post spoils a wide shot from far away" { expect framing_with_post(9, 22) == :blocked }
