@@ -39,10 +39,17 @@ test "the floor in view ends at the wall, or a stage's depth ahead where it miss
 }
 
 // A wide shot of a long wall that's 21 m away, with a 10 cm post this many centimeters across.
-fn framing_with_post(across: Int, back: Offset) -> Framing {
-  post = Obstacle { name: "Post", x: stage.Meters.units(across), y: back, width: 0.1, depth: 0.1 }
+fn framing_with_post(across: Int) -> Framing {
+  post = Obstacle { name: "Post", x: stage.Meters.units(across), y: 22, width: 0.1, depth: 0.1 }
   long_wall = Footprint(List.filled(119, 0.0), 0.5, Pose { y: 23.0 })
   Shot { focal_mm: 14 }.framing(long_wall, 10.0, Stage { obstacles: [post] })
 }
 
-test "a thin post spoils a wide shot from far away" { expect framing_with_post(9, 22) == :blocked }
+test "a thin post spoils a wide shot from far away" { expect framing_with_post(9) == :blocked }
+
+type Centimeters = Int where -2500 <= it <= 2500
+
+test "a post spoils the shot just if it's in the frame" (across: Centimeters) {
+  // At the post's back, the frame reaches 20.05 × 12.45 / 14 = 17.83 m to each side.
+  expect framing_with_post(across) == if across.abs() - 5 <= 1783 { :blocked } else { :filled }
+}
