@@ -47,6 +47,13 @@ pub fn Shot.ray(self, across: F64) -> Point {
   @forward() - @forward().to_left() * (across * @half_width())
 }
 
+// The `across` at which a point would be seen, if that's in the frame.
+fn Shot.place_in_frame(self, point: Point) -> F64? {
+  offset = point - @camera.point()
+  (aside, reach) = (offset.cross(@forward()), offset.dot(@forward()) * @half_width())
+  if aside.abs() < reach { aside / reach } else { none }
+}
+
 // `face` has how far along the wall it is, from 0 at the left end to 1 at the right.
 pub type Surface = face(F64) | back | obstacle
 
@@ -111,7 +118,9 @@ pub table Framing | text: Str {
 }
 
 pub fn Shot.framing(self, footprint: Footprint, height: F64, stage: Stage) -> Framing {
-  hits = sweep().map(across => @look(across, footprint, stage))
+  // A thin post could stand between two lines of the sweep, so each obstacle gets one of its own.
+  aimed = stage.obstacles.filter_map(obstacle => @place_in_frame(obstacle.center()))
+  hits = (sweep() + aimed).map(across => @look(across, footprint, stage))
   seen = hits.filter_map(hit => hit)
   rise = @half_width() / frame_ratio
   if seen.any(hit => hit.surface is :back) { return :behind }
