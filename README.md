@@ -24,7 +24,7 @@ The proofs are in site/src/rules. They cover every wall, but only calls that ret
 
 The brief's rules:
 
-- **Every joint uses an angle that the brackets offer,** however it was set. Bending a joint to an offered angle always works, and adding or removing a column leaves the other joints as they were (wall.stet).
+- **Every joint uses an angle that the brackets offer,** however it was set. Reading the typed list of those angles is only tested. Bending a joint to an offered angle always works, and adding or removing a column leaves the other joints as they were (wall.stet, design.stet).
 - **Each tile is in exactly one data chain and one power chain,** whatever is drawn by hand, and each jumper goes to a neighboring tile (wiring.stet). That chains are as long as they could be is only tested.
 - **No chain is over its limit.** A data chain's pixels fit its port, and a power chain's watts fit the chosen share of its breaker (design.stet).
 - **The pixel map has no gaps or overlaps.** Each pixel belongs to exactly one tile, each tile has one patch of its own size, and the picture isn't mirrored or shuffled (pixel_map.stet).
@@ -33,10 +33,10 @@ What follows from them:
 
 - **Each joint's floor mark gives that joint's own angle,** counting from the left (marks.stet). Where the mark goes, and how an angle is spelled, are only tested.
 - **Each row of the pixel table has its tile's patch, and names the chains that the tile is in** (tile_list.stet). The test card is painted from those rows, and its parts make up the whole map without splitting a tile (pixel_map.stet). The painting is only tested.
-- **Each line of a cable schedule has its chain's ends, size and load, and the shortest stock feed that reaches** (schedule.stet). How tiles, chains and outlets are named there is only tested.
+- **Each line of a cable schedule has its chain's ends, size and load, and the shortest stock feed that reaches** (schedule.stet), from racks that stand as assumed below. How tiles, chains and outlets are named there is only tested.
 - **There are just enough processors and distros for a number of chains** (equipment.stet), and spares are rounded up (rental.stet). The rest of the rental list is only tested, including what it passes to those two.
 - **Both end columns have a support,** and no two supports in a row are more columns apart than the spacing. Every column has an area for its tiles and one for service (clearance.stet). Their shapes, and what they run into, are only tested.
-- **Following a curve, changing the rows, or adding or removing a column keeps just the hand-drawn tiles that are still in the wall** (design.stet). That they stay in the order they were drawn is only tested.
+- **Following a curve, changing the rows, or adding or removing a column keeps just the hand-drawn tiles that are still in the wall** (design.stet), and new brackets keep them all. That they stay in the order they were drawn is only tested, and so is which end a curve's handle moves. Dragging a **+** or typing a number of columns is proved only to leave no drawn tile outside the wall.
 
 ### Checked as it runs
 

@@ -53,7 +53,9 @@ pub view Elevation(service: Service, wiring: Wiring, layout: Sheet, chosen: Int?
       on.blur={pen.finish(none, true)}
       on.pointerdown={pen.press(service, cell_under(event), event)}
       on.pointermove={pen.move(cell_under(event), event.id)}
-      on.pointerup={if pen.is_on { pen.finish(event.id, true) } else { on.choose(cell_under(event)) }}
+      on.pointerup={
+        if pen.is_on { pen.finish(event.id, true) } else { on.choose(cell_under(event)) }
+      }
       on.pointercancel={pen.finish(event.id, false)}
     >
       <Rulers layout={layout}/>

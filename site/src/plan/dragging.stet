@@ -104,7 +104,8 @@ fn drag(held: Grab, to: Point) {
     :guide(position) => {
       var moved = copy held.guide
       moved.move(position, shift)
-      next = sketch.follow(held.gesture, moved, held.before, if position == 0 { :left } else { :right })
+      next =
+        sketch.follow(held.gesture, moved, held.before, if position == 0 { :left } else { :right })
     }
     :wall => next.pose = Pose.at(snapped(pose.point() + shift), pose.heading)
     :turn => {

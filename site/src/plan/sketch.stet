@@ -52,7 +52,12 @@ pub fn extend_stroke(gesture: Gesture, to: Point, before: Design) -> Design? {
 
 // Each fit starts from the design as it was `before` the drag. Otherwise a wall that was short for
 // a moment would lose its hand-drawn chains.
-pub fn follow(gesture: Gesture, wanted: Outline, before: Design, moved_end: End = :right) -> Design {
+pub fn follow(
+  gesture: Gesture,
+  wanted: Outline,
+  before: Design,
+  moved_end: End = :right,
+) -> Design {
   var next = before
   next.follow(wanted.path(), moved_end)
   @guides.retain(guide => guide.gesture != gesture)

@@ -127,6 +127,12 @@ pub fn Design.add_column(edit self, end: End, angle: Angle? = none) {
       and @kept_drawn_tiles(old self, if end == :left { 1 } else { 0 })
   }
 
+  // It's only the new joint that takes the angle.
+  claim if old @wall.columns() < max_columns {
+    (if end == :left { @wall.joints[1..] } else { @wall.joints[..@wall.joints.size - 1] })
+      == old @wall.joints
+  }
+
   before = @footprint()
   if not @wall.add_column(end) { return }
   if angle is some(bend) {
@@ -144,6 +150,15 @@ pub fn Design.remove_column(edit self, end: End) {
   } else {
     @wall.columns() == old @wall.columns() - 1
       and @kept_drawn_tiles(old self, if end == :left { -1 } else { 0 })
+  }
+
+  claim if old @wall.columns() > 1 {
+    @wall.joints
+      == if end == :left {
+        (old @wall.joints)[1..]
+      } else {
+        (old @wall.joints)[..@wall.joints.size]
+      }
   }
 
   before = @footprint()
@@ -196,7 +211,10 @@ pub fn Design.set_columns(edit self, columns: Columns) {
 // loses are counted at `moved_end`, so the drawn chains keep their distance from the other.
 pub fn Design.follow(edit self, path: [Point], moved_end: End = :right) {
   claim @wall.brackets == old @wall.brackets and @wall.rows == old @wall.rows
-  claim @kept_drawn_tiles(old self, if moved_end == :left { i32(@wall.columns() - old @wall.columns()) } else { 0 })
+  claim @kept_drawn_tiles(
+    old self,
+    if moved_end == :left { i32(@wall.columns() - old @wall.columns()) } else { 0 },
+  )
 
   found = fit(path, @wall.brackets, @equipment.tile.width())
   added = found.joints.size - @wall.joints.size
@@ -220,6 +238,7 @@ pub fn Design.set_brackets(edit self, brackets: Brackets) {
   }
 
   claim if old @has_no_stray_tiles() { @has_no_stray_tiles() }
+  claim @data_routing == old @data_routing and @power_routing == old @power_routing
 
   @wall = Wall(brackets, @wall.joints, @wall.rows)
 }
