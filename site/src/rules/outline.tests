@@ -303,3 +303,9 @@ test "short, shaky straights that could be read as one long arc still come out f
 
   backdrop.expect_built(backdrop.build(backdrop.outline()).joints)
 }
+
+test "so do steady ones between three round corners" {
+  legs = legs_of([(24, 30, 0), (26, 32, 0), (27, 38, 0)])
+  backdrop = Backdrop { kit: :plates, width_mm: 500, heading: 0, first: 0, legs, shake: none }
+  backdrop.expect_built(backdrop.build(backdrop.outline()).joints)
+}
