@@ -309,3 +309,19 @@ test "so do steady ones between three round corners" {
   backdrop = Backdrop { kit: :plates, width_mm: 500, heading: 0, first: 0, legs, shake: none }
   backdrop.expect_built(backdrop.build(backdrop.outline()).joints)
 }
+
+test "slight corners that are evenly spaced, and so lie on a circle, keep their straights" {
+  set_time_limit(2m)
+  (turn, radius, straight) = (each(15..31), 10 * each(0..5), each(0, 5))
+  legs = legs_of([(Turn(turn), Decimeters(radius), Decimeters(straight)); 3])
+  backdrop = Backdrop {
+    kit: :plates,
+    width_mm: 500,
+    heading: 0,
+    first: straight,
+    legs,
+    shake: none,
+  }
+
+  backdrop.expect_built(backdrop.build(backdrop.outline()).joints)
+}
