@@ -67,7 +67,7 @@ The brief is loose, so these were decided here.
 - Bracket angles are typed with a decimal point. A list such as "0 2,5 5" is refused, though "0,5,10" is three angles.
 - New brackets move each joint to an angle that they offer, and make up the difference at the next joint.
 - A drawn curve's wall faces the camera. A corner that's too sharp for the brackets is rounded off, and the straights beside it stay straight. The wall is as long as the curve, so it then stands outside the dashed straights, by about 60 cm for a square U with the click locks, and may be turned by a degree or two. The page gives that distance, to the wall's furthest joint or end.
-- **A stretch of a sketch is straight if it keeps within 10 cm of a line,** or 2 cm for each meter if it's shorter than 5 m. For a long arc, that's a bow of 15 cm. The sketch is first cut into a few lines and arcs, so a gentle arc is judged whole, and a short, shaky straight can be taken as part of the curve beside it.
+- **A stretch of a sketch is straight if it keeps within 10 cm of a line,** or 2 cm for each meter if it's shorter than 5 m. For a long arc, that's a bow of 15 cm. The sketch is first cut into a few lines and arcs, so a gentle arc is judged whole, and a straight of about 3 m or less can be taken as part of the curve beside it, even from a steady hand. An arc that strays more than 12.5 cm from its circle is cut finer, so a very wobbly one may get straights.
 - A sketch that otherwise turns one way has any dents of up to 10 cm taken out. A loop that's only about a column across may be taken for a corner, which turns the other way.
 - A straight has a handle at each end, and stays straight when they're moved. A wall that's one straight has a third in its middle, and its handles bend it into an arc. After a reload or any other change, the handles are found from the wall itself, with a limit of 3 cm. Escape and Undo bring a wall's curve back with it.
 - A chain that's drawn by hand is cut wherever a lower limit or a newer chain requires it. When the wall follows a curve, drawn chains keep their distance from its left end, or from its right if it's the left end's handle that moves.

@@ -23,6 +23,9 @@ const worthwhile_gain = 2.25
 // This share of the finest reading's miss is taken to be jitter, which no reading is blamed for.
 const jitter_share = 0.7
 
+// An arc may stray this many times the limit, since the three points that it's held to wobble too.
+const arc_leeway = 1.25
+
 // An arc can fit more than a straight can, so it counts for more.
 table Shape | weight: F64 {
   straight  | 1.0
@@ -92,7 +95,22 @@ fn best_reading(points: [Point], spacing: F64, limit: F64) -> Reading {
   readings.sort_by(
     reading => (reading.miss - jitter + negligible).ln() + reading.weight * worthwhile_gain.ln()
   )
-  readings.remove(0)
+
+  // Evenly spaced corners can pass for one arc, until that's held against the stroke.
+  readings.remove(readings.find_where(reading => reading.has_true_arcs(points, limit)) else 0)
+}
+
+// Whether each arc keeps near the circle through its ends and its middle.
+fn Reading.has_true_arcs(self, points: [Point], limit: F64) -> Bool {
+  var first = 0
+  for cut in @cuts {
+    part = points[first..=cut.at]
+    arc = curve.through([part[0], part[part.size / 2], part[part.size - 1]])
+    if cut.shape == :arc and curve.stray(part, arc) > arc_leeway * limit { return false }
+    first = cut.at
+  }
+
+  true
 }
 
 // How badly a straight and an arc would miss a stretch.
