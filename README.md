@@ -14,7 +14,7 @@ It's written in Stet, whose pages are experimental. It has only been tried in Ch
 - **Data** and **Power.** Enter your limits and choose a pattern. With **Draw a chain**, lead a cable through the tiles yourself, and the others make way. The arrow keys lead one too, with Enter at each end.
 - **Floor marks, Pixel map** and **Rental list** are what you take to the stage. Each saves as CSV, the marks and the list print, and the pixel map saves as a full-size test card.
 
-Ctrl+Z undoes a change, and Escape abandons a drag. Drag the floor or press Shift and an arrow to pan, and pinch or Ctrl+scroll to zoom. **Save** and **Open** keep a design in a file.
+Ctrl+Z undoes a change, or just the typing while you're in a field, and Escape abandons a drag. Drag the floor or press Shift and an arrow to pan, and pinch or Ctrl+scroll to zoom. **Save** and **Open** keep a design in a file.
 
 ## The rules that it keeps
 
@@ -40,7 +40,7 @@ What follows from them:
 
 ### Checked as it runs
 
-- A file or a saved design is refused if a joint has an angle that its brackets lack, or a number is out of range. Its hand-drawn chains aren't checked then, since wiring skips or cuts whatever is wrong in them.
+- A file or a saved design is refused if a joint has an angle that its brackets lack, or a number is out of range. Its hand-drawn chains aren't checked then, since wiring skips or cuts whatever is wrong in them. A setting that's missing or misspelled gets its default.
 - Equipment whose port or circuit couldn't feed even one tile is refused, whether it's typed or opened.
 
 ### Only tested
@@ -61,14 +61,14 @@ The brief is loose, so these were decided here.
 - **It checks for room, and not for strength or electrical safety.** The tiles and brackets on offer are typical ones, so enter your own. Spacing, foot depth and ballast should come from the maker's chart. The one rule of thumb is that feet are at least a quarter as deep as the wall is tall.
 - The wall stands on the floor, and its columns are all the same height. It has up to 120 columns and 20 rows. Tile 1A is at the bottom left as the camera sees it.
 - A joint hinges at the tiles' face, and needs a bracket for each row. Tiles are 10 cm deep.
-- The service space runs from the backs of the tiles to a walkway behind the supports. It has to be on the stage, and clear of obstacles and of other parts of the wall, including any support that's more than two columns along. Obstacles reach the ceiling.
+- The service space runs from the backs of the tiles to a walkway behind the supports. It has to be on the stage, and clear of obstacles and of other parts of the wall, including any support that's more than two columns along. Obstacles reach the ceiling. Nothing checks that there's a way in to that space.
 - A wall that fails a check can still be marked out and listed, under a warning.
-- A feed runs from racks behind the wall's middle, along the floor and up to the center of its chain's first tile, with 3 m to spare.
+- A feed runs from racks behind the wall's middle, along the floor and up to the center of its chain's first tile, with 3 m to spare. The way from the racks to the wall comes out of those 3 m, however deep the supports are.
 - Bracket angles are typed with a decimal point. A list such as "0 2,5 5" is refused, though "0,5,10" is three angles.
-- New brackets move each joint to an angle that they offer, and make up the difference at the next joint.
-- A drawn curve's wall faces the camera. A corner that's too sharp for the brackets is rounded off, and the straights beside it stay straight. The wall is as long as the curve, so it then stands outside the dashed straights, by about 60 cm for a square U with the click locks, and may be turned by a degree or two. The page gives that distance, to the wall's furthest joint or end.
+- New brackets move each joint to an angle that they offer, and make up the difference at the next joints. With unevenly spaced stops, that can bend a flat joint the other way.
+- A drawn curve's wall faces the camera. A corner that's too sharp for the brackets is rounded off, and the straights beside it stay straight. Near an end of the wall, it may turn less than was drawn. The wall is as long as the curve, so it then stands outside the dashed straights, by about 60 cm for a square U with the click locks, and may be turned by a degree or two. The page gives that distance, to the wall's furthest joint or end.
 - **A stretch of a sketch is straight if it keeps within 10 cm of a line,** or 2 cm for each meter if it's shorter than 5 m. For a long arc, that's a bow of 15 cm. The sketch is first cut into a few lines and arcs, so a gentle arc is judged whole, and a straight of about 3 m or less can be taken as part of the curve beside it, even from a steady hand. An arc that strays more than 12.5 cm from its circle is cut finer, so a very wobbly one may get straights.
-- A sketch that otherwise turns one way has any dents of up to 10 cm taken out. A loop that's only about a column across may be taken for a corner, which turns the other way.
+- A sketch that otherwise turns one way has any dents of up to 10 cm taken out. A loop that's only about a column across may be taken for a corner, which turns the other way. Going back along a straight shortens it, and a curve that stays within two columns of its start is ignored as a slip.
 - A straight has a handle at each end, and stays straight when they're moved. A wall that's one straight has a third in its middle, and its handles bend it into an arc. After a reload or any other change, the handles are found from the wall itself, with a limit of 3 cm. Escape and Undo bring a wall's curve back with it.
 - A chain that's drawn by hand is cut wherever a lower limit or a newer chain requires it. When the wall follows a curve, drawn chains keep their distance from its left end, or from its right if it's the left end's handle that moves.
 - A processor is limited only by its ports. Power isn't balanced across phases.
@@ -81,4 +81,4 @@ The page uses Stet's look, tabs, menus, toasts, tooltips, shortcuts, icons, file
 
 - **extra/zoomable on the plan,** where a drag usually moves something, and handles keep their size as you zoom. The plan uses extra/gestures and zoomable's buttons.
 - **extra/panes,** since the side panel has one useful width, and goes under the drawing on a phone.
-- **widgets/dialog,** since a new or opened design can be undone, and so needs no question.
+- **widgets/dialog,** since a new or opened design can be undone, and so needs no question. But Undo doesn't outlast a reload, or a change in another tab.
