@@ -55,13 +55,16 @@ pub fn lines(design: Design, service: Service, wiring: Wiring) -> List<Line> {
   })
 }
 
-// The racks stand behind the middle of the wall. A feed runs along the floor, and then up to the
-// center of its chain's first tile, with 3 m to spare. The lengths here are in half millimeters.
+// The racks stand behind the middle of the wall, at the back of the walkway. A feed runs across to
+// the wall, along the floor, and up to the center of its chain's first tile, with 3 m to spare. The
+// lengths here are in half millimeters.
 spec fn reaches(meters: Int, design: Design, cell: Cell) -> Bool {
   tile = design.equipment.tile
+  across = 20 * (design.rigging.walkway.units + design.rigging.foot_depth.units)
   racks = (design.wall.joints.size + 1) * tile.width_mm
   center = 2 * cell.column * tile.width_mm + tile.width_mm
-  meters * 2000 >= (center - racks).abs() + 2 * cell.row * tile.height_mm + tile.height_mm + 6000
+  up = 2 * cell.row * tile.height_mm + tile.height_mm
+  meters * 2000 >= across + (center - racks).abs() + up + 6000
 }
 
 spec fn is_shortest_feed(meters: Int, design: Design, cell: Cell) -> Bool {

@@ -1,4 +1,7 @@
 import ./equipment { Model, Specs, Tile }
+import ./geometry { toward }
+import ./helpers { Sample }
+import ./supports { Rigging }
 
 test "a feed is the shortest stock length that reaches" {
   // Column 15 is 1.5 m from the middle, so with 3 m spare, 5 m only reaches its bottom tile.
@@ -32,4 +35,20 @@ test "the longest feed reaches the top corner of the largest wall" {
   design.set_columns(120)
   design.set_rows(20)
   expect feed_meters(design, Cell { column: 0, row: 19 }) == 100
+}
+
+test "a feed that's laid out on the plan gets to its tile, with 3 m left" (
+  sample: Sample,
+  rigging: Rigging,
+  service: Service,
+) {
+  design = Design { ..sample.design(), rigging }
+  (floor, wiring) = (design.footprint(), design.wiring(service))
+  racks = design.pose.point()
+    + toward(design.pose.heading.to_radians()).to_left() * rigging.service_depth()
+  for line in lines(design, service, wiring) {
+    cell = wiring.chains[line.position][0]
+    height = (F64(cell.row) + 0.5) * design.equipment.tile.height()
+    expect F64(line.feed_meters) >= racks.distance(floor.center(cell.column)) + height + 2.999
+  }
 }
