@@ -33,7 +33,7 @@ What follows from them:
 
 - **Each joint's floor mark gives that joint's own angle,** counting from the left (marks.stet). Where the mark goes, and how an angle is spelled, are only tested.
 - **Each row of the pixel table has its tile's patch, and names the chains that the tile is in** (tile_list.stet). The test card is painted from those rows, and its parts make up the whole map without splitting a tile (pixel_map.stet). The painting is only tested.
-- **Each line of a cable schedule has its chain's ends, size and load, and the shortest stock feed that reaches** (schedule.stet), from racks that stand as assumed below. How tiles, chains and outlets are named there is only tested.
+- **Each line of a cable schedule has its chain's ends, size and load, and the shortest stock feed that reaches with 3 m to spare** (schedule.stet), from racks that stand as assumed below. How tiles, chains and outlets are named there is only tested.
 - **There are just enough processors and distros for a number of chains** (equipment.stet), and spares are rounded up (rental.stet). The rest of the rental list is only tested, including what it passes to those two.
 - **Both end columns have a support,** and no two supports in a row are more columns apart than the spacing. Every column has an area for its tiles and one for service (clearance.stet). Their shapes, and what they run into, are only tested.
 - **Following a curve, changing the rows, or adding or removing a column keeps just the hand-drawn tiles that are still in the wall** (design.stet), and new brackets keep them all. That they stay in the order they were drawn is only tested, and so is which end a curve's handle moves. Dragging a **+** or typing a number of columns is proved only to leave no drawn tile outside the wall.
@@ -63,7 +63,7 @@ The brief is loose, so these were decided here.
 - A joint hinges at the tiles' face, and needs a bracket for each row. Tiles are 10 cm deep.
 - The service space runs from the backs of the tiles to a walkway behind the supports. It has to be on the stage, and clear of obstacles and of other parts of the wall, including any support that's more than two columns along. Obstacles reach the ceiling. Nothing checks that there's a way in to that space.
 - A wall that fails a check can still be marked out and listed, under a warning.
-- A feed runs from racks behind the wall's middle, along the floor and up to the center of its chain's first tile, with 3 m to spare. The way from the racks to the wall comes out of those 3 m, however deep the supports are.
+- The racks stand behind the wall's middle, at the back of the walkway. A feed runs across the walkway and the foot depth, along the wall's face, and up to the center of its chain's first tile, with 3 m to spare on top. The stock lengths go from 5 to 125 m.
 - Bracket angles are typed with a decimal point. A list such as "0 2,5 5" is refused, though "0,5,10" is three angles.
 - New brackets move each joint to an angle that they offer, and make up the difference at the next joints. With unevenly spaced stops, that can bend a flat joint the other way.
 - A drawn curve's wall faces the camera. A corner that's too sharp for the brackets is rounded off, and the straights beside it stay straight. Near an end of the wall, it may turn less than was drawn. The wall is as long as the curve, so it then stands outside the dashed straights, by about 60 cm for a square U with the click locks, and may be turned by a degree or two. The page gives that distance, to the wall's furthest joint or end.

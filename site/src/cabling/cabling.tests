@@ -21,9 +21,9 @@ test "the schedule and the drawing show each data chain" {
   tab = open_data()
   enter(tab, "Ports on each", "2")
   expect table_rows(tab) == [
-    "D1 | Processor 1, port 1 | 1A | 2A | 6 | 185,856 px 85% | 5 m",
-    "D2 | Processor 1, port 2 | 3A | 4A | 6 | 185,856 px 85% | 5 m",
-    "D3 | Processor 2, port 1 | 5A | 5C | 3 | 92,928 px 43% | 5 m",
+    "D1 | Processor 1, port 1 | 1A | 2A | 6 | 185,856 px 85% | 10 m",
+    "D2 | Processor 1, port 2 | 3A | 4A | 6 | 185,856 px 85% | 10 m",
+    "D3 | Processor 2, port 1 | 5A | 5C | 3 | 92,928 px 43% | 10 m",
   ]
   expect tab.is_visible("3 chains on 2 processors")
   expect tab.texts(css("#budget"))
@@ -46,7 +46,7 @@ test "power has its own limits and its own pattern" {
   enter(tab, "Load up to %", "75")
   tab.click("Whole rows")
   expect table_rows(tab) == [
-    "P1 | Distro 1, circuit 1 | 1A | 1B | 10 | 1,800 W 100% | 5 m",
+    "P1 | Distro 1, circuit 1 | 1A | 1B | 10 | 1,800 W 100% | 10 m",
     "P2 | Distro 1, circuit 2 | 1C | 5C | 5 | 900 W 50% | 10 m",
   ]
   show(tab, "Data")
@@ -86,9 +86,9 @@ test "the schedule's file lists each chain's tiles in order" {
   expect tab.downloads()[0].name == "Small - data chains.csv"
   expect file_rows(tab) == [
     "Chain | Plugs into | Load (px) | Feed (m) | Tiles in order",
-    "D1 | Processor 1, port 1 | 185856 | 5 | 1A 1B 1C 2C 2B 2A",
-    "D2 | Processor 1, port 2 | 185856 | 5 | 3A 3B 3C 4C 4B 4A",
-    "D3 | Processor 1, port 3 | 92928 | 5 | 5A 5B 5C",
+    "D1 | Processor 1, port 1 | 185856 | 10 | 1A 1B 1C 2C 2B 2A",
+    "D2 | Processor 1, port 2 | 185856 | 10 | 3A 3B 3C 4C 4B 4A",
+    "D3 | Processor 1, port 3 | 92928 | 10 | 5A 5B 5C",
   ]
 }
 

@@ -42,7 +42,10 @@ pub view RentalTab() {
           on.change={change(it => it.spare_percent = value)}
         />
       </Field>
-      <small>"Feeds run along the wall from racks behind its middle, with 3 m to spare."</small>
+      <small>
+        "The racks stand behind the wall's middle, at the back of the walkway. "
+        "Feeds run {project.current.rigging.to_racks()} m to the wall, then along and up it, with 3 m to spare."
+      </small>
     </Group>
     <TakeAway on.download={save_table()}/>
   </aside>

@@ -16,14 +16,12 @@ test "the example's list has everything, with 5% spares rounded up" {
     "Rear support, 4.00 m tall, 1.25 m foot | Support | 18 | 0 | 18",
     "Ballast, 25 kg | Support | 108 | 0 | 108",
     "Processor, 10 ports | Data | 2 | 0 | 2",
-    "Data feed, 5 m | Data | 4 | 1 | 5",
     "Data feed, 10 m | Data | 10 | 1 | 11",
-    "Data feed, 15 m | Data | 4 | 1 | 5",
+    "Data feed, 15 m | Data | 8 | 1 | 9",
     "Data jumper, tile to tile | Data | 262 | 14 | 276",
     "Distro, 12 × 16 A at 230 V | Power | 2 | 0 | 2",
-    "Power feed, 5 m | Power | 4 | 1 | 5",
     "Power feed, 10 m | Power | 10 | 1 | 11",
-    "Power feed, 15 m | Power | 4 | 1 | 5",
+    "Power feed, 15 m | Power | 8 | 1 | 9",
     "Power jumper, tile to tile | Power | 262 | 14 | 276",
   ]
   tab.click("Table (CSV)")
@@ -43,10 +41,10 @@ test "the list follows the ballast, the limits and the spares" {
   expect table_rows(tab)[4..].list() == [
     "Ballast, 25 kg | Support | 6 | 0 | 6",
     "Processor, 10 ports | Data | 1 | 0 | 1",
-    "Data feed, 5 m | Data | 1 | 0 | 1",
+    "Data feed, 10 m | Data | 1 | 0 | 1",
     "Data jumper, tile to tile | Data | 14 | 0 | 14",
     "Distro, 2 × 6 A at 230 V | Power | 2 | 0 | 2",
-    "Power feed, 5 m | Power | 3 | 0 | 3",
+    "Power feed, 10 m | Power | 3 | 0 | 3",
     "Power jumper, tile to tile | Power | 12 | 0 | 12",
   ]
 }

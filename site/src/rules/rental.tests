@@ -37,7 +37,7 @@ test "a wall of oblong tiles is listed by the right side of each" {
     wall: Wall(Kit.click_lock.brackets(), [10, 10, 0, 0, 0, 0, 0, -5], 2),
     pose: Pose {},
     equipment: Specs { tile: Model.scenic.tile(), port_pixels: 130_000, ports_per_processor: 1 },
-    rigging: Rigging { spacing: 3, foot_depth: 0.9, ballast_kg: 60 },
+    rigging: Rigging { spacing: 3, foot_depth: 0.9, walkway: 4.1, ballast_kg: 60 },
     spare_percent: 20,
   }
 
@@ -50,14 +50,15 @@ test "a wall of oblong tiles is listed by the right side of each" {
     "Rear support, 2.40 m tall, 0.90 m foot: 4 + 0 = 4",
     "Ballast, 25 kg: 12 + 0 = 12",
     "Processor, 1 port: 3 + 0 = 3",
-    // Feeds come in at columns 1, 4 and 7, which with the rise and the spare take 6, 4.2 and 4.8 m.
-    "Data feed, 5 m: 2 + 1 = 3",
-    "Data feed, 10 m: 1 + 1 = 2",
+    // Feeds come in at columns 1, 4 and 7. With 5 m from the racks, the rise and the spare, they
+    // take 11, 9.2 and 9.8 m.
+    "Data feed, 10 m: 2 + 1 = 3",
+    "Data feed, 15 m: 1 + 1 = 2",
     "Data jumper, tile to tile: 15 + 3 = 18",
     "Distro, 12 × 16 A at 230 V: 1 + 0 = 1",
-    // At columns 1, 3, 5, 7 and 9, they take 6, 4.8, 3.6, 4.8 and 6 m.
-    "Power feed, 5 m: 3 + 1 = 4",
-    "Power feed, 10 m: 2 + 1 = 3",
+    // At columns 1, 3, 5, 7 and 9, they take 11, 9.8, 8.6, 9.8 and 11 m.
+    "Power feed, 10 m: 3 + 1 = 4",
+    "Power feed, 15 m: 2 + 1 = 3",
     "Power jumper, tile to tile: 13 + 3 = 16",
   ]
 }

@@ -6,9 +6,9 @@ import ./grid { Cell }
 import ./wiring { Wiring }
 
 // The lengths, in meters, that feed cables are rented in. The last reaches any tile of any wall.
-pub const stock_lengths = [5, 10, 15, 20, 30, 50, 75, 100]
+pub const stock_lengths = [5, 10, 15, 20, 30, 50, 75, 100, 125]
 
-// This is for the way back to the racks, and for dressing the cable.
+// This is for dressing the cable.
 const spare_mm = 3000
 
 pub data Line {
@@ -81,7 +81,8 @@ fn feed_meters(design: Design, cell: Cell) -> Int {
   tile = design.equipment.tile
   half_columns = (2 * cell.column + 1 - design.wall.columns()).abs()
   half_rows = 2 * cell.row + 1
-  run_mm = (half_columns * tile.width_mm + half_rows * tile.height_mm).ceil_div(2)
+  across_mm = 10 * design.rigging.to_racks().units
+  run_mm = across_mm + (half_columns * tile.width_mm + half_rows * tile.height_mm).ceil_div(2)
   stock_lengths.first_where(meters => meters * 1000 >= run_mm + spare_mm)
     else panic("the longest feed reaches every tile")
 }

@@ -1,29 +1,42 @@
-import ./equipment { Model, Specs, Tile }
+import ./equipment { Model, Specs, Tile, TileSize }
 import ./geometry { toward }
 import ./helpers { Sample }
 import ./supports { Rigging }
 
 test "a feed is the shortest stock length that reaches" {
-  // Column 15 is 1.5 m from the middle, so with 3 m spare, 5 m only reaches its bottom tile.
+  // Column 15 is 1.5 m from the middle, so after 2.05 m to the wall and 3 m spare, 10 m reaches
+  // 3.45 m up it.
   design = Design.example()
-  expect feed_meters(design, Cell { column: 14, row: 0 }) == 5
-  expect feed_meters(design, Cell { column: 14, row: 1 }) == 10
+  expect feed_meters(design, Cell { column: 14, row: 6 }) == 10
+  expect feed_meters(design, Cell { column: 14, row: 7 }) == 15
   expect feed_meters(design, Cell { column: 34, row: 7 }) == 20
 }
 
+// The tiles are 0.5 m wide, column 18 is the middle one, and a 10 m feed has 5 m left at the wall.
+fn with_tall_tiles(height_mm: TileSize) -> Design {
+  Design {
+    ..Design.example(),
+    equipment: Specs { tile: Tile { ..Model.tall.tile(), height_mm } },
+    rigging: Rigging { foot_depth: 1.5, walkway: 0.5 },
+  }
+}
+
 test "a feed goes along by the tiles' width, and up by their height" {
-  // These tiles are 0.5 m wide and 1 m tall, and column 18 is the middle one.
-  design = Design { ..Design.example(), equipment: Specs { tile: Model.tall.tile() } }
-  expect feed_meters(design, Cell { column: 14, row: 0 }) == 5
-  expect feed_meters(design, Cell { column: 13, row: 0 }) == 10
-  expect feed_meters(design, Cell { column: 17, row: 1 }) == 5
-  expect feed_meters(design, Cell { column: 17, row: 2 }) == 10
+  design = with_tall_tiles(1000)
+  expect feed_meters(design, Cell { column: 8, row: 0 }) == 10
+  expect feed_meters(design, Cell { column: 7, row: 0 }) == 15
+  expect feed_meters(design, Cell { column: 17, row: 4 }) == 10
+  expect feed_meters(design, Cell { column: 17, row: 5 }) == 15
 }
 
 test "a run that's half a millimeter too long for a feed takes the next" {
-  var design = Design.example()
-  design.equipment = Specs { tile: Tile { ..Model.tall.tile(), height_mm: 1001 } }
-  expect feed_meters(design, Cell { column: 14, row: 0 }) == 10
+  expect feed_meters(with_tall_tiles(1001), Cell { column: 8, row: 0 }) == 15
+}
+
+test "the shortest feed is still used where the racks are near enough" {
+  design = Design { ..Design.example(), rigging: Rigging { walkway: 0.5 } }
+  expect feed_meters(design, Cell { column: 17, row: 0 }) == 5
+  expect feed_meters(design, Cell { column: 16, row: 0 }) == 10
 }
 
 test "the longest feed reaches the top corner of the largest wall" {
@@ -34,7 +47,8 @@ test "the longest feed reaches the top corner of the largest wall" {
 
   design.set_columns(120)
   design.set_rows(20)
-  expect feed_meters(design, Cell { column: 0, row: 19 }) == 100
+  design.rigging = Rigging { foot_depth: 8, walkway: 5 }
+  expect feed_meters(design, Cell { column: 0, row: 19 }) == 125
 }
 
 test "a feed that's laid out on the plan gets to its tile, with 3 m left" (
