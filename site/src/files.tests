@@ -1,12 +1,7 @@
-import test_tabs { BrowserTab, css, open_tab }
-import ./pages { enter, figure, open_small_wall, small_wall }
+import test_tabs { css, open_tab }
+import ./pages { enter, figure, open_small_wall, open_text, small_wall }
 
 with test_tabs
-
-fn open_text(tab: BrowserTab, name: Str, text: Str) {
-  tab.add_file(name, "application/json", text.bytes)
-  tab.type(css("input[type=file]"), name)
-}
 
 test "a saved file opens as the same wall, and opening it can be undone" {
   tab = open_small_wall()
@@ -47,4 +42,13 @@ test "a saved design that can't be read is reported, and isn't lost" {
   )
   enter(tab, "Rows", "5")
   expect tab.count(css(".app > .alert")) == 0 and tab.stored(:local, "design.unread") == "damaged"
+}
+
+test "the warning saves the text that can't be read, just as it is" {
+  text = each("damaged", "", "\{\"name\": \"Café\",\n")
+  tab = open_tab("/")
+  tab.store(:local, "design", text)
+  tab.reload()
+  tab.click("Save its text as a file")
+  expect tab.downloads().map(file => file.text()) == [text.text()]
 }

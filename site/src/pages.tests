@@ -24,6 +24,11 @@ pub fn open_design(saved: Design) -> BrowserTab {
 
 pub fn open_small_wall() -> BrowserTab { open_design(small_wall()) }
 
+pub fn open_text(tab: BrowserTab, name: Str, text: Str) {
+  tab.add_file(name, "application/json", text.bytes)
+  tab.type(css("input[type=file]"), name)
+}
+
 // Every joint's angle, as the chart shows them.
 pub fn angles(tab: BrowserTab) -> Text {
   shown = List.filled_by(
