@@ -14,7 +14,7 @@ It's written in Stet, whose pages are experimental. It has only been tried in Ch
 - **Data** and **Power.** Enter your limits and choose a pattern. With **Draw a chain**, lead a cable through the tiles yourself, and the others make way. The arrow keys lead one too, with Enter at each end.
 - **Floor marks, Pixel map** and **Rental list** are what you take to the stage. Each saves as CSV, the marks and the list print, and the pixel map saves as a full-size test card.
 
-Ctrl+Z undoes a change, or just the typing while you're in a field, and Escape abandons a drag. Drag the floor or press Shift and an arrow to pan, and pinch or Ctrl+scroll to zoom. **Save** and **Open** keep a design in a file.
+Ctrl+Z undoes a change, or just the typing while you're in a field, and Escape abandons a drag. Drag the floor or press Shift and an arrow to pan, and pinch or Ctrl+scroll to zoom. **Save** and **Open** keep a design in a file. The **New** menu also offers the last five different designs that New or Open replaced, even after a reload.
 
 ## The rules that it keeps
 
@@ -37,6 +37,7 @@ What follows from them:
 - **There are just enough processors and distros for a number of chains** (equipment.stet), and spares are rounded up (rental.stet). The rest of the rental list is only tested, including what it passes to those two.
 - **Both end columns have a support,** and no two supports in a row are more columns apart than the spacing. Every column has an area for its tiles and one for service (clearance.stet). Their shapes, and what they run into, are only tested.
 - **Following a curve, changing the rows, or adding or removing a column keeps just the hand-drawn tiles that are still in the wall** (design.stet), and new brackets keep them all. That they stay in the order they were drawn is only tested, and so is which end a curve's handle moves. Dragging a **+** or typing a number of columns is proved only to leave no drawn tile outside the wall.
+- **A replaced design goes to the front of the list unchanged, and is listed once.** The others keep their order, and only a sixth is dropped (shelf.stet). That every New and Open puts it there, and that it outlasts a reload and other tabs, are only tested.
 
 ### Checked as it runs
 
@@ -71,6 +72,7 @@ The brief is loose, so these were decided here.
 - A sketch that otherwise turns one way has any dents of up to 10 cm taken out. A loop that's only about a column across may be taken for a corner, which turns the other way. Going back along a straight shortens it, and a curve that stays within two columns of its start is ignored as a slip.
 - A straight has a handle at each end, and stays straight when they're moved. A wall that's one straight has a third in its middle, and its handles bend it into an arc. After a reload or any other change, the handles are found from the wall itself, with a limit of 3 cm. Escape and Undo bring a wall's curve back with it.
 - A chain that's drawn by hand is cut wherever a lower limit or a newer chain requires it. When the wall follows a curve, drawn chains keep their distance from its left end, or from its right if it's the left end's handle that moves.
+- Bringing a design back doesn't take it off the New menu. Opening just what's already open replaces nothing. If the browser has no room to keep a replaced design, it's saved as a file instead.
 - A processor is limited only by its ports. Power isn't balanced across phases.
 
 ## The code
@@ -81,4 +83,4 @@ The page uses Stet's look, tabs, menus, toasts, tooltips, shortcuts, icons, file
 
 - **extra/zoomable on the plan,** where a drag usually moves something, and handles keep their size as you zoom. The plan uses extra/gestures and zoomable's buttons.
 - **extra/panes,** since the side panel has one useful width, and goes under the drawing on a phone.
-- **widgets/dialog,** since a new or opened design can be undone, and so needs no question. But Undo doesn't outlast a reload, or a change in another tab.
+- **widgets/dialog,** since whatever New or Open replaces is kept, and so they need no question.

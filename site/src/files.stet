@@ -1,7 +1,9 @@
-// Starting a new design, and keeping one in a file. Each can be undone, so none asks first.
+// Starting a new design, and keeping one in a file. Whatever that replaces is kept, so nothing asks
+// first.
 import browser
 import icons { Icon }
 import json
+import storage
 import uploads
 import widgets/menus
 import widgets/toasts
@@ -9,12 +11,39 @@ import ./downloads
 import ./project
 import ./rules/design { Design }
 import ./rules/shapes { Shape }
+import ./rules/shelf { Shelf }
 
 // The largest design, with every chain drawn by hand, is far smaller than this.
 const largest_file = 2_000_000
 
+live replaced = storage.slot("shelf", Shelf(), shows_notice: false)
+
 fn save_file() {
   Files.download(File([json.encode(project.current)], downloads.file_name("wall.json")))
+}
+
+// Every Open and New comes through here.
+fn replace_design(make_change: fn(edit Design)) {
+  project.catch_up()
+  before = copy project.current
+  var next = copy before
+  make_change(edit next)
+  if next == before { return }
+  @replaced.change(it => it.keep(before))
+  if @replaced.has_failed {
+    save_file()
+    toasts.show(
+      "This browser couldn't keep “{before.name}”, so it's been saved as a file.",
+      kind: :warning,
+    )
+  }
+
+  project.replace_with(next)
+}
+
+fn open(design: Design) {
+  replace_design(it => it = copy design)
+  toasts.show("Opened “{design.name}”.", kind: :success)
 }
 
 action open_file(file: File) {
@@ -22,8 +51,7 @@ action open_file(file: File) {
 
   text = if Files.size(file) <= largest_file { await Files.read_text(file) } else { none }
   if json.try_decode<Design>(text else "") is some(opened) {
-    project.replace_with(opened)
-    toasts.show("Opened “{opened.name}”.", kind: :success)
+    open(opened)
   } else {
     toasts.show("{Files.name(file)} isn't a wall that this page can build.", kind: :error)
   }
@@ -35,13 +63,14 @@ pub view FileButtons() {
       <Icon name={icons.file_plus}/><span class="wide-only">"New"</span>
     }
     for shape in Shape.all {
-      <menus.MenuItem on.click={project.change(it => shape.apply(edit it))}>
+      <menus.MenuItem on.click={replace_design(it => shape.apply(edit it))}>
         {shape.label}
       </menus.MenuItem>
     }
-    <menus.MenuItem on.click={project.replace_with(Design.example())}>
+    <menus.MenuItem on.click={replace_design(it => it = Design.example())}>
       "The example, on its own stage"
     </menus.MenuItem>
+    <ReplacedDesigns/>
   </menus.Menu>
   <uploads.FileButton
     class="ghost"
@@ -55,4 +84,18 @@ pub view FileButtons() {
   <button class="ghost" aria-label="Save" on.click={save_file()}>
     <Icon name={icons.save}/><span class="wide-only">"Save"</span>
   </button>
+}
+
+view ReplacedDesigns() {
+  if not @replaced.value.designs.is_empty() {
+    <div class="replaced" role="group" aria-labelledby="replaced-title">
+      <small id="replaced-title">"Bring back"</small>
+      for position, design in @replaced.value.designs key position {
+        <menus.MenuItem on.click={open(design)}>
+          <span>{design.name}</span>
+          <small>" {design.wall.columns()} × {design.wall.rows}"</small>
+        </menus.MenuItem>
+      }
+    </div>
+  }
 }

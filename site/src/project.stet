@@ -35,6 +35,12 @@ fn forget_history() {
   @draft = none
 }
 
+// Makes `current` the design that's saved, even if another tab has only just changed it.
+pub fn catch_up() {
+  @draft = none
+  @store.read_again()
+}
+
 // Makes one step that can be undone, unless nothing would change.
 pub fn replace_with(next: Design) {
   @draft = none

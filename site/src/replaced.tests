@@ -1,8 +1,10 @@
 // Brings back the designs that Open and New have replaced.
 import json
+import random
 import test_tabs { BrowserTab, becomes_true, css, open_tab }
 import ./pages { enter, figure, open_text, show, small_wall }
 import ./rules/design { Design }
+import ./rules/shapes { Shape }
 
 with test_tabs
 
@@ -56,48 +58,35 @@ test "the latest five are offered, and a refused file adds none" {
   expect offered(tab) == ["E 5 × 3", "D 5 × 3", "C 5 × 3", "B 5 × 3", "A 5 × 3"]
 }
 
-// There are few of each, so that the same design often comes round again.
-type Few = Int where 1 <= it <= 4
-
-type Step =
-  | set_rows(Few)
-  | open(Few)
-  | new_shape(Bool)
-  | new_example
-  | bring_back(Few)
-  | undo
-  | reload
-
-type Steps = List<(Step, Bool)> where it.size <= 14
+type Step = set_rows | open | new_shape | new_example | bring_back | undo | reload
 
 fn start_new(tab: BrowserTab, label: Str) {
   tab.click("New")
   tab.click(label)
 }
 
-test "whatever two tabs do, both offer the latest five different designs that were replaced" (
-  steps: Steps,
-) {
+test "whatever two tabs do, both offer the latest five different designs that were replaced" {
   set_time_limit(4m)
   tabs = [open_tab("/"), open_tab("/")]
-  var history = List<Design>()
-  for (step, is_second) in steps {
-    tab = tabs[if is_second { 1 } else { 0 }]
-    (before, kept) = (saved(tab), latest_five(history))
+  var rng = random.new(each(0..4)), history = List<Design>()
+  for _ in 0..30 {
+    // There are few files and sizes, so that the same design often comes round again.
+    (tab, step, pick) = (tabs[rng.below(2)], Step.all[rng.below(Step.all.size)], rng.below(5))
+    before = saved(tab)
     match step {
-      :set_rows(rows) => enter(tab, "Rows", "{rows}")
-      :open(number) => open_file(tab, named("File {number}"))
-      :new_shape(is_flat) => start_new(tab, if is_flat { "A flat wall" } else { "A single column" })
+      :set_rows => enter(tab, "Rows", "{pick + 1}")
+      :open => open_file(tab, named("File {pick}"))
+      :new_shape => start_new(tab, Shape.all[pick % Shape.all.size].label)
       :new_example => start_new(tab, "The example, on its own stage")
-      :bring_back(number) => if kept.get(number - 1) is some(wanted) {
-        bring_back(tab, number - 1)
+      :bring_back => if latest_five(history).get(pick) is some(wanted) {
+        bring_back(tab, pick)
         expect saved(tab) == wanted
       }
       :undo => if tab.is_enabled("Undo") { tab.click("Undo") }
       :reload => tab.reload()
     }
 
-    if step is not :set_rows(_) | :undo | :reload and saved(tab) != before { history.push(before) }
+    if step is not :set_rows | :undo | :reload and saved(tab) != before { history.push(before) }
     expected = latest_five(history).map(it => "{it.name} {it.wall.columns()} × {it.wall.rows}")
     expect offered(tabs[0]) == expected and offered(tabs[1]) == expected
   }

@@ -27,6 +27,13 @@
 .top .actions { display: flex; margin-left: auto }
 .top h1 svg { color: var(--primary-text) }
 
+/* The end of the New menu. */
+.replaced { max-width: min(22rem, 85vw); margin-top: 0.25rem; border-top: 1px solid var(--border) }
+.replaced > small { display: block; padding: 0.4rem 0.55rem 0.15rem }
+.replaced button { width: 100% }
+.replaced button span { overflow: hidden; text-overflow: ellipsis; white-space: nowrap }
+.replaced button small { flex: none; margin-left: auto; padding-left: 1rem }
+
 .summary {
   display: flex;
   flex: none;
