@@ -6,7 +6,7 @@ import widgets/tabs
 import widgets/toasts
 import widgets/tooltips
 import ./cabling/cabling { CablingTab }
-import ./files { FileButtons }
+import ./files { FileButtons, UnreadableWarning }
 import ./outputs/floor_marks { MarksTab }
 import ./outputs/pixels { PixelsTab }
 import ./outputs/rental_list { RentalTab }
@@ -73,11 +73,7 @@ view Page() {
       </tabs.Tabs>
       <div class="actions"><FileButtons/><HistoryButtons/></div>
     </header>
-    if project.is_unreadable {
-      <p class="alert warning" role="alert">
-        "The wall that was saved in this browser can't be read, so this is the example."
-      </p>
-    }
+    if project.is_unreadable { <UnreadableWarning/> }
     <Summary/>
     <main>
       <tabs.Panel id="views" class="workspace">

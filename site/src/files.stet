@@ -99,3 +99,14 @@ view ReplacedDesigns() {
     </div>
   }
 }
+
+pub view UnreadableWarning() {
+  fn save_text() {
+    if project.saved_text() is some(text) { Files.download(File([text], "unreadable wall.json")) }
+  }
+
+  <div class="alert warning row" role="alert">
+    <span>"The wall that was saved in this browser can't be read, so this is the example."</span>
+    <button class="small" on.click={save_text()}>"Save its text as a file"</button>
+  </div>
+}

@@ -17,7 +17,9 @@ pub type Gesture { number: Int }
 
 var latest_gesture = Gesture { number: 0 }
 
-live store = storage.slot("design", Design.example(), on.outside_change: forget_history())
+const storage_key = "design"
+
+live store = storage.slot(storage_key, Design.example(), on.outside_change: forget_history())
 
 pub live current = @draft else @store.value
 pub live is_mid_gesture = @draft is not none
@@ -28,6 +30,9 @@ pub live problems = clearance.problems(@areas, @current.height(), @current.riggi
 pub live is_unreadable = @store.is_unreadable
 pub live can_undo = @history.can_undo()
 pub live can_redo = @history.can_redo()
+
+// What the browser has saved, whether or not that can be read.
+pub fn saved_text() -> Text? { Storage.get(:local, storage_key) }
 
 // Undoing past another tab's change would erase it.
 fn forget_history() {

@@ -29,6 +29,7 @@
 
 /* The end of the New menu. */
 .replaced { max-width: min(22rem, 85vw); margin-top: 0.25rem; border-top: 1px solid var(--border) }
+.replaced small { color: var(--muted-foreground) }
 .replaced > small { display: block; padding: 0.4rem 0.55rem 0.15rem }
 .replaced button { width: 100% }
 .replaced button span { overflow: hidden; text-overflow: ellipsis; white-space: nowrap }
