@@ -1,5 +1,11 @@
 import test_tabs { css, open_tab }
-import ./pages { enter, figure, open_small_wall, point_at_stage, problems, show, unfold }
+import ./pages {
+  angles, enter, figure, open_design, open_small_wall, point_at_stage, problems, show, small_wall,
+  unfold,
+}
+import ./rules/brackets { Kit }
+import ./rules/design { Design }
+import ./rules/wall { Wall }
 
 with test_tabs
 
@@ -93,6 +99,17 @@ test "new brackets move the joints that they can't hold, and say so" {
   expect tab.value("Angles they offer") == "0, 5, 10, 15"
   enter(tab, "Angles they offer", "1")
   expect figure(tab, "Bend") == "34.0°"
+}
+
+test "new brackets leave flat joints flat, and give the old and new totals if those differ" {
+  bent = Wall(Kit.click_lock.brackets(), [7.5, 7.5, 7.5, 0, 0, 0], 3)
+  tab = open_design(Design { ..small_wall(), wall: bent })
+  unfold(tab, "Brackets")
+  enter(tab, "Angles they offer", "0, 2.5, 5, 10")
+  expect angles(tab) == "5.0 10.0 5.0 0.0 0.0 0.0"
+  expect tab.is_visible(
+    "3 joints moved to suit these brackets. The total bend was 22.5°, and is now 20°."
+  )
 }
 
 test "a failed check says where, and marks those columns" {

@@ -20,6 +20,23 @@ test "a bend that the brackets can't make doesn't spill into the next joints" {
   expect Wall(locks, [15, 15, 0, 0], 4).joints == [10, 10, 0, 0]
 }
 
+fn rebracketed(joints: [Angle], stops: Str) -> List<Angle> {
+  Wall(Brackets.read(stops) else panic("those are angles"), joints, 4).joints
+}
+
+test "rounding is made up at later bent joints, and never by bending a flat one or reversing one" {
+  expect rebracketed([7.5, 7.5, 7.5, 0, 0, 0], "0 2.5 5 10") == [5, 10, 5, 0, 0, 0]
+  expect rebracketed([7.5, 0, 0], "-1 0 10") == [10, 0, 0]
+  expect rebracketed([6, 1], "-1 0 10") == [10, 0]
+  expect rebracketed([-6, -1], "-10 0 1") == [-10, 0]
+  expect rebracketed([7.5, 7.5, 7.5, 7.5], Kit.plates.angles) == [5, 10, 5, 10]
+  expect rebracketed([7.5, 0, 0, 7.5], "0 2.5 5 10") == [5, 0, 0, 10]
+}
+
+test "brackets that can't lie flat still zigzag along a flat wall" {
+  expect rebracketed([0, 0, 0, 0], "-5 5") == [-5, 5, -5, 5]
+}
+
 test "a new column carries on the curve at its end" {
   var wall = Wall(locks, [2.5, 10], 4)
   expect wall.add_column(:left) and wall.add_column(:right)
