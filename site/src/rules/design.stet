@@ -12,7 +12,7 @@ import ./routing { Routing }
 import ./shot { Shot }
 import ./stage { Name, Obstacle, Stage }
 import ./supports { Rigging }
-import ./wall { Columns, End, Rows, Wall, max_columns }
+import ./wall { Columns, End, Rows, Wall, bends_only_as, max_columns }
 import ./wiring { Wiring }
 
 pub type SparePercent = Int where 0 <= it <= 100, "Use from 0 to 100%."
@@ -237,6 +237,7 @@ pub fn Design.set_brackets(edit self, brackets: Brackets) {
     @wall.joints == old @wall.joints
   }
 
+  claim if brackets.angles.has(0) { bends_only_as(@wall.joints, old @wall.joints) }
   claim if old @has_no_stray_tiles() { @has_no_stray_tiles() }
   claim @data_routing == old @data_routing and @power_routing == old @power_routing
 

@@ -23,6 +23,7 @@ pub fn Wall.new(take brackets: Brackets, wanted: [Angle], rows: Rows) -> Wall {
   require wanted.size < max_columns
   claim result.brackets == brackets and result.rows == rows and result.joints.size == wanted.size
   claim if wanted.all(angle => brackets.angles.has(angle)) { result.joints == wanted }
+  claim if brackets.angles.has(0) { bends_only_as(result.joints, wanted) }
 
   (least, most) = (brackets.angles[0].units, brackets.angles[brackets.angles.size - 1].units)
   var joints = List<Angle>(), owed = 0
@@ -35,6 +36,13 @@ pub fn Wall.new(take brackets: Brackets, wanted: [Angle], rows: Rows) -> Wall {
   }
 
   Wall { brackets, joints, rows }
+}
+
+// No joint that was flat is bent, and none that was bent goes the other way.
+pub spec fn bends_only_as(joints: [Angle], before: [Angle]) -> Bool {
+  joints.size == before.size and every i, angle in joints {
+    (angle <= 0 or before[i] > 0) and (angle >= 0 or before[i] < 0)
+  }
 }
 
 pub fn Wall.columns(self) -> Columns { @joints.size + 1 }
