@@ -31,6 +31,7 @@ The brief's rules:
 
 What follows from them:
 
+- **New brackets that offer 0° never bend a flat joint or reverse a bent one,** and brackets that offer every joint's angle move none (wall.stet, design.stet). That rounding is made up at later joints is only tested.
 - **Each joint's floor mark gives that joint's own angle,** counting from the left (marks.stet). Where the mark goes, and how an angle is spelled, are only tested.
 - **Each row of the pixel table has its tile's patch, and names the chains that the tile is in** (tile_list.stet). The test card is painted from those rows, and its parts make up the whole map without splitting a tile (pixel_map.stet). The painting is only tested.
 - **Each line of a cable schedule has its chain's ends, size and load, and the shortest stock feed that reaches with 3 m to spare** (schedule.stet), from racks that stand as assumed below. How tiles, chains and outlets are named there is only tested.
@@ -66,7 +67,7 @@ The brief is loose, so these were decided here.
 - A wall that fails a check can still be marked out and listed, under a warning.
 - The racks stand behind the wall's middle, at the back of the walkway. A feed runs across the walkway and the foot depth, along the wall's face, and up to the center of its chain's first tile, with 3 m to spare on top. The stock lengths go from 5 to 125 m.
 - Bracket angles are typed with a decimal point. A list such as "0 2,5 5" is refused, though "0,5,10" is three angles.
-- New brackets move each joint to an angle that they offer, and make up the difference at the next joints. With unevenly spaced stops, that can bend a flat joint the other way.
+- New brackets move each joint to an angle that they offer, and make up the difference at the next joints. If they offer 0°, that's only done at bent joints, so the total bend may change, and the page then gives the old total and the new.
 - A drawn curve's wall faces the camera. A corner that's too sharp for the brackets is rounded off, and the straights beside it stay straight. Near an end of the wall, it may turn less than was drawn. The wall is as long as the curve, so it then stands outside the dashed straights, by about 60 cm for a square U with the click locks, and may be turned by a degree or two. The page gives that distance, to the wall's furthest joint or end.
 - **A stretch of a sketch is straight if it keeps within 10 cm of a line,** or 2 cm for each meter if it's shorter than 5 m. For a long arc, that's a bow of 15 cm. The sketch is first cut into a few lines and arcs, so a gentle arc is judged whole, and a straight of about 3 m or less can be taken as part of the curve beside it, even from a steady hand. An arc that strays more than 12.5 cm from its circle is cut finer, so a very wobbly one may get straights.
 - A sketch that otherwise turns one way has any dents of up to 10 cm taken out. A loop that's only about a column across may be taken for a corner, which turns the other way. Going back along a straight shortens it, and a curve that stays within two columns of its start is ignored as a slip.

@@ -127,16 +127,21 @@ fn use_typed_angles(text: Str) {
 }
 
 fn use_brackets(chosen: Brackets) {
-  before = copy project.current.wall.joints
+  before = copy project.current.wall
   change(it => it.set_brackets(chosen))
   var moved = 0
   for joint, angle in project.current.wall.joints {
-    if angle != before[joint] { moved += 1 }
+    if angle != before.joints[joint] { moved += 1 }
   }
 
-  if moved > 0 {
-    toasts.show("{moved.with_noun("joint", "joints")} moved to suit these brackets.")
+  if moved == 0 { return }
+  var message = "{moved.with_noun("joint", "joints")} moved to suit these brackets."
+  (old_total, total) = (before.total_bend(), project.current.wall.total_bend())
+  if total != old_total {
+    message.add(" The total bend was {old_total}°, and is now {total}°.")
   }
+
+  toasts.show(message)
 }
 
 pub view SupportSettings() {

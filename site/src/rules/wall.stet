@@ -18,7 +18,8 @@ pub type Wall { pub readonly brackets: Brackets, pub readonly joints: List<Angle
 pub Wall is Json
 
 // A wall whose joints are as near to `wanted` as the brackets allow. What one joint gains or loses
-// by rounding is made up at the next, so the wall as a whole keeps its shape.
+// by rounding is made up at the next, so the wall as a whole keeps its shape. But if the brackets
+// can lie flat, that's only done at joints that are bent, and never by reversing one.
 pub fn Wall.new(take brackets: Brackets, wanted: [Angle], rows: Rows) -> Wall {
   require wanted.size < max_columns
   claim result.brackets == brackets and result.rows == rows and result.joints.size == wanted.size
@@ -27,10 +28,14 @@ pub fn Wall.new(take brackets: Brackets, wanted: [Angle], rows: Rows) -> Wall {
 
   (least, most) = (brackets.angles[0].units, brackets.angles[brackets.angles.size - 1].units)
   var joints = List<Angle>(), owed = 0
-  for angle in wanted {
+  for at, angle in wanted {
+    invariant if wanted.all(it => brackets.angles.has(it)) { owed == 0 and joints == wanted[..at] }
+
     // A bend that's beyond the brackets isn't made up, since that would bend the flat parts too.
     goal = angle.units.clamp(least, most) + owed
-    joint = brackets.nearest(i32(goal))
+    nearest = brackets.nearest(i32(goal))
+    keeps_its_way = (nearest > 0 and angle > 0) or (nearest < 0 and angle < 0)
+    joint: Angle = if keeps_its_way or not brackets.angles.has(0) { nearest } else { 0 }
     owed = goal - joint.units
     joints.push(joint)
   }
