@@ -1,5 +1,5 @@
-import test_tabs { css, open_tab }
-import ./pages { enter, figure, open_small_wall, open_text, small_wall }
+import test_tabs { BrowserTab, becomes_true, css, open_tab }
+import ./pages { enter, figure, open_small_wall, open_text, show, small_wall }
 
 with test_tabs
 
@@ -51,4 +51,24 @@ test "the warning saves the text that can't be read, just as it is" {
   tab.reload()
   tab.click("Save its text as a file")
   expect tab.downloads().map(file => file.text()) == [text.text()]
+}
+
+fn open_example_with(tab: BrowserTab, breaker: Str) {
+  open_text(tab, "edited.json", json.encode(Design.example()).replace(`"amps":16,`, breaker))
+}
+
+test "a misspelled setting is refused by name, and the open design stays" {
+  tab = open_small_wall()
+  open_example_with(tab, `"amp":10,`)
+  expect tab.value("Name") == "Small" and tab.is_disabled("Undo")
+  expect tab.is_visible("edited.json has a setting that this page doesn't know: “equipment.amp”.")
+}
+
+test "a setting that's edited is used, and one that's missing gets its default" {
+  (breaker, total) = each((`"amps":10,`, "35 chains on 3 distros"), ("", "18 chains on 2 distros"))
+  tab = open_small_wall()
+  open_example_with(tab, breaker)
+  expect becomes_true(5s, () => tab.value("Name") == "Desert drive")
+  show(tab, "Power")
+  expect tab.is_visible(total)
 }
