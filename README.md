@@ -42,7 +42,7 @@ What follows from them:
 
 ### Checked as it runs
 
-- A file or a saved design is refused if a joint has an angle that its brackets lack, or a number is out of range. Its hand-drawn chains aren't checked then, since wiring skips or cuts whatever is wrong in them. A setting that's missing or misspelled gets its default.
+- A file or a saved design is refused if a joint has an angle that its brackets lack, or a number is out of range. Its hand-drawn chains aren't checked then, since wiring skips or cuts whatever is wrong in them. A file is also refused if it has a setting that the page doesn't know, and the message names that. A missing setting gets its default.
 - Equipment whose port or circuit couldn't feed even one tile is refused, whether it's typed or opened.
 
 ### Only tested

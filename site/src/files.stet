@@ -10,6 +10,7 @@ import widgets/toasts
 import ./downloads
 import ./project
 import ./rules/design { Design }
+import ./rules/reading
 import ./rules/shapes { Shape }
 import ./rules/shelf { Shelf }
 
@@ -50,11 +51,16 @@ action open_file(file: File) {
   queue if running
 
   text = if Files.size(file) <= largest_file { await Files.read_text(file) } else { none }
-  if json.try_decode<Design>(text else "") is some(opened) {
-    open(opened)
-  } else {
-    toasts.show("{Files.name(file)} isn't a wall that this page can build.", kind: :error)
+  opened = reading.from_file(text else "") catch refusal {
+    why = match refusal {
+      :not_a_wall => "isn't a wall that this page can build"
+      :unknown_setting(name) => "has a setting that this page doesn't know: “{name}”"
+    }
+
+    return toasts.show("{Files.name(file)} {why}.", kind: :error)
   }
+
+  open(opened)
 }
 
 pub view FileButtons() {
