@@ -1,5 +1,7 @@
 import test_tabs { BrowserTab, becomes_true, css, open_tab }
-import ./pages { enter, figure, open_small_wall, open_text, show, small_wall }
+import ./pages { enter, figure, open_small_wall, open_text, show, small_wall, table_rows }
+import ./rules/helpers { route }
+import ./rules/routing { Routing }
 
 with test_tabs
 
@@ -71,4 +73,14 @@ test "a setting that's edited is used, and one that's missing gets its default" 
   expect becomes_true(5s, () => tab.value("Name") == "Desert drive")
   show(tab, "Power")
   expect tab.is_visible(total)
+}
+
+test "a drawn tile that's outside a file's wall doesn't come back when the wall grows" {
+  tab = open_tab("/")
+  stray = Design { ..small_wall(), data_routing: Routing { drawn: [route("1D")] } }
+  open_text(tab, "stray.json", json.encode(stray))
+  expect becomes_true(5s, () => tab.value("Name") == "Small")
+  enter(tab, "Rows", "4")
+  show(tab, "Data")
+  expect table_rows(tab) == ["D1 | Processor 1, port 1 | 1A | 5D | 20 | 619,520 px 96% | 10 m"]
 }
