@@ -1,5 +1,8 @@
 import test_tabs { BrowserTab, becomes_true, css, open_tab }
-import ./pages { enter, figure, open_small_wall, open_text, show, small_wall, table_rows }
+import ./pages {
+  enter, figure, open_small_wall, open_text, show, small_wall, table_rows, open_design,
+}
+import ./rules/grid { Cell }
 import ./rules/helpers { route }
 import ./rules/routing { Routing }
 
@@ -83,4 +86,22 @@ test "a drawn tile that's outside a file's wall doesn't come back when the wall 
   enter(tab, "Rows", "4")
   show(tab, "Data")
   expect table_rows(tab) == ["D1 | Processor 1, port 1 | 1A | 5D | 20 | 619,520 px 96% | 10 m"]
+}
+
+test "a design has just the drawn tiles that are in its wall, from a file or from the browser" {
+  // These go round the wall's edge, one tile outside it and one inside.
+  cells = [-1, 0, 4, 5].flat_map(column => [-1, 0, 2, 3].map(row => Cell {
+    column: i32(column),
+    row: i32(row),
+  }))
+
+  drawn = Routing { drawn: [route("9Z"), cells] }
+  stray = Design { ..small_wall(), data_routing: drawn, power_routing: drawn }
+  is_file = each(true, false)
+  tab = if is_file { open_tab("/") } else { open_design(stray) }
+  if is_file { open_text(tab, "stray.json", json.encode(stray)) }
+  tab.click("Save")
+  kept = Routing { drawn: [route("1A 1C 5A 5C")] }
+  expect json.decode<Design>(tab.downloads()[0].text())
+    == Design { ..stray, data_routing: kept, power_routing: kept }
 }

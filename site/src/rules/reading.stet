@@ -7,6 +7,8 @@ pub type Refusal = not_a_wall | unknown_setting(Text)
 
 // A misspelled setting would otherwise be taken for a missing one, and get its default.
 pub fn from_file(text: Str) -> Design {
+  claim if succeeds { result.has_no_stray_tiles() }
+
   json.decode_saved<Design>(text) catch e {
     // An unknown name has no cause of its own, so only the reason tells it from a bad value.
     if "{e.reason}".starts_with("isn't known") { fail Refusal.unknown_setting(e.path) }
