@@ -37,12 +37,12 @@ What follows from them:
 - **Each line of a cable schedule has its chain's ends, size and load, and the shortest stock feed that reaches with 3 m to spare** (schedule.stet), from racks that stand as assumed below. How tiles, chains and outlets are named there is only tested.
 - **There are just enough processors and distros for a number of chains** (equipment.stet), and spares are rounded up (rental.stet). The rest of the rental list is only tested, including what it passes to those two.
 - **Both end columns have a support,** and no two supports in a row are more columns apart than the spacing. Every column has an area for its tiles and one for service (clearance.stet). Their shapes, and what they run into, are only tested.
-- **Following a curve, changing the rows, or adding or removing a column keeps just the hand-drawn tiles that are still in the wall** (design.stet), and new brackets keep them all. That they stay in the order they were drawn is only tested, and so is which end a curve's handle moves. Dragging a **+** or typing a number of columns is proved only to leave no drawn tile outside the wall.
+- **Following a curve, changing the rows, or adding or removing a column keeps just the hand-drawn tiles that are still in the wall** (design.stet), and new brackets keep them all. That they stay in the order they were drawn is only tested, and so is which end a curve's handle moves. Dragging a **+**, typing a number of columns, and reading a file or the browser's saved design (reading.stet) are proved only to leave no drawn tile outside the wall.
 - **A replaced design goes to the front of the list unchanged, and is listed once.** The others keep their order, and only a sixth is dropped (shelf.stet). That every New and Open puts it there, and that it outlasts a reload and other tabs, are only tested.
 
 ### Checked as it runs
 
-- A file or a saved design is refused if a joint has an angle that its brackets lack, or a number is out of range. Its hand-drawn chains aren't checked then, since wiring skips or cuts whatever is wrong in them. A file is also refused if it has a setting that the page doesn't know, and the message names that. A missing setting gets its default.
+- A file or a saved design is refused if a joint has an angle that its brackets lack, or a number is out of range. Its hand-drawn chains lose any tiles that are outside the wall, and wiring skips or cuts whatever else is wrong in them. A file is also refused if it has a setting that the page doesn't know, and the message names that. A missing setting gets its default.
 - Equipment whose port or circuit couldn't feed even one tile is refused, whether it's typed or opened.
 
 ### Only tested

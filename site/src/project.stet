@@ -5,6 +5,7 @@ import widgets/toasts
 import ./rules/clearance
 import ./rules/design { Design }
 import ./rules/equipment { Equipment, Specs }
+import ./rules/reading
 
 var history = undo.History<Design>.new(max_steps: 200)
 
@@ -19,7 +20,7 @@ var latest_gesture = Gesture { number: 0 }
 
 const storage_key = "design"
 
-live store = storage.slot(storage_key, Design.example(), on.outside_change: forget_history())
+live store = storage.slot(storage_key, Design.example(), from_text: reading.from_browser, on.outside_change: forget_history())
 
 pub live current = @draft else @store.value
 pub live is_mid_gesture = @draft is not none

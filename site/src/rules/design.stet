@@ -244,6 +244,12 @@ pub fn Design.set_brackets(edit self, brackets: Brackets) {
   @wall = Wall(brackets, @wall.joints, @wall.rows)
 }
 
+pub fn Design.drop_stray_tiles(edit self) {
+  claim @kept_drawn_tiles(old self, 0)
+
+  @keep_drawn_chains(0)
+}
+
 fn Design.keep_drawn_chains(edit self, added_at_left: i32) {
   grid = @grid()
   @data_routing.follow(grid, added_at_left)

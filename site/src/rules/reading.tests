@@ -43,6 +43,11 @@ test "a bad value isn't called an unknown setting" {
   expect from_file(full_file().replace(`"amps":16`, edited)) fails Refusal.not_a_wall
 }
 
-test "whatever the page saves opens as it was" (design: Design) {
-  expect from_file(json.encode(design)) == design
+test "whatever the page saves opens as it was, but for any drawn tiles outside the wall" (
+  design: Design,
+) {
+  var expected = design
+  expected.set_rows(design.wall.rows)
+  expect from_file(json.encode(design)) == expected
+    and from_browser(json.encode(design)) == expected
 }
