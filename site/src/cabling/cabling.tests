@@ -125,3 +125,25 @@ test "oblong tiles are drawn in proportion, with a badge where each feed comes i
     expect "{tab.attribute(shape, x) else ""},{tab.attribute(shape, y) else ""}" == place
   }
 }
+
+// Each load's parts are side by side, in its own cell, and its figure is under the heading.
+fn expect_tidy_loads(tab: BrowserTab) {
+  heading = tab.bounding_box(css("thead th button"))
+  cells = tab.bounding_boxes(css("td:has(.load)"))
+  percents = tab.bounding_boxes(css(".load small"))
+  expect not cells.is_empty()
+  for row, figure in tab.bounding_boxes(css(".load > span")) {
+    percent = percents[row]
+    expect figure.height < 25.0 and percent.height < 25.0
+    expect (percent.y + percent.height / 2.0).is_near(figure.y + figure.height / 2.0, 3.0)
+    expect min(percent.x, figure.x) >= cells[row].x
+    expect figure.x < heading.x + heading.width / 2.0 < figure.x + figure.width
+  }
+}
+
+test "the example's loads are on one line, under their heading" {
+  tab = open_tab("/")
+  tab.resize(1440, 900)
+  show(tab, "Data")
+  expect_tidy_loads(tab)
+}

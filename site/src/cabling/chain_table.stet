@@ -48,7 +48,7 @@ pub view ChainTable(
           }
         </span>
         "load" => <span class="load">
-          "{line.load.with_commas()} {service.unit} "
+          <span>"{line.load.with_commas()} {service.unit} "</span>
           <meter max={limit} value={line.load}></meter>
           <small>" {(line.load * 100).ceil_div(limit)}%"</small>
         </span>
