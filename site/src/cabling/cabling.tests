@@ -1,7 +1,8 @@
 import test_tabs { BrowserTab, css, open_tab, role }
 import ../pages { enter, file_rows, open_design, open_small_wall, show, small_wall, table_rows }
 import ../rules/design { Design }
-import ../rules/equipment { Model, Specs }
+import ../rules/equipment { Model, Specs, Tile }
+import ../rules/helpers { route }
 
 with test_tabs
 
@@ -146,4 +147,21 @@ test "the example's loads are on one line, under their heading" {
   tab.resize(1440, 900)
   show(tab, "Data")
   expect_tidy_loads(tab)
+}
+
+test "so are the longest and the shortest, in any window that has a table" {
+  set_time_limit(2m)
+  tile = Tile { ..Model.studio.tile(), pixels_wide: 1000, pixels_high: 1000, watts: 10 }
+  var design = Design { ..small_wall(), equipment: Specs { tile, port_pixels: 10_000_000 } }
+  design.set_rows(2)
+  design.power_routing.draw(route("1A"))
+  tab = open_design(design)
+  for width in [900, 1024, 1440, 2560] {
+    tab.resize(width, 900)
+    for (service, load) in [("Data", "10,000,000 px 100%"), ("Power", "10 W 1%")] {
+      show(tab, service)
+      expect tab.texts(css(".load"))[0] == load
+      expect_tidy_loads(tab)
+    }
+  }
 }
