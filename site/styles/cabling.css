@@ -21,6 +21,8 @@
 .chain-name span { color: var(--foreground) }
 tr:has(.chain-name[aria-pressed="true"]) { --row-background: var(--muted) }
 
-.load { display: inline-flex; flex-wrap: wrap; align-items: center; gap: 0 0.5rem }
-.load meter { width: 2.5rem }
-.load small { width: 2.4rem }
+/* The figure goes at the right, under the column's heading. */
+.load { display: inline-flex; flex-direction: row-reverse; align-items: center; gap: 0.4rem; max-width: 100%; white-space: nowrap }
+.load > span { flex: none; min-width: 4.8rem }
+.load meter { width: 2rem; min-width: 0 }
+.load small { flex: none; width: 2.2rem }

@@ -133,6 +133,7 @@ fn expect_tidy_loads(tab: BrowserTab) {
   cells = tab.bounding_boxes(css("td:has(.load)"))
   percents = tab.bounding_boxes(css(".load small"))
   expect not cells.is_empty()
+  expect not tab.overflows_horizontally(css("td:has(.load)", text: tab.texts(css(".load")).last()))
   for row, figure in tab.bounding_boxes(css(".load > span")) {
     percent = percents[row]
     expect figure.height < 25.0 and percent.height < 25.0

@@ -10,7 +10,7 @@ const columns = [
   column("first", "In at", sortable: false, width: 55),
   column("last", "Ends at", sortable: false, width: 65),
   column("tiles", "Tiles", sortable: false, width: 50, numeric: true),
-  column("load", "Load", width: 180, numeric: true),
+  column("load", "Load", width: 195, numeric: true),
   column("feed_meters", "Feed", sortable: false, width: 60, numeric: true),
 ]
 
