@@ -5,8 +5,8 @@ import test_tabs { BrowserTab, css, open_tab }
 import ../pages { angles, drag_on_stage }
 import ../rules/curve
 import ../rules/design { Design }
-import ../rules/geometry { Point }
-import ../rules/helpers { at, circling, shaken, traced }
+import ../rules/geometry { Point, toward }
+import ../rules/helpers { at, circling, flat_stretches, shaken, traced }
 import ./lens { Lens }
 
 with test_tabs
@@ -58,10 +58,43 @@ fn expect_corners(tab: BrowserTab, count: Int, degrees: F64, most_joints: Int) {
   }
 }
 
+// Each flat stretch is this near to its own side of the shape, and within 0.5° of its direction.
+fn expect_standing_on(tab: BrowserTab, shape: [Point], tolerance: F64) {
+  stretches = flat_stretches(joints(tab), built_corners(tab))
+  expect stretches.size == shape.size - 1
+  for side, (from, to) in stretches {
+    (start, way) = (shape[side], toward((shape[side + 1] - shape[side]).angle()))
+    expect max(way.cross(from - start).abs(), way.cross(to - start).abs()) <= tolerance
+    expect way.angle_to(to - from).to_degrees().abs() <= 0.5
+  }
+}
+
 test "an L is two flat walls and a corner, whichever way it's drawn" {
   set_time_limit(2m)
   tab = sketched(each(traced(l_shape), traced(l_shape).reversed()))
   expect_corners(tab, 1, 90.0, 11)
+}
+
+test "an L stands on the lines that were drawn, and still does when its end is pulled out" {
+  set_time_limit(2m)
+  tab = sketched(each(traced(l_shape), traced(l_shape).reversed()))
+  columns = joints(tab).size + 1
+  expect columns is 35 | 36
+  expect_standing_on(tab, l_shape, 0.1)
+  drag_on_stage(tab, [(6.0, 10.0), (6.5, 10.0), (7.0, 10.0)])
+  expect joints(tab).size + 1 == columns + 2
+  expect_standing_on(tab, l_shape, 0.1)
+}
+
+test "a U stands on the lines that were drawn, and ends where they do" {
+  set_time_limit(2m)
+  shape = l_shape[..] + [at(6.0, 3.0)]
+  tab = sketched(traced(shape))
+  corners = built_corners(tab)
+  expect 46 <= corners.size - 1 <= 49
+  expect_standing_on(tab, shape, 0.15)
+  expect corners[0].distance(shape[0]) <= 0.3
+    and corners[corners.size - 1].distance(shape[3]) <= 0.3
 }
 
 test "a U is three flat walls, and the page says how far they are from the dashed curve" {

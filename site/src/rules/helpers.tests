@@ -59,6 +59,18 @@ pub fn circling(center: Point, radius: F64, from: F64, to: F64) -> List<Point> {
   )
 }
 
+// The ends of each run of columns that have flat joints between them.
+pub fn flat_stretches(bends: [F64], corners: [Point]) -> List<(Point, Point)> {
+  var found = List<(Point, Point)>()
+  for joint, bend in bends {
+    if bend != 0.0 { continue }
+    if joint == 0 or bends[joint - 1] != 0.0 { found.push((corners[joint], corners[joint])) }
+    found[found.size - 1].1 = corners[joint + 2]
+  }
+
+  found
+}
+
 // A generated Design is mostly far off its stage, with one kind of joint. This one is on the stage
 // or near it, and is seldom symmetrical or made of square tiles, which would hide a mix-up.
 pub data Sample {
