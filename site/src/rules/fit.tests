@@ -1,6 +1,7 @@
 import ./brackets { Kit }
+import ./equipment { TileSize }
 import ./geometry { toward }
-import ./helpers { at, places }
+import ./helpers { at, circling, flat_stretches, places }
 
 const locks = Kit.click_lock.brackets()
 
@@ -101,4 +102,67 @@ test "brackets that can't lie flat zigzag along a straight line" {
 test "a path of no length gets one column, and a very long one gets the most" {
   expect fit([at(1.0, 1.0), at(1.0, 1.0)], locks, 0.5).joints == []
   expect fit([at(0.0, 0.0), at(100.0, 0.0)], locks, 0.5).joints.size == 119
+}
+
+type Fives = Int where 4 <= it <= 27
+type Percent = Int where 0 <= it <= 90
+type Spare = Int where 0 <= it <= 300
+
+// A corner of this many times 5°, which every kit can make. It's drawn with a share of the tightest
+// radius that the brackets have. The straight after it has five columns and some centimeters
+// clear.
+data Bend { fives: Fives, is_convex: Bool, roundness: Percent, spare: Spare }
+type Bends = List<Bend> where 1 <= it.size <= 2
+
+test "a wall stands on every straight that has room for its corners, and ends where they do" (
+  kit: Kit,
+  width_mm: TileSize,
+  first: Spare,
+  bends: Bends,
+) {
+  (offered, width) = (kit.brackets(), F64(width_mm) / 1000.0)
+  var heading = 0.7, tip = toward(0.7) * (5.0 * width + F64(first) / 100.0)
+  var tips: List<Point> = [Point {}], path: List<Point> = [Point {}]
+  for bend in bends {
+    // The kits bend less far the convex way, and the plates not at all.
+    is_convex = bend.is_convex and kit != :plates
+    turn = F64(if is_convex { -5 * (bend.fives / 2) } else { 5 * bend.fives }).to_radians()
+    radius = width / degrees(offered.nearest(if is_convex { -450 } else { 450 })).to_radians()
+    (setback, share) = (radius * (turn / 2.0).tan(), F64(bend.roundness) / 100.0)
+    tip += toward(heading) * setback
+    tips.push(tip)
+    center = tip - (toward(heading) * setback + toward(heading).to_left() * radius) * share
+    start = heading.to_degrees() + 90.0
+    path.extend(circling(center, radius * share, start, start - turn.to_degrees()))
+    heading -= turn
+    tip += toward(heading) * (setback + 5.0 * width + F64(bend.spare) / 100.0)
+  }
+
+  tips.push(tip)
+  path.push(tip)
+  found = fit(path, offered, width)
+  joints = found.joints.map(angle => degrees(angle))
+  built = Footprint(joints, width, found.pose).corners
+
+  // A lone flat joint may be part of a corner.
+  stretches = flat_stretches(joints, built).filter(((from, to)) => from.distance(to) > 2.5 * width)
+  expect stretches.size == tips.size - 1
+  for side, (from, to) in stretches {
+    way = toward((tips[side + 1] - tips[side]).angle())
+    expect max(way.cross(from - tips[side]).abs(), way.cross(to - tips[side]).abs()) < width / 4.0
+  }
+
+  expect max(built[0].length(), built[built.size - 1].distance(tip)) < width * 0.6
+}
+
+type Leg = Int where 700 <= it <= 1500
+
+test "an L of any size isn't askew" (kit: Kit, back: Leg, side: Leg) {
+  path = [at(-F64(back) / 100.0, 0.0), at(0.0, 0.0), at(0.0, -F64(side) / 100.0)]
+  found = fit(path, kit.brackets(), 0.5)
+  expect found.joints.sum(angle => angle.units) == 900
+  built = corners(found)
+  expect built[..4].all(corner => corner.y.abs() < 0.03)
+  expect built[built.size - 4..].all(corner => corner.x.abs() < 0.03)
+  expect (built[1] - built[0]).angle().to_degrees().abs() < 0.5
 }
