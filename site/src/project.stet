@@ -20,7 +20,12 @@ var latest_gesture = Gesture { number: 0 }
 
 const storage_key = "design"
 
-live store = storage.slot(storage_key, Design.example(), from_text: reading.from_browser, on.outside_change: forget_history())
+live store = storage.slot(
+  storage_key,
+  Design.example(),
+  from_text: reading.from_browser,
+  on.outside_change: forget_history(),
+)
 
 pub live current = @draft else @store.value
 pub live is_mid_gesture = @draft is not none
