@@ -1,6 +1,7 @@
 // The curve tool. A curve is drawn freehand or adjusted by its handles, and the wall follows it.
 import ../project { Gesture }
 import ../rules/brackets { Brackets }
+import ../rules/corners { rounded }
 import ../rules/curve
 import ../rules/design { Design }
 import ../rules/footprint { Footprint }
@@ -73,7 +74,8 @@ pub fn follow(
 
 fn judge(followed: [Point]) -> Text {
   (corners, width) = (project.footprint.corners, project.current.equipment.tile.width())
-  if curve.length(followed) / width > F64(max_columns) + 0.5 {
+  buildable = rounded(followed, project.current.wall.brackets, width)
+  if curve.length(buildable) / width > F64(max_columns) + 0.5 {
     return "That curve is longer than {max_columns} columns, so the wall follows just its middle."
   }
 

@@ -94,6 +94,16 @@ test "a curve that's longer than the most columns says so" {
   expect hint(tab) == "That curve is longer than 120 columns, so the wall follows just its middle."
 }
 
+test "one that takes few enough once its corners are cut doesn't" {
+  // It's 24.6 m long, and each corner saves 0.49 m.
+  tab = open_curve_tool()
+  unfold(tab, "Tiles")
+  enter(tab, "Tile width mm", "200")
+  drag_on_stage(tab, [(-6.0, 3.7), (-6.0, 10.0), (6.0, 10.0), (6.0, 3.7)])
+  expect figure(tab, "Tiles") == "118 × 3 = 354"
+  expect hint(tab).starts_with("These brackets can't make that curve.")
+}
+
 test "a click or a slip of the hand leaves the wall alone" {
   tab = open_curve_tool()
   drag_on_stage(tab, [(5.0, 5.0)])

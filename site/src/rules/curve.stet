@@ -92,6 +92,12 @@ pub fn path_of(handles: [Handle]) -> List<Point> {
   path
 }
 
+// A smooth path between two points, which leans away from their chord as a `Span` does.
+pub fn bridge(from: Point, to: Point, first: F64, last: F64) -> List<Point> {
+  (span, samples) = (Span { from, to, first, last }, 2 * samples_between_handles)
+  List.filled_by(samples + 1, sample => span.at(F64(sample) / F64(samples)))
+}
+
 fn is_straight_from(handles: [Handle], i: Int) -> Bool {
   handles[i].is_corner and handles[i + 1].is_corner
 }

@@ -1,11 +1,13 @@
 // Finds a wall that follows a curve. It only proposes angles, and `Wall.new` has the last word.
 import ./brackets { Angle, Brackets, degrees }
+import ./corners { rounded }
 import ./curve
 import ./footprint { Footprint, Pose }
-import ./geometry { Point }
+import ./geometry { Point, toward }
 import ./wall { max_columns }
 
 const most_passes = 8
+const settling_passes = 60
 
 // An uneven curve shows as facets on camera. So a change of 1° from one joint to the next costs as
 // much as a corner that's 1 cm from the curve.
@@ -16,16 +18,16 @@ const slightest_bend = 0.01
 
 pub data Fit { joints: List<Angle>, pose: Pose }
 
-// The wall has the whole number of columns that's nearest to the path's length.
-pub fn fit(path: [Point], brackets: Brackets, width: F64) -> Fit {
-  require path.size >= 2
+// The wall has the whole number of columns that's nearest to the curve's length, once its sharp
+// corners are cut.
+pub fn fit(drawn: [Point], brackets: Brackets, width: F64) -> Fit {
+  require drawn.size >= 2
 
-  length = curve.length(path)
-  columns = (length / width).round().to_int_clamped(1, max_columns)
-  targets = curve.stations(path, (length - F64(columns) * width) / 2.0, width, columns + 1)
-  wanted = bends_along(targets)
-  bends = rounded_off(wanted, brackets)
-  straights = if brackets.angles.has(0) { straight_columns(wanted, bends) } else { List<Int>() }
+  path = rounded(drawn, brackets, width)
+  targets = targets_along(path, width)
+  bends = rounded_off(bends_along(targets), brackets)
+  uncut = bends_along(targets_along(drawn, width))
+  straights = if brackets.angles.has(0) { straight_columns(uncut, bends) } else { List<Int>() }
   goal = Goal { targets, bends, straights, brackets, width }
 
   var joints = goal.first_guess()
@@ -33,7 +35,14 @@ pub fn fit(path: [Point], brackets: Brackets, width: F64) -> Fit {
     if not goal.improve(edit joints) { break }
   }
 
-  Fit { joints, pose: goal.place(joints).0 }
+  has_cut_straights = path != drawn and not straights.is_empty()
+  Fit { joints, pose: if has_cut_straights { goal.settle(joints) } else { goal.place(joints).0 } }
+}
+
+fn targets_along(path: [Point], width: F64) -> List<Point> {
+  length = curve.length(path)
+  columns = (length / width).round().to_int_clamped(1, max_columns)
+  curve.stations(path, (length - F64(columns) * width) / 2.0, width, columns + 1)
 }
 
 // The degrees by which a line through these corners bends at each joint.
@@ -63,13 +72,12 @@ fn rounded_off(wanted: [F64], brackets: Brackets) -> List<F64> {
 }
 
 // The columns that stand on a straight. A corner may take up every joint of a short straight at the
-// end of the wall, but the end column still counts.
-fn straight_columns(wanted: [F64], bends: [F64]) -> List<Int> {
-  if bends.is_empty() { return [] }
+// end of the wall, but the end column still counts. `uncut` has the bends as they were drawn.
+fn straight_columns(uncut: [F64], bends: [F64]) -> List<Int> {
+  if bends.is_empty() or uncut.is_empty() { return [] }
   List.filled_by(bends.size + 1, column => column).filter(column => {
-    joint = min(column, bends.size - 1)
-    is_end = column == 0 or column == bends.size
-    (if is_end { wanted[joint] } else { bends[joint] }).abs() < slightest_bend
+    bend = if column == 0 { uncut[0] } else { bends.get(column) else uncut[uncut.size - 1] }
+    bend.abs() < slightest_bend
   })
 }
 
@@ -153,14 +161,37 @@ fn Goal.cost(self, joints: [Angle]) -> F64 {
   cost
 }
 
-// The pose that brings these joints' corners nearest to the targets, and the sum of the squared
-// distances that are left.
-fn Goal.place(self, joints: [Angle]) -> (Pose, F64) {
-  corners = Footprint(joints.map(angle => degrees(angle)), @width, Pose {}).corners
-  (middle, target_middle) = (mean(corners), mean(@targets))
+fn Goal.corners(self, joints: [Angle], pose: Pose) -> List<Point> {
+  Footprint(joints.map(angle => degrees(angle)), @width, pose).corners
+}
+
+fn Goal.place(self, joints: [Angle]) -> (Pose, F64) { align(@corners(joints, Pose {}), @targets) }
+
+// Whole columns seldom make a corner of just the right length, and `place` would twist the wall to
+// share that out. This lets each column slide along the curve instead, by up to half its width.
+fn Goal.settle(self, joints: [Angle]) -> Pose {
+  unplaced = @corners(joints, Pose {})
+  var pose = @place(joints).0
+  for _ in 0..settling_passes {
+    corners = @corners(joints, pose)
+    slid = List.filled_by(@targets.size, i => {
+      way = toward((@targets[min(i + 1, @targets.size - 1)] - @targets[max(i - 1, 0)]).angle())
+      @targets[i] + way * way.dot(corners[i] - @targets[i]).clamp(-@width / 2.0, @width / 2.0)
+    })
+
+    pose = align(unplaced, slid).0
+  }
+
+  pose
+}
+
+// The pose that brings these corners nearest to the targets, and the sum of the squared distances
+// that are left.
+fn align(corners: [Point], targets: [Point]) -> (Pose, F64) {
+  (middle, target_middle) = (mean(corners), mean(targets))
   var agreement = Point {}, spread = 0.0
   for i, corner in corners {
-    (from, to) = (corner - middle, @targets[i] - target_middle)
+    (from, to) = (corner - middle, targets[i] - target_middle)
     agreement += Point { x: from.dot(to), y: from.cross(to) }
     spread += from.dot(from) + to.dot(to)
   }

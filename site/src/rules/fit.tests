@@ -49,9 +49,12 @@ test "an S bends both ways if the brackets do" {
 test "a sharp corner is rounded off, and the straights stay straight" {
   path = [at(-8.0, 0.0), at(0.0, 0.0), at(0.0, -8.0)]
   found = fit(path, locks, 0.5)
-  expect found.joints[15] == 10 and curve.stray(corners(found), path) < 0.5
-  straight = List.filled(11, Angle(0))
-  expect found.joints == straight + List.filled(9, Angle(10)) + straight
+
+  // The tightest arc has a radius of 2.87 m, so its middle is 0.84 m inside both straights.
+  expect curve.stray(corners(found), path).is_near(0.84, 0.03)
+  expect found.joints.size == 29 and found.joints[14] == 10
+  expect found.joints[..9] + found.joints[20..] == List.filled(18, Angle(0))
+  expect found.joints.sum(angle => angle.units) == 900
 }
 
 type Turn = Int where -45 <= it <= 90
@@ -67,7 +70,7 @@ test "any corner bends one way, and only as near to it as the brackets need" (
   needed = if sharpest > 0.0 { F64(turn.abs()) / sharpest } else { 0.0 }
   for joint, angle in joints {
     expect angle.units * turn >= 0
-    if F64((joint - 15).abs()) > needed / 2.0 + 1.0 { expect angle == 0 }
+    if (F64(joint) - F64(joints.size - 1) / 2.0).abs() > needed / 2.0 + 1.0 { expect angle == 0 }
   }
 }
 
@@ -78,10 +81,14 @@ test "each corner of a U turns just 90°, though more would bring its sides near
   right: Side,
 ) {
   path = [at(-6.0, -F64(left) / 10.0), at(-6.0, 0.0), at(6.0, 0.0), at(6.0, -F64(right) / 10.0)]
-  (joints, middle) = (fit(path, locks, 0.5).joints, (left + 60) / 5)
-  expect joints.all(angle => angle >= 0) and joints.count(angle => angle > 0) <= 20
-  expect joints[..middle].sum(angle => angle.units) == 900
-  expect joints[middle..].sum(angle => angle.units) == 900
+  (joints, middle) = (fit(path, locks, 0.5).joints, (left + 48) / 5)
+  expect joints.all(angle => angle >= 0)
+  for (side, corner) in [(left, joints[..middle]), (right, joints[middle..])] {
+    // A corner takes 2.87 m of a side. With no room for a column after that, the wall ends in it.
+    turn = corner.sum(angle => angle.units)
+    expect if side >= 33 { turn == 900 } else { 850 <= turn <= 900 }
+    expect corner.count(angle => angle > 0) <= 11
+  }
 }
 
 test "a corner that overshoots with uneven stops isn't made up for on the straight" {

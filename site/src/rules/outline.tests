@@ -38,7 +38,7 @@ fn corners_of(found: Fit, width: F64) -> List<Point> {
   Footprint(found.joints.map(angle => degrees(angle)), width, found.pose).corners
 }
 
-// Straights and corners, with at least 3 m of each straight clear of the joints that round a
+// Straights and corners, with about 3 m or more of each straight clear of the joints that round a
 // corner.
 data Backdrop {
   kit: Kit,
@@ -62,11 +62,25 @@ fn Backdrop.needed(self, leg: Leg) -> F64 {
   max(@turn(leg) / sharpest * @width(), tenths(leg.radius) * @turn(leg).abs().to_radians())
 }
 
+// How much further along each straight the wall's corner reaches than the one that was drawn.
+fn Backdrop.setback(self, leg: Leg) -> F64 {
+  turn = @turn(leg).abs().to_radians()
+  (@needed(leg) / turn - tenths(leg.radius)) * (turn / 2.0).tan()
+}
+
+// How much longer the wall's arc is than the one that was drawn.
+fn Backdrop.spread(self, leg: Leg) -> F64 {
+  @needed(leg) - tenths(leg.radius) * @turn(leg).abs().to_radians()
+}
+
+// The length of wall that's saved by rounding a corner on its inside.
+fn Backdrop.saved(self, leg: Leg) -> F64 { 2.0 * @setback(leg) - @spread(leg) }
+
 fn Backdrop.shape(self) -> Shape {
   var shape = Shape { path: [Point {}] }, heading = F64(@heading) * 1.4
   shape.go(heading, 3.0 + tenths(@first))
   for leg in @legs {
-    spill = (@needed(leg) - tenths(leg.radius) * @turn(leg).abs().to_radians()) / 2.0
+    spill = max(@spread(leg) / 2.0, @setback(leg) - 0.05)
     shape.go(heading, spill)
     shape.turn(heading, @turn(leg), tenths(leg.radius))
     heading -= @turn(leg)
@@ -91,13 +105,15 @@ fn Backdrop.build(self, outline: Outline) -> Fit { fit(outline.path(), @kit.brac
 // Each corner bends its own way, by its own angle to within a stop, and the rest is flat.
 fn Backdrop.expect_built(self, joints: [Angle], longer_by: F64 = 0.0) {
   shape = @shape()
-  start = (curve.length(shape.path) + longer_by - F64(joints.size - 1) * @width()) / 2.0
+  saved = @legs.map(leg => @saved(leg))
+  middles = List.filled_by(saved.size, i => shape.middles[i] - saved[..i].sum() - saved[i] / 2.0)
+  length = curve.length(shape.path) - saved.sum() + longer_by
+  start = (length - F64(joints.size - 1) * @width()) / 2.0
   var turned = List.filled(@legs.size, 0.0)
   for joint, angle in joints {
     if angle == 0 { continue }
     along = start + F64(joint) * @width()
-    misses =
-      List.filled_by(@legs.size, i => (shape.middles[i] - along).abs() - @needed(@legs[i]) / 2.0)
+    misses = List.filled_by(@legs.size, i => (middles[i] - along).abs() - @needed(@legs[i]) / 2.0)
     corner = misses.find_where(miss => misses.all(other => miss <= other)) else panic("it has one")
     expect misses[corner] <= @leeway() + @width() / 2.0
     expect degrees(angle) * @turn(@legs[corner]) > 0.0
