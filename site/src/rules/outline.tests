@@ -241,6 +241,17 @@ fn expect_one_way(path: [Point], shake: u8?, offered: Brackets, is_convex: Bool)
   expect joints.all(angle => if is_convex { angle <= 0 } else { angle >= 0 })
 }
 
+// Whether three corners in a row, each about a column from the last, turn the path back across
+// itself. Such a loop may be taken for one corner that turns the other way.
+fn has_tiny_loop(shape: Shape, legs: [Leg]) -> Bool {
+  for last in 2..shape.middles.size {
+    is_tiny = shape.middles[last] - shape.middles[last - 2] <= 1.2
+    if is_tiny and legs[last - 2..=last].sum(leg => leg.turn) > 180 { return true }
+  }
+
+  false
+}
+
 test "corners and arcs that all turn one way get no joint that bends the other" (
   legs: List<Leg>,
   is_convex: Bool,
@@ -257,6 +268,7 @@ test "corners and arcs that all turn one way get no joint that bends the other" 
     shape.go(heading, max(tenths(leg.straight), 0.5 - radius * F64(leg.turn).to_radians()))
   }
 
+  if has_tiny_loop(shape, legs) { return }
   expect_one_way(shape.path, shake, each(Kit.click_lock.brackets(), with_flat(stops)), is_convex)
 }
 
