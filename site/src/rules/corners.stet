@@ -1,6 +1,6 @@
 // Cuts across the inside of each corner that's too sharp for the brackets, so that a wall can
-// follow the rest of the path. Lengths are in meters, and angles are in radians, with concave ones
-// positive.
+// follow the rest of the path. Lengths are in meters and angles in radians. Turns, leans and radii
+// are positive where they're concave.
 import math { pi }
 import ./brackets { Brackets, degrees }
 import ./curve
