@@ -75,7 +75,7 @@ The brief is loose, so these were decided here.
 - A sketch that otherwise turns one way has any dents of up to 10 cm taken out. A loop that's only about a column across may be taken for a corner, which turns the other way. Going back along a straight shortens it, and a curve that stays within two columns of its start is ignored as a slip.
 - A straight has a handle at each end, and stays straight when they're moved. A wall that's one straight has a third in its middle, and its handles bend it into an arc. After a reload or any other change, the handles are found from the wall itself, with a limit of 3 cm. Escape and Undo bring a wall's curve back with it.
 - A chain that's drawn by hand is cut wherever a lower limit or a newer chain requires it. When the wall follows a curve, drawn chains keep their distance from its left end, or from its right if it's the left end's handle that moves.
-- Bringing a design back doesn't take it off the New menu. Opening just what's already open replaces nothing. If the browser has no room to keep a replaced design, it's saved as a file instead.
+- A design that's brought back stays on the New menu, unless it was the oldest of five. Opening just what's already open replaces nothing. If the browser has no room to keep a replaced design, it's saved as a file instead.
 - A processor is limited only by its ports. Power isn't balanced across phases.
 
 ## The code
