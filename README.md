@@ -11,10 +11,19 @@ It's written in Stet, whose pages are experimental. It has only been tried in Ch
 ## Using it
 
 - **Plan.** Drag a **+** to set columns down, a dot to bend that joint, or the wall to move it. The chart under the plan bends many joints in one stroke, and the arrow keys choose and bend one. With **Draw a curve**, sketch on the floor or drag the handles, and the wall follows as nearly as its brackets allow. Anything that fails a check turns red. Drag the camera and the actor, or enter where they stand, to see the shot.
-- **Data** and **Power.** Enter your limits and choose a pattern. With **Draw a chain**, lead a cable through the tiles yourself, and the others make way. The arrow keys lead one too, with Enter at each end.
+- **Data** and **Power.** Enter your limits and choose a pattern. With **Draw a chain**, lead a cable through the tiles yourself, and the others make way. The arrow keys lead one too, with Enter at each end. The drawing prints in strips of at most 36 columns.
 - **Floor marks, Pixel map** and **Rental list** are what you take to the stage. Each saves as CSV, the marks and the list print, and the pixel map saves as a full-size test card.
 
-Ctrl+Z undoes a change, or just the typing while you're in a field, and Escape abandons a drag. Drag the floor or press Shift and an arrow to pan, and pinch or Ctrl+scroll to zoom. **Save** and **Open** keep a design in a file. The **New** menu also offers the last five different designs that New or Open replaced, even after a reload. If the browser's saved design can't be read, a warning offers its text as a file, until you make a change.
+Ctrl+Z undoes a change, or just the typing while you're in a field, and Escape abandons a drag. Drag the floor or press Shift and an arrow to pan, and pinch or Ctrl+scroll to zoom. **Show all** brings the stage and the whole wall into view, even a wall that runs off the stage. **Save** and **Open** keep a design in a file. The **New** menu also offers the last five different designs that New or Open replaced, even after a reload. If the browser's saved design can't be read, a warning offers its text as a file, until you make a change.
+
+## Slices
+
+A processor shows only what its video input carries, so the wall is cut into slices, which are rectangles of whole tiles. The Data tab has the input's width and height, and the least number of slices across. They start at 3,840, 2,160 and 1, in older designs too.
+
+- The columns are divided into the fewest groups that fit the input's width, or as many as you ask for if that's more, but never more groups than columns. The rows are divided into the fewest that fit its height. Groups differ by one at most, with the larger ones at the left and the bottom. The slices are V1, V2 and so on from the bottom left, up and then across.
+- No data chain crosses a seam between slices, and a pattern runs in each slice as if that were the whole wall. A chain that you're drawing stops at a seam. One that you drew earlier is cut wherever a seam crosses it, and is whole again if the seam moves away. Power chains ignore seams.
+- Each processor takes one slice, and a slice has just enough of them for its chains. Chains and processors are numbered slice by slice, and a slice's chains fill the ports from left to right. Each processor has a video cable on the rental list.
+- The **Pixel map** tab lists the slices, and gives each tile's place in its slice, its port and its place in its chain. Each slice has its own test card, of the input's size, with the slice's part of the whole card at the top left and black elsewhere.
 
 ## The rules that it keeps
 
@@ -43,7 +52,7 @@ What follows from them:
 ### Checked as it runs
 
 - A file or a saved design is refused if a joint has an angle that its brackets lack, or a number is out of range. Its hand-drawn chains lose any tiles that are outside the wall, and wiring skips or cuts whatever else is wrong in them. A file is also refused if it has a setting that the page doesn't know, and the message names that. A missing setting gets its default.
-- Equipment whose port or circuit couldn't feed even one tile is refused, whether it's typed or opened.
+- Equipment whose port or circuit couldn't feed even one tile, or whose input couldn't hold one, is refused, whether it's typed or opened.
 
 ### Only tested
 
@@ -76,7 +85,7 @@ The brief is loose, so these were decided here.
 - A straight has a handle at each end, and stays straight when they're moved. A wall that's one straight has a third in its middle, and its handles bend it into an arc. After a reload or any other change, the handles are found from the wall itself, with a limit of 3 cm. Escape and Undo bring a wall's curve back with it.
 - A chain that's drawn by hand is cut wherever a lower limit or a newer chain requires it. When the wall follows a curve, drawn chains keep their distance from its left end, or from its right if it's the left end's handle that moves.
 - A design that's brought back stays on the New menu, unless it was the oldest of five. Opening just what's already open replaces nothing. If the browser has no room to keep a replaced design, it's saved as a file instead.
-- A processor is limited only by its ports. Power isn't balanced across phases.
+- A processor is limited only by its ports and its video input. Power isn't balanced across phases.
 
 ## The code
 
