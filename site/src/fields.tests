@@ -24,7 +24,13 @@ const plan_fields = [
   ("Actor across m", "0.40"), ("Actor back m", "4.80"),
 ]
 
-const data_fields = [("Pixels per port", "500000"), ("Ports on each", "6")]
+const data_fields = [
+  ("Pixels per port", "500000"),
+  ("Ports on each", "6"),
+  ("Input width px", "1920"),
+  ("Input height px", "1080"),
+  ("Slices across, at least", "2"),
+]
 
 const power_fields = [
   ("Supply V", "208"),
@@ -55,6 +61,9 @@ fn expected() -> Design {
       },
       port_pixels: 500_000,
       ports_per_processor: 6,
+      input_width: 1920,
+      input_height: 1080,
+      least_slices_across: 2,
       volts: 208,
       amps: 20,
       load_percent: 75,

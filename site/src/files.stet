@@ -53,11 +53,12 @@ action open_file(file: File) {
   text = if Files.size(file) <= largest_file { await Files.read_text(file) } else { none }
   opened = reading.from_file(text else "") catch refusal {
     why = match refusal {
-      :not_a_wall => "isn't a wall that this page can build"
-      :unknown_setting(name) => "has a setting that this page doesn't know: “{name}”"
+      :not_a_wall => "isn't a wall that this page can build."
+      :unknown_setting(name) => "has a setting that this page doesn't know: “{name}”."
+      :small_input(specs) => "isn't a wall that this page can build. {specs.shortfall()}"
     }
 
-    return toasts.show("{Files.name(file)} {why}.", kind: :error)
+    return toasts.show("{Files.name(file)} {why}", kind: :error)
   }
 
   open(opened)

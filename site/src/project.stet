@@ -68,7 +68,7 @@ pub fn change(make_change: fn(edit Design)) {
   replace_with(next)
 }
 
-// Refuses, and says why, if a port or a circuit could then no longer feed even one tile.
+// Refuses, and says why, if a port, a circuit or an input could then no longer take even one tile.
 pub fn change_equipment(make_change: fn(edit Specs)) {
   var specs: Specs = @current.equipment
   make_change(edit specs)

@@ -10,7 +10,7 @@ import ../rules/schedule { Line }
 import ../rules/wiring { Wiring }
 import ./chain_table { ChainTable }
 import ./elevation { Elevation }
-import ./limits { CircuitLimits, PatternChoice, PortLimits }
+import ./limits { CircuitLimits, InputLimits, PatternChoice, PortLimits }
 import ./pen
 import ./sheet { Sheet }
 
@@ -57,7 +57,7 @@ pub view CablingTab(service: Service) {
   <aside class="panel">
     <Totals service={service} wired={@wired}/>
     <PatternChoice service={service}/>
-    if service == :data { <PortLimits/> } else { <CircuitLimits/> }
+    if service == :data { <PortLimits/><InputLimits/> } else { <CircuitLimits/> }
     <TakeAway on.download={save_schedule(service, @wired, @lines)}/>
   </aside>
 }

@@ -53,6 +53,34 @@ pub view PortLimits() {
   </Group>
 }
 
+pub view InputLimits() {
+  live specs = project.current.equipment
+
+  <Group title="Video inputs">
+    <div class="fields">
+      <Field label="Input width" unit="px">
+        <input
+          value={@specs.input_width}
+          on.change={change_equipment(it => it.input_width = value)}
+        />
+      </Field>
+      <Field label="Input height" unit="px">
+        <input
+          value={@specs.input_height}
+          on.change={change_equipment(it => it.input_height = value)}
+        />
+      </Field>
+      <Field label="Slices across, at least">
+        <input
+          value={@specs.least_slices_across}
+          on.change={change_equipment(it => it.least_slices_across = value)}
+        />
+      </Field>
+    </div>
+    <small>"The wall is cut into slices that fit an input, and each processor takes one."</small>
+  </Group>
+}
+
 pub view CircuitLimits() {
   live specs = project.current.equipment
 

@@ -45,6 +45,8 @@ pub fn Model.tile(self) -> Tile {
 pub type PortPixels = Int
   where 1000 <= it <= 10_000_000, "A port drives from 1,000 to 10,000,000 pixels."
 
+pub type InputPixels = Int where 16 <= it <= 8192, "Use from 16 to 8,192 px."
+pub type SlicesAcross = Int where 1 <= it <= 120, "Use from 1 to 120."
 pub type Outlets = Int where 1 <= it <= 96, "Use from 1 to 96."
 pub type Volts = Int where 100 <= it <= 277, "Use from 100 to 277 V."
 pub type Amps = Int where 5 <= it <= 63, "Use from 5 to 63 A."
@@ -54,6 +56,9 @@ pub data Specs {
   tile: Tile = Model.studio.tile(),
   port_pixels: PortPixels = 650_000,
   ports_per_processor: Outlets = 10,
+  input_width: InputPixels = 3840,  // The picture that a processor's video input carries.
+  input_height: InputPixels = 2160,
+  least_slices_across: SlicesAcross = 1,
   volts: Volts = 230,
   amps: Amps = 16,
   load_percent: LoadPercent = 80,  // How much of a breaker's rating may be drawn all day.
@@ -69,13 +74,24 @@ pub fn Specs.circuit_watts(self) -> Int {
   @volts * @amps * @load_percent / 100
 }
 
-// A port and a circuit can each feed at least one tile. Otherwise no wiring could keep the rules.
+pub fn Specs.input_holds_tile(self) -> Bool {
+  @tile.pixels_wide <= @input_width and @tile.pixels_high <= @input_height
+}
+
+// A port, a circuit and an input can each take at least one tile. Otherwise no wiring could keep
+// the rules.
 pub type Equipment = Specs
-  where it.tile.pixels() <= it.port_pixels and it.tile.watts <= it.circuit_watts()
+  where it.tile.pixels() <= it.port_pixels
+    and it.tile.watts <= it.circuit_watts()
+    and it.input_holds_tile()
 
 // Says why these specs aren't Equipment.
 pub fn Specs.shortfall(self) -> Text {
-  if @tile.pixels() > @port_pixels {
+  if not @input_holds_tile() {
+    tile = "{@tile.pixels_wide.with_commas()} × {@tile.pixels_high.with_commas()}"
+    input = "{@input_width.with_commas()} × {@input_height.with_commas()}"
+    "One tile is {tile} px, and a video input would hold only {input}."
+  } else if @tile.pixels() > @port_pixels {
     "One tile has {@tile.pixels().with_commas()} pixels, and a port would drive only {@port_pixels.with_commas()}."
   } else {
     "One tile draws {@tile.watts.with_commas()} W, and a circuit would give only {@circuit_watts().with_commas()} W."

@@ -14,6 +14,16 @@ test "equipment that can't feed even one tile is refused, with the reason" {
   expect weak_circuit.shortfall() == "One tile draws 650 W, and a circuit would give only 480 W."
 }
 
+test "an input has to hold a tile each way" {
+  tile = Model.tall.tile()
+  expect Equipment.of(Specs { tile, input_width: 192, input_height: 384 }) is not none
+  expect Equipment.of(Specs { tile, input_height: 383 }) is none
+  narrow = Specs { tile, input_width: 191 }
+  expect Equipment.of(narrow) is none
+  expect narrow.shortfall()
+    == "One tile is 192 × 384 px, and a video input would hold only 191 × 2,160."
+}
+
 test "chains fill one box's outlets before the next" {
   expect Service.data.outlet(Specs {}, 9) == "Processor 1, port 10"
   expect Service.data.outlet(Specs {}, 10) == "Processor 2, port 1"
