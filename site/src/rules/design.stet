@@ -10,6 +10,7 @@ import ./grid { Cell, Grid }
 import ./pixel_map { PixelMap }
 import ./routing { Routing }
 import ./shot { Shot }
+import ./slicing { Slicing }
 import ./stage { Name, Obstacle, Stage }
 import ./supports { Rigging }
 import ./wall { Columns, End, Rows, Wall, bends_only_as, max_columns }
@@ -66,6 +67,8 @@ pub fn Design.areas(self) -> Areas { clearance.areas(@footprint(), @rigging) }
 pub fn Design.problems(self) -> List<Problem> {
   clearance.problems(@areas(), @height(), @rigging, @stage)
 }
+
+pub fn Design.slicing(self) -> Slicing { Slicing(@grid(), @equipment) }
 
 pub fn Design.routing(self, service: Service) -> edit Routing {
   if service == :data { @data_routing } else { @power_routing }
