@@ -22,7 +22,7 @@ pub view CablingTab(service: Service) {
 
   live wired = project.current.wiring(service)
   live lines = schedule.lines(project.current, service, @wired)
-  live layout = Sheet(@wired.grid, project.current.equipment.tile, @is_from_behind)
+  live layout = Sheet(@wired.grid(), project.current.equipment.tile, @is_from_behind)
   live marked_tile: Cell? = if pen.is_on { pen.cells?.first() } else { @chosen_tile }
   live chosen = if @marked_tile is some(cell) { @wired.chain_of(cell) } else { none }
 

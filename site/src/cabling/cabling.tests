@@ -59,7 +59,7 @@ test "the packed pattern saves ports on the example" {
   show(tab, "Data")
   expect tab.is_visible("18 chains on 2 processors")
   tab.click("Fewest chains")
-  expect tab.is_visible("14 chains on 2 processors")
+  expect tab.is_visible("15 chains on 2 processors")
   tab.click("Undo")
   expect tab.is_checked("Whole columns")
 }
@@ -153,7 +153,11 @@ test "the example's loads are on one line, under their heading" {
 test "so are the longest and the shortest, in any window that has a table" {
   set_time_limit(2m)
   tile = Tile { ..Model.studio.tile(), pixels_wide: 1000, pixels_high: 1000, watts: 10 }
-  var design = Design { ..small_wall(), equipment: Specs { tile, port_pixels: 10_000_000 } }
+  var design = Design {
+    ..small_wall(),
+    equipment: Specs { tile, port_pixels: 10_000_000, input_width: 5000 },
+  }
+
   design.set_rows(2)
   design.power_routing.draw(route("1A"))
   tab = open_design(design)

@@ -17,8 +17,9 @@ fn feeds(tab: BrowserTab, service: Str) -> List<Text> {
   csv.rows(file.text(), ',')[1..].map(row => "{row[0]} at {row[4].cut(' ').0}: {row[3]} m")
 }
 
+// Its input is tall enough for a data chain to take a whole column.
 fn flat_wall(columns: Int, rigging: Rigging) -> Design {
-  var design = Design { ..Design.example(), rigging }
+  var design = Design { ..Design.example(), rigging, equipment: Specs { input_height: 3520 } }
   design.set_columns(columns)
   design.set_rows(20)
   design.wall.bend_all(0)
@@ -66,7 +67,7 @@ test "the top corner of the largest wall needs 110.8 m, and gets 125 m" {
 
   largest.data_routing.draw(route("1T 2T"))
   tab = open_design(largest)
-  expect feeds(tab, "Data").has("D2 at 1T: 125 m")
+  expect feeds(tab, "Data").has("D12 at 1T: 125 m")
   show(tab, "Rental list")
   expect table_rows(tab).any(row => row.starts_with("Data feed, 125 m | Data | 1 |"))
 }

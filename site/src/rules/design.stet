@@ -68,7 +68,10 @@ pub fn Design.problems(self) -> List<Problem> {
   clearance.problems(@areas(), @height(), @rigging, @stage)
 }
 
-pub fn Design.slicing(self) -> Slicing { Slicing(@grid(), @equipment) }
+// Power ignores the seams.
+pub fn Design.slicing(self, service: Service) -> Slicing {
+  if service == :data { Slicing(@grid(), @equipment) } else { Slicing.whole(@grid()) }
+}
 
 pub fn Design.routing(self, service: Service) -> edit Routing {
   if service == :data { @data_routing } else { @power_routing }
@@ -76,7 +79,7 @@ pub fn Design.routing(self, service: Service) -> edit Routing {
 
 pub fn Design.wiring(self, service: Service) -> Wiring {
   spec tile = @equipment.tile
-  claim result.grid.columns == @wall.joints.size + 1 and result.grid.rows == @wall.rows
+  claim result.grid().columns == @wall.joints.size + 1 and result.grid().rows == @wall.rows
   claim result.budget.per_tile == match service {
     :data => tile.pixels_wide * tile.pixels_high
     :power => tile.watts
@@ -97,7 +100,16 @@ pub fn Design.wiring(self, service: Service) -> Wiring {
     }
   }
 
-  @routing(service).wire(@grid(), service.budget(@equipment))
+  // Data keeps to slices that fit the input, and no seam cuts a power chain.
+  claim match service {
+    :data => every slice in result.slicing.slices {
+      slice.columns.size() * tile.pixels_wide <= @equipment.input_width
+        and slice.rows.size() * tile.pixels_high <= @equipment.input_height
+    }
+    :power => result.slicing.slices.size == 1
+  }
+
+  @routing(service).wire(@slicing(service), service.budget(@equipment))
 }
 
 pub fn Design.pixel_map(self) -> PixelMap {

@@ -2,17 +2,18 @@
 // rest of the wall.
 import json { Json }
 import ./grid { Cell, Grid }
+import ./slicing { Slicing }
 import ./snake { Pattern }
 import ./wiring { Budget, Chain, Wiring }
 
 pub data Routing { pattern: Pattern = :columns, drawn: List<Chain> = [] }
 pub Routing is Json
 
-pub fn Routing.wire(self, grid: Grid, budget: Budget) -> Wiring {
-  claim result.grid == grid and result.budget == budget
+pub fn Routing.wire(self, slicing: Slicing, budget: Budget) -> Wiring {
+  claim result.slicing == slicing and result.budget == budget
 
-  rest = snake.routes(grid, @pattern, budget.most_tiles(), @drawn.flatten())
-  Wiring(grid, budget, @drawn + rest)
+  rest = snake.routes(slicing, @pattern, budget.most_tiles(), @drawn.flatten())
+  Wiring(slicing, budget, @drawn + rest)
 }
 
 pub fn Routing.is_drawn(self, cell: Cell) -> Bool { @drawn.any(chain => chain.has(cell)) }

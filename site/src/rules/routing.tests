@@ -1,7 +1,9 @@
+import ./equipment { Specs }
 import ./helpers { labels, route }
 
 fn wired(routing: Routing, columns: Int, rows: Int, most_tiles: Int) -> List<Text> {
-  labels(routing.wire(Grid { columns, rows }, Budget { per_tile: 1, per_chain: most_tiles }).chains)
+  slicing = Slicing.whole(Grid { columns, rows })
+  labels(routing.wire(slicing, Budget { per_tile: 1, per_chain: most_tiles }).chains)
 }
 
 test "whole columns start at the floor, and leave room unused" {
@@ -38,17 +40,45 @@ test "whole rows start from the floor, even where a drawn chain is in the way" {
   expect wired(routing, 3, 2, 6) == ["1A", "2A 3A 3B 2B 1B"]
 }
 
+// Slices a wall for an input that holds this many tiles across and up.
+fn sliced(grid: Grid, input: (Few, Few)) -> Slicing {
+  Slicing(grid, Specs { input_width: input.0 * 176, input_height: input.1 * 176 })
+}
+
+test "each slice is cabled as a wall of its size would be, and they're numbered in turn" (
+  columns: Few,
+  rows: Few,
+  most: Few,
+  pattern: Pattern,
+  input: (Few, Few),
+) {
+  (slicing, budget) =
+    (sliced(Grid { columns, rows }, input), Budget { per_tile: 1, per_chain: most })
+  var expected = List<Chain>()
+  for slice in slicing.slices {
+    alone = Slicing.whole(Grid { columns: slice.columns.size(), rows: slice.rows.size() })
+    (left, bottom) = (i32(slice.columns.start), i32(slice.rows.start))
+    for chain in Routing { pattern }.wire(alone, budget).chains {
+      expected.push(chain.map(cell => Cell { column: cell.column + left, row: cell.row + bottom }))
+    }
+  }
+
+  expect Routing { pattern }.wire(slicing, budget).chains == expected
+}
+
 test "what a pattern proposes never needs mending" (
   columns: Few,
   rows: Few,
   most: Few,
   pattern: Pattern,
   holes: List<(Few, Few)>,
+  input: (Few, Few)?,
 ) {
   taken = holes.map(((column, row)) => Cell { column: i32(column - 1), row: i32(row - 1) })
   grid = Grid { columns, rows }
-  proposed = snake.routes(grid, pattern, most, taken)
-  wiring = Wiring(grid, Budget { per_tile: 1, per_chain: most }, proposed)
+  slicing = if input is some(tiles) { sliced(grid, tiles) } else { Slicing.whole(grid) }
+  proposed = snake.routes(slicing, pattern, most, taken)
+  wiring = Wiring(slicing, Budget { per_tile: 1, per_chain: most }, proposed)
   expect proposed.all(chain => wiring.chains.has(chain))
   expect grid.cells().all(cell => taken.has(cell) != proposed.flatten().has(cell))
 }
@@ -103,7 +133,7 @@ test "whatever was drawn before, the newest chain is cabled just as it was led" 
     var chain: Chain = [cell_at(start, grid)]
     for spot in moves { lead(edit chain, cell_at(spot, grid), most) }
     routing.draw(chain)
-    wiring = routing.wire(grid, budget)
+    wiring = routing.wire(Slicing.whole(grid), budget)
     expect wiring.chains.has(chain)
 
     // No cable runs from a drawn tile to one of the pattern's, which Release relies on.

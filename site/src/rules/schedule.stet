@@ -26,7 +26,7 @@ pub data Line {
 pub Line is fields.Fields
 
 pub fn lines(design: Design, service: Service, wiring: Wiring) -> List<Line> {
-  require wiring.grid == design.grid()
+  require wiring.grid() == design.grid()
   claim result.size == wiring.chains.size
   claim every position, chain in wiring.chains {
     line = result[position]

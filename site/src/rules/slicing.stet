@@ -53,6 +53,16 @@ pub data Slice { columns: Span, rows: Span }
 
 pub fn Slice.has(self, cell: Cell) -> Bool { @columns.has(cell.column) and @rows.has(cell.row) }
 
+// Its tiles, going up each column in turn.
+pub fn Slice.cells(self) -> List<Cell> {
+  var cells = List<Cell>()
+  for column in @columns.start..@columns.end {
+    for row in @rows.start..@rows.end { cells.push(Cell { column: i32(column), row: i32(row) }) }
+  }
+
+  cells
+}
+
 pub fn slice_name(position: Int) -> Text { "V{position + 1}" }
 
 pub type Slicing { pub readonly grid: Grid, pub readonly slices: List<Slice> }
@@ -93,6 +103,14 @@ pub fn Slicing.new(grid: Grid, equipment: Equipment) -> Slicing {
   Slicing { grid, slices }
 }
 
+// The whole wall as one slice, for cables that ignore the seams.
+pub fn Slicing.whole(grid: Grid) -> Slicing {
+  claim result.grid == grid and result.slices.size == 1
+
+  (columns, rows) = (Span { start: 0, end: grid.columns }, Span { start: 0, end: grid.rows })
+  Slicing { grid, slices: [Slice { columns, rows }] }
+}
+
 fn stack(columns: Span, up: [Span]) -> List<Slice> {
   claim every slice in result { slice.columns == columns and up.has(slice.rows) }
   claim every cell: Cell {
@@ -109,4 +127,8 @@ pub fn Slicing.position_of(self, cell: Cell) -> Size {
   claim result < @slices.size and @slices[result].has(cell)
 
   @slices.find_where(slice => slice.has(cell)) else panic("every tile is in a slice")
+}
+
+pub fn Slicing.has_seam_between(self, a: Cell, b: Cell) -> Bool {
+  @slices.any(slice => slice.has(a) != slice.has(b))
 }

@@ -1,6 +1,7 @@
 // Proposes tidy routes for cables. wiring.stet has the last word, so nothing here needs a proof.
 import json { Json }
-import ./grid { Cell, Grid }
+import ./grid { Cell }
+import ./slicing { Slicing }
 import ./wiring { Chain }
 
 pub table Pattern | label: Str      | hint: Str {
@@ -22,14 +23,21 @@ fn after(cell: Cell, step: Step) -> Cell {
   Cell { column: cell.column + step.columns, row: cell.row + step.rows }
 }
 
-// Routes through every tile that isn't `taken`, with at most `most_tiles` in each.
-pub fn routes(grid: Grid, pattern: Pattern, most_tiles: Int, taken: [Cell]) -> List<Chain> {
-  var cells = grid.cells(), free = Set.of(cells), found = List<Chain>()
-  for cell in taken { _ = free.swap_remove(cell) }
+// Routes through every tile that isn't `taken`, with at most `most_tiles` in each. The pattern runs
+// in each slice as if that were the whole wall.
+pub fn routes(slicing: Slicing, pattern: Pattern, most_tiles: Int, taken: [Cell]) -> List<Chain> {
+  is_taken = Set.of(taken)
+  slicing.slices.flat_map(slice => {
+    routes_through(slice.cells().filter(cell => not is_taken.has(cell)), pattern, most_tiles)
+  })
+}
+
+fn routes_through(take cells: List<Cell>, pattern: Pattern, most_tiles: Int) -> List<Chain> {
+  var free = Set.of(cells), found = List<Chain>()
   if pattern == :rows { cells.sort_by(cell => cell.row) }
 
   (along, across) = if pattern == :rows { (right, up) } else { (up, right) }
-  longest = if pattern == :packed { grid.size() } else { most_tiles }
+  longest = if pattern == :packed { cells.size } else { most_tiles }
   for start in cells {
     if not free.has(start) { continue }
     found.append(cut_evenly(walk(edit free, start, along, across, longest), most_tiles))

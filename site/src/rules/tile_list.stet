@@ -19,7 +19,7 @@ pub data TileRow {
 pub TileRow is fields.Fields
 
 pub fn rows(map: PixelMap, data: Wiring, power: Wiring) -> List<TileRow> {
-  require map.patches.all(patch => data.grid.has(patch.cell) and power.grid.has(patch.cell))
+  require map.patches.all(patch => data.grid().has(patch.cell) and power.grid().has(patch.cell))
   claim result.size == map.patches.size
   claim every i, patch in map.patches {
     row = result[i]

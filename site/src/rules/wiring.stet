@@ -1,6 +1,7 @@
 // Divides the tiles into chains, for data or for power. Other code proposes where the cables should
 // go, and nothing that it proposes can break the rules here.
 import ./grid { Cell, Grid }
+import ./slicing { Slicing }
 
 // What each tile needs and what one chain can carry, in pixels or in watts.
 pub data Budget { per_tile: Int, per_chain: Int } where 1 <= per_tile <= per_chain
@@ -25,14 +26,20 @@ spec fn is_unbroken(chain: [Cell]) -> Bool {
   }
 }
 
+spec fn is_in_one_slice(chain: [Cell], slicing: Slicing) -> Bool {
+  every slice in slicing.slices {
+    every cell in chain { slice.has(cell) == slice.has(chain[0]) }
+  }
+}
+
 pub type Wiring {
-  pub readonly grid: Grid,
+  pub readonly slicing: Slicing,
   pub readonly budget: Budget,
   pub readonly chains: List<Chain>,
 }
   // Each tile of the wall is in exactly one chain, once, and nothing else is in any.
   claim every cell: Cell {
-    is_tile = 0 <= cell.column < @grid.columns and 0 <= cell.row < @grid.rows
+    is_tile = 0 <= cell.column < @slicing.grid.columns and 0 <= cell.row < @slicing.grid.rows
     times_wired(@chains, cell) == if is_tile { 1 } else { 0 }
   }
   // No chain is empty, or over its limit.
@@ -41,25 +48,30 @@ pub type Wiring {
   }
   // No jumper has to reach further than the next tile.
   claim every chain in @chains { is_unbroken(chain) }
+  // No chain crosses a seam.
+  claim every chain in @chains { is_in_one_slice(chain, @slicing) }
 
 // Follows each of the proposed routes in turn. A tile that's already wired or isn't in the wall is
-// skipped, and a route is cut wherever it's full or leaves a gap. Any tiles that the routes missed
-// are wired last.
-pub fn Wiring.new(grid: Grid, budget: Budget, routes: [Chain]) -> Wiring {
-  claim result.grid == grid and result.budget == budget
+// skipped, and a route is cut wherever it's full, leaves a gap or crosses a seam. Any tiles that
+// the routes missed are wired last.
+pub fn Wiring.new(slicing: Slicing, budget: Budget, routes: [Chain]) -> Wiring {
+  claim result.slicing == slicing and result.budget == budget
 
-  var loom = Loom { grid, most_tiles: budget.most_tiles() }
+  var loom = Loom { slicing, most_tiles: budget.most_tiles() }
   for route in routes { loom.follow(route) }
-  loom.follow(grid.cells())
+  loom.follow(slicing.grid.cells())
 
-  // The chains are numbered from left to right, by where their cables come in.
-  chains = loom.chains.sorted_by(chain => (chain[0].column, chain[0].row))
-  Wiring { grid, budget, chains }
+  // The chains are numbered slice by slice, and from left to right by where their cables come in.
+  chains =
+    loom.chains.sorted_by(chain => (slicing.position_of(chain[0]), chain[0].column, chain[0].row))
+  Wiring { slicing, budget, chains }
 }
+
+pub fn Wiring.grid(self) -> Grid { @slicing.grid }
 
 // The position of the chain that a tile is in. It's none only for a place outside the wall.
 pub fn Wiring.chain_of(self, cell: Cell) -> Size? {
-  claim if result is some(position) { @chains[position].has(cell) } else { not @grid.has(cell) }
+  claim if result is some(position) { @chains[position].has(cell) } else { not @grid().has(cell) }
 
   @chains.find_where(chain => chain.has(cell))
 }
@@ -68,7 +80,7 @@ pub fn Wiring.chain_of(self, cell: Cell) -> Size? {
 pub fn Wiring.positions(self) -> Map<Cell, Size> {
   claim is_right_about(result, @chains)
   claim every cell: Cell {
-    if @grid.has(cell) { result.has(cell) }
+    if @grid().has(cell) { result.has(cell) }
   }
 
   var found = Map<Cell, Size>()
@@ -97,38 +109,39 @@ pub fn Wiring.jumpers(self) -> Int {
 }
 
 // The chains that have been laid so far.
-type Loom { grid: Grid, most_tiles: Int, chains: List<Chain> = [], wired: Set<Cell> = Set() }
+type Loom { slicing: Slicing, most_tiles: Int, chains: List<Chain> = [], wired: Set<Cell> = Set() }
   where most_tiles >= 1
   claim every cell: Cell {
     times_wired(@chains, cell) == if @wired.has(cell) { 1 } else { 0 }
   }
-  claim every cell in @wired { @grid.has(cell) }
+  claim every cell in @wired { @slicing.grid.has(cell) }
   claim every chain in @chains { 1 <= chain.size <= @most_tiles and is_unbroken(chain) }
+  claim every chain in @chains { is_in_one_slice(chain, @slicing) }
 
 fn Loom.follow(edit self, route: [Cell]) {
-  claim @grid == old @grid and @most_tiles == old @most_tiles
+  claim @slicing == old @slicing and @most_tiles == old @most_tiles
   claim every cell in old @wired { @wired.has(cell) }
   claim every cell in route {
-    if @grid.has(cell) { @wired.has(cell) }
+    if @slicing.grid.has(cell) { @wired.has(cell) }
   }
 
   var is_first = true
   for cell in route {
-    if not @grid.has(cell) or @wired.has(cell) { continue }
+    if not @slicing.grid.has(cell) or @wired.has(cell) { continue }
     @add(cell, is_first)
     is_first = false
   }
 }
 
 fn Loom.add(edit self, cell: Cell, starts_chain: Bool) {
-  proved require @grid.has(cell) and not @wired.has(cell)
-  claim @grid == old @grid and @most_tiles == old @most_tiles
+  proved require @slicing.grid.has(cell) and not @wired.has(cell)
+  claim @slicing == old @slicing and @most_tiles == old @most_tiles
   claim every other: Cell {
     @wired.has(other) == (other == cell or (old @wired).has(other))
   }
 
   last = @chains.size - 1
-  if not starts_chain and last >= 0 and can_extend(@chains[last], cell, @most_tiles) {
+  if not starts_chain and last >= 0 and @can_extend(@chains[last], cell) {
     @chains[last].push(cell)
   } else {
     @chains.push([cell])
@@ -137,6 +150,9 @@ fn Loom.add(edit self, cell: Cell, starts_chain: Bool) {
   @wired.add(cell)
 }
 
-fn can_extend(chain: [Cell], cell: Cell, most_tiles: Int) -> Bool {
-  chain.size < most_tiles and chain.last() is some(end) and end.touches(cell)
+fn Loom.can_extend(self, chain: [Cell], cell: Cell) -> Bool {
+  chain.size < @most_tiles
+    and chain.last() is some(end)
+    and end.touches(cell)
+    and not @slicing.has_seam_between(end, cell)
 }
