@@ -21,7 +21,8 @@ pub view CablingTab(service: Service) {
   var chosen_tile: Cell? = none
 
   live wired = project.current.wiring(service)
-  live lines = schedule.lines(project.current, service, @wired)
+  live rack = service.rack(project.current.equipment, @wired)
+  live lines = schedule.lines(project.current, service, @wired, @rack)
   live layout = Sheet(@wired.grid(), project.current.equipment.tile, @is_from_behind)
   live marked_tile: Cell? = if pen.is_on { pen.cells?.first() } else { @chosen_tile }
   live chosen = if @marked_tile is some(cell) { @wired.chain_of(cell) } else { none }
@@ -55,7 +56,7 @@ pub view CablingTab(service: Service) {
     />
   </section>
   <aside class="panel">
-    <Totals service={service} wired={@wired}/>
+    <Totals service={service} wired={@wired} boxes={@rack.boxes()}/>
     <PatternChoice service={service}/>
     if service == :data { <PortLimits/><InputLimits/> } else { <CircuitLimits/> }
     <TakeAway on.download={save_schedule(service, @wired, @lines)}/>
@@ -106,12 +107,11 @@ fn hint(is_drawing: Bool, drawn: Int?, most_tiles: Int) -> Text {
   }
 }
 
-view Totals(service: Service, wired: Wiring) {
+view Totals(service: Service, wired: Wiring, boxes: Int) {
   live budget = wired.budget
-  live boxes = service.boxes(project.current.equipment, wired.chains.size)
   live (outlet, box) = if service == :data { ("port", "processor") } else { ("circuit", "distro") }
 
-  <Group title="{wired.chains.size.with_noun("chain", "chains")} on {@boxes.with_noun(@box, "{@box}s")}">
+  <Group title="{wired.chains.size.with_noun("chain", "chains")} on {boxes.with_noun(@box, "{@box}s")}">
     <p id="budget">
       "A {@outlet} carries {@budget.per_chain.with_commas()} {service.unit}, and a tile takes {@budget.per_tile.with_commas()} {service.unit}. "
       "So a chain has at most {@budget.most_tiles().with_noun("tile", "tiles")}."

@@ -16,6 +16,7 @@ test "the example's list has everything, with 5% spares rounded up" {
     "Rear support, 4.00 m tall, 1.25 m foot | Support | 18 | 0 | 18",
     "Ballast, 25 kg | Support | 108 | 0 | 108",
     "Processor, 10 ports | Data | 2 | 0 | 2",
+    "Video cable | Data | 2 | 1 | 3",
     "Data feed, 10 m | Data | 10 | 1 | 11",
     "Data feed, 15 m | Data | 8 | 1 | 9",
     "Data jumper, tile to tile | Data | 262 | 14 | 276",
@@ -27,6 +28,15 @@ test "the example's list has everything, with 5% spares rounded up" {
   tab.click("Table (CSV)")
   expect file_rows(tab)[0] == "Item | For | Needed | Spare | Order"
   expect file_rows(tab)[1..].list() == table_rows(tab)
+}
+
+test "two slices need two processors, however many ports those have" {
+  tab = open_tab("/")
+  show(tab, "Data")
+  enter(tab, "Ports on each", "20")
+  show(tab, "Rental list")
+  expect table_rows(tab)[6..8].list()
+    == ["Processor, 20 ports | Data | 2 | 0 | 2", "Video cable | Data | 2 | 1 | 3"]
 }
 
 test "the list follows the ballast, the limits and the spares" {
@@ -41,6 +51,7 @@ test "the list follows the ballast, the limits and the spares" {
   expect table_rows(tab)[4..].list() == [
     "Ballast, 25 kg | Support | 6 | 0 | 6",
     "Processor, 10 ports | Data | 1 | 0 | 1",
+    "Video cable | Data | 1 | 0 | 1",
     "Data feed, 10 m | Data | 1 | 0 | 1",
     "Data jumper, tile to tile | Data | 14 | 0 | 14",
     "Distro, 2 × 6 A at 230 V | Power | 2 | 0 | 2",

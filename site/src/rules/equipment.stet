@@ -1,6 +1,7 @@
 // The tiles, and the processors and power that feed them.
 import json { Json }
-import ./wiring { Budget }
+import ./rack { Plug, Rack, are_just_enough }
+import ./wiring { Budget, Wiring }
 
 pub type TileSize = Int where 200 <= it <= 1200, "A tile is from 200 to 1,200 mm each way."
 pub type TilePixels = Int where 16 <= it <= 1024, "A tile has from 16 to 1,024 pixels each way."
@@ -112,25 +113,21 @@ pub fn Service.budget(self, equipment: Equipment) -> Budget {
 
 pub fn Service.chain_name(self, position: Int) -> Text { "{@prefix}{position + 1}" }
 
-fn Service.outlets_per_box(self, specs: Specs) -> Outlets {
-  if self == :data { specs.ports_per_processor } else { specs.circuits_per_distro }
-}
-
-// How many processors or distros it takes to feed this many chains.
-pub fn Service.boxes(self, specs: Specs, chains: Size) -> Int {
+pub fn Service.rack(self, specs: Specs, wiring: Wiring) -> Rack {
   spec outlets = match self {
     :data => specs.ports_per_processor
     :power => specs.circuits_per_distro
   }
 
-  // Every chain has an outlet, and one box fewer wouldn't do.
-  claim (result - 1) * outlets < chains <= result * outlets
+  claim result.feeds(wiring, outlets)
+  claim are_just_enough(result.slices, wiring.chain_slices(), outlets)
 
-  chains.ceil_div(@outlets_per_box(specs))
+  Rack(wiring, if self == :data { specs.ports_per_processor } else { specs.circuits_per_distro })
 }
 
-// Where the chain at this position is plugged in.
-pub fn Service.outlet(self, specs: Specs, position: Size) -> Text {
-  (box, outlet) = (position / @outlets_per_box(specs) + 1, position % @outlets_per_box(specs) + 1)
-  if self == :data { "Processor {box}, port {outlet}" } else { "Distro {box}, circuit {outlet}" }
+pub fn Service.outlet_name(self, plug: Plug) -> Text {
+  match self {
+    :data => "Processor {plug.box}, port {plug.outlet}"
+    :power => "Distro {plug.box}, circuit {plug.outlet}"
+  }
 }

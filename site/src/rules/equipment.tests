@@ -23,21 +23,3 @@ test "an input has to hold a tile each way" {
   expect narrow.shortfall()
     == "One tile is 192 × 384 px, and a video input would hold only 191 × 2,160."
 }
-
-test "chains fill one box's outlets before the next" {
-  expect Service.data.outlet(Specs {}, 9) == "Processor 1, port 10"
-  expect Service.data.outlet(Specs {}, 10) == "Processor 2, port 1"
-  expect Service.power.outlet(Specs {}, 10) == "Distro 1, circuit 11"
-  expect Service.data.boxes(Specs {}, 10) == 1 and Service.data.boxes(Specs {}, 11) == 2
-}
-
-test "no two chains share an outlet, and the last is on the last box that's rented" (
-  service: Service,
-  specs: Specs,
-  more_chains: u8,
-) {
-  chains = 1 + Int(more_chains)
-  outlets = List.filled_by(chains, position => service.outlet(specs, position))
-  expect Set.of(outlets).size == chains
-  expect outlets[chains - 1].contains(" {service.boxes(specs, chains)}, ")
-}

@@ -64,8 +64,13 @@ fn cable_items(design: Design, service: Service) -> List<Item> {
     :power => "Distro, {specs.circuits_per_distro} × {specs.amps} A at {specs.volts} V"
   }
 
-  var found: List<Item> = [item(service.label, box, service.boxes(specs, wiring.chains.size))]
-  lines = schedule.lines(design, service, wiring)
+  rack = service.rack(specs, wiring)
+  var found: List<Item> = [item(service.label, box, rack.boxes())]
+  if service == :data {
+    found.push(item(service.label, "Video cable", rack.boxes(), design.spare_percent))
+  }
+
+  lines = schedule.lines(design, service, wiring, rack)
   for meters in schedule.stock_lengths {
     needed = lines.count(line => line.feed_meters == meters)
     found.push(

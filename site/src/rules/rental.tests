@@ -50,6 +50,7 @@ test "a wall of oblong tiles is listed by the right side of each" {
     "Rear support, 2.40 m tall, 0.90 m foot: 4 + 0 = 4",
     "Ballast, 25 kg: 12 + 0 = 12",
     "Processor, 1 port: 3 + 0 = 3",
+    "Video cable: 3 + 1 = 4",
     // Feeds come in at columns 1, 4 and 7. With 5 m from the racks, the rise and the spare, they
     // take 11, 9.2 and 9.8 m.
     "Data feed, 10 m: 2 + 1 = 3",

@@ -3,6 +3,7 @@ import fields
 import ./design { Design }
 import ./equipment { Service }
 import ./grid { Cell }
+import ./rack { Rack }
 import ./wiring { Wiring }
 
 // The lengths, in meters, that feed cables are rented in. The last reaches any tile of any wall.
@@ -25,14 +26,14 @@ pub data Line {
 
 pub Line is fields.Fields
 
-pub fn lines(design: Design, service: Service, wiring: Wiring) -> List<Line> {
-  require wiring.grid() == design.grid()
+pub fn lines(design: Design, service: Service, wiring: Wiring, rack: Rack) -> List<Line> {
+  require wiring.grid() == design.grid() and rack.plugs.size == wiring.chains.size
   claim result.size == wiring.chains.size
   claim every position, chain in wiring.chains {
     line = result[position]
     line.position == position
       and line.name == service.chain_name(position)
-      and line.outlet == service.outlet(design.equipment, position)
+      and line.outlet == service.outlet_name(rack.plugs[position])
       and (line.first, line.last) == (chain[0].label(), chain[chain.size - 1].label())
       and line.tiles == chain.size
       and line.load == chain.size * wiring.budget.per_tile
@@ -44,7 +45,7 @@ pub fn lines(design: Design, service: Service, wiring: Wiring) -> List<Line> {
     Line {
       position,
       name: service.chain_name(position),
-      outlet: service.outlet(design.equipment, position),
+      outlet: service.outlet_name(rack.plugs[position]),
       first: chain[0].label(),
       last: chain[chain.size - 1].label(),
       tiles: chain.size,

@@ -60,7 +60,7 @@ test "a feed that's laid out on the plan gets to its tile, with 3 m left" (
   (floor, wiring) = (design.footprint(), design.wiring(service))
   racks = design.pose.point()
     + toward(design.pose.heading.to_radians()).to_left() * rigging.service_depth()
-  for line in lines(design, service, wiring) {
+  for line in lines(design, service, wiring, service.rack(design.equipment, wiring)) {
     cell = wiring.chains[line.position][0]
     height = (F64(cell.row) + 0.5) * design.equipment.tile.height()
     expect F64(line.feed_meters) >= racks.distance(floor.center(cell.column)) + height + 2.999

@@ -50,6 +50,12 @@ pub type Wiring {
   claim every chain in @chains { is_unbroken(chain) }
   // No chain crosses a seam.
   claim every chain in @chains { is_in_one_slice(chain, @slicing) }
+  // The chains are numbered slice by slice.
+  claim every later in 0..@chains.size {
+    every earlier in 0..later {
+      @slicing.position_of(@chains[earlier][0]) <= @slicing.position_of(@chains[later][0])
+    }
+  }
 
 // Follows each of the proposed routes in turn. A tile that's already wired or isn't in the wall is
 // skipped, and a route is cut wherever it's full, leaves a gap or crosses a seam. Any tiles that
@@ -68,6 +74,20 @@ pub fn Wiring.new(slicing: Slicing, budget: Budget, routes: [Chain]) -> Wiring {
 }
 
 pub fn Wiring.grid(self) -> Grid { @slicing.grid }
+
+// The position of each chain's slice.
+pub fn Wiring.chain_slices(self) -> List<Size> {
+  claim result.size == @chains.size
+  claim every position, chain in @chains {
+    every cell in chain { @slicing.slices.get(result[position])?.has(cell) == true }
+  }
+
+  claim every later in 0..result.size {
+    every earlier in 0..later { result[earlier] <= result[later] }
+  }
+
+  @chains.map(chain => @slicing.position_of(chain[0]))
+}
 
 // The position of the chain that a tile is in. It's none only for a place outside the wall.
 pub fn Wiring.chain_of(self, cell: Cell) -> Size? {
