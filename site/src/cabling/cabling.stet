@@ -38,7 +38,7 @@ pub view CablingTab(service: Service) {
   }
 
   <section class="board">
-    <Tools most_tiles={@wired.budget.most_tiles()}/>
+    <Tools service={service} most_tiles={@wired.budget.most_tiles()}/>
     <Elevation
       service={service}
       wiring={@wired}
@@ -79,7 +79,7 @@ fn save_schedule(service: Service, wired: Wiring, lines: [Line]) {
   downloads.save_csv("{service.name} chains", header, rows)
 }
 
-view Tools(most_tiles: Int) {
+view Tools(service: Service, most_tiles: Int) {
   <div class="tools">
     <div class="segmented" role="group" aria-label="Tool">
       <button aria-pressed={not pen.is_on} on.click={pen.turn(false)}>
@@ -89,15 +89,21 @@ view Tools(most_tiles: Int) {
         <Icon name={icons.cable}/>"Draw a chain"
       </button>
     </div>
-    <p id="hint" class="muted" role="status">{hint(pen.is_on, pen.cells?.size, most_tiles)}</p>
+    <p id="hint" class="muted" role="status">
+      {hint(pen.is_on, service == :data and pen.is_at_seam, pen.cells?.size, most_tiles)}
+    </p>
     <label>
       <input type="checkbox" role="switch" checked={edit @is_from_behind}/>"Seen from behind"
     </label>
   </div>
 }
 
-fn hint(is_drawing: Bool, drawn: Int?, most_tiles: Int) -> Text {
+fn hint(is_drawing: Bool, is_at_seam: Bool, drawn: Int?, most_tiles: Int) -> Text {
   if not is_drawing { return "Click a chain to pick it out." }
+  if is_at_seam {
+    return "A data chain stops at a seam, since its processor takes only one slice."
+  }
+
   tiles = drawn else return "Drag through the tiles, or use the arrows, with Enter at each end."
   limit = most_tiles.with_noun("tile", "tiles")
   if tiles == most_tiles {

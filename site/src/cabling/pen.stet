@@ -1,5 +1,6 @@
 // Drawing a chain by hand. The rest of the wall is rewired round it as it grows.
 import ../project { Gesture }
+import ../rules/design { Design }
 import ../rules/equipment { Service }
 import ../rules/grid { Cell }
 import ../rules/routing { Routing, lead }
@@ -15,6 +16,12 @@ var stroke: Stroke? = none
 
 // The chain that's being drawn.
 pub live cells = if project.is_mid_gesture { @stroke?.cells } else { none }
+
+// The design as it was when a chain was last led across a seam. The reason that it stopped stays
+// up after the drag, until something changes.
+var stopped_at_seam: Design? = none
+
+pub live is_at_seam = @stopped_at_seam == project.current
 
 pub fn turn(is_wanted: Bool) { @is_on = is_wanted }
 
@@ -44,12 +51,16 @@ fn start(service: Service, cell: Cell, pointer: Int?) {
 pub fn move(cell: Cell, pointer: Int?) {
   var drawn = copy @stroke else return
   if drawn.pointer != pointer or not project.is_under_way(drawn.gesture) { return }
-  lead(edit drawn.cells, cell, drawn.service.budget(project.current.equipment).most_tiles())
+  slicing = project.current.slicing(drawn.service)
+  most_tiles = drawn.service.budget(project.current.equipment).most_tiles()
+  lead(edit drawn.cells, cell, most_tiles, slicing)
   project.preview(drawn.gesture, it => {
     it.routing(drawn.service) = drawn.before
     it.routing(drawn.service).draw(drawn.cells)
   })
 
+  is_stopped = drawn.cells.size < most_tiles and slicing.has_seam_between(drawn.cells[0], cell)
+  @stopped_at_seam = if is_stopped { project.current } else { none }
   @stroke = drawn
 }
 

@@ -78,12 +78,13 @@ fn shifted(chain: [Cell], grid: Grid, columns: i32) -> Chain {
 }
 
 // Leads a chain that's being drawn to the tile under the pointer. A quick hand skips tiles, so this
-// fills them in. Going back to a tile that's in the chain unwinds it to there.
-pub fn lead(edit chain: Chain, to: Cell, most_tiles: Int) {
+// fills them in. Going back to a tile that's in the chain unwinds it to there. It stops at a
+// seam.
+pub fn lead(edit chain: Chain, to: Cell, most_tiles: Int, slicing: Slicing) {
   if chain.find(to) is some(position) { return chain.truncate(position + 1) }
   while chain.size < most_tiles and chain.last() is some(end) and end != to {
     next = step_toward(end, to)
-    if chain.has(next) { return }
+    if chain.has(next) or slicing.has_seam_between(end, next) { return }
     chain.push(next)
   }
 }

@@ -100,10 +100,11 @@ test "drawn chains stay on their tiles as the wall changes" {
   expect labels(routing.drawn) == ["1A 1B"]
 }
 
+// The seams are after column 10 and row E.
 fn led(stops: Str, most_tiles: Int) -> List<Text> {
-  cells = route(stops)
+  (cells, slicing) = (route(stops), sliced(Grid { columns: 20, rows: 10 }, (10, 5)))
   var chain = cells[..1].list()
-  for cell in cells { lead(edit chain, cell, most_tiles) }
+  for cell in cells { lead(edit chain, cell, most_tiles, slicing) }
   labels([chain])
 }
 
@@ -112,6 +113,12 @@ test "leading a chain fills in skipped tiles, unwinds, and stops when it's full 
   expect led("1A 1C 3C 1B", 9) == ["1A 1B"]
   expect led("1A 9A", 3) == ["1A 2A 3A"]
   expect led("2A 2C 3C 3B 1B", 9) == ["2A 2B 2C 3C 3B"]
+}
+
+test "leading a chain stops at a seam from any side, and goes on when the pointer comes back" {
+  expect led("9A 12A", 9) == ["9A 10A"] and led("12A 9A", 9) == ["12A 11A"]
+  expect led("1D 1G", 9) == ["1D 1E"] and led("1G 1D", 9) == ["1G 1F"]
+  expect led("9A 12A 12B 10B 9B", 9) == ["9A 10A 10B 9B"]
 }
 
 type Spot = (Few, Few)
@@ -126,14 +133,16 @@ test "whatever was drawn before, the newest chain is cabled just as it was led" 
   most: Few,
   pattern: Pattern,
   strokes: List<(Spot, [Spot; 3])>,
+  input: (Few, Few)?,
 ) {
   (grid, budget) = (Grid { columns, rows }, Budget { per_tile: 1, per_chain: most })
+  slicing = if input is some(tiles) { sliced(grid, tiles) } else { Slicing.whole(grid) }
   var routing = Routing { pattern }
   for (start, moves) in strokes.first_items(8) {
     var chain: Chain = [cell_at(start, grid)]
-    for spot in moves { lead(edit chain, cell_at(spot, grid), most) }
+    for spot in moves { lead(edit chain, cell_at(spot, grid), most, slicing) }
     routing.draw(chain)
-    wiring = routing.wire(Slicing.whole(grid), budget)
+    wiring = routing.wire(slicing, budget)
     expect wiring.chains.has(chain)
 
     // No cable runs from a drawn tile to one of the pattern's, which Release relies on.
