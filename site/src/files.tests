@@ -85,7 +85,7 @@ test "a drawn tile that's outside a file's wall doesn't come back when the wall 
   expect becomes_true(5s, () => tab.value("Name") == "Small")
   enter(tab, "Rows", "4")
   show(tab, "Data")
-  expect table_rows(tab) == ["D1 | Processor 1, port 1 | 1A | 5D | 20 | 619,520 px 96% | 10 m"]
+  expect table_rows(tab) == ["D1 | Processor 1, port 1 | V1 | 1A | 5D | 20 | 619,520 px 96% | 10 m"]
 }
 
 test "a design has just the drawn tiles that are in its wall, from a file or from the browser" {

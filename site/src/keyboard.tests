@@ -25,7 +25,7 @@ test "a chain can be drawn" {
   show(tab, "Data")
   tab.press_in("Draw a chain", "enter")
   for key in "tab tab enter right right up enter".words() { tab.press(key) }
-  expect table_rows(tab)[0].starts_with("D1 Release | Processor 1, port 1 | 1A | 3B | 4 |")
+  expect table_rows(tab)[0].starts_with("D1 Release | Processor 1, port 1 | V1 | 1A | 3B | 4 |")
 }
 
 const arrows = [("left", -1, 0), ("right", 1, 0), ("up", 0, 1), ("down", 0, -1)]

@@ -64,17 +64,22 @@ pub view CablingTab(service: Service) {
 }
 
 fn save_schedule(service: Service, wired: Wiring, lines: [Line]) {
-  header: List<Text> = [
+  var header: List<Text> = [
     "Chain",
     "Plugs into",
     "Load ({service.unit})",
     "Feed (m)",
     "Tiles in order",
   ]
-  rows: List<List<Text>> = lines.map(line => {
+  var rows: List<List<Text>> = lines.map(line => {
     route = wired.chains[line.position].map(cell => cell.label()).join(" ")
     [line.name, line.outlet, "{line.load}", "{line.feed_meters}", route]
   })
+
+  if service == :data {
+    header.push("Slice")
+    for i, line in lines { rows[i].push(line.slice) }
+  }
 
   downloads.save_csv("{service.name} chains", header, rows)
 }
@@ -100,9 +105,7 @@ view Tools(service: Service, most_tiles: Int) {
 
 fn hint(is_drawing: Bool, is_at_seam: Bool, drawn: Int?, most_tiles: Int) -> Text {
   if not is_drawing { return "Click a chain to pick it out." }
-  if is_at_seam {
-    return "A data chain stops at a seam, since its processor takes only one slice."
-  }
+  if is_at_seam { return "A data chain can't cross a seam between slices." }
 
   tiles = drawn else return "Drag through the tiles, or use the arrows, with Enter at each end."
   limit = most_tiles.with_noun("tile", "tiles")

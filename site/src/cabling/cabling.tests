@@ -22,9 +22,9 @@ test "the schedule and the drawing show each data chain" {
   tab = open_data()
   enter(tab, "Ports on each", "2")
   expect table_rows(tab) == [
-    "D1 | Processor 1, port 1 | 1A | 2A | 6 | 185,856 px 85% | 10 m",
-    "D2 | Processor 1, port 2 | 3A | 4A | 6 | 185,856 px 85% | 10 m",
-    "D3 | Processor 2, port 1 | 5A | 5C | 3 | 92,928 px 43% | 10 m",
+    "D1 | Processor 1, port 1 | V1 | 1A | 2A | 6 | 185,856 px 85% | 10 m",
+    "D2 | Processor 1, port 2 | V1 | 3A | 4A | 6 | 185,856 px 85% | 10 m",
+    "D3 | Processor 2, port 1 | V1 | 5A | 5C | 3 | 92,928 px 43% | 10 m",
   ]
   expect tab.is_visible("3 chains on 2 processors")
   expect tab.texts(css("#budget"))
@@ -86,10 +86,10 @@ test "the schedule's file lists each chain's tiles in order" {
   tab.click("Table (CSV)")
   expect tab.downloads()[0].name == "Small - data chains.csv"
   expect file_rows(tab) == [
-    "Chain | Plugs into | Load (px) | Feed (m) | Tiles in order",
-    "D1 | Processor 1, port 1 | 185856 | 10 | 1A 1B 1C 2C 2B 2A",
-    "D2 | Processor 1, port 2 | 185856 | 10 | 3A 3B 3C 4C 4B 4A",
-    "D3 | Processor 1, port 3 | 92928 | 10 | 5A 5B 5C",
+    "Chain | Plugs into | Load (px) | Feed (m) | Tiles in order | Slice",
+    "D1 | Processor 1, port 1 | 185856 | 10 | 1A 1B 1C 2C 2B 2A | V1",
+    "D2 | Processor 1, port 2 | 185856 | 10 | 3A 3B 3C 4C 4B 4A | V1",
+    "D3 | Processor 1, port 3 | 92928 | 10 | 5A 5B 5C | V1",
   ]
 }
 

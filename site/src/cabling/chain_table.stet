@@ -4,9 +4,10 @@ import ../colors { chain_hue }
 import ../rules/equipment { Service }
 import ../rules/schedule { Line }
 
-const columns = [
+const all_columns = [
   column("name", "Chain", sortable: false, width: 100),
   column("outlet", "Plugs into", sortable: false),
+  column("slice", "Slice", sortable: false, width: 55),
   column("first", "In at", sortable: false, width: 55),
   column("last", "Ends at", sortable: false, width: 65),
   column("tiles", "Tiles", sortable: false, width: 50, numeric: true),
@@ -22,7 +23,8 @@ pub view ChainTable(
   on.choose: Int,
   on.release: Int,
 ) {
-  live table = data_table.table(lines, line => "{line.position}", columns, is_paged: false)
+  live columns = all_columns.filter(it => service == :data or it.field != "slice")
+  live table = data_table.table(lines, line => "{line.position}", @columns, is_paged: false)
 
   <data_table.Table table={@table} label="{service.label} chains" class="listing">
     view cell(line, field) {

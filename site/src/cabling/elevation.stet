@@ -3,6 +3,7 @@ import ../colors { chain_hue }
 import ../rules/equipment { Service }
 import ../rules/geometry { Point }
 import ../rules/grid { Cell, row_letter }
+import ../rules/slicing { Slice, slice_name }
 import ../rules/wiring { Wiring }
 import ./pen
 import ./sheet { Sheet, margin, tile_width }
@@ -68,6 +69,7 @@ pub view Elevation(service: Service, wiring: Wiring, layout: Sheet, chosen: Int?
           style.color="hsl({chain_hue(position)} 75% 68%)"
         />
       }
+      if service == :data { <Slices slices={wiring.slicing.slices} layout={layout}/> }
       <rect
         id="tile-cursor"
         x={layout.center(@cursor).x - tile_width / 2.0}
@@ -89,6 +91,27 @@ view Rulers(layout: Sheet) {
       <text x={margin / 2.0} y={layout.row_y(row)}>{row_letter(row)}</text>
     }
   </g>
+}
+
+view Slices(slices: [Slice], layout: Sheet) {
+  <g class="seams">
+    for position, slice in slices key position {
+      (from, to) = layout.corners(slice)
+      if from.x > margin {
+        <line x1={from.x} y1={from.y} x2={from.x} y2={to.y}/>
+      }
+      if slice.rows.end < layout.grid.rows {
+        <line x1={from.x} y1={from.y} x2={to.x} y2={from.y}/>
+      }
+    }
+  </g>
+  for position, slice in slices key position {
+    (at, name) = (layout.name_spot(slice), slice_name(position))
+    <g class="slice-name">
+      <rect x={at.x - 17.0} y={at.y - 9.0} width="34" height="18" rx="3"/>
+      <text x={at.x} y={at.y} style.font-size="{min(17, 54 / name.size)}px">{name}</text>
+    </g>
+  }
 }
 
 // The badge is where the feed comes in, and the dot is where the chain ends.

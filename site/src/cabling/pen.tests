@@ -25,7 +25,7 @@ fn trace_tiles(tab: BrowserTab, labels: Str) {
 fn chains(tab: BrowserTab) -> List<Text> {
   table_rows(tab).map(row => {
     parts = row.split_text(" | ").list()
-    "{parts[0].replace(" Release", "*")} {parts[2]} {parts[3]} {parts[4]}"
+    "{parts[0].replace(" Release", "*")} {parts[parts.size - 5..parts.size - 2].join(" ")}"
   })
 }
 

@@ -1,11 +1,11 @@
 // Cables the example, whose seam is between columns 18 and 19.
 import test_tabs { BrowserTab, css, open_tab }
-import ../pages { enter, show, table_rows }
+import ../pages { enter, file_rows, show, table_rows }
 import ../rules/helpers { route }
 
 with test_tabs
 
-const seam_hint = "A data chain stops at a seam, since its processor takes only one slice."
+const seam_hint = "A data chain can't cross a seam between slices."
 
 fn open_data() -> BrowserTab {
   tab = open_tab("/")
@@ -30,12 +30,14 @@ test "a drawn chain is cut by a new seam, and is whole again when that goes" {
   tab.click("Draw a chain")
   trace_tiles(tab, "17A 20A")
   tab.pointer_up()
-  whole: List<Text> = ["D9 Release | Processor 1, port 9 | 17A | 20A | 4 | 123,904 px 20% | 10 m"]
+  whole: List<Text> = [
+    "D9 Release | Processor 1, port 9 | V1 | 17A | 20A | 4 | 123,904 px 20% | 10 m",
+  ]
   expect drawn(tab) == whole
   enter(tab, "Input width px", "3840")
   expect drawn(tab) == [
-    "D9 Release | Processor 1, port 9 | 17A | 18A | 2 | 61,952 px 10% | 10 m",
-    "D11 Release | Processor 2, port 1 | 19A | 20A | 2 | 61,952 px 10% | 10 m",
+    "D9 Release | Processor 1, port 9 | V1 | 17A | 18A | 2 | 61,952 px 10% | 10 m",
+    "D11 Release | Processor 2, port 1 | V2 | 19A | 20A | 2 | 61,952 px 10% | 10 m",
   ]
   tab.reload()
   show(tab, "Data")
@@ -81,4 +83,72 @@ test "the arrow keys stop at a seam too" {
   expect tab.is_visible(seam_hint)
   tab.press("enter")
   expect drawn(tab).map(row => row.contains("| 1A | 2A | 2 |")) == [true]
+}
+
+test "the data table and its file name each chain's slice, and those for power don't" {
+  tab = open_data()
+  expect tab.is_visible("18 chains on 2 processors")
+  expect table_rows(tab)[8..10].list() == [
+    "D9 | Processor 1, port 9 | V1 | 17A | 18A | 16 | 495,616 px 77% | 10 m",
+    "D10 | Processor 2, port 1 | V2 | 19A | 20A | 16 | 495,616 px 77% | 10 m",
+  ]
+  tab.click("Whole rows")
+  expect tab.is_visible("16 chains on 2 processors")
+  expect table_rows(tab)[8].starts_with("D9 | Processor 2, port 1 | V2 | 19A | 35A |")
+  tab.click("Table (CSV)")
+  expect file_rows(tab)[8].ends_with("17H 18H | V1") and file_rows(tab)[9].ends_with("35A | V2")
+
+  show(tab, "Power")
+  tab.click("Table (CSV)")
+  expect tab.downloads()[1].text().lines()[0].ends_with(",Tiles in order")
+  expect table_rows(tab)[9] == "P10 | Distro 1, circuit 10 | 19A | 20A | 16 | 2,880 W 98% | 10 m"
+}
+
+fn resize_wall(tab: BrowserTab, field: Str, value: Str) {
+  show(tab, "Plan")
+  enter(tab, field, value)
+  show(tab, "Data")
+}
+
+test "a taller wall's upper slices have their own chains, processors and feeds" {
+  tab = open_data()
+  resize_wall(tab, "Rows", "13")
+  expect tab.is_visible("30 chains on 4 processors")
+  expect table_rows(tab)[9]
+    == "D10 | Processor 2, port 1 | V2 | 1H | 3M | 18 | 557,568 px 86% | 20 m"
+}
+
+test "asking for another slice can save a processor, and is undone" {
+  tab = open_data()
+  resize_wall(tab, "Columns", "42")
+  expect tab.is_visible("22 chains on 4 processors")
+  enter(tab, "Slices across, at least", "3")
+  expect tab.is_visible("21 chains on 3 processors") and tab.count(css(".slice-name")) == 3
+  tab.click("Undo")
+  expect tab.is_visible("22 chains on 4 processors") and tab.count(css(".slice-name")) == 2
+}
+
+// These attributes of each element that's selected, as in "30,0".
+fn places(tab: BrowserTab, selector: Str, inner: Str, attributes: [Str]) -> List<Text> {
+  List.filled_by(tab.count(css(selector)), i => {
+    element = css(":nth-child({i + 1} of {selector}) {inner}")
+    attributes.map(name => tab.attribute(element, name) else "?").join(",")
+  })
+}
+
+fn seams(tab: BrowserTab) -> List<Text> { places(tab, ".seams line", "", ["x1", "y1", "x2", "y2"]) }
+fn name_places(tab: BrowserTab) -> List<Text> { places(tab, ".slice-name", "text", ["x", "y"]) }
+
+test "the data drawing shows the seams and the slices' names, from either side" {
+  // The seams are 18 columns along from 30, and 6 rows down.
+  tab = open_data()
+  resize_wall(tab, "Rows", "13")
+  expect tab.texts(css(".slice-name")) == ["V1", "V2", "V3", "V4"]
+  expect name_places(tab) == ["390,360", "390,120", "1070,360", "1070,120"]
+  expect seams(tab) == ["30,240,750,240", "750,240,750,520", "750,240,1430,240", "750,0,750,240"]
+  tab.click("Seen from behind")
+  expect name_places(tab) == ["1070,360", "1070,120", "350,360", "350,120"]
+  expect seams(tab) == ["710,240,710,520", "710,240,1430,240", "710,0,710,240", "30,240,710,240"]
+  show(tab, "Power")
+  expect tab.count(css(".seams line, .slice-name")) == 0
 }

@@ -2,6 +2,7 @@
 import ../rules/equipment { Tile }
 import ../rules/geometry { Point }
 import ../rules/grid { Cell, Grid }
+import ../rules/slicing { Slice }
 
 // These are in the drawing's units. The margin holds the rows' letters and the columns' numbers.
 pub const tile_width = 40.0
@@ -41,6 +42,22 @@ pub fn Sheet.cell_at(self, point: Point) -> Cell {
 // The tile that's drawn this many to the right of another and above it, or the nearest to there.
 pub fn Sheet.beside(self, cell: Cell, across: F64, up: F64) -> Cell {
   @cell_at(@center(cell) + Point { x: across * tile_width, y: -up * @tile_height })
+}
+
+// The top left and bottom right corners of a slice.
+pub fn Sheet.corners(self, slice: Slice) -> (Point, Point) {
+  (a, b) = (@column_x(slice.columns.start), @column_x(slice.columns.end - 1))
+  half = Point { x: tile_width, y: @tile_height } * 0.5
+  (
+    Point { x: min(a, b), y: @row_y(slice.rows.end - 1) } - half,
+    Point { x: max(a, b), y: @row_y(slice.rows.start) } + half,
+  )
+}
+
+// A slice's name goes where the tiles meet in its middle, so that it's clear of the badges.
+pub fn Sheet.name_spot(self, slice: Slice) -> Point {
+  across = max(F64(slice.columns.size() / 2), 0.5)
+  @corners(slice).0 + Point { x: across * tile_width, y: F64(slice.rows.size() / 2) * @tile_height }
 }
 
 // The `points` of a line through these tiles' centers.

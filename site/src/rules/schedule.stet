@@ -4,6 +4,7 @@ import ./design { Design }
 import ./equipment { Service }
 import ./grid { Cell }
 import ./rack { Rack }
+import ./slicing { slice_name }
 import ./wiring { Wiring }
 
 // The lengths, in meters, that feed cables are rented in. The last reaches any tile of any wall.
@@ -22,6 +23,7 @@ pub data Line {
   load: Int,
   feed_meters: Int,
   is_drawn: Bool,
+  slice: Text,
 }
 
 pub Line is fields.Fields
@@ -40,6 +42,14 @@ pub fn lines(design: Design, service: Service, wiring: Wiring, rack: Rack) -> Li
       and is_shortest_feed(line.feed_meters, design, chain[0])
   }
 
+  // The slice that's named for a chain is the one that has its tiles.
+  claim every position, chain in wiring.chains {
+    any number, slice in wiring.slicing.slices {
+      result[position].slice == "V{number + 1}" and every cell in chain { slice.has(cell) }
+    }
+  }
+
+  slices = wiring.chain_slices()
   List.filled_by(wiring.chains.size, position => {
     chain = wiring.chains[position]
     Line {
@@ -52,6 +62,7 @@ pub fn lines(design: Design, service: Service, wiring: Wiring, rack: Rack) -> Li
       load: wiring.load(chain),
       feed_meters: feed_meters(design, chain[0]),
       is_drawn: design.routing(service).is_drawn(chain[0]),
+      slice: slice_name(slices[position]),
     }
   })
 }
