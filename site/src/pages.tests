@@ -73,10 +73,10 @@ pub fn drag_on_stage(tab: BrowserTab, path: [(F64, F64)]) {
 
 pub fn show(tab: BrowserTab, name: Str) { tab.click(role(:tab, name)) }
 
-// The table's rows, with bars between their cells.
-pub fn table_rows(tab: BrowserTab) -> List<Text> {
-  cells = tab.texts(css("tbody :is(td, th)")).filter(text => not text.is_empty())
-  cells.chunks(tab.count(css("thead th"))).map(row => row.join(" | "))
+// The table's rows, with bars between their cells. `within` selects one table of several.
+pub fn table_rows(tab: BrowserTab, within: Str = "") -> List<Text> {
+  cells = tab.texts(css("{within} tbody :is(td, th)")).filter(text => not text.is_empty())
+  cells.chunks(tab.count(css("{within} thead th"))).map(row => row.join(" | "))
 }
 
 // The rows of the first file that was downloaded, in the same form and starting with its header.

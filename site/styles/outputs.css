@@ -1,6 +1,11 @@
 /* The pixel map, the floor marks and the rental list. */
 
-.picture { position: relative; flex: none; height: min(42dvh, 60vw); margin: 1rem }
+.picture { position: relative; flex: none; height: min(32dvh, 60vw); margin: 1rem }
+
+/* The slices take the room that they need, up to about four rows, and the tiles have the rest. */
+@media screen and (min-width: 861px) {
+  .board .listing.slices { flex: none; min-height: 0; max-height: 22dvh }
+}
 
 .board > .alert { flex: none; margin: 0.75rem 1rem 0 }
 

@@ -14,20 +14,22 @@ with test_tabs
 
 // Seven columns of four tiles, each of 192 × 384 pixels and 340 W. The drawn chains are too long,
 // jump, overlap and leave the wall, as a file that was edited by hand might have them.
-fn open_awkward_wall() -> BrowserTab {
-  open_design(Design {
+fn open_awkward_wall() -> BrowserTab { open_design(awkward_wall()) }
+
+fn awkward_wall() -> Design {
+  Design {
     ..small_wall(),
     wall: Wall(Kit.plates.brackets(), [15, 0, 5, 5, 10, 0], 4),
     equipment: Specs { tile: Model.tall.tile(), port_pixels: 400_000, volts: 120, amps: 15 },
     data_routing: Routing { drawn: [route("1B 2B 3B 4B 5B 6B 7B 8B"), route("3A 3B 3C 6D")] },
     power_routing: Routing { pattern: :packed, drawn: [route("4D 4C 4C 4B 5B 5A 9Z")] },
-  })
+  }
 }
 
 // A tab's file, without its header.
-fn saved_rows(tab: BrowserTab, name: Str) -> List<List<Text>> {
+fn saved_rows(tab: BrowserTab, name: Str, button: Str = "Table (CSV)") -> List<List<Text>> {
   show(tab, name)
-  tab.click("Table (CSV)")
+  tab.click(button)
   file = tab.downloads().last() else panic("a file was saved")
   csv.rows(file.text(), ',')[1..].list()
 }
@@ -49,6 +51,44 @@ test "the files put each tile in one chain of each kind, and agree on which" {
       feed = order.first_where(item => item[0] == "{name} feed, {chain[3]} m")
       expect feed?.get(2) == "{chains.count(other => other[3] == chain[3])}"
     }
+  }
+}
+
+test "the files agree on each tile's slice and port, and every tile is inside its processor's input" {
+  // The input holds three columns and three rows, so the drawn chains cross seams both ways.
+  var design = awkward_wall()
+  design.equipment = Specs {
+    ..design.equipment,
+    input_width: 700,
+    input_height: 1200,
+    ports_per_processor: 2,
+  }
+
+  tab = open_design(design)
+  slices = saved_rows(tab, "Pixel map", button: "Slices (CSV)")
+  (tiles, chains) = (saved_rows(tab, "Pixel map"), saved_rows(tab, "Data"))
+  expect slices.size == 6 and Set.of(chains.map(chain => chain[1])).size == chains.size
+
+  var slice_of_processor = Map<Int, Text>()
+  for tile in tiles {
+    slice = slices.first_where(it => it[0] == tile[7]) else panic("its slice is listed")
+    (x, y, processor) = (number(tile[8]), number(tile[9]), number(tile[10]))
+    expect (number(slice[3]) + x, number(slice[4]) + y) == (number(tile[1]), number(tile[2]))
+    expect 0 <= x and x + 192 <= number(slice[5]) <= 700
+    expect 0 <= y and y + 384 <= number(slice[6]) <= 1200
+    expect slice_of_processor.get_or_insert(processor, tile[7]) == tile[7]
+    ends = slice[7].words().list()
+    expect number(ends[0]) <= processor <= number(ends[ends.size - 1])
+
+    chain = chains.first_where(it => it[0] == tile[5]) else panic("its chain is listed")
+    expect chain[1] == "Processor {processor}, port {tile[11]}" and chain[5] == tile[7]
+    expect chain[4].words().list()[number(tile[12]) - 1] == tile[0]
+  }
+
+  order = saved_rows(tab, "Rental list")
+  expect slice_of_processor.size > slices.size
+  for name in ["Processor, 2 ports", "Video cable"] {
+    expect order.first_where(item => item[0] == name)?.get(2) == "{slice_of_processor.size}"
   }
 }
 

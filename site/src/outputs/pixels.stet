@@ -7,26 +7,62 @@ import widgets/toasts
 import ../downloads
 import ../panel { Group }
 import ../project
+import ../rules/equipment { Service }
 import ../rules/pixel_map { Part }
+import ../rules/slice_list
 import ../rules/tile_list
 import ./test_card
 
 // The picture on the page is at most this many pixels each way.
 const largest_preview = 4096.0
 
+const slice_columns = [
+  column("slice", "Slice", sortable: false, width: 65),
+  column("columns", "Columns", sortable: false, width: 90),
+  column("rows", "Rows", sortable: false, width: 70),
+  column("x", "X", sortable: false, width: 65),
+  column("y", "Y", sortable: false, width: 65),
+  column("width", "Width", sortable: false, width: 65),
+  column("height", "Height", sortable: false, width: 65),
+  column("processors", "Processors", sortable: false),
+]
+
 const columns = [
-  column("tile", "Tile", sortable: false, width: 90),
-  column("x", "X", width: 90, searchable: false),
-  column("y", "Y", width: 90, searchable: false),
-  column("width", "Width", sortable: false, width: 90, searchable: false),
-  column("height", "Height", sortable: false, width: 90, searchable: false),
+  column("tile", "Tile", sortable: false, width: 65),
+  column("x", "X", width: 70, searchable: false),
+  column("y", "Y", width: 70, searchable: false),
+  column("width", "Width", sortable: false, width: 60, searchable: false),
+  column("height", "Height", sortable: false, width: 65, searchable: false),
   column("data", "Data chain", sortable: false, width: 110),
-  column("power", "Power chain", sortable: false, width: 110),
+  column("power", "Power chain", sortable: false, width: 90),
+  column("slice", "Slice", sortable: false, width: 55),
+  column("slice_x", "Slice X", sortable: false, width: 65, searchable: false),
+  column("slice_y", "Slice Y", sortable: false, width: 65, searchable: false),
+  column("processor", "Processor", sortable: false, width: 80, searchable: false),
+  column("port", "Port", sortable: false, width: 50, searchable: false),
+  column("place", "Place in chain", sortable: false, width: 105, searchable: false),
 ]
 
 live map = project.current.pixel_map()
 live parts = pixel_map.parts(project.current.grid(), project.current.equipment.tile)
-live rows = tile_list.rows(@map, project.current.wiring(:data), project.current.wiring(:power))
+live wired = project.current.wiring(:data)
+live rack = Service.data.rack(project.current.equipment, @wired)
+live rows = tile_list.rows(@map, @wired, project.current.wiring(:power), @rack)
+live slices = slice_list.rows(@wired.slicing, project.current.equipment.tile, @rack)
+
+fn save_slices() {
+  lines: List<List<Text>> = @slices.map(row => [
+    row.slice,
+    row.columns,
+    row.rows,
+    "{row.x}",
+    "{row.y}",
+    "{row.width}",
+    "{row.height}",
+    row.processors,
+  ])
+  downloads.save_csv("slices", slice_columns.map(it => it.label), lines)
+}
 
 fn save_table() {
   lines: List<List<Text>> = @rows.map(row => [
@@ -37,6 +73,12 @@ fn save_table() {
     "{row.height}",
     row.data,
     row.power,
+    row.slice,
+    "{row.slice_x}",
+    "{row.slice_y}",
+    "{row.processor}",
+    "{row.port}",
+    "{row.place}",
   ])
   downloads.save_csv("pixel map", columns.map(it => it.label), lines)
 }
@@ -58,15 +100,18 @@ action save_pictures() {
 
 pub view PixelsTab() {
   live table = data_table.table(@rows, row => row.tile, columns, is_paged: false)
+  live slice_table = data_table.table(@slices, row => row.slice, slice_columns, is_paged: false)
 
   <section class="board">
     <Preview/>
-    <data_table.Table table={@table} label="Tiles" class="listing"/>
+    <data_table.Table table={@slice_table} label="Slices" class="listing slices"/>
+    <data_table.Table table={@table} label="Tiles" class="listing tiles"/>
   </section>
   <aside class="panel">
     <Group title="{@map.width.with_commas()} × {@map.height.with_commas()} pixels">
       <p>
-        "Each tile has its own patch of the picture. X and Y are that patch's top left pixel, counted from 0."
+        "Each tile has its own patch of the picture. X and Y are that patch's top left pixel, counted from 0. "
+        "Slice X and Y are the same pixel, counted from its slice's top left."
       </p>
       <data_table.Search table={@table} label="Find a tile or a chain"/>
     </Group>
@@ -81,6 +126,7 @@ pub view PixelsTab() {
         }
       </small>
       <button on.click={save_table()}><Icon name={icons.download}/>"Table (CSV)"</button>
+      <button on.click={save_slices()}><Icon name={icons.download}/>"Slices (CSV)"</button>
     </Group>
   </aside>
 }

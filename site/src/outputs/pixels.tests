@@ -1,5 +1,6 @@
 import test_tabs { BrowserTab, TestFile, becomes_true, css }
 import ../pages { enter, file_rows, open_design, show, small_wall, table_rows }
+import ../rules/design { Design }
 import ../rules/equipment { Model, Specs }
 
 with test_tabs
@@ -20,20 +21,75 @@ fn png_size(file: TestFile) -> Text { "{file.body.be32(16) else 0} × {file.body
 test "the table and its file give each tile's patch and chains" {
   tab = open_pixels(3, 2)
   expect tab.is_visible("576 × 768 pixels")
-  expect table_rows(tab) == [
-    "1A | 0 | 384 | 192 | 384 | D1 | P1",
-    "1B | 0 | 0 | 192 | 384 | D1 | P1",
-    "2A | 192 | 384 | 192 | 384 | D1 | P1",
-    "2B | 192 | 0 | 192 | 384 | D1 | P1",
-    "3A | 384 | 384 | 192 | 384 | D1 | P2",
-    "3B | 384 | 0 | 192 | 384 | D1 | P2",
+  expect table_rows(tab, within: ".tiles") == [
+    "1A | 0 | 384 | 192 | 384 | D1 | P1 | V1 | 0 | 384 | 1 | 1 | 1",
+    "1B | 0 | 0 | 192 | 384 | D1 | P1 | V1 | 0 | 0 | 1 | 1 | 2",
+    "2A | 192 | 384 | 192 | 384 | D1 | P1 | V1 | 192 | 384 | 1 | 1 | 4",
+    "2B | 192 | 0 | 192 | 384 | D1 | P1 | V1 | 192 | 0 | 1 | 1 | 3",
+    "3A | 384 | 384 | 192 | 384 | D1 | P2 | V1 | 384 | 384 | 1 | 1 | 5",
+    "3B | 384 | 0 | 192 | 384 | D1 | P2 | V1 | 384 | 0 | 1 | 1 | 6",
   ]
   tab.click("Table (CSV)")
   expect tab.downloads()[0].name == "Small - pixel map.csv"
-  expect file_rows(tab)[0] == "Tile | X | Y | Width | Height | Data chain | Power chain"
-  expect file_rows(tab)[1..].list() == table_rows(tab)
+  expect file_rows(tab)[0]
+    == "Tile | X | Y | Width | Height | Data chain | Power chain | Slice | Slice X | Slice Y | Processor | Port | Place in chain"
+  expect file_rows(tab)[1..].list() == table_rows(tab, within: ".tiles")
   tab.type("Find a tile or a chain", "P2")
-  expect becomes_true(2s, () => table_rows(tab).size == 2)
+  expect becomes_true(2s, () => table_rows(tab, within: ".tiles").size == 2)
+}
+
+fn open_example(up: Int) -> BrowserTab {
+  var design = Design.example()
+  design.set_rows(up)
+  tab = open_design(design)
+  show(tab, "Pixel map")
+  tab
+}
+
+test "the table of slices and its file give each one's tiles, pixels and processors" {
+  (up, expected) = each(
+    (
+      8,
+      "V1 | 1 to 18 | A to H | 0 | 0 | 3168 | 1408 | 1\nV2 | 19 to 35 | A to H | 3168 | 0 | 2992 | 1408 | 2",
+    ),
+    (1, "V1 | 1 to 18 | A | 0 | 0 | 3168 | 176 | 1\nV2 | 19 to 35 | A | 3168 | 0 | 2992 | 176 | 2"),
+    (
+      12,
+      "V1 | 1 to 18 | A to L | 0 | 0 | 3168 | 2112 | 1 to 2\nV2 | 19 to 35 | A to L | 3168 | 0 | 2992 | 2112 | 3 to 4",
+    ),
+  )
+
+  tab = open_example(up)
+  expect slice_rows(tab) == expected.lines().map(line => line.text())
+  tab.click("Slices (CSV)")
+  expect tab.downloads()[0].name == "Desert drive - slices.csv"
+  expect file_rows(tab)[0] == "Slice | Columns | Rows | X | Y | Width | Height | Processors"
+  expect file_rows(tab)[1..].list() == slice_rows(tab)
+}
+
+fn slice_rows(tab: BrowserTab) -> List<Text> { table_rows(tab, within: ".slices") }
+
+fn tile_row(tab: BrowserTab, tile: Str) -> List<Text> {
+  tab.type("Find a tile or a chain", tile)
+  _ = becomes_true(2s, () => table_rows(tab, within: ".tiles").size == 1)
+  table_rows(tab, within: ".tiles")
+}
+
+test "a tile's row gives its place in its slice and in its chain" {
+  expect tile_row(open_example(8), "20C")
+    == ["20C | 3344 | 880 | 176 | 176 | D10 | P10 | V2 | 176 | 880 | 2 | 1 | 14"]
+}
+
+test "a lower slice starts part of the way down the map, and its tiles count from there" {
+  tab = open_example(13)
+  expect slice_rows(tab) == [
+    "V1 | 1 to 18 | A to G | 0 | 1056 | 3168 | 1232 | 1",
+    "V2 | 1 to 18 | H to M | 0 | 0 | 3168 | 1056 | 2",
+    "V3 | 19 to 35 | A to G | 3168 | 1056 | 2992 | 1232 | 3",
+    "V4 | 19 to 35 | H to M | 3168 | 0 | 2992 | 1056 | 4",
+  ]
+  expect tile_row(tab, "19A")
+    == ["19A | 3168 | 2112 | 176 | 176 | D16 | P19 | V3 | 0 | 1056 | 3 | 1 | 1"]
 }
 
 test "the picture colors each tile by its data chain" {
