@@ -9,7 +9,7 @@ import ../panel { Group }
 import ../project
 import ../rules/equipment { Service }
 import ../rules/pixel_map { Part }
-import ../rules/slice_list
+import ../rules/slice_list { SliceRow }
 import ../rules/tile_list
 import ./test_card
 
@@ -26,6 +26,8 @@ const slice_columns = [
   column("height", "Height", sortable: false, width: 65),
   column("processors", "Processors", sortable: false),
 ]
+
+const card_column = data_table.actions_column("Test card", width: 115)
 
 const columns = [
   column("tile", "Tile", sortable: false, width: 65),
@@ -89,22 +91,49 @@ action save_pictures() {
   // The design may change while the pictures are being made.
   (whole, tiles, pieces) = (copy @map, copy @rows, copy @parts)
   for part in pieces {
-    picture = await test_card.paint(whole, tiles, part, 1.0).convert_to_blob() catch _ {
-      return toasts.show("This browser couldn't make a picture that large.", kind: :error)
-    }
-
     ending = if pieces.size == 1 { "pixel map.png" } else { "pixel map from x {part.left}.png" }
-    Files.download(File([picture], downloads.file_name(ending)))
+    if not await save_picture(test_card.paint(whole, tiles, part, 1.0), ending) { return }
   }
+}
+
+fn save_slice_card(slice: SliceRow) {
+  card = test_card.paint_slice(@map, @rows, @parts, slice, project.current.equipment)
+  _ = await save_picture(card, "test card {slice.slice}.png")
+}
+
+// Returns false, and says why, if it couldn't be saved.
+fn save_picture(canvas: OffscreenCanvas, ending: Str) -> Bool {
+  picture = await canvas.convert_to_blob() catch _ {
+    toasts.show("This browser couldn't make a picture that large.", kind: :error)
+    return false
+  }
+
+  Files.download(File([picture], downloads.file_name(ending)))
+  true
 }
 
 pub view PixelsTab() {
   live table = data_table.table(@rows, row => row.tile, columns, is_paged: false)
-  live slice_table = data_table.table(@slices, row => row.slice, slice_columns, is_paged: false)
+  live slice_table =
+    data_table.table(@slices, row => row.slice, slice_columns + [card_column], is_paged: false)
 
   <section class="board">
     <Preview/>
-    <data_table.Table table={@slice_table} label="Slices" class="listing slices"/>
+    <data_table.Table table={@slice_table} label="Slices" class="listing slices">
+      view cell(row, field) {
+        if field == card_column.field {
+          <button
+            class="small"
+            aria-label="Test card for {row.slice}"
+            on.click={await save_slice_card(row)}
+          >
+            <Icon name={icons.image_down}/>"Test card"
+          </button>
+        } else {
+          "{@slice_table.cell_text(row, field)}"
+        }
+      }
+    </data_table.Table>
     <data_table.Table table={@table} label="Tiles" class="listing tiles"/>
   </section>
   <aside class="panel">
@@ -124,6 +153,7 @@ pub view PixelsTab() {
         if @parts.size > 1 {
           " This wall is too large for one picture, so it comes as {@parts.size}."
         }
+        " To test through a video input, use that slice's own card, from the table of slices."
       </small>
       <button on.click={save_table()}><Icon name={icons.download}/>"Table (CSV)"</button>
       <button on.click={save_slices()}><Icon name={icons.download}/>"Slices (CSV)"</button>

@@ -67,7 +67,9 @@ test "the table of slices and its file give each one's tiles, pixels and process
   expect file_rows(tab)[1..].list() == slice_rows(tab)
 }
 
-fn slice_rows(tab: BrowserTab) -> List<Text> { table_rows(tab, within: ".slices") }
+fn slice_rows(tab: BrowserTab) -> List<Text> {
+  table_rows(tab, within: ".slices").map(row => row.replace(" | Test card", ""))
+}
 
 fn tile_row(tab: BrowserTab, tile: Str) -> List<Text> {
   tab.type("Find a tile or a chain", tile)

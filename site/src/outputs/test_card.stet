@@ -3,7 +3,9 @@
 import browser
 import math { tau }
 import ../colors { chain_hue }
+import ../rules/equipment { Specs }
 import ../rules/pixel_map { Part, PixelMap }
+import ../rules/slice_list { SliceRow }
 import ../rules/tile_list { TileRow }
 
 // At a `scale` of 1, each of the picture's pixels is one LED.
@@ -17,6 +19,31 @@ pub fn paint(map: PixelMap, tiles: [TileRow], part: Part, scale: F64) -> Offscre
   for row in shown { paint_tile(pen, row, map) }
   paint_circles(pen, map)
   for row in shown { paint_labels(pen, row) }
+  canvas
+}
+
+// One video signal's picture, which has a slice's part of the whole card at its top left. That's
+// cut from the whole card's `parts`, since a browser shades a circle differently in another place.
+pub fn paint_slice(
+  map: PixelMap,
+  tiles: [TileRow],
+  parts: [Part],
+  slice: SliceRow,
+  specs: Specs,
+) -> OffscreenCanvas {
+  canvas = OffscreenCanvas(specs.input_width, specs.input_height)
+  pen = canvas.get_context("2d") else return canvas
+  pen.fill_style = "black"
+  pen.fill_rect(0, 0, specs.input_width, specs.input_height)
+  pen.rect(0, 0, slice.width, slice.height)
+  pen.clip()
+
+  for part in parts {
+    if part.left < slice.x + slice.width and slice.x < part.left + part.width {
+      pen.draw_image(paint(map, tiles, part, 1.0), part.left - slice.x, -slice.y)
+    }
+  }
+
   canvas
 }
 

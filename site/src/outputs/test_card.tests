@@ -1,5 +1,6 @@
-import test_tabs { TestColor }
+import test_tabs { BrowserTab, TestColor, becomes_true }
 import ../pages { open_design, show, small_wall }
+import ../rules/design { Design }
 import ../rules/equipment { Model, Specs, Tile }
 import ./picture { Picture }
 
@@ -8,9 +9,9 @@ with test_tabs
 const tile_width = 1000
 const tile_height = 100
 
-// The saved card of a wall that's 18 tiles by 2, of which 16 columns fit in the first picture. Each
+// A wall that's 18 tiles by 2, of which 16 columns fit in the first picture. Each
 // tile has its own data chain, so 1A is on D1, 1B is on D2, 2A is on D3 and so on.
-fn saved_card() -> List<Picture> {
+fn open_wide_wall() -> BrowserTab {
   var design = small_wall()
   design.equipment = Specs {
     tile: Tile { ..Model.studio.tile(), pixels_wide: tile_width, pixels_high: tile_height },
@@ -21,6 +22,10 @@ fn saved_card() -> List<Picture> {
   design.set_rows(2)
   tab = open_design(design)
   show(tab, "Pixel map")
+  tab
+}
+
+fn saved_card(tab: BrowserTab) -> List<Picture> {
   tab.click("Test card (PNG)")
   tab.downloads().map(file => Picture(file.body))
 }
@@ -56,7 +61,7 @@ fn widens_after(short: Int, widths: [Int?]) -> Bool {
 
 test "in every part of the saved card, each tile has its own border, color, name and chain" {
   set_time_limit(2m)
-  card = saved_card()
+  card = saved_card(open_wide_wall())
   expect card.map(part => (part.width, part.height)) == [(16_000, 200), (2000, 200)]
 
   var names = List<Int?>(), chains = List<Int?>(), borders = List<TestColor>()
@@ -88,5 +93,79 @@ test "in every part of the saved card, each tile has its own border, color, name
   for column in 0..18 {
     expect lightness(shown(card, column, 1, 200, 4))
       > lightness(shown(card, column, 1, 200, 8)) + 10
+  }
+}
+
+// Counts the pixels of a slice's card that aren't the whole card's, or black beyond the slice.
+fn wrong_pixels(card: Picture, whole: Picture, corner: (Int, Int), size: (Int, Int)) -> Int {
+  var wrong = 0
+  for y in 0..card.height {
+    for x in 0..card.width {
+      expected = if x < size.0 and y < size.1 {
+        whole.color_at(corner.0 + x, corner.1 + y)
+      } else {
+        TestColor { r: 0, g: 0, b: 0, a: 255 }
+      }
+
+      if card.color_at(x, y) != expected { wrong += 1 }
+    }
+  }
+
+  wrong
+}
+
+fn save_card(tab: BrowserTab, button: Str) -> Picture {
+  before = tab.downloads().size
+  tab.click(button)
+  expect becomes_true(10s, () => tab.downloads().size == before + 1)
+  Picture(tab.downloads()[before].body)
+}
+
+test "the example's V2 has a card of the input's size, with its part of the whole card" {
+  set_time_limit(4m)
+  tab = open_design(Design.example())
+  show(tab, "Pixel map")
+  (whole, card) = (save_card(tab, "Test card (PNG)"), save_card(tab, "Test card for V2"))
+  expect tab.downloads()[1].name == "Desert drive - test card V2.png"
+  expect (whole.width, whole.height, card.width, card.height) == (6160, 1408, 3840, 2160)
+  expect wrong_pixels(card, whole, (3168, 0), (2992, 1408)) == 0
+}
+
+test "each of four slices has its own part, and the lower ones start at row G" {
+  // This is the example with 13 rows, with smaller tiles and an input that V1 just fills.
+  set_time_limit(2m)
+  var design = Design.example()
+  design.set_rows(13)
+  design.equipment = Specs {
+    tile: Tile { ..Model.studio.tile(), pixels_wide: 20, pixels_high: 30 },
+    port_pixels: 12_000,
+    input_width: 360,
+    input_height: 210,
+  }
+
+  tab = open_design(design)
+  show(tab, "Pixel map")
+  whole = save_card(tab, "Test card (PNG)")
+  for (name, corner, size) in [
+    ("V1", (0, 180), (360, 210)),
+    ("V2", (0, 0), (360, 180)),
+    ("V3", (360, 180), (340, 210)),
+    ("V4", (360, 0), (340, 180)),
+  ] {
+    card = save_card(tab, "Test card for {name}")
+    expect (card.width, card.height) == (360, 210)
+    expect wrong_pixels(card, whole, corner, size) == 0
+  }
+}
+
+test "a slice that lies across two parts of the whole card has its share of each" {
+  // V6 has columns 16 to 18.
+  set_time_limit(2m)
+  tab = open_wide_wall()
+  (whole, card) = (saved_card(tab), save_card(tab, "Test card for V6"))
+  for y in 0..200 {
+    for x in 0..3000 {
+      expect card.color_at(x, y) == whole[(15_000 + x) / 16_000].color_at((15_000 + x) % 16_000, y)
+    }
   }
 }
