@@ -11,6 +11,7 @@ import ../rules/equipment { Service }
 import ../rules/pixel_map { Part }
 import ../rules/slice_list { SliceRow }
 import ../rules/tile_list
+import ./seams
 import ./test_card
 
 // The picture on the page is at most this many pixels each way.
@@ -163,7 +164,7 @@ pub view PixelsTab() {
 
 view Preview() {
   task repaint {
-    restart on @map, @rows
+    restart on @map, @rows, @slices
 
     await next_draw()
     canvas = document.element("canvas#pixel-map")
@@ -171,7 +172,10 @@ view Preview() {
     picture = test_card.paint(@map, @rows, Part { left: 0, width: @map.width }, scale)
     canvas.width = picture.width
     canvas.height = picture.height
-    if canvas.get_context("2d") is some(pen) { pen.draw_image(picture, 0, 0) }
+    pen = canvas.get_context("2d") else return
+    pen.draw_image(picture, 0, 0)
+    pen.scale(scale, scale)
+    seams.paint(pen, @map, @slices)
   }
 
   <div class="picture">
@@ -179,7 +183,7 @@ view Preview() {
       <canvas
         id="pixel-map"
         role="img"
-        aria-label="Each tile's patch of the picture, colored by its data chain"
+        aria-label="Each tile's patch of the picture, colored by its data chain, and the slices with their seams"
       ></canvas>
     </Zoomable>
   </div>

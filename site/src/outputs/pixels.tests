@@ -132,3 +132,30 @@ test "the test card has the wall's own resolution, in parts if it's very wide" {
   // The last part has five tiles, as the first picture had. A blank one would be far smaller.
   expect tab.downloads()[2].body.size > tab.downloads()[0].body.size / 2
 }
+
+// Whether the preview of a map that's 6,160 px wide is plain white at one of the map's pixels.
+fn is_white(tab: BrowserTab, x: F64, y: F64) -> Bool {
+  scale = tab.bounding_box(css("#pixel-map")).width / 6160.0
+  color = tab.color_at(css("#pixel-map"), x * scale, y * scale)
+  min(color.r, min(color.g, color.b)) > 245
+}
+
+test "the preview marks the seams and names the slices, and follows the input" {
+  tab = open_example(13)
+  tab.resize(2560, 1440)
+  expect is_white(tab, 3168.0, 440.0) and is_white(tab, 3168.0, 2200.0)
+  expect is_white(tab, 440.0, 1056.0) and is_white(tab, 5720.0, 1056.0)
+  expect not is_white(tab, 2992.0, 440.0) and not is_white(tab, 440.0, 1232.0)
+
+  // Each name is on a white label in its slice's middle, and these are just above the lettering.
+  for (x, y) in [(1584.0, 1597.0), (1584.0, 453.0), (4664.0, 1597.0), (4664.0, 453.0)] {
+    expect is_white(tab, x, y)
+  }
+
+  show(tab, "Data")
+  enter(tab, "Input width px", "8192")
+  show(tab, "Pixel map")
+  expect not is_white(tab, 3168.0, 2200.0) and is_white(tab, 440.0, 1056.0)
+  tab.click("Undo")
+  expect is_white(tab, 3168.0, 2200.0)
+}
