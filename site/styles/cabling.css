@@ -3,7 +3,7 @@
 .elevation { flex: none; max-height: 62%; padding: 0.75rem 1rem; overflow: auto }
 .elevation svg { display: block; width: 100%; margin-inline: auto; overflow: visible; cursor: pointer; user-select: none }
 .elevation .drawing { cursor: crosshair; touch-action: none }
-.elevation text { dominant-baseline: central; text-anchor: middle; pointer-events: none }
+:is(.elevation, .strips) text { dominant-baseline: central; text-anchor: middle; pointer-events: none }
 .elevation svg:focus:not(:focus-visible) { outline: none }
 #tile-cursor { fill: none; stroke-width: 3 }
 :focus-visible > #tile-cursor { stroke: var(--foreground) }

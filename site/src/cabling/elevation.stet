@@ -16,6 +16,9 @@ pub view Elevation(service: Service, wiring: Wiring, layout: Sheet, chosen: Int?
   live title =
     "{service.label} chains, seen from {if layout.is_from_behind { "behind" } else { "the front" }}"
 
+  live strips = layout.strips()
+  live widest = @strips.map(strip => strip.width()).max() else layout.width()
+
   fn cell_under(event: PointerEvent) -> Cell {
     layout.cell_at(Point { x: event.x, y: event.y } * (layout.width() / event.width))
   }
@@ -60,15 +63,7 @@ pub view Elevation(service: Service, wiring: Wiring, layout: Sheet, chosen: Int?
       on.pointercancel={pen.finish(event.id, false)}
     >
       <Rulers layout={layout}/>
-      for position, chain in wiring.chains key position {
-        <Cable
-          name={service.chain_name(position)}
-          cells={chain}
-          layout={layout}
-          class.dimmed={chosen is some(other) and other != position}
-          style.color="hsl({chain_hue(position)} 75% 68%)"
-        />
-      }
+      <Cables service={service} wiring={wiring} layout={layout} chosen={chosen}/>
       if service == :data { <Slices slices={wiring.slicing.slices} layout={layout}/> }
       <rect
         id="tile-cursor"
@@ -80,11 +75,55 @@ pub view Elevation(service: Service, wiring: Wiring, layout: Sheet, chosen: Int?
     </svg>
     <p class="paper-only">{@title}</p>
   </div>
+  if @strips.size > 1 {
+    <div class="strips">
+      for position, strip in @strips key position {
+        <figure style.width="{100.0 * strip.width() / @widest}%">
+          <Strip service={service} wiring={wiring} layout={strip} chosen={chosen}/>
+          <figcaption>"{@title}, strip {position + 1} of {@strips.size}"</figcaption>
+        </figure>
+      }
+    </div>
+  }
+}
+
+// Some of a wide wall's columns, for paper. A cable that goes on to another strip runs off the
+// edge.
+view Strip(service: Service, wiring: Wiring, layout: Sheet, chosen: Int?) {
+  live (width, height) = (layout.width() - margin, layout.height())
+
+  <svg viewBox="0 0 {layout.width()} {@height}">
+    <Rulers layout={layout}/>
+    <svg
+      x={margin}
+      y={-margin}
+      width={@width}
+      height={@height + margin}
+      viewBox="{margin} {-margin} {@width} {@height + margin}"
+    >
+      <Cables service={service} wiring={wiring} layout={layout} chosen={chosen}/>
+    </svg>
+    if service == :data { <Slices slices={wiring.slicing.slices} layout={layout}/> }
+  </svg>
+}
+
+view Cables(service: Service, wiring: Wiring, layout: Sheet, chosen: Int?) {
+  for position, chain in wiring.chains
+      if chain.any(cell => layout.shown.has(cell.column))
+      key position {
+    <Cable
+      name={service.chain_name(position)}
+      cells={chain}
+      layout={layout}
+      class.dimmed={chosen is some(other) and other != position}
+      style.color="hsl({chain_hue(position)} 75% 68%)"
+    />
+  }
 }
 
 view Rulers(layout: Sheet) {
   <g class="rulers">
-    for column in 0..layout.grid.columns {
+    for column in layout.shown.start..layout.shown.end {
       <text x={layout.column_x(column)} y={layout.height() - margin / 2.0}>"{column + 1}"</text>
     }
     for row in 0..layout.grid.rows {
@@ -93,11 +132,13 @@ view Rulers(layout: Sheet) {
   </g>
 }
 
+// Each slice draws the seams at its left and its top.
 view Slices(slices: [Slice], layout: Sheet) {
   <g class="seams">
     for position, slice in slices key position {
-      (from, to) = layout.corners(slice)
-      if from.x > margin {
+      (from, to) = layout.corners(layout.part_of(slice) else continue)
+      left = if layout.is_from_behind { slice.columns.end } else { slice.columns.start }
+      if layout.has_edge(left) {
         <line x1={from.x} y1={from.y} x2={from.x} y2={to.y}/>
       }
       if slice.rows.end < layout.grid.rows {
@@ -106,7 +147,7 @@ view Slices(slices: [Slice], layout: Sheet) {
     }
   </g>
   for position, slice in slices key position {
-    (at, name) = (layout.name_spot(slice), slice_name(position))
+    (at, name) = (layout.name_spot(layout.part_of(slice) else continue), slice_name(position))
     <g class="slice-name">
       <rect x={at.x - 17.0} y={at.y - 9.0} width="34" height="18" rx="3"/>
       <text x={at.x} y={at.y} style.font-size="{min(17, 54 / name.size)}px">{name}</text>

@@ -123,9 +123,11 @@ test "asking for another slice can save a processor, and is undone" {
   resize_wall(tab, "Columns", "42")
   expect tab.is_visible("22 chains on 4 processors")
   enter(tab, "Slices across, at least", "3")
-  expect tab.is_visible("21 chains on 3 processors") and tab.count(css(".slice-name")) == 3
+  expect tab.is_visible("21 chains on 3 processors")
+    and tab.count(css(".elevation .slice-name")) == 3
   tab.click("Undo")
-  expect tab.is_visible("22 chains on 4 processors") and tab.count(css(".slice-name")) == 2
+  expect tab.is_visible("22 chains on 4 processors")
+    and tab.count(css(".elevation .slice-name")) == 2
 }
 
 // These attributes of each element that's selected, as in "30,0".

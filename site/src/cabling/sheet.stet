@@ -2,28 +2,43 @@
 import ../rules/equipment { Tile }
 import ../rules/geometry { Point }
 import ../rules/grid { Cell, Grid }
-import ../rules/slicing { Slice }
+import ../rules/slicing { Slice, Span, divide }
 
 // These are in the drawing's units. The margin holds the rows' letters and the columns' numbers.
 pub const tile_width = 40.0
 pub const margin = 30.0
 
-pub data Sheet { grid: Grid, tile_height: F64, is_from_behind: Bool }
+// More columns than this can't be read across a sheet of A4.
+const widest_strip = 36
+
+// `shown` has all of the wall's columns, unless this is one strip of a printout.
+pub data Sheet { grid: Grid, shown: Span, tile_height: F64, is_from_behind: Bool }
 
 pub fn Sheet.new(grid: Grid, tile: Tile, is_from_behind: Bool) -> Sheet {
-  Sheet { grid, tile_height: tile_width * tile.height() / tile.width(), is_from_behind }
+  Sheet {
+    grid,
+    shown: Span { start: 0, end: grid.columns },
+    tile_height: tile_width * tile.height() / tile.width(),
+    is_from_behind,
+  }
 }
 
-pub fn Sheet.width(self) -> F64 { margin + F64(@grid.columns) * tile_width }
+// The strips that the wall is printed in, from the left of the drawing.
+pub fn Sheet.strips(self) -> List<Sheet> {
+  strips = divide(@grid.columns, widest_strip).map(shown => Sheet { ..self, shown })
+  if @is_from_behind { strips.reversed() } else { strips }
+}
+
+pub fn Sheet.width(self) -> F64 { margin + F64(@shown.size()) * tile_width }
 pub fn Sheet.height(self) -> F64 { margin + F64(@grid.rows) * @tile_height }
 
-// Converts a column to its place from the left of the drawing, or back.
+// Mirrors a column among those that are shown, if they're seen from behind.
 fn Sheet.flipped(self, column: Int) -> Int {
-  if @is_from_behind { @grid.columns - 1 - column } else { column }
+  if @is_from_behind { @shown.start + @shown.end - 1 - column } else { column }
 }
 
 pub fn Sheet.column_x(self, column: Int) -> F64 {
-  margin + (F64(@flipped(column)) + 0.5) * tile_width
+  margin + (F64(@flipped(column) - @shown.start) + 0.5) * tile_width
 }
 
 pub fn Sheet.row_y(self, row: Int) -> F64 { (F64(@grid.rows - row) - 0.5) * @tile_height }
@@ -34,14 +49,25 @@ pub fn Sheet.center(self, cell: Cell) -> Point {
 
 // The tile that's nearest to a point of the drawing.
 pub fn Sheet.cell_at(self, point: Point) -> Cell {
-  across = ((point.x - margin) / tile_width).floor().to_int_clamped(0, @grid.columns - 1)
+  across = ((point.x - margin) / tile_width).floor().to_int_clamped(0, @shown.size() - 1)
   down = (point.y / @tile_height).floor().to_int_clamped(0, @grid.rows - 1)
-  Cell { column: i32(@flipped(across)), row: i32(@grid.rows - 1 - down) }
+  Cell { column: i32(@flipped(@shown.start + across)), row: i32(@grid.rows - 1 - down) }
 }
 
 // The tile that's drawn this many to the right of another and above it, or the nearest to there.
 pub fn Sheet.beside(self, cell: Cell, across: F64, up: F64) -> Cell {
   @cell_at(@center(cell) + Point { x: across * tile_width, y: -up * @tile_height })
+}
+
+// As much of a slice as is shown, if any is.
+pub fn Sheet.part_of(self, slice: Slice) -> Slice? {
+  (start, end) = (max(slice.columns.start, @shown.start), min(slice.columns.end, @shown.end))
+  if start < end { Slice { ..slice, columns: Span { start, end } } } else { none }
+}
+
+// Whether the edge between this column and the one before is inside the wall, and is shown.
+pub fn Sheet.has_edge(self, column: Int) -> Bool {
+  0 < column < @grid.columns and @shown.start <= column <= @shown.end
 }
 
 // The top left and bottom right corners of a slice.
