@@ -19,6 +19,27 @@ pub fn Lens.new(stage: Stage, place: Placement = Placement {}) -> Lens {
   Lens { origin: origin * place.scale + Point { x: place.x, y: place.y }, scale: fit * place.scale }
 }
 
+// The room that's left round a wall that runs off the stage. It's enough for the handles, and at
+// the bottom for the legend and the zoom buttons too, however small the plan is drawn.
+const handle_room = 66.0
+const bottom_room = 150.0
+
+// The `place` that shows all of these points on the floor, along with the stage.
+pub fn place_showing(stage: Stage, points: [Point]) -> Placement {
+  lens = Lens(stage)
+  var low = lens.to_view(Point {}), high = low
+  for point in stage.floor().corners + points {
+    drawn = lens.to_view(point)
+    low = Point { x: min(low.x, drawn.x), y: min(low.y, drawn.y) }
+    high = Point { x: max(high.x, drawn.x), y: max(high.y, drawn.y) }
+  }
+
+  room = Point { x: view_width - 2.0 * handle_room, y: view_height - handle_room - bottom_room }
+  scale = min(room.x / (high.x - low.x), room.y / (high.y - low.y))
+  shift = Point { x: handle_room, y: handle_room } + room * 0.5 - low.mix(high, 0.5) * scale
+  Placement { x: shift.x, y: shift.y, scale }
+}
+
 pub fn Lens.to_view(self, point: Point) -> Point {
   @origin + Point { x: point.x, y: -point.y } * @scale
 }

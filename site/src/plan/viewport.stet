@@ -2,7 +2,7 @@
 import extra/gestures { Motion, Placement }
 import ../project
 import ../rules/geometry { Point }
-import ./lens { Lens, to_drawing, view_height, view_width }
+import ./lens { Lens, place_showing, to_drawing, view_height, view_width }
 
 const least_zoom = 0.4
 const most_zoom = 8.0
@@ -34,15 +34,26 @@ pub fn follow(motion: Motion, event: PointerEvent) {
   apply(Motion { ..motion, x: to.x, y: to.y, dx: step.x, dy: step.y })
 }
 
-// A factor of 0 shows the whole stage again.
+// This shows the whole stage, and any of the wall, its supports or its service space that's off it.
+fn overview() -> Placement {
+  (room, areas) = (project.current.stage, project.areas)
+  (shapes, floor) =
+    ((areas.tiles + areas.feet + areas.service).map(area => area.shape), room.floor())
+  if shapes.all(shape => shape.is_within_box(floor)) { return Placement {} }
+  place_showing(room, shapes.flat_map(shape => shape.corners))
+}
+
+// A factor of 0 shows everything again.
 pub fn zoom(factor: F64) {
   if factor == 0.0 {
-    @place = Placement {}
+    @place = overview()
   } else {
     apply(Motion { x: view_width / 2.0, y: view_height / 2.0, scale: factor })
   }
 }
 
 fn apply(motion: Motion) {
-  @place.follow(motion, min_scale: least_zoom, max_scale: most_zoom)
+  // A wall that's far off the stage takes a wider view, which a pan mustn't jump out of.
+  widest = min(least_zoom, min(@place.scale, overview().scale))
+  @place.follow(motion, min_scale: widest, max_scale: most_zoom)
 }
