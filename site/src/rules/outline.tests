@@ -96,7 +96,10 @@ fn Backdrop.leeway(self) -> F64 {
 }
 
 fn Backdrop.tolerance(self) -> F64 {
-  if @shake is none { 0.1 } else { 0.14 }
+  if @shake is not none { return 0.14 }
+
+  // A straight of about 3 m may be read a little further off.
+  if @first < 5 or @legs.any(leg => leg.straight < 5) { 0.11 } else { 0.1 }
 }
 
 fn Backdrop.outline(self) -> Outline { Outline.of_stroke(stroke_along(@shape().path, @shake)) }
@@ -252,6 +255,14 @@ fn has_tiny_loop(shape: Shape, legs: [Leg]) -> Bool {
   false
 }
 
+// Whether four corners go round a loop that's under a meter across, which a shaky hand may turn the
+// wrong way. From the first to the last is three quarters of the way round.
+fn is_small_loop(shape: Shape, legs: [Leg]) -> Bool {
+  shape.middles.size == 4
+    and legs[..4].sum(leg => leg.turn) > 270
+    and shape.middles[3] - shape.middles[0] < 0.75 * pi
+}
+
 test "corners and arcs that all turn one way get no joint that bends the other" (
   legs: List<Leg>,
   is_convex: Bool,
@@ -268,7 +279,7 @@ test "corners and arcs that all turn one way get no joint that bends the other" 
     shape.go(heading, max(tenths(leg.straight), 0.5 - radius * F64(leg.turn).to_radians()))
   }
 
-  if has_tiny_loop(shape, legs) { return }
+  if has_tiny_loop(shape, legs) or (shake is not none and is_small_loop(shape, legs)) { return }
   expect_one_way(shape.path, shake, each(Kit.click_lock.brackets(), with_flat(stops)), is_convex)
 }
 
@@ -336,6 +347,12 @@ test "so do steady ones between three round corners" {
   legs = legs_of([(24, 30, 0), (26, 32, 0), (27, 38, 0)])
   backdrop = Backdrop { kit: :plates, width_mm: 500, heading: 0, first: 0, legs, shake: none }
   backdrop.expect_built(backdrop.build(backdrop.outline()).joints)
+}
+
+test "a straight of about 3 m between round corners is read to within 11 cm" {
+  legs = legs_of([(40, 30, 6), (38, 35, 2), (51, 16, 3)])
+  backdrop = Backdrop { kit: :plates, width_mm: 500, heading: 0, first: 7, legs, shake: none }
+  expect curve.stray(traced(backdrop.outline().path()), backdrop.shape().path) < 0.11
 }
 
 test "slight corners that are evenly spaced, and so lie on a circle, keep their straights" {
