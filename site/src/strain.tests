@@ -1,6 +1,7 @@
 // Tries the page on the largest wall, and with random clicks and keys.
 import test_tabs { css, open_tab }
-import ./pages { enter, figure, open_design, show, small_wall }
+import ./pages { enter, figure, file_rows, open_design, show, small_wall, table_rows }
+import ./rules/equipment { Specs }
 import ./rules/footprint { Pose }
 import ./rules/stage { Stage }
 
@@ -36,6 +37,7 @@ test "the largest wall can be moved, reshaped, cabled and listed" {
 
   show(tab, "Data")
   expect tab.is_visible("120 chains on 12 processors")
+  expect tab.count(css(".elevation .slice-name")) == 12
   tab.click("Draw a chain")
   tab.point_at(css(".elevation svg"), 50.0, 20.0)
   tab.pointer_down()
@@ -45,6 +47,22 @@ test "the largest wall can be moved, reshaped, cabled and listed" {
   expect tab.is_visible("2,400 chains on 240 processors")
   for name in ["Floor marks", "Pixel map", "Rental list"] { show(tab, name) }
   expect tab.has_text(css("tbody"), "2520")
+}
+
+test "the largest wall can have a slice for every tile" {
+  set_time_limit(4m)
+  var largest = small_wall()
+  largest.set_columns(120)
+  largest.set_rows(20)
+  largest.equipment = Specs { input_width: 176, input_height: 176 }
+  tab = open_design(largest)
+  show(tab, "Data")
+  expect tab.is_visible("2,400 chains on 2,400 processors")
+  show(tab, "Pixel map")
+  tab.click("Slices (CSV)")
+  expect file_rows(tab).last() == "V2400 | 120 | T | 20944 | 0 | 176 | 176 | 2400"
+  show(tab, "Rental list")
+  expect table_rows(tab).has("Video cable | Data | 2400 | 120 | 2520")
 }
 
 test "random use never breaks the page" {
