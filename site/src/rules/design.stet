@@ -109,7 +109,41 @@ pub fn Design.wiring(self, service: Service) -> Wiring {
     :power => result.slicing.slices.size == 1
   }
 
-  @routing(service).wire(@slicing(service), service.budget(@equipment))
+  // However a chain was drawn, one input's picture can reach any two of its tiles.
+  claim if service == :data {
+    every chain in result.chains { fits_input(chain, @equipment) }
+  }
+
+  wiring = @routing(service).wire(@slicing(service), service.budget(@equipment))
+  if service == :data {
+    proof chains_fit(wiring, @equipment)
+  }
+
+  wiring
+}
+
+spec fn fits_input(chain: [Cell], specs: Specs) -> Bool {
+  every a in chain {
+    every b in chain {
+      (b.column - a.column + 1) * specs.tile.pixels_wide <= specs.input_width
+        and (b.row - a.row + 1) * specs.tile.pixels_high <= specs.input_height
+    }
+  }
+}
+
+// A chain fits the input because its slice does.
+proof fn chains_fit(wiring: Wiring, specs: Specs) {
+  require every slice in wiring.slicing.slices {
+    slice.columns.size() * specs.tile.pixels_wide <= specs.input_width
+      and slice.rows.size() * specs.tile.pixels_high <= specs.input_height
+  }
+
+  claim every chain in wiring.chains { fits_input(chain, specs) }
+
+  prove every position, chain in wiring.chains { fits_input(chain, specs) } by {
+    slice = wiring.slicing.slices[wiring.chain_slices()[position]]
+    prove every cell in chain { slice.has(cell) }
+  }
 }
 
 pub fn Design.pixel_map(self) -> PixelMap {
