@@ -38,13 +38,20 @@ The brief's rules:
 - **No chain is over its limit.** A data chain's pixels fit its port, and a power chain's watts fit the chosen share of its breaker (design.stet).
 - **The pixel map has no gaps or overlaps.** Each pixel belongs to exactly one tile, each tile has one patch of its own size, and the picture isn't mirrored or shuffled (pixel_map.stet).
 
+The slices' rules:
+
+- **Every tile is in exactly one slice, and every slice fits the input** (slicing.stet). Columns and rows are divided into groups that differ by one at most, larger first, and there are more groups than were asked for only if fewer wouldn't fit. The limits that are passed to that division, and the slices' order, are only tested.
+- **Each data chain lies within one slice,** whatever is drawn by hand, so one input's picture reaches all of its tiles. Chains are numbered slice by slice, and power is wired as if the wall were one slice (wiring.stet, design.stet).
+- **Each data chain has its own port, on a processor that takes its slice,** and each power chain has its own circuit. Each slice has just enough processors, and the wall has just enough distros (rack.stet, equipment.stet). That the ports are filled in turn is only tested.
+
 What follows from them:
 
 - **New brackets that offer 0° never bend a flat joint or reverse a bent one,** and brackets that offer every joint's angle move none (wall.stet, design.stet). That rounding is made up at later joints is only tested.
 - **Each joint's floor mark gives that joint's own angle,** counting from the left (marks.stet). Where the mark goes, and how an angle is spelled, are only tested.
-- **Each row of the pixel table has its tile's patch, and names the chains that the tile is in** (tile_list.stet). The test card is painted from those rows, and its parts make up the whole map without splitting a tile (pixel_map.stet). The painting is only tested.
-- **Each line of a cable schedule has its chain's ends, size and load, and the shortest stock feed that reaches with 3 m to spare** (schedule.stet), from racks that stand as assumed below. How tiles, chains and outlets are named there is only tested.
-- **There are just enough processors and distros for a number of chains** (equipment.stet), and spares are rounded up (rental.stet). The rest of the rental list is only tested, including what it passes to those two.
+- **Each row of the pixel table has its tile's patch, and names the chains and the slice that the tile is in,** with its place in that slice, its data chain's port and its place in that chain (tile_list.stet). The test card is painted from those rows, and its parts make up the whole map without splitting a tile (pixel_map.stet). The painting is only tested.
+- **Each row of the table of slices has that slice's size, and a rectangle that holds its tiles' patches** (slice_list.stet). The columns, rows and processors that it lists are only tested.
+- **Each line of a cable schedule has its chain's slice, ends, size and load, and the shortest stock feed that reaches with 3 m to spare** (schedule.stet), from racks that stand as assumed below. How tiles, chains and outlets are named there is only tested.
+- **Spares are rounded up** (rental.stet). The rest of the rental list is only tested, including that it has those processors and distros, and a video cable for each processor.
 - **Both end columns have a support,** and no two supports in a row are more columns apart than the spacing. Every column has an area for its tiles and one for service (clearance.stet). Their shapes, and what they run into, are only tested.
 - **Following a curve, changing the rows, or adding or removing a column keeps just the hand-drawn tiles that are still in the wall** (design.stet), and new brackets keep them all. That they stay in the order they were drawn is only tested, and so is which end a curve's handle moves. Dragging a **+**, typing a number of columns, and reading a file or the browser's saved design (reading.stet) are proved only to leave no drawn tile outside the wall.
 - **A replaced design goes to the front of the list unchanged, and is listed once.** The others keep their order, and only a sixth is dropped (shelf.stet). That every New and Open puts it there, and that it outlasts a reload and other tabs, are only tested.
@@ -61,10 +68,11 @@ What follows from them:
 - **How closely a curve is followed,** with tiles of any width. It isn't always the nearest wall that there could be.
 - **That what's sketched straight is built flat, and that the wall bends only the way it was drawn,** where the brackets offer 0°. Generated sketches go from the stroke to the joints, steady or up to 3 cm shaky, and again after a handle is moved.
 - **That the wall stands on the dashed straights.** On generated shapes with room for their corners, and angles that the brackets can make, each flat stretch is within a quarter of a column of its line.
-- **That chains follow their pattern or your drawing,** and that "Fewest chains" uses the fewest when none is drawn by hand.
+- **That chains follow their pattern or your drawing,** and that "Fewest chains" uses the fewest in each slice when none is drawn by hand. Also that a chain you're drawing stops at a seam, and that one you drew is whole again when the seam goes.
 - **The rental list,** against lists that were worked out by hand, and against the marks and the schedules.
 - **The camera's view, undo and saving,** and that the fields, drawings, tables and files show what the rules worked out.
-- **The saved test card.** A test decodes each part, and checks every tile's border and color. It doesn't read the lettering, but checks that it's centered, and gets wider just where a 9 becomes a 10.
+- **The saved test card.** A test decodes each part, and checks every tile's border and color. It doesn't read the lettering, but checks that it's centered, and gets wider just where a 9 becomes a 10. A slice's card is compared with the whole card, pixel by pixel.
+- **The printed strips,** in a window of A4's size, and that **Show all** leaves the wall and its handles in view, in windows from 320 to 2,560 px wide. Where the pages break isn't tested.
 
 ## What it assumes
 
@@ -85,6 +93,9 @@ The brief is loose, so these were decided here.
 - A straight has a handle at each end, and stays straight when they're moved. A wall that's one straight has a third in its middle, and its handles bend it into an arc. After a reload or any other change, the handles are found from the wall itself, with a limit of 3 cm. Escape and Undo bring a wall's curve back with it.
 - A chain that's drawn by hand is cut wherever a lower limit or a newer chain requires it. When the wall follows a curve, drawn chains keep their distance from its left end, or from its right if it's the left end's handle that moves.
 - A design that's brought back stays on the New menu, unless it was the oldest of five. Opening just what's already open replaces nothing. If the browser has no room to keep a replaced design, it's saved as a file instead.
+- The table of slices gives processors by their numbers, so "3 to 4" is Processors 3 and 4. A video cable has no length, and nothing is rented to split a signal between processors.
+- Printed strips differ by one column at most, so 120 columns make four of 30. A cable that goes on to another strip runs off the edge, and is named only where its feed comes in.
+- **Show all** gives the usual view of the stage if the wall, its supports and its service space are all on it. The view doesn't follow the wall by itself.
 - A processor is limited only by its ports and its video input. Power isn't balanced across phases.
 
 ## The code
