@@ -21,6 +21,9 @@ Ctrl+Z undoes a change, or just the typing while you're in a field, and Escape a
 A processor shows only what its video input carries, so the wall is cut into slices, which are rectangles of whole tiles. The Data tab has the input's width and height, and the least number of slices across. They start at 3,840, 2,160 and 1, in older designs too.
 
 - The columns are divided into the fewest groups that fit the input's width, or as many as you ask for if that's more, but never more groups than columns. The rows are divided into the fewest that fit its height. Groups differ by one at most, with the larger ones at the left and the bottom. The slices are V1, V2 and so on from the bottom left, up and then across.
+- **Seams after columns** places the upright seams yourself, as in "10, 25". They replace the even division of the columns, and the least number of slices across is then ignored. The field takes whole numbers from 1 to one less than the wall's columns, in any order, with commas or spaces between them, and refuses anything else. It starts empty, in older designs too.
+- **A slice has to fit the input even so.** Where your seams leave a part that's too wide, they stay, and that part alone is divided evenly into the fewest slices that fit. The Data tab names those extra seams under the field. They aren't saved, and go when they're no longer needed.
+- Typed seams move with their tiles, as drawn chains do, and one is dropped when no column is left on one side of it. A shape from the **New** menu has new tiles, and so has no typed seams.
 - No data chain crosses a seam between slices, and a pattern runs in each slice as if that were the whole wall. A chain that you're drawing stops at a seam. One that you drew earlier is cut wherever a seam crosses it, and is whole again if the seam moves away. Power chains ignore seams.
 - Each processor takes one slice, and a slice has just enough of them for its chains. Chains and processors are numbered slice by slice, and a slice's chains fill the ports from left to right. Each processor has a video cable on the rental list.
 - The **Pixel map** tab lists the slices, and gives each tile's place in its slice, its port and its place in its chain. Each slice has its own test card, of the input's size, with the slice's part of the whole card at the top left and black elsewhere.
@@ -88,10 +91,10 @@ The brief is loose, so these were decided here.
 - New brackets move each joint to an angle that they offer, and make up the difference at the next joints. If they offer 0°, that's only done at bent joints, so the total bend may change, and the page then gives the old total and the new.
 - A drawn curve's wall faces the camera. It stands on the dashed straights, and rounds each corner that's too sharp for the brackets on its inside, as tightly as they allow. With the click locks, a square corner takes 2.87 m of each straight. The page gives the distance from the dashed curve to the wall's furthest joint or end, which is about 80 cm at such a corner. A corner that falls between two of the brackets' stops leaves its straights a little off their directions.
 - **Where a straight is too short for its corners and a column, they take all of it, and the wall bends as tightly as it can in its place.** So a short leg ends at its handle, having turned less than was drawn, and a short straight between two corners pushes its neighbors off their lines, as when a narrow U is built wider. A hairpin of more than 150° isn't cut at all, since that would take most of the wall with it.
-- **A stretch of a sketch is straight if it keeps within 10 cm of a line,** or 2 cm for each meter if it's shorter than 5 m. For a long arc, that's a bow of 15 cm. The sketch is first cut into a few lines and arcs, so a gentle arc is judged whole, and a straight of about 3 m or less can be taken as part of the curve beside it, even from a steady hand. A straight of about 3 m may be read 11 cm off. An arc that strays more than 12.5 cm from its circle is cut finer, so a very wobbly one may get straights.
-- A sketch that otherwise turns one way has any dents of up to 10 cm taken out. A loop that's only about a column across may be taken for a corner, which turns the other way, and so may a shaky one that's under a meter across. Going back along a straight shortens it, and a curve that stays within two columns of its start is ignored as a slip.
+- **A stretch of a sketch is straight if it keeps within 10 cm of a line,** or 2 cm for each meter if it's shorter than 5 m. For a long arc, that's a bow of 15 cm. The sketch is first cut into a few lines and arcs, so a gentle arc is judged whole, and a straight of about 3 m or less can be taken as part of the curve beside it, even from a steady hand. A straight of under 4 m may be read up to 20 cm off, or get a bent joint. An arc that strays more than 12.5 cm from its circle is cut finer, so a very wobbly one may get straights.
+- A sketch that otherwise turns one way has any dents of up to 10 cm taken out. A loop that's under 1.5 m across may turn the wrong way. Going back along a straight shortens it, and a curve that stays within two columns of its start is ignored as a slip.
 - A straight has a handle at each end, and stays straight when they're moved. A wall that's one straight has a third in its middle, and its handles bend it into an arc. After a reload or any other change, the handles are found from the wall itself, with a limit of 3 cm. Escape and Undo bring a wall's curve back with it.
-- A chain that's drawn by hand is cut wherever a lower limit or a newer chain requires it. When the wall follows a curve, drawn chains keep their distance from its left end, or from its right if it's the left end's handle that moves.
+- A chain that's drawn by hand is cut wherever a lower limit or a newer chain requires it. When the wall follows a curve, drawn chains and typed seams keep their distance from its left end, or from its right if it's the left end's handle that moves.
 - A design that's brought back stays on the New menu, unless it was the oldest of five. Opening just what's already open replaces nothing. If the browser has no room to keep a replaced design, it's saved as a file instead.
 - The table of slices gives processors by their numbers, so "3 to 4" is Processors 3 and 4. A video cable has no length, and nothing is rented to split a signal between processors.
 - Printed strips differ by one column at most, so 120 columns make four of 30. A cable that goes on to another strip runs off the edge, and is named only where its feed comes in.
