@@ -1,6 +1,7 @@
 // Cuts the wall into slices, which are rectangles of whole tiles that one video signal carries.
 import ./equipment { Equipment }
 import ./grid { Cell, Grid }
+import ./seams { Seam }
 import ./wall { Columns }
 
 // Neighboring columns or rows, from `start` up to but not including `end`.
@@ -49,6 +50,24 @@ pub fn divide(total: Columns, most: Int, least_groups: Int = 1) -> List<Span> {
   spans
 }
 
+// Cuts the columns at each typed seam. A part that's still wider than `most` is divided evenly,
+// since no input could carry it.
+fn divide_at(seams: [Seam], total: Columns, most: Int) -> List<Span> {
+  require most >= 1
+
+  var spans = List<Span>(), start = 0
+  for end in 1..=total {
+    if end < total and not seams.has(end) { continue }
+    for span in divide(end - start, most) {
+      spans.push(Span { start: start + span.start, end: start + span.end })
+    }
+
+    start = end
+  }
+
+  spans
+}
+
 pub data Slice { columns: Span, rows: Span }
 
 pub fn Slice.has(self, cell: Cell) -> Bool { @columns.has(cell.column) and @rows.has(cell.row) }
@@ -73,7 +92,7 @@ pub type Slicing { pub readonly grid: Grid, pub readonly slices: List<Slice> }
   }
 
 // The slices go from the bottom left, up and then across.
-pub fn Slicing.new(grid: Grid, equipment: Equipment) -> Slicing {
+pub fn Slicing.new(grid: Grid, equipment: Equipment, seams: [Seam] = []) -> Slicing {
   claim result.grid == grid
 
   // Every slice fits the input.
@@ -83,11 +102,13 @@ pub fn Slicing.new(grid: Grid, equipment: Equipment) -> Slicing {
   }
 
   tile = equipment.tile
-  across = divide(
-    grid.columns,
-    equipment.input_width / tile.pixels_wide,
-    least_groups: equipment.least_slices_across,
-  )
+  most_columns = equipment.input_width / tile.pixels_wide
+  across = if seams.is_empty() {
+    divide(grid.columns, most_columns, least_groups: equipment.least_slices_across)
+  } else {
+    divide_at(seams, grid.columns, most_columns)
+  }
+
   up = divide(grid.rows, equipment.input_height / tile.pixels_high)
   var slices = List<Slice>()
   for done, columns in across {

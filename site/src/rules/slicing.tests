@@ -9,8 +9,8 @@ fn corners(columns: Int, rows: Int, equipment: Equipment = Specs {}) -> List<Tex
   })
 }
 
-fn widths(columns: Int, equipment: Equipment = Specs {}) -> List<Int> {
-  Slicing(Grid { columns, rows: 8 }, equipment).slices.map(slice => slice.columns.size())
+fn widths(columns: Int, equipment: Equipment = Specs {}, seams: [Seam] = []) -> List<Int> {
+  Slicing(Grid { columns, rows: 8 }, equipment, seams).slices.map(slice => slice.columns.size())
 }
 
 test "slices go up and then across, with the larger at the left and the bottom" {
@@ -35,6 +35,19 @@ test "more slices can be asked for, but not more than there are columns" {
   expect widths(35, equipment: Specs { least_slices_across: 120 }) == [1; 35]
 }
 
+test "typed seams replace the even division, however many slices are asked for" {
+  expect widths(35, seams: [20]) == [20, 15] and widths(35, seams: [25, 10, 25]) == [10, 15, 10]
+  expect widths(35, seams: [15, 34]) == [15, 19, 1] and widths(2, seams: [1]) == [1, 1]
+  expect widths(35, equipment: Specs { least_slices_across: 5 }, seams: [20]) == [20, 15]
+}
+
+test "a part that's too wide for the input is divided evenly, and the others are left alone" {
+  expect widths(35, seams: [21]) == [21, 14] and widths(35, seams: [22]) == [11, 11, 13]
+  expect widths(35, seams: [14]) == [14, 21] and widths(35, seams: [12]) == [12, 12, 11]
+  expect widths(120, seams: [50, 119]) == [17, 17, 16, 18, 17, 17, 17, 1]
+  expect widths(35, equipment: Specs { least_slices_across: 5 }, seams: [5]) == [5, 15, 15]
+}
+
 // Deals the tiles out like cards, to one more group each time until they fit.
 fn dealt(tiles: Int, pixels: Int, input: Int, least: Int) -> List<Span> {
   for groups in 1..=tiles {
@@ -53,6 +66,7 @@ test "any wall is sliced as a plain model slices it" (
   pixels: (TilePixels, TilePixels),
   input: (InputPixels, InputPixels),
   least: SlicesAcross?,
+  typed: List<Seam>?,
 ) {
   equipment: Equipment = Specs {
     tile: Tile { ..Model.studio.tile(), pixels_wide: pixels.0, pixels_high: pixels.1 },
@@ -62,12 +76,23 @@ test "any wall is sliced as a plain model slices it" (
     least_slices_across: least else 1,
   }
 
-  var expected = List<Slice>()
-  for columns in dealt(grid.columns, pixels.0, equipment.input_width, least else 1) {
-    for rows in dealt(grid.rows, pixels.1, equipment.input_height, 1) {
-      expected.push(Slice { columns, rows })
+  seams = (typed else []).filter(seam => seam < grid.columns)
+  var edges: List<Int> = [0, grid.columns], expected = List<Slice>()
+  for seam in seams {
+    if not edges.has(seam) { edges.push(seam) }
+  }
+
+  edges.sort()
+  asked_for = if seams.is_empty() { least else 1 } else { 1 }
+  for i in 1..edges.size {
+    left = edges[i - 1]
+    for part in dealt(edges[i] - left, pixels.0, equipment.input_width, asked_for) {
+      columns = Span { start: left + part.start, end: left + part.end }
+      for rows in dealt(grid.rows, pixels.1, equipment.input_height, 1) {
+        expected.push(Slice { columns, rows })
+      }
     }
   }
 
-  expect Slicing(grid, equipment).slices == expected
+  expect Slicing(grid, equipment, seams).slices == expected
 }
