@@ -61,7 +61,7 @@ What follows from them:
 
 ### Checked as it runs
 
-- A file or a saved design is refused if a joint has an angle that its brackets lack, or a number is out of range. Its hand-drawn chains lose any tiles that are outside the wall, and wiring skips or cuts whatever else is wrong in them. A file is also refused if it has a setting that the page doesn't know, and the message names that. A missing setting gets its default.
+- A file or a saved design is refused if a joint has an angle that its brackets lack, or a number is out of range. Its hand-drawn chains lose any tiles that are outside the wall, and wiring skips or cuts whatever else is wrong in them. Its typed seams are put in order, without any that are beyond the wall. A file is also refused if it has a setting that the page doesn't know, and the message names that. A missing setting gets its default.
 - Equipment whose port or circuit couldn't feed even one tile, or whose input couldn't hold one, is refused, whether it's typed or opened.
 
 ### Only tested

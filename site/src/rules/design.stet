@@ -9,6 +9,7 @@ import ./geometry { Point }
 import ./grid { Cell, Grid }
 import ./pixel_map { PixelMap }
 import ./routing { Routing }
+import ./seams { Seam }
 import ./shot { Shot }
 import ./slicing { Slicing }
 import ./stage { Name, Obstacle, Stage }
@@ -26,6 +27,7 @@ pub data Design {
   equipment: Equipment = Specs {},
   rigging: Rigging = Rigging {},
   shot: Shot = Shot {},
+  seams: List<Seam> = [],
   data_routing: Routing = Routing {},
   power_routing: Routing = Routing {},
   spare_percent: SparePercent = 5,
@@ -70,7 +72,7 @@ pub fn Design.problems(self) -> List<Problem> {
 
 // Power ignores the seams.
 pub fn Design.slicing(self, service: Service) -> Slicing {
-  if service == :data { Slicing(@grid(), @equipment) } else { Slicing.whole(@grid()) }
+  if service == :data { Slicing(@grid(), @equipment, @seams) } else { Slicing.whole(@grid()) }
 }
 
 pub fn Design.routing(self, service: Service) -> edit Routing {
@@ -190,7 +192,7 @@ pub fn Design.add_column(edit self, end: End, angle: Angle? = none) {
 
   added_at_left = if end == :left { 1 } else { 0 }
   @pose = @footprint_at(Pose {}).pose_onto(added_at_left, before, 0)
-  @keep_drawn_chains(i32(added_at_left))
+  @keep_chains_and_seams(i32(added_at_left))
 }
 
 pub fn Design.remove_column(edit self, end: End) {
@@ -214,7 +216,7 @@ pub fn Design.remove_column(edit self, end: End) {
   if not @wall.remove_column(end) { return }
   removed_at_left = if end == :left { 1 } else { 0 }
   @pose = @footprint_at(Pose {}).pose_onto(0, before, removed_at_left)
-  @keep_drawn_chains(i32(-removed_at_left))
+  @keep_chains_and_seams(i32(-removed_at_left))
 }
 
 // Takes columns away or sets new ones down, to bring one end of the wall to a point.
@@ -257,7 +259,8 @@ pub fn Design.set_columns(edit self, columns: Columns) {
 }
 
 // Rebuilds the wall along a path, as nearly as the brackets allow. Any columns that it gains or
-// loses are counted at `moved_end`, so the drawn chains keep their distance from the other.
+// loses are counted at `moved_end`, so the drawn chains and typed seams keep their distance from the
+// other.
 pub fn Design.follow(edit self, path: [Point], moved_end: End = :right) {
   claim @wall.brackets == old @wall.brackets and @wall.rows == old @wall.rows
   claim @kept_drawn_tiles(
@@ -269,7 +272,7 @@ pub fn Design.follow(edit self, path: [Point], moved_end: End = :right) {
   added = found.joints.size - @wall.joints.size
   @wall = Wall(@wall.brackets, found.joints, @wall.rows)
   @pose = found.pose
-  @keep_drawn_chains(if moved_end == :left { i32(added) } else { 0 })
+  @keep_chains_and_seams(if moved_end == :left { i32(added) } else { 0 })
 }
 
 pub fn Design.set_rows(edit self, rows: Rows) {
@@ -277,7 +280,7 @@ pub fn Design.set_rows(edit self, rows: Rows) {
   claim @kept_drawn_tiles(old self, 0)
 
   @wall.rows = rows
-  @keep_drawn_chains(0)
+  @keep_chains_and_seams(0)
 }
 
 pub fn Design.set_brackets(edit self, brackets: Brackets) {
@@ -293,14 +296,15 @@ pub fn Design.set_brackets(edit self, brackets: Brackets) {
   @wall = Wall(brackets, @wall.joints, @wall.rows)
 }
 
-pub fn Design.drop_stray_tiles(edit self) {
+pub fn Design.drop_strays(edit self) {
   claim @kept_drawn_tiles(old self, 0)
 
-  @keep_drawn_chains(0)
+  @keep_chains_and_seams(0)
 }
 
-fn Design.keep_drawn_chains(edit self, added_at_left: i32) {
+fn Design.keep_chains_and_seams(edit self, added_at_left: i32) {
   grid = @grid()
   @data_routing.follow(grid, added_at_left)
   @power_routing.follow(grid, added_at_left)
+  @seams = seams.shifted(@seams, grid.columns, added_at_left)
 }

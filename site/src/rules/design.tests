@@ -70,8 +70,8 @@ test "each pattern starts afresh at the example's seam, but not for power" {
   expect data[5].starts_with("19A ")
 }
 
-test "the input never changes the power chains" (design: Design) {
-  var wide = design
+test "the input and the seams never change the power chains" (design: Design) {
+  var wide = Design { ..design, seams: [] }
   wide.equipment = Specs {
     ..design.equipment,
     input_width: 8192,

@@ -20,7 +20,7 @@ pub fn from_file(text: Str) -> Design {
     fail Refusal.not_a_wall
   }
 
-  design.drop_stray_tiles()
+  design.drop_strays()
   design
 }
 
@@ -34,6 +34,6 @@ pub fn from_browser(text: Str) -> Design? {
   claim if result is some(design) { design.has_no_stray_tiles() }
 
   var design = try json.try_decode<Design>(text)
-  design.drop_stray_tiles()
+  design.drop_strays()
   design
 }

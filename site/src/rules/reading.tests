@@ -43,7 +43,7 @@ test "a bad value isn't called an unknown setting" {
   expect from_file(full_file().replace(`"amps":16`, edited)) fails Refusal.not_a_wall
 }
 
-test "whatever the page saves opens as it was, but for any drawn tiles outside the wall" (
+test "whatever the page saves opens as it was, but for stray drawn tiles and untidy seams" (
   design: Design,
 ) {
   var expected = design

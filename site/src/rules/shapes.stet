@@ -23,6 +23,7 @@ pub fn Shape.apply(self, edit design: Design) {
   design.wall = Wall(design.wall.brackets, List.filled(@columns - 1, @bend), design.wall.rows)
   back = meters(design.stage.depth) - design.rigging.service_depth() - 0.5
   design.pose = Pose.at(Point { y: back }, 0.0)
+  design.seams.clear()
   design.data_routing.drawn.clear()
   design.power_routing.drawn.clear()
 }
