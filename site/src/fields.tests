@@ -30,6 +30,7 @@ const data_fields = [
   ("Input width px", "1920"),
   ("Input height px", "1080"),
   ("Slices across, at least", "2"),
+  ("Seams after columns", "1, 4"),
 ]
 
 const power_fields = [
@@ -70,6 +71,7 @@ fn expected() -> Design {
       circuits_per_distro: 9,
     },
     rigging: Rigging { spacing: 3, foot_depth: 1.1, walkway: 0.65, ballast_kg: 90 },
+    seams: [1, 4],
     shot: Shot { camera: Spot { x: -3.1, y: 1.2 }, actor: Spot { x: 0.4, y: 4.8 } },
   }
 

@@ -1,7 +1,9 @@
 // The settings that decide how the chains are cut.
+import widgets/toasts
 import ../panel { Field, Group }
 import ../project { change, change_equipment }
 import ../rules/equipment { Service }
+import ../rules/seams
 import ../rules/snake { Pattern }
 
 pub view PatternChoice(service: Service) {
@@ -76,9 +78,21 @@ pub view InputLimits() {
           on.change={change_equipment(it => it.least_slices_across = value)}
         />
       </Field>
+      <Field label="Seams after columns">
+        <input value={seams.to_text(project.current.seams)} on.change={use_typed_seams(value)}/>
+      </Field>
     </div>
-    <small>"The wall is cut into slices that fit an input, and each processor takes one."</small>
+    <small>
+      "The wall is cut into slices that fit an input, and each processor takes one. "
+      "Seams that you type, such as 10, 25, take the place of “Slices across”."
+    </small>
   </Group>
+}
+
+fn use_typed_seams(text: Str) {
+  columns = project.current.wall.columns()
+  typed = seams.from_text(text, columns) else return toasts.show(seams.refusal(columns), kind: :error)
+  change(it => it.seams = copy typed)
 }
 
 pub view CircuitLimits() {

@@ -13,3 +13,24 @@ pub fn shifted(seams: [Seam], columns: Columns, added_at_left: i32) -> List<Seam
 
   kept
 }
+
+// Reads a list such as "25, 10 25". Returns none if it has anything but whole numbers that leave a
+// column on each side.
+pub fn from_text(text: Str, columns: Columns) -> List<Seam>? {
+  var typed = List<Seam>()
+  for word in text.replace(",", " ").words() {
+    seam = try word.parse_digits(10)
+    if not (1 <= seam < columns) { return none }
+    typed.push(seam)
+  }
+
+  shifted(typed, columns, 0)
+}
+
+pub fn to_text(seams: [Seam]) -> Text { seams.map(seam => "{seam}").join(", ") }
+
+// Says why `from_text` turned something down.
+pub fn refusal(columns: Columns) -> Text {
+  if columns == 1 { return "A wall of one column has no place for a seam." }
+  "Use whole numbers from 1 to {columns - 1}, with commas or spaces between them."
+}

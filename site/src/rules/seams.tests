@@ -92,3 +92,26 @@ test "a seam stays at its place on the floor for as long as it has a column on e
     expect spots(design) == expected
   }
 }
+
+test "typed numbers may have commas or spaces between them, in any order" {
+  expect from_text(each("10, 25", "25, 10 25", "10,25", " 25\t010 ,"), 35) == [10, 25]
+  expect from_text("1 34", 35) == [1, 34] and from_text(" ", 35) == [] and from_text("", 1) == []
+}
+
+test "one bad entry refuses the whole list" {
+  bad = each("0", "35", "-3", "12.5", "ten", "10-25", "10;25", "1e1", "1,000", "9".repeat(30))
+  expect from_text("15 {bad}", 35) is none
+}
+
+test "any numbers are read as a sorted set, or refused if one is out of range" (
+  numbers: List<u8>,
+  columns: Columns,
+) {
+  found = from_text(numbers.map(number => "{number}").join(" "), columns)
+  expect (found is none) == numbers.any(number => number == 0 or number >= columns)
+  if found is some(seams) {
+    var expected = numbers.sorted()
+    expected.dedup()
+    expect seams.map(seam => u8(seam)) == expected and from_text(to_text(seams), columns) == seams
+  }
+}
