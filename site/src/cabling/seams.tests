@@ -154,3 +154,31 @@ test "the data drawing shows the seams and the slices' names, from either side" 
   show(tab, "Power")
   expect tab.count(css(".seams line, .slice-name")) == 0
 }
+
+test "a typed seam cuts a drawn chain while it's there, and stops one that's being drawn" {
+  tab = open_data()
+  enter(tab, "Seams after columns", "20")
+  tab.click("Draw a chain")
+  trace_tiles(tab, "17A 20A")
+  tab.pointer_up()
+  whole = drawn(tab)
+  expect whole.map(row => row.contains("| V1 | 17A | 20A | 4 |")) == [true]
+  enter(tab, "Seams after columns", "18")
+  expect drawn(tab).size == 2
+  expect drawn(tab)[0].contains("| V1 | 17A | 18A | 2 |")
+  expect drawn(tab)[1].contains("| V2 | 19A | 20A | 2 |")
+  enter(tab, "Seams after columns", "20")
+  expect drawn(tab) == whole
+
+  trace_tiles(tab, "19B 22B")
+  tab.pointer_up()
+  expect tab.is_visible(seam_hint)
+  expect drawn(tab).size == 2 and drawn(tab)[1].contains("| V1 | 19B | 20B | 2 |")
+}
+
+test "the data drawing shows typed seams for the wall's full height" {
+  tab = open_data()
+  enter(tab, "Seams after columns", "10, 25")
+  expect tab.texts(css(".slice-name")) == ["V1", "V2", "V3"]
+  expect seams(tab) == ["430,0,430,320", "1030,0,1030,320"]
+}

@@ -159,3 +159,11 @@ test "the preview marks the seams and names the slices, and follows the input" {
   tab.click("Undo")
   expect is_white(tab, 3168.0, 2200.0)
 }
+
+test "the preview marks typed seams in place of the even one" {
+  tab = open_design(Design { ..Design.example(), seams: [10, 25] })
+  show(tab, "Pixel map")
+  tab.resize(2560, 1440)
+  expect is_white(tab, 1760.0, 440.0) and is_white(tab, 4400.0, 440.0)
+  expect not is_white(tab, 3168.0, 440.0)
+}

@@ -131,6 +131,15 @@ test "the example's V2 has a card of the input's size, with its part of the whol
   expect wrong_pixels(card, whole, (3168, 0), (2992, 1408)) == 0
 }
 
+test "between seams after columns 10 and 25, V2's card starts with 11H, and is black from 2,640" {
+  set_time_limit(4m)
+  tab = open_design(Design { ..Design.example(), seams: [10, 25] })
+  show(tab, "Pixel map")
+  (whole, card) = (save_card(tab, "Test card (PNG)"), save_card(tab, "Test card for V2"))
+  expect (card.width, card.height) == (3840, 2160)
+  expect wrong_pixels(card, whole, (1760, 0), (2640, 1408)) == 0
+}
+
 test "each of four slices has its own part, and the lower ones start at row G" {
   // This is the example with 13 rows, with smaller tiles and an input that V1 just fills.
   set_time_limit(2m)
