@@ -65,6 +65,22 @@ test "the largest wall can have a slice for every tile" {
   expect table_rows(tab).has("Video cable | Data | 2400 | 120 | 2520")
 }
 
+test "the largest wall can have a typed seam at every joint" {
+  set_time_limit(4m)
+  var largest = small_wall()
+  largest.set_columns(120)
+  largest.set_rows(20)
+  tab = open_design(largest)
+  show(tab, "Data")
+  numbers = List.filled_by(119, i => "{i + 1}")
+  enter(tab, "Seams after columns", numbers.reversed().join(" "))
+  expect tab.value("Seams after columns") == numbers.join(", ")
+  expect tab.is_visible("240 chains on 240 processors")
+  show(tab, "Pixel map")
+  tab.click("Slices (CSV)")
+  expect file_rows(tab).last() == "V240 | 120 | K to T | 20944 | 0 | 176 | 1760 | 240"
+}
+
 test "random use never breaks the page" {
   set_time_limit(4m)
   tab = open_tab("/")
