@@ -57,6 +57,7 @@ pub view PortLimits() {
 
 pub view InputLimits() {
   live specs = project.current.equipment
+  live extra = project.current.slicing(:data).extra_seams(project.current.seams)
 
   <Group title="Video inputs">
     <div class="fields">
@@ -82,6 +83,12 @@ pub view InputLimits() {
         <input value={seams.to_text(project.current.seams)} on.change={use_typed_seams(value)}/>
       </Field>
     </div>
+    if not @extra.is_empty() {
+      <p id="extra-seams" class="alert warning" role="status">
+        "Your seams leave a part that's too wide for an input, so the wall is also cut after "
+        "{if @extra.size == 1 { "column" } else { "columns" }} {seams.to_text(@extra)}."
+      </p>
+    }
     <small>
       "The wall is cut into slices that fit an input, and each processor takes one. "
       "Seams that you type, such as 10, 25, take the place of “Slices across”."

@@ -139,6 +139,35 @@ test "a wall of one column refuses every seam" {
   expect tab.is_visible("A wall of one column has no place for a seam.") and tab.value(field) == ""
 }
 
+fn warnings(tab: BrowserTab) -> List<Text> {
+  show(tab, "Data")
+  tab.texts(css("#extra-seams"))
+}
+
+const also_cut =
+  "Your seams leave a part that's too wide for an input, so the wall is also cut after"
+
+test "a seam that leaves too much for one input stays, and the page names the seam that it adds" {
+  set_time_limit(2m)
+  tab = open_with("5")
+  expect tab.value(field) == "5" and warnings(tab) == ["{also_cut} column 20."]
+  expect slice_columns(tab) == ["1 to 5", "6 to 20", "21 to 35"]
+  show(tab, "Data")
+  enter(tab, "Input width px", "8192")
+  expect warnings(tab) == [] and slice_columns(tab) == ["1 to 5", "6 to 35"]
+}
+
+test "so does one whose slices outgrow the input later" {
+  set_time_limit(2m)
+  tab = open_with("20")
+  expect warnings(tab) == []
+  resize_wall(tab, "Columns", "39")
+  expect shown_seams(tab) == "22" and warnings(tab) == ["{also_cut} column 11."]
+  enter(tab, "Input width px", "1920")
+  expect shown_seams(tab) == "22" and warnings(tab) == ["{also_cut} columns 8, 15, 31."]
+  expect slice_columns(tab) == ["1 to 8", "9 to 15", "16 to 22", "23 to 31", "32 to 39"]
+}
+
 test "the seams outlast a reload, and Save, New and Open" {
   set_time_limit(2m)
   tab = open_with("10, 25")

@@ -150,6 +150,17 @@ pub fn Slicing.position_of(self, cell: Cell) -> Size {
   @slices.find_where(slice => slice.has(cell)) else panic("every tile is in a slice")
 }
 
+// The upright seams that had to join the typed ones, for the slices to fit the input.
+pub fn Slicing.extra_seams(self, typed: [Seam]) -> List<Seam> {
+  var extra = List<Seam>()
+  if typed.is_empty() { return extra }
+  for seam in 1..@grid.columns {
+    if not typed.has(seam) and @slices.any(slice => slice.columns.end == seam) { extra.push(seam) }
+  }
+
+  extra
+}
+
 pub fn Slicing.has_seam_between(self, a: Cell, b: Cell) -> Bool {
   @slices.any(slice => slice.has(a) != slice.has(b))
 }

@@ -48,6 +48,13 @@ test "a part that's too wide for the input is divided evenly, and the others are
   expect widths(35, equipment: Specs { least_slices_across: 5 }, seams: [5]) == [5, 15, 15]
 }
 
+test "each extra seam is named once, and the even division has none" {
+  tall = Grid { columns: 50, rows: 13 }
+  expect Slicing(tall, Specs {}, [5]).extra_seams([5]) == [20, 35]
+  expect Slicing(tall, Specs {}, [20, 40]).extra_seams([20, 40]) == []
+  expect Slicing(tall, Specs {}).extra_seams([]) == []
+}
+
 // Deals the tiles out like cards, to one more group each time until they fit.
 fn dealt(tiles: Int, pixels: Int, input: Int, least: Int) -> List<Span> {
   for groups in 1..=tiles {
