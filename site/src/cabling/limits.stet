@@ -98,7 +98,8 @@ pub view InputLimits() {
 
 fn use_typed_seams(text: Str) {
   columns = project.current.wall.columns()
-  typed = seams.from_text(text, columns) else return toasts.show(seams.refusal(columns), kind: :error)
+  typed =
+    seams.from_text(text, columns) else return toasts.show(seams.refusal(columns), kind: :error)
   change(it => it.seams = copy typed)
 }
 

@@ -9,7 +9,7 @@ import ./geometry { Point }
 import ./grid { Cell, Grid }
 import ./pixel_map { PixelMap }
 import ./routing { Routing }
-import ./seams { Seam }
+import ./seams { Seam, are_tidy, have_followed }
 import ./shot { Shot }
 import ./slicing { Slicing }
 import ./stage { Name, Obstacle, Stage }
@@ -116,9 +116,15 @@ pub fn Design.wiring(self, service: Service) -> Wiring {
     every chain in result.chains { fits_input(chain, @equipment) }
   }
 
+  // Nor does it have tiles on both sides of a seam that was typed.
+  claim if service == :data {
+    every chain in result.chains { keeps_to_one_side(chain, @seams) }
+  }
+
   wiring = @routing(service).wire(@slicing(service), service.budget(@equipment))
   if service == :data {
     proof chains_fit(wiring, @equipment)
+    proof chains_keep_to_sides(wiring, @seams)
   }
 
   wiring
@@ -133,6 +139,12 @@ spec fn fits_input(chain: [Cell], specs: Specs) -> Bool {
   }
 }
 
+spec fn keeps_to_one_side(chain: [Cell], typed: [Seam]) -> Bool {
+  every seam in typed {
+    every cell in chain { (cell.column < seam) == (chain[0].column < seam) }
+  }
+}
+
 // A chain fits the input because its slice does.
 proof fn chains_fit(wiring: Wiring, specs: Specs) {
   require every slice in wiring.slicing.slices {
@@ -143,6 +155,20 @@ proof fn chains_fit(wiring: Wiring, specs: Specs) {
   claim every chain in wiring.chains { fits_input(chain, specs) }
 
   prove every position, chain in wiring.chains { fits_input(chain, specs) } by {
+    slice = wiring.slicing.slices[wiring.chain_slices()[position]]
+    prove every cell in chain { slice.has(cell) }
+  }
+}
+
+// No typed seam runs through a chain, because none runs through its slice.
+proof fn chains_keep_to_sides(wiring: Wiring, typed: [Seam]) {
+  require every slice in wiring.slicing.slices {
+    every seam in typed { seam <= slice.columns.start or slice.columns.end <= seam }
+  }
+
+  claim every chain in wiring.chains { keeps_to_one_side(chain, typed) }
+
+  prove every position, chain in wiring.chains { keeps_to_one_side(chain, typed) } by {
     slice = wiring.slicing.slices[wiring.chain_slices()[position]]
     prove every cell in chain { slice.has(cell) }
   }
@@ -168,6 +194,11 @@ spec fn Design.kept_drawn_tiles(self, before: Design, added_at_left: i32) -> Boo
     and @power_routing.has_followed(before.power_routing, @grid(), added_at_left)
 }
 
+pub spec fn Design.kept_seams(self, before: Design, added_at_left: Int) -> Bool {
+  have_followed(@seams, before.seams, @wall.columns(), added_at_left)
+    and are_tidy(@seams, @wall.columns())
+}
+
 // The columns that are already standing don't move, here or in `remove_column`. Without an `angle`,
 // the new one carries on the curve.
 pub fn Design.add_column(edit self, end: End, angle: Angle? = none) {
@@ -176,6 +207,7 @@ pub fn Design.add_column(edit self, end: End, angle: Angle? = none) {
   } else {
     @wall.columns() == old @wall.columns() + 1
       and @kept_drawn_tiles(old self, if end == :left { 1 } else { 0 })
+      and @kept_seams(old self, if end == :left { 1 } else { 0 })
   }
 
   // It's only the new joint that takes the angle.
@@ -201,6 +233,7 @@ pub fn Design.remove_column(edit self, end: End) {
   } else {
     @wall.columns() == old @wall.columns() - 1
       and @kept_drawn_tiles(old self, if end == :left { -1 } else { 0 })
+      and @kept_seams(old self, if end == :left { -1 } else { 0 })
   }
 
   claim if old @wall.columns() > 1 {
@@ -222,6 +255,12 @@ pub fn Design.remove_column(edit self, end: End) {
 // Takes columns away or sets new ones down, to bring one end of the wall to a point.
 pub fn Design.reach(edit self, end: End, target: Point) {
   claim if old @has_no_stray_tiles() { @has_no_stray_tiles() }
+
+  // The seams that are left haven't moved from the other end.
+  claim every seam in @seams {
+    added_at_left = if end == :left { @wall.columns() - old @wall.columns() } else { 0 }
+    seams.has_seam_at(old @seams, seam - added_at_left)
+  }
 
   width = @equipment.tile.width()
   while @wall.columns() > 1 {
@@ -248,24 +287,42 @@ pub fn Design.reach(edit self, end: End, target: Point) {
 pub fn Design.set_columns(edit self, columns: Columns) {
   claim @wall.columns() == columns and @wall.rows == old @wall.rows
   claim if old @has_no_stray_tiles() { @has_no_stray_tiles() }
+  claim if old are_tidy(@seams, @wall.columns()) {
+    @kept_seams(old self, columns / 2 - old @wall.columns() / 2)
+  }
 
   while @wall.columns() < columns {
+    invariant old @wall.columns() <= @wall.columns() <= max(columns, old @wall.columns())
+    invariant if old are_tidy(@seams, @wall.columns()) {
+      @kept_seams(old self, @wall.columns() / 2 - old @wall.columns() / 2)
+    }
+
     @add_column(if @wall.columns() % 2 == 0 { :right } else { :left })
   }
 
   while @wall.columns() > columns {
+    invariant columns <= @wall.columns() <= max(columns, old @wall.columns())
+    invariant if old are_tidy(@seams, @wall.columns()) {
+      @kept_seams(old self, @wall.columns() / 2 - old @wall.columns() / 2)
+    }
+
     @remove_column(if @wall.columns() % 2 == 0 { :left } else { :right })
   }
 }
 
 // Rebuilds the wall along a path, as nearly as the brackets allow. Any columns that it gains or
-// loses are counted at `moved_end`, so the drawn chains and typed seams keep their distance from the
-// other.
+// loses are counted at `moved_end`, so the drawn chains and typed seams keep their distance from
+// the other.
 pub fn Design.follow(edit self, path: [Point], moved_end: End = :right) {
   claim @wall.brackets == old @wall.brackets and @wall.rows == old @wall.rows
   claim @kept_drawn_tiles(
     old self,
     if moved_end == :left { i32(@wall.columns() - old @wall.columns()) } else { 0 },
+  )
+
+  claim @kept_seams(
+    old self,
+    if moved_end == :left { @wall.columns() - old @wall.columns() } else { 0 },
   )
 
   found = fit(path, @wall.brackets, @equipment.tile.width())
@@ -277,7 +334,7 @@ pub fn Design.follow(edit self, path: [Point], moved_end: End = :right) {
 
 pub fn Design.set_rows(edit self, rows: Rows) {
   claim @wall.rows == rows and @wall.joints == old @wall.joints
-  claim @kept_drawn_tiles(old self, 0)
+  claim @kept_drawn_tiles(old self, 0) and @kept_seams(old self, 0)
 
   @wall.rows = rows
   @keep_chains_and_seams(0)
@@ -292,12 +349,13 @@ pub fn Design.set_brackets(edit self, brackets: Brackets) {
   claim if brackets.angles.has(0) { bends_only_as(@wall.joints, old @wall.joints) }
   claim if old @has_no_stray_tiles() { @has_no_stray_tiles() }
   claim @data_routing == old @data_routing and @power_routing == old @power_routing
+  claim @seams == old @seams
 
   @wall = Wall(brackets, @wall.joints, @wall.rows)
 }
 
 pub fn Design.drop_strays(edit self) {
-  claim @kept_drawn_tiles(old self, 0)
+  claim @kept_drawn_tiles(old self, 0) and @kept_seams(old self, 0)
 
   @keep_chains_and_seams(0)
 }

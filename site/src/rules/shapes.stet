@@ -16,6 +16,7 @@ pub table Shape | label: Str        | columns: Columns | bend: Angle {
 // Replaces the wall with this shape, near the back of the stage. The room and the equipment stay.
 pub fn Shape.apply(self, edit design: Design) {
   claim design.wall.columns() == @columns and design.has_no_stray_tiles()
+  claim design.seams.is_empty()
   claim design.wall.rows == old design.wall.rows
     and design.wall.brackets == old design.wall.brackets
   claim design.stage == old design.stage and design.equipment == old design.equipment

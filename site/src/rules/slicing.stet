@@ -1,8 +1,8 @@
 // Cuts the wall into slices, which are rectangles of whole tiles that one video signal carries.
 import ./equipment { Equipment }
 import ./grid { Cell, Grid }
-import ./seams { Seam }
-import ./wall { Columns }
+import ./seams { Seam, has_seam_at }
+import ./wall { Columns, max_columns }
 
 // Neighboring columns or rows, from `start` up to but not including `end`.
 pub data Span { start: Int, end: Int }
@@ -50,19 +50,89 @@ pub fn divide(total: Columns, most: Int, least_groups: Int = 1) -> List<Span> {
   spans
 }
 
+// Any typed seams replace the even division.
+fn divide_columns(total: Columns, most: Int, least_groups: Int, seams: [Seam]) -> List<Span> {
+  require most >= 1
+  claim cover_once(result, total)
+  claim every span in result { 0 <= span.start < span.end <= total and span.size() <= most }
+  claim if not seams.is_empty() {
+    every span in result { keeps_to(span, seams, total, most) }
+  }
+
+  if seams.is_empty() { divide(total, most, least_groups) } else { divide_at(seams, total, most) }
+}
+
+// No typed seam runs through these columns. And they don't end inside any part of the wall, from
+// one typed seam or end to another, that has at most `most` columns.
+pub spec fn keeps_to(span: Span, seams: [Seam], total: Int, most: Int) -> Bool {
+  (every seam in seams { seam <= span.start or span.end <= seam })
+    and (has_seam_at(seams, span.end) or every left in 0..span.end {
+      every right in span.end + 1..=total {
+        if (left == 0 or has_seam_at(seams, left))
+            and (right == total or has_seam_at(seams, right)) {
+          right - left > most
+        }
+      }
+    })
+}
+
 // Cuts the columns at each typed seam. A part that's still wider than `most` is divided evenly,
 // since no input could carry it.
 fn divide_at(seams: [Seam], total: Columns, most: Int) -> List<Span> {
   require most >= 1
+  claim cover_once(result, total)
+  claim every span in result { 0 <= span.start < span.end <= total and span.size() <= most }
+  claim every span in result { keeps_to(span, seams, total, most) }
 
   var spans = List<Span>(), start = 0
   for end in 1..=total {
-    if end < total and not seams.has(end) { continue }
-    for span in divide(end - start, most) {
-      spans.push(Span { start: start + span.start, end: start + span.end })
+    invariant 0 <= start < end and cover_once(spans, start) and (end <= total or start == total)
+    invariant every seam in seams { seam <= start or end <= seam }
+    invariant every span in spans {
+      0 <= span.start < span.end <= start
+        and span.size() <= most
+        and keeps_to(span, seams, total, most)
     }
 
+    if end < total and not seams.has(end) { continue }
+    spans.append(divide_part(Span { start, end }, most))
     start = end
+  }
+
+  spans
+}
+
+fn divide_part(part: Span, most: Int) -> List<Span> {
+  proved require 0 <= part.start < part.end <= max_columns and most >= 1
+  claim every place: Int {
+    result.count(span => span.has(place)) == if part.has(place) { 1 } else { 0 }
+  }
+
+  claim every span in result {
+    part.start <= span.start < span.end <= part.end and span.size() <= most
+  }
+
+  claim every span in result { part.size() > most or span.end == part.end }
+
+  groups = divide(part.size(), most)
+  prove part.size() > most or groups.size == 1
+  prove part.size() > most or groups[0].has(part.size() - 1)
+  var spans = List<Span>()
+  for done, group in groups {
+    invariant every span in spans { part.size() > most or span.end == part.end }
+    invariant every place: Int {
+      spans.count(span => span.has(place))
+        == groups[..done].count(it => part.start + it.start <= place < part.start + it.end)
+    }
+
+    spans.push(Span { start: part.start + group.start, end: part.start + group.end })
+  }
+
+  prove every place in part.start..part.end { spans.count(span => span.has(place)) == 1 } by {
+    offset = place - part.start
+    prove groups.count(it => it.has(offset)) == 1
+    prove groups.count(it => part.start + it.start <= place < part.start + it.end)
+      == groups.count(it => it.has(offset))
   }
 
   spans
@@ -101,27 +171,48 @@ pub fn Slicing.new(grid: Grid, equipment: Equipment, seams: [Seam] = []) -> Slic
       and 1 <= slice.rows.size() * equipment.tile.pixels_high <= equipment.input_height
   }
 
-  tile = equipment.tile
-  most_columns = equipment.input_width / tile.pixels_wide
-  across = if seams.is_empty() {
-    divide(grid.columns, most_columns, least_groups: equipment.least_slices_across)
-  } else {
-    divide_at(seams, grid.columns, most_columns)
+  // There's a seam wherever one was typed, and elsewhere only in a part that's too wide.
+  claim if not seams.is_empty() {
+    every slice in result.slices {
+      keeps_to(
+        slice.columns,
+        seams,
+        grid.columns,
+        equipment.input_width / equipment.tile.pixels_wide,
+      )
+    }
   }
 
+  tile = equipment.tile
+  across = divide_columns(
+    grid.columns,
+    equipment.input_width / tile.pixels_wide,
+    equipment.least_slices_across,
+    seams,
+  )
   up = divide(grid.rows, equipment.input_height / tile.pixels_high)
+  Slicing { grid, slices: side_by_side(across, up, grid.rows) }
+}
+
+fn side_by_side(across: [Span], up: [Span], rows: Int) -> List<Slice> {
+  proved require cover_once(up, rows)
+  claim every slice in result { across.has(slice.columns) and up.has(slice.rows) }
+  claim every cell: Cell {
+    times_across = across.count(span => span.has(cell.column))
+    result.count(slice => slice.has(cell)) == if 0 <= cell.row < rows { times_across } else { 0 }
+  }
+
   var slices = List<Slice>()
   for done, columns in across {
     invariant every cell: Cell {
       times_across = across[..done].count(span => span.has(cell.column))
-      slices.count(slice => slice.has(cell))
-        == if 0 <= cell.row < grid.rows { times_across } else { 0 }
+      slices.count(slice => slice.has(cell)) == if 0 <= cell.row < rows { times_across } else { 0 }
     }
 
     slices.append(stack(columns, up))
   }
 
-  Slicing { grid, slices }
+  slices
 }
 
 // The whole wall as one slice, for cables that ignore the seams.
