@@ -167,11 +167,6 @@ proof fn chains_keep_to_sides(wiring: Wiring, typed: [Seam]) {
   }
 
   claim every chain in wiring.chains { keeps_to_one_side(chain, typed) }
-
-  prove every position, chain in wiring.chains { keeps_to_one_side(chain, typed) } by {
-    slice = wiring.slicing.slices[wiring.chain_slices()[position]]
-    prove every cell in chain { slice.has(cell) }
-  }
 }
 
 pub fn Design.pixel_map(self) -> PixelMap {
@@ -301,7 +296,6 @@ pub fn Design.set_columns(edit self, columns: Columns) {
   }
 
   while @wall.columns() > columns {
-    invariant columns <= @wall.columns() <= max(columns, old @wall.columns())
     invariant if old are_tidy(@seams, @wall.columns()) {
       @kept_seams(old self, @wall.columns() / 2 - old @wall.columns() / 2)
     }

@@ -88,11 +88,6 @@ fn divide_at(seams: [Seam], total: Columns, most: Int) -> List<Span> {
   for end in 1..=total {
     invariant 0 <= start < end and cover_once(spans, start) and (end <= total or start == total)
     invariant every seam in seams { seam <= start or end <= seam }
-    invariant every span in spans {
-      0 <= span.start < span.end <= start
-        and span.size() <= most
-        and keeps_to(span, seams, total, most)
-    }
 
     if end < total and not seams.has(end) { continue }
     spans.append(divide_part(Span { start, end }, most))
@@ -119,7 +114,6 @@ fn divide_part(part: Span, most: Int) -> List<Span> {
   prove part.size() > most or groups[0].has(part.size() - 1)
   var spans = List<Span>()
   for done, group in groups {
-    invariant every span in spans { part.size() > most or span.end == part.end }
     invariant every place: Int {
       spans.count(span => span.has(place))
         == groups[..done].count(it => part.start + it.start <= place < part.start + it.end)
@@ -131,8 +125,6 @@ fn divide_part(part: Span, most: Int) -> List<Span> {
   prove every place in part.start..part.end { spans.count(span => span.has(place)) == 1 } by {
     offset = place - part.start
     prove groups.count(it => it.has(offset)) == 1
-    prove groups.count(it => part.start + it.start <= place < part.start + it.end)
-      == groups.count(it => it.has(offset))
   }
 
   spans
