@@ -43,7 +43,9 @@ The brief's rules:
 
 The slices' rules:
 
-- **Every tile is in exactly one slice, and every slice fits the input** (slicing.stet). Columns and rows are divided into groups that differ by one at most, larger first, and there are more groups than were asked for only if fewer wouldn't fit. The limits that are passed to that division, and the slices' order, are only tested.
+- **Every tile is in exactly one slice, and every slice fits the input** (slicing.stet), whatever seams are typed. The even division gives groups that differ by one at most, larger first, and there are more groups than were asked for only if fewer wouldn't fit. The limits that are passed to that division, that it's used when no seams are typed, and the slices' order, are only tested.
+- **No slice or data chain crosses a typed seam** (slicing.stet, design.stet). Once any are typed, there's no other upright seam in a part that fits the input. That a wider part gets the fewest, evenly spaced, is only tested, and so are the note that names them and which text the field accepts.
+- **A typed seam stays between the same two columns, and is dropped only when it has no column on one side** (seams.stet, design.stet). That's proved for adding or removing a column, typing a number of columns or rows, following a curve and changing the brackets. Dragging a **+** is proved never to move a seam or add one, and which ones it keeps is only tested. The seams from the field, a file or the browser's saved design are in order, listed once and inside the wall (reading.stet).
 - **Each data chain lies within one slice,** whatever is drawn by hand, so one input's picture reaches all of its tiles. Chains are numbered slice by slice, and power is wired as if the wall were one slice (wiring.stet, design.stet).
 - **Each data chain has its own port, on a processor that takes its slice,** and each power chain has its own circuit. Each slice has just enough processors, and the wall has just enough distros (rack.stet, equipment.stet). That the ports are filled in turn is only tested.
 
@@ -69,7 +71,7 @@ What follows from them:
 - **Where the wall stands, and its marks.** On generated walls, a crew that sets each bracket as its mark says lands on the next mark, and the tapes agree with squaring off.
 - **The checks for room,** against a plain model that builds its own shapes, on generated walls that double back and cross.
 - **How closely a curve is followed,** with tiles of any width. It isn't always the nearest wall that there could be.
-- **That what's sketched straight is built flat, and that the wall bends only the way it was drawn,** where the brackets offer 0°. Generated sketches go from the stroke to the joints, steady or up to 3 cm shaky, and again after a handle is moved.
+- **That what's sketched straight is built flat, and that the wall bends only the way it was drawn,** where the brackets offer 0°. Generated sketches go from the stroke to the joints, steady or up to 3 cm shaky, and again after a handle is moved. They allow the misreadings of short straights and small loops that are given below.
 - **That the wall stands on the dashed straights.** On generated shapes with room for their corners, and angles that the brackets can make, each flat stretch is within a quarter of a column of its line.
 - **That chains follow their pattern or your drawing,** and that "Fewest chains" uses the fewest in each slice when none is drawn by hand. Also that a chain you're drawing stops at a seam, and that one you drew is whole again when the seam goes.
 - **The rental list,** against lists that were worked out by hand, and against the marks and the schedules.
@@ -91,7 +93,7 @@ The brief is loose, so these were decided here.
 - New brackets move each joint to an angle that they offer, and make up the difference at the next joints. If they offer 0°, that's only done at bent joints, so the total bend may change, and the page then gives the old total and the new.
 - A drawn curve's wall faces the camera. It stands on the dashed straights, and rounds each corner that's too sharp for the brackets on its inside, as tightly as they allow. With the click locks, a square corner takes 2.87 m of each straight. The page gives the distance from the dashed curve to the wall's furthest joint or end, which is about 80 cm at such a corner. A corner that falls between two of the brackets' stops leaves its straights a little off their directions.
 - **Where a straight is too short for its corners and a column, they take all of it, and the wall bends as tightly as it can in its place.** So a short leg ends at its handle, having turned less than was drawn, and a short straight between two corners pushes its neighbors off their lines, as when a narrow U is built wider. A hairpin of more than 150° isn't cut at all, since that would take most of the wall with it.
-- **A stretch of a sketch is straight if it keeps within 10 cm of a line,** or 2 cm for each meter if it's shorter than 5 m. For a long arc, that's a bow of 15 cm. The sketch is first cut into a few lines and arcs, so a gentle arc is judged whole, and a straight of about 3 m or less can be taken as part of the curve beside it, even from a steady hand. A straight of under 4 m may be read up to 20 cm off, or get a bent joint. An arc that strays more than 12.5 cm from its circle is cut finer, so a very wobbly one may get straights.
+- **A stretch of a sketch is straight if it keeps within 10 cm of a line,** or 2 cm for each meter if it's shorter than 5 m. For a long arc, that's a bow of 15 cm. The sketch is first cut into a few lines and arcs, so a gentle arc is judged whole, and a straight of about 3 m or less can be taken as part of the curve beside it, even from a steady hand. A straight of under 4 m may be read up to 20 cm off, which shows most in the corner at its end, or get a bent joint. An arc that strays more than 12.5 cm from its circle is cut finer, so a very wobbly one may get straights.
 - A sketch that otherwise turns one way has any dents of up to 10 cm taken out. A loop that's under 1.5 m across may turn the wrong way. Going back along a straight shortens it, and a curve that stays within two columns of its start is ignored as a slip.
 - A straight has a handle at each end, and stays straight when they're moved. A wall that's one straight has a third in its middle, and its handles bend it into an arc. After a reload or any other change, the handles are found from the wall itself, with a limit of 3 cm. Escape and Undo bring a wall's curve back with it.
 - A chain that's drawn by hand is cut wherever a lower limit or a newer chain requires it. When the wall follows a curve, drawn chains and typed seams keep their distance from its left end, or from its right if it's the left end's handle that moves.
