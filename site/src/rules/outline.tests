@@ -20,6 +20,9 @@ data Shape { path: List<Point>, middles: List<F64> = [], starts: List<Int> = [] 
 
 const corner_steps = 30
 
+// A straight of under 4 m may be read up to 20 cm off, or get a bent joint.
+const short_straight = 3.999
+
 fn tenths(count: Int) -> F64 { F64(count) / 10.0 }
 
 fn Shape.go(edit self, heading: F64, length: F64) {
@@ -41,8 +44,7 @@ fn Shape.straight(self, corner: Int) -> List<Point> {
   [@path[from], @path[@starts.get(corner) else (@path.size - 1)]]
 }
 
-// A straight of under 4 m may be read up to 20 cm off, or get a bent joint.
-fn Shape.is_short(self, corner: Int) -> Bool { curve.length(@straight(corner)) < 4.0 - 1e-9 }
+fn Shape.is_short(self, corner: Int) -> Bool { curve.length(@straight(corner)) < short_straight }
 
 // A straight that's misread runs on into the corners at its ends, and is furthest off there.
 fn Shape.is_by_short_straight(self, point: Point) -> Bool {
@@ -127,38 +129,76 @@ fn Backdrop.tolerance(self) -> F64 {
 fn Backdrop.outline(self) -> Outline { Outline.of_stroke(stroke_along(@shape().path, @shake)) }
 fn Backdrop.build(self, outline: Outline) -> Fit { fit(outline.path(), @kit.brackets(), @width()) }
 
-// Each corner bends its own way, by its own angle to within a stop, and the rest is flat. With
-// `may_misread`, each short straight may have one bent joint.
-fn Backdrop.expect_built(self, joints: [Angle], longer_by: F64 = 0.0, may_misread: Bool = false) {
+// The straights that are under 4 m in the sketch, by the corner that each leads to.
+fn Backdrop.short_in_sketch(self) -> List<Int> {
+  shape = @shape()
+  List.filled_by(@legs.size + 1, corner => corner).filter(corner => shape.is_short(corner))
+}
+
+// The same for the wall, whose corners take some of each straight.
+fn Backdrop.short_in_wall(self) -> List<Int> {
+  (shape, taken) = (@shape(), @legs.map(leg => @setback(leg)))
+  List.filled_by(@legs.size + 1, corner => corner).filter(corner => {
+    ends = (taken.get(corner - 1) else 0.0) + (taken.get(corner) else 0.0)
+    curve.length(shape.straight(corner)) - ends < short_straight
+  })
+}
+
+// Each corner bends its own way, by its own angle to within a stop, and the rest is flat. But each
+// of the `short` straights may have one bent joint, which may belong to the corner at either end.
+fn Backdrop.expect_built(self, joints: [Angle], longer_by: F64 = 0.0, short: [Int] = []) {
   shape = @shape()
   saved = @legs.map(leg => @saved(leg))
   middles = List.filled_by(saved.size, i => shape.middles[i] - saved[..i].sum() - saved[i] / 2.0)
   length = curve.length(shape.path) - saved.sum() + longer_by
   start = (length - F64(joints.size - 1) * @width()) / 2.0
   var turned = List.filled(@legs.size, 0.0), misread = Set<Int>()
+  var doubtful = List<(Int, Int, F64)>()
   for joint, angle in joints {
     if angle == 0 { continue }
     along = start + F64(joint) * @width()
     misses = List.filled_by(@legs.size, i => (middles[i] - along).abs() - @needed(@legs[i]) / 2.0)
     corner = misses.find_where(miss => misses.all(other => miss <= other)) else panic("it has one")
+    straight = middles.count(middle => middle < along)
     if misses[corner] > @leeway() + @width() / 2.0 {
-      straight = middles.count(middle => middle < along)
-      expect may_misread and shape.is_short(straight) and not misread.has(straight)
+      expect short.has(straight) and not misread.has(straight)
       misread.add(straight)
+    }
+
+    if misses[corner] > 0.0 and short.has(straight) and 0 < straight < @legs.size {
+      doubtful.push(
+        (corner, if corner == straight { corner - 1 } else { straight }, degrees(angle))
+      )
     }
 
     expect degrees(angle) * @turn(@legs[corner]) > 0.0
     turned[corner] += degrees(angle)
   }
 
+  expect @is_turned_by(turned) or doubtful.any(((nearer, other, bend)) => {
+    var moved = copy turned
+    moved[nearer] -= bend
+    moved[other] += bend
+    @is_turned_by(moved)
+  })
+}
+
+fn Backdrop.is_turned_by(self, turned: [F64]) -> Bool {
   stop = degrees(@kit.brackets().step(0, 1))
-  for corner, leg in @legs { expect turned[corner].is_near(@turn(leg), stop + 1.5) }
+  for corner, leg in @legs {
+    if not turned[corner].is_near(@turn(leg), stop + 1.5) { return false }
+  }
+
+  true
 }
 
 test "what's sketched straight is built flat, and each corner turns as it was drawn" (
   backdrop: Backdrop,
 ) {
-  backdrop.expect_built(backdrop.build(backdrop.outline()).joints, may_misread: true)
+  backdrop.expect_built(
+    backdrop.build(backdrop.outline()).joints,
+    short: backdrop.short_in_sketch(),
+  )
 }
 
 fn Backdrop.expect_followed(self) {
@@ -180,12 +220,27 @@ test "pulling an end outward only lengthens its straight" (backdrop: Backdrop, p
   drawn = backdrop.shape().path
   outward = toward((drawn[drawn.size - 1] - drawn[drawn.size - 2]).angle())
   outline.move(outline.handles.size - 1, outward * tenths(pull))
-  backdrop.expect_built(backdrop.build(outline).joints, longer_by: tenths(pull), may_misread: true)
+  backdrop.expect_built(
+    backdrop.build(outline).joints,
+    longer_by: tenths(pull),
+    short: backdrop.short_in_sketch(),
+  )
+}
+
+fn Backdrop.expect_rebuilt(self) {
+  corners = corners_of(@build(@outline()), @width())
+  @expect_built(@build(Outline.of_wall(corners)).joints, short: @short_in_wall())
 }
 
 test "the handles of a wall that's already built keep its straights too" (backdrop: Backdrop) {
-  corners = corners_of(backdrop.build(backdrop.outline()), backdrop.width())
-  backdrop.expect_built(backdrop.build(Outline.of_wall(corners)).joints, may_misread: true)
+  backdrop.expect_rebuilt()
+}
+
+test "a wall's straight of two wide columns may take a stop from the corner beside it" {
+  legs = legs_of([(17, 0, 0), (32, 0, 11)])
+  backdrop = Backdrop { kit: :plates, width_mm: 956, heading: 45, first: 0, legs, shake: some(53) }
+  backdrop.expect_built(backdrop.build(backdrop.outline()).joints)
+  backdrop.expect_rebuilt()
 }
 
 type Nudge = Int where -15 <= it <= 15
@@ -417,7 +472,10 @@ test "a short, shaky straight that gets a bent joint leaves the rest as it was d
     shake: some(230),
   }
 
-  backdrop.expect_built(backdrop.build(backdrop.outline()).joints, may_misread: true)
+  backdrop.expect_built(
+    backdrop.build(backdrop.outline()).joints,
+    short: backdrop.short_in_sketch(),
+  )
 }
 
 test "slight corners that are evenly spaced, and so lie on a circle, keep their straights" {
