@@ -135,23 +135,34 @@ fn Backdrop.short_in_sketch(self) -> List<Int> {
   List.filled_by(@legs.size + 1, corner => corner).filter(corner => shape.is_short(corner))
 }
 
-// The same for the wall, whose corners take some of each straight.
-fn Backdrop.short_in_wall(self) -> List<Int> {
-  (shape, taken) = (@shape(), @legs.map(leg => @setback(leg)))
-  List.filled_by(@legs.size + 1, corner => corner).filter(corner => {
-    ends = (taken.get(corner - 1) else 0.0) + (taken.get(corner) else 0.0)
-    curve.length(shape.straight(corner)) - ends < short_straight
-  })
+// The same for a wall with these joints, whose corners take some of each straight.
+fn Backdrop.short_in_wall(self, joints: [Angle]) -> List<Int> {
+  (middles, start) = @landmarks(joints.size, 0.0)
+  var columns = List.filled(@legs.size + 1, 1)
+  for joint, angle in joints {
+    if angle == 0 {
+      columns[middles.count(middle => middle < start + F64(joint) * @width())] += 1
+    }
+  }
+
+  List
+    .filled_by(columns.size, corner => corner)
+    .filter(corner => F64(columns[corner]) * @width() < short_straight)
+}
+
+// How far along the wall each corner's middle is, and its first joint.
+fn Backdrop.landmarks(self, joints: Int, longer_by: F64) -> (List<F64>, F64) {
+  shape = @shape()
+  saved = @legs.map(leg => @saved(leg))
+  middles = List.filled_by(saved.size, i => shape.middles[i] - saved[..i].sum() - saved[i] / 2.0)
+  length = curve.length(shape.path) - saved.sum() + longer_by
+  (middles, (length - F64(joints - 1) * @width()) / 2.0)
 }
 
 // Each corner bends its own way, by its own angle to within a stop, and the rest is flat. But each
 // of the `short` straights may have one bent joint, which may belong to the corner at either end.
 fn Backdrop.expect_built(self, joints: [Angle], longer_by: F64 = 0.0, short: [Int] = []) {
-  shape = @shape()
-  saved = @legs.map(leg => @saved(leg))
-  middles = List.filled_by(saved.size, i => shape.middles[i] - saved[..i].sum() - saved[i] / 2.0)
-  length = curve.length(shape.path) - saved.sum() + longer_by
-  start = (length - F64(joints.size - 1) * @width()) / 2.0
+  (middles, start) = @landmarks(joints.size, longer_by)
   var turned = List.filled(@legs.size, 0.0), misread = Set<Int>()
   var doubtful = List<(Int, Int, F64)>()
   for joint, angle in joints {
@@ -228,8 +239,9 @@ test "pulling an end outward only lengthens its straight" (backdrop: Backdrop, p
 }
 
 fn Backdrop.expect_rebuilt(self) {
-  corners = corners_of(@build(@outline()), @width())
-  @expect_built(@build(Outline.of_wall(corners)).joints, short: @short_in_wall())
+  built = @build(@outline())
+  outline = Outline.of_wall(corners_of(built, @width()))
+  @expect_built(@build(outline).joints, short: @short_in_wall(built.joints))
 }
 
 test "the handles of a wall that's already built keep its straights too" (backdrop: Backdrop) {
@@ -239,6 +251,13 @@ test "the handles of a wall that's already built keep its straights too" (backdr
 test "a wall's straight of two wide columns may take a stop from the corner beside it" {
   legs = legs_of([(17, 0, 0), (32, 0, 11)])
   backdrop = Backdrop { kit: :plates, width_mm: 956, heading: 45, first: 0, legs, shake: some(53) }
+  backdrop.expect_built(backdrop.build(backdrop.outline()).joints)
+  backdrop.expect_rebuilt()
+}
+
+test "so may one of four, though it was sketched longer than 4 m" {
+  legs = legs_of([(18, 0, 0), (18, 0, 11)])
+  backdrop = Backdrop { kit: :plates, width_mm: 882, heading: 0, first: 26, legs, shake: none }
   backdrop.expect_built(backdrop.build(backdrop.outline()).joints)
   backdrop.expect_rebuilt()
 }
