@@ -71,7 +71,7 @@ What follows from them:
 - **Where the wall stands, and its marks.** On generated walls, a crew that sets each bracket as its mark says lands on the next mark, and the tapes agree with squaring off.
 - **The checks for room,** against a plain model that builds its own shapes, on generated walls that double back and cross.
 - **How closely a curve is followed,** with tiles of any width. It isn't always the nearest wall that there could be.
-- **That what's sketched straight is built flat, and that the wall bends only the way it was drawn,** where the brackets offer 0°. Generated sketches go from the stroke to the joints, steady or up to 3 cm shaky, and again after a handle is moved. They allow the misreadings of short straights and small loops that are given below.
+- **That what's sketched straight is built flat, and that the wall bends only the way it was drawn,** where the brackets offer 0°. Generated sketches go from the stroke to the joints, steady or up to 3 cm shaky, and again after a handle is moved. They allow the misreadings of short straights and small loops that are given below. A long search still finds rare misreadings beyond those, such as a bent joint at the end of a 6 m straight when a wall of 1 m tiles is refitted to its own handles.
 - **That the wall stands on the dashed straights.** On generated shapes with room for their corners, and angles that the brackets can make, each flat stretch is within a quarter of a column of its line.
 - **That chains follow their pattern or your drawing,** and that "Fewest chains" uses the fewest in each slice when none is drawn by hand. Also that a chain you're drawing stops at a seam, and that one you drew is whole again when the seam goes.
 - **The rental list,** against lists that were worked out by hand, and against the marks and the schedules.
