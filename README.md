@@ -30,36 +30,42 @@ A processor shows only what its video input carries, so the wall is cut into sli
 
 ## The rules that it keeps
 
-The proofs are in site/src/rules. They cover every wall, but only calls that return, so they don't rule out a panic. They stop at the values that the page is drawn from.
+The proofs are in site/src/rules, and cover every wall. They're about the answers that the page works out. They don't show that it always reaches one without an error, or that the screen, the printouts and the files show it rightly. Those are only tested.
 
 ### Proved
 
 The brief's rules:
 
-- **Every joint uses an angle that the brackets offer,** however it was set. Reading the typed list of those angles is only tested. Bending a joint to an offered angle always works, and adding or removing a column leaves the other joints as they were (wall.stet, design.stet).
+- **Every joint uses an angle that the brackets offer,** however it was set. Bending a joint to an offered angle always works, and adding or removing a column leaves the other joints as they were (wall.stet, design.stet). Reading the typed list of angles is only tested.
 - **Each tile is in exactly one data chain and one power chain,** whatever is drawn by hand, and each jumper goes to a neighboring tile (wiring.stet). That chains are as long as they could be is only tested.
 - **No chain is over its limit.** A data chain's pixels fit its port, and a power chain's watts fit the chosen share of its breaker (design.stet).
 - **The pixel map has no gaps or overlaps.** Each pixel belongs to exactly one tile, each tile has one patch of its own size, and the picture isn't mirrored or shuffled (pixel_map.stet).
 
 The slices' rules:
 
-- **Every tile is in exactly one slice, and every slice fits the input** (slicing.stet), whatever seams are typed. The even division gives groups that differ by one at most, larger first, and there are more groups than were asked for only if fewer wouldn't fit. The limits that are passed to that division, that it's used when no seams are typed, and the slices' order, are only tested.
-- **No slice or data chain crosses a typed seam** (slicing.stet, design.stet). Once any are typed, there's no other upright seam in a part that fits the input. That a wider part gets the fewest, evenly spaced, is only tested, and so are the note that names them and which text the field accepts.
-- **A typed seam stays between the same two columns, and is dropped only when it has no column on one side** (seams.stet, design.stet). That's proved for adding or removing a column, typing a number of columns or rows, following a curve and changing the brackets. Dragging a **+** is proved never to move a seam or add one, and which ones it keeps is only tested. The seams from the field, a file or the browser's saved design are in order, listed once and inside the wall (reading.stet).
+- **Every tile is in exactly one slice, and every slice fits the input,** whatever seams are typed (slicing.stet). How many slices there are, how even they are and their order are only tested, though the arithmetic of an even division is proved.
+- **No slice or data chain crosses a typed seam.** Once any are typed, another upright seam is added only in a part that's too wide for the input (slicing.stet, design.stet). Where it goes, and the warning that names it, are only tested.
+- **Seams that are typed or opened end up in order, listed once and inside the wall** (seams.stet, reading.stet). That they're the numbers that you gave, and which text is refused, are only tested.
 - **Each data chain lies within one slice,** whatever is drawn by hand, so one input's picture reaches all of its tiles. Chains are numbered slice by slice, and power is wired as if the wall were one slice (wiring.stet, design.stet).
 - **Each data chain has its own port, on a processor that takes its slice,** and each power chain has its own circuit. Each slice has just enough processors, and the wall has just enough distros (rack.stet, equipment.stet). That the ports are filled in turn is only tested.
 
-What follows from them:
+When the design changes:
 
+- **A typed seam stays between the same two columns, until it has no column on one side** (seams.stet, design.stet). That's proved for adding or removing a column, typing a number of columns or rows, and changing the brackets. Dragging a **+** never moves a seam or adds one, but which it keeps is only tested.
+- **A tile that you cabled by hand stays so, until it leaves the wall** (design.stet). That's proved for adding or removing a column, and for changing the rows or the brackets. Dragging a **+**, typing a number of columns and opening a design (reading.stet) are proved only to leave no such tile outside the wall. That a reshaped wall keeps those tiles in the same chains, in the same order, is only tested.
+- **When the wall follows a curve, typed seams and hand-cabled tiles keep their count of columns from one end** (design.stet). They may not keep their place on the stage, since the wall is rebuilt. Which end they count from is only tested.
 - **New brackets that offer 0° never bend a flat joint or reverse a bent one,** and brackets that offer every joint's angle move none (wall.stet, design.stet). That rounding is made up at later joints is only tested.
+- **A replaced design goes to the top of the New menu's list unchanged, and is listed once.** The others keep their order, and the oldest is dropped only when there would be six (shelf.stet). That every New and Open puts it there, and that it outlasts a reload and other tabs, are only tested.
+
+The paperwork and the supports:
+
 - **Each joint's floor mark gives that joint's own angle,** counting from the left (marks.stet). Where the mark goes, and how an angle is spelled, are only tested.
-- **Each row of the pixel table has its tile's patch, and names the chains and the slice that the tile is in,** with its place in that slice, its data chain's port and its place in that chain (tile_list.stet). The test card is painted from those rows, and its parts make up the whole map without splitting a tile (pixel_map.stet). The painting is only tested.
-- **Each row of the table of slices has that slice's size, and a rectangle that holds its tiles' patches** (slice_list.stet). The columns, rows and processors that it lists are only tested.
+- **Each row of the pixel table has its tile's pixels, chains and slice,** with its place in that slice, its data chain's port and its place in that chain (tile_list.stet).
+- **A test card that's saved in parts has the whole map, and splits no tile** (pixel_map.stet). What's painted on it is only tested.
+- **Each row of the table of slices has that slice's size, and a rectangle that holds its tiles' pixels** (slice_list.stet). The columns, rows and processors that it lists are only tested.
 - **Each line of a cable schedule has its chain's slice, ends, size and load, and the shortest stock feed that reaches with 3 m to spare** (schedule.stet), from racks that stand as assumed below. How tiles, chains and outlets are named there is only tested.
-- **Spares are rounded up** (rental.stet). The rest of the rental list is only tested, including that it has those processors and distros, and a video cable for each processor.
-- **Both end columns have a support,** and no two supports in a row are more columns apart than the spacing. Every column has an area for its tiles and one for service (clearance.stet). Their shapes, and what they run into, are only tested.
-- **Following a curve, changing the rows, or adding or removing a column keeps just the hand-drawn tiles that are still in the wall** (design.stet), and new brackets keep them all. That they stay in the order they were drawn is only tested, and so is which end a curve's handle moves. Dragging a **+**, typing a number of columns, and reading a file or the browser's saved design (reading.stet) are proved only to leave no drawn tile outside the wall.
-- **A replaced design goes to the front of the list unchanged, and is listed once.** The others keep their order, and only a sixth is dropped (shelf.stet). That every New and Open puts it there, and that it outlasts a reload and other tabs, are only tested.
+- **Spares are rounded up** (rental.stet). The rest of the rental list is only tested, including its counts of processors, distros and video cables.
+- **Both end columns have a support,** and neighboring supports are no more columns apart than you asked. The checks for room are given a patch of floor for every column's tiles, and one for its service space (clearance.stet). Those patches' shapes, and what they run into, are only tested.
 
 ### Checked as it runs
 
