@@ -2,9 +2,11 @@
 import csv
 import json
 import test_tabs { BrowserTab, css, open_tab, role }
+import ./plan/lens { Lens }
 import ./rules/brackets { Kit }
 import ./rules/design { Design }
 import ./rules/footprint { Pose }
+import ./rules/geometry { Point }
 import ./rules/wall { Wall }
 
 // Five flat columns of three tiles, from 1.25 m left of the center line to 1.25 m right, 8 m back.
@@ -69,6 +71,17 @@ pub fn drag_on_stage(tab: BrowserTab, path: [(F64, F64)]) {
   tab.pointer_down()
   for (x, y) in path[1..] { point_at_stage(tab, x, y) }
   tab.pointer_up()
+}
+
+// Where the plan first draws a place on the example's stage, in the drawing's units.
+pub fn on_example(x: F64, y: F64) -> Point { Lens(Design.example().stage).to_view(Point { x, y }) }
+
+pub fn put_finger(tab: BrowserTab, finger: Int, at: Point) {
+  tab.finger_down(css(".plan"), at.x, at.y, finger: finger)
+}
+
+pub fn slide_finger(tab: BrowserTab, finger: Int, to: Point) {
+  tab.finger_move(css(".plan"), to.x, to.y, finger: finger)
 }
 
 pub fn show(tab: BrowserTab, name: Str) { tab.click(role(:tab, name)) }
