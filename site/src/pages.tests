@@ -2,7 +2,7 @@
 import csv
 import json
 import test_tabs { BrowserTab, css, open_tab, role }
-import ./plan/lens { Lens }
+import ./plan/lens { Lens, to_drawing }
 import ./rules/brackets { Kit }
 import ./rules/design { Design }
 import ./rules/footprint { Pose }
@@ -75,6 +75,29 @@ pub fn drag_on_stage(tab: BrowserTab, path: [(F64, F64)]) {
 
 // Where the plan first draws a place on the example's stage, in the drawing's units.
 pub fn on_example(x: F64, y: F64) -> Point { Lens(Design.example().stage).to_view(Point { x, y }) }
+
+// Where the middle of something on the plan is drawn now, in the same units.
+pub fn middle_of(tab: BrowserTab, selector: Str) -> Point {
+  (plan, box) = (tab.bounding_box(css(".plan")), tab.bounding_boxes(css(selector))[0])
+  to_drawing(
+    Point { x: box.x + box.width / 2.0 - plan.x, y: box.y + box.height / 2.0 - plan.y },
+    PointerEvent { width: plan.width, height: plan.height },
+  )
+}
+
+// Every kind of thing that can be pressed on the example's plan, with the tool that shows it.
+pub table Thing | tool: Str | selector: Str {
+  floor | "Arrange" | ".floor text"
+  wall | "Arrange" | ".area-service polygon:nth-child(18)"
+  turn | "Arrange" | "#turn circle"
+  end | "Arrange" | "#end-right circle"
+  joint | "Arrange" | "#joint-17 .dot"
+  obstacle | "Arrange" | ".obstacle polygon"
+  camera | "Arrange" | "#camera circle"
+  actor | "Draw a curve" | "#actor circle"
+  pencil | "Draw a curve" | ".floor text"
+  guide | "Draw a curve" | ".guide-handle circle"
+}
 
 pub fn put_finger(tab: BrowserTab, finger: Int, at: Point) {
   tab.finger_down(css(".plan"), at.x, at.y, finger: finger)
