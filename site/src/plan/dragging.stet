@@ -1,5 +1,5 @@
-// What the pointer does on the plan. It drags a handle if it's pressed on one, and otherwise pans
-// and zooms.
+// What the pointer does on the plan. It drags a handle if it's pressed on one, and otherwise pans.
+// Two at once only pan and zoom.
 import extra/gestures
 import ../project { Gesture }
 import ../rules/brackets { degrees }
@@ -40,12 +40,17 @@ data Grab {
   has_moved: Bool = false,
 }
 
+// What the pointers that are down on the plan are doing. A pinch lasts until they've all lifted.
+type Work = nothing | dragging(Grab) | panning | pinching
+
 var aimed: Handle? = none
-var grab: Grab? = none
+var work = Work.nothing
 var pointers = gestures.Pointers.new()
 
+pub live is_pinching = @work is :pinching
+
 // A pointer that was down when the plan last went away was never heard to lift.
-pub fn forget_pointers() { (@grab, @pointers) = (none, gestures.Pointers.new()) }
+pub fn forget_pointers() { (@work, @pointers) = (:nothing, gestures.Pointers.new()) }
 
 // A handle calls this as it's pressed, just before the press bubbles up to the plan.
 pub fn aim(handle: Handle) { @aimed = handle }
@@ -53,42 +58,50 @@ pub fn aim(handle: Handle) { @aimed = handle }
 pub fn press(event: PointerEvent) {
   var target = replace(edit @aimed, none)
   if sketch.is_on and target is none | some(:wall) { target = :pencil }
-  if project.is_mid_gesture or event.button > 1 { return }
-  if target is some(handle)
-      and event.button == 0
-      and @pointers.count() == 0
-      and project.begin_gesture() is some(gesture) {
-    @grab = Grab {
-      handle,
-      pointer: event.id,
-      gesture,
-      start: stage_point(event),
-      before: project.current,
-      guide: sketch.outline,
-    }
-
-    if handle is :joint(joint) { joints.select(joint) }
-    if handle is :pencil { sketch.start_stroke(stage_point(event)) }
-  } else {
-    @pointers.press(event)
+  if event.button > 1 { return }
+  @pointers.press(event)
+  if @pointers.count() > 1 {
+    project.abandon_gesture()
+    @work = :pinching
+  } else if target is some(handle) and event.button == 0 {
+    grab(handle, event)
+  } else if not project.is_mid_gesture {
+    @work = :panning
   }
 }
 
+fn grab(handle: Handle, event: PointerEvent) {
+  gesture = project.begin_gesture() else return
+  @work = :dragging(Grab {
+    handle,
+    pointer: event.id,
+    gesture,
+    start: stage_point(event),
+    before: project.current,
+    guide: sketch.outline,
+  })
+
+  if handle is :joint(joint) { joints.select(joint) }
+  if handle is :pencil { sketch.start_stroke(stage_point(event)) }
+}
+
 pub fn move(event: PointerEvent) {
-  if @pointers.move(event) is some(motion) { return viewport.follow(motion, event) }
-  var held = copy @grab else return
+  if @pointers.move(event) is some(motion) and @work is :panning | :pinching {
+    return viewport.follow(motion, event)
+  }
+
+  :dragging(held) = copy @work else return
   if held.pointer != event.id or not project.is_under_way(held.gesture) { return }
   to = stage_point(event)
   if not held.has_moved and held.start.distance(to) * viewport.shown.scale < tap_slack { return }
-  held.has_moved = true
   drag(held, to)
-  @grab = held
+  @work = :dragging(Grab { ..held, has_moved: true })
 }
 
 pub fn lift(event: PointerEvent, keeps: Bool) {
   @pointers.cancel(event)
-  if @grab?.pointer != event.id { return }
-  held = replace(edit @grab, none) else return
+  if @pointers.count() > 0 { return }
+  :dragging(held) = replace(edit @work, :nothing) else return
   if not held.has_moved and held.handle is :end(end) {
     project.preview(held.gesture, it => it.add_column(end))
   }

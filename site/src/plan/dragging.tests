@@ -66,13 +66,10 @@ test "dragging the floor only pans, and the wall still follows the pointer after
   expect pose(tab) == ["-2.00", "7.00", "0.00"]
 }
 
-test "a second finger doesn't disturb a drag, and an interrupted touch changes nothing" {
+test "an interrupted touch changes nothing" {
   // The middle support is drawn at (500, 255), and a meter is 36.8 of the drawing's units.
   tab = open_small_wall()
   tab.finger_down(css(".plan"), 500.0, 255.0)
-  tab.finger_down(css(".plan"), 463.0, 255.0, finger: 2)
-  tab.finger_move(css(".plan"), 200.0, 400.0, finger: 2)
-  tab.finger_up(finger: 2)
   tab.finger_move(css(".plan"), 573.6, 255.0)
   expect pose(tab) == ["2.00", "8.00", "0.00"]
   tab.cancel_touch()

@@ -2,6 +2,7 @@
 import icons { Icon }
 import ../project { Gesture }
 import ../rules/brackets { degrees }
+import ./dragging
 
 var chosen = 11
 
@@ -114,7 +115,7 @@ view BendChart() {
   }
 
   fn press(event: PointerEvent) {
-    if event.button != 0 { return }
+    if event.button != 0 or dragging.is_pinching { return }
     gesture = project.begin_gesture() else return
     @brush = brush_at(event, gesture)
     drag(event)
