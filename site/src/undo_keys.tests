@@ -1,5 +1,6 @@
 // Ctrl+Z and Ctrl+Shift+Z, while the cursor is in a field.
-import test_tabs { css, open_tab }
+import random
+import test_tabs { BrowserTab, css, open_tab }
 import ./pages { angles, enter, figure, show }
 
 with test_tabs
@@ -45,4 +46,98 @@ test "Ctrl+Z doesn't reach into another field, and takes back just the typing in
   expect tab.value("Rows") == "5"
   tab.press("tab")
   expect figure(tab, "Tiles") == "35 × 5 = 175"
+}
+
+// A field of each kind, with its tab, and texts that it takes and shows just as they're typed.
+table Entry | tab: Str      | label: Str                           | first: Str | second: Str {
+  name      | "Plan"        | "Name"                               | "Moon"     | "Mars"
+  columns   | "Plan"        | "Columns"                            | "21"       | "30"
+  back      | "Plan"        | "Middle back m"                      | "9.25"     | "8.00"
+  seams     | "Data"        | "Seams after columns"                | "5, 15"    | "12"
+  volts     | "Power"       | "Supply V"                           | "208"      | "120"
+  spares    | "Rental list" | "Extra tiles, brackets and cables %" | "15"       | "20"
+}
+
+type Step = type_text | enter | leave | undo | redo
+
+fn saved(tab: BrowserTab) -> Text? { tab.stored(:local, "design") }
+
+test "in any field, they take back the typing or walk through the designs that there have been" {
+  set_time_limit(4m)
+  entry = each(Entry.all)
+  var rng = random.new(u64(Int(entry)))
+  tab = open_tab("/")
+
+  // The first change is in another field, where the browser's own undo would reach it.
+  enter(tab, "Rows", "6")
+  earlier = saved(tab)
+  enter(tab, "Rows", "5")
+  show(tab, entry.tab)
+  tab.click(entry.label)
+
+  // Each design as it was saved, with what the field showed then.
+  var designs: List<(Text?, Text)> = [
+    (earlier, tab.value(entry.label)),
+    (saved(tab), tab.value(entry.label)),
+  ]
+
+  var now = 1, typed: Text? = none
+  for _ in 0..40 {
+    step = [Step.type_text, :type_text, :enter, :leave, :undo, :undo, :redo][rng.below(7)]
+    match step {
+      :type_text => {
+        text = if rng.below(2) == 0 { entry.first } else { entry.second }
+        tab.type(entry.label, text)
+        typed = text
+      }
+      :enter | :leave => {
+        tab.press(if step == :enter { "enter" } else { "shift+tab" })
+        tab.focus(entry.label)
+        if typed.take() is some(text) and text != designs[now].1 {
+          now += 1
+          designs.truncate(now)
+          designs.push((saved(tab), text))
+          expect designs[now].0 != designs[now - 1].0
+        }
+      }
+      :undo => {
+        if typed is none and now == 0 { continue }
+        tab.press("ctrl+z")
+        if typed.take() is none { now -= 1 }
+      }
+      :redo => {
+        tab.press("ctrl+shift+z")
+        if typed is none and now + 1 < designs.size { now += 1 }
+      }
+    }
+
+    expect tab.is_focused(entry.label) and saved(tab) == designs[now].0
+    expect tab.value(entry.label) == (typed else designs[now].1)
+  }
+}
+
+test "text that the field won't take is still typing, even after Enter" {
+  tab = open_tab("/")
+  enter(tab, "Rows", "5")
+  enter(tab, "Columns", "many")
+  tab.press("ctrl+z")
+  expect tab.value("Columns") == "35" and tab.count(css("input:invalid")) == 0
+  expect figure(tab, "Tiles") == "35 × 5 = 175"
+  tab.press("ctrl+z")
+  expect figure(tab, "Tiles") == "35 × 8 = 280"
+  tab.press("tab")
+  expect not tab.screen().contains("Columns: ")
+  enter(tab, "Columns", "many")
+  tab.press("tab")
+  expect tab.screen().contains("Columns: ")
+}
+
+test "typing that another tab has written over isn't brought back" {
+  (tab, other) = (open_tab("/"), open_tab("/"))
+  tab.type("Rows", "7")
+  enter(other, "Rows", "6")
+  tab.press("ctrl+z")
+  expect tab.value("Rows") == "6"
+  tab.press("tab")
+  expect figure(tab, "Tiles") == "35 × 6 = 210"
 }
