@@ -13,6 +13,7 @@ import ./outputs/rental_list { RentalTab }
 import ./plan/plan { PlanTab }
 import ./project
 import ./summary { Summary }
+import ./typing
 
 // The built page works from any folder.
 const config = site.Config { base: "./" }
@@ -50,8 +51,8 @@ live commands = if project.is_mid_gesture {
 
 fn run(shortcut: Shortcut) {
   match shortcut {
-    :undo => project.undo_step()
-    :redo => project.redo_step()
+    :undo => if typing.is_under_way() { typing.take_back() } else { project.undo_step() }
+    :redo => if not typing.is_under_way() { project.redo_step() }
     :abandon_drag => project.abandon_gesture()
   }
 }
@@ -59,7 +60,14 @@ fn run(shortcut: Shortcut) {
 view Page() {
   var listener = shortcuts.Listener()
 
-  <div class="app dark" on.keydown={if @listener.press(event, @commands) is some(id) { run(id) }}>
+  // The listener would leave Ctrl+Z to the browser in a field.
+  fn press_key(event: KeyEvent) {
+    if @listener.press(KeyEvent { ..event, in_text_field: false }, @commands) is some(id) {
+      run(id)
+    }
+  }
+
+  <div class="app dark" on.keydown={press_key(event)}>
     <header class="top">
       <h1><Icon name={icons.clapperboard}/>"Curved Video Wall Builder"</h1>
       <tabs.Tabs
@@ -98,7 +106,7 @@ view HistoryButtons() {
     aria-label="Undo"
     data-tip="Undo"
     disabled={not project.can_undo}
-    on.click={run(:undo)}
+    on.click={project.undo_step()}
   >
     <Icon name={icons.undo_2}/>
   </button>
@@ -107,7 +115,7 @@ view HistoryButtons() {
     aria-label="Redo"
     data-tip="Redo"
     disabled={not project.can_redo}
-    on.click={run(:redo)}
+    on.click={project.redo_step()}
   >
     <Icon name={icons.redo_2}/>
   </button>

@@ -125,14 +125,11 @@ test "text that the field won't take is still typing, even after Enter" {
   expect figure(tab, "Tiles") == "35 × 5 = 175"
   tab.press("ctrl+z")
   expect figure(tab, "Tiles") == "35 × 8 = 280"
-  tab.press("tab")
-  expect not tab.screen().contains("Columns: ")
-  enter(tab, "Columns", "many")
-  tab.press("tab")
-  expect tab.screen().contains("Columns: ")
+  enter(tab, "Columns", "21")
+  expect figure(tab, "Tiles") == "21 × 8 = 168"
 }
 
-test "typing that another tab has written over isn't brought back" {
+test "Ctrl+Z doesn't bring back a number that another tab has replaced" {
   (tab, other) = (open_tab("/"), open_tab("/"))
   tab.type("Rows", "7")
   enter(other, "Rows", "6")
