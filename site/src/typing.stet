@@ -26,7 +26,10 @@ task follow_every_field {
     if event.as<InputEvent>() is not none { @has_typed = true }
   })
 
-  document.on_keydown(event => if event.key == "Enter" and not event.is_composing { @has_typed = false })
+  document.on_keydown(event => if event.key == "Enter" and not event.is_composing {
+    @has_typed = false
+  })
+
   document.on_focusin(_ => @has_typed = false)
 }
 
