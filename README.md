@@ -14,7 +14,7 @@ It's written in Stet, whose pages are experimental. It has only been tried in Ch
 - **Data** and **Power.** Enter your limits and choose a pattern. With **Draw a chain**, lead a cable through the tiles yourself, and the others make way. The arrow keys lead one too, with Enter at each end. The drawing prints in strips of at most 36 columns.
 - **Floor marks, Pixel map** and **Rental list** are what you take to the stage. Each saves as CSV, the marks and the list print, and the pixel map saves as a full-size test card.
 
-Ctrl+Z undoes a change and Ctrl+Shift+Z redoes it, even with the cursor in a field. But if that field has typing that hasn't been entered, Ctrl+Z takes back all of that typing and nothing else, and Ctrl+Shift+Z does nothing.
+Ctrl+Z undoes a change and Ctrl+Shift+Z redoes it, even with the cursor in a field. But if that field has typing that hasn't been entered, Ctrl+Z takes back all of that typing and nothing else, and Ctrl+Shift+Z does nothing. Pressing on anything that can be dragged enters the typing first, even if that press goes on to be a pinch. If that changes what's under the pointer on the plan, the drag does nothing.
 
 Escape abandons a drag. Drag the floor or press Shift and an arrow to pan, and pinch or Ctrl+scroll to zoom. A second finger on the plan abandons whatever the first was dragging or sketching, and no drag on the plan or the chart changes the design until both are lifted. **Show all** brings the stage and the whole wall into view, even a wall that runs off the stage.
 

@@ -33,6 +33,8 @@ task follow_every_field {
   document.on_focusin(_ => @has_typed = false)
 }
 
+pub fn enter() { focused_field()?.blur() }
+
 pub fn take_back() {
   field = focused_field() else return
   field.value = @before

@@ -53,6 +53,7 @@ pub view Elevation(service: Service, wiring: Wiring, layout: Sheet, chosen: Int?
       style.min-width="{layout.width() * 0.45}px"
       style.max-width="{layout.width() * min(1.4, 380.0 / layout.height())}px"
       class.drawing={pen.is_on}
+      class.draggable={pen.is_on}
       on.keydown={press_key(event)}
       on.blur={pen.finish(none, true)}
       on.pointerdown={pen.press(service, cell_under(event), event)}

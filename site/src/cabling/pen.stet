@@ -1,4 +1,5 @@
 // Drawing a chain by hand. The rest of the wall is rewired round it as it grows.
+import ../presses
 import ../project { Gesture }
 import ../rules/design { Design }
 import ../rules/equipment { Service }
@@ -27,6 +28,7 @@ pub fn turn(is_wanted: Bool) { @is_on = is_wanted }
 
 pub fn press(service: Service, cell: Cell, event: PointerEvent) {
   finish(none, true)
+  if presses.is_stale(event.client_x, event.client_y) { return }
   if @is_on and event.button == 0 { start(service, cell, event.id) }
 }
 

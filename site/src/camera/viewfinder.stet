@@ -45,6 +45,7 @@ pub view Viewfinder() {
     <div class="row">
       <input
         type="range"
+        class="draggable"
         aria-label="Lens"
         min="10"
         max="100"

@@ -178,7 +178,7 @@ view Preview() {
     seams.paint(pen, @map, @slices)
   }
 
-  <div class="picture">
+  <div class="picture draggable">
     <Zoomable label="Pixel map" most={16.0} fills={true}>
       <canvas
         id="pixel-map"

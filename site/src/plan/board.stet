@@ -15,7 +15,7 @@ pub view Board() {
 
   <div class="plan-frame">
     <svg
-      class="plan"
+      class="plan draggable"
       class.sketching={sketch.is_on}
       viewBox="0 0 {view_width} {view_height}"
       tabindex="0"
@@ -30,7 +30,7 @@ pub view Board() {
     >
       <Floor stage={project.current.stage} lens={viewport.shown}/>
       <Sightlines lens={viewport.shown}/>
-      <g class="movable" on.pointerdown={aim(:wall)}><WallShape lens={viewport.shown}/></g>
+      <g class="movable" class.draggable={not sketch.is_on} on.pointerdown={aim(:wall)}><WallShape lens={viewport.shown}/></g>
       <ColumnNumbers lens={viewport.shown}/>
       <Obstacles/>
       <ShotHandles/>

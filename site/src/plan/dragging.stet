@@ -1,6 +1,7 @@
 // What the pointer does on the plan. It drags a handle if it's pressed on one, and otherwise pans.
 // Two at once only pan and zoom.
 import extra/gestures
+import ../presses
 import ../project { Gesture }
 import ../rules/brackets { degrees }
 import ../rules/design { Design }
@@ -63,6 +64,8 @@ pub fn press(event: PointerEvent) {
   if @pointers.count() > 1 {
     project.abandon_gesture()
     @work = :pinching
+  } else if presses.is_stale(event.client_x, event.client_y) {
+    @work = :nothing
   } else if target is some(handle) and event.button == 0 {
     grab(handle, event)
   } else if not project.is_mid_gesture {

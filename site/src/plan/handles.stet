@@ -11,7 +11,7 @@ import ./viewport
 
 // A round handle. Its children are drawn about its center.
 pub view Knob(handle: Handle, at: Str, tip: Str, children: view(), ...g) {
-  <g ... transform={at} data-tip={tip} on.pointerdown={aim(handle)}>
+  <g ... class="draggable" transform={at} data-tip={tip} on.pointerdown={aim(handle)}>
     <g class="pin knob"><circle r="11"/>children()</g>
   </g>
 }
@@ -50,7 +50,7 @@ view JointDot(joint: Int, label: Str) {
 
   <g
     id="joint-{joint + 1}"
-    class="joint"
+    class="joint draggable"
     class.selected={joints.selected == joint}
     on.pointerdown={aim(:joint(joint))}
   >
@@ -90,7 +90,7 @@ pub view CurveHandles() {
   <polyline class="guide" points={viewport.shown.points(sketch.path)}/>
   for i, handle in sketch.outline.handles key i {
     <g
-      class="guide-handle"
+      class="guide-handle draggable"
       transform={viewport.shown.move_to(handle.point)}
       on.pointerdown={aim(:guide(i))}
     >

@@ -1,5 +1,6 @@
 // Choosing a joint and bending it, by buttons, by keys, or by dragging across a chart of them all.
 import icons { Icon }
+import ../presses
 import ../project { Gesture }
 import ../rules/brackets { degrees }
 import ./dragging
@@ -116,6 +117,7 @@ view BendChart() {
 
   fn press(event: PointerEvent) {
     if event.button != 0 or dragging.is_pinching { return }
+    if presses.is_stale(event.client_x, event.client_y) { return }
     gesture = project.begin_gesture() else return
     @brush = brush_at(event, gesture)
     drag(event)
@@ -145,7 +147,7 @@ view BendChart() {
       }
     </div>
     <div
-      class="bars"
+      class="bars draggable"
       tabindex="0"
       role="application"
       aria-label="Every joint's angle. Left and right choose a joint, and up and down bend it."

@@ -10,7 +10,7 @@ import ./viewport
 pub view Obstacles() {
   for i, obstacle in project.current.stage.obstacles key i {
     corners = obstacle.shape().corners
-    <g class="obstacle movable" on.pointerdown={aim(:obstacle(i))}>
+    <g class="obstacle movable draggable" on.pointerdown={aim(:obstacle(i))}>
       <polygon points={viewport.shown.points(corners)}/>
       <Caption at={viewport.shown.move_to(corners[2].mix(corners[3], 0.5))} dy={-6.0}>
         {obstacle.name}

@@ -92,14 +92,14 @@ test "it does what it would after Enter, or nothing if what was pressed is no lo
     to = from + Point { x: 70.0, y: 30.0 }
     tab.type(field, text)
     pointer.drag(tab, from, to)
-    hasty = outcome(tab)
+    unentered = outcome(tab)
 
     start_again(tab)
     enter(tab, field, text)
     entered = outcome(tab)
     has_stayed = tab.count(css(thing.selector)) > 0 and middle_of(tab, thing.selector) == from
     pointer.drag(tab, from, to)
-    expect (thing, hasty) == (thing, outcome(tab)) or (not has_stayed and hasty == entered)
+    expect (thing, unentered) == (thing, outcome(tab)) or (not has_stayed and unentered == entered)
   }
 }
 

@@ -1,0 +1,39 @@
+// A press on anything with the class "draggable" first enters the typing, which may redraw the
+// page. The browser still gives the press to what was there before, so a drag has to ask
+// `is_stale`.
+import browser
+import page { Rect }
+import ./typing
+
+// A finger that just misses a handle is given to it anyway. `near_miss` then has the handle's box.
+data Press { target: Element, near_miss: Rect? }
+
+// The latest press, if it entered some typing.
+var hasty: Press? = none
+
+// This hears a press before any handler does, and the page is redrawn in between.
+task enter_typing_first {
+  window.on_pointerdown(event => {
+    @hasty = none
+    target = event.target_element?.closest(".draggable") else return
+    if not typing.is_under_way() { return }
+    is_hit = is_at(target, event.client_x, event.client_y)
+    @hasty = Press { target, near_miss: if is_hit { none } else { box_of(target) } }
+    typing.enter()
+  }, capture: true)
+}
+
+// Whether the typing took away what was pressed, or put something else in its place.
+pub fn is_stale(x: F64, y: F64) -> Bool {
+  press = @hasty else return false
+  not is_at(press.target, x, y) and press.near_miss != box_of(press.target)
+}
+
+fn is_at(target: Element, x: F64, y: F64) -> Bool {
+  target.is_same_node(document.element_from_point(x, y)?.closest(".draggable"))
+}
+
+fn box_of(target: Element) -> Rect {
+  box = target.get_bounding_client_rect()
+  Rect { x: box.x, y: box.y, width: box.width, height: box.height }
+}
