@@ -1,5 +1,9 @@
-import test_tabs { BrowserTab, css }
+import json
+import math { tau }
+import test_tabs { BrowserTab, css, open_tab }
 import ../pages { angles, drag_on_stage, enter, figure, open_small_wall, point_at_stage, unfold }
+import ../rules/design { Design }
+import ../rules/geometry { Point }
 
 with test_tabs
 
@@ -176,5 +180,30 @@ test "Undo and Redo bring back each wall's own curve and verdict, whatever chang
       tab.click(button)
       expect (dashed(tab), hint(tab)) == earlier
     }
+  }
+}
+
+test "a circle round the camera faces it, wherever it ends" {
+  set_time_limit(3m)
+  (way, past) = (each(1.0, -1.0), each(-0.16, 0.0, 0.16, 0.39, 1.0))
+  circle = List.filled_by(37, i => {
+    angle = way * (tau + past / 4.5) * F64(i) / 36.0
+    (4.5 * angle.sin(), 6.0 - 4.5 * angle.cos())
+  })
+
+  tab = open_tab("/")
+  tab.click("Draw a curve")
+  drag_on_stage(tab, circle)
+  bends = angles(tab).words().list()
+  expect bends.all(bend => not bend.starts_with("-"))
+  if past < 0.0 {
+    expect bends.size == 55 and bends.all(bend => bend is "5.0" | "7.5")
+  }
+
+  expect tab.texts(css("#framing")) == ["The wall fills the background."]
+
+  saved = json.decode<Design>(tab.stored(:local, "design") else "")
+  for corner in saved.footprint().corners {
+    expect corner.distance(Point { y: 6.0 }).is_near(4.5, 0.25)
   }
 }
