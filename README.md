@@ -101,11 +101,11 @@ The brief is loose, so these were decided here.
 - The racks stand behind the wall's middle, at the back of the walkway. A feed runs across the walkway and the foot depth, along the wall's face, and up to the center of its chain's first tile, with 3 m to spare on top. The stock lengths go from 5 to 125 m.
 - Bracket angles are typed with a decimal point. A list such as "0 2,5 5" is refused, though "0,5,10" is three angles.
 - New brackets move each joint to an angle that they offer, and make up the difference at the next joints. If they offer 0°, that's only done at bent joints, so the total bend may change, and the page then gives the old total and the new.
-- A drawn curve's wall faces the camera. It stands on the dashed straights, and rounds each corner that's too sharp for the brackets on its inside, as tightly as they allow. With the click locks, a square corner takes 2.87 m of each straight. The page gives the distance from the dashed curve to the wall's furthest joint or end, which is about 80 cm at such a corner. A corner that falls between two of the brackets' stops leaves its straights a little off their directions.
+- A drawn curve's wall faces the camera, so a ring round the camera faces inward, wherever the stroke ends. It stands on the dashed straights, and rounds each corner that's too sharp for the brackets on its inside, as tightly as they allow. With the click locks, a square corner takes 2.87 m of each straight. The page gives the distance from the dashed curve to the wall's furthest joint or end, which is about 80 cm at such a corner. A corner that falls between two of the brackets' stops leaves its straights a little off their directions.
 - **Where a straight is too short for its corners and a column, they take all of it, and the wall bends as tightly as it can in its place.** So a short leg ends at its handle, having turned less than was drawn, and a short straight between two corners pushes its neighbors off their lines, as when a narrow U is built wider. A hairpin of more than 150° isn't cut at all, since that would take most of the wall with it.
 - **A stretch of a sketch is straight if it keeps within 10 cm of a line,** or 2 cm for each meter if it's shorter than 5 m. For a long arc, that's a bow of 15 cm. The sketch is first cut into a few lines and arcs, so a gentle arc is judged whole, and a straight of about 3 m or less can be taken as part of the curve beside it, even from a steady hand. A straight of under 4 m may be read up to 20 cm off, which shows most in the corner at its end, or get a bent joint. An arc that strays more than 12.5 cm from its circle is cut finer, so a very wobbly one may get straights.
 - A sketch that otherwise turns one way has any dents of up to 10 cm taken out. A loop that's under 1.5 m across may turn the wrong way. Going back along a straight shortens it, and a curve that stays within two columns of its start is ignored as a slip.
-- A straight has a handle at each end, and stays straight when they're moved. A wall that's one straight has a third in its middle, and its handles bend it into an arc. After a reload or any other change, the handles are found from the wall itself, with a limit of 3 cm. Escape and Undo bring a wall's curve back with it.
+- A straight has a handle at each end, and stays straight when they're moved. A wall that's one straight has a third in its middle, and its handles bend it into an arc. A sketched arc has three, or more if it goes round by over 292°. After a reload or any other change, the handles are found from the wall itself, with a limit of 3 cm. Escape and Undo bring a wall's curve back with it.
 - A chain that's drawn by hand is cut wherever a lower limit or a newer chain requires it. When the wall follows a curve, drawn chains and typed seams keep their distance from its left end, or from its right if it's the left end's handle that moves.
 - A design that's brought back stays on the New menu, unless it was the oldest of five. Opening just what's already open replaces nothing. If the browser has no room to keep a replaced design, it's saved as a file instead.
 - The table of slices gives processors by their numbers, so "3 to 4" is Processors 3 and 4. A video cable has no length, and nothing is rented to split a signal between processors.

@@ -6,6 +6,10 @@ import ./geometry { Point }
 // This gives the longest wall a handle for every third column.
 const most_handles = 41
 
+// A path bows by at most this share of the distance from one handle to the next, as an arc of 146°
+// does. With fewer handles, a ring's curve could go round the other way.
+const deepest_bow = 0.37
+
 const samples_between_handles = 24
 
 // An angle of fewer radians than this is only a rounding error.
@@ -60,12 +64,25 @@ pub fn handles_for(path: [Point], least: Int, tolerance: F64) -> List<Point> {
   require path.size >= 2 and least >= 2
 
   for count in least..most_handles {
+    if bows_too_far(path, count, tolerance) { continue }
     handles = spread(path, count)
     smoothed = through(handles)
     if path.all(point => stray([point], smoothed) <= tolerance) { return handles }
   }
 
   spread(path, most_handles)
+}
+
+fn bows_too_far(path: [Point], handle_count: Int, tolerance: F64) -> Bool {
+  quarters = spread(path, 4 * (handle_count - 1) + 1)
+  for i in 0..quarters.size - 1 by 4 {
+    chord = [quarters[i], quarters[i + 4]]
+    if stray(quarters[i..i + 4], chord) > max(deepest_bow * length(chord), tolerance) {
+      return true
+    }
+  }
+
+  false
 }
 
 fn spread(path: [Point], count: Int) -> List<Point> {

@@ -1,5 +1,5 @@
 import ./geometry { toward }
-import ./helpers { at, places }
+import ./helpers { at, circling, places }
 
 const corner = [at(0.0, 0.0), at(3.0, 0.0), at(3.0, 4.0)]
 
@@ -86,4 +86,13 @@ test "a path is turned to face its viewer" {
   line = [at(-1.0, 5.0), at(1.0, 5.0)]
   expect facing(line, at(0.0, 0.0)) == line and facing(line.reversed(), at(0.0, 0.0)) == line
   expect facing(line, at(0.0, 9.0)) == line.reversed()
+}
+
+test "an arc has three handles up to 292°, even if the hand went back over some of it" {
+  expect handles_for(circling(Point {}, 5.0, 0.0, 292.0), 3, 0.2).size == 3
+  expect handles_for(circling(Point {}, 5.0, 0.0, 293.0), 3, 0.2).size == 4
+  retraced = [(0.0, 40.0), (40.0, 20.0), (20.0, 120.0)].flat_map(
+    ((from, to)) => circling(Point {}, 5.0, from, to)
+  )
+  expect handles_for(retraced, 3, 0.2).size == 3
 }

@@ -118,16 +118,22 @@ fn meeting(before: [Point], after: [Point], path: [Point], tolerance: F64) -> Li
 fn ironed(handles: [Handle], found: [Stretch], limit: F64) -> List<Handle> {
   points = handles.map(handle => handle.point)
   choices = [1.0, -1.0]
-    .filter(way => found.all(stretch => stretch.is_straight or turn_of(stretch.points) * way > 0.0))
+    .filter(
+      way => found.all(stretch => stretch.is_straight or swept_area(stretch.points) * way > 0.0)
+    )
     .map(way => turning_only(handles, way))
     .filter(kept => kept.size > 2 and curve.stray(points, kept.map(it => it.point)) <= limit)
   choices.max_by(kept => kept.size) else handles.list()
 }
 
-// Half of the angle that an arc turns to the left.
-fn turn_of(points: [Point]) -> F64 {
-  middle = points[points.size / 2]
-  (middle - points[0]).angle_to(points[points.size - 1] - middle)
+// This is positive if an arc turns to the left, even one that goes round more than once.
+fn swept_area(points: [Point]) -> F64 {
+  var doubled = 0.0
+  for i in 1..points.size {
+    doubled += (points[i - 1] - points[0]).cross(points[i] - points[0])
+  }
+
+  doubled / 2.0
 }
 
 // Bridges every dent. `way` is 1 for the left, and -1 for the right.

@@ -10,7 +10,7 @@ import ./wall { Wall }
 
 type Radius = Int where 30 <= it <= 75
 type Tenths = Int where 0 <= it <= 9
-type Overrun = Int where -30 <= it <= 30
+type Overrun = Int where -30 <= it <= 60
 
 // A circle, or an oval that may be nearly a box. Its radii are in decimeters.
 data Ring {
@@ -35,7 +35,8 @@ fn Ring.point(self, angle: F64, share: F64) -> Point {
 
 fn Ring.camera(self) -> Point { @point(F64(@bearing), F64(@off_center) / 10.0) }
 
-// Most end within a few degrees of their start, and some a quarter of a turn short of it or past.
+// Many end within a few degrees of their start, and the rest from a quarter of a turn short of it
+// to a whole turn past.
 fn Ring.stroke(self) -> List<Point> {
   turn = (tau + (F64(@overrun * @overrun.abs()) / 10.0).to_radians())
     * if @is_clockwise { -1.0 } else { 1.0 }
@@ -70,4 +71,21 @@ test "it still does once an end has been pulled onward, up to its start or past 
   onward = toward((path[path.size - 1] - path[path.size - 2]).angle())
   outline.move(outline.handles.size - 1, onward * (F64(pull) / 10.0))
   ring.expect_inward(outline)
+}
+
+test "so does a circle whose handles lie on each other, as it goes round again" {
+  ring = Ring {
+    radius: 52,
+    longer: none,
+    squareness: none,
+    start: 91,
+    is_clockwise: false,
+    overrun: 49,
+    shake: none,
+    kit: :plates,
+    off_center: 0,
+    bearing: 0,
+  }
+
+  ring.expect_inward(ring.outline())
 }
