@@ -1,5 +1,5 @@
 import test_tabs { BrowserTab, css, open_tab }
-import ../pages { drag_on_stage, open_small_wall }
+import ../pages { drag_on_stage, enter, open_small_wall, unfold }
 
 with test_tabs
 
@@ -29,4 +29,21 @@ test "the picture follows the camera and the actor" {
   expect is_lit(tab, 0.25, 0.55) and not is_lit(tab, 0.605, 0.55)
   drag_on_stage(tab, [(0.0, 2.0), (0.0, 13.0)])
   expect framing(tab) == "The shot sees the back of the wall."
+}
+
+test "it warns when the wall hides the actor" {
+  tab = open_tab("/")
+  unfold(tab, "Camera and actor")
+  for (field, back, remark) in [
+    ("Actor back m", "9.9", "The wall fills the background."),
+    ("Actor back m", "10.1", "The wall hides the actor."),
+    ("Actor back m", "12", "The wall hides the actor."),
+    ("Middle back m", "3", "The wall hides the actor."),
+    ("Camera back m", "12", "The shot sees the back of the wall."),
+  ] {
+    enter(tab, field, back)
+    expect framing(tab) == remark
+    expect tab.count(css("#framing.warning")) == if back == "9.9" { 0 } else { 1 }
+    tab.click("Undo")
+  }
 }
