@@ -1,5 +1,5 @@
 import ./footprint { Pose }
-import ./helpers { places }
+import ./helpers { Sample, at, places }
 import ./stage { Obstacle }
 
 // A flat wall that's 10 m wide, and 8 m ahead of the camera.
@@ -52,4 +52,72 @@ type Centimeters = Int where -2500 <= it <= 2500
 test "a post spoils the shot just if it's in the frame" (across: Centimeters) {
   // At the post's back, the frame reaches 20.05 × 12.45 / 14 = 17.83 m to each side.
   expect framing_with_post(across) == if across.abs() - 5 <= 1783 { :blocked } else { :filled }
+}
+
+const hidden = "The wall hides the actor."
+
+// Whether two points are on opposite sides of the line through two others.
+fn are_parted(a: Point, b: Point, from: Point, to: Point) -> Bool {
+  (to - from).cross(a - from) * (to - from).cross(b - from) < 0.0
+}
+
+test "the actor is said to be hidden just if the wall is in the way, unless its back is seen" (
+  sample: Sample,
+  column: u8,
+  camera_offset: (i8, i8),
+  actor_offset: (i8, i8),
+  focal_mm: FocalLength,
+  has_post: Bool,
+) {
+  // Both stand within about 6 m of one of the columns, and a post may stand just ahead of the lens.
+  footprint = sample.design().footprint()
+  near = footprint.center(Int(column) % footprint.columns())
+  spots = [camera_offset, actor_offset].map(((x, y)) => Spot.at(near + at(F64(x), F64(y)) * 0.05))
+  shot = Shot { camera: spots[0], actor: spots[1], focal_mm }
+  (camera, actor) = (shot.camera.point(), shot.actor.point())
+  ahead = Spot.at(camera + shot.forward() * 0.3)
+  post = Obstacle { name: "Post", x: ahead.x, y: ahead.y, width: 0.1, depth: 0.1 }
+  remark = shot.framing(footprint, 4.0, Stage { obstacles: if has_post { [post] } else { [] } })
+
+  // The tiles are 10 cm deep, so a line that passes nearer than 12 cm to their face may meet them.
+  var clearance = F64.infinity(), is_crossed = false
+  for i in 0..footprint.columns() {
+    (from, to) = (footprint.corners[i], footprint.corners[i + 1])
+    ends = min(camera.distance_to_segment(from, to), actor.distance_to_segment(from, to))
+    if ends > 0.01 and are_parted(camera, actor, from, to) and are_parted(from, to, camera, actor) {
+      is_crossed = true
+    }
+
+    for gap in [
+      ends,
+      from.distance_to_segment(camera, actor),
+      to.distance_to_segment(camera, actor),
+    ] {
+      clearance = min(clearance, gap)
+    }
+  }
+
+  if is_crossed {
+    expect remark.text == hidden or remark == :behind
+  } else if clearance > 0.12 {
+    expect remark.text != hidden
+  }
+}
+
+fn remark_on(footprint: Footprint, camera: Point, actor: Point) -> Text {
+  Shot { camera: Spot.at(camera), actor: Spot.at(actor) }.framing(footprint, 4.0, Stage {}).text
+}
+
+test "a wall hides the actor at a joint, from against the lens, and seen edge on" {
+  for camera_back in [2.0, 9.98, 10.0] {
+    expect remark_on(backdrop, at(0.0, camera_back), at(0.0, 12.0)) == hidden
+  }
+
+  expect remark_on(backdrop, at(-8.0, 10.0), at(8.0, 10.0)) == hidden
+}
+
+test "it doesn't hide one who stands against its face, or beyond its end" {
+  expect remark_on(backdrop, at(0.0, 6.0), at(0.0, 10.0)) == Framing.filled.text
+  expect remark_on(backdrop, at(5.01, 2.0), at(5.01, 12.0)) == Framing.past_end.text
+  expect remark_on(backdrop, at(4.99, 2.0), at(4.99, 12.0)) == hidden
 }
