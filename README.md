@@ -10,7 +10,7 @@ It's written in Stet, whose pages are experimental. It has only been tried in Ch
 
 ## Using it
 
-- **Plan.** Drag a **+** to set columns down, a dot to bend that joint, or the wall to move it. The chart under the plan bends many joints in one stroke, and the arrow keys choose and bend one. With **Draw a curve**, sketch on the floor or drag the handles, and the wall follows as nearly as its brackets allow. Anything that fails a check turns red. Drag the camera and the actor, or enter where they stand, to see the shot.
+- **Plan.** Drag a **+** to set columns down, a dot to bend that joint, or the wall to move it. The chart under the plan bends many joints in one stroke, and the arrow keys choose and bend one. With **Draw a curve**, sketch on the floor or drag the handles, and the wall follows as nearly as its brackets allow. Anything that fails a check turns red. Drag the camera and the actor, or enter where they stand, to see the shot. The viewfinder warns if any tile stands on the line between them, however low the wall is. Only its warning about the back of the wall comes before that.
 - **Data** and **Power.** Enter your limits and choose a pattern. With **Draw a chain**, lead a cable through the tiles yourself, and the others make way. The arrow keys lead one too, with Enter at each end. The drawing prints in strips of at most 36 columns.
 - **Floor marks, Pixel map** and **Rental list** are what you take to the stage. Each saves as CSV, the marks and the list print, and the pixel map saves as a full-size test card.
 

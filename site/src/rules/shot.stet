@@ -1,8 +1,9 @@
 // What a camera on the stage would see. It's held level, and always points at the actor.
 import json { Json }
 import ./footprint { Footprint }
-import ./geometry { Point, toward }
+import ./geometry { Point, slack, toward }
 import ./stage { Offset, Stage, meters, to_offset }
+import ./supports { tile_depth }
 
 // The camera has a Super 35 sensor, and frames for widescreen.
 const sensor_width_mm = 24.9
@@ -99,13 +100,33 @@ pub fn Shot.field_of_view(self, footprint: Footprint, stage: Stage) -> List<Poin
 fn sweep() -> List<F64> { List.filled_by(201, i => F64(i - 100) / 100.0) }
 
 // How far ahead a ray meets a segment, and what share of the way along the segment that is.
-fn crossing(eye: Point, ray: Point, from: Point, to: Point) -> (F64, F64)? {
+fn crossing(
+  eye: Point,
+  ray: Point,
+  from: Point,
+  to: Point,
+  nearest: F64 = nearest_depth,
+) -> (F64, F64)? {
   slant = ray.cross(to - from)
   if slant == 0.0 { return none }
   (depth, share) = ((from - eye).cross(to - from) / slant, (from - eye).cross(ray) / slant)
 
   // The margin stops a ray from slipping through a joint by rounding.
-  if depth >= nearest_depth and -1e-9 <= share <= 1.0 + 1e-9 { (depth, share) } else { none }
+  if depth >= nearest and -1e-9 <= share <= 1.0 + 1e-9 { (depth, share) } else { none }
+}
+
+// Whether a tile stands on the line to the actor, even one that's too near to be in the picture.
+fn Shot.is_actor_hidden(self, footprint: Footprint) -> Bool {
+  (eye, ray) = (@camera.point(), @forward())
+  for column in 0..footprint.columns() {
+    corners = footprint.strip(column, 0.0, tile_depth).corners
+    for i, corner in corners {
+      (depth, _) = crossing(eye, ray, corner, corners[(i + 1) % 4], nearest: slack) else continue
+      if depth < @actor_depth() - slack { return true }
+    }
+  }
+
+  false
 }
 
 pub table Framing | text: Str {
@@ -113,6 +134,7 @@ pub table Framing | text: Str {
   over_top        | "The shot sees over the top of the wall."
   past_end        | "The shot sees past the end of the wall."
   blocked         | "An obstacle is in the shot."
+  hidden_actor    | "The wall hides the actor."
   behind          | "The shot sees the back of the wall."
   elsewhere       | "The wall isn't in the shot."
 }
@@ -124,6 +146,7 @@ pub fn Shot.framing(self, footprint: Footprint, height: F64, stage: Stage) -> Fr
   seen = hits.filter_map(hit => hit)
   rise = @half_width() / frame_ratio
   if seen.any(hit => hit.surface is :back) { return :behind }
+  if @is_actor_hidden(footprint) { return :hidden_actor }
   if not seen.any(hit => hit.surface is :face(_)) { return :elsewhere }
   if seen.any(hit => hit.surface is :obstacle) { return :blocked }
   if seen.size < hits.size { return :past_end }

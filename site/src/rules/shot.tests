@@ -54,8 +54,6 @@ test "a post spoils the shot just if it's in the frame" (across: Centimeters) {
   expect framing_with_post(across) == if across.abs() - 5 <= 1783 { :blocked } else { :filled }
 }
 
-const hidden = "The wall hides the actor."
-
 // Whether two points are on opposite sides of the line through two others.
 fn are_parted(a: Point, b: Point, from: Point, to: Point) -> Bool {
   (to - from).cross(a - from) * (to - from).cross(b - from) < 0.0
@@ -98,26 +96,26 @@ test "the actor is said to be hidden just if the wall is in the way, unless its 
   }
 
   if is_crossed {
-    expect remark.text == hidden or remark == :behind
+    expect remark is :hidden_actor | :behind
   } else if clearance > 0.12 {
-    expect remark.text != hidden
+    expect remark != :hidden_actor
   }
 }
 
-fn remark_on(footprint: Footprint, camera: Point, actor: Point) -> Text {
-  Shot { camera: Spot.at(camera), actor: Spot.at(actor) }.framing(footprint, 4.0, Stage {}).text
+fn framing_of(footprint: Footprint, camera: Point, actor: Point) -> Framing {
+  Shot { camera: Spot.at(camera), actor: Spot.at(actor) }.framing(footprint, 4.0, Stage {})
 }
 
 test "a wall hides the actor at a joint, from against the lens, and seen edge on" {
   for camera_back in [2.0, 9.98, 10.0] {
-    expect remark_on(backdrop, at(0.0, camera_back), at(0.0, 12.0)) == hidden
+    expect framing_of(backdrop, at(0.0, camera_back), at(0.0, 12.0)) == :hidden_actor
   }
 
-  expect remark_on(backdrop, at(-8.0, 10.0), at(8.0, 10.0)) == hidden
+  expect framing_of(backdrop, at(-8.0, 10.0), at(8.0, 10.0)) == :hidden_actor
 }
 
 test "it doesn't hide one who stands against its face, or beyond its end" {
-  expect remark_on(backdrop, at(0.0, 6.0), at(0.0, 10.0)) == Framing.filled.text
-  expect remark_on(backdrop, at(5.01, 2.0), at(5.01, 12.0)) == Framing.past_end.text
-  expect remark_on(backdrop, at(4.99, 2.0), at(4.99, 12.0)) == hidden
+  expect framing_of(backdrop, at(0.0, 6.0), at(0.0, 10.0)) == :filled
+  expect framing_of(backdrop, at(5.01, 2.0), at(5.01, 12.0)) == :past_end
+  expect framing_of(backdrop, at(4.99, 2.0), at(4.99, 12.0)) == :hidden_actor
 }
