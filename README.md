@@ -81,7 +81,7 @@ The paperwork and the supports:
 - **Where the wall stands, and its marks.** On generated walls, a crew that sets each bracket as its mark says lands on the next mark, and the tapes agree with squaring off.
 - **The checks for room,** against a plain model that builds its own shapes, on generated walls that double back and cross.
 - **How closely a curve is followed,** with tiles of any width. It isn't always the nearest wall that there could be.
-- **That what's sketched straight is built flat, and that the wall bends only the way it was drawn,** where the brackets offer 0°. Generated sketches go from the stroke to the joints, steady or up to 3 cm shaky, and again after a handle is moved. They allow the misreadings of short straights and small loops that are given below. A long search still finds rare misreadings beyond those, such as a bent joint at the end of a 6 m straight when a wall of 1 m tiles is refitted to its own handles.
+- **That what's sketched straight is built flat, and that the wall bends only the way it was drawn,** where the brackets offer 0°. Generated sketches go from the stroke to the joints, steady or up to 3 cm shaky, and again after a handle is moved. They allow the misreadings of short straights and small loops that are given below. A long search still finds rare misreadings beyond those, such as a bent joint at the end of a straight of seven or eight wide columns, when a wall is refitted to its own handles.
 - **That the wall stands on the dashed straights.** On generated shapes with room for their corners, and angles that the brackets can make, each flat stretch is within a quarter of a column of its line.
 - **That chains follow their pattern or your drawing,** and that "Fewest chains" uses the fewest in each slice when none is drawn by hand. Also that a chain you're drawing stops at a seam, and that one you drew is whole again when the seam goes.
 - **The rental list,** against lists that were worked out by hand, and against the marks and the schedules.
@@ -105,7 +105,7 @@ The brief is loose, so these were decided here.
 - **Where a straight is too short for its corners and a column, they take all of it, and the wall bends as tightly as it can in its place.** So a short leg ends at its handle, having turned less than was drawn, and a short straight between two corners pushes its neighbors off their lines, as when a narrow U is built wider. A hairpin of more than 150° isn't cut at all, since that would take most of the wall with it.
 - **A stretch of a sketch is straight if it keeps within 10 cm of a line,** or 2 cm for each meter if it's shorter than 5 m. For a long arc, that's a bow of 15 cm. The sketch is first cut into a few lines and arcs, so a gentle arc is judged whole, and a straight of about 3 m or less can be taken as part of the curve beside it, even from a steady hand. A straight of under 4 m may be read up to 20 cm off, which shows most in the corner at its end, or get a bent joint. An arc that strays more than 12.5 cm from its circle is cut finer, so a very wobbly one may get straights.
 - A sketch that otherwise turns one way has any dents of up to 10 cm taken out. A loop that's under 1.5 m across may turn the wrong way. Going back along a straight shortens it, and a curve that stays within two columns of its start is ignored as a slip.
-- A straight has a handle at each end, and stays straight when they're moved. A wall that's one straight has a third in its middle, and its handles bend it into an arc. A sketched arc has three, or more if it goes round by over 292°. After a reload or any other change, the handles are found from the wall itself, with a limit of 3 cm. Escape and Undo bring a wall's curve back with it.
+- A straight has a handle at each end, and stays straight when they're moved. A wall that's one straight has a third in its middle, and its handles bend it into an arc. A sketched arc has three, or more if it goes round by over 292°. After a reload or any other change, the handles are found from the wall itself, with a limit of 3 cm. When the wall is refitted to those, a straight of six columns or fewer may get a bent joint at each end. Escape and Undo bring a wall's curve back with it.
 - A chain that's drawn by hand is cut wherever a lower limit or a newer chain requires it. When the wall follows a curve, drawn chains and typed seams keep their distance from its left end, or from its right if it's the left end's handle that moves.
 - A design that's brought back stays on the New menu, unless it was the oldest of five. Opening just what's already open replaces nothing. If the browser has no room to keep a replaced design, it's saved as a file instead.
 - The table of slices gives processors by their numbers, so "3 to 4" is Processors 3 and 4. A video cable has no length, and nothing is rented to split a signal between processors.

@@ -135,8 +135,9 @@ fn Backdrop.short_in_sketch(self) -> List<Int> {
   List.filled_by(@legs.size + 1, corner => corner).filter(corner => shape.is_short(corner))
 }
 
-// The same for a wall with these joints, whose corners take some of each straight.
-fn Backdrop.short_in_wall(self, joints: [Angle]) -> List<Int> {
+// The same for a wall with these joints, whose corners take some of each straight. The second list
+// has its straights of six columns or fewer.
+fn Backdrop.short_in_wall(self, joints: [Angle]) -> (List<Int>, List<Int>) {
   (middles, start) = @landmarks(joints.size, 0.0)
   var columns = List.filled(@legs.size + 1, 1)
   for joint, angle in joints {
@@ -145,9 +146,11 @@ fn Backdrop.short_in_wall(self, joints: [Angle]) -> List<Int> {
     }
   }
 
-  List
-    .filled_by(columns.size, corner => corner)
-    .filter(corner => F64(columns[corner]) * @width() < short_straight)
+  straights = List.filled_by(columns.size, corner => corner)
+  (
+    straights.filter(corner => F64(columns[corner]) * @width() < short_straight),
+    straights.filter(corner => columns[corner] <= 6),
+  )
 }
 
 // How far along the wall each corner's middle is, and its first joint.
@@ -161,9 +164,16 @@ fn Backdrop.landmarks(self, joints: Int, longer_by: F64) -> (List<F64>, F64) {
 
 // Each corner bends its own way, by its own angle to within a stop, and the rest is flat. But each
 // of the `short` straights may have one bent joint, which may belong to the corner at either end.
-fn Backdrop.expect_built(self, joints: [Angle], longer_by: F64 = 0.0, short: [Int] = []) {
+// Those with `few_columns` may have one at each end.
+fn Backdrop.expect_built(
+  self,
+  joints: [Angle],
+  longer_by: F64 = 0.0,
+  short: [Int] = [],
+  few_columns: [Int] = [],
+) {
   (middles, start) = @landmarks(joints.size, longer_by)
-  var turned = List.filled(@legs.size, 0.0), misread = Set<Int>()
+  var turned = List.filled(@legs.size, 0.0), misread = Set<(Int, Int)>()
   var doubtful = List<(Int, Int, F64)>()
   for joint, angle in joints {
     if angle == 0 { continue }
@@ -172,8 +182,9 @@ fn Backdrop.expect_built(self, joints: [Angle], longer_by: F64 = 0.0, short: [In
     corner = misses.find_where(miss => misses.all(other => miss <= other)) else panic("it has one")
     straight = middles.count(middle => middle < along)
     if misses[corner] > @leeway() + @width() / 2.0 {
-      expect short.has(straight) and not misread.has(straight)
-      misread.add(straight)
+      place = (straight, if few_columns.has(straight) { corner } else { straight })
+      expect (short.has(straight) or few_columns.has(straight)) and not misread.has(place)
+      misread.add(place)
     }
 
     if misses[corner] > 0.0 and short.has(straight) and 0 < straight < @legs.size {
@@ -241,7 +252,8 @@ test "pulling an end outward only lengthens its straight" (backdrop: Backdrop, p
 fn Backdrop.expect_rebuilt(self) {
   built = @build(@outline())
   outline = Outline.of_wall(corners_of(built, @width()))
-  @expect_built(@build(outline).joints, short: @short_in_wall(built.joints))
+  (short, few_columns) = @short_in_wall(built.joints)
+  @expect_built(@build(outline).joints, short: short, few_columns: few_columns)
 }
 
 test "the handles of a wall that's already built keep its straights too" (backdrop: Backdrop) {
@@ -260,6 +272,18 @@ test "so may one of four, though it was sketched longer than 4 m" {
   backdrop = Backdrop { kit: :plates, width_mm: 882, heading: 0, first: 26, legs, shake: none }
   backdrop.expect_built(backdrop.build(backdrop.outline()).joints)
   backdrop.expect_rebuilt()
+}
+
+test "a straight of five 1 m columns may get a bent joint at an end" {
+  legs = legs_of([(23, 25, 6), (43, 0, 20), (25, 1, 0)])
+  Backdrop {
+    kit: :plates,
+    width_mm: 1000,
+    heading: 99,
+    first: 26,
+    legs,
+    shake: none,
+  }.expect_rebuilt()
 }
 
 type Nudge = Int where -15 <= it <= 15
