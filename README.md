@@ -26,7 +26,7 @@ A processor shows only what its video input carries, so the wall is cut into sli
 
 - The columns are divided into the fewest groups that fit the input's width, or as many as you ask for if that's more, but never more groups than columns. The rows are divided into the fewest that fit its height. Groups differ by one at most, with the larger ones at the left and the bottom. The slices are V1, V2 and so on from the bottom left, up and then across.
 - **Seams after columns** places the upright seams yourself, as in "10, 25". They replace the even division of the columns, and the least number of slices across is then ignored. The field takes whole numbers from 1 to one less than the wall's columns, in any order, with commas or spaces between them, and refuses anything else. It starts empty, in older designs too.
-- **A slice has to fit the input even so.** Where your seams leave a part that's too wide, they stay, and that part alone is divided evenly into the fewest slices that fit. The Data tab names those extra seams under the field. They aren't saved, and go when they're no longer needed.
+- **A slice has to fit the input even so.** Where your seams leave a part that's too wide, they stay, and that part alone is divided evenly into the fewest slices that fit. The Data tab names those extra seams under the field. They aren't saved, and go when they're no longer needed. One can fall right behind the actor, and no other tab warns of it, even when a change on the plan brings it.
 - Typed seams move with their tiles, as drawn chains do, and one is dropped when no column is left on one side of it. A shape from the **New** menu has new tiles, and so has no typed seams.
 - No data chain crosses a seam between slices, and a pattern runs in each slice as if that were the whole wall. A chain that you're drawing stops at a seam. One that you drew earlier is cut wherever a seam crosses it, and is whole again if the seam moves away. Power chains ignore seams.
 - Each processor takes one slice, and a slice has just enough of them for its chains. Chains and processors are numbered slice by slice, and a slice's chains fill the ports from left to right. Each processor has a video cable on the rental list.
@@ -85,6 +85,10 @@ The paperwork and the supports:
 - **That the wall stands on the dashed straights.** On generated shapes with room for their corners, and angles that the brackets can make, each flat stretch is within a quarter of a column of its line.
 - **That chains follow their pattern or your drawing,** and that "Fewest chains" uses the fewest in each slice when none is drawn by hand. Also that a chain you're drawing stops at a seam, and that one you drew is whole again when the seam goes.
 - **The rental list,** against lists that were worked out by hand, and against the marks and the schedules.
+- **That a ring round the camera faces inward,** on generated circles, ovals and rounded boxes that end from a quarter of a turn short to a whole turn past, and again after an end is pulled.
+- **That a pinch leaves the design alone,** whatever it starts on, and **that a drag after typing does what it would after Enter,** or nothing if what was pressed has moved. The fingers are Chromium's emulated ones.
+- **That Ctrl+Z takes back only the typing or the last change,** with random keys in each kind of field. The Undo in the browser's own menus is still the browser's.
+- **The warning that the wall hides the actor,** on generated walls and shots.
 - **The camera's view, undo and saving,** and that the fields, drawings, tables and files show what the rules worked out.
 - **The saved test card.** A test decodes each part, and checks every tile's border and color. It doesn't read the lettering, but checks that it's centered, and gets wider just where a 9 becomes a 10. A slice's card is compared with the whole card, pixel by pixel.
 - **The printed strips,** in a window of A4's size, and that **Show all** leaves the wall and its handles in view, in windows from 320 to 2,560 px wide. Where the pages break isn't tested.
@@ -96,18 +100,18 @@ The brief is loose, so these were decided here.
 - **It checks for room, and not for strength or electrical safety.** The tiles and brackets on offer are typical ones, so enter your own. Spacing, foot depth and ballast should come from the maker's chart. The one rule of thumb is that feet are at least a quarter as deep as the wall is tall.
 - The wall stands on the floor, and its columns are all the same height. It has up to 120 columns and 20 rows. Tile 1A is at the bottom left as the camera sees it.
 - A joint hinges at the tiles' face, and needs a bracket for each row. Tiles are 10 cm deep.
-- The service space runs from the backs of the tiles to a walkway behind the supports. It has to be on the stage, and clear of obstacles and of other parts of the wall, including any support that's more than two columns along. Obstacles reach the ceiling. Nothing checks that there's a way in to that space.
-- A wall that fails a check can still be marked out and listed, under a warning.
+- The service space runs from the backs of the tiles to a walkway behind the supports. It has to be on the stage, and clear of obstacles and of other parts of the wall, including any support that's more than two columns along. Obstacles reach the ceiling. Nothing checks that there's a way in to that space, or into the wall. So a closed ring can pass every check, and no brackets are counted where its ends meet.
+- A wall that fails a check can still be marked out and listed. The Floor marks and Rental list tabs then warn of it, but the CSV files don't, and nor do the Data, Power and Pixel map tabs.
 - The racks stand behind the wall's middle, at the back of the walkway. A feed runs across the walkway and the foot depth, along the wall's face, and up to the center of its chain's first tile, with 3 m to spare on top. The stock lengths go from 5 to 125 m.
-- Bracket angles are typed with a decimal point. A list such as "0 2,5 5" is refused, though "0,5,10" is three angles.
-- New brackets move each joint to an angle that they offer, and make up the difference at the next joints. If they offer 0°, that's only done at bent joints, so the total bend may change, and the page then gives the old total and the new.
+- Bracket angles are typed with a decimal point. A list such as "0 2,5 5" is refused, though "0,5,10" is three angles. So a decimal comma in a list with no spaces is misread, and "2,5" gives 2° and 5°. The field shows what was read.
+- New brackets move each joint to an angle that they offer, and make up the difference at the next joints. If they offer 0°, that's only done at bent joints, so the total bend may change, and the page then gives the old total and the new. Choosing a kit by the arrow keys refits the wall to each kit on the way, so it can lose bend that the last kit could have kept.
 - A drawn curve's wall faces the camera, so a ring round the camera faces inward, wherever the stroke ends. It stands on the dashed straights, and rounds each corner that's too sharp for the brackets on its inside, as tightly as they allow. With the click locks, a square corner takes 2.87 m of each straight. The page gives the distance from the dashed curve to the wall's furthest joint or end, which is about 80 cm at such a corner. A corner that falls between two of the brackets' stops leaves its straights a little off their directions.
 - **Where a straight is too short for its corners and a column, they take all of it, and the wall bends as tightly as it can in its place.** So a short leg ends at its handle, having turned less than was drawn, and a short straight between two corners pushes its neighbors off their lines, as when a narrow U is built wider. A hairpin of more than 150° isn't cut at all, since that would take most of the wall with it.
 - **A stretch of a sketch is straight if it keeps within 10 cm of a line,** or 2 cm for each meter if it's shorter than 5 m. For a long arc, that's a bow of 15 cm. The sketch is first cut into a few lines and arcs, so a gentle arc is judged whole, and a straight of about 3 m or less can be taken as part of the curve beside it, even from a steady hand. A straight of under 4 m may be read up to 20 cm off, which shows most in the corner at its end, or get a bent joint. An arc that strays more than 12.5 cm from its circle is cut finer, so a very wobbly one may get straights.
-- A sketch that otherwise turns one way has any dents of up to 10 cm taken out. A loop that's under 1.5 m across may turn the wrong way. Going back along a straight shortens it, and a curve that stays within two columns of its start is ignored as a slip.
-- A straight has a handle at each end, and stays straight when they're moved. A wall that's one straight has a third in its middle, and its handles bend it into an arc. A sketched arc has three, or more if it goes round by over 292°. After a reload or any other change, the handles are found from the wall itself, with a limit of 3 cm. When the wall is refitted to those, a straight of six columns or fewer may get a bent joint at each end. Escape and Undo bring a wall's curve back with it.
-- A chain that's drawn by hand is cut wherever a lower limit or a newer chain requires it. When the wall follows a curve, drawn chains and typed seams keep their distance from its left end, or from its right if it's the left end's handle that moves.
-- A design that's brought back stays on the New menu, unless it was the oldest of five. Opening just what's already open replaces nothing. If the browser has no room to keep a replaced design, it's saved as a file instead.
+- A sketch that otherwise turns one way has any dents of up to 10 cm taken out. A loop that's under 1.5 m across may turn the wrong way. Going back along a straight shortens it, but going back along an arc doesn't, and can spoil a long stretch at that end. A curve that stays within two columns of its start is ignored as a slip.
+- A straight has a handle at each end, and stays straight when they're moved. A wall that's one straight has a third in its middle, and its handles bend it into an arc. A sketched arc has three, or more if it goes round by over 292°. After a reload or any other change, the handles are found from the wall itself, with a limit of 3 cm. When the wall is refitted to those, a straight of six columns or fewer may get a bent joint at each end. Any drag of a handle refits the whole wall, even if it's put back, which changes eight of the example's joints and leaves it lopsided. Escape and Undo bring a wall's curve back with it.
+- A chain that's drawn by hand is cut wherever a lower limit or a newer chain requires it. When the wall follows a curve, drawn chains and typed seams keep their distance from its left end, or from its right if it's the left end's handle that moves. So moving an inner handle can slide them along the stage, and nothing says so.
+- A design that's brought back stays on the New menu, unless it was the oldest of five. A shape that you only tried takes a place there too, so choosing six in a row pushes your own design off the list. Opening just what's already open replaces nothing. If the browser has no room to keep a replaced design, it's saved as a file instead.
 - The table of slices gives processors by their numbers, so "3 to 4" is Processors 3 and 4. A video cable has no length, and nothing is rented to split a signal between processors.
 - Printed strips differ by one column at most, so 120 columns make four of 30. A cable that goes on to another strip runs off the edge, and is named only where its feed comes in.
 - **Show all** gives the usual view of the stage if the wall, its supports and its service space are all on it. The view doesn't follow the wall by itself.
@@ -115,7 +119,7 @@ The brief is loose, so these were decided here.
 
 ## The code
 
-In site/src, rules/ has the design and what follows from it, with no vars or views. project.stet holds the open design and its history. plan/, camera/, cabling/ and outputs/ have the views, and site/styles has their styles.
+In site/src, rules/ has the design and what follows from it, with no vars or views. project.stet holds the open design and its history, and typing.stet and presses.stet look after typing that hasn't been entered. plan/, camera/, cabling/ and outputs/ have the views, and site/styles has their styles.
 
 The page uses Stet's look, tabs, menus, toasts, tooltips, shortcuts, icons, file button, data table, undo and zoomable. It leaves out three parts that might have fitted:
 
