@@ -86,17 +86,17 @@ pub fn middle_of(tab: BrowserTab, selector: Str) -> Point {
 }
 
 // Every kind of thing that can be pressed on the example's plan, with the tool that shows it.
-pub table Thing | tool: Str | selector: Str {
-  floor | "Arrange" | ".floor text"
-  wall | "Arrange" | ".area-service polygon:nth-child(18)"
-  turn | "Arrange" | "#turn circle"
-  end | "Arrange" | "#end-right circle"
-  joint | "Arrange" | "#joint-17 .dot"
-  obstacle | "Arrange" | ".obstacle polygon"
-  camera | "Arrange" | "#camera circle"
-  actor | "Draw a curve" | "#actor circle"
-  pencil | "Draw a curve" | ".floor text"
-  guide | "Draw a curve" | ".guide-handle circle"
+pub table Thing | tool: Str      | selector: Str {
+  floor         | "Arrange"      | ".floor text"
+  wall          | "Arrange"      | ".area-service polygon:nth-child(18)"
+  turn          | "Arrange"      | "#turn circle"
+  end           | "Arrange"      | "#end-right circle"
+  joint         | "Arrange"      | "#joint-17 .dot"
+  obstacle      | "Arrange"      | ".obstacle polygon"
+  camera        | "Arrange"      | "#camera circle"
+  actor         | "Draw a curve" | "#actor circle"
+  pencil        | "Draw a curve" | ".floor text"
+  guide         | "Draw a curve" | ".guide-handle circle"
 }
 
 pub fn put_finger(tab: BrowserTab, finger: Int, at: Point) {

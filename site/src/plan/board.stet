@@ -30,7 +30,9 @@ pub view Board() {
     >
       <Floor stage={project.current.stage} lens={viewport.shown}/>
       <Sightlines lens={viewport.shown}/>
-      <g class="movable" class.draggable={not sketch.is_on} on.pointerdown={aim(:wall)}><WallShape lens={viewport.shown}/></g>
+      <g class="movable" class.draggable={not sketch.is_on} on.pointerdown={aim(:wall)}>
+        <WallShape lens={viewport.shown}/>
+      </g>
       <ColumnNumbers lens={viewport.shown}/>
       <Obstacles/>
       <ShotHandles/>
