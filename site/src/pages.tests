@@ -99,6 +99,39 @@ pub table Thing | tool: Str      | selector: Str {
   guide         | "Draw a curve" | ".guide-handle circle"
 }
 
+pub type Pointer = mouse | finger
+
+// The places are in a drawing's own units, and otherwise in pixels.
+pub fn Pointer.drag(self, tab: BrowserTab, from: Point, to: Point, surface: Str = ".plan") {
+  match self {
+    :mouse => {
+      tab.point_at(css(surface), from.x, from.y)
+      tab.pointer_down()
+      tab.point_at(css(surface), to.x, to.y)
+      tab.pointer_up()
+    }
+    :finger => {
+      tab.finger_down(css(surface), from.x, from.y)
+      tab.finger_move(css(surface), to.x, to.y)
+      tab.finger_up()
+    }
+  }
+}
+
+pub fn Pointer.press(self, tab: BrowserTab, at: Point, surface: Str = ".plan") {
+  match self {
+    :mouse => {
+      tab.point_at(css(surface), at.x, at.y)
+      tab.pointer_down()
+      tab.pointer_up()
+    }
+    :finger => {
+      tab.finger_down(css(surface), at.x, at.y)
+      tab.finger_up()
+    }
+  }
+}
+
 pub fn put_finger(tab: BrowserTab, finger: Int, at: Point) {
   tab.finger_down(css(".plan"), at.x, at.y, finger: finger)
 }

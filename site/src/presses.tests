@@ -1,35 +1,16 @@
 // A drag that starts while a field has typing that hasn't been entered.
 import json
 import test_tabs { BoundingBox, BrowserTab, css, open_tab }
-import ./pages { Thing, angles, enter, figure, middle_of, on_example, show, unfold }
+import ./pages { Pointer, Thing, angles, enter, figure, middle_of, on_example, show, unfold }
 import ./rules/design { Design }
 import ./rules/geometry { Point }
 
 with test_tabs
 
-type Pointer = mouse | finger
-
-// The places are in a drawing's own units, and otherwise in pixels.
-fn Pointer.drag(self, tab: BrowserTab, from: Point, to: Point, surface: Str = ".plan") {
-  match self {
-    :mouse => {
-      tab.point_at(css(surface), from.x, from.y)
-      tab.pointer_down()
-      tab.point_at(css(surface), to.x, to.y)
-      tab.pointer_up()
-    }
-    :finger => {
-      tab.finger_down(css(surface), from.x, from.y)
-      tab.finger_move(css(surface), to.x, to.y)
-      tab.finger_up()
-    }
-  }
-}
-
 // That's 20 px, in the tests' window.
-fn Pointer.push_back(self, tab: BrowserTab, selector: Str) {
+fn push_back(pointer: Pointer, tab: BrowserTab, selector: Str) {
   from = middle_of(tab, selector)
-  @drag(tab, from, from - Point { y: 21.7 })
+  pointer.drag(tab, from, from - Point { y: 21.7 })
 }
 
 test "it doesn't bend a joint that has moved away, or one that has gone" {
@@ -44,14 +25,14 @@ test "it doesn't bend a joint that has moved away, or one that has gone" {
   tab = open_tab("/")
   tab.click(tool)
   tab.type("Columns", "21")
-  pointer.push_back(tab, selector)
+  push_back(pointer, tab, selector)
   expect figure(tab, "Tiles") == "21 × 8 = 168" and angles(tab) == ["5.0"; 20].join(" ")
 }
 
 test "it bends a joint that's still there, and the typing is entered" {
   tab = open_tab("/")
   tab.type("Name", "Moon")
-  each(Pointer.all).push_back(tab, "#joint-17 .dot")
+  push_back(each(Pointer.all), tab, "#joint-17 .dot")
   tab.reload()
   expect angles(tab).words().list()[16] == "7.5" and figure(tab, "Bend") == "147.5°"
   expect tab.value("Name") == "Moon"
