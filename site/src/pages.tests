@@ -152,3 +152,28 @@ pub fn table_rows(tab: BrowserTab, within: Str = "") -> List<Text> {
 pub fn file_rows(tab: BrowserTab) -> List<Text> {
   csv.rows(tab.downloads()[0].text(), ',').map(row => row.join(" | "))
 }
+
+// Opens the small wall at one of its tabs, with an obstacle and with nothing folded away.
+pub fn open_with_every_box(name: Str) -> BrowserTab {
+  var design = small_wall()
+  design.stage.add_obstacle()
+  tab = open_design(design)
+  show(tab, name)
+  for title in tab.texts(css("summary h2")) { unfold(tab, title) }
+  tab
+}
+
+// The label of every box that can be typed in. They're found by Tab, so that a new one is included.
+pub fn boxes(tab: BrowserTab) -> List<Text> {
+  box = ":is(textarea, input:not([type=range], [type=radio], [type=checkbox], [type=file]))"
+  var labels = List<Text>()
+  tab.focus("Name")
+  while labels.size < tab.count(css(box)) {
+    if tab.count(css("{box}:focus")) == 1 { labels.push(tab.name_of(css(":focus"))) }
+    tab.press("tab")
+  }
+
+  labels
+}
+
+pub fn saved(tab: BrowserTab) -> Text? { tab.stored(:local, "design") }

@@ -1,7 +1,7 @@
 // Ctrl+Z and Ctrl+Shift+Z, while the cursor is in a field.
 import random
 import test_tabs { BrowserTab, css, open_tab }
-import ./pages { angles, enter, figure, show }
+import ./pages { angles, enter, figure, saved, show }
 
 with test_tabs
 
@@ -59,8 +59,6 @@ table Entry | tab: Str      | label: Str                           | first: Str 
 }
 
 type Step = type_text | enter | leave | undo | redo
-
-fn saved(tab: BrowserTab) -> Text? { tab.stored(:local, "design") }
 
 test "in any field, they take back the typing or walk through the designs that there have been" {
   set_time_limit(4m)
