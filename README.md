@@ -16,6 +16,8 @@ It's written in Stet, whose pages are experimental. It has only been tried in Ch
 
 Ctrl+Z undoes a change and Ctrl+Shift+Z redoes it, even with the cursor in a field. But if that field has typing that hasn't been entered, Ctrl+Z takes back all of that typing and nothing else, and Ctrl+Shift+Z does nothing. Pressing on anything that can be dragged enters the typing first, even if that press goes on to be a pinch. If that changes what's under the pointer on the plan, the drag does nothing.
 
+However you leave a field, it then shows the value that the design has. If its typing is refused, the page says so once, and a press that left it goes on as usual. A field that you emptied and that needs a value goes back with no message.
+
 Escape abandons a drag. Drag the floor or press Shift and an arrow to pan, and pinch or Ctrl+scroll to zoom. A second finger on the plan abandons whatever the first was dragging or sketching, and no drag on the plan or the chart changes the design until both are lifted. **Show all** brings the stage and the whole wall into view, even a wall that runs off the stage.
 
 **Save** and **Open** keep a design in a file. The **New** menu also offers the last five different designs that New or Open replaced, even after a reload. If the browser's saved design can't be read, a warning offers its text as a file, until you make a change.
@@ -87,6 +89,7 @@ The paperwork and the supports:
 - **The rental list,** against lists that were worked out by hand, and against the marks and the schedules.
 - **That a ring round the camera faces inward,** on generated circles, ovals and rounded boxes that end from a quarter of a turn short to a whole turn past, and again after an end is pulled.
 - **That a pinch leaves the design alone,** whatever it starts on, and **that a drag after typing does what it would after Enter,** or nothing if what was pressed has moved. The fingers are Chromium's emulated ones.
+- **That a field whose typing is refused shows the design's value once it's left,** with the message that Tab gives. Every field is left by Tab and by a press, and the name by each kind of press, with a mouse and with a finger.
 - **That Ctrl+Z takes back only the typing or the last change,** with random keys in each kind of field. The Undo in the browser's own menus is still the browser's.
 - **The warning that the wall hides the actor,** on generated walls and shots.
 - **The camera's view, undo and saving,** and that the fields, drawings, tables and files show what the rules worked out.

@@ -23,14 +23,25 @@ task enter_typing_first {
   }, capture: true)
 }
 
+// A tap clicks whatever is there as the finger lifts, and so could dismiss the message that it
+// brought up. A click by the keyboard has no `detail`.
+task keep_message {
+  window.on_click(event => {
+    is_on_message = event.target_element?.closest("#notices, [data-kind]") is not none
+    if is_on_message and @hasty is not none and event.detail > 0 { event.stop_propagation() }
+  }, capture: true)
+}
+
 // Whether the typing took away what was pressed, or put something else in its place.
 pub fn is_stale(x: F64, y: F64) -> Bool {
   press = @hasty else return false
   not is_at(press.target, x, y) and press.near_miss != box_of(press.target)
 }
 
+// This looks through whatever can't be dragged, since the typing's message may come up right there.
 fn is_at(target: Element, x: F64, y: F64) -> Bool {
-  target.is_same_node(document.element_from_point(x, y)?.closest(".draggable"))
+  draggables = document.elements_from_point(x, y).filter_map(it => it.closest(".draggable"))
+  target.is_same_node(draggables.first())
 }
 
 fn box_of(target: Element) -> Rect {

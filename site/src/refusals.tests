@@ -165,3 +165,23 @@ test "a press or a drag just where the message appears does what it would with n
 
   expect outcomes[0] == outcomes[1]
 }
+
+test "the message that a press brought up can be dismissed, by a tap or by the keyboard" {
+  tab = open_tab("/")
+  tab.type("Rows", "25")
+  Pointer.finger.press(tab, on_example(-9.0, 3.0))
+  if each(true, false) { tab.tap("Dismiss") } else { tab.press_in("Dismiss", "enter") }
+  expect tab.texts(css("#notices")).is_empty()
+}
+
+test "on a phone, the page doesn't scroll back to the field" {
+  tab = open_tab("/")
+  tab.resize(390, 500)
+  tab.type("Rows", "25")
+  tab.hover(css(".plan"))
+  before = tab.bounding_box(css(".plan"))
+  expect tab.bounding_box("Rows").y > 500.0
+  Pointer.finger.press(tab, on_example(-9.0, 3.0))
+  expect_refused(tab, "Rows", "8")
+  expect tab.bounding_box(css(".plan")) == before
+}

@@ -33,7 +33,20 @@ task follow_every_field {
   document.on_focusin(_ => @has_typed = false)
 }
 
-pub fn enter() { focused_field()?.blur() }
+// Does what Tab would, without going on to another field.
+pub action enter() {
+  overlap if running
+
+  field = focused_field() else return
+  field.blur()
+
+  // Stet puts a field back as it's left, if it has refused the text by then. But it doesn't hear
+  // of the change until this handler is over, so such a field has to be left a second time.
+  await next_draw()
+  if field.validity.valid { return }
+  field.focus(prevent_scroll: true)
+  field.blur()
+}
 
 pub fn take_back() {
   field = focused_field() else return
