@@ -1,7 +1,7 @@
 // Ctrl+Z and Ctrl+Shift+Z, while the cursor is in a field.
 import random
 import test_tabs { BrowserTab, css, open_tab }
-import ./pages { angles, enter, figure, saved, show }
+import ./pages { angles, boxes, enter, figure, open_with_every_box, saved, show }
 
 with test_tabs
 
@@ -111,6 +111,24 @@ test "in any field, they take back the typing or walk through the designs that t
 
     expect tab.is_focused(entry.label) and saved(tab) == designs[now].0
     expect tab.value(entry.label) == (typed else designs[now].1)
+  }
+}
+
+test "in every box on every tab, Ctrl+Z takes back the typing, and only then the last change" {
+  set_time_limit(4m)
+  tab = open_with_every_box(each("Plan", "Data", "Power", "Floor marks", "Pixel map", "Rental list"))
+  earlier = saved(tab)
+  enter(tab, "Name", "Moon")
+  latest = saved(tab)
+  for box in boxes(tab) {
+    tab.focus(box)
+    before = (tab.value(box), tab.screen(), latest)
+    tab.type(box, "4")
+    tab.press("ctrl+z")
+    expect (tab.value(box), tab.screen(), saved(tab)) == before
+    tab.press("ctrl+z")
+    expect (box, saved(tab)) == (box, earlier)
+    tab.press("ctrl+shift+z")
   }
 }
 
