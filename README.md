@@ -14,7 +14,7 @@ It's written in Stet, whose pages are experimental. It has only been tried in Ch
 - **Data** and **Power.** Enter your limits and choose a pattern. With **Draw a chain**, lead a cable through the tiles yourself, and the others make way. The arrow keys lead one too, with Enter at each end. The drawing prints in strips of at most 36 columns.
 - **Floor marks, Pixel map** and **Rental list** are what you take to the stage. Each saves as CSV, the marks and the list print, and the pixel map saves as a full-size test card.
 
-Ctrl+Z undoes a change and Ctrl+Shift+Z redoes it, even with the cursor in a field. But if that field has typing that hasn't been entered, Ctrl+Z takes back all of that typing and nothing else, and Ctrl+Shift+Z does nothing. Pressing on anything that can be dragged enters the typing first, even if that press goes on to be a pinch. If that changes what's under the pointer on the plan, the drag does nothing.
+Ctrl+Z undoes a change and Ctrl+Shift+Z redoes it, even with the cursor in a field. But if that field has typing that hasn't been entered, Ctrl+Z takes back all of that typing and nothing else, and Ctrl+Shift+Z does nothing. In the pixel map's search, that's whatever you've typed since you came to it or last pressed Enter, and emptying it by Escape or its × counts as typing. Pressing on anything that can be dragged enters the typing first, even if that press goes on to be a pinch. If that changes what's under the pointer on the plan, the drag does nothing.
 
 However you leave a field, it then shows the value that the design has. If its typing is refused, the page says so once, and a press that left it goes on as usual. A field that you emptied and that needs a value goes back with no message.
 
@@ -90,7 +90,7 @@ The paperwork and the supports:
 - **That a ring round the camera faces inward,** on generated circles, ovals and rounded boxes that end from a quarter of a turn short to a whole turn past, and again after an end is pulled.
 - **That a pinch leaves the design alone,** whatever it starts on, and **that a drag after typing does what it would after Enter,** or nothing if what was pressed has moved. The fingers are Chromium's emulated ones.
 - **That a field whose typing is refused shows the design's value once it's left,** with the message that Tab gives. Every field is left by Tab and by a press, and the name by each kind of press, with a mouse and with a finger.
-- **That Ctrl+Z takes back only the typing or the last change,** with random keys in each kind of field. The Undo in the browser's own menus is still the browser's.
+- **That Ctrl+Z takes back only the typing or the last change,** in every box on every tab, and with random keys in the search and each kind of field. The Undo in the browser's own menus is still the browser's.
 - **The warning that the wall hides the actor,** on generated walls and shots.
 - **The camera's view, undo and saving,** and that the fields, drawings, tables and files show what the rules worked out.
 - **The saved test card.** A test decodes each part, and checks every tile's border and color. It doesn't read the lettering, but checks that it's centered, and gets wider just where a 9 becomes a 10. A slice's card is compared with the whole card, pixel by pixel.

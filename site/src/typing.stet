@@ -15,15 +15,22 @@ pub fn is_under_way() -> Bool {
   @has_typed or not field.validity.valid
 }
 
-task follow_every_field {
-  document.on_beforeinput(event => {
-    if event.input_type == "insertLineBreak" or is_under_way() { return }
-    @before = focused_field()?.value else return
-  })
+fn is_in_search() -> Bool { focused_field()?.type == "search" }
 
-  // A slider or a checkbox sends an input event too, but of another type.
+fn remember_text() {
+  if not is_under_way() and focused_field() is some(field) { @before = field.value }
+}
+
+task follow_every_field {
+  document.on_beforeinput(event => if event.input_type != "insertLineBreak" { remember_text() })
+
+  // Escape and a search's × empty it with no `beforeinput`.
+  document.on_keydown(event => if event.key == "Escape" { remember_text() })
+  document.on_click(_ => remember_text())
+
+  // They send a plain input event, but so does a slider or a checkbox.
   document.on_input(event => {
-    if event.as<InputEvent>() is not none { @has_typed = true }
+    if event.as<InputEvent>() is not none or is_in_search() { @has_typed = true }
   })
 
   document.on_keydown(event => if event.key == "Enter" and not event.is_composing {
@@ -50,8 +57,15 @@ pub action enter() {
 
 pub fn take_back() {
   field = focused_field() else return
-  field.value = @before
-  field.set_custom_validity("")
+  if is_in_search() {
+    // A search acts on each key, so its table has to hear this as typing too.
+    field.select()
+    _ = document.exec_command(:insert_text, @before)
+  } else {
+    field.value = @before
+    field.set_custom_validity("")
+  }
+
   @has_typed = false
 
   // A field that's typed in misses another tab's change to it, and catches up only as it's left.

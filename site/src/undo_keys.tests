@@ -116,7 +116,9 @@ test "in any field, they take back the typing or walk through the designs that t
 
 test "in every box on every tab, Ctrl+Z takes back the typing, and only then the last change" {
   set_time_limit(4m)
-  tab = open_with_every_box(each("Plan", "Data", "Power", "Floor marks", "Pixel map", "Rental list"))
+  tab = open_with_every_box(
+    each("Plan", "Data", "Power", "Floor marks", "Pixel map", "Rental list")
+  )
   earlier = saved(tab)
   enter(tab, "Name", "Moon")
   latest = saved(tab)

@@ -39,7 +39,8 @@ test "a search is kept when it's left, and Ctrl+Z goes back to that one" {
 fn press_cross(tab: BrowserTab) {
   box = tab.bounding_box(search)
   tab.point_at(search, box.width - 17.0, box.height / 2.0)
-  tab.click(search)
+  tab.pointer_down()
+  tab.pointer_up()
 }
 
 type Step = type_text | escape | cross | enter | leave | undo | redo
