@@ -64,6 +64,14 @@ test "the packed pattern saves ports on the example" {
   expect tab.is_checked("Whole columns")
 }
 
+test "each tab says where the packed pattern's snake runs" {
+  tab = open_small_wall()
+  show(tab, "Data")
+  expect tab.is_visible("Runs one snake through each slice, and cuts it into even lengths.")
+  show(tab, "Power")
+  expect tab.is_visible("Runs one snake through the wall, and cuts it into even lengths.")
+}
+
 test "a port that couldn't drive one tile is refused" {
   tab = open_data()
   enter(tab, "Pixels per port", "30000")
