@@ -3,6 +3,7 @@ import ../pages { enter, file_rows, open_design, open_small_wall, show, small_wa
 import ../rules/design { Design }
 import ../rules/equipment { Model, Specs, Tile }
 import ../rules/helpers { route }
+import ../rules/snake { Pattern }
 
 with test_tabs
 
@@ -70,6 +71,18 @@ test "each tab says where the packed pattern's snake runs" {
   expect tab.is_visible("Runs one snake through each slice, and cuts it into even lengths.")
   show(tab, "Power")
   expect tab.is_visible("Runs one snake through the wall, and cuts it into even lengths.")
+}
+
+test "a hint speaks of the whole wall only if seams don't matter, and of slices only if they do" {
+  (name, pattern) = (each("Data", "Power"), each(Pattern.all))
+  tab = open_small_wall()
+  show(tab, name)
+  tab.click(pattern.label)
+  (hint, before) = (tab.texts(css(".choice:has(:checked) small"))[0], table_rows(tab))
+  show(tab, "Data")
+  enter(tab, "Seams after columns", "2")
+  show(tab, name)
+  expect not hint.contains(if table_rows(tab) == before { "slice" } else { "wall" })
 }
 
 test "a port that couldn't drive one tile is refused" {
