@@ -6,6 +6,13 @@ import ../rules/equipment { Service }
 import ../rules/seams
 import ../rules/snake { Pattern }
 
+table hint(pattern: Pattern, service: Service) -> Str {
+  :columns | _      => "Snakes up and down, and only starts a column that it can finish."
+  :rows    | _      => "Snakes from side to side, and only starts a row that it can finish."
+  :packed  | :data  => "Runs one snake through each slice, and cuts it into even lengths."
+  :packed  | :power => "Runs one snake through the wall, and cuts it into even lengths."
+}
+
 pub view PatternChoice(service: Service) {
   <Group title="Pattern">
     for pattern in Pattern.all {
@@ -17,7 +24,7 @@ pub view PatternChoice(service: Service) {
           checked={project.current.routing(service).pattern == pattern}
           on.change={change(it => it.routing(service).pattern = pattern)}
         />
-        <span>{pattern.label}<small>{pattern.hint}</small></span>
+        <span>{pattern.label}<small>{hint(pattern, service)}</small></span>
       </label>
     }
     if not project.current.routing(service).drawn.is_empty() {

@@ -4,10 +4,10 @@ import ./grid { Cell }
 import ./slicing { Slicing }
 import ./wiring { Chain }
 
-pub table Pattern | label: Str      | hint: Str {
-  columns         | "Whole columns" | "Snakes up and down, and only starts a column that it can finish."
-  rows            | "Whole rows"    | "Snakes from side to side, and only starts a row that it can finish."
-  packed          | "Fewest chains" | "Runs one snake through the wall, and cuts it into even lengths."
+pub table Pattern | label: Str {
+  columns         | "Whole columns"
+  rows            | "Whole rows"
+  packed          | "Fewest chains"
 }
 
 pub Pattern is Json
