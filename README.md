@@ -83,13 +83,13 @@ The paperwork and the supports:
 - **Where the wall stands, and its marks.** On generated walls, a crew that sets each bracket as its mark says lands on the next mark, and the tapes agree with squaring off.
 - **The checks for room,** against a plain model that builds its own shapes, on generated walls that double back and cross.
 - **How closely a curve is followed,** with tiles of any width. It isn't always the nearest wall that there could be.
-- **That what's sketched straight is built flat, and that the wall bends only the way it was drawn,** where the brackets offer 0°. Generated sketches go from the stroke to the joints, steady or up to 3 cm shaky, and again after a handle is moved. They allow the misreadings of short straights and small loops that are given below. A long search still finds rare misreadings beyond those, such as a bent joint at the end of a straight of seven or eight wide columns, when a wall is refitted to its own handles.
+- **That what's sketched straight is built flat, and that the wall bends only the way it was drawn,** where the brackets offer 0°. Generated sketches go from the stroke to the joints, steady or up to 3 cm shaky, and again after a handle is moved. They allow the misreadings of short straights and small loops that are given below. For a wall that's refitted to its own handles they allow less than is given there, which is a bent joint at each end of a straight of up to six columns. A long search still finds rare misreadings beyond what they allow.
 - **That the wall stands on the dashed straights.** On generated shapes with room for their corners, and angles that the brackets can make, each flat stretch is within a quarter of a column of its line.
 - **That chains follow their pattern or your drawing,** and that "Fewest chains" uses the fewest in each slice when none is drawn by hand. Also that a chain you're drawing stops at a seam, and that one you drew is whole again when the seam goes.
 - **The rental list,** against lists that were worked out by hand, and against the marks and the schedules.
 - **That a ring round the camera faces inward,** on generated circles, ovals and rounded boxes that end from a quarter of a turn short to a whole turn past, and again after an end is pulled.
 - **That a pinch leaves the design alone,** whatever it starts on, and **that a drag after typing does what it would after Enter,** or nothing if what was pressed has moved. The fingers are Chromium's emulated ones.
-- **That a field whose typing is refused shows the design's value once it's left,** with the message that Tab gives. Every field is left by Tab and by a press, and the name by each kind of press, with a mouse and with a finger.
+- **That a field whose typing is refused shows the design's value once it's left,** with the message that Tab gives. Every field of the design is left by Tab and by a press. The name is left by each kind of press, with a mouse and with a finger.
 - **That Ctrl+Z takes back only the typing or the last change,** in every box on every tab, and with random keys in the search and each kind of field. The Undo in the browser's own menus is still the browser's.
 - **The warning that the wall hides the actor,** on generated walls and shots.
 - **The camera's view, undo and saving,** and that the fields, drawings, tables and files show what the rules worked out.
@@ -112,7 +112,7 @@ The brief is loose, so these were decided here.
 - **Where a straight is too short for its corners and a column, they take all of it, and the wall bends as tightly as it can in its place.** So a short leg ends at its handle, having turned less than was drawn, and a short straight between two corners pushes its neighbors off their lines, as when a narrow U is built wider. A hairpin of more than 150° isn't cut at all, since that would take most of the wall with it.
 - **A stretch of a sketch is straight if it keeps within 10 cm of a line,** or 2 cm for each meter if it's shorter than 5 m. For a long arc, that's a bow of 15 cm. The sketch is first cut into a few lines and arcs, so a gentle arc is judged whole, and a straight of about 3 m or less can be taken as part of the curve beside it, even from a steady hand. A straight of under 4 m may be read up to 20 cm off, which shows most in the corner at its end, or get a bent joint. An arc that strays more than 12.5 cm from its circle is cut finer, so a very wobbly one may get straights.
 - A sketch that otherwise turns one way has any dents of up to 10 cm taken out. A loop that's under 1.5 m across may turn the wrong way. Going back along a straight shortens it, but going back along an arc doesn't, and can spoil a long stretch at that end. A curve that stays within two columns of its start is ignored as a slip.
-- A straight has a handle at each end, and stays straight when they're moved. A wall that's one straight has a third in its middle, and its handles bend it into an arc. A sketched arc has three, or more if it goes round by over 292°. After a reload or any other change, the handles are found from the wall itself, with a limit of 3 cm. When the wall is refitted to those, a straight of six columns or fewer may get a bent joint at each end. Any drag of a handle refits the whole wall, even if it's put back, which changes eight of the example's joints and leaves it lopsided. Escape and Undo bring a wall's curve back with it.
+- A straight has a handle at each end, and stays straight when they're moved. A wall that's one straight has a third in its middle, and its handles bend it into an arc. A sketched arc has three, or more if it goes round by over 292°. After a reload or any other change, the handles are found from the wall itself, with a limit of 3 cm. When the wall is refitted to those, a straight of up to eight columns may get a bent joint at each end, and that may add a stop to the corner beside it. Any drag of a handle refits the whole wall, even if it's put back, which changes eight of the example's joints and leaves it lopsided. Escape and Undo bring a wall's curve back with it.
 - A chain that's drawn by hand is cut wherever a lower limit or a newer chain requires it. When the wall follows a curve, drawn chains and typed seams keep their distance from its left end, or from its right if it's the left end's handle that moves. So moving an inner handle can slide them along the stage, and nothing says so.
 - A design that's brought back stays on the New menu, unless it was the oldest of five. A shape that you only tried takes a place there too, so choosing six in a row pushes your own design off the list. Opening just what's already open replaces nothing. If the browser has no room to keep a replaced design, it's saved as a file instead.
 - The table of slices gives processors by their numbers, so "3 to 4" is Processors 3 and 4. A video cable has no length, and nothing is rented to split a signal between processors.
