@@ -105,3 +105,14 @@ test "a design has just the drawn tiles that are in its wall, from a file or fro
   expect json.decode<Design>(tab.downloads()[0].text())
     == Design { ..stray, data_routing: kept, power_routing: kept }
 }
+
+test "a file of 2,000,000 bytes opens, and a larger one doesn't" {
+  set_time_limit(2m)
+  tab = open_tab("/")
+  text = json.encode(Design { ..Design.example(), name: "Padded" })
+  open_text(tab, "big.json", text.pad_end(2_000_001))
+  expect tab.is_visible("big.json isn't a wall that this page can build.")
+  expect tab.value("Name") == "Desert drive"
+  open_text(tab, "big.json", text.pad_end(2_000_000))
+  expect becomes_true(5s, () => tab.value("Name") == "Padded")
+}

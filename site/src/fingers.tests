@@ -1,6 +1,6 @@
 // Two fingers at once, on the plan and on the chart, which share the design that's being dragged.
-import test_tabs { BrowserTab, css }
-import ./pages { enter, open_small_wall }
+import test_tabs { BrowserTab, css, open_tab }
+import ./pages { angles, enter, figure, open_small_wall }
 
 with test_tabs
 
@@ -50,4 +50,23 @@ test "once a drag is interrupted, its finger might as well have been lifted" {
   set_time_limit(3m)
   (first, interruption) = (each(Surface.all), each(Interruption.all))
   expect outcome(first, interruption, true) == outcome(first, interruption, false)
+}
+
+test "on the chart, an interrupted touch changes nothing, and a second finger is ignored" {
+  tab = open_tab("/")
+  (chart, before) = (css(".bars"), angles(tab))
+  width = tab.bounding_box(chart).width
+  tab.finger_down(chart, 5.0, 5.0)
+  expect figure(tab, "Bend") == "152.5°"
+  tab.cancel_touch()
+  expect figure(tab, "Bend") == "145.0°" and tab.is_disabled("Undo")
+
+  tab.finger_down(chart, 5.0, 5.0)
+  tab.finger_down(chart, width - 100.0, 5.0, finger: 2)
+  tab.finger_move(chart, width - 5.0, 5.0, finger: 2)
+  tab.finger_up(finger: 2)
+  tab.finger_up()
+  expect angles(tab) == "10.0" + before["2.5".size..]
+  tab.click("Undo")
+  expect angles(tab) == before and tab.is_disabled("Undo")
 }

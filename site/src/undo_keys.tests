@@ -1,7 +1,7 @@
 // Ctrl+Z and Ctrl+Shift+Z, while the cursor is in a field.
 import random
 import test_tabs { BrowserTab, css, open_tab }
-import ./pages { angles, boxes, enter, figure, open_with_every_box, saved, show }
+import ./pages { angles, boxes, enter, figure, open_with_every_box, saved, show, unfold }
 
 with test_tabs
 
@@ -155,4 +155,18 @@ test "Ctrl+Z doesn't bring back a number that another tab has replaced" {
   expect tab.value("Rows") == "6"
   tab.press("tab")
   expect figure(tab, "Tiles") == "35 × 6 = 210"
+}
+
+test "a slider and a list have no typing, so there Ctrl+Z undoes the change" {
+  tab = open_tab("/")
+  tab.press_in("Lens", "right")
+  expect tab.is_visible("19 mm")
+  tab.press("ctrl+z")
+  expect tab.is_focused("Lens") and tab.is_visible("18 mm")
+
+  unfold(tab, "Tiles")
+  tab.type("Tile model", "Close-up 1.6 mm")
+  expect figure(tab, "Pixels") == "11,200 × 2,560"
+  tab.press_in("Tile model", "ctrl+z")
+  expect figure(tab, "Pixels") == "6,160 × 1,408" and tab.is_disabled("Undo")
 }

@@ -191,3 +191,13 @@ test "so are the longest and the shortest, in any window that has a table" {
     }
   }
 }
+
+test "sorting the schedule doesn't reach its file" {
+  tab = open_tab("/")
+  show(tab, "Power")
+  tab.click(css("thead th button"))
+  expect table_rows(tab)[0].starts_with("P18 |") and table_rows(tab)[0].contains("| 1,440 W ")
+  tab.click("Table (CSV)")
+  expect file_rows(tab)[1..].map(row => row.cut(' ').0.text())
+    == List.filled_by(18, i => "P{i + 1}")
+}

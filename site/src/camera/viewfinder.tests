@@ -1,5 +1,5 @@
-import test_tabs { BrowserTab, css, open_tab }
-import ../pages { drag_on_stage, enter, open_small_wall, unfold }
+import test_tabs { BrowserTab, TestColor, css, open_tab }
+import ../pages { drag_on_stage, enter, open_small_wall, show, unfold }
 
 with test_tabs
 
@@ -46,4 +46,22 @@ test "it warns when the wall hides the actor" {
     expect tab.count(css("#framing.warning")) == if back == "9.9" { 0 } else { 1 }
     tab.click("Undo")
   }
+}
+
+fn sky_color(tab: BrowserTab) -> TestColor {
+  box = tab.bounding_box(css("#viewfinder"))
+  tab.color_at(css("#viewfinder"), box.width * 0.3, box.height * 0.35)
+}
+
+test "the scenery is only a view, which outlasts a visit to another tab but not a reload" {
+  tab = open_tab("/")
+  desert = sky_color(tab)
+  tab.type("Scenery", "City at night")
+  city = sky_color(tab)
+  expect city != desert and tab.is_disabled("Undo")
+  show(tab, "Data")
+  show(tab, "Plan")
+  expect tab.value("Scenery") == "city" and sky_color(tab) == city
+  tab.reload()
+  expect tab.value("Scenery") == "desert" and sky_color(tab) == desert
 }

@@ -1,7 +1,7 @@
-// Ctrl+Z in the pixel map's search.
+// The pixel map's search, and Ctrl+Z in it.
 import random
 import test_tabs { BrowserTab, css, open_tab }
-import ../pages { enter, figure, show }
+import ../pages { enter, figure, file_rows, show }
 
 with test_tabs
 
@@ -10,7 +10,26 @@ const search = "Find a tile or a chain"
 // The tiles of the rows that are in view.
 fn found(tab: BrowserTab) -> List<Text> { tab.texts(css(".tiles tbody tr > :first-child")) }
 
-test "it takes back the search first, and only then the last change" {
+test "a search finds tiles and chains but not pixels, and doesn't reach the file" {
+  tab = open_tab("/")
+  show(tab, "Pixel map")
+  tab.type(search, "20C")
+  expect found(tab) == ["20C"]
+  tab.click("Table (CSV)")
+  rows = file_rows(tab)
+  expect rows.size == 1 + 280 and rows[0].starts_with("Tile |") and rows[1].starts_with("1A |")
+
+  // The second of these is column 20's X.
+  for pixels in ["1920", "3344"] {
+    tab.type(search, pixels)
+    expect not found(tab).any(text => text[0].is_digit())
+  }
+
+  tab.type(search, "P18")
+  expect found(tab).join(" ") == "35A 35B 35C 35D 35E 35F 35G 35H"
+}
+
+test "Ctrl+Z takes back the search first, and only then the last change" {
   tab = open_tab("/")
   enter(tab, "Rows", "5")
   show(tab, "Pixel map")

@@ -1,5 +1,5 @@
-import test_tabs { BrowserTab, css, role }
-import ../pages { angles, drag_on_stage, enter, figure, open_small_wall, point_at_stage }
+import test_tabs { BrowserTab, css, open_tab, role }
+import ../pages { angles, drag_on_stage, enter, figure, open_small_wall, point_at_stage, show }
 
 with test_tabs
 
@@ -120,4 +120,23 @@ test "a finger that's left on the wall doesn't take back what was changed since"
   tab.finger_up(finger: 2)
   tab.finger_up()
   expect figure(tab, "Tiles") == "5 × 6 = 30" and angles(tab) == "10.0 0.0 0.0 0.0"
+}
+
+test "the right button drags nothing, on the chart, on the plan or on a chain's tiles" {
+  tab = open_tab("/")
+  before = angles(tab)
+  tab.point_at(css(".bars"), 5.0, 5.0)
+  tab.right_click(css(".bars"))
+  tab.right_click(css("#end-right"))
+  expect angles(tab) == before and tab.is_disabled("Undo")
+
+  show(tab, "Data")
+  tab.click("Draw a chain")
+  tab.point_at(css(".elevation svg"), 50.0, 300.0)
+  tab.right_click(css(".elevation svg"))
+  expect tab.count(css("[aria-label^=Release]")) == 0 and tab.is_disabled("Undo")
+
+  show(tab, "Plan")
+  tab.click(css("#end-right"))
+  expect figure(tab, "Tiles") == "36 × 8 = 288"
 }

@@ -61,3 +61,12 @@ test "a single column has nothing to bend" {
   enter(tab, "Columns", "1")
   expect tab.is_visible("One column has no joints. Add another, and you can bend between them.")
 }
+
+test "a wall that's too short for the chosen joint shows its last, until it's long enough again" {
+  tab = open_tab("/")
+  expect tab.texts(css(".joints h2")) == ["Joint 12 columns 12 and 13"]
+  enter(tab, "Columns", "5")
+  expect tab.texts(css(".joints h2")) == ["Joint 4 columns 4 and 5"]
+  tab.click("Undo")
+  expect tab.texts(css(".joints h2")) == ["Joint 12 columns 12 and 13"]
+}

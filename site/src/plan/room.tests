@@ -57,3 +57,13 @@ test "a new obstacle takes a name that's free" {
   tab.click("Add an obstacle")
   expect tab.texts(css(".obstacle text")) == ["Pillar 2", "Pillar 1", "Pillar 3"]
 }
+
+test "a stage has up to 40 obstacles" {
+  set_time_limit(2m)
+  tab = open_tab("/")
+  unfold(tab, "Stage")
+  for _ in 0..38 { tab.click("Add an obstacle") }
+  expect tab.count(css(".obstacle")) == 40 and tab.is_disabled("Add an obstacle")
+  tab.click("Remove Pillar 1")
+  expect tab.count(css(".obstacle")) == 39 and tab.is_enabled("Add an obstacle")
+}

@@ -78,3 +78,10 @@ test "once the wall is back on the stage, Show all gives the first view again" {
   tab.click("Show all")
   expect stage_box(tab) == first
 }
+
+test "the closest view is 8 times the first" {
+  tab = open_tab("/")
+  first = stage_box(tab)
+  for _ in 0..3 { tab.click("Zoom in") }
+  expect tab.is_disabled("Zoom in") and (stage_box(tab).width / first.width).is_near(8.0, 0.02)
+}
