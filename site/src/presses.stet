@@ -1,6 +1,6 @@
 // A press on anything with the class "draggable" first enters the typing, which may redraw the
-// page. The browser still gives the press to what was there before, so a drag has to ask
-// `is_stale`.
+// page. The browser still gives the press to what was there before, so drag.stet asks
+// `is_stale` before it begins a drag.
 import browser
 import page { Rect }
 import ./typing
@@ -33,9 +33,10 @@ task keep_message {
 }
 
 // Whether the typing took away what was pressed, or put something else in its place.
-pub fn is_stale(x: F64, y: F64) -> Bool {
+pub fn is_stale(event: PointerEvent) -> Bool {
   press = @hasty else return false
-  not is_at(press.target, x, y) and press.near_miss != box_of(press.target)
+  not is_at(press.target, event.client_x, event.client_y)
+    and press.near_miss != box_of(press.target)
 }
 
 // This looks through whatever can't be dragged, since the typing's message may come up right there.

@@ -16,7 +16,7 @@ var draft: Design? = none
 // and mustn't then join in the next one.
 pub type Gesture { number: Int }
 
-var latest_gesture = Gesture { number: 0 }
+pub var latest_gesture = Gesture { number: 0 }
 
 const storage_key = "design"
 
@@ -76,7 +76,7 @@ pub fn change_equipment(make_change: fn(edit Specs)) {
   change(it => it.equipment = equipment)
 }
 
-// Returns none if something is already being dragged.
+// Drags go through drag.stet, which calls these. This returns none if one is already under way.
 pub fn begin_gesture() -> Gesture? {
   if @draft is not none { return none }
   @draft = @store.value
@@ -91,10 +91,8 @@ pub fn preview(gesture: Gesture, make_change: fn(edit Design)) {
   if is_under_way(gesture) and edit @draft is some(dragged) { make_change(edit dragged) }
 }
 
-pub fn end_gesture(gesture: Gesture, keeps: Bool) {
-  if not is_under_way(gesture) { return }
-  dragged = replace(edit @draft, none) else return
-  if keeps { replace_with(dragged) }
+pub fn keep_gesture() {
+  if @draft.take() is some(dragged) { replace_with(dragged) }
 }
 
 pub fn abandon_gesture() { @draft = none }

@@ -25,7 +25,7 @@ pub view Elevation(service: Service, wiring: Wiring, layout: Sheet, chosen: Int?
 
   fn step(across: F64, up: F64) {
     @last_keyed = layout.beside(@cursor, across, up)
-    pen.move(@last_keyed, none)
+    pen.move(@last_keyed, :keys)
     Window.scroll_into_view("tile-cursor")
   }
 
@@ -55,13 +55,13 @@ pub view Elevation(service: Service, wiring: Wiring, layout: Sheet, chosen: Int?
       class.drawing={pen.is_on}
       class.draggable={pen.is_on}
       on.keydown={press_key(event)}
-      on.blur={pen.finish(none, true)}
+      on.blur={pen.finish(:keys, :keep)}
       on.pointerdown={pen.press(service, cell_under(event), event)}
-      on.pointermove={pen.move(cell_under(event), event.id)}
+      on.pointermove={pen.move(cell_under(event), :pointer(event.id))}
       on.pointerup={
-        if pen.is_on { pen.finish(event.id, true) } else { on.choose(cell_under(event)) }
+        if pen.is_on { pen.finish(:pointer(event.id), :keep) } else { on.choose(cell_under(event)) }
       }
-      on.pointercancel={pen.finish(event.id, false)}
+      on.pointercancel={pen.finish(:pointer(event.id), :abandon)}
     >
       <Rulers layout={layout}/>
       <Cables service={service} wiring={wiring} layout={layout} chosen={chosen}/>

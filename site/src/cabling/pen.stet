@@ -1,6 +1,6 @@
 // Drawing a chain by hand. The rest of the wall is rewired round it as it grows.
-import ../presses
-import ../project { Gesture }
+import ../drag { Drag, Ending, Leader }
+import ../project
 import ../rules/design { Design }
 import ../rules/equipment { Service }
 import ../rules/grid { Cell }
@@ -8,15 +8,14 @@ import ../rules/routing { Routing, lead }
 import ../rules/wiring { Chain }
 
 // The routing is kept as it was `before`, so that unwinding gives back the tiles that were taken.
-// `pointer` is none if the chain is led by the arrow keys.
-data Stroke { pointer: Int?, gesture: Gesture, service: Service, cells: Chain, before: Routing }
+data Stroke { service: Service, cells: Chain, before: Routing }
 
 pub var is_on = false
 
-var stroke: Stroke? = none
+var stroke = Drag<Stroke>()
 
 // The chain that's being drawn.
-pub live cells = if project.is_mid_gesture { @stroke?.cells } else { none }
+pub live cells = @stroke.memory()?.cells
 
 // The design as it was when a chain was last led across a seam. The reason that it stopped stays
 // up after the drag, until something changes.
@@ -26,48 +25,37 @@ pub live is_at_seam = @stopped_at_seam == project.current
 
 pub fn turn(is_wanted: Bool) { @is_on = is_wanted }
 
+// A press keeps any chain that the keys were leading.
 pub fn press(service: Service, cell: Cell, event: PointerEvent) {
-  finish(none, true)
-  if presses.is_stale(event.client_x, event.client_y) { return }
-  if @is_on and event.button == 0 { start(service, cell, event.id) }
+  finish(:keys, :keep)
+  if @is_on and @stroke.begin_by_press(event, stroke_from(service, cell)) {
+    move(cell, :pointer(event.id))
+  }
 }
 
 // Enter starts a chain, or finishes the one that it started.
 pub fn press_enter(service: Service, cell: Cell) {
-  if @cells is none { start(service, cell, none) } else { finish(none, true) }
+  if @cells is not none { return finish(:keys, :keep) }
+  if @stroke.begin_by_keys(stroke_from(service, cell)) { move(cell, :keys) }
 }
 
-fn start(service: Service, cell: Cell, pointer: Int?) {
-  gesture = project.begin_gesture() else return
-  @stroke = Stroke {
-    pointer,
-    gesture,
-    service,
-    cells: [cell],
-    before: project.current.routing(service),
-  }
-
-  move(cell, pointer)
+fn stroke_from(service: Service, cell: Cell) -> Stroke {
+  Stroke { service, cells: [cell], before: project.current.routing(service) }
 }
 
-pub fn move(cell: Cell, pointer: Int?) {
-  var drawn = copy @stroke else return
-  if drawn.pointer != pointer or not project.is_under_way(drawn.gesture) { return }
+pub fn move(cell: Cell, leader: Leader) {
+  var drawn = @stroke.led_by(leader) else return
   slicing = project.current.slicing(drawn.service)
   most_tiles = drawn.service.budget(project.current.equipment).most_tiles()
   lead(edit drawn.cells, cell, most_tiles, slicing)
-  project.preview(drawn.gesture, it => {
+  @stroke.preview(it => {
     it.routing(drawn.service) = drawn.before
     it.routing(drawn.service).draw(drawn.cells)
   })
 
   is_stopped = drawn.cells.size < most_tiles and slicing.has_seam_between(drawn.cells[0], cell)
   @stopped_at_seam = if is_stopped { project.current } else { none }
-  @stroke = drawn
+  @stroke.remember(drawn)
 }
 
-pub fn finish(pointer: Int?, keeps: Bool) {
-  if @stroke?.pointer != pointer { return }
-  drawn = replace(edit @stroke, none) else return
-  project.end_gesture(drawn.gesture, keeps)
-}
+pub fn finish(leader: Leader, ending: Ending) { @stroke.end(leader, ending) }

@@ -24,8 +24,8 @@ pub view Board() {
       on.keydown={if event.shift { viewport.press_key(event) } else { joints.press_key(event) }}
       on.pointerdown={dragging.press(event)}
       on.pointermove={dragging.move(event)}
-      on.pointerup={dragging.lift(event, true)}
-      on.pointercancel={dragging.lift(event, false)}
+      on.pointerup={dragging.lift(event, :keep)}
+      on.pointercancel={dragging.lift(event, :abandon)}
       on.wheel={viewport.wheel(event)}
     >
       <Floor stage={project.current.stage} lens={viewport.shown}/>

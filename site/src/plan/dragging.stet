@@ -1,8 +1,9 @@
 // What the pointer does on the plan. It drags a handle if it's pressed on one, and otherwise pans.
-// Two at once only pan and zoom.
+// Two at once only pan and zoom, so here a second finger abandons a drag.
 import extra/gestures
+import ../drag { Drag, Ending }
 import ../presses
-import ../project { Gesture }
+import ../project
 import ../rules/brackets { degrees }
 import ../rules/design { Design }
 import ../rules/footprint { Pose }
@@ -31,27 +32,20 @@ pub type Handle =
   | guide(Int)
 
 // Each move is worked out from the design as it was `before`, so a drag can retrace its steps.
-data Grab {
-  handle: Handle,
-  pointer: Int,
-  gesture: Gesture,
-  start: Point,
-  before: Design,
-  guide: Outline,
-  has_moved: Bool = false,
-}
+data Grab { handle: Handle, start: Point, before: Design, guide: Outline, has_moved: Bool = false }
 
-// What the pointers that are down on the plan are doing. A pinch lasts until they've all lifted.
-type Work = nothing | dragging(Grab) | panning | pinching
+// What the pointers are doing to the view. A pinch lasts until they've all lifted.
+type Steering = nothing | panning | pinching
 
 var aimed: Handle? = none
-var work = Work.nothing
+var grab = Drag<Grab>()
+var steering = Steering.nothing
 var pointers = gestures.Pointers.new()
 
-pub live is_pinching = @work is :pinching
+pub live is_pinching = @steering is :pinching
 
 // A pointer that was down when the plan last went away was never heard to lift.
-pub fn forget_pointers() { (@work, @pointers) = (:nothing, gestures.Pointers.new()) }
+pub fn forget_pointers() { (@steering, @pointers) = (:nothing, gestures.Pointers.new()) }
 
 // A handle calls this as it's pressed, just before the press bubbles up to the plan.
 pub fn aim(handle: Handle) { @aimed = handle }
@@ -61,67 +55,57 @@ pub fn press(event: PointerEvent) {
   if sketch.is_on and target is none | some(:wall) { target = :pencil }
   if event.button > 1 { return }
   @pointers.press(event)
+  @steering = :nothing
   if @pointers.count() > 1 {
     project.abandon_gesture()
-    @work = :pinching
-  } else if presses.is_stale(event.client_x, event.client_y) {
-    @work = :nothing
+    @steering = :pinching
   } else if target is some(handle) and event.button == 0 {
-    grab(handle, event)
-  } else if not project.is_mid_gesture {
-    @work = :panning
+    take_hold(handle, event)
+  } else if not presses.is_stale(event) and not project.is_mid_gesture {
+    @steering = :panning
   }
 }
 
-fn grab(handle: Handle, event: PointerEvent) {
-  gesture = project.begin_gesture() else return
-  @work = :dragging(Grab {
-    handle,
-    pointer: event.id,
-    gesture,
-    start: stage_point(event),
-    before: project.current,
-    guide: sketch.outline,
-  })
-
+fn take_hold(handle: Handle, event: PointerEvent) {
+  start = stage_point(event)
+  held = Grab { handle, start, before: project.current, guide: sketch.outline }
+  if not @grab.begin_by_press(event, held) { return }
   if handle is :joint(joint) { joints.select(joint) }
-  if handle is :pencil { sketch.start_stroke(stage_point(event)) }
+  if handle is :pencil { sketch.start_stroke(start) }
 }
 
 pub fn move(event: PointerEvent) {
-  if @pointers.move(event) is some(motion) and @work is :panning | :pinching {
+  if @pointers.move(event) is some(motion) and @steering != :nothing {
     return viewport.follow(motion, event)
   }
 
-  :dragging(held) = copy @work else return
-  if held.pointer != event.id or not project.is_under_way(held.gesture) { return }
+  held = @grab.led_by(:pointer(event.id)) else return
   to = stage_point(event)
   if not held.has_moved and held.start.distance(to) * viewport.shown.scale < tap_slack { return }
-  drag(held, to)
-  @work = :dragging(Grab { ..held, has_moved: true })
+  pull(held, to)
+  @grab.remember(Grab { ..held, has_moved: true })
 }
 
-pub fn lift(event: PointerEvent, keeps: Bool) {
+pub fn lift(event: PointerEvent, ending: Ending) {
   @pointers.cancel(event)
   if @pointers.count() > 0 { return }
-  :dragging(held) = replace(edit @work, :nothing) else return
-  if not held.has_moved and held.handle is :end(end) {
-    project.preview(held.gesture, it => it.add_column(end))
+  @steering = :nothing
+  if @grab.memory() is some(held) and not held.has_moved and held.handle is :end(end) {
+    @grab.preview(it => it.add_column(end))
   }
 
-  project.end_gesture(held.gesture, keeps)
+  @grab.end(:pointer(event.id), ending)
 }
 
-fn drag(held: Grab, to: Point) {
+fn pull(held: Grab, to: Point) {
   var next = held.before
   (pose, shift) = (held.before.pose, to - held.start)
   match held.handle {
-    :pencil => next = sketch.extend_stroke(held.gesture, to, held.before) else return
+    :pencil => next = sketch.extend_stroke(to, held.before) else return
     :guide(position) => {
       var moved = copy held.guide
       moved.move(position, shift)
-      next =
-        sketch.follow(held.gesture, moved, held.before, if position == 0 { :left } else { :right })
+      next = sketch.follow(moved, held.before, if position == 0 { :left } else { :right })
     }
     :wall => next.pose = Pose.at(snapped(pose.point() + shift), pose.heading)
     :turn => {
@@ -145,7 +129,7 @@ fn drag(held: Grab, to: Point) {
     }
   }
 
-  project.preview(held.gesture, it => it = copy next)
+  @grab.preview(it => it = copy next)
 }
 
 // Things land on a 10 cm grid.

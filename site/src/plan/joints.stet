@@ -1,8 +1,9 @@
 // Choosing a joint and bending it, by buttons, by keys, or by dragging across a chart of them all.
 import icons { Icon }
-import ../presses
-import ../project { Gesture }
+import ../drag { Drag }
+import ../project
 import ../rules/brackets { degrees }
+import ../rules/wall { Wall }
 import ./dragging
 
 var chosen = 11
@@ -89,10 +90,10 @@ view JointButtons(joint: Int) {
 }
 
 // Where a pointer last was on the chart.
-data Brush { pointer: Int, gesture: Gesture, joint: Int, degrees: F64 }
+data Brush { joint: Int, degrees: F64 }
 
 view BendChart() {
-  var brush: Brush? = none
+  var stroke = Drag<Brush>()
 
   // The chart has room for every angle and for flat, with a margin above and below.
   live angles = @wall.brackets.angles
@@ -104,38 +105,22 @@ view BendChart() {
 
   fn percent_up(bend: F64) -> F64 { (bend - @least + @margin) / @range * 100.0 }
 
-  fn brush_at(event: PointerEvent, gesture: Gesture) -> Brush {
+  fn brush_at(event: PointerEvent) -> Brush {
     count = @wall.joints.size
     joint = (event.x / event.width * F64(count)).floor().to_int_clamped(0, max(count - 1, 0))
-    Brush {
-      pointer: event.id,
-      gesture,
-      joint,
-      degrees: @most + @margin - event.y / event.height * @range,
-    }
+    Brush { joint, degrees: @most + @margin - event.y / event.height * @range }
   }
 
   fn press(event: PointerEvent) {
-    if event.button != 0 or dragging.is_pinching { return }
-    if presses.is_stale(event.client_x, event.client_y) { return }
-    gesture = project.begin_gesture() else return
-    @brush = brush_at(event, gesture)
-    drag(event)
+    if not dragging.is_pinching and @stroke.begin_by_press(event, brush_at(event)) { move(event) }
   }
 
-  fn drag(event: PointerEvent) {
-    from = copy @brush else return
-    if from.pointer != event.id or not project.is_under_way(from.gesture) { return }
-    to = brush_at(event, from.gesture)
-    paint(from, to)
+  fn move(event: PointerEvent) {
+    from = @stroke.led_by(:pointer(event.id)) else return
+    to = brush_at(event)
+    @stroke.preview(it => paint(edit it.wall, from, to))
     select(to.joint)
-    @brush = to
-  }
-
-  fn lift(event: PointerEvent, keeps: Bool) {
-    if @brush?.pointer != event.id { return }
-    lifted = replace(edit @brush, none) else return
-    project.end_gesture(lifted.gesture, keeps)
+    @stroke.remember(to)
   }
 
   <div class="bend-chart">
@@ -153,9 +138,9 @@ view BendChart() {
       aria-label="Every joint's angle. Left and right choose a joint, and up and down bend it."
       on.keydown={press_key(event)}
       on.pointerdown={press(event)}
-      on.pointermove={drag(event)}
-      on.pointerup={lift(event, true)}
-      on.pointercancel={lift(event, false)}
+      on.pointermove={move(event)}
+      on.pointerup={@stroke.end(:pointer(event.id), :keep)}
+      on.pointercancel={@stroke.end(:pointer(event.id), :abandon)}
     >
       for i, angle in @angles key i { <hr style.bottom="{percent_up(degrees(angle))}%"/> }
       for joint, angle in @wall.joints key joint {
@@ -173,17 +158,15 @@ view BendChart() {
 }
 
 // A quick drag skips joints, so they're bent along the line between the two places.
-fn paint(from: Brush, to: Brush) {
-  project.preview(to.gesture, it => {
-    for joint in min(from.joint, to.joint)..=max(from.joint, to.joint) {
-      share = if from.joint == to.joint {
-        1.0
-      } else {
-        F64(joint - from.joint) / F64(to.joint - from.joint)
-      }
-
-      wanted = from.degrees + (to.degrees - from.degrees) * share
-      it.wall.bend(joint, it.wall.brackets.nearest_to_degrees(wanted))
+fn paint(edit wall: Wall, from: Brush, to: Brush) {
+  for joint in min(from.joint, to.joint)..=max(from.joint, to.joint) {
+    share = if from.joint == to.joint {
+      1.0
+    } else {
+      F64(joint - from.joint) / F64(to.joint - from.joint)
     }
-  })
+
+    wanted = from.degrees + (to.degrees - from.degrees) * share
+    wall.bend(joint, wall.brackets.nearest_to_degrees(wanted))
+  }
 }

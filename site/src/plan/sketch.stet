@@ -38,29 +38,21 @@ pub fn turn(is_wanted: Bool) { @is_on = is_wanted }
 pub fn start_stroke(at: Point) { @stroke = [at] }
 
 // Returns none if the pointer has hardly moved.
-pub fn extend_stroke(gesture: Gesture, to: Point, before: Design) -> Design? {
+pub fn extend_stroke(to: Point, before: Design) -> Design? {
   if @stroke.last() is some(last) and last.distance(to) < stroke_step { return none }
   @stroke.push(to)
   drawn = Outline.of_stroke(curve.facing(@stroke, before.shot.camera.point()))
 
   // A slip of the hand shouldn't replace the wall with a stub.
-  if drawn.reach() < 2.0 * before.equipment.tile.width() {
-    before
-  } else {
-    follow(gesture, drawn, before)
-  }
+  if drawn.reach() < 2.0 * before.equipment.tile.width() { before } else { follow(drawn, before) }
 }
 
 // Each fit starts from the design as it was `before` the drag. Otherwise a wall that was short for
 // a moment would lose its hand-drawn chains.
-pub fn follow(
-  gesture: Gesture,
-  wanted: Outline,
-  before: Design,
-  moved_end: End = :right,
-) -> Design {
+pub fn follow(wanted: Outline, before: Design, moved_end: End = :right) -> Design {
   var next = before
   next.follow(wanted.path(), moved_end)
+  gesture = project.latest_gesture
   @guides.retain(guide => guide.gesture != gesture)
   @guides.push(Guide {
     gesture,
