@@ -1,4 +1,5 @@
-// Drawing a chain by hand. The rest of the wall is rewired round it as it grows.
+// Drawing a chain by hand. The rest of the wall is rewired round it as it grows, and a second
+// finger is ignored.
 import ../drag { Drag, Ending, Leader }
 import ../project
 import ../rules/design { Design }

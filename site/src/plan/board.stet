@@ -1,10 +1,10 @@
 // The stage plan, seen from above.
 import extra/zoomable/buttons
 import ../project
+import ./chosen_joint
 import ./dragging { aim }
 import ./drawing { ColumnNumbers, Floor, Sightlines, WallShape }
 import ./handles { CurveHandles, ShotHandles, WallHandles }
-import ./joints
 import ./lens { view_height, view_width }
 import ./room { Obstacles }
 import ./sketch
@@ -21,7 +21,7 @@ pub view Board() {
       tabindex="0"
       role="img"
       aria-label="Stage plan"
-      on.keydown={if event.shift { viewport.press_key(event) } else { joints.press_key(event) }}
+      on.keydown={if event.shift { viewport.press_key(event) } else { chosen_joint.press_key(event) }}
       on.pointerdown={dragging.press(event)}
       on.pointermove={dragging.move(event)}
       on.pointerup={dragging.lift(event, :keep)}

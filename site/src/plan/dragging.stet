@@ -12,7 +12,7 @@ import ../rules/outline { Outline }
 import ../rules/shot { Spot }
 import ../rules/stage { to_offset }
 import ../rules/wall { End }
-import ./joints
+import ./chosen_joint
 import ./sketch
 import ./viewport { stage_point }
 
@@ -70,7 +70,7 @@ fn take_hold(handle: Handle, event: PointerEvent) {
   start = stage_point(event)
   held = Grab { handle, start, before: project.current, guide: sketch.outline }
   if not @grab.begin_by_press(event, held) { return }
-  if handle is :joint(joint) { joints.select(joint) }
+  if handle is :joint(joint) { chosen_joint.choose(joint) }
   if handle is :pencil { sketch.start_stroke(start) }
 }
 

@@ -4,8 +4,8 @@ import ../project
 import ../rules/brackets
 import ../rules/geometry { toward }
 import ../rules/wall { End }
+import ./chosen_joint
 import ./dragging { Handle, aim }
-import ./joints
 import ./sketch
 import ./viewport
 
@@ -51,7 +51,7 @@ view JointDot(joint: Int, label: Str) {
   <g
     id="joint-{joint + 1}"
     class="joint draggable"
-    class.selected={joints.selected == joint}
+    class.selected={chosen_joint.position == joint}
     on.pointerdown={aim(:joint(joint))}
   >
     <g transform={viewport.shown.move_to(corner)}>
