@@ -1,6 +1,6 @@
 // A press on anything with the class "draggable" first enters the typing, which may redraw the
-// page. The browser still gives the press to what was there before, so drag.stet asks
-// `is_stale` before it begins a drag.
+// page. The browser still gives the press to what was there before, so drag.stet asks `is_stale`
+// before it begins a drag.
 import browser
 import page { Rect }
 import ./typing
@@ -8,17 +8,17 @@ import ./typing
 // A finger that just misses a handle is given to it anyway. `near_miss` then has the handle's box.
 data Press { target: Element, near_miss: Rect? }
 
-// The latest press, if it entered some typing.
-var hasty: Press? = none
+// It's none unless the latest press entered some typing.
+var press_that_entered: Press? = none
 
 // This hears a press before any handler does, and the page is redrawn in between.
 task enter_typing_first {
   window.on_pointerdown(event => {
-    @hasty = none
+    @press_that_entered = none
     target = event.target_element?.closest(".draggable") else return
     if not typing.is_under_way() { return }
     is_hit = is_at(target, event.client_x, event.client_y)
-    @hasty = Press { target, near_miss: if is_hit { none } else { box_of(target) } }
+    @press_that_entered = Press { target, near_miss: if is_hit { none } else { box_of(target) } }
     typing.enter()
   }, capture: true)
 }
@@ -28,13 +28,15 @@ task enter_typing_first {
 task keep_message {
   window.on_click(event => {
     is_on_message = event.target_element?.closest("#notices, [data-kind]") is not none
-    if is_on_message and @hasty is not none and event.detail > 0 { event.stop_propagation() }
+    if is_on_message and @press_that_entered is not none and event.detail > 0 {
+      event.stop_propagation()
+    }
   }, capture: true)
 }
 
 // Whether the typing took away what was pressed, or put something else in its place.
 pub fn is_stale(event: PointerEvent) -> Bool {
-  press = @hasty else return false
+  press = @press_that_entered else return false
   not is_at(press.target, event.client_x, event.client_y)
     and press.near_miss != box_of(press.target)
 }

@@ -15,23 +15,15 @@ pub fn is_under_way() -> Bool {
   @has_typed or not field.validity.valid
 }
 
-fn is_in_search() -> Bool { focused_field()?.type == "search" }
-
 fn remember_text() {
   if not is_under_way() and focused_field() is some(field) { @before = field.value }
 }
 
-task follow_every_field {
+task watch_every_field {
   document.on_beforeinput(event => if event.input_type != "insertLineBreak" { remember_text() })
 
-  // Escape and a search's × empty it with no `beforeinput`.
-  document.on_keydown(event => if event.key == "Escape" { remember_text() })
-  document.on_click(_ => remember_text())
-
-  // They send a plain input event, but so does a slider or a checkbox.
-  document.on_input(event => {
-    if event.as<InputEvent>() is not none or is_in_search() { @has_typed = true }
-  })
+  // A slider or a checkbox sends a plain event, which isn't typing.
+  document.on_input(event => if event.as<InputEvent>() is not none { @has_typed = true })
 
   document.on_keydown(event => if event.key == "Enter" and not event.is_composing {
     @has_typed = false
@@ -57,18 +49,35 @@ pub action enter() {
 
 pub fn take_back() {
   field = focused_field() else return
-  if is_in_search() {
-    // A search acts on each key, so its table has to hear this as typing too.
-    field.select()
-    _ = document.exec_command(:insert_text, @before)
-  } else {
-    field.value = @before
-    field.set_custom_validity("")
-  }
-
+  put_text(field, @before)
   @has_typed = false
 
   // A field that's typed in misses another tab's change to it, and catches up only as it's left.
   field.blur()
   field.focus()
+}
+
+// The rest is for the pixel map's search, which differs from the other fields in two ways.
+
+fn is_search(field: HTMLInputElement) -> Bool { field.type == "search" }
+
+// Escape and its × empty it, which counts as typing. But they send no `beforeinput`, and only a
+// plain input event.
+task watch_search_emptying {
+  document.on_keydown(event => if event.key == "Escape" { remember_text() })
+  document.on_click(_ => remember_text())
+  document.on_input(_ => if focused_field() is some(field) and is_search(field) {
+    @has_typed = true
+  })
+}
+
+// And it acts on each key, so its table has to hear any new text as typing.
+fn put_text(field: HTMLInputElement, text: Str) {
+  if is_search(field) {
+    field.select()
+    _ = document.exec_command(:insert_text, text)
+  } else {
+    field.value = text
+    field.set_custom_validity("")
+  }
 }

@@ -21,7 +21,9 @@ pub view Board() {
       tabindex="0"
       role="img"
       aria-label="Stage plan"
-      on.keydown={if event.shift { viewport.press_key(event) } else { chosen_joint.press_key(event) }}
+      on.keydown={
+        if event.shift { viewport.press_key(event) } else { chosen_joint.press_key(event) }
+      }
       on.pointerdown={dragging.press(event)}
       on.pointermove={dragging.move(event)}
       on.pointerup={dragging.lift(event, :keep)}
