@@ -1,8 +1,9 @@
 // Where each tile is drawn when the wall is laid flat.
+import ../rules/division { Span, divide }
 import ../rules/equipment { Tile }
 import ../rules/geometry { Point }
 import ../rules/grid { Cell, Grid }
-import ../rules/slicing { Slice, Span, divide }
+import ../rules/slicing { Slice }
 
 // These are in the drawing's units. The margin holds the rows' letters and the columns' numbers.
 pub const tile_width = 40.0
