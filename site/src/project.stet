@@ -2,7 +2,6 @@
 import storage
 import extra/undo
 import widgets/toasts
-import ./rules/clearance
 import ./rules/design { Design }
 import ./rules/equipment { Equipment, Specs }
 import ./rules/reading
@@ -30,8 +29,8 @@ live store = storage.slot(
 pub live current = @draft else @store.value
 pub live is_mid_gesture = @draft is not none
 pub live footprint = @current.footprint()
-pub live areas = clearance.areas(@footprint, @current.rigging)
-pub live problems = clearance.problems(@areas, @current.height(), @current.rigging, @current.stage)
+pub live areas = @current.areas()
+pub live problems = @current.problems_in(@areas)
 
 pub live is_unreadable = @store.is_unreadable
 pub live can_undo = @history.can_undo()

@@ -65,8 +65,11 @@ fn Design.footprint_at(self, pose: Pose) -> Footprint {
 
 pub fn Design.areas(self) -> Areas { clearance.areas(@footprint(), @rigging) }
 
-pub fn Design.problems(self) -> List<Problem> {
-  clearance.problems(@areas(), @height(), @rigging, @stage)
+pub fn Design.problems(self) -> List<Problem> { @problems_in(@areas()) }
+
+// The page draws the design's `areas` too, so this saves working them out twice.
+pub fn Design.problems_in(self, areas: Areas) -> List<Problem> {
+  clearance.problems(areas, @height(), @rigging, @stage)
 }
 
 // Power ignores the seams.
