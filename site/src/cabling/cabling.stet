@@ -1,14 +1,13 @@
 // The tab for one kind of cable, which is data or power.
 import icons { Icon }
-import ../downloads
 import ../outputs/paperwork { TakeAway }
 import ../panel { Group }
 import ../project
 import ../rules/equipment { Service }
 import ../rules/grid { Cell }
-import ../rules/schedule { Line }
+import ../rules/schedule
 import ../rules/wiring { Wiring }
-import ./chain_table { ChainTable }
+import ./chain_table { ChainTable, save_schedule }
 import ./elevation { Elevation }
 import ./limits { CircuitLimits, InputLimits, PatternChoice, PortLimits }
 import ./pen
@@ -61,27 +60,6 @@ pub view CablingTab(service: Service) {
     if service == :data { <PortLimits/><InputLimits/> } else { <CircuitLimits/> }
     <TakeAway on.download={save_schedule(service, @wired, @lines)}/>
   </aside>
-}
-
-fn save_schedule(service: Service, wired: Wiring, lines: [Line]) {
-  var header: List<Text> = [
-    "Chain",
-    "Plugs into",
-    "Load ({service.unit})",
-    "Feed (m)",
-    "Tiles in order",
-  ]
-  var rows: List<List<Text>> = lines.map(line => {
-    route = wired.chains[line.position].map(cell => cell.label()).join(" ")
-    [line.name, line.outlet, "{line.load}", "{line.feed_meters}", route]
-  })
-
-  if service == :data {
-    header.push("Slice")
-    for i, line in lines { rows[i].push(line.slice) }
-  }
-
-  downloads.save_csv("{service.name} chains", header, rows)
 }
 
 view Tools(service: Service, most_tiles: Int) {

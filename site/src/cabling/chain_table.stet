@@ -1,8 +1,11 @@
-// The cable schedule.
-import extra/data_table { column }
+// The cable schedule, on the screen and as a file.
+import fields
+import extra/data_table { Column, column }
 import ../colors { chain_hue }
+import ../downloads
 import ../rules/equipment { Service }
 import ../rules/schedule { Line }
+import ../rules/wiring { Wiring }
 
 const all_columns = [
   column("name", "Chain", sortable: false, width: 100),
@@ -15,6 +18,37 @@ const all_columns = [
   column("feed_meters", "Feed", sortable: false, width: 60, numeric: true),
 ]
 
+// Power ignores the slices.
+fn for_service(columns: [Column], service: Service) -> List<Column> {
+  columns.filter(it => service == :data or it.field != "slice")
+}
+
+// The file has room for every tile of a chain, in place of its ends and its size.
+data FileLine { name: Text, outlet: Text, load: Int, feed_meters: Int, route: Text, slice: Text }
+FileLine is fields.Fields
+
+pub fn save_schedule(service: Service, wired: Wiring, lines: [Line]) {
+  columns = [
+    column("name", "Chain"),
+    column("outlet", "Plugs into"),
+    column("load", "Load ({service.unit})"),
+    column("feed_meters", "Feed (m)"),
+    column("route", "Tiles in order"),
+    column("slice", "Slice"),
+  ]
+
+  rows = lines.map(line => FileLine {
+    name: line.name,
+    outlet: line.outlet,
+    load: line.load,
+    feed_meters: line.feed_meters,
+    route: wired.chains[line.position].map(cell => cell.label()).join(" "),
+    slice: line.slice,
+  })
+
+  downloads.save_csv("{service.name} chains", for_service(columns, service), rows)
+}
+
 pub view ChainTable(
   service: Service,
   lines: List<Line>,
@@ -23,7 +57,7 @@ pub view ChainTable(
   on.choose: Int,
   on.release: Int,
 ) {
-  live columns = all_columns.filter(it => service == :data or it.field != "slice")
+  live columns = for_service(all_columns, service)
   live table = data_table.table(lines, line => "{line.position}", @columns, is_paged: false)
 
   <data_table.Table table={@table} label="{service.label} chains" class="listing">

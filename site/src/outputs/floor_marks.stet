@@ -25,18 +25,6 @@ live support_marks = marks.for_supports(project.current)
 live all_marks = @corner_marks + @support_marks
 live chosen = @all_marks.first_where(mark => mark.name == @chosen_name) else @all_marks[0]
 
-fn save_table() {
-  lines: List<List<Text>> = @all_marks.map(mark => [
-    mark.name,
-    mark.purpose,
-    "{mark.across}",
-    "{mark.back}",
-    "{mark.from_a}",
-    "{mark.from_b}",
-  ])
-  downloads.save_csv("floor marks", columns.map(it => it.label), lines)
-}
-
 pub view MarksTab() {
   live table = data_table.table(@all_marks, mark => mark.name, columns, is_paged: false)
 
@@ -71,7 +59,7 @@ pub view MarksTab() {
         "The M marks are on the wall's face."
       </small>
     </Group>
-    <TakeAway on.download={save_table()}/>
+    <TakeAway on.download={downloads.save_csv("floor marks", columns, @all_marks)}/>
   </aside>
 }
 

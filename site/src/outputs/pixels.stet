@@ -53,39 +53,6 @@ live rack = Service.data.rack(project.current.equipment, @wired)
 live rows = tile_list.rows(@map, @wired, project.current.wiring(:power), @rack)
 live slices = slice_list.rows(@wired.slicing, project.current.equipment.tile, @rack)
 
-fn save_slices() {
-  lines: List<List<Text>> = @slices.map(row => [
-    row.slice,
-    row.columns,
-    row.rows,
-    "{row.x}",
-    "{row.y}",
-    "{row.width}",
-    "{row.height}",
-    row.processors,
-  ])
-  downloads.save_csv("slices", slice_columns.map(it => it.label), lines)
-}
-
-fn save_table() {
-  lines: List<List<Text>> = @rows.map(row => [
-    row.tile,
-    "{row.x}",
-    "{row.y}",
-    "{row.width}",
-    "{row.height}",
-    row.data,
-    row.power,
-    row.slice,
-    "{row.slice_x}",
-    "{row.slice_y}",
-    "{row.processor}",
-    "{row.port}",
-    "{row.place}",
-  ])
-  downloads.save_csv("pixel map", columns.map(it => it.label), lines)
-}
-
 action save_pictures() {
   skip if running
 
@@ -156,8 +123,12 @@ pub view PixelsTab() {
         }
         " To test through a video input, use that slice's own card, from the table of slices."
       </small>
-      <button on.click={save_table()}><Icon name={icons.download}/>"Table (CSV)"</button>
-      <button on.click={save_slices()}><Icon name={icons.download}/>"Slices (CSV)"</button>
+      <button on.click={downloads.save_csv("pixel map", columns, @rows)}>
+        <Icon name={icons.download}/>"Table (CSV)"
+      </button>
+      <button on.click={downloads.save_csv("slices", slice_columns, @slices)}>
+        <Icon name={icons.download}/>"Slices (CSV)"
+      </button>
     </Group>
   </aside>
 }

@@ -16,17 +16,6 @@ const columns = [
 
 live items = rental.items(project.current)
 
-fn save_table() {
-  lines: List<List<Text>> = @items.map(item => [
-    item.name,
-    item.department,
-    "{item.needed}",
-    "{item.spare}",
-    "{item.total}",
-  ])
-  downloads.save_csv("rental list", columns.map(it => it.label), lines)
-}
-
 pub view RentalTab() {
   live table = data_table.table(@items, item => item.name, columns, is_paged: false)
 
@@ -47,6 +36,6 @@ pub view RentalTab() {
         "Feeds run {project.current.rigging.to_racks()} m to the wall, then along and up it, with 3 m to spare."
       </small>
     </Group>
-    <TakeAway on.download={save_table()}/>
+    <TakeAway on.download={downloads.save_csv("rental list", columns, @items)}/>
   </aside>
 }
