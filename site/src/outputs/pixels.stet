@@ -1,21 +1,15 @@
 // The tab that shows which pixels each tile gets.
-import browser
 import icons { Icon }
 import extra/data_table { column }
-import extra/zoomable { Zoomable }
-import widgets/toasts
 import ../downloads
 import ../panel { Group }
 import ../project
 import ../rules/equipment { Service }
-import ../rules/pixel_map { Part }
-import ../rules/slice_list { SliceRow }
+import ../rules/pixel_map
+import ../rules/slice_list
 import ../rules/tile_list
-import ./seams
-import ./test_card
-
-// The picture on the page is at most this many pixels each way.
-const largest_preview = 4096.0
+import ./card_files
+import ./preview { Preview }
 
 const slice_columns = [
   column("slice", "Slice", sortable: false, width: 65),
@@ -53,47 +47,20 @@ live rack = Service.data.rack(project.current.equipment, @wired)
 live rows = tile_list.rows(@map, @wired, project.current.wiring(:power), @rack)
 live slices = slice_list.rows(@wired.slicing, project.current.equipment.tile, @rack)
 
-action save_pictures() {
-  skip if running
-
-  // The design may change while the pictures are being made.
-  (whole, tiles, pieces) = (copy @map, copy @rows, copy @parts)
-  for part in pieces {
-    ending = if pieces.size == 1 { "pixel map.png" } else { "pixel map from x {part.left}.png" }
-    if not await save_picture(test_card.paint(whole, tiles, part, 1.0), ending) { return }
-  }
-}
-
-fn save_slice_card(slice: SliceRow) {
-  card = test_card.paint_slice(@map, @rows, @parts, slice, project.current.equipment)
-  _ = await save_picture(card, "test card {slice.slice}.png")
-}
-
-// Returns false, and says why, if it couldn't be saved.
-fn save_picture(canvas: OffscreenCanvas, ending: Str) -> Bool {
-  picture = await canvas.convert_to_blob() catch _ {
-    toasts.show("This browser couldn't make a picture that large.", kind: :error)
-    return false
-  }
-
-  Files.download(File([picture], downloads.file_name(ending)))
-  true
-}
-
 pub view PixelsTab() {
   live table = data_table.table(@rows, row => row.tile, columns, is_paged: false)
   live slice_table =
     data_table.table(@slices, row => row.slice, slice_columns + [card_column], is_paged: false)
 
   <section class="board">
-    <Preview/>
+    <Preview map={@map} tiles={@rows} slices={@slices}/>
     <data_table.Table table={@slice_table} label="Slices" class="listing slices">
       view cell(row, field) {
         if field == card_column.field {
           <button
             class="small"
             aria-label="Test card for {row.slice}"
-            on.click={await save_slice_card(row)}
+            on.click={await card_files.save_slice(@map, @rows, @parts, row)}
           >
             <Icon name={icons.image_down}/>"Test card"
           </button>
@@ -113,7 +80,11 @@ pub view PixelsTab() {
       <data_table.Search table={@table} label="Find a tile or a chain"/>
     </Group>
     <Group title="Take it with you">
-      <button class="primary" disabled={save_pictures.running} on.click={save_pictures()}>
+      <button
+        class="primary"
+        disabled={card_files.save_whole.running}
+        on.click={card_files.save_whole(@map, @rows, @parts)}
+      >
         <Icon name={icons.image_down}/>"Test card (PNG)"
       </button>
       <small>
@@ -131,31 +102,4 @@ pub view PixelsTab() {
       </button>
     </Group>
   </aside>
-}
-
-view Preview() {
-  task repaint {
-    restart on @map, @rows, @slices
-
-    await next_draw()
-    canvas = document.element("canvas#pixel-map")
-    scale = min(largest_preview / F64(max(@map.width, @map.height)), 1.0)
-    picture = test_card.paint(@map, @rows, Part { left: 0, width: @map.width }, scale)
-    canvas.width = picture.width
-    canvas.height = picture.height
-    pen = canvas.get_context("2d") else return
-    pen.draw_image(picture, 0, 0)
-    pen.scale(scale, scale)
-    seams.paint(pen, @map, @slices)
-  }
-
-  <div class="picture draggable">
-    <Zoomable label="Pixel map" most={16.0} fills={true}>
-      <canvas
-        id="pixel-map"
-        role="img"
-        aria-label="Each tile's patch of the picture, colored by its data chain, and the slices with their seams"
-      ></canvas>
-    </Zoomable>
-  </div>
 }
