@@ -18,7 +18,7 @@ pub view Summary() {
       </Figure>
       <Figure label="Tiles">"{@grid.columns} × {@grid.rows} = {@grid.size().with_commas()}"</Figure>
       <Figure label="Bend">"{@design.wall.total_bend().to_fixed(1)}°"</Figure>
-      <Figure label="Opening">"{project.footprint.span().to_fixed(2)} m"</Figure>
+      <Figure label="Opening">"{project.footprint.opening().to_fixed(2)} m"</Figure>
       <Figure label="Pixels">
         "{(@grid.columns * @tile.pixels_wide).with_commas()} × {(@grid.rows * @tile.pixels_high).with_commas()}"
       </Figure>

@@ -1,4 +1,4 @@
-// Draws the camera's view, one upright slice at a time.
+// Draws the camera's view, one upright band at a time.
 import browser
 import math { tau }
 import ../rules/design { Design }
@@ -11,7 +11,7 @@ pub const height = 360.0
 
 // Like a real viewfinder, this shows a little more than the frame.
 const frame_width = width / 1.3
-const slice_width = 2.0
+const band_width = 2.0
 const horizon = height / 2.0
 
 pub fn draw(pen: CanvasRenderingContext2D, design: Design, scene: Scene) {
@@ -21,11 +21,11 @@ pub fn draw(pen: CanvasRenderingContext2D, design: Design, scene: Scene) {
   footprint = design.footprint()
 
   draw_room(pen)
-  for slice in 0..(width / slice_width).to_int_clamped() {
-    x = F64(slice) * slice_width
-    across = (2.0 * x + slice_width - width) / frame_width
+  for band in 0..(width / band_width).to_int_clamped() {
+    x = F64(band) * band_width
+    across = (2.0 * x + band_width - width) / frame_width
     hit = design.shot.look(across, footprint, design.stage) else continue
-    draw_slice(pen, x, hit, zoom / hit.depth, design, picture)
+    draw_band(pen, x, hit, zoom / hit.depth, design, picture)
   }
 
   // The actor is hidden by anything that's nearer, and is left out from very close.
@@ -43,7 +43,7 @@ fn draw_room(pen: CanvasRenderingContext2D) {
 }
 
 // `meter` is how many pixels tall a meter is at the hit's depth.
-fn draw_slice(
+fn draw_band(
   pen: CanvasRenderingContext2D,
   x: F64,
   hit: Hit,
@@ -56,7 +56,7 @@ fn draw_slice(
     * if hit.surface is :obstacle { meters(design.stage.height) } else { design.height() }
   if hit.surface is :face(along) {
     source = along.clamp(0.0, 1.0) * F64(picture.width - 1)
-    pen.draw_image(picture, source, 0, 1, picture.height, x, floor - tall, slice_width, tall)
+    pen.draw_image(picture, source, 0, 1, picture.height, x, floor - tall, band_width, tall)
 
     // The floor reflects the wall faintly.
     pen.save()
@@ -70,13 +70,13 @@ fn draw_slice(
       picture.height,
       x,
       -floor - tall * 0.6,
-      slice_width,
+      band_width,
       tall * 0.6,
     )
     pen.restore()
   } else {
     pen.fill_style = if hit.surface is :back { "#232834" } else { "#3a4252" }
-    pen.fill_rect(x, floor - tall, slice_width, tall)
+    pen.fill_rect(x, floor - tall, band_width, tall)
   }
 }
 

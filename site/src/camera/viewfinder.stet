@@ -19,7 +19,7 @@ pub view Viewfinder() {
 
   live framing = @design.shot.framing(project.footprint, @design.height(), @design.stage)
 
-  task follow_saved_lens {
+  task forget_tried_lens {
     restart on project.current.shot.focal_mm
 
     @tried_lens = none

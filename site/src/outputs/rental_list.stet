@@ -33,7 +33,7 @@ pub view RentalTab() {
       </Field>
       <small>
         "The racks stand behind the wall's middle, at the back of the walkway. "
-        "Feeds run {project.current.rigging.to_racks()} m to the wall, then along and up it, with 3 m to spare."
+        "Feeds run {project.current.rigging.service_depth()} m to the wall, then along and up it, with 3 m to spare."
       </small>
     </Group>
     <TakeAway on.download={downloads.save_csv("rental list", columns, @items)}/>

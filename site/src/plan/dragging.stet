@@ -76,7 +76,7 @@ fn take_hold(handle: Handle, event: PointerEvent) {
 
 pub fn move(event: PointerEvent) {
   if @pointers.move(event) is some(motion) and @steering != :nothing {
-    return viewport.follow(motion, event)
+    return viewport.pan_and_zoom(motion, event)
   }
 
   held = @grab.led_by(:pointer(event.id)) else return
@@ -105,7 +105,7 @@ fn pull(held: Grab, to: Point) {
     :guide(position) => {
       var moved = copy held.guide
       moved.move(position, shift)
-      next = sketch.follow(moved, held.before, if position == 0 { :left } else { :right })
+      next = sketch.refit(moved, held.before, if position == 0 { :left } else { :right })
     }
     :wall => next.pose = Pose.at(snapped(pose.point() + shift), pose.heading)
     :turn => {

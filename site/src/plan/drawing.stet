@@ -62,8 +62,8 @@ view Areas(areas: [Area], check: Check, lens: Lens) {
 
 // Numbers the first column and every fifth, on the walkway behind them.
 pub view ColumnNumbers(lens: Lens) {
-  live depth =
-    project.current.rigging.service_depth() - meters(project.current.rigging.walkway) / 2.0
+  live rigging = project.current.rigging
+  live depth = meters(@rigging.service_depth()) - meters(@rigging.walkway) / 2.0
 
   <g class="column-numbers">
     for column in 0..project.footprint.columns() if column == 0 or column % 5 == 4 {

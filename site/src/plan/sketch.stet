@@ -44,14 +44,14 @@ pub fn extend_stroke(to: Point, before: Design) -> Design? {
   drawn = Outline.of_stroke(curve.facing(@stroke, before.shot.camera.point()))
 
   // A slip of the hand shouldn't replace the wall with a stub.
-  if drawn.reach() < 2.0 * before.equipment.tile.width() { before } else { follow(drawn, before) }
+  if drawn.reach() < 2.0 * before.equipment.tile.width() { before } else { refit(drawn, before) }
 }
 
 // Each fit starts from the design as it was `before` the drag. Otherwise a wall that was short for
 // a moment would lose its hand-drawn chains.
-pub fn follow(wanted: Outline, before: Design, moved_end: End = :right) -> Design {
+pub fn refit(wanted: Outline, before: Design, moved_end: End = :right) -> Design {
   var next = before
-  next.follow(wanted.path(), moved_end)
+  next.follow_curve(wanted.path(), moved_end)
   gesture = project.latest_gesture
   @guides.retain(guide => guide.gesture != gesture)
   @guides.push(Guide {

@@ -20,7 +20,7 @@ pub fn stage_point(event: PointerEvent) -> Point {
 pub fn wheel(event: PointerEvent) {
   if not event.ctrl and not event.meta { return }
   event.prevent_default()
-  follow(gestures.wheel(event), event)
+  pan_and_zoom(gestures.wheel(event), event)
 }
 
 pub fn press_key(event: KeyEvent) {
@@ -28,7 +28,7 @@ pub fn press_key(event: KeyEvent) {
   event.prevent_default()
 }
 
-pub fn follow(motion: Motion, event: PointerEvent) {
+pub fn pan_and_zoom(motion: Motion, event: PointerEvent) {
   to = to_drawing(Point { x: motion.x, y: motion.y }, event)
   step = to - to_drawing(Point { x: motion.x - motion.dx, y: motion.y - motion.dy }, event)
   apply(Motion { ..motion, x: to.x, y: to.y, dx: step.x, dy: step.y })

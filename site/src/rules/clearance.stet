@@ -36,7 +36,7 @@ pub fn areas(footprint: Footprint, rigging: Rigging) -> Areas {
   Areas {
     tiles: strips(footprint, 0.0, tile_depth),
     feet: feet.map(column => Area { column, shape: supports.foot(footprint, column, rigging) }),
-    service: strips(footprint, tile_depth, rigging.service_depth()),
+    service: strips(footprint, tile_depth, meters(rigging.service_depth())),
   }
 }
 

@@ -34,9 +34,9 @@ pub fn stations(path: [Point], first: F64, step: F64, count: Int) -> List<Point>
       segment += 1
     }
 
-    span = path[segment].distance(path[segment + 1])
+    gap = path[segment].distance(path[segment + 1])
     points.push(
-      path[segment].mix(path[segment + 1], if span > 0.0 { (wanted - passed) / span } else { 0.0 })
+      path[segment].mix(path[segment + 1], if gap > 0.0 { (wanted - passed) / gap } else { 0.0 })
     )
   }
 
@@ -101,18 +101,18 @@ pub fn path_of(handles: [Handle]) -> List<Point> {
   require handles.size >= 1
 
   var path: List<Point> = [handles[0].point]
-  for i, span in spans_of(handles) {
+  for i, piece in pieces_of(handles) {
     samples = if is_straight_from(handles, i) { 1 } else { samples_between_handles }
-    for sample in 1..=samples { path.push(span.at(F64(sample) / F64(samples))) }
+    for sample in 1..=samples { path.push(piece.at(F64(sample) / F64(samples))) }
   }
 
   path
 }
 
-// A smooth path between two points, which leans away from their chord as a `Span` does.
+// A smooth path between two points, which leans away from their chord as a `Piece` does.
 pub fn bridge(from: Point, to: Point, first: F64, last: F64) -> List<Point> {
-  (span, samples) = (Span { from, to, first, last }, 2 * samples_between_handles)
-  List.filled_by(samples + 1, sample => span.at(F64(sample) / F64(samples)))
+  (piece, samples) = (Piece { from, to, first, last }, 2 * samples_between_handles)
+  List.filled_by(samples + 1, sample => piece.at(F64(sample) / F64(samples)))
 }
 
 fn is_straight_from(handles: [Handle], i: Int) -> Bool {
@@ -121,28 +121,28 @@ fn is_straight_from(handles: [Handle], i: Int) -> Bool {
 
 // The curve from one handle to the next, which leans away from their chord by `first` at its start
 // and by `last` at its end. It's an arc if those are equal, and an S if their signs differ.
-data Span { from: Point, to: Point, first: F64 = 0.0, last: F64 = 0.0 }
+data Piece { from: Point, to: Point, first: F64 = 0.0, last: F64 = 0.0 }
 
-fn spans_of(handles: [Handle]) -> List<Span> {
-  plain = List.filled_by(handles.size - 1, i => span_from(handles, i))
-  var spans = copy plain
-  for i in 1..spans.size {
+fn pieces_of(handles: [Handle]) -> List<Piece> {
+  plain = List.filled_by(handles.size - 1, i => piece_from(handles, i))
+  var pieces = copy plain
+  for i in 1..pieces.size {
     // An S is steeper in its middle than the circle through three handles there.
     (before, after) = (plain[i - 1].first, plain[i].last)
     if handles[i].is_corner or before * after >= 0.0 { continue }
     steeper = min(before.abs(), after.abs()) * if before > 0.0 { 0.5 } else { -0.5 }
-    spans[i - 1].last += steeper
-    spans[i].first -= steeper
+    pieces[i - 1].last += steeper
+    pieces[i].first -= steeper
   }
 
-  spans
+  pieces
 }
 
 // To run smoothly, each end carries on from the straight beside it, or else follows the circle
 // through the handle beyond it.
-fn span_from(handles: [Handle], i: Int) -> Span {
+fn piece_from(handles: [Handle], i: Int) -> Piece {
   (from, to) = (handles[i].point, handles[i + 1].point)
-  if is_straight_from(handles, i) { return Span { from, to } }
+  if is_straight_from(handles, i) { return Piece { from, to } }
   before = handles.get(i - 1).map(other => {
     lean(
       if is_straight_from(handles, i - 1) { to - from } else { to - other.point },
@@ -158,7 +158,7 @@ fn span_from(handles: [Handle], i: Int) -> Span {
   })
 
   (first, last) = (before else (after else 0.0), after else (before else 0.0))
-  Span {
+  Piece {
     from,
     to,
     first: if handles[i].is_corner { at_corner(first, last) } else { first },
@@ -169,16 +169,16 @@ fn span_from(handles: [Handle], i: Int) -> Span {
 // A lean is kept within a right angle, so that crossed handles don't throw out a huge loop.
 fn lean(way: Point, other_way: Point) -> F64 { way.angle_to(other_way).clamp(-pi / 2.0, pi / 2.0) }
 
-// A span runs into a corner as an arc, with the lean of its other end. But if it leaned further
+// A piece runs into a corner as an arc, with the lean of its other end. But if it leaned further
 // than a smooth curve would there, the corner would turn backward.
 fn at_corner(smooth: F64, other_end: F64) -> F64 {
   if smooth.abs() < no_lean { return smooth }
   if smooth > 0.0 { min(other_end, smooth) } else { max(other_end, smooth) }
 }
 
-// An S eases from one lean to the other. That would put a wave in any other span whose leans are
-// far apart, so those are two arcs, which meet where the span is parallel to its chord.
-fn Span.at(self, share: F64) -> Point {
+// An S eases from one lean to the other. That would put a wave in any other piece whose leans are
+// far apart, so those are two arcs, which meet where the piece is parallel to its chord.
+fn Piece.at(self, share: F64) -> Point {
   if @first.abs() < no_lean or @last.abs() < no_lean { return @from.mix(@to, share) }
   if @first * @last < 0.0 {
     return on_arc(@from, @to, @first + (@last - @first) * share, share)

@@ -67,7 +67,7 @@ pub fn Footprint.tip(self, end: End) -> (Point, Point) {
 }
 
 // The distance straight across from one end to the other.
-pub fn Footprint.span(self) -> F64 { @corners[0].distance(@corners[@columns()]) }
+pub fn Footprint.opening(self) -> F64 { @corners[0].distance(@corners[@columns()]) }
 
 // The point behind a corner that's `depth` from the faces of both of its columns.
 pub fn Footprint.behind(self, corner: Int, depth: F64) -> Point {

@@ -8,7 +8,7 @@ test "a flat wall is centered on its pose" {
 test "a concave joint brings both ends toward the camera" {
   footprint = Footprint([60.0], 1.0, Pose { y: 8.0 })
   expect places(footprint.corners) == "-0.866,7.500 0.000,8.000 0.866,7.500"
-  expect footprint.span().to_fixed(3) == "1.732"
+  expect footprint.opening().to_fixed(3) == "1.732"
 }
 
 test "a bend swings only the shorter side, and a heading turns the whole wall" {
@@ -18,7 +18,7 @@ test "a bend swings only the shorter side, and a heading turns the whole wall" {
 }
 
 test "36 joints of 10° come full circle" {
-  expect Footprint(List.filled(35, 10.0), 0.5, Pose {}).span() < 0.000001
+  expect Footprint(List.filled(35, 10.0), 0.5, Pose {}).opening() < 0.000001
 }
 
 test "a strip is mitered at a joint, and square at an end" {

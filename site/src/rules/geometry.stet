@@ -23,8 +23,8 @@ pub fn Point.rotated_to(self, direction: Point) -> Point {
 }
 
 pub fn Point.distance_to_segment(self, from: Point, to: Point) -> F64 {
-  span = to - from
-  share = if span.dot(span) > 0.0 { (self - from).dot(span) / span.dot(span) } else { 0.0 }
+  way = to - from
+  share = if way.dot(way) > 0.0 { (self - from).dot(way) / way.dot(way) } else { 0.0 }
   @distance(from.mix(to, share.clamp(0.0, 1.0)))
 }
 

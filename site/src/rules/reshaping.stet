@@ -135,7 +135,7 @@ pub fn Design.set_columns(edit self, columns: Columns) {
 // Rebuilds the wall along a path, as nearly as the brackets allow. Any columns that it gains or
 // loses are counted at `moved_end`, so the drawn chains and typed seams keep their distance from
 // the other.
-pub fn Design.follow(edit self, path: [Point], moved_end: End = :right) {
+pub fn Design.follow_curve(edit self, path: [Point], moved_end: End = :right) {
   claim @wall.brackets == old @wall.brackets and @wall.rows == old @wall.rows
   claim @kept_drawn_tiles(
     old self,
@@ -184,7 +184,7 @@ pub fn Design.drop_strays(edit self) {
 
 fn Design.keep_chains_and_seams(edit self, added_at_left: i32) {
   grid = @grid()
-  @data_routing.follow(grid, added_at_left)
-  @power_routing.follow(grid, added_at_left)
+  @data_routing.keep_on_tiles(grid, added_at_left)
+  @power_routing.keep_on_tiles(grid, added_at_left)
   @seams = seams.shifted(@seams, grid.columns, added_at_left)
 }

@@ -64,8 +64,8 @@ test "a shorter curve drops the drawn tiles beyond it, and a longer one doesn't 
   var design = Design.example()
   design.routing(service).draw(route("3A 4A 5A 6A"))
   design.routing(service).draw(route("9B"))
-  design.follow([at(-1.0, 8.0), at(1.0, 8.0)])
-  design.follow([at(-5.0, 8.0), at(5.0, 8.0)])
+  design.follow_curve([at(-1.0, 8.0), at(1.0, 8.0)])
+  design.follow_curve([at(-5.0, 8.0), at(5.0, 8.0)])
   expect labels(design.routing(service).drawn) == ["3A 4A"]
 }
 
@@ -101,7 +101,7 @@ test "a wall of any tiles is as long as the curve that it follows, and lies on i
   // This arc has a radius of 14.5 m, and is 22.07 m long.
   path = curve.through([at(-10.0, 6.0), at(0.0, 10.0), at(10.0, 6.0)])
   var design = sample.design()
-  design.follow(path)
+  design.follow_curve(path)
   (corners, width) = (design.footprint().corners, F64(sample.width_mm) / 1000.0)
   expect design.length().is_near(22.07, width / 2.0 + 0.01)
   expect curve.stray(corners[1..corners.size - 1], path) < 0.1
@@ -117,7 +117,7 @@ test "any handles give a wall, even if they cross or coincide" (
 ) {
   var design = Design.example()
   design.set_brackets(kit.brackets())
-  design.follow(
+  design.follow_curve(
     curve.through([at(F64(first), 0.0)][..] + others.map(((x, y)) => at(F64(x), F64(y))))
   )
   expect design.footprint().corners.all(corner => corner.length() < 30.0)

@@ -49,7 +49,7 @@ fn Ring.outline(self) -> Outline { Outline.of_stroke(curve.facing(@stroke(), @ca
 // Each column shows its face to the middle of the ring, and no joint bends outward.
 fn Ring.expect_inward(self, outline: Outline) {
   var design = Design { ..Design.example(), wall: Wall(@kit.brackets(), [], 1) }
-  design.follow(outline.path())
+  design.follow_curve(outline.path())
   footprint = design.footprint()
   for column, heading in footprint.headings {
     expect toward(heading).to_left().dot(footprint.center(column)) > 0.0

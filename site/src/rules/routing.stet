@@ -61,7 +61,7 @@ pub fn Routing.release(edit self, cells: [Cell]) {
 
 // Keeps the drawn chains on their tiles when the wall becomes `grid`, having gained `added_at_left`
 // columns at that end.
-pub fn Routing.follow(edit self, grid: Grid, added_at_left: i32) {
+pub fn Routing.keep_on_tiles(edit self, grid: Grid, added_at_left: i32) {
   claim @has_followed(old self, grid, added_at_left)
 
   @drawn = @drawn.map(chain => shifted(chain, grid, added_at_left))

@@ -94,9 +94,9 @@ test "a new chain takes its tiles from an older one, which is cut there" {
 
 test "drawn chains stay on their tiles as the wall changes" {
   var routing = Routing { drawn: [route("1A 2A 2B"), route("1B")] }
-  routing.follow(Grid { columns: 3, rows: 2 }, 1)
+  routing.keep_on_tiles(Grid { columns: 3, rows: 2 }, 1)
   expect labels(routing.drawn) == ["2A 3A 3B", "2B"]
-  routing.follow(Grid { columns: 1, rows: 2 }, -2)
+  routing.keep_on_tiles(Grid { columns: 1, rows: 2 }, -2)
   expect labels(routing.drawn) == ["1A 1B"]
 }
 

@@ -93,7 +93,7 @@ fn feed_meters(design: Design, cell: Cell) -> Int {
   tile = design.equipment.tile
   half_columns = (2 * cell.column + 1 - design.wall.columns()).abs()
   half_rows = 2 * cell.row + 1
-  across_mm = 10 * design.rigging.to_racks().units
+  across_mm = 10 * design.rigging.service_depth().units
   run_mm = across_mm + (half_columns * tile.width_mm + half_rows * tile.height_mm).ceil_div(2)
   stock_lengths.first_where(meters => meters * 1000 >= run_mm + spare_mm)
     else panic("the longest feed reaches every tile")

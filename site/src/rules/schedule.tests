@@ -58,8 +58,8 @@ test "a feed that's laid out on the plan gets to its tile, with 3 m left" (
 ) {
   design = Design { ..sample.design(), rigging }
   (floor, wiring) = (design.footprint(), design.wiring(service))
-  racks = design.pose.point()
-    + toward(design.pose.heading.to_radians()).to_left() * rigging.service_depth()
+  depth = F64(rigging.foot_depth.units + rigging.walkway.units) / 100.0
+  racks = design.pose.point() + toward(design.pose.heading.to_radians()).to_left() * depth
   for line in lines(design, service, wiring, service.rack(design.equipment, wiring)) {
     cell = wiring.chains[line.position][0]
     height = (F64(cell.row) + 0.5) * design.equipment.tile.height()

@@ -32,8 +32,8 @@ test "a seam goes with the last column on either side of it, and doesn't come ba
 test "seams keep their distance from the end of a curve that doesn't move" {
   // The wall goes from 35 columns to 20.
   var from_right = example_with([10, 19, 20, 25]), from_left = example_with([10, 19, 20, 25])
-  from_right.follow([at(-5.0, 8.0), at(5.0, 8.0)], :right)
-  from_left.follow([at(-5.0, 8.0), at(5.0, 8.0)], :left)
+  from_right.follow_curve([at(-5.0, 8.0), at(5.0, 8.0)], :right)
+  from_left.follow_curve([at(-5.0, 8.0), at(5.0, 8.0)], :left)
   expect from_right.seams == [10, 19] and from_left.seams == [4, 5, 10]
 }
 

@@ -22,7 +22,7 @@ pub fn Shape.apply(self, edit design: Design) {
   claim design.stage == old design.stage and design.equipment == old design.equipment
 
   design.wall = Wall(design.wall.brackets, List.filled(@columns - 1, @bend), design.wall.rows)
-  back = meters(design.stage.depth) - design.rigging.service_depth() - 0.5
+  back = meters(design.stage.depth) - meters(design.rigging.service_depth()) - 0.5
   design.pose = Pose.at(Point { y: back }, 0.0)
   design.seams.clear()
   design.data_routing.drawn.clear()

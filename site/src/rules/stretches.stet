@@ -27,18 +27,18 @@ const jitter_share = 0.7
 const arc_leeway = 1.25
 
 // An arc can fit more than a straight can, so it counts for more.
-table Shape | weight: F64 {
-  straight  | 1.0
-  arc       | 1.5
+table Form | weight: F64 {
+  straight | 1.0
+  arc      | 1.5
 }
 
 // A straight has two points, on the line that fits it best. An arc has many, on the stroke itself.
 pub data Stretch { points: List<Point>, is_straight: Bool }
 
 // Where a stretch ends, and what it's read as.
-data Cut { at: Int, shape: Shape }
+data Boundary { at: Int, form: Form }
 
-data Reading { cuts: List<Cut> = [], miss: F64 = 0.0, weight: F64 = 0.0 }
+data Reading { boundaries: List<Boundary> = [], miss: F64 = 0.0, weight: F64 = 0.0 }
 
 // A stretch is straight if it keeps within `limit` of the line that fits it best, or within its
 // allowance if it's short.
@@ -46,17 +46,18 @@ pub fn of(stroke: [Point], limit: F64) -> List<Stretch> {
   length = curve.length(stroke)
   steps = (length / least_spacing).round().to_int_clamped(1, most_steps)
   points = curve.stations(stroke, 0.0, length / F64(steps), steps + 1)
-  cuts = best_reading(points, length / F64(steps), limit).cuts
+  boundaries = best_reading(points, length / F64(steps), limit).boundaries
 
   var stretches = List<Stretch>(), first = 0
-  for next in cuts {
+  for next in boundaries {
     if next.at <= first { continue }
 
     // A wobbly straight may have been cut into several stretches.
-    longest =
-      cuts.last_where(cut => cut.at > first and keeps_to_line(points[first..=cut.at], limit))
+    longest = boundaries.last_where(
+      boundary => boundary.at > first and keeps_to_line(points[first..=boundary.at], limit)
+    )
     last = longest?.at else next.at
-    is_straight = longest is not none or next.shape == :straight
+    is_straight = longest is not none or next.form == :straight
     part = points[first..=last]
     stretches.push(Stretch {
       points: if is_straight { line_along(part) } else { part.list() },
@@ -103,11 +104,11 @@ fn best_reading(points: [Point], spacing: F64, limit: F64) -> Reading {
 // Whether each arc keeps near the circle through its ends and its middle.
 fn Reading.has_true_arcs(self, points: [Point], limit: F64) -> Bool {
   var first = 0
-  for cut in @cuts {
-    part = points[first..=cut.at]
+  for boundary in @boundaries {
+    part = points[first..=boundary.at]
     arc = curve.through([part[0], part[part.size / 2], part[part.size - 1]])
-    if cut.shape == :arc and curve.stray(part, arc) > arc_leeway * limit { return false }
-    first = cut.at
+    if boundary.form == :arc and curve.stray(part, arc) > arc_leeway * limit { return false }
+    first = boundary.at
   }
 
   true
@@ -141,16 +142,16 @@ fn misses_up_to(points: [Point], spacing: F64, limit: F64) -> List<Misses> {
 fn cheapest(misses: [List<Misses>], price: F64) -> Reading {
   var best: List<Reading> = [Reading {}]
   for last in 1..misses.size {
-    var least_cost = F64.infinity(), start = 0, chosen = Shape.straight
+    var least_cost = F64.infinity(), start = 0, chosen = Form.straight
     for first, stretch in misses[last] {
-      for shape in Shape.all {
-        cost = best[first].miss + stretch.of(shape) + (best[first].weight + shape.weight) * price
-        if cost < least_cost { (least_cost, start, chosen) = (cost, first, shape) }
+      for form in Form.all {
+        cost = best[first].miss + stretch.of(form) + (best[first].weight + form.weight) * price
+        if cost < least_cost { (least_cost, start, chosen) = (cost, first, form) }
       }
     }
 
     best.push(Reading {
-      cuts: best[start].cuts + [Cut { at: last, shape: chosen }],
+      boundaries: best[start].boundaries + [Boundary { at: last, form: chosen }],
       miss: best[start].miss + misses[last][start].of(chosen),
       weight: best[start].weight + chosen.weight,
     })
@@ -159,6 +160,6 @@ fn cheapest(misses: [List<Misses>], price: F64) -> Reading {
   best[best.size - 1]
 }
 
-fn Misses.of(self, shape: Shape) -> F64 {
-  if shape == :straight { @straight } else { @arc }
+fn Misses.of(self, form: Form) -> F64 {
+  if form == :straight { @straight } else { @arc }
 }

@@ -24,10 +24,8 @@ pub data Rigging {
 
 pub Rigging is Json
 
-// The racks stand at the back of the service space, this far from the wall's face.
-pub fn Rigging.to_racks(self) -> Meters { @foot_depth + @walkway }
-
-pub fn Rigging.service_depth(self) -> F64 { meters(@foot_depth + @walkway) }
+// From the wall's face to the back of the service space, which is where the racks stand.
+pub fn Rigging.service_depth(self) -> Meters { @foot_depth + @walkway }
 
 // The columns that have a support behind them, spread as evenly as they can be.
 pub fn supported_columns(columns: Columns, spacing: Spacing) -> List<Int> {

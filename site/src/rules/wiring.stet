@@ -64,8 +64,8 @@ pub fn Wiring.new(slicing: Slicing, budget: Budget, routes: [Chain]) -> Wiring {
   claim result.slicing == slicing and result.budget == budget
 
   var loom = Loom { slicing, most_tiles: budget.most_tiles() }
-  for route in routes { loom.follow(route) }
-  loom.follow(slicing.grid.cells())
+  for route in routes { loom.lay_along(route) }
+  loom.lay_along(slicing.grid.cells())
 
   // The chains are numbered slice by slice, and from left to right by where their cables come in.
   chains =
@@ -138,7 +138,7 @@ type Loom { slicing: Slicing, most_tiles: Int, chains: List<Chain> = [], wired: 
   claim every chain in @chains { 1 <= chain.size <= @most_tiles and is_unbroken(chain) }
   claim every chain in @chains { is_in_one_slice(chain, @slicing) }
 
-fn Loom.follow(edit self, route: [Cell]) {
+fn Loom.lay_along(edit self, route: [Cell]) {
   claim @slicing == old @slicing and @most_tiles == old @most_tiles
   claim every cell in old @wired { @wired.has(cell) }
   claim every cell in route {
