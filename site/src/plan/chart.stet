@@ -16,8 +16,8 @@ pub view BendChart() {
 
   // The chart has room for every angle and for flat, with a margin above and below.
   live angles = @wall.brackets.angles
-  live least = min(degrees(@angles[0]), 0.0)
-  live most = max(degrees(@angles[@angles.size - 1]), 0.0)
+  live least = min(degrees(@wall.brackets.most_convex()), 0.0)
+  live most = max(degrees(@wall.brackets.most_concave()), 0.0)
   live margin = max((@most - @least) * 0.1, 0.5)
   live range = @most - @least + 2.0 * @margin
   live flat = percent_up(0.0)

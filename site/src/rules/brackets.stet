@@ -49,6 +49,20 @@ fn has_comma_between_digits(text: Str) -> Bool {
 
 pub fn Brackets.list(self) -> Text { @angles.map(angle => short(angle)).join(", ") }
 
+// The furthest that a joint can bend each way. Not all brackets bend both ways, so the most convex
+// angle may be flat or even concave.
+pub fn Brackets.most_convex(self) -> Angle {
+  claim @angles.has(result) and every angle in @angles { result <= angle }
+
+  @angles[0]
+}
+
+pub fn Brackets.most_concave(self) -> Angle {
+  claim @angles.has(result) and every angle in @angles { angle <= result }
+
+  @angles[@angles.size - 1]
+}
+
 // The offered angle that's closest to `wanted`, which is in tenths of a degree. Of two that are
 // equally close, it's the flatter.
 pub fn Brackets.nearest(self, wanted: i32) -> Angle {

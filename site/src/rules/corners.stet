@@ -105,7 +105,8 @@ fn Track.sharp_points(self, brackets: Brackets, width: F64) -> List<Cut> {
   var cuts = List<Cut>()
   for i in 1..@turns.size {
     turn = @turns[i] - @turns[i - 1]
-    radius = width / degrees(brackets.nearest(if turn > 0.0 { 450 } else { -450 })).to_radians()
+    sharpest = if turn > 0.0 { brackets.most_concave() } else { brackets.most_convex() }
+    radius = width / degrees(sharpest).to_radians()
     room = min(max(@distances[i] - @distances[i - 1], @distances[i + 1] - @distances[i]), width)
     if radius.is_finite() and turn * radius > room {
       cuts.push(Cut { from: @distances[i] - hair, to: @distances[i] + hair, radius })

@@ -55,7 +55,7 @@ fn bends_along(corners: [Point]) -> List<F64> {
 
 // Hands whatever is too sharp for the brackets to the nearest joints that have room, half each way.
 fn rounded_off(wanted: [F64], brackets: Brackets) -> List<F64> {
-  (least, most) = (degrees(brackets.angles[0]), degrees(brackets.angles[brackets.angles.size - 1]))
+  (least, most) = (degrees(brackets.most_convex()), degrees(brackets.most_concave()))
   var bends = wanted.map(bend => bend.clamp(least, most))
   rightward = List.filled_by(wanted.size, joint => joint)
   for way in [rightward.reversed(), rightward] {

@@ -1,7 +1,7 @@
 import ./brackets { Kit }
 import ./equipment { TileSize }
 import ./geometry { toward }
-import ./helpers { at, circling, flat_stretches, places }
+import ./helpers { at, circling, flat_stretches, places, sharpest_bend }
 
 const locks = Kit.click_lock.brackets()
 
@@ -66,7 +66,7 @@ test "any corner bends one way, and only as near to it as the brackets need" (
   offered = kit.brackets()
   path = [at(-8.0, 0.0), at(0.0, 0.0), toward(-F64(turn).to_radians()) * 8.0]
   joints = fit(path, offered, 0.5).joints
-  sharpest = degrees(offered.nearest(if turn > 0 { 450 } else { -450 })).abs()
+  sharpest = sharpest_bend(offered, turn > 0).abs()
   needed = if sharpest > 0.0 { F64(turn.abs()) / sharpest } else { 0.0 }
   for joint, angle in joints {
     expect angle.units * turn >= 0
@@ -134,7 +134,7 @@ test "a wall stands on every straight that has room for its corners, and ends wh
     // The kits bend less far the convex way, and the plates not at all.
     is_convex = bend.is_convex and kit != :plates
     turn = F64(if is_convex { -5 * (bend.fives / 2) } else { 5 * bend.fives }).to_radians()
-    radius = width / degrees(offered.nearest(if is_convex { -450 } else { 450 })).to_radians()
+    radius = width / sharpest_bend(offered, not is_convex).to_radians()
     (setback, share) = (radius * (turn / 2.0).tan(), F64(bend.roundness) / 100.0)
     tip += toward(heading) * setback
     tips.push(tip)

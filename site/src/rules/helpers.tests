@@ -1,5 +1,5 @@
 import random
-import ./brackets { Kit }
+import ./brackets { Brackets, Kit, degrees }
 import ./curve
 import ./design { Design }
 import ./equipment { Model, Specs, Tile, TileSize }
@@ -57,6 +57,12 @@ pub fn circling(center: Point, radius: F64, from: F64, to: F64) -> List<Point> {
     101,
     i => center + toward((from + (to - from) * F64(i) / 100.0).to_radians()) * radius,
   )
+}
+
+// The most degrees that these brackets bend one way. It doesn't ask them, as the code does.
+pub fn sharpest_bend(offered: Brackets, is_concave: Bool) -> F64 {
+  angle = if is_concave { offered.angles.max() } else { offered.angles.min() }
+  degrees(angle else panic("brackets have an angle"))
 }
 
 // The ends of each run of columns that have flat joints between them.

@@ -5,7 +5,7 @@ import ./design { Design }
 import ./fit { Fit, fit }
 import ./footprint { Footprint, Pose }
 import ./geometry { toward }
-import ./helpers { at, circling, shaken, traced }
+import ./helpers { at, circling, shaken, sharpest_bend, traced }
 
 type Turn = Int where 15 <= it <= 90
 type Decimeters = Int where 0 <= it <= 40
@@ -85,7 +85,7 @@ fn Backdrop.turn(self, leg: Leg) -> F64 {
 
 // The length of wall that the brackets need for a corner.
 fn Backdrop.needed(self, leg: Leg) -> F64 {
-  sharpest = degrees(@kit.brackets().nearest(if @turn(leg) > 0.0 { 450 } else { -450 }))
+  sharpest = sharpest_bend(@kit.brackets(), @turn(leg) > 0.0)
   max(@turn(leg) / sharpest * @width(), tenths(leg.radius) * @turn(leg).abs().to_radians())
 }
 

@@ -1,3 +1,4 @@
+import ./equipment { Service }
 import ./footprint { Pose }
 import ./helpers { route }
 
@@ -43,11 +44,25 @@ test "a bad value isn't called an unknown setting" {
   expect from_file(full_file().replace(`"amps":16`, edited)) fails Refusal.not_a_wall
 }
 
+// A plain model of what opening does, which is to drop whatever is outside the wall, and list each
+// seam once and in order.
+fn without_strays(design: Design) -> Design {
+  var kept = design
+  for service in Service.all {
+    edit drawn = kept.routing(service).drawn
+    for edit chain in drawn { chain.retain(cell => design.grid().has(cell)) }
+    drawn.retain(chain => not chain.is_empty())
+  }
+
+  kept.seams = design.seams.filter(seam => seam < design.wall.columns()).sorted()
+  kept.seams.dedup()
+  kept
+}
+
 test "whatever the page saves opens as it was, but for stray drawn tiles and untidy seams" (
   design: Design,
 ) {
-  var expected = design
-  expected.set_rows(design.wall.rows)
+  expected = without_strays(design)
   expect from_file(json.encode(design)) == expected
     and from_browser(json.encode(design)) == expected
 }

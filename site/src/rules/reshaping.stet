@@ -176,6 +176,7 @@ pub fn Design.set_brackets(edit self, brackets: Brackets) {
   @wall = Wall(brackets, @wall.joints, @wall.rows)
 }
 
+// A design that was edited by hand may have drawn tiles outside its wall, or untidy seams.
 pub fn Design.drop_strays(edit self) {
   claim @kept_drawn_tiles(old self, 0) and @kept_seams(old self, 0)
 

@@ -34,6 +34,14 @@ pub fn shifted(seams: [Seam], columns: Columns, added_at_left: i32) -> List<Seam
   kept
 }
 
+// The same seams from the lowest, each once, and without any that lack a column on each side.
+pub fn tidied(seams: [Seam], columns: Columns) -> List<Seam> {
+  claim have_followed(result, seams, columns, 0) and are_tidy(result, columns)
+
+  // `shifted` goes through the wall's joints in order, so it tidies even when it moves nothing.
+  shifted(seams, columns, 0)
+}
+
 // Reads a list such as "25, 10 25". Returns none if it has anything but whole numbers that leave a
 // column on each side.
 pub fn from_text(text: Str, columns: Columns) -> List<Seam>? {
@@ -46,7 +54,7 @@ pub fn from_text(text: Str, columns: Columns) -> List<Seam>? {
     typed.push(seam)
   }
 
-  shifted(typed, columns, 0)
+  tidied(typed, columns)
 }
 
 pub fn to_text(seams: [Seam]) -> Text { seams.map(seam => "{seam}").join(", ") }

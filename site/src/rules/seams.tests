@@ -77,7 +77,7 @@ test "a seam stays at its place on the floor for as long as it has a column on e
   // The wall is flat, so that no two joints can stand in one place.
   var design = sample.design()
   design.wall.bend_all(0)
-  design.seams = shifted(typed, design.wall.columns(), 0)
+  design.seams = tidied(typed, design.wall.columns())
   for change in changes.first_items(6) {
     before = spots(design)
     match change {

@@ -26,7 +26,7 @@ pub fn Wall.new(take brackets: Brackets, wanted: [Angle], rows: Rows) -> Wall {
   claim if wanted.all(angle => brackets.angles.has(angle)) { result.joints == wanted }
   claim if brackets.angles.has(0) { bends_only_as(result.joints, wanted) }
 
-  (least, most) = (brackets.angles[0].units, brackets.angles[brackets.angles.size - 1].units)
+  (least, most) = (brackets.most_convex().units, brackets.most_concave().units)
   var joints = List<Angle>(), owed = 0
   for at, angle in wanted {
     invariant if wanted.all(it => brackets.angles.has(it)) { owed == 0 and joints == wanted[..at] }
