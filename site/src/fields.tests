@@ -1,7 +1,6 @@
 // Checks that each field shows its own part of the design, and changes that part and no other.
-import json
 import test_tabs { BrowserTab }
-import ./pages { enter, open_small_wall, show, small_wall, unfold }
+import ./pages { enter, open_small_wall, saved_design, show, small_wall, unfold }
 import ./rules/brackets { Kit }
 import ./rules/design { Design }
 import ./rules/equipment { Specs, Tile }
@@ -96,5 +95,5 @@ test "every field shows and saves its own value" {
   fill_in(tab, data_fields)
   show(tab, "Power")
   fill_in(tab, power_fields)
-  expect json.try_decode<Design>(tab.stored(:local, "design") else "") == expected()
+  expect saved_design(tab) == expected()
 }

@@ -1,6 +1,6 @@
 // Two fingers at once, on the plan and on the chart, which share the design that's being dragged.
 import test_tabs { BrowserTab, css, open_tab }
-import ./pages { angles, enter, figure, open_small_wall }
+import ./pages { angles, enter, figure, open_small_wall, saved_text }
 
 with test_tabs
 
@@ -41,7 +41,7 @@ fn outcome(first: Surface, interruption: Interruption, lingers: Bool) -> Text? {
 
   second.slide(tab, 2, 250.0)
   tab.finger_up(finger: 2)
-  saved = tab.stored(:local, "design")
+  saved = saved_text(tab)
   tab.close()
   saved
 }

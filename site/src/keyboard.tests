@@ -1,7 +1,7 @@
 // What a drag can do, done with the keyboard alone.
 import random
 import test_tabs { css }
-import ./pages { enter, open_small_wall, show, table_rows, unfold }
+import ./pages { enter, open_small_wall, saved_text, show, stage_box, table_rows, unfold }
 
 with test_tabs
 
@@ -14,9 +14,9 @@ test "the camera can be moved" {
 
 test "the plan can be panned" {
   tab = open_small_wall()
-  before = tab.bounding_box(css(".floor .grid"))
+  before = stage_box(tab)
   for key in ["shift+right", "shift+up"] { tab.press_in(css(".plan"), key) }
-  after = tab.bounding_box(css(".floor .grid"))
+  after = stage_box(tab)
   expect after.x < before.x and after.y > before.y and tab.is_disabled("Undo")
 }
 
@@ -47,7 +47,7 @@ test "the arrow keys lead a chain just as a pointer that goes the same way does"
   for key in [inward, inward, "up", "enter"] { tab.press_in(drawing, key) }
   for (key, _, _) in moves { tab.press(key) }
   tab.press("enter")
-  by_keys = tab.stored(:local, "design")
+  by_keys = saved_text(tab)
   tab.click("Undo")
 
   var x = 2, y = 1
@@ -59,7 +59,7 @@ test "the arrow keys lead a chain just as a pointer that goes the same way does"
   }
 
   tab.pointer_up()
-  expect tab.stored(:local, "design") == by_keys
+  expect saved_text(tab) == by_keys
 }
 
 test "Escape abandons a chain, and leaving the drawing keeps it" {

@@ -1,12 +1,13 @@
 // Helpers for the page tests.
 import csv
 import json
-import test_tabs { BrowserTab, css, open_tab, role }
+import test_tabs { BoundingBox, BrowserTab, css, open_tab, role }
 import ./plan/lens { Lens, to_drawing }
 import ./rules/brackets { Kit }
 import ./rules/design { Design }
 import ./rules/footprint { Pose }
 import ./rules/geometry { Point }
+import ./rules/helpers { route }
 import ./rules/wall { Wall }
 
 // Five flat columns of three tiles, from 1.25 m left of the center line to 1.25 m right, 8 m back.
@@ -25,6 +26,14 @@ pub fn open_design(saved: Design) -> BrowserTab {
 }
 
 pub fn open_small_wall() -> BrowserTab { open_design(small_wall()) }
+
+// The small wall's Data tab, with ports that drive seven tiles.
+pub fn open_small_data() -> BrowserTab {
+  tab = open_small_wall()
+  show(tab, "Data")
+  enter(tab, "Pixels per port", "220000")
+  tab
+}
 
 pub fn open_text(tab: BrowserTab, name: Str, text: Str) {
   tab.add_file(name, "application/json", text.bytes)
@@ -55,9 +64,15 @@ pub fn unfold(tab: BrowserTab, title: Str) { tab.click(css("summary h2", text: t
 
 pub fn problems(tab: BrowserTab) -> List<Text> { tab.texts(css(".checks small")) }
 
+// The line beside the tools, on the plan or a cabling tab.
+pub fn hint(tab: BrowserTab) -> Text { tab.texts(css("#hint"))[0] }
+
+// Where the stage's floor is drawn in the window.
+pub fn stage_box(tab: BrowserTab) -> BoundingBox { tab.bounding_box(css(".floor .grid")) }
+
 // Points at a place on a stage that's 22 m wide, as the default and the example's are.
 pub fn point_at_stage(tab: BrowserTab, x: F64, y: F64) {
-  (plan, floor) = (tab.bounding_box(css(".plan-frame")), tab.bounding_box(css(".floor .grid")))
+  (plan, floor) = (tab.bounding_box(css(".plan-frame")), stage_box(tab))
   (left, top) = (floor.x - plan.x, floor.y - plan.y)
   tab.point_at(
     css(".plan-frame"),
@@ -142,15 +157,49 @@ pub fn slide_finger(tab: BrowserTab, finger: Int, to: Point) {
 
 pub fn show(tab: BrowserTab, name: Str) { tab.click(role(:tab, name)) }
 
+// `side` is "Columns" or "Rows". This leaves the plan showing.
+pub fn resize_wall(tab: BrowserTab, side: Str, count: Str) {
+  show(tab, "Plan")
+  enter(tab, side, count)
+}
+
+// Presses on the first of these tiles and moves over the others, without letting go. It aims at
+// where square tiles are drawn from the front.
+pub fn trace_tiles(tab: BrowserTab, labels: Str) {
+  rows = tab.texts(css(".elevation .rulers text")).count(label => not label[0].is_digit())
+  for i, cell in route(labels) {
+    (x, y) = (50.0 + 40.0 * F64(cell.column), 40.0 * F64(rows - cell.row) - 20.0)
+    tab.point_at(css(".elevation svg"), x, y)
+    if i == 0 { tab.pointer_down() }
+  }
+}
+
 // The table's rows, with bars between their cells. `within` selects one table of several.
 pub fn table_rows(tab: BrowserTab, within: Str = "") -> List<Text> {
   cells = tab.texts(css("{within} tbody :is(td, th)")).filter(text => not text.is_empty())
   cells.chunks(tab.count(css("{within} thead th"))).map(row => row.join(" | "))
 }
 
-// The rows of the first file that was downloaded, in the same form and starting with its header.
-pub fn file_rows(tab: BrowserTab) -> List<Text> {
-  csv.rows(tab.downloads()[0].text(), ',').map(row => row.join(" | "))
+// The table of slices, without its buttons.
+pub fn slice_rows(tab: BrowserTab) -> List<Text> {
+  show(tab, "Pixel map")
+  table_rows(tab, within: ".slices").map(row => row.replace(" | Test card", ""))
+}
+
+// The cells of the latest CSV file, starting with its header.
+fn file_cells(tab: BrowserTab) -> List<List<Text>> {
+  file = tab.downloads().last() else panic("a file was saved")
+  csv.rows(file.text(), ',')
+}
+
+// The same, in the form of `table_rows`.
+pub fn file_rows(tab: BrowserTab) -> List<Text> { file_cells(tab).map(row => row.join(" | ")) }
+
+// Saves a tab's CSV file, and returns its cells without the header.
+pub fn download_table(tab: BrowserTab, name: Str, button: Str = "Table (CSV)") -> List<List<Text>> {
+  show(tab, name)
+  tab.click(button)
+  file_cells(tab)[1..].list()
 }
 
 // Opens the small wall at one of its tabs, with an obstacle and with nothing folded away.
@@ -176,4 +225,9 @@ pub fn boxes(tab: BrowserTab) -> List<Text> {
   labels
 }
 
-pub fn saved(tab: BrowserTab) -> Text? { tab.stored(:local, "design") }
+// It's none until the first change.
+pub fn saved_text(tab: BrowserTab) -> Text? { tab.stored(:local, "design") }
+
+pub fn saved_design(tab: BrowserTab) -> Design {
+  json.decode<Design>(saved_text(tab) else panic("a design has been saved"))
+}

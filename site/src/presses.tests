@@ -1,7 +1,10 @@
 // A drag that starts while a field has typing that hasn't been entered.
 import json
 import test_tabs { BoundingBox, BrowserTab, css, open_tab }
-import ./pages { Pointer, Thing, angles, enter, figure, middle_of, on_example, show, unfold }
+import ./pages {
+  Pointer, Thing, angles, enter, figure, middle_of, on_example, saved_design, saved_text, show,
+  stage_box, unfold,
+}
 import ./rules/design { Design }
 import ./rules/geometry { Point }
 
@@ -55,9 +58,7 @@ fn start_again(tab: BrowserTab) {
 }
 
 // What's saved, and where the floor is drawn.
-fn outcome(tab: BrowserTab) -> (Text?, BoundingBox) {
-  (tab.stored(:local, "design"), tab.bounding_box(css(".floor .grid")))
-}
+fn outcome(tab: BrowserTab) -> (Text?, BoundingBox) { (saved_text(tab), stage_box(tab)) }
 
 test "it does what it would after Enter, or nothing if what was pressed is no longer there" {
   set_time_limit(5m)
@@ -122,7 +123,7 @@ test "a chain that's drawn stops at the seam that was typed" {
   tab.type("Seams after columns", "3")
   (from, to) = (Point { x: 50.0, y: 300.0 }, Point { x: 250.0, y: 300.0 })
   each(Pointer.all).drag(tab, from, to, surface: ".elevation svg")
-  saved = json.decode<Design>(tab.stored(:local, "design") else "")
+  saved = saved_design(tab)
   expect saved.seams == [3] and saved.data_routing.drawn.map(chain => chain.size) == [3]
 }
 
@@ -133,5 +134,5 @@ test "the lens's slider and the pixel map enter the typing too" {
   tab.type("Name", "Moon")
   (from, to) = (Point { x: 25.0, y: 10.0 }, Point { x: 90.0, y: 10.0 })
   each(Pointer.all).drag(tab, from, to, surface: surface)
-  expect json.decode<Design>(tab.stored(:local, "design") else "").name == "Moon"
+  expect saved_design(tab).name == "Moon"
 }

@@ -1,7 +1,7 @@
 // Leaving a field whose typing is refused.
 import test_tabs { BrowserTab, css, open_tab, wait }
 import ./pages {
-  Pointer, boxes, figure, on_example, open_with_every_box, problems, saved, show, unfold,
+  Pointer, boxes, figure, on_example, open_with_every_box, problems, saved_text, show, unfold,
 }
 import ./rules/geometry { Point }
 
@@ -158,7 +158,7 @@ test "a press or a drag just where the message appears does what it would with n
       pointer.press(tab, from, surface: ".bars")
     }
 
-    outcomes.push(saved(tab))
+    outcomes.push(saved_text(tab))
     if is_typed { expect_refused(tab, "Rows", "8") }
     tab.click("Undo")
   }

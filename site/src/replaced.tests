@@ -2,7 +2,7 @@
 import json
 import random
 import test_tabs { BrowserTab, becomes_true, css, open_tab }
-import ./pages { enter, figure, open_text, show, small_wall }
+import ./pages { enter, figure, open_text, saved_design, saved_text, show, small_wall }
 import ./rules/design { Design }
 import ./rules/shapes { Shape }
 
@@ -11,8 +11,8 @@ with test_tabs
 fn named(name: Str) -> Design { Design { ..small_wall(), name } }
 fn open_file(tab: BrowserTab, design: Design) { open_text(tab, "wall.json", json.encode(design)) }
 
-fn saved(tab: BrowserTab) -> Design {
-  json.decode<Design>(tab.stored(:local, "design") else return Design.example())
+fn current_design(tab: BrowserTab) -> Design {
+  if saved_text(tab) is none { Design.example() } else { saved_design(tab) }
 }
 
 fn offered(tab: BrowserTab) -> List<Text> {
@@ -37,7 +37,7 @@ test "a design that Open replaced comes back after a reload, and that can be und
   tab.click("Draw a chain")
   tab.focus(css(".elevation svg"))
   for key in ["enter", "right", "right", "enter"] { tab.press(key) }
-  moon_base = saved(tab)
+  moon_base = current_design(tab)
   expect moon_base.data_routing.drawn.map(chain => chain.size) == [3]
 
   open_file(tab, named("Harbor"))
@@ -45,7 +45,7 @@ test "a design that Open replaced comes back after a reload, and that can be und
   tab.reload()
   expect offered(tab) == ["Moon base 35 × 6"]
   bring_back(tab, 0)
-  expect saved(tab) == moon_base and figure(tab, "Tiles") == "35 × 6 = 210"
+  expect current_design(tab) == moon_base and figure(tab, "Tiles") == "35 × 6 = 210"
   expect offered(tab) == ["Harbor 5 × 3", "Moon base 35 × 6"]
   tab.click("Undo")
   expect tab.value("Name") == "Harbor"
@@ -72,7 +72,7 @@ test "whatever two tabs do, both offer the latest five different designs that we
   for _ in 0..30 {
     // There are few files and sizes, so that the same design often comes round again.
     (tab, step, pick) = (tabs[rng.below(2)], Step.all[rng.below(Step.all.size)], rng.below(5))
-    before = saved(tab)
+    before = current_design(tab)
     match step {
       :set_rows => enter(tab, "Rows", "{pick + 1}")
       :open => open_file(tab, named("File {pick}"))
@@ -80,13 +80,16 @@ test "whatever two tabs do, both offer the latest five different designs that we
       :new_example => start_new(tab, "The example, on its own stage")
       :bring_back => if latest_five(history).get(pick) is some(wanted) {
         bring_back(tab, pick)
-        expect saved(tab) == wanted
+        expect current_design(tab) == wanted
       }
       :undo => if tab.is_enabled("Undo") { tab.click("Undo") }
       :reload => tab.reload()
     }
 
-    if step is not :set_rows | :undo | :reload and saved(tab) != before { history.push(before) }
+    if step is not :set_rows | :undo | :reload and current_design(tab) != before {
+      history.push(before)
+    }
+
     expected = latest_five(history).map(it => "{it.name} {it.wall.columns()} × {it.wall.rows}")
     expect offered(tabs[0]) == expected and offered(tabs[1]) == expected
   }
@@ -105,7 +108,7 @@ test "another tab's change that hasn't been heard yet is what's kept" {
   tab = open_tab("/")
   tab.store(:local, "design", json.encode(named("Theirs")), is_heard: false)
   open_file(tab, named("Mine"))
-  expect offered(tab) == ["Theirs 5 × 3"] and saved(tab) == named("Mine")
+  expect offered(tab) == ["Theirs 5 × 3"] and current_design(tab) == named("Mine")
 }
 
 test "a design that the browser has no room to keep is saved as a file" {

@@ -1,7 +1,7 @@
 // Ctrl+Z and Ctrl+Shift+Z, while the cursor is in a field.
 import random
 import test_tabs { BrowserTab, css, open_tab }
-import ./pages { angles, boxes, enter, figure, open_with_every_box, saved, show, unfold }
+import ./pages { angles, boxes, enter, figure, open_with_every_box, saved_text, show, unfold }
 
 with test_tabs
 
@@ -68,7 +68,7 @@ test "in any field, they take back the typing or walk through the designs that t
 
   // The first change is in another field, where the browser's own undo would reach it.
   enter(tab, "Rows", "6")
-  earlier = saved(tab)
+  earlier = saved_text(tab)
   enter(tab, "Rows", "5")
   show(tab, entry.tab)
   tab.click(entry.label)
@@ -76,7 +76,7 @@ test "in any field, they take back the typing or walk through the designs that t
   // Each design as it was saved, with what the field showed then.
   var designs: List<(Text?, Text)> = [
     (earlier, tab.value(entry.label)),
-    (saved(tab), tab.value(entry.label)),
+    (saved_text(tab), tab.value(entry.label)),
   ]
 
   var now = 1, typed: Text? = none
@@ -94,7 +94,7 @@ test "in any field, they take back the typing or walk through the designs that t
         if typed.take() is some(text) and text != designs[now].1 {
           now += 1
           designs.truncate(now)
-          designs.push((saved(tab), text))
+          designs.push((saved_text(tab), text))
           expect designs[now].0 != designs[now - 1].0
         }
       }
@@ -109,7 +109,7 @@ test "in any field, they take back the typing or walk through the designs that t
       }
     }
 
-    expect tab.is_focused(entry.label) and saved(tab) == designs[now].0
+    expect tab.is_focused(entry.label) and saved_text(tab) == designs[now].0
     expect tab.value(entry.label) == (typed else designs[now].1)
   }
 }
@@ -119,17 +119,17 @@ test "in every box on every tab, Ctrl+Z takes back the typing, and only then the
   tab = open_with_every_box(
     each("Plan", "Data", "Power", "Floor marks", "Pixel map", "Rental list")
   )
-  earlier = saved(tab)
+  earlier = saved_text(tab)
   enter(tab, "Name", "Moon")
-  latest = saved(tab)
+  latest = saved_text(tab)
   for box in boxes(tab) {
     tab.focus(box)
     before = (tab.value(box), tab.screen(), latest)
     tab.type(box, "4")
     tab.press("ctrl+z")
-    expect (tab.value(box), tab.screen(), saved(tab)) == before
+    expect (tab.value(box), tab.screen(), saved_text(tab)) == before
     tab.press("ctrl+z")
-    expect (box, saved(tab)) == (box, earlier)
+    expect (box, saved_text(tab)) == (box, earlier)
     tab.press("ctrl+shift+z")
   }
 }

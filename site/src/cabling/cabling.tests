@@ -1,5 +1,7 @@
 import test_tabs { BrowserTab, css, open_tab, role }
-import ../pages { enter, file_rows, open_design, open_small_wall, show, small_wall, table_rows }
+import ../pages {
+  enter, file_rows, open_design, open_small_data, open_small_wall, show, small_wall, table_rows,
+}
 import ../rules/design { Design }
 import ../rules/equipment { Model, Specs, Tile }
 import ../rules/helpers { route }
@@ -7,20 +9,12 @@ import ../rules/snake { Pattern }
 
 with test_tabs
 
-// The small wall, with ports that drive seven tiles.
-fn open_data() -> BrowserTab {
-  tab = open_small_wall()
-  show(tab, "Data")
-  enter(tab, "Pixels per port", "220000")
-  tab
-}
-
 fn cable(tab: BrowserTab, name: Str) -> Text? {
   tab.attribute(css("[data-name={name}] polyline"), "points")
 }
 
 test "the schedule and the drawing show each data chain" {
-  tab = open_data()
+  tab = open_small_data()
   enter(tab, "Ports on each", "2")
   expect table_rows(tab) == [
     "D1 | Processor 1, port 1 | V1 | 1A | 2A | 6 | 185,856 px 85% | 10 m",
@@ -34,14 +28,14 @@ test "the schedule and the drawing show each data chain" {
 }
 
 test "from behind, column 1 is on the right" {
-  tab = open_data()
+  tab = open_small_data()
   tab.click("Seen from behind")
   expect cable(tab, "D1") == "210,100 210,60 210,20 170,20 170,60 170,100"
   expect tab.attribute(css(".rulers text", text: "1"), "x") == "210"
 }
 
 test "power has its own limits and its own pattern" {
-  tab = open_data()
+  tab = open_small_data()
   show(tab, "Power")
   enter(tab, "Supply V", "120")
   enter(tab, "Breaker A", "20")
@@ -86,14 +80,14 @@ test "a hint speaks of the whole wall only if seams don't matter, and of slices 
 }
 
 test "a port that couldn't drive one tile is refused" {
-  tab = open_data()
+  tab = open_small_data()
   enter(tab, "Pixels per port", "30000")
   expect tab.is_visible("One tile has 30,976 pixels, and a port would drive only 30,000.")
   expect tab.value("Pixels per port") == "220000"
 }
 
 test "a chain is picked out from the drawing or the schedule, and put back by a second click" {
-  tab = open_data()
+  tab = open_small_data()
   tab.click(role(:button, "D2"))
   expect tab.texts(css(".chain:not(.dimmed) text")) == ["D2"]
   tab.click(css("[data-name=D3] rect"))
@@ -103,7 +97,7 @@ test "a chain is picked out from the drawing or the schedule, and put back by a 
 }
 
 test "the schedule's file lists each chain's tiles in order" {
-  tab = open_data()
+  tab = open_small_data()
   tab.click("Table (CSV)")
   expect tab.downloads()[0].name == "Small - data chains.csv"
   expect file_rows(tab) == [
@@ -115,7 +109,7 @@ test "the schedule's file lists each chain's tiles in order" {
 }
 
 test "a printout says which side it's seen from, and has no controls" {
-  tab = open_data()
+  tab = open_small_data()
   tab.click("Seen from behind")
   expect tab.is_visible("Draw a chain") and not tab.is_visible(css(".paper-only"))
   tab.set_printing(true)
@@ -124,7 +118,7 @@ test "a printout says which side it's seen from, and has no controls" {
 }
 
 test "the drawing's badges, end dots and row letters are on the right tiles" {
-  tab = open_data()
+  tab = open_small_data()
   expect tab.attribute(css("[data-name=D3] text"), "y") == "100"
   expect tab.attribute(css("[data-name=D3] circle"), "cy") == "20"
   expect tab.attribute(css(".rulers text", text: "A"), "y") == "100"

@@ -61,8 +61,8 @@ test "a file whose input can't hold one tile is refused, with both sizes" {
   expect tab.value("Name") == "Small" and tab.is_disabled("Undo")
 }
 
-// The page saved this before it had slices. Its tile is the largest that there can be.
-const older_design =
+// Its tile is the largest that there can be.
+const saved_before_slices =
   `{"name":"Older","wall":{"brackets":{"angles":[0.0,5.0]},"joints":[5.0],"rows":2},`
     + `"pose":{"x":0,"y":10,"heading":0},"stage":{"width":22.00,"depth":13.00,"height":7.00,"obstacles":[]},`
     + `"equipment":{"tile":{"width_mm":500,"height_mm":500,"pixels_wide":1024,"pixels_high":1024,"kilograms":9.4,"watts":180},`
@@ -81,10 +81,10 @@ test "an older design gets the usual input, wherever it was kept" {
   }
 
   match each(Source.all) {
-    :file => open_text(tab, "older.json", older_design)
-    :browser => tab.store(:local, "design", older_design)
+    :file => open_text(tab, "older.json", saved_before_slices)
+    :browser => tab.store(:local, "design", saved_before_slices)
     :new_menu => {
-      tab.store(:local, "shelf", "\{\"designs\":[{older_design}]}")
+      tab.store(:local, "shelf", "\{\"designs\":[{saved_before_slices}]}")
       tab.click("New")
       tab.click(css(".replaced [role=menuitem]"))
     }

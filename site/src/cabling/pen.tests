@@ -1,24 +1,12 @@
 import test_tabs { BrowserTab, css }
-import ../pages { drag_on_stage, enter, open_small_wall, show, table_rows }
+import ../pages { drag_on_stage, enter, open_small_data, show, table_rows, trace_tiles }
 
 with test_tabs
 
-// The small wall, with ports that drive seven tiles.
 fn open_pen() -> BrowserTab {
-  tab = open_small_wall()
-  show(tab, "Data")
-  enter(tab, "Pixels per port", "220000")
+  tab = open_small_data()
   tab.click("Draw a chain")
   tab
-}
-
-// Presses on the first tile and moves over the others, without letting go.
-fn trace_tiles(tab: BrowserTab, labels: Str) {
-  for i, label in labels.words().list() {
-    (column, row) = (F64(label[0] - '1'), F64(label[1] - 'A'))
-    tab.point_at(css(".elevation svg"), 50.0 + 40.0 * column, 100.0 - 40.0 * row)
-    if i == 0 { tab.pointer_down() }
-  }
 }
 
 // Each chain's name, first tile, last tile and size.

@@ -1,31 +1,21 @@
 // Cables the example, whose seam is between columns 18 and 19.
 import test_tabs { BrowserTab, css, open_tab }
-import ../pages { enter, file_rows, show, table_rows }
-import ../rules/helpers { route }
+import ../pages { enter, file_rows, resize_wall, show, table_rows, trace_tiles }
 
 with test_tabs
 
 const seam_hint = "A data chain can't cross a seam between slices."
 
-fn open_data() -> BrowserTab {
+fn open_example_data() -> BrowserTab {
   tab = open_tab("/")
   show(tab, "Data")
   tab
 }
 
-// Presses on the first tile and moves over the others, without letting go.
-fn trace_tiles(tab: BrowserTab, labels: Str) {
-  for i, cell in route(labels) {
-    (x, y) = (50.0 + 40.0 * F64(cell.column), 300.0 - 40.0 * F64(cell.row))
-    tab.point_at(css(".elevation svg"), x, y)
-    if i == 0 { tab.pointer_down() }
-  }
-}
-
 fn drawn(tab: BrowserTab) -> List<Text> { table_rows(tab).filter(row => row.contains("Release")) }
 
 test "a drawn chain is cut by a new seam, and is whole again when that goes" {
-  tab = open_data()
+  tab = open_example_data()
   enter(tab, "Input width px", "8192")
   tab.click("Draw a chain")
   trace_tiles(tab, "17A 20A")
@@ -46,7 +36,7 @@ test "a drawn chain is cut by a new seam, and is whole again when that goes" {
 }
 
 test "a data chain that's being drawn stops at the seam and says why, but a power chain goes on" {
-  tab = open_data()
+  tab = open_example_data()
   tab.click("Draw a chain")
   trace_tiles(tab, "17B 20B")
   expect tab.is_visible(seam_hint)
@@ -69,14 +59,14 @@ test "a data chain that's being drawn stops at the seam and says why, but a powe
 }
 
 test "the hint counts tiles again once the pointer is back in the slice" {
-  tab = open_data()
+  tab = open_example_data()
   tab.click("Draw a chain")
   trace_tiles(tab, "17B 20B 18C")
   expect tab.is_visible("3 of at most 20 tiles.")
 }
 
 test "the arrow keys stop at a seam too" {
-  tab = open_data()
+  tab = open_example_data()
   enter(tab, "Slices across, at least", "18")
   tab.click("Draw a chain")
   for key in ["enter", "right", "right", "right"] { tab.press_in(css(".elevation svg"), key) }
@@ -86,7 +76,7 @@ test "the arrow keys stop at a seam too" {
 }
 
 test "the data table and its file name each chain's slice, and those for power don't" {
-  tab = open_data()
+  tab = open_example_data()
   expect tab.is_visible("18 chains on 2 processors")
   expect table_rows(tab)[8..10].list() == [
     "D9 | Processor 1, port 9 | V1 | 17A | 18A | 16 | 495,616 px 77% | 10 m",
@@ -104,23 +94,19 @@ test "the data table and its file name each chain's slice, and those for power d
   expect table_rows(tab)[9] == "P10 | Distro 1, circuit 10 | 19A | 20A | 16 | 2,880 W 98% | 10 m"
 }
 
-fn resize_wall(tab: BrowserTab, field: Str, value: Str) {
-  show(tab, "Plan")
-  enter(tab, field, value)
-  show(tab, "Data")
-}
-
 test "a taller wall's upper slices have their own chains, processors and feeds" {
-  tab = open_data()
+  tab = open_example_data()
   resize_wall(tab, "Rows", "13")
+  show(tab, "Data")
   expect tab.is_visible("30 chains on 4 processors")
   expect table_rows(tab)[9]
     == "D10 | Processor 2, port 1 | V2 | 1H | 3M | 18 | 557,568 px 86% | 20 m"
 }
 
 test "asking for another slice can save a processor, and is undone" {
-  tab = open_data()
+  tab = open_example_data()
   resize_wall(tab, "Columns", "42")
+  show(tab, "Data")
   expect tab.is_visible("22 chains on 4 processors")
   enter(tab, "Slices across, at least", "3")
   expect tab.is_visible("21 chains on 3 processors")
@@ -143,8 +129,9 @@ fn name_places(tab: BrowserTab) -> List<Text> { places(tab, ".slice-name", "text
 
 test "the data drawing shows the seams and the slices' names, from either side" {
   // The seams are 18 columns along from 30, and 6 rows down.
-  tab = open_data()
+  tab = open_example_data()
   resize_wall(tab, "Rows", "13")
+  show(tab, "Data")
   expect tab.texts(css(".slice-name")) == ["V1", "V2", "V3", "V4"]
   expect name_places(tab) == ["390,360", "390,120", "1070,360", "1070,120"]
   expect seams(tab) == ["30,240,750,240", "750,240,750,520", "750,240,1430,240", "750,0,750,240"]
@@ -156,7 +143,7 @@ test "the data drawing shows the seams and the slices' names, from either side" 
 }
 
 test "a typed seam cuts a drawn chain while it's there, and stops one that's being drawn" {
-  tab = open_data()
+  tab = open_example_data()
   enter(tab, "Seams after columns", "20")
   tab.click("Draw a chain")
   trace_tiles(tab, "17A 20A")
@@ -177,7 +164,7 @@ test "a typed seam cuts a drawn chain while it's there, and stops one that's bei
 }
 
 test "the data drawing shows typed seams for the wall's full height" {
-  tab = open_data()
+  tab = open_example_data()
   enter(tab, "Seams after columns", "10, 25")
   expect tab.texts(css(".slice-name")) == ["V1", "V2", "V3"]
   expect seams(tab) == ["430,0,430,320", "1030,0,1030,320"]

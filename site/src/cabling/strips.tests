@@ -4,17 +4,10 @@ import ../pages { open_design, show }
 import ../rules/design { Design }
 import ../rules/equipment { Tile }
 import ../rules/grid { Grid }
-import ../rules/helpers { route }
+import ../rules/helpers { route, wall_of }
 import ./sheet { Sheet }
 
 with test_tabs
-
-fn wall_of(columns: Int, rows: Int) -> Design {
-  var design = Design.example()
-  design.set_columns(columns)
-  design.set_rows(rows)
-  design
-}
 
 fn print(design: Design, service: Str, is_from_behind: Bool = false) -> BrowserTab {
   tab = open_design(design)

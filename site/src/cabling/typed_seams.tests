@@ -1,6 +1,6 @@
 // Places the example's seams by hand.
 import test_tabs { BrowserTab, becomes_true, css, open_tab }
-import ../pages { enter, open_text, show, table_rows }
+import ../pages { enter, open_text, resize_wall, show, slice_rows, table_rows }
 
 with test_tabs
 
@@ -20,16 +20,6 @@ fn type_seams(tab: BrowserTab, typed: Str) {
 fn shown_seams(tab: BrowserTab) -> Text {
   show(tab, "Data")
   tab.value(field)
-}
-
-fn resize_wall(tab: BrowserTab, side: Str, value: Str) {
-  show(tab, "Plan")
-  enter(tab, side, value)
-}
-
-fn slice_rows(tab: BrowserTab) -> List<Text> {
-  show(tab, "Pixel map")
-  table_rows(tab, within: ".slices").map(row => row.replace(" | Test card", ""))
 }
 
 fn slice_columns(tab: BrowserTab) -> List<Text> {
@@ -181,8 +171,7 @@ test "the seams outlast a reload, and Save, New and Open" {
   expect becomes_true(5s, () => tab.value(field) == "10, 25")
 }
 
-// The page saved this before seams could be typed.
-const older_design =
+const saved_before_typed_seams =
   `{"name":"Older","wall":{"brackets":{"angles":[0.0,5.0]},"joints":[5.0,0.0,0.0,5.0],"rows":2},`
     + `"pose":{"x":0,"y":10,"heading":0},"stage":{"width":22.00,"depth":13.00,"height":7.00,"obstacles":[]},`
     + `"equipment":{"tile":{"width_mm":500,"height_mm":500,"pixels_wide":176,"pixels_high":176,"kilograms":9.4,"watts":180},`
@@ -196,9 +185,9 @@ test "an older design has the field empty, and the slices that it had" {
   set_time_limit(2m)
   tab = open_with("1")
   if each(true, false) {
-    open_text(tab, "older.json", older_design)
+    open_text(tab, "older.json", saved_before_typed_seams)
   } else {
-    tab.store(:local, "design", older_design)
+    tab.store(:local, "design", saved_before_typed_seams)
   }
 
   expect becomes_true(5s, () => tab.value("Name") == "Older")

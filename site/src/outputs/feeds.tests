@@ -1,7 +1,6 @@
 // Reads the feeds' lengths back from the schedules, their files and the rental list.
-import csv
 import test_tabs { BrowserTab, css, open_tab }
-import ../pages { enter, open_design, show, table_rows, unfold }
+import ../pages { download_table, enter, open_design, show, table_rows, unfold }
 import ../rules/design { Design }
 import ../rules/equipment { Model, Specs, Tile }
 import ../rules/helpers { route }
@@ -11,10 +10,7 @@ with test_tabs
 
 // Each line of a schedule's file, as in "D8 at 15A: 10 m".
 fn feeds(tab: BrowserTab, service: Str) -> List<Text> {
-  show(tab, service)
-  tab.click("Table (CSV)")
-  file = tab.downloads().last() else panic("a file was saved")
-  csv.rows(file.text(), ',')[1..].map(row => "{row[0]} at {row[4].cut(' ').0}: {row[3]} m")
+  download_table(tab, service).map(row => "{row[0]} at {row[4].cut(' ').0}: {row[3]} m")
 }
 
 // Its input is tall enough for a data chain to take a whole column.

@@ -1,8 +1,7 @@
 // Checks the brief's rules on the files that a crew is handed, for a wall with nothing regular
 // about it. The proofs stop at the values that these files are written from.
-import csv
 import test_tabs { BrowserTab }
-import ../pages { open_design, show, small_wall }
+import ../pages { download_table, open_design, small_wall }
 import ../rules/brackets { Kit }
 import ../rules/design { Design }
 import ../rules/equipment { Model, Specs }
@@ -26,24 +25,16 @@ fn awkward_wall() -> Design {
   }
 }
 
-// A tab's file, without its header.
-fn saved_rows(tab: BrowserTab, name: Str, button: Str = "Table (CSV)") -> List<List<Text>> {
-  show(tab, name)
-  tab.click(button)
-  file = tab.downloads().last() else panic("a file was saved")
-  csv.rows(file.text(), ',')[1..].list()
-}
-
 fn number(text: Str) -> Int { text.to_int() else panic("that's a number") }
 
 test "the files put each tile in one chain of each kind, and agree on which" {
   tab = open_awkward_wall()
-  tiles = saved_rows(tab, "Pixel map")
-  order = saved_rows(tab, "Rental list")
+  tiles = download_table(tab, "Pixel map")
+  order = download_table(tab, "Rental list")
   expect Set.of(tiles.map(tile => tile[0])).size == 28 and tiles.size == 28
 
   for (name, field, per_tile, limit) in [("Data", 5, 73_728, 400_000), ("Power", 6, 340, 1440)] {
-    chains = saved_rows(tab, name)
+    chains = download_table(tab, name)
     cabled = chains.flat_map(chain => chain[4].words().map(tile => "{tile} {chain[0]}"))
     expect cabled.sorted() == tiles.map(tile => "{tile[0]} {tile[field]}").sorted()
     for chain in chains {
@@ -65,8 +56,8 @@ test "the files agree on each tile's slice and port, and every tile is inside it
   }
 
   tab = open_design(design)
-  slices = saved_rows(tab, "Pixel map", button: "Slices (CSV)")
-  (tiles, chains) = (saved_rows(tab, "Pixel map"), saved_rows(tab, "Data"))
+  slices = download_table(tab, "Pixel map", button: "Slices (CSV)")
+  (tiles, chains) = (download_table(tab, "Pixel map"), download_table(tab, "Data"))
   expect slices.size == 6 and Set.of(chains.map(chain => chain[1])).size == chains.size
 
   var slice_of_processor = Map<Int, Text>()
@@ -85,7 +76,7 @@ test "the files agree on each tile's slice and port, and every tile is inside it
     expect chain[4].words().list()[number(tile[12]) - 1] == tile[0]
   }
 
-  order = saved_rows(tab, "Rental list")
+  order = download_table(tab, "Rental list")
   expect slice_of_processor.size > slices.size
   for name in ["Processor, 2 ports", "Video cable"] {
     expect order.first_where(item => item[0] == name)?.get(2) == "{slice_of_processor.size}"
@@ -93,7 +84,7 @@ test "the files agree on each tile's slice and port, and every tile is inside it
 }
 
 test "the pixel map's file has no gap or overlap" {
-  patches = saved_rows(open_awkward_wall(), "Pixel map").map(tile => tile[..5].join(" "))
+  patches = download_table(open_awkward_wall(), "Pixel map").map(tile => tile[..5].join(" "))
   var expected = List<Text>()
   for column in 0..7 {
     for (letter, y) in [("A", 1152), ("B", 768), ("C", 384), ("D", 0)] {
@@ -106,9 +97,10 @@ test "the pixel map's file has no gap or overlap" {
 
 test "the marks' file and the rental list call for the same brackets" {
   tab = open_awkward_wall()
-  set_to = saved_rows(tab, "Floor marks").filter_map(mark => mark[1].cut_text("set to ").1?.text())
+  set_to =
+    download_table(tab, "Floor marks").filter_map(mark => mark[1].cut_text("set to ").1?.text())
   expect set_to == ["+15°", "0°", "+5°", "+5°", "+10°", "0°"]
-  ordered = saved_rows(tab, "Rental list").filter(item => item[0].starts_with("Bracket"))
+  ordered = download_table(tab, "Rental list").filter(item => item[0].starts_with("Bracket"))
   expect ordered.map(item => "{item[0]}: {item[2]}")
     == ["Bracket at 0°: 8", "Bracket at +5°: 8", "Bracket at +10°: 4", "Bracket at +15°: 4"]
 }

@@ -1,5 +1,5 @@
 import test_tabs { BrowserTab, TestFile, becomes_true, css }
-import ../pages { enter, file_rows, open_design, show, small_wall, table_rows }
+import ../pages { enter, file_rows, open_design, show, slice_rows, small_wall, table_rows }
 import ../rules/design { Design }
 import ../rules/equipment { Model, Specs }
 
@@ -65,10 +65,6 @@ test "the table of slices and its file give each one's tiles, pixels and process
   expect tab.downloads()[0].name == "Desert drive - slices.csv"
   expect file_rows(tab)[0] == "Slice | Columns | Rows | X | Y | Width | Height | Processors"
   expect file_rows(tab)[1..].list() == slice_rows(tab)
-}
-
-fn slice_rows(tab: BrowserTab) -> List<Text> {
-  table_rows(tab, within: ".slices").map(row => row.replace(" | Test card", ""))
 }
 
 fn tile_row(tab: BrowserTab, tile: Str) -> List<Text> {

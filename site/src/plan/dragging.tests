@@ -1,5 +1,7 @@
 import test_tabs { BrowserTab, css, open_tab, role }
-import ../pages { angles, drag_on_stage, enter, figure, open_small_wall, point_at_stage, show }
+import ../pages {
+  angles, drag_on_stage, enter, figure, open_small_wall, point_at_stage, show, stage_box,
+}
 
 with test_tabs
 
@@ -57,11 +59,11 @@ test "Escape abandons a drag, and the next one works" {
 
 test "dragging the floor only pans, and the wall still follows the pointer after a zoom" {
   tab = open_small_wall()
-  before = tab.bounding_box(css(".floor .grid"))
+  before = stage_box(tab)
   drag_on_stage(tab, [(-5.0, 5.0), (-4.0, 5.0)])
-  expect (tab.bounding_box(css(".floor .grid")).x - before.x).is_near(before.width / 22.0, 1.0)
+  expect (stage_box(tab).x - before.x).is_near(before.width / 22.0, 1.0)
   tab.click("Zoom in")
-  expect tab.bounding_box(css(".floor .grid")).width.is_near(before.width * 2.0, 2.0)
+  expect stage_box(tab).width.is_near(before.width * 2.0, 2.0)
   drag_on_stage(tab, [(0.0, 9.0), (-2.0, 8.0)])
   expect pose(tab) == ["-2.00", "7.00", "0.00"]
 }

@@ -1,14 +1,13 @@
 // Two fingers on the plan, which zoom and pan it.
 import random
-import test_tabs { BoundingBox, BrowserTab, css, open_tab }
+import test_tabs { BrowserTab, css, open_tab }
 import ../pages {
-  Thing, angles, enter, figure, middle_of, on_example, put_finger, show, slide_finger,
+  Thing, angles, enter, figure, middle_of, on_example, put_finger, saved_text, show, slide_finger,
+  stage_box,
 }
 import ../rules/geometry { Point }
 
 with test_tabs
-
-fn stage_box(tab: BrowserTab) -> BoundingBox { tab.bounding_box(css(".floor .grid")) }
 
 fn spread_on_floor(tab: BrowserTab) {
   put_finger(tab, 1, on_example(-2.0, 4.0))
@@ -62,7 +61,7 @@ test "a second finger abandons a drag of the wall, and the first doesn't take it
 }
 
 // What the page says about the design, and what it has saved.
-fn design_of(tab: BrowserTab) -> (Text, Text?) { (tab.screen(), tab.stored(:local, "design")) }
+fn design_of(tab: BrowserTab) -> (Text, Text?) { (tab.screen(), saved_text(tab)) }
 
 test "whatever a pinch starts on, the floor follows it and the design stays until it's over" {
   set_time_limit(4m)

@@ -1,8 +1,8 @@
-import json
 import math { tau }
 import test_tabs { BrowserTab, css, open_tab }
-import ../pages { angles, drag_on_stage, enter, figure, open_small_wall, point_at_stage, unfold }
-import ../rules/design { Design }
+import ../pages {
+  angles, drag_on_stage, enter, figure, hint, open_small_wall, point_at_stage, saved_design, unfold,
+}
 import ../rules/geometry { Point }
 
 with test_tabs
@@ -12,8 +12,6 @@ fn open_curve_tool() -> BrowserTab {
   tab.click("Draw a curve")
   tab
 }
-
-fn hint(tab: BrowserTab) -> Text { tab.texts(css("#hint"))[0] }
 
 // Points on a circle of this radius, which reaches 11 m back, from right to left.
 fn arc(radius: F64, degrees: F64) -> List<(F64, F64)> {
@@ -202,8 +200,7 @@ test "a circle round the camera faces it, wherever it ends" {
 
   expect tab.texts(css("#framing")) == ["The wall fills the background."]
 
-  saved = json.decode<Design>(tab.stored(:local, "design") else "")
-  for corner in saved.footprint().corners {
+  for corner in saved_design(tab).footprint().corners {
     expect corner.distance(Point { y: 6.0 }).is_near(4.5, 0.25)
   }
 }

@@ -2,7 +2,7 @@
 import json
 import math { pi }
 import test_tabs { BrowserTab, css, open_tab }
-import ../pages { angles, drag_on_stage }
+import ../pages { angles, drag_on_stage, hint, saved_design }
 import ../rules/curve
 import ../rules/design { Design }
 import ../rules/geometry { Point, toward }
@@ -24,18 +24,13 @@ fn joints(tab: BrowserTab) -> List<F64> {
   angles(tab).words().list().map(angle => angle.to_float() else panic("a slot has an angle"))
 }
 
-fn built_corners(tab: BrowserTab) -> List<Point> {
-  saved = tab.stored(:local, "design") else panic("a drag saves the design")
-  json.decode<Design>(saved).footprint().corners
-}
+fn built_corners(tab: BrowserTab) -> List<Point> { saved_design(tab).footprint().corners }
 
 fn dashed_curve(tab: BrowserTab) -> List<Point> {
   drawn = tab.attribute(css(".guide"), "points") else panic("the curve is drawn")
   numbers = drawn.replace(",", " ").words().list().filter_map(number => number.to_float())
   numbers.chunks(2).map(pair => Lens(Design.example().stage).to_stage(at(pair[0], pair[1])))
 }
-
-fn hint(tab: BrowserTab) -> Text { tab.texts(css("#hint"))[0] }
 
 // The centimeters that the verdict gives.
 fn reported(tab: BrowserTab) -> F64 {

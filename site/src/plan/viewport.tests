@@ -1,5 +1,5 @@
 import test_tabs { BoundingBox, BrowserTab, css, open_tab }
-import ../pages { enter, open_design }
+import ../pages { enter, open_design, stage_box }
 import ../rules/design { Design }
 import ../rules/footprint { Pose }
 
@@ -53,8 +53,6 @@ test "it does so off any side or corner, however far away the wall is" {
     expect_all_in_view(tab)
   }
 }
-
-fn stage_box(tab: BrowserTab) -> BoundingBox { tab.bounding_box(css(".floor .grid")) }
 
 test "a very wide view can be panned, and zoomed in and out again" {
   tab = open_tab("/")

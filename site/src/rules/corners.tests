@@ -1,16 +1,14 @@
 import ./brackets { Kit }
 import ./fit { fit }
-import ./footprint { Footprint }
 import ./geometry { toward }
-import ./helpers { at, circling, flat_stretches }
+import ./helpers { at, circling, corners_of, flat_stretches }
 
 const locks = Kit.click_lock.brackets()
 
 // The joints and the corners of the wall that follows a path.
 fn built(path: [Point]) -> (List<F64>, List<Point>) {
   found = fit(path, locks, 0.5)
-  bends = found.joints.map(angle => degrees(angle))
-  (bends, Footprint(bends, 0.5, found.pose).corners)
+  (found.joints.map(angle => degrees(angle)), corners_of(found, 0.5))
 }
 
 type Decimeters = Int where 29 <= it <= 300

@@ -1,7 +1,7 @@
 import ./brackets { Kit }
 import ./equipment { TileSize }
 import ./geometry { toward }
-import ./helpers { at, circling, flat_stretches, places, sharpest_bend }
+import ./helpers { at, circling, corners_of, flat_stretches, places, sharpest_bend }
 
 const locks = Kit.click_lock.brackets()
 
@@ -13,14 +13,10 @@ fn arc(radius: F64, length: F64) -> List<Point> {
   )
 }
 
-fn corners(found: Fit) -> List<Point> {
-  Footprint(found.joints.map(angle => degrees(angle)), 0.5, found.pose).corners
-}
-
 test "a straight line gets a flat wall, centered on it" {
   found = fit([at(1.0, 2.0), at(1.0, 3.7)], locks, 0.5)
   expect found.joints == [0, 0]
-  expect places(corners(found)) == "1.000,2.100 1.000,2.600 1.000,3.100 1.000,3.600"
+  expect places(corners_of(found, 0.5)) == "1.000,2.100 1.000,2.600 1.000,3.100 1.000,3.600"
 }
 
 test "an arc that the brackets can make gets the same angle at every joint" {
@@ -32,7 +28,7 @@ type Decimeters = Int where 30 <= it <= 400
 
 test "an arc between two stops is followed to within 3 cm" (radius: Decimeters) {
   path = arc(F64(radius) / 10.0, 8.0)
-  expect curve.stray(corners(fit(path, locks, 0.5)), path) < 0.03
+  expect curve.stray(corners_of(fit(path, locks, 0.5), 0.5), path) < 0.03
 }
 
 test "an arc that's too tight gets the brackets' sharpest angle" {
@@ -42,7 +38,9 @@ test "an arc that's too tight gets the brackets' sharpest angle" {
 test "an S bends both ways if the brackets do" {
   path = curve.through([at(-8.0, 0.0), at(-4.0, 0.9), at(0.0, 0.0), at(4.0, -0.9), at(8.0, 0.0)])
   found = fit(path, locks, 0.5)
-  expect found.joints[5] > 0 and found.joints[26] < 0 and curve.stray(corners(found), path) < 0.04
+  expect found.joints[5] > 0
+    and found.joints[26] < 0
+    and curve.stray(corners_of(found, 0.5), path) < 0.04
   expect fit(path, Kit.plates.brackets(), 0.5).joints.all(angle => angle >= 0)
 }
 
@@ -51,7 +49,7 @@ test "a sharp corner is rounded off, and the straights stay straight" {
   found = fit(path, locks, 0.5)
 
   // The tightest arc has a radius of 2.87 m, so its middle is 0.84 m inside both straights.
-  expect curve.stray(corners(found), path).is_near(0.84, 0.03)
+  expect curve.stray(corners_of(found, 0.5), path).is_near(0.84, 0.03)
   expect found.joints.size == 29 and found.joints[14] == 10
   expect found.joints[..9] + found.joints[20..] == List.filled(18, Angle(0))
   expect found.joints.sum(angle => angle.units) == 900
@@ -103,7 +101,7 @@ test "brackets that can't lie flat zigzag along a straight line" {
 
   // The joints come in runs of three, since a facet at every one would show more.
   expect found.joints.chunks(3).map(run => run.sum(angle => angle.units).abs()) == [150; 5]
-  expect curve.stray(corners(found), path) < 0.06
+  expect curve.stray(corners_of(found, 0.5), path) < 0.06
 }
 
 test "a path of no length gets one column, and a very long one gets the most" {
@@ -149,7 +147,7 @@ test "a wall stands on every straight that has room for its corners, and ends wh
   path.push(tip)
   found = fit(path, offered, width)
   joints = found.joints.map(angle => degrees(angle))
-  built = Footprint(joints, width, found.pose).corners
+  built = corners_of(found, width)
 
   // A lone flat joint may be part of a corner.
   stretches = flat_stretches(joints, built).filter(((from, to)) => from.distance(to) > 2.5 * width)
@@ -168,7 +166,7 @@ test "an L of any size isn't askew" (kit: Kit, back: Leg, side: Leg) {
   path = [at(-F64(back) / 100.0, 0.0), at(0.0, 0.0), at(0.0, -F64(side) / 100.0)]
   found = fit(path, kit.brackets(), 0.5)
   expect found.joints.sum(angle => angle.units) == 900
-  built = corners(found)
+  built = corners_of(found, 0.5)
   expect built[..4].all(corner => corner.y.abs() < 0.03)
   expect built[built.size - 4..].all(corner => corner.x.abs() < 0.03)
   expect (built[1] - built[0]).angle().to_degrees().abs() < 0.5

@@ -3,11 +3,12 @@ import ./brackets { Brackets, Kit, degrees }
 import ./curve
 import ./design { Design }
 import ./equipment { Model, Specs, Tile, TileSize }
-import ./footprint { Pose }
+import ./fit { Fit }
+import ./footprint { Footprint, Pose }
 import ./geometry { Point, toward }
 import ./grid { Cell }
 import ./supports { Rigging, Spacing }
-import ./wall { Wall }
+import ./wall { Columns, Rows, Wall }
 import ./wiring { Chain }
 
 // Reads tiles by their labels, as in "1A 1B 2B".
@@ -23,6 +24,14 @@ pub fn route(labels: Str) -> Chain {
 
 pub fn labels(chains: [Chain]) -> List<Text> {
   chains.map(chain => chain.map(cell => cell.label()).join(" "))
+}
+
+// The example, at another size.
+pub fn wall_of(columns: Columns, rows: Rows) -> Design {
+  var design = Design.example()
+  design.set_columns(columns)
+  design.set_rows(rows)
+  design
 }
 
 pub fn at(x: F64, y: F64) -> Point { Point { x, y } }
@@ -65,6 +74,11 @@ pub fn sharpest_bend(offered: Brackets, is_concave: Bool) -> F64 {
   degrees(angle else panic("brackets have an angle"))
 }
 
+// The corners of the wall that a fit describes.
+pub fn corners_of(found: Fit, width: F64) -> List<Point> {
+  Footprint(found.joints.map(angle => degrees(angle)), width, found.pose).corners
+}
+
 // The ends of each run of columns that have flat joints between them.
 pub fn flat_stretches(bends: [F64], corners: [Point]) -> List<(Point, Point)> {
   var found = List<(Point, Point)>()
@@ -82,7 +96,7 @@ pub fn flat_stretches(bends: [F64], corners: [Point]) -> List<(Point, Point)> {
 pub data Sample {
   kit: Kit,
   stops: List<u8>,
-  rows: wall.Rows,
+  rows: Rows,
   width_mm: TileSize,
   height_mm: TileSize,
   spacing: Spacing,

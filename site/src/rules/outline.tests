@@ -5,7 +5,7 @@ import ./design { Design }
 import ./fit { Fit, fit }
 import ./footprint { Footprint, Pose }
 import ./geometry { toward }
-import ./helpers { at, circling, shaken, sharpest_bend, traced }
+import ./helpers { at, circling, corners_of, shaken, sharpest_bend, traced }
 
 type Turn = Int where 15 <= it <= 90
 type Decimeters = Int where 0 <= it <= 40
@@ -59,10 +59,6 @@ fn Shape.is_by_short_straight(self, point: Point) -> Bool {
 
 fn stroke_along(path: [Point], shake: u8?) -> List<Point> {
   if shake is some(seed) { shaken(traced(path), seed) } else { traced(path) }
-}
-
-fn corners_of(found: Fit, width: F64) -> List<Point> {
-  Footprint(found.joints.map(angle => degrees(angle)), width, found.pose).corners
 }
 
 // Straights and corners, with about 3 m or more of each straight clear of the joints that round a

@@ -1,14 +1,8 @@
 import ./design { Design }
 import ./equipment { Service, SlicesAcross, Specs }
+import ./helpers { wall_of }
 import ./snake { Pattern }
 import ./wall { Columns, Rows }
-
-fn wall_of(columns: Columns, rows: Rows) -> Design {
-  var design = Design.example()
-  design.set_columns(columns)
-  design.set_rows(rows)
-  design
-}
 
 fn rack_of(design: Design, service: Service = :data) -> Rack {
   service.rack(design.equipment, design.wiring(service))
