@@ -55,6 +55,11 @@ pub fn figure(tab: BrowserTab, label: Str) -> Text {
   tab.texts(css(".summary dd"))[position]
 }
 
+// Where the wall stands, as its fields give it.
+pub fn pose_fields(tab: BrowserTab) -> List<Text> {
+  ["Middle across m", "Middle back m", "Turned °"].map(field => tab.value(field))
+}
+
 pub fn enter(tab: BrowserTab, field: Str, text: Str) {
   tab.type(field, text)
   tab.press("enter")
@@ -145,14 +150,6 @@ pub fn Pointer.press(self, tab: BrowserTab, at: Point, surface: Str = ".plan") {
       tab.finger_up()
     }
   }
-}
-
-pub fn put_finger(tab: BrowserTab, finger: Int, at: Point) {
-  tab.finger_down(css(".plan"), at.x, at.y, finger: finger)
-}
-
-pub fn slide_finger(tab: BrowserTab, finger: Int, to: Point) {
-  tab.finger_move(css(".plan"), to.x, to.y, finger: finger)
 }
 
 pub fn show(tab: BrowserTab, name: Str) { tab.click(role(:tab, name)) }

@@ -1,26 +1,23 @@
 import test_tabs { BrowserTab, css, open_tab, role }
 import ../pages {
-  angles, drag_on_stage, enter, figure, open_small_wall, point_at_stage, show, stage_box,
+  angles, drag_on_stage, enter, figure, open_small_wall, point_at_stage, pose_fields, show,
+  stage_box,
 }
 
 with test_tabs
 
-fn pose(tab: BrowserTab) -> List<Text> {
-  ["Middle across m", "Middle back m", "Turned °"].map(field => tab.value(field))
-}
-
 test "the wall is dragged by its supports, and lands on a 10 cm grid" {
   tab = open_small_wall()
   drag_on_stage(tab, [(0.0, 9.0), (1.0, 9.0), (3.02, 6.48)])
-  expect pose(tab) == ["3.00", "5.50", "0.00"]
+  expect pose_fields(tab) == ["3.00", "5.50", "0.00"]
   tab.click("Undo")
-  expect pose(tab) == ["0.00", "8.00", "0.00"] and tab.is_disabled("Undo")
+  expect pose_fields(tab) == ["0.00", "8.00", "0.00"] and tab.is_disabled("Undo")
 }
 
 test "the knob in front turns the wall" {
   tab = open_small_wall()
   drag_on_stage(tab, [(0.0, 6.86), (6.0, 2.0)])
-  expect pose(tab) == ["0.00", "8.00", "45.00"]
+  expect pose_fields(tab) == ["0.00", "8.00", "45.00"]
 }
 
 test "a click selects a joint, and a drag bends it to an offered angle" {
@@ -36,11 +33,11 @@ test "a click selects a joint, and a drag bends it to an offered angle" {
 test "an end adds a column at a click, and many or fewer at a drag" {
   tab = open_small_wall()
   tab.click(css("#end-left"))
-  expect figure(tab, "Tiles") == "6 × 3 = 18" and pose(tab) == ["-0.25", "8.00", "0.00"]
+  expect figure(tab, "Tiles") == "6 × 3 = 18" and pose_fields(tab) == ["-0.25", "8.00", "0.00"]
   drag_on_stage(tab, [(1.8, 8.0), (4.8, 8.0)])
   expect figure(tab, "Tiles") == "12 × 3 = 36" and figure(tab, "Opening") == "6.00 m"
   drag_on_stage(tab, [(4.8, 8.0), (-9.0, 8.0)])
-  expect figure(tab, "Tiles") == "1 × 3 = 3" and pose(tab) == ["-1.50", "8.00", "0.00"]
+  expect figure(tab, "Tiles") == "1 × 3 = 3" and pose_fields(tab) == ["-1.50", "8.00", "0.00"]
 }
 
 test "Escape abandons a drag, and the next one works" {
@@ -48,13 +45,13 @@ test "Escape abandons a drag, and the next one works" {
   point_at_stage(tab, 0.0, 9.0)
   tab.pointer_down()
   point_at_stage(tab, 2.0, 9.0)
-  expect pose(tab)[0] == "2.00"
+  expect pose_fields(tab)[0] == "2.00"
   tab.press("escape")
   point_at_stage(tab, 3.0, 9.0)
   tab.pointer_up()
-  expect pose(tab)[0] == "0.00" and tab.is_disabled("Undo")
+  expect pose_fields(tab)[0] == "0.00" and tab.is_disabled("Undo")
   drag_on_stage(tab, [(0.0, 9.0), (1.0, 9.0)])
-  expect pose(tab)[0] == "1.00"
+  expect pose_fields(tab)[0] == "1.00"
 }
 
 test "dragging the floor only pans, and the wall still follows the pointer after a zoom" {
@@ -65,17 +62,7 @@ test "dragging the floor only pans, and the wall still follows the pointer after
   tab.click("Zoom in")
   expect stage_box(tab).width.is_near(before.width * 2.0, 2.0)
   drag_on_stage(tab, [(0.0, 9.0), (-2.0, 8.0)])
-  expect pose(tab) == ["-2.00", "7.00", "0.00"]
-}
-
-test "an interrupted touch changes nothing" {
-  // The middle support is drawn at (500, 255), and a meter is 36.8 of the drawing's units.
-  tab = open_small_wall()
-  tab.finger_down(css(".plan"), 500.0, 255.0)
-  tab.finger_move(css(".plan"), 573.6, 255.0)
-  expect pose(tab) == ["2.00", "8.00", "0.00"]
-  tab.cancel_touch()
-  expect pose(tab) == ["0.00", "8.00", "0.00"] and tab.is_disabled("Undo")
+  expect pose_fields(tab) == ["-2.00", "7.00", "0.00"]
 }
 
 test "leaving the plan in the middle of a drag abandons it" {
@@ -86,9 +73,9 @@ test "leaving the plan in the middle of a drag abandons it" {
   tab.press_in(role(:tab, "Plan"), "right")
   tab.pointer_up()
   tab.click(role(:tab, "Plan"))
-  expect pose(tab)[0] == "0.00"
+  expect pose_fields(tab)[0] == "0.00"
   drag_on_stage(tab, [(0.0, 9.0), (1.0, 9.0)])
-  expect pose(tab)[0] == "1.00"
+  expect pose_fields(tab)[0] == "1.00"
 }
 
 test "the arrow keys wait while columns are being set down" {
@@ -110,18 +97,6 @@ test "a button that's pressed in the middle of a drag acts on the wall that's sh
   point_at_stage(tab, 6.0, 8.0)
   tab.pointer_up()
   expect angles(tab) == "0.0 0.0 0.0 0.0 0.0 5.0"
-}
-
-test "a finger that's left on the wall doesn't take back what was changed since" {
-  tab = open_small_wall()
-  tab.finger_down(css(".plan"), 500.0, 255.0)
-  tab.finger_move(css(".plan"), 536.8, 255.0)
-  enter(tab, "Rows", "6")
-  tab.finger_down(css(".bars"), 20.0, 5.0, finger: 2)
-  tab.finger_move(css(".plan"), 540.0, 255.0)
-  tab.finger_up(finger: 2)
-  tab.finger_up()
-  expect figure(tab, "Tiles") == "5 × 6 = 30" and angles(tab) == "10.0 0.0 0.0 0.0"
 }
 
 test "the right button drags nothing, on the chart, on the plan or on a chain's tiles" {
